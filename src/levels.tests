@@ -1,0 +1,53 @@
+import random
+import /test/plain
+
+fn gaussian(baseline: F64, sigma: F64) -> List<u16> {
+  var rng = random.new(1)
+  List.filled_by(4000, _ => u16((baseline + sigma * rng.normal()).round().to_int_clamped(0, 4095)))
+}
+
+test "a level, worked by hand" {
+  // The deviations are 0, 1, 1, 2 and 890. Half of five is three quarters of the way through the
+  // 1s.
+  expect estimate([10, 9, 900, 11, 8]) == Level { baseline: 10, noise: 1.4826 * 1.25 }
+}
+
+test "a flat channel has the noise of the ADC's rounding" {
+  flat = each(u16(0), 700, 65_535)
+  expect estimate(List.filled(100, flat)) == Level { baseline: flat, noise: 1.4826 * 0.25 }
+}
+
+test "Gaussian noise is measured to a tenth, even when it's about one count" {
+  sigma = each(1.0, 1.7, 2.5, 12.0)
+  level = estimate(gaussian(900.0, sigma))
+  expect level.baseline == 900
+
+  // Rounding to whole counts adds a variance of 1/12 to the samples.
+  expect (level.noise / (sigma * sigma + 1.0 / 12.0).sqrt() - 1.0).abs() < 0.1
+}
+
+test "a large pulse barely moves the level" {
+  var waveform = gaussian(900.0, 3.0)
+  waveform[1000..1200].fill(4095)
+  level = estimate(waveform)
+  expect level.baseline == 900
+  expect 2.8 < level.noise < 3.5
+}
+
+test "any guess gives the plain version's level" (first: u16, rest: List<u16>, guess: Level) {
+  waveform = [first] + rest
+  level = estimate(waveform, guess)
+  expect (level.baseline, level.noise) == plain.level(waveform)
+}
+
+test "so does a waveform of several vectors" (seed: Int, size: u8, spread: u16, guess: Level) {
+  var rng = random.new(seed)
+  low = rng.between(0, max_sample - spread)
+  waveform = List.filled_by(Int(size) + 1, _ => u16(low + rng.below(Int(spread) + 1)))
+  level = estimate(waveform, guess)
+  expect (level.baseline, level.noise) == plain.level(waveform)
+}
+
+test "a count doesn't wrap in a waveform of more than 65,535 ticks" {
+  expect count_between(List.filled(140_001, u16(7)), 7, 7) == 140_001
+}
