@@ -30,3 +30,31 @@ pub fn marks(hits: Grid, lead_in: Int, tail: Int, neighbors: Int) -> Grid {
 
   marked
 }
+
+// Returns the runs for some consecutive samples, as src/runs.stet describes them.
+pub fn runs(samples: [u16], position: Int) -> List<u8> {
+  var out = List<u8>()
+  for start in 0..samples.size by 64 {
+    run = samples[start..min(start + 64, samples.size)]
+    least = run.sorted()[0]
+    offsets = run.map(sample => Int(sample - least))
+    (code, bits) = narrowest(offsets)
+    out.put_le32(u32(position + start))
+    out.push(u8(code * 64 + run.size - 1))
+    out.put_le16(least)
+    for bit in 0..run.size * bits {
+      if bit % 8 == 0 { out.push(0) }
+      out[out.size - 1] |= u8(((offsets[bit / bits] >> (bit % bits)) & 1) << (bit % 8))
+    }
+  }
+
+  out
+}
+
+fn narrowest(offsets: [Int]) -> (Int, Int) {
+  for code, bits in [0, 4, 8] {
+    if offsets.all(offset => offset < 1 << bits) { return (code, bits) }
+  }
+
+  (3, 16)
+}
