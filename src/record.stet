@@ -1,0 +1,163 @@
+// The record of one event. Numbers are little-endian.
+//
+//   4 bytes        "QSS1"
+//   8 bytes        the event's number
+//   4 + 4 bytes    how many channels and ticks it has. Their product is from 1 to 2^32 - 1
+//   4 + 4 bytes    how many groups and samples were lost
+//   8 + 8 bytes    the strength of all the lost groups, and of the strongest of them
+//   4 per channel  its baseline and its threshold, in 2 bytes each
+//   1 bit each     whether the channel lost samples, lowest bit first, padded to a whole byte
+//   any number     of runs (runs.stet), in order of position. None overlap, or cross channels
+//   4 bytes        the CRC-32C of everything before it
+import crc
+import ./hits { Band }
+import ./runs
+
+const magic = "QSS1"
+const header_size = 44
+const checksum_size = 4
+
+// A position has to fit in a run's four bytes.
+pub const max_samples = (1 << 32) - 1
+
+// A number of channels or ticks.
+pub type Extent = Int where 1 <= it <= max_samples
+
+// What was dropped to fit the budget. `channels` has those that lost any sample, in order.
+pub data Loss {
+  groups: u32 = 0,
+  samples: u32 = 0,
+  strength: u64 = 0,
+  strongest: u64 = 0,
+  channels: List<Size> = [],
+}
+
+// Consecutive samples of one channel, of which the first is at `tick`.
+pub data Stretch { channel: Size, tick: Size, samples: List<u16> }
+
+// What a record holds. There's a band for each channel.
+pub type Event {
+  pub readonly number: u64,
+  pub readonly ticks: Extent,
+  pub readonly bands: List<Band>,
+  pub readonly stretches: List<Stretch>,
+  pub readonly loss: Loss,
+}
+
+// `bad_run` has the offset of the run in the record.
+pub type Damaged = not_a_record | bad_checksum | bad_header | bad_run(Size)
+
+Damaged is Shown {
+  fn text(self) -> Text {
+    match self {
+      :not_a_record => "this isn't an event record"
+      :bad_checksum => "the record is incomplete, or has been changed"
+      :bad_header => "the record has an impossible number of channels or ticks"
+      :bad_run(offset) => "the run at byte {offset} is impossible"
+    }
+  }
+}
+
+// Returns the size of a record that has no runs.
+pub fn empty_size(channels: Extent) -> Size {
+  header_size + 4 * channels + channels.ceil_div(8) + checksum_size
+}
+
+pub fn write(number: u64, ticks: Extent, bands: [Band], loss: Loss, body: [u8]) -> List<u8> {
+  require 1 <= bands.size, bands.size * ticks <= max_samples
+
+  var out = List<u8>()
+  out.reserve_exact(empty_size(bands.size) + body.size)
+  out.extend(magic)
+  out.put_le64(number)
+  out.put_le32(u32(bands.size))
+  out.put_le32(u32(ticks))
+  out.put_le32(loss.groups)
+  out.put_le32(loss.samples)
+  out.put_le64(loss.strength)
+  out.put_le64(loss.strongest)
+  out.put_le32s(bands, band => u32(band.baseline) | (u32(band.threshold) << 16))
+
+  var flags = List.filled(bands.size.ceil_div(8), u8(0))
+  for channel in loss.channels { flags[channel / 8] |= u8(1) << (channel % 8) }
+  out.extend(flags)
+  out.extend(body)
+  out.put_le32(crc.crc32c(0, out))
+  out
+}
+
+pub fn read(record: [u8]) -> Event fails Damaged {
+  if record.size < header_size + checksum_size or not record.starts_with(magic) {
+    fail :not_a_record
+  }
+
+  content = record[..record.size - checksum_size]
+  if crc.crc32c(0, content) != record.load_le32(content.size) { fail :bad_checksum }
+
+  channels = Extent.of(content.load_le32(12)) else fail :bad_header
+  ticks = Extent.of(content.load_le32(16)) else fail :bad_header
+  if channels > max_samples / ticks or empty_size(channels) > record.size { fail :bad_header }
+
+  flags_at = header_size + 4 * channels
+  body_at = flags_at + channels.ceil_div(8)
+  bands = content[header_size..flags_at].load_le32s(pair => {
+    Band { baseline: u16.wrap(pair), threshold: u16(pair >> 16) }
+  })
+
+  var loss = Loss {
+    groups: content.load_le32(20),
+    samples: content.load_le32(24),
+    strength: content.load_le64(28),
+    strongest: content.load_le64(36),
+  }
+
+  for channel in 0..channels {
+    if (content[flags_at + channel / 8] >> (channel % 8)) & 1 == 1 { loss.channels.push(channel) }
+  }
+
+  stretches = read_stretches(content, body_at, channels, ticks)
+  Event { number: content.load_le64(4), ticks, bands, stretches, loss }
+}
+
+// Reads the runs from `start` on, and joins each to the one before if it carries straight on.
+fn read_stretches(content: [u8], start: Size, channels: Extent, ticks: Extent) -> List<Stretch>
+    fails Damaged {
+  var stretches = List<Stretch>(), at = start
+  while at < content.size {
+    run = runs.read(content[at..]) else fail :bad_run(at)
+    (channel, tick) = (Int(run.position) / ticks, Int(run.position) % ticks)
+    if channel >= channels or tick + run.length > ticks { fail :bad_run(at) }
+
+    samples = run.samples[..run.length]
+    if edit stretches.last() is some(last) and (channel, tick) <= (last.channel, last.end()) {
+      if (channel, tick) != (last.channel, last.end()) { fail :bad_run(at) }
+      last.samples.extend(samples)
+    } else {
+      stretches.push(Stretch { channel, tick, samples })
+    }
+
+    at += run.byte_size
+  }
+
+  stretches
+}
+
+// Returns the tick after its last sample.
+pub fn Stretch.end(self) -> Int { @tick + @samples.size }
+
+pub fn Event.channels(self) -> Size { @bands.size }
+
+// Returns every channel's waveform, one after another, with its baseline wherever no sample was
+// kept. A small record can stand for 8 GiB of samples, so check `channels()` and `ticks` first if
+// you don't trust its source.
+pub fn Event.expand(self) -> List<u16> {
+  var samples = List<u16>()
+  samples.reserve_exact(@bands.size * @ticks)
+  for band in @bands { samples.grow_by(@ticks, band.baseline) }
+  for stretch in @stretches {
+    start = stretch.channel * @ticks + stretch.tick
+    samples[start..start + stretch.samples.size].copy_from(stretch.samples)
+  }
+
+  samples
+}

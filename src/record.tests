@@ -1,0 +1,74 @@
+import /test/plain
+
+const bands: List<Band> = [Band { baseline: 5, threshold: 2 }, Band { baseline: 300, threshold: 9 }]
+const loss = Loss { groups: 1, samples: 2, strength: 3, strongest: 4, channels: [1] }
+
+// A record of two channels of four ticks, whose runs start at byte 53.
+fn record_with(body: [u8]) -> List<u8> { write(7, 4, bands, loss, body) }
+
+fn sample_record() -> List<u8> { record_with(plain.runs([9, 20], 2) + plain.runs([1000], 4)) }
+
+fn with_checksum(content: [u8]) -> List<u8> { concat([content, crc.crc32c(0, content).le_bytes()]) }
+
+fn refusal(record: [u8]) -> Damaged? {
+  _ = read(record) catch reason { return reason }
+  none
+}
+
+test "the format, worked by hand" {
+  var content = copy "QSS1".bytes
+  content.extend([7, 0, 0, 0, 0, 0, 0, 0, 2, 0, 0, 0, 4, 0, 0, 0])
+  content.extend([1, 0, 0, 0, 2, 0, 0, 0, 3, 0, 0, 0, 0, 0, 0, 0, 4, 0, 0, 0, 0, 0, 0, 0])
+  content.extend([5, 0, 2, 0, 44, 1, 9, 0, 0b10])
+  expect empty_size(2) == content.size + 4
+  content.extend([2, 0, 0, 0, 0b01_000001, 9, 0, 0xb0, 4, 0, 0, 0, 0, 0xe8, 3])
+  expect sample_record() == with_checksum(content)
+}
+
+test "a record reads back, and expands with baselines in its gaps" {
+  event = read(sample_record())
+  expect event.number == 7 and event.channels() == 2 and event.ticks == 4
+  expect event.bands == bands and event.loss == loss
+  expect event.stretches == [
+    Stretch { channel: 0, tick: 2, samples: [9, 20] },
+    Stretch { channel: 1, tick: 0, samples: [1000] },
+  ]
+
+  expect event.expand() == [5, 5, 9, 20, 1000, 300, 300, 300]
+}
+
+test "runs that follow each other are joined" {
+  event = read(record_with(plain.runs([1], 0) + plain.runs([2], 1) + plain.runs([3], 3)))
+  expect event.stretches.map(stretch => stretch.samples) == [[1, 2], [3]]
+}
+
+test "a record that's cut short, or has any bit flipped, is refused" {
+  record = sample_record()
+  for size in 0..record.size {
+    expect refusal(record[..size]) == if size < 48 { :not_a_record } else { :bad_checksum }
+  }
+
+  for bit in 0..record.size * 8 {
+    var changed = copy record
+    changed[bit / 8] ^= u8(1) << (bit % 8)
+    expect refusal(changed) == if bit < 32 { :not_a_record } else { :bad_checksum }
+  }
+}
+
+test "an impossible run is refused, even with the right checksum" {
+  first = plain.runs([1, 1], 4)
+  expect read(record_with(first + plain.runs([1], 5))) fails :bad_run(60)  // It overlaps.
+  expect read(record_with(first + plain.runs([1], 3))) fails :bad_run(60)  // It goes back.
+  expect read(record_with(plain.runs([1, 1], 3))) fails :bad_run(53)  // It crosses channels.
+  expect read(record_with(plain.runs([1], 8))) fails :bad_run(53)  // It's outside the event.
+  expect read(record_with(first[..6])) fails :bad_run(53)
+}
+
+test "so is an impossible shape" {
+  (channels, ticks) = each((0, 4), (2, 0), (1000, 4), (2, 1 << 31))
+  var content = sample_record()
+  content.truncate(content.size - 4)
+  content.store_le32(12, u32(channels))
+  content.store_le32(16, u32(ticks))
+  expect read(with_checksum(content)) fails :bad_header
+}
