@@ -1,5 +1,67 @@
 // The plain version, which the tests compare the package with. It's written to be obviously right,
 // a sample at a time, and calls none of the package's code.
+import crc
+import ../quiet { Band, Loss, Settings }
+
+// Returns the record of an event.
+pub fn suppress(settings: Settings, number: u64, samples: [u16]) -> List<u8> {
+  waveforms = samples.chunks(settings.ticks).list()
+  bands = waveforms.map(waveform => band(settings, waveform))
+  hits = List.filled_by(settings.channels, channel => {
+    waveforms[channel].map(sample => is_hit(settings, bands[channel], sample))
+  })
+
+  marked = marks(hits, settings.lead_in, settings.tail, settings.neighbors)
+  record(number, waveforms, bands, marked, Loss {})
+}
+
+fn band(settings: Settings, waveform: [u16]) -> Band {
+  (baseline, noise) = level(waveform)
+  var threshold = settings.min_threshold
+  while threshold < 65_535 and F64(threshold + 1) <= settings.sigmas * noise { threshold += 1 }
+  Band { baseline, threshold }
+}
+
+fn is_hit(settings: Settings, quiet: Band, sample: u16) -> Bool {
+  rise = Int(sample) - quiet.baseline
+  match settings.polarity {
+    :positive => rise > quiet.threshold
+    :negative => -rise > quiet.threshold
+    :both => rise.abs() > quiet.threshold
+  }
+}
+
+// Writes the marked samples, as src/record.stet describes.
+fn record(number: u64, waveforms: [[u16]], bands: [Band], marked: Grid, loss: Loss) -> List<u8> {
+  ticks = waveforms[0].size
+  var out = copy "QSS1".bytes
+  out.put_le64(number)
+  for n in [u32(bands.size), u32(ticks), loss.groups, loss.samples] { out.put_le32(n) }
+  for n in [loss.strength, loss.strongest] { out.put_le64(n) }
+  for quiet in bands {
+    out.put_le16(quiet.baseline)
+    out.put_le16(quiet.threshold)
+  }
+
+  for channel in 0..bands.size {
+    if channel % 8 == 0 { out.push(0) }
+    if loss.channels.has(channel) { out[out.size - 1] += u8(1 << (channel % 8)) }
+  }
+
+  for channel, waveform in waveforms {
+    var tick = 0
+    for same in marked[channel].chunks_by(flag => flag) {
+      if same[0] {
+        out.extend(runs(waveform[tick..tick + same.size], channel * ticks + tick))
+      }
+
+      tick += same.size
+    }
+  }
+
+  out.put_le32(crc.crc32c(0, out))
+  out
+}
 
 // Returns a waveform's baseline and noise.
 pub fn level(waveform: [u16]) -> (u16, F64) {
@@ -20,8 +82,8 @@ pub type Grid = List<List<Bool>>
 pub fn marks(hits: Grid, lead_in: Int, tail: Int, neighbors: Int) -> Grid {
   var marked = hits.map(row => List.filled(row.size, false))
   for channel, row in hits {
-    for tick, is_hit in row {
-      if not is_hit { continue }
+    for tick, flag in row {
+      if not flag { continue }
       for c in max(channel - neighbors, 0)..min(channel + neighbors + 1, hits.size) {
         for t in max(tick - lead_in, 0)..min(tick + tail + 1, row.size) { marked[c][t] = true }
       }
