@@ -120,3 +120,36 @@ fn narrowest(offsets: [Int]) -> (Int, Int) {
 
   (3, 16)
 }
+
+// Returns the channel and tick of each sample in each group, with the groups in the order of their
+// first samples.
+pub fn groups(marked: Grid, crosses_channels: Bool) -> List<List<(Int, Int)>> {
+  var unvisited = copy marked, found = List<List<(Int, Int)>>()
+  for channel, row in marked {
+    for tick in 0..row.size {
+      if unvisited[channel][tick] {
+        found.push(flood(edit unvisited, channel, tick, crosses_channels))
+      }
+    }
+  }
+
+  found
+}
+
+fn flood(
+  edit unvisited: Grid,
+  channel: Int,
+  tick: Int,
+  crosses_channels: Bool,
+) -> List<(Int, Int)> {
+  var group = List<(Int, Int)>(), waiting: List<(Int, Int)> = [(channel, tick)]
+  while waiting.pop() is some((c, t)) {
+    if not (0 <= c < unvisited.size and 0 <= t < unvisited[c].size and unvisited[c][t]) { continue }
+    unvisited[c][t] = false
+    group.push((c, t))
+    waiting.extend([(c, t - 1), (c, t + 1)])
+    if crosses_channels { waiting.extend([(c - 1, t), (c + 1, t)]) }
+  }
+
+  group
+}
