@@ -5,7 +5,9 @@
 
 pub module
 
+import ./src/budget
 import ./src/compact
+import ./src/groups { Piece }
 import ./src/hits
 import ./src/levels
 import ./src/mask { Mask }
@@ -26,6 +28,8 @@ pub type Sigmas = F64 where it >= 0.0
 pub data Settings {
   channels: Extent,
   ticks: Extent,
+  // The most bytes that a record may take. The weakest pulse groups are dropped to make it fit.
+  budget: Size,
   // A sample is a hit if it's further from its baseline than both `sigmas` times the channel's
   // noise and `min_threshold` counts, in a direction that `polarity` allows.
   sigmas: Sigmas = 5.0,
@@ -37,12 +41,14 @@ pub data Settings {
   neighbors: Size = 1,
 }
 
-pub type BadSettings = too_many_samples
+// `budget_too_small` has the size of a record with no samples in it.
+pub type BadSettings = too_many_samples | budget_too_small(Size)
 
 BadSettings is Shown {
   fn text(self) -> Text {
     match self {
       :too_many_samples => "channels times ticks can't be over {record.max_samples}"
+      :budget_too_small(least) => "this many channels need a budget of at least {least} bytes"
     }
   }
 }
@@ -66,12 +72,15 @@ pub type Suppressor {
   hits: Mask,
   marks: Mask,
   gathered: List<u16>,
+  pieces: List<Piece> = [],
   body: List<u8> = [],
 }
 
 pub fn Suppressor.new(settings: Settings) -> Suppressor fails BadSettings {
   (channels, ticks) = (settings.channels, settings.ticks)
   if channels > record.max_samples / ticks { fail :too_many_samples }
+  least = record.empty_size(channels)
+  if settings.budget < least { fail :budget_too_small(least) }
 
   Suppressor {
     settings,
@@ -87,7 +96,8 @@ pub fn Suppressor.suppress(edit self, number: u64, samples: [u16]) -> Output fai
   @settings.check_size(samples)
   bands = @mark(samples)
   @encode(samples)
-  Output { record: record.write(number, @settings.ticks, bands, Loss {}, @body) }
+  loss = @fit_budget(samples, bands)
+  Output { record: record.write(number, @settings.ticks, bands, loss, @body) }
 }
 
 // Returns what a record holds. Its `expand` gives the waveforms back.
@@ -120,10 +130,11 @@ fn Suppressor.mark(edit self, samples: [u16]) -> List<Band> {
   bands
 }
 
-// Sets `body` to the runs of the marked samples. A sample has one mark however many windows cover
-// it, so it's written once.
+// Sets `pieces` to the marked stretches, and `body` to their runs. A sample has one mark however
+// many windows cover it, so it's written once.
 fn Suppressor.encode(edit self, samples: [u16]) {
   ticks = @settings.ticks
+  @pieces.clear()
   @body.clear()
   for channel in 0..@settings.channels {
     count = compact.compact(samples.chunk(channel, ticks), @marks.row(channel), edit @gathered)
@@ -131,8 +142,27 @@ fn Suppressor.encode(edit self, samples: [u16]) {
 
     var written: Size = 0
     @marks.each_stretch(channel, (start, end) => {
+      before = @body.size
       runs.write(@gathered[written..], end - start, channel * ticks + start, edit @body)
+      @pieces.push(Piece { channel, start, end, byte_size: @body.size - before })
       written += end - start
     })
   }
+}
+
+fn Suppressor.fit_budget(edit self, samples: [u16], bands: [Band]) -> Loss {
+  room = @settings.budget - record.empty_size(@settings.channels)
+  if @body.size <= room { return Loss {} }
+
+  // With no neighbors, channels have nothing to do with each other.
+  labels: List<Size> = if @settings.neighbors == 0 {
+    List.filled_by(@pieces.size, index => index)
+  } else {
+    groups.label(@pieces)
+  }
+
+  budget.trim(edit @body, room, @pieces, labels, piece => {
+    waveform = samples.chunk(piece.channel, @settings.ticks)
+    hits.strength(waveform[piece.start..piece.end], bands[piece.channel], @settings.polarity)
+  })
 }

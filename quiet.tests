@@ -24,7 +24,8 @@ fn picture(event: Event) -> List<Text> {
   lines.map(line => line.utf8_lossy())
 }
 
-const small = Settings { channels: 5, ticks: 16, lead_in: 1, tail: 2 }
+const unlimited = 1 << 56
+const small = Settings { channels: 5, ticks: 16, budget: unlimited, lead_in: 1, tail: 2 }
 
 test "a quiet event keeps nothing, and expands to its baselines" {
   samples = flat_event(small, [])
@@ -76,11 +77,52 @@ test "a shape that a record can't describe is refused" {
   expect Suppressor.new(Settings { ..small, channels: side, ticks: side }) fails :too_many_samples
 }
 
+test "so is a budget that an empty record wouldn't fit" {
+  expect Suppressor.new(Settings { ..small, budget: 68 }) fails :budget_too_small(69)
+  expect record_of(Settings { ..small, budget: 69 }, flat_event(small, [(2, 5, 140)])).size == 69
+}
+
+// Each of these pulses takes 9 bytes, and an empty record takes 61.
+fn three_pulses(budget: Size, heights: [Int; 3]) -> Event {
+  settings = Settings { ..small, channels: 3, neighbors: 0, budget }
+  spikes = List.filled_by(3, channel => (channel, 5, 100 + heights[channel]))
+  read(record_of(settings, flat_event(settings, spikes)))
+}
+
+test "the weakest groups go first, and the loss is recorded" {
+  heights = [7, -12, 4]
+  expect three_pulses(88, heights).loss == Loss {}
+  expect three_pulses(87, heights).loss
+    == Loss { groups: 1, samples: 4, strength: 4, strongest: 4, channels: [2] }
+
+  event = three_pulses(78, heights)
+  expect event.loss == Loss { groups: 2, samples: 8, strength: 11, strongest: 7, channels: [0, 2] }
+  expect picture(event) == ["................", "....####........", "................"]
+}
+
+test "of equal groups, the last goes first" {
+  expect three_pulses(87, [5, 5, 5]).loss.channels == [2]
+}
+
+test "a weak group doesn't take the place of a strong one that's too large" {
+  // The second pulse needs 16-bit samples, so it takes 15 bytes.
+  expect three_pulses(61 + 14, [5, 1000, 5]).loss.channels == [0, 1, 2]
+}
+
+test "a weak pulse stays with the strong one that it touches" {
+  spikes: List<(Int, Int, Int)> = [(0, 2, 150), (2, 5, 103), (4, 12, 120)]
+  samples = flat_event(small, spikes)
+  event = read(record_of(Settings { ..small, budget: record_of(small, samples).size - 1 }, samples))
+  expect event.loss == Loss { groups: 1, samples: 8, strength: 20, strongest: 20, channels: [3, 4] }
+  expect event.expand() == flat_event(small, spikes[..2])
+}
+
 // The settings take few values, so that windows often meet each other and the event's edges.
 fn random_settings(edit rng: random.Rng) -> Settings {
   Settings {
     channels: rng.between(1, 10),
     ticks: if rng.chance(0.3) { 64 * rng.between(1, 3) } else { rng.between(1, 200) },
+    budget: unlimited,
     sigmas: [0.0, 2.0, 3.0, 5.0, 1e9][rng.below(5)],
     min_threshold: [u16(0), 0, 10][rng.below(3)],
     polarity: Polarity.all[rng.below(3)],
@@ -123,3 +165,27 @@ test "kept samples come back exactly, and the rest were within the threshold" (s
     expect (Int(value) - samples[position]).abs() <= allowed
   }
 }
+
+test "an event that's over its budget matches the plain version, and fits" (seed: Int) {
+  var rng = random.new(seed)
+  shape = random_settings(edit rng)
+
+  // The plain version writes the whole record again for each group that it drops.
+  roomy = Settings { ..shape, ticks: shape.ticks % 80 + 1 }
+  samples = random_event(roomy, edit rng)
+  full = record_of(roomy, samples)
+  settings = Settings { ..roomy, budget: rng.between(record.empty_size(roomy.channels), full.size) }
+  bytes = record_of(settings, samples)
+  expect bytes == plain.suppress(settings, 1, samples)
+  expect bytes.size <= settings.budget
+
+  // Every marked sample is either there with its own value, or counted as lost.
+  event = read(bytes)
+  expect kept_count(event) + event.loss.samples == kept_count(read(full))
+  for stretch in event.stretches {
+    waveform = samples.chunk(stretch.channel, settings.ticks)
+    expect stretch.samples == waveform[stretch.tick..stretch.end()]
+  }
+}
+
+fn kept_count(event: Event) -> Int { event.stretches.sum(stretch => stretch.samples.size) }

@@ -11,8 +11,32 @@ pub fn suppress(settings: Settings, number: u64, samples: [u16]) -> List<u8> {
     waveforms[channel].map(sample => is_hit(settings, bands[channel], sample))
   })
 
-  marked = marks(hits, settings.lead_in, settings.tail, settings.neighbors)
-  record(number, waveforms, bands, marked, Loss {})
+  var marked = marks(hits, settings.lead_in, settings.tail, settings.neighbors), loss = Loss {}
+  var strongest_first = groups(marked, crosses_channels: settings.neighbors > 0).map(group => {
+    strength = group.sum(((c, t)) => {
+      if hits[c][t] { (Int(waveforms[c][t]) - bands[c].baseline).abs() } else { 0 }
+    })
+
+    (strength, group)
+  })
+
+  strongest_first.sort_by(((strength, _)) => -strength)
+
+  // Drop the weakest group, and write the record again, until it fits.
+  loop {
+    bytes = record(number, waveforms, bands, marked, loss)
+    if bytes.size <= settings.budget { return bytes }
+
+    (strength, group) = strongest_first.pop() else panic("an empty record is over the budget")
+    loss.groups += 1
+    loss.strength += u64(strength)
+    loss.strongest = u64(strength)
+    for (channel, tick) in group {
+      marked[channel][tick] = false
+      loss.samples += 1
+      loss.channels.push_unique(channel)
+    }
+  }
 }
 
 fn band(settings: Settings, waveform: [u16]) -> Band {

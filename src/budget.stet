@@ -1,0 +1,65 @@
+// Chooses what to drop from an event that's over its budget.
+import ./groups { Piece }
+import ./record { Loss }
+
+pub data Group { number: Size, strength: Size = 0, samples: Size = 0, byte_size: Size = 0 }
+
+// Drops the weakest groups' runs from `body` until it fits in `room`, and returns what was lost.
+// `body` has the pieces' runs in order, and `labels` has the number of each piece's group.
+pub fn trim(
+  edit body: List<u8>,
+  room: Size,
+  pieces: [Piece],
+  labels: [Size],
+  strength_of: fn(Piece) -> Size,
+) -> Loss {
+  require labels.size == pieces.size
+
+  var totals = List<Group>()
+  for index, piece in pieces {
+    number = labels[index]
+    if number == totals.size { totals.push(Group { number }) }
+    edit group = totals[number]
+    group.strength += strength_of(piece)
+    group.samples += piece.end - piece.start
+    group.byte_size += piece.byte_size
+  }
+
+  var is_lost = List.filled(totals.size, false), loss = Loss {}
+  kept = rank(edit totals, room)
+  for group in totals[kept..] {
+    is_lost[group.number] = true
+    loss.groups += 1
+    loss.samples += u32(group.samples)
+    loss.strength += u64(group.strength)
+    loss.strongest = max(loss.strongest, u64(group.strength))
+  }
+
+  var from: Size = 0, to: Size = 0
+  for index, piece in pieces {
+    if not is_lost[labels[index]] {
+      body.copy_items(from, to, piece.byte_size)
+      to += piece.byte_size
+    } else if loss.channels.last() != piece.channel {
+      loss.channels.push(piece.channel)
+    }
+
+    from += piece.byte_size
+  }
+
+  body.truncate(to)
+  loss
+}
+
+// Sorts the groups, strongest first, and returns how many of them to keep. The sort is stable, so
+// of two equal groups, the one that starts later goes first.
+fn rank(edit candidates: List<Group>, room: Size) -> Size {
+  candidates.sort_by_int(group => -group.strength)
+  var left = room
+  for count, group in candidates {
+    if group.byte_size > left { return count }
+    left -= group.byte_size
+  }
+
+  candidates.size
+}
