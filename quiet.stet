@@ -5,6 +5,7 @@
 
 pub module
 
+import ./src/audit as auditing
 import ./src/budget
 import ./src/compact
 import ./src/groups { Piece }
@@ -14,6 +15,7 @@ import ./src/mask { Mask }
 import ./src/record
 import ./src/runs
 
+pub type Audit = auditing.Audit
 pub type Band = hits.Band
 pub type Damaged = record.Damaged
 pub type Event = record.Event
@@ -24,6 +26,7 @@ pub type Polarity = hits.Polarity
 pub type Stretch = record.Stretch
 
 pub type Sigmas = F64 where it >= 0.0
+pub type Period = Int where it >= 1
 
 pub data Settings {
   channels: Extent,
@@ -39,6 +42,8 @@ pub data Settings {
   lead_in: Size = 8,
   tail: Size = 16,
   neighbors: Size = 1,
+  // One event in this many is also kept unsuppressed, starting with the first.
+  check_every: Period? = 1000,
 }
 
 // `budget_too_small` has the size of a record with no samples in it.
@@ -62,13 +67,17 @@ WrongSize is Shown {
   }
 }
 
-pub data Output { record: List<u8> }
+// `record` is within the budget. `unsuppressed` is a second record, with every sample, which only a
+// check event has. The budget doesn't apply to it.
+pub data Output { record: List<u8>, unsuppressed: List<u8>? }
 
 // Suppresses a series of events that have the same shape, and reuses its working memory.
 pub type Suppressor {
   pub readonly settings: Settings,
-  // Each channel's level in the last event.
+  // Each channel's level in the last event, or in the one that it was calibrated with.
   pub readonly levels: List<Level>,
+  is_calibrated: Bool = false,
+  events_until_check: Int = 0,
   hits: Mask,
   marks: Mask,
   gathered: List<u16>,
@@ -93,18 +102,39 @@ pub fn Suppressor.new(settings: Settings) -> Suppressor fails BadSettings {
 
 // Returns the record of an event. `number` is only a label, which the record carries.
 pub fn Suppressor.suppress(edit self, number: u64, samples: [u16]) -> Output fails WrongSize {
-  @settings.check_size(samples)
+  check_size(samples, @settings.channels * @settings.ticks)
   bands = @mark(samples)
   @encode(samples)
   loss = @fit_budget(samples, bands)
-  Output { record: record.write(number, @settings.ticks, bands, loss, @body) }
+  Output {
+    record: record.write(number, @settings.ticks, bands, loss, @body),
+    unsuppressed: if @count_event() { @write_whole(number, samples, bands) } else { none },
+  }
+}
+
+// Measures the levels in an event that has few pulses or none, and uses them until the next call.
+// Without this, each event is measured by itself. That follows drift, but takes a pulse that fills
+// half of its waveform for the baseline, so calibrate if waveforms are short or busy.
+pub fn Suppressor.calibrate(edit self, samples: [u16]) fails WrongSize {
+  check_size(samples, @settings.channels * @settings.ticks)
+  for channel in 0..@settings.channels {
+    @measure(channel, samples.chunk(channel, @settings.ticks))
+  }
+
+  @is_calibrated = true
 }
 
 // Returns what a record holds. Its `expand` gives the waveforms back.
 pub fn read(bytes: [u8]) -> Event fails Damaged { record.read(bytes) }
 
-fn Settings.check_size(self, samples: [u16]) fails WrongSize {
-  expected = @channels * @ticks
+// Says what suppression did to an event, given its original samples, such as those that its
+// unsuppressed record expands to.
+pub fn audit(event: Event, samples: [u16]) -> Audit fails WrongSize {
+  check_size(samples, event.channels() * event.ticks)
+  auditing.compare(event, samples)
+}
+
+fn check_size(samples: [u16], expected: Size) fails WrongSize {
   if samples.size != expected { fail WrongSize { expected, found: samples.size } }
 }
 
@@ -114,12 +144,16 @@ fn Settings.band(self, level: Level) -> Band {
   Band { baseline: level.baseline, threshold: max(threshold, @min_threshold) }
 }
 
+fn Suppressor.measure(edit self, channel: Size, waveform: [u16]) {
+  @levels[channel] = levels.estimate(waveform, guess: @levels[channel])
+}
+
 // Sets `hits` and `marks`, and returns each channel's band. This is the only stage that reads every
 // sample, and it finishes with each waveform while that's still in the cache.
 fn Suppressor.mark(edit self, samples: [u16]) -> List<Band> {
   bands = List.filled_by(@settings.channels, channel => {
     waveform = samples.chunk(channel, @settings.ticks)
-    @levels[channel] = levels.estimate(waveform, guess: @levels[channel])
+    if not @is_calibrated { @measure(channel, waveform) }
     band = @settings.band(@levels[channel])
     hits.find_hits(waveform, band, @settings.polarity, edit @hits.row(channel))
     band
@@ -165,4 +199,24 @@ fn Suppressor.fit_budget(edit self, samples: [u16], bands: [Band]) -> Loss {
     waveform = samples.chunk(piece.channel, @settings.ticks)
     hits.strength(waveform[piece.start..piece.end], bands[piece.channel], @settings.polarity)
   })
+}
+
+// Returns whether this event is a check event. It goes by a count and not by the event's number,
+// since a trigger might never pass on the numbers that would be chosen.
+fn Suppressor.count_event(edit self) -> Bool {
+  period = @settings.check_every else return false
+  is_due = @events_until_check == 0
+  @events_until_check = (if is_due { period } else { @events_until_check }) - 1
+  is_due
+}
+
+fn Suppressor.write_whole(edit self, number: u64, samples: [u16], bands: [Band]) -> List<u8> {
+  ticks = @settings.ticks
+  var body = List<u8>()
+  for channel in 0..@settings.channels {
+    @gathered[..ticks].copy_from(samples.chunk(channel, ticks))
+    runs.write(@gathered, ticks, channel * ticks, edit body)
+  }
+
+  record.write(number, ticks, bands, Loss {}, body)
 }

@@ -189,3 +189,65 @@ test "an event that's over its budget matches the plain version, and fits" (seed
 }
 
 fn kept_count(event: Event) -> Int { event.stretches.sum(stretch => stretch.samples.size) }
+
+// Returns which of seven events were check events. A refused event comes before each of them.
+fn check_events(check_every: Period?) -> List<Int> {
+  var suppressor = Suppressor.new(Settings { ..small, check_every }), checked = List<Int>()
+  for index in 0..7 {
+    expect suppressor.suppress(99, []) fails WrongSize { .. }
+    output = suppressor.suppress(99, flat_event(small, []))
+    if output.unsuppressed is not none { checked.push(index) }
+  }
+
+  checked
+}
+
+test check_events {
+  1    => [0, 1, 2, 3, 4, 5, 6]
+  3    => [0, 3, 6]
+  none => []
+}
+
+test "an unsuppressed event comes back whole, however small the budget" (seed: Int) {
+  var rng = random.new(seed)
+  shape = random_settings(edit rng)
+  least = record.empty_size(shape.channels)
+  samples = random_event(shape, edit rng)
+  var suppressor = Suppressor.new(Settings { ..shape, budget: least })
+  output = suppressor.suppress(5, samples)
+  expect output.record.size == least
+
+  bytes = output.unsuppressed else panic("the first event is a check event")
+  whole = read(bytes)
+  expect whole.expand() == samples and kept_count(whole) == samples.size
+  expect whole.number == 5 and whole.loss == Loss {} and whole.bands == read(output.record).bands
+  expect bytes.size <= least + 2 * samples.size + 7 * shape.channels * shape.ticks.ceil_div(64)
+}
+
+test "an audit finds wrong samples, and pulses that were left out" {
+  settings = Settings { ..small, polarity: :positive }
+  var samples = flat_event(settings, [(1, 0, 60), (1, 5, 140), (1, 15, 97), (4, 2, 101)])
+  event = read(record_of(settings, samples))
+  expect event.bands[1].threshold == 2
+  expect audit(event, samples) == Audit { wrong: 0, missed: 2, largest_left_out: 40 }
+
+  samples[5] += 1
+  expect audit(event, samples).wrong == 1
+  expect audit(event, samples[1..]) fails WrongSize { expected: 80, found: 79 }
+}
+
+test "calibration keeps a pulse that fills its whole waveform" {
+  samples = flat_event(small, List.filled_by(small.ticks, tick => (2, tick, 4095)))
+  var suppressor = Suppressor.new(small)
+  expect suppressor.calibrate([]) fails WrongSize { expected: 80, found: 0 }
+  expect kept_count(read(suppressor.suppress(1, samples).record)) == 0
+  expect suppressor.levels[2].baseline == 4095
+
+  suppressor.calibrate(flat_event(small, []))
+  event = read(suppressor.suppress(2, samples).record)
+  expect kept_count(event) == 3 * small.ticks and event.expand() == samples
+  expect suppressor.levels[2].baseline == 100
+
+  suppressor.calibrate(samples)
+  expect suppressor.levels[2].baseline == 4095
+}
