@@ -15,6 +15,9 @@ import ./src/mask { Mask }
 import ./src/record
 import ./src/runs
 
+// How many channels ahead of compaction the marked samples are loaded.
+const prefetch_channels = 4
+
 pub type Audit = auditing.Audit
 pub type Band = hits.Band
 pub type Damaged = record.Damaged
@@ -171,6 +174,11 @@ fn Suppressor.encode(edit self, samples: [u16]) {
   @pieces.clear()
   @body.clear()
   for channel in 0..@settings.channels {
+    ahead = channel + prefetch_channels
+    if ahead < @settings.channels {
+      compact.prefetch(samples.chunk(ahead, ticks), @marks.row(ahead))
+    }
+
     count = compact.compact(samples.chunk(channel, ticks), @marks.row(channel), edit @gathered)
     if count == 0 { continue }
 

@@ -59,3 +59,12 @@ inline fn compact_block(block: [u16], mask: u64, edit out: [u16]) {
     count += bits.count_ones()
   }
 }
+
+// Starts loading the samples that `compact` will need. They're scattered, so the processor can't
+// predict them. A block of 64 lies in up to three cache lines.
+pub fn prefetch(waveform: [u16], marks: [u64]) {
+  for index, mask in marks {
+    if mask == 0 { continue }
+    for offset in [0, 32, 63] { waveform.prefetch(index * 64 + offset) }
+  }
+}

@@ -61,6 +61,10 @@ inline fn find_median(size: Size, guess: u16, count_at_most: fn(u16) -> Int) -> 
 // The lanes' counts are added up after this many samples, so that their sum fits in 16 bits.
 const count_block = 32 * 2047
 
+// Loading this far ahead reaches past the waveform's end, so that the next channel is on its way
+// from memory while this one is counted.
+const prefetch_samples = 4096
+
 simd fn count_between(samples: [u16], low: u16, high: u16) -> Int {
   require low <= high
   tested claim result == samples.count(sample => low <= sample <= high)
@@ -76,6 +80,7 @@ simd fn count_between(samples: [u16], low: u16, high: u16) -> Int {
         counts[k] = counts[k] +% if samples[at + k] -% low <= span { 1 } else { 0 }
       }
 
+      samples.prefetch(at + prefetch_samples)
       at += 32
     }
 
