@@ -1,0 +1,51 @@
+// Runs events of a real detector's size through the built package, and so through the vector
+// instructions that ordinary tests run a lane at a time.
+import quiet { Settings, Suppressor }
+import ../demo/detector
+import ./plain
+
+fn main() {
+  compare_with_plain(channels: 4096, ticks: 2000, pulses: 1000)
+  compare_with_plain(channels: 100_000, ticks: 20, pulses: 1000)
+  compare_with_plain(channels: 3, ticks: 1_000_003, pulses: 1000)
+  drop_millions_of_groups()
+}
+
+fn confirm(holds: Bool, rule: Str) {
+  if not holds { panic("broken: {rule}") }
+}
+
+fn compare_with_plain(channels: quiet.Extent, ticks: quiet.Extent, pulses: Size) {
+  samples = detector.event(seed: 1, channels, ticks, pulses)
+  roomy = Settings { channels, ticks, budget: 1 << 30 }
+  var suppressor = Suppressor.new(roomy)
+  output = suppressor.suppress(1, samples)
+  confirm(output.record == plain.suppress(roomy, 1, samples), "it matches the plain version")
+
+  whole = output.unsuppressed else panic("the first event is a check event")
+  confirm(quiet.read(whole).expand() == samples, "an unsuppressed event comes back whole")
+  found = quiet.audit(quiet.read(output.record), samples)
+  confirm(found.wrong == 0 and found.missed == 0, "every hit comes back exactly")
+
+  tight = Settings { ..roomy, budget: output.record.size - 500 }
+  suppressor = Suppressor.new(tight)
+  trimmed = suppressor.suppress(1, samples).record
+  confirm(trimmed == plain.suppress(tight, 1, samples), "it drops what the plain version does")
+  Console.print("{channels} x {ticks}: {2 * samples.size} bytes became {output.record.size}")
+}
+
+// Every third sample is a group by itself, which is too many for the plain version. Those in the
+// last channel are the strongest, and the budget has room for just them.
+fn drop_millions_of_groups() {
+  (channels, ticks) = (4096, 3000)
+  samples =
+    List.filled_by(channels * ticks, at => u16(if at % 3 == 0 { 10 + at / ticks } else { 0 }))
+  budget = 48 + 4 * channels + channels / 8 + 7 * (ticks / 3)
+  settings = Settings { channels, ticks, budget, lead_in: 0, tail: 0, neighbors: 0 }
+  var suppressor = Suppressor.new(settings)
+  record = suppressor.suppress(1, samples).record
+  event = quiet.read(record)
+  confirm(record.size == budget, "the budget is used to the byte")
+  confirm(event.stretches.all(stretch => stretch.channel == channels - 1), "the weakest go first")
+  confirm(event.loss.groups == (channels - 1) * (ticks / 3), "the loss is recorded")
+}
