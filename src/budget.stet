@@ -54,6 +54,18 @@ pub fn trim(
 // Sorts the groups, strongest first, and returns how many of them to keep. The sort is stable, so
 // of two equal groups, the one that starts later goes first.
 fn rank(edit candidates: List<Group>, room: Size) -> Size {
+  claim is_permutation(candidates, old candidates) and result <= candidates.size
+
+  // No group that's lost is stronger than one that's kept.
+  claim every kept in candidates[..result] {
+    every lost in candidates[result..] { lost.strength <= kept.strength }
+  }
+
+  // The kept groups fit, and the strongest of the others wouldn't have.
+  claim total_size(candidates[..result]) <= room
+  claim every lost in candidates[result..] { lost.strength <= candidates[result].strength }
+  claim if result < candidates.size { total_size(candidates[..result + 1]) > room }
+
   candidates.sort_by_int(group => -group.strength)
   var left = room
   for count, group in candidates {
@@ -63,3 +75,5 @@ fn rank(edit candidates: List<Group>, room: Size) -> Size {
 
   candidates.size
 }
+
+spec fn total_size(some_groups: [Group]) -> Int { some_groups.sum(group => group.byte_size) }

@@ -43,6 +43,21 @@ pub type Event {
   pub readonly stretches: List<Stretch>,
   pub readonly loss: Loss,
 }
+  claim @bands.size * @ticks <= max_samples
+  claim are_in_order(@stretches, @bands.size, @ticks)
+
+// Whether every stretch is inside the event, and ends before any later one starts.
+spec fn are_in_order(stretches: [Stretch], channels: Int, ticks: Int) -> Bool {
+  (every stretch in stretches {
+    stretch.channel < channels and stretch.tick + stretch.samples.size <= ticks
+  })
+    and every j, later in stretches {
+      every earlier in stretches[..j] {
+        earlier.channel < later.channel
+          or (earlier.channel == later.channel and earlier.tick + earlier.samples.size < later.tick)
+      }
+    }
+}
 
 // `bad_run` has the offset of the run in the record.
 pub type Damaged = not_a_record | bad_checksum | bad_header | bad_run(Size)
@@ -87,6 +102,9 @@ pub fn write(number: u64, ticks: Extent, bands: [Band], loss: Loss, body: [u8]) 
 }
 
 pub fn read(record: [u8]) -> Event fails Damaged {
+  claim never panics
+  claim terminates
+
   if record.size < header_size + checksum_size or not record.starts_with(magic) {
     fail :not_a_record
   }
@@ -122,8 +140,12 @@ pub fn read(record: [u8]) -> Event fails Damaged {
 // Reads the runs from `start` on, and joins each to the one before if it carries straight on.
 fn read_stretches(content: [u8], start: Size, channels: Extent, ticks: Extent) -> List<Stretch>
     fails Damaged {
+  claim if succeeds { are_in_order(result, channels, ticks) }
+
   var stretches = List<Stretch>(), at = start
   while at < content.size {
+    invariant are_in_order(stretches, channels, ticks)
+
     run = runs.read(content[at..]) else fail :bad_run(at)
     (channel, tick) = (Int(run.position) / ticks, Int(run.position) % ticks)
     if channel >= channels or tick + run.length > ticks { fail :bad_run(at) }
@@ -151,6 +173,9 @@ pub fn Event.channels(self) -> Size { @bands.size }
 // kept. A small record can stand for 8 GiB of samples, so check `channels()` and `ticks` first if
 // you don't trust its source.
 pub fn Event.expand(self) -> List<u16> {
+  claim never panics
+  claim result.size == @bands.size * @ticks
+
   var samples = List<u16>()
   samples.reserve_exact(@bands.size * @ticks)
   for band in @bands { samples.grow_by(@ticks, band.baseline) }
