@@ -105,6 +105,9 @@ pub fn Suppressor.new(settings: Settings) -> Suppressor fails BadSettings {
 
 // Returns the record of an event. `number` is only a label, which the record carries.
 pub fn Suppressor.suppress(edit self, number: u64, samples: [u16]) -> Output fails WrongSize {
+  claim fails == (samples.size != old @settings.channels * old @settings.ticks)
+  claim if succeeds { result.record.size <= old @settings.budget }
+
   check_size(samples, @settings.channels * @settings.ticks)
   bands = @mark(samples)
   @encode(samples)

@@ -14,20 +14,16 @@ pub fn trim(
   strength_of: fn(Piece) -> Size,
 ) -> Loss {
   require labels.size == pieces.size
+  claim body.size <= room
 
-  var totals = List<Group>()
-  for index, piece in pieces {
-    number = labels[index]
-    if number == totals.size { totals.push(Group { number }) }
-    edit group = totals[number]
-    group.strength += strength_of(piece)
-    group.samples += piece.end - piece.start
-    group.byte_size += piece.byte_size
-  }
-
+  var totals = add_up(pieces, labels, strength_of)
   var is_lost = List.filled(totals.size, false), loss = Loss {}
+  spec unsorted = totals
   kept = rank(edit totals, room)
-  for group in totals[kept..] {
+  for index in kept..totals.size {
+    invariant every group in totals[kept..index] { is_flagged(is_lost, group.number) }
+
+    group = totals[index]
     is_lost[group.number] = true
     loss.groups += 1
     loss.samples += u32(group.samples)
@@ -35,8 +31,15 @@ pub fn trim(
     loss.strongest = max(loss.strongest, u64(group.strength))
   }
 
+  prove groups_left(totals[kept..], is_lost) == 0
+  prove groups_left(totals[..kept], is_lost) <= total_size(totals[..kept])
+  prove groups_left(totals, is_lost) == groups_left(unsorted, is_lost)
+  prove pieces_left(pieces, labels, pieces.size, is_lost) <= room
+
   var from: Size = 0, to: Size = 0
   for index, piece in pieces {
+    invariant to == pieces_left(pieces, labels, index, is_lost)
+
     if not is_lost[labels[index]] {
       body.copy_items(from, to, piece.byte_size)
       to += piece.byte_size
@@ -49,6 +52,31 @@ pub fn trim(
 
   body.truncate(to)
   loss
+}
+
+// Returns each group's totals, in order of number.
+fn add_up(pieces: [Piece], labels: [Size], strength_of: fn(Piece) -> Size) -> List<Group> {
+  require labels.size == pieces.size
+  claim every is_lost: List<Bool> {
+    groups_left(result, is_lost) == pieces_left(pieces, labels, pieces.size, is_lost)
+  }
+
+  var totals = List<Group>()
+  for index, piece in pieces {
+    invariant every number, group in totals { group.number == number }
+    invariant every is_lost: List<Bool> {
+      groups_left(totals, is_lost) == pieces_left(pieces, labels, index, is_lost)
+    }
+
+    number = labels[index]
+    if number == totals.size { totals.push(Group { number }) }
+    edit group = totals[number]
+    group.strength += strength_of(piece)
+    group.samples += piece.end - piece.start
+    group.byte_size += piece.byte_size
+  }
+
+  totals
 }
 
 // Sorts the groups, strongest first, and returns how many of them to keep. The sort is stable, so
@@ -77,3 +105,17 @@ fn rank(edit candidates: List<Group>, room: Size) -> Size {
 }
 
 spec fn total_size(some_groups: [Group]) -> Int { some_groups.sum(group => group.byte_size) }
+
+spec fn is_flagged(flags: [Bool], number: Int) -> Bool { flags.get(number) == true }
+
+// The bytes of the groups that aren't lost.
+spec fn groups_left(totals: [Group], is_lost: [Bool]) -> Int {
+  totals.sum(group => if is_flagged(is_lost, group.number) { 0 } else { group.byte_size })
+}
+
+// The bytes of those of the first `count` pieces that aren't lost.
+spec fn pieces_left(pieces: [Piece], labels: [Size], count: Int, is_lost: [Bool]) -> Int {
+  if count <= 0 or count > pieces.size or count > labels.size { return 0 }
+  pieces_left(pieces, labels, count - 1, is_lost)
+    + if is_flagged(is_lost, labels[count - 1]) { 0 } else { pieces[count - 1].byte_size }
+}

@@ -67,7 +67,7 @@ const prefetch_samples = 4096
 
 simd fn count_between(samples: [u16], low: u16, high: u16) -> Int {
   require low <= high
-  tested claim result == samples.count(sample => low <= sample <= high)
+  tested claim result == samples.count(sample => (low <= sample) & (sample <= high))
 
   // A sample below `low` wraps around to a large offset, so one compare tests both ends.
   span = high - low

@@ -80,6 +80,7 @@ pub fn empty_size(channels: Extent) -> Size {
 
 pub fn write(number: u64, ticks: Extent, bands: [Band], loss: Loss, body: [u8]) -> List<u8> {
   require 1 <= bands.size, bands.size * ticks <= max_samples
+  claim result.size == empty_size(bands.size) + body.size
 
   var out = List<u8>()
   out.reserve_exact(empty_size(bands.size) + body.size)
@@ -175,14 +176,24 @@ pub fn Event.channels(self) -> Size { @bands.size }
 pub fn Event.expand(self) -> List<u16> {
   claim never panics
   claim result.size == @bands.size * @ticks
+  claim every stretch in @stretches { is_placed(stretch, @ticks, result) }
 
   var samples = List<u16>()
   samples.reserve_exact(@bands.size * @ticks)
   for band in @bands { samples.grow_by(@ticks, band.baseline) }
-  for stretch in @stretches {
+  for index, stretch in @stretches {
+    invariant every earlier in @stretches[..index] { is_placed(earlier, @ticks, samples) }
+
     start = stretch.channel * @ticks + stretch.tick
     samples[start..start + stretch.samples.size].copy_from(stretch.samples)
   }
 
   samples
+}
+
+// Whether each of a stretch's samples is at its own channel and tick.
+spec fn is_placed(stretch: Stretch, ticks: Int, samples: [u16]) -> Bool {
+  every k, sample in stretch.samples {
+    samples.get(stretch.channel * ticks + stretch.tick + k) == sample
+  }
 }
