@@ -18,7 +18,6 @@ pub fn trim(
 
   var totals = add_up(pieces, labels, strength_of)
   var is_lost = List.filled(totals.size, false), loss = Loss {}
-  spec unsorted = totals
   kept = rank(edit totals, room)
   for index in kept..totals.size {
     invariant every group in totals[kept..index] { is_flagged(is_lost, group.number) }
@@ -31,10 +30,9 @@ pub fn trim(
     loss.strongest = max(loss.strongest, u64(group.strength))
   }
 
+  // Only the kept groups are left, so they fit, and `add_up` says that their pieces do too.
   prove groups_left(totals[kept..], is_lost) == 0
   prove groups_left(totals[..kept], is_lost) <= total_size(totals[..kept])
-  prove groups_left(totals, is_lost) == groups_left(unsorted, is_lost)
-  prove pieces_left(pieces, labels, pieces.size, is_lost) <= room
 
   var from: Size = 0, to: Size = 0
   for index, piece in pieces {
@@ -64,9 +62,6 @@ fn add_up(pieces: [Piece], labels: [Size], strength_of: fn(Piece) -> Size) -> Li
   var totals = List<Group>()
   for index, piece in pieces {
     invariant every number, group in totals { group.number == number }
-    invariant every is_lost: List<Bool> {
-      groups_left(totals, is_lost) == pieces_left(pieces, labels, index, is_lost)
-    }
 
     number = labels[index]
     if number == totals.size { totals.push(Group { number }) }

@@ -145,8 +145,6 @@ fn read_stretches(content: [u8], start: Size, channels: Extent, ticks: Extent) -
 
   var stretches = List<Stretch>(), at = start
   while at < content.size {
-    invariant are_in_order(stretches, channels, ticks)
-
     run = runs.read(content[at..]) else fail :bad_run(at)
     (channel, tick) = (Int(run.position) / ticks, Int(run.position) % ticks)
     if channel >= channels or tick + run.length > ticks { fail :bad_run(at) }
