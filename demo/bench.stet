@@ -1,26 +1,36 @@
-// Times the package on one core, on events of 4,096 channels.
-import quiet { Settings, Suppressor }
+// Times single calls, on usual events and odd ones. stream.stet times a whole stream.
+import quiet { Extent, Settings, Suppressor }
+import random
 import ./detector
 
-const channels = 4096
-
 fn main() {
-  for ticks in [4096, 32] {
-    // The events differ, as real ones do, so the last event's levels are only a guess at the next.
-    events = List.filled_by(4, seed => detector.event(seed, channels, ticks, pulses: ticks / 2))
-    usual = Settings { channels, ticks, budget: 1 << 30, check_every: none }
-    Console.print("{channels} channels of {ticks} ticks")
-    time_suppress("usual", usual, events)
-    time_suppress("calibrated", usual, events, is_calibrated: true)
-    time_suppress("over budget", Settings { ..usual, budget: 17_000 + 16 * ticks }, events)
-    time_suppress("all marked", Settings { ..usual, sigmas: 0.0 }, events)
+  time_shape(channels: 4096, ticks: 4096)
+  time_shape(channels: 4096, ticks: 32)
+  time_shape(channels: 3, ticks: 1_000_003)
+  time_shape(channels: 8, ticks: 100)
+}
 
-    var suppressor = Suppressor.new(usual)
-    records = events.map(samples => suppressor.suppress(0, samples).record)
-    report("read and expand", channels * ticks, round => {
-      2 * quiet.read(records[round % records.size]).expand().size
-    })
-  }
+fn time_shape(channels: Extent, ticks: Extent) {
+  // The events differ, as real ones do, so the last event's levels are only a guess at the next.
+  size = channels * ticks
+  events = List.filled_by(4, seed => detector.event(seed, channels, ticks, size.ceil_div(8192)))
+  var rng = random.new(1)
+  noisy = events.map(samples => samples.map(sample => sample + u16(rng.below(100))))
+
+  usual = Settings { channels, ticks, budget: 1 << 30, check_every: none }
+  Console.print("{channels} channels of {ticks} ticks")
+  time_suppress("usual", usual, events)
+  time_suppress("calibrated", usual, events, is_calibrated: true)
+  time_suppress("noisy", usual, noisy)
+  time_suppress("over budget", Settings { ..usual, budget: 48 + 5 * channels + size / 256 }, events)
+  time_suppress("all marked", Settings { ..usual, sigmas: 0.0 }, events)
+  time_suppress("300 neighbors", Settings { ..usual, neighbors: 300 }, events)
+
+  var suppressor = Suppressor.new(usual)
+  records = events.map(samples => suppressor.suppress(0, samples).record)
+  report("read and expand", size, round => {
+    2 * quiet.read(records[round % records.size]).expand().size
+  })
 }
 
 fn time_suppress(name: Str, settings: Settings, events: [List<u16>], is_calibrated: Bool = false) {
@@ -33,17 +43,18 @@ fn time_suppress(name: Str, settings: Settings, events: [List<u16>], is_calibrat
 
 // Prints the median time of `run`, which returns how many bytes it made.
 fn report<E>(name: Str, samples: Size, run: fn(Int) -> Int fails E) fails E {
+  calls = (1 << 20).ceil_div(samples)  // One call on a tiny event is too quick to time.
   var times = List<Duration>(), bytes = 0
   for round in 0..21 {
     start = Clock.monotonic()
-    bytes = run(round)
+    for call in 0..calls { bytes = run(round * calls + call) }
     times.push(Clock.monotonic() - start)
   }
 
-  seconds = times.sorted()[10].float_seconds()
-  milliseconds = (seconds * 1e3).to_fixed(2).pad_start(8)
+  seconds = times.sorted()[10].float_seconds() / F64(calls)
+  micros = (seconds * 1e6).to_fixed(1).pad_start(9)
   rate = (2.0 * F64(samples) / seconds / 1e9).to_fixed(1).pad_start(6)
   Console.print(
-    "  {name.pad_end(16)}{milliseconds} ms{rate} GB/s{bytes.with_commas().pad_start(12)} bytes"
+    "  {name.pad_end(16)}{micros} us{rate} GB/s{bytes.with_commas().pad_start(12)} bytes"
   )
 }
