@@ -2,7 +2,9 @@
 //
 // Both come from medians, which pulses barely move as long as they fill less than half of the
 // waveform. A median is found without sorting, by counting the samples in a range with vector
-// compares. From a good guess that takes two passes over a waveform that's already in the cache.
+// compares. One pass finds both, if the channel has little noise and its baseline has barely moved.
+import hint
+import masks
 
 // Gaussian noise has a standard deviation of this many times its median absolute deviation.
 const sigmas_per_median = 1.4826
@@ -17,9 +19,116 @@ pub data Level { baseline: u16, noise: F64 } where 0.0 <= noise <= 100_000.0
 type Median { value: u16, below: Int, at_most: Int }
 
 // The guess only changes how long this takes. The channel's last level is a good one.
-pub fn estimate(waveform: [u16], guess: Level = Level { baseline: 0, noise: 0.0 }) -> Level {
+pub simd fn estimate(waveform: [u16], guess: Level = Level { baseline: 0, noise: 0.0 }) -> Level {
   require not waveform.is_empty()
 
+  if guess.noise > max_tallied_noise { return search(waveform, guess) }
+  tally = Tally.of(waveform, around: guess.baseline)
+  tally.level() else search(waveform, tally.better_guess(waveform, guess))
+}
+
+// How many of a waveform's `size` samples are above each of the eight values from `low` on.
+type Tally { size: Size, low: u16, above: [Int; 8] }
+
+// Eight values are enough for a median deviation of up to 2, which is a noise of up to 3.7.
+const max_tallied_noise = 3.8
+
+inline fn Tally.of(waveform: [u16], around: u16) -> Tally {
+  // With `saturating_sub` here, the compiler would subtract `low` in 64-bit lanes.
+  (size, low) = (waveform.size, around - min(around, 4))
+  var above = [0; 8], at: Size = 0
+  while at + 64 <= size {
+    tally_block(waveform[at..at + 64], low, u64.max_value(), edit above)
+    waveform.prefetch(at + prefetch_samples)
+    waveform.prefetch(at + prefetch_samples + 32)
+    at += 64
+  }
+
+  if size < 64 {
+    var padded = [u16(0); 64]
+    padded[..size].copy_from(waveform)
+    tally_block(padded, low, u64.max_value(), edit above)
+  } else if at < size {
+    tally_block(waveform[size - 64..], low, u64.max_value() <<% (at + 64 - size), edit above)
+  }
+
+  Tally { size, low, above }
+}
+
+// Lane k of row j is all ones if bit j of k is zero.
+const zero_bits: [[u64; 8]; 3] = build_zero_bits()
+
+fn build_zero_bits() -> [[u64; 8]; 3] {
+  var rows = [[u64(0); 8]; 3]
+  for j in 0..3 {
+    for k in 0..8 { rows[j][k] = u64((k >> j) & 1) -% 1 }
+  }
+
+  rows
+}
+
+// Counts the samples whose bits are set in `wanted`. Each one's height above `low` is sliced into
+// four masks, one for each bit. Lane k then compares all 64 heights with k at once, from the lowest
+// bit up. So a lane ends up with a whole count, and the lanes never have to be added together.
+inline fn tally_block(block: [u16], low: u16, wanted: u64, edit above: [Int; 8]) {
+  require block.size == 64
+
+  var heights = [u8(0); 64]
+  for k in 0..64 { heights[k] = u8(min(block[k].saturating_sub(low), 8)) }
+  ones = masks.bitmask_x64(k => heights[k] & 1 != 0)
+  twos = masks.bitmask_x64(k => heights[k] & 2 != 0)
+  fours = masks.bitmask_x64(k => heights[k] & 4 != 0)
+  eights = masks.bitmask_x64(k => heights[k] & 8 != 0)
+  for k in 0..8 {
+    by_twos = majority(twos, zero_bits[1][k], ones & zero_bits[0][k])
+    is_higher = eights | majority(fours, zero_bits[2][k], by_twos)
+
+    // A count is at most the waveform's size, so it can't wrap.
+    above[k] = above[k] +% (is_higher & wanted).count_ones()
+  }
+}
+
+inline fn majority(a: u64, b: u64, c: u64) -> u64 { (a & c) | (b & (a | c)) }
+
+// Returns how many of the eight values are below the median.
+inline fn Tally.median_offset(self) -> Int {
+  (above, half) = (@above, @size / 2)
+  var is_below = u8(0)
+  for k in 0..8 {
+    is_below |= if above[k] > half { u8(1) << k } else { 0 }
+  }
+
+  is_below.count_ones()
+}
+
+// Returns none if the level depends on values that weren't tallied.
+inline fn Tally.level(self) -> Level? {
+  middle = @median_offset()
+  if not (3 <= middle <= 5) { return none }
+
+  // These are the numbers of samples that are less than 0, 1, 2 and 3 from the median.
+  var nearer = [0; 4]
+  for reach in 0..3 {
+    nearer[reach + 1] = @above[middle - 1 - reach] - @above[middle + reach]
+  }
+
+  half = @size.ceil_div(2)
+  if nearer[3] < half { return none }
+
+  value = Int(nearer[1] < half) + Int(nearer[2] < half)
+  deviation = Median { value: u16(value), below: nearer[value], at_most: nearer[value + 1] }
+  Level { baseline: @low + u16(middle), noise: sigmas_per_median * interpolate(deviation, @size) }
+}
+
+// If the median is nowhere near the guess, as in a first event, almost any sample is nearer.
+inline fn Tally.better_guess(self, waveform: [u16], guess: Level) -> Level {
+  is_far = @above[0] == 0 or @above[7] == @size
+  Level { ..guess, baseline: if is_far { waveform[0] } else { @low + u16(@median_offset()) } }
+}
+
+// Finds any level. From a good guess, each median takes two passes.
+simd fn search(waveform: [u16], guess: Level) -> Level {
+  hint.no_inline()
   size = waveform.size
   baseline = find_median(size, guess.baseline, value => count_between(waveform, 0, value)).value
   likely = (guess.noise / sigmas_per_median + 0.5).to_int_clamped(0, max_sample)

@@ -48,6 +48,27 @@ test "so does a waveform of several vectors" (seed: Int, size: u8, spread: u16, 
   expect (level.baseline, level.noise) == plain.level(waveform)
 }
 
+test "so does a quiet waveform near the guess, even at the ends of the range" (seed: Int) {
+  var rng = random.new(seed)
+  spread = rng.between(1, 12)
+  low = [0, 1, 500, max_sample - spread][rng.below(4)]
+  size = [1, 2, 63, 64, 65, 127, 128, 200][rng.below(8)]
+  waveform = List.filled_by(size, _ => {
+    u16(if rng.chance(0.1) { rng.below(65_536) } else { low + rng.below(spread + 1) })
+  })
+
+  for baseline in max(low - 6, 0)..=min(low + spread + 6, max_sample) {
+    level = estimate(waveform, Level { baseline: u16(baseline), noise: 2.0 })
+    expect (level.baseline, level.noise) == plain.level(waveform)
+  }
+}
+
+test "one tally is enough for up to three counts of noise, and a drift of one" {
+  waveform = gaussian(900.0, each(0.0, 1.0, 2.0, 3.0))
+  level = Tally.of(waveform, around: each(u16(899), 900, 901)).level() else panic("it wasn't")
+  expect (level.baseline, level.noise) == plain.level(waveform)
+}
+
 test "a count doesn't wrap in a waveform of more than 65,535 ticks" {
   expect count_between(List.filled(140_001, u16(7)), 7, 7) == 140_001
 }
