@@ -172,7 +172,7 @@ fn Suppressor.mark(edit self, samples: [u16]) -> List<Band> {
 
 // Sets `pieces` to the marked stretches, and `body` to their runs. A sample has one mark however
 // many windows cover it, so it's written once.
-fn Suppressor.encode(edit self, samples: [u16]) {
+simd fn Suppressor.encode(edit self, samples: [u16]) {
   ticks = @settings.ticks
   @pieces.clear()
   @body.clear()
@@ -188,8 +188,11 @@ fn Suppressor.encode(edit self, samples: [u16]) {
     var written: Size = 0
     @marks.each_stretch(channel, (start, end) => {
       before = @body.size
-      runs.write(@gathered[written..], end - start, channel * ticks + start, edit @body)
-      @pieces.push(Piece { channel, start, end, byte_size: @body.size - before })
+      @body.grow_by(runs.room_for(1, end - start), 0)
+      position = channel * ticks + start
+      byte_size = runs.write(@gathered[written..], end - start, position, edit @body[before..])
+      @body.truncate(before + byte_size)
+      @pieces.push(Piece { channel, start, end, byte_size })
       written += end - start
     })
   }
@@ -221,13 +224,12 @@ fn Suppressor.count_event(edit self) -> Bool {
   is_due
 }
 
-fn Suppressor.write_whole(edit self, number: u64, samples: [u16], bands: [Band]) -> List<u8> {
+simd fn Suppressor.write_whole(self, number: u64, samples: [u16], bands: [Band]) -> List<u8> {
   ticks = @settings.ticks
-  var body = List<u8>()
-  for channel in 0..@settings.channels {
-    @gathered[..ticks].copy_from(samples.chunk(channel, ticks))
-    runs.write(@gathered, ticks, channel * ticks, edit body)
+  var body = List.filled(runs.room_for(@settings.channels, samples.size), u8(0)), size: Size = 0
+  for position in 0..samples.size by ticks {
+    size += runs.write(samples[position..], ticks, position, edit body[size..])
   }
 
-  record.write(number, ticks, bands, Loss {}, body)
+  record.write(number, ticks, bands, Loss {}, body[..size])
 }

@@ -139,7 +139,7 @@ pub fn read(record: [u8]) -> Event fails Damaged {
 }
 
 // Reads the runs from `start` on, and joins each to the one before if it carries straight on.
-fn read_stretches(content: [u8], start: Size, channels: Extent, ticks: Extent) -> List<Stretch>
+simd fn read_stretches(content: [u8], start: Size, channels: Extent, ticks: Extent) -> List<Stretch>
     fails Damaged {
   claim if succeeds { are_in_order(result, channels, ticks) }
 

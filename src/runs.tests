@@ -3,9 +3,16 @@ import /test/plain
 
 // What follows the samples is far from all of them, so it would show if it leaked into a run.
 fn written(samples: [u16], position: Size) -> List<u8> {
-  var padded = copy samples, out = List<u8>()
+  var padded = copy samples
   padded.extend(List.filled_by(max_length, k => if k % 2 == 0 { u16(65_535) } else { u16(0) }))
-  write(padded, samples.size, position, edit out)
+  bytes = first_written(padded, samples.size, position)
+  expect first_written(samples, samples.size, position) == bytes
+  bytes
+}
+
+fn first_written(samples: [u16], count: Size, position: Size) -> List<u8> {
+  var out = List.filled(room_for(1, count), u8(0xff))
+  out.truncate(write(samples, count, position, edit out))
   out
 }
 
@@ -52,4 +59,10 @@ test "a run that's incomplete or overflows is refused" {
   bytes = written([10, 266], 9)
   for size in 0..bytes.size { expect read(bytes[..size]) is none }
   expect read([0, 0, 0, 0, 0b10_000000, 0xff, 0xff, 1]) is none
+}
+
+test "what follows a run isn't taken for its samples, but the unused half of a byte is" {
+  after = List.filled(each(0, 1, 200), u8(0xff))
+  expect read([u8(0), 0, 0, 0, 0b01_000000, 0xff, 0xff, 0x00] + after) is not none
+  expect read([u8(0), 0, 0, 0, 0b01_000000, 0xff, 0xff, 0x10] + after) is none
 }
