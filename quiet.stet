@@ -81,9 +81,6 @@ pub type Suppressor {
   pub readonly levels: List<Level>,
   is_calibrated: Bool = false,
   events_until_check: Int = 0,
-  hits: Mask,
-  marks: Mask,
-  gathered: List<u16>,
   pieces: List<Piece> = [],
   body: List<u8> = [],
 }
@@ -94,13 +91,7 @@ pub fn Suppressor.new(settings: Settings) -> Suppressor fails BadSettings {
   least = record.empty_size(channels)
   if settings.budget < least { fail :budget_too_small(least) }
 
-  Suppressor {
-    settings,
-    levels: List.filled(channels, Level { baseline: 0, noise: 0.0 }),
-    hits: Mask.new(channels, ticks),
-    marks: Mask.new(channels, ticks),
-    gathered: List.filled(ticks + compact.slack, u16(0)),
-  }
+  Suppressor { settings, levels: List.filled(channels, Level { baseline: 0, noise: 0.0 }) }
 }
 
 // Returns the record of an event. `number` is only a label, which the record carries.
@@ -109,8 +100,9 @@ pub fn Suppressor.suppress(edit self, number: u64, samples: [u16]) -> Output fai
   claim if succeeds { result.record.size <= old @settings.budget }
 
   check_size(samples, @settings.channels * @settings.ticks)
-  bands = @mark(samples)
-  @encode(samples)
+  var marks = Mask.new(samples.size)
+  bands = @mark(samples, edit marks)
+  @encode(samples, marks)
   loss = @fit_budget(samples, bands)
   Output {
     record: record.write(number, @settings.ticks, bands, loss, @body),
@@ -154,48 +146,45 @@ fn Suppressor.measure(edit self, channel: Size, waveform: [u16]) {
   @levels[channel] = levels.estimate(waveform, guess: @levels[channel])
 }
 
-// Sets `hits` and `marks`, and returns each channel's band. This is the only stage that reads every
-// sample, and it finishes with each waveform while that's still in the cache.
-fn Suppressor.mark(edit self, samples: [u16]) -> List<Band> {
-  bands = List.filled_by(@settings.channels, channel => {
-    waveform = samples.chunk(channel, @settings.ticks)
+// Sets `marks`, and returns each channel's band. This is the only stage that reads every sample,
+// and it finishes with each waveform while that's still in the cache.
+simd fn Suppressor.mark(edit self, samples: [u16], edit marks: Mask) -> List<Band> {
+  Settings { channels, ticks, polarity, lead_in, tail, neighbors, .. } = @settings
+  var bands = List<Band>()
+  for channel in 0..channels {
+    waveform = samples.chunk(channel, ticks)
     if not @is_calibrated { @measure(channel, waveform) }
     band = @settings.band(@levels[channel])
-    hits.find_hits(waveform, band, @settings.polarity, edit @hits.row(channel))
-    band
-  })
+    hits.mark(waveform, band, hits.Trigger { polarity, lead_in, tail }, edit marks, channel * ticks)
+    bands.push(band)
+  }
 
-  @marks.set_to_windows(@hits, @settings.lead_in, @settings.tail)
-  @marks.spread(@settings.neighbors)
+  marks.spread(ticks, neighbors)
   bands
 }
 
 // Sets `pieces` to the marked stretches, and `body` to their runs. A sample has one mark however
 // many windows cover it, so it's written once.
-simd fn Suppressor.encode(edit self, samples: [u16]) {
+simd fn Suppressor.encode(edit self, samples: [u16], marks: Mask) {
   ticks = @settings.ticks
+  used = marks.used_words()
+  (gathered, edges) = (compact.compact(samples, used), mask.edges(used))
   @pieces.clear()
-  @body.clear()
-  for channel in 0..@settings.channels {
-    ahead = channel + prefetch_channels
-    if ahead < @settings.channels {
-      compact.prefetch(samples.chunk(ahead, ticks), @marks.row(ahead))
+  @body = List.filled(runs.room_for(edges.size / 2 + @settings.channels, gathered.size), u8(0))
+
+  var taken: Size = 0, size: Size = 0
+  for index in 0..edges.size by 2 {
+    var position = edges[index]
+    while position < edges[index + 1] {
+      (channel, start) = (position / ticks, position % ticks)
+      count = min(edges[index + 1] - position, ticks - start)
+      byte_size = runs.write(gathered[taken..], count, position, edit @body[size..])
+      @pieces.push(Piece { channel, start, end: start + count, byte_size })
+      (position, taken, size) = (position + count, taken + count, size + byte_size)
     }
-
-    count = compact.compact(samples.chunk(channel, ticks), @marks.row(channel), edit @gathered)
-    if count == 0 { continue }
-
-    var written: Size = 0
-    @marks.each_stretch(channel, (start, end) => {
-      before = @body.size
-      @body.grow_by(runs.room_for(1, end - start), 0)
-      position = channel * ticks + start
-      byte_size = runs.write(@gathered[written..], end - start, position, edit @body[before..])
-      @body.truncate(before + byte_size)
-      @pieces.push(Piece { channel, start, end, byte_size })
-      written += end - start
-    })
   }
+
+  @body.truncate(size)
 }
 
 fn Suppressor.fit_budget(edit self, samples: [u16], bands: [Band]) -> Loss {

@@ -1,7 +1,5 @@
-// Mask compaction, which gathers a waveform's marked samples so that they're side by side.
-
-// Vector code may touch this many items after the last sample that was gathered.
-pub const slack = 64
+// Mask compaction, which gathers the marked samples so that they're side by side.
+import ./mask { Word }
 
 // For each mask of eight lanes, the positions of its set bits, lowest first.
 const shuffles: [[u16; 8]; 256] = build_shuffles()
@@ -21,26 +19,23 @@ fn build_shuffles() -> [[u16; 8]; 256] {
   orders
 }
 
-// Copies the samples whose bits are set to the start of `out`, and returns how many there are.
-pub simd fn compact(waveform: [u16], marks: [u64], edit out: [u16]) -> Size {
-  require marks.size == waveform.size.ceil_div(64), out.size >= waveform.size + slack
-
-  var count: Size = 0
-  for index, mask in marks {
-    if mask == 0 { continue }
-    start = index * 64
-    if start + 64 <= waveform.size {
-      compact_block(waveform[start..start + 64], mask, edit out[count..count + 64])
+// Returns the samples whose bits are set, and then 64 items of no meaning, so that the last of them
+// can be stored and loaded as whole vectors.
+pub simd fn compact(samples: [u16], marks: [Word]) -> List<u16> {
+  var out = List.filled(marks.sum(word => word.bits.count_ones()) + 64, u16(0)), count: Size = 0
+  for word in marks {
+    if word.start + 64 <= samples.size {
+      compact_block(samples[word.start..word.start + 64], word.bits, edit out[count..count + 64])
     } else {
       var padded = [u16(0); 64]
-      padded[..waveform.size - start].copy_from(waveform[start..])
-      compact_block(padded, mask, edit out[count..count + 64])
+      padded[..samples.size - word.start].copy_from(samples[word.start..])
+      compact_block(padded, word.bits, edit out[count..count + 64])
     }
 
-    count += mask.count_ones()
+    count += word.bits.count_ones()
   }
 
-  count
+  out
 }
 
 // Shuffles eight samples at a time, and stores all eight lanes. The next store overwrites the ones
@@ -57,14 +52,5 @@ inline fn compact_block(block: [u16], mask: u64, edit out: [u16]) {
     for k in 0..8 { packed[k] = lanes[Int(order[k] & 7)] }
     out[count..count + 8].copy_from(packed)
     count += bits.count_ones()
-  }
-}
-
-// Starts loading the samples that `compact` will need. They're scattered, so the processor can't
-// predict them. A block of 64 lies in up to three cache lines.
-pub fn prefetch(waveform: [u16], marks: [u64]) {
-  for index, mask in marks {
-    if mask == 0 { continue }
-    for offset in [0, 32, 63] { waveform.prefetch(index * 64 + offset) }
   }
 }

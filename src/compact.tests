@@ -1,10 +1,8 @@
+import ./mask { mask_of }
+
 fn compacted(waveform: [u16], is_marked: [Bool]) -> List<u16> {
-  var marks = List.filled(waveform.size.ceil_div(64), u64(0))
-  for tick, flag in is_marked { marks[tick / 64] |= u64(Int(flag)) << (tick % 64) }
-  var out = List.filled(waveform.size + slack, u16(0))
-  count = compact(waveform, marks, edit out)
-  out.truncate(count)
-  out
+  out = compact(waveform, mask_of([copy is_marked]).used_words())
+  out[..out.size - 64]
 }
 
 test "every mask of eight lanes gathers its own samples" {

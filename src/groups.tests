@@ -1,13 +1,18 @@
 import random
 import /test/plain
-import ./mask { Mask, drawn, mask_of }
+import ./mask { drawn }
 
-fn pieces_of(marks: Mask) -> List<Piece> {
+fn pieces_of(marks: plain.Grid) -> List<Piece> {
   var pieces = List<Piece>()
-  for channel in 0..marks.channels {
-    marks.each_stretch(channel, (start, end) => {
-      pieces.push(Piece { channel, start, end, byte_size: 0 })
-    })
+  for channel, flags in marks {
+    var start = 0
+    for same in flags.chunks_by(flag => flag) {
+      if same[0] {
+        pieces.push(Piece { channel, start, end: start + same.size, byte_size: 0 })
+      }
+
+      start += same.size
+    }
   }
 
   pieces
@@ -37,7 +42,7 @@ test "groups match the plain version's flood fill" (seed: Int) {
   density = rng.float()
   grid = List.filled_by(12, _ => List.filled_by(20, _ => rng.chance(density)))
   expected = plain.groups(grid, crosses_channels: true)
-  pieces = pieces_of(mask_of(grid))
+  pieces = pieces_of(grid)
   labels = label(pieces)
   for index, piece in pieces {
     expect expected[labels[index]].has((piece.channel, piece.start))

@@ -1,5 +1,6 @@
 // Finds the hits, which are the samples that are too far from their baseline to be noise.
 import masks
+import ./mask { Mask }
 
 // The directions in which a pulse can leave the baseline.
 pub type Polarity = positive | negative | both
@@ -7,23 +8,93 @@ pub type Polarity = positive | negative | both
 // A sample is quiet if it's within `threshold` counts of `baseline`.
 pub data Band { baseline: u16, threshold: u16 }
 
-// Sets the bit of each hit, and clears the others.
-pub simd fn find_hits(waveform: [u16], band: Band, polarity: Polarity, edit row: [u64]) {
-  require row.size == waveform.size.ceil_div(64)
+// Which samples count as hits, and how many ticks are kept before and after each.
+pub data Trigger { polarity: Polarity, lead_in: Size, tail: Size }
 
+// Marks the window around each hit of a waveform, whose first sample is bit `offset` of the mask.
+pub inline fn mark(waveform: [u16], band: Band, trigger: Trigger, edit marks: Mask, offset: Size) {
+  // Starting where the last window ended keeps this linear, however long the windows are.
+  var done = 0
+  each_block_with_hits(waveform, band, trigger.polarity, (at, found) => {
+    var edges = found ^ (found <<% 1)
+    while edges != 0 {
+      from = max(at + masks.first_set_bit(edges) - trigger.lead_in, done)
+      edges = masks.clear_first_set_bit(edges)
+      done = min(at + masks.first_set_bit(edges) + trigger.tail, waveform.size)
+      edges = masks.clear_first_set_bit(edges)
+      marks.set(offset + from, offset + done)
+    }
+  })
+}
+
+// Loading this far ahead keeps the memory busy while a waveform's hits are dealt with.
+pub const prefetch_samples = 4096
+
+// Calls `visit` with the first tick of a block of up to 64 samples, and a bit for each hit in it.
+inline fn each_block_with_hits(
+  waveform: [u16],
+  band: Band,
+  polarity: Polarity,
+  visit: fn(Size, u64),
+) {
   (low, span) = band.quiet_range(polarity)
-  whole = waveform.size / 64
-  for index in 0..whole {
-    block = waveform.chunk(index, 64)
-    row[index] = masks.bitmask_x64(k => block[k] -% low > span)
+  var at: Size = 0, found = [u64(0); 4]
+  while at < waveform.size {
+    var with_hits = u64(0)
+    if at + 256 <= waveform.size {
+      blocks = waveform[at..at + 256]
+      for line in 0..8 { blocks.prefetch(prefetch_samples + 32 * line) }
+      if has_hit(blocks, low, span) {
+        for index in 0..4 {
+          bits = hits_in(blocks.chunk(index, 64), low, span)
+          found[index] = bits
+          with_hits |= u64(Int(bits != 0)) << index
+        }
+      }
+    } else {
+      for index in 0..(waveform.size - at).ceil_div(64) {
+        found[index] = hits_from(waveform, at + 64 * index, low, span)
+        with_hits |= u64(Int(found[index] != 0)) << index
+      }
+    }
+
+    while with_hits != 0 {
+      index = masks.first_set_bit(with_hits)
+      visit(at + 64 * index, found[index])
+      with_hits = masks.clear_first_set_bit(with_hits)
+    }
+
+    at += 256
+  }
+}
+
+inline fn has_hit(blocks: [u16], low: u16, span: u16) -> Bool {
+  require blocks.size == 256
+
+  var furthest = [u16(0); 32]
+  for row in 0..8 {
+    for k in 0..32 { furthest[k] = max(furthest[k], blocks[32 * row + k] -% low) }
   }
 
-  if whole < row.size {
-    rest = waveform[whole * 64..]
-    var padded = [low; 64]
-    padded[..rest.size].copy_from(rest)
-    row[whole] = masks.bitmask_x64(k => padded[k] -% low > span)
+  masks.bitmask_x32(k => furthest[k] > span) != 0
+}
+
+inline fn hits_in(block: [u16], low: u16, span: u16) -> u64 {
+  require block.size == 64
+
+  masks.bitmask_x64(k => block[k] -% low > span)
+}
+
+// Returns the hits in the 64 samples from `at`, or in as many as there are.
+inline fn hits_from(waveform: [u16], at: Size, low: u16, span: u16) -> u64 {
+  if waveform.size >= 64 {
+    start = min(at, waveform.size - 64)
+    return hits_in(waveform[start..start + 64], low, span) >> (at - start)
   }
+
+  var padded = [low; 64]
+  padded[..waveform.size].copy_from(waveform)
+  hits_in(padded, low, span)
 }
 
 // Returns the sum of the hits' distances from the baseline.

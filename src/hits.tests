@@ -1,6 +1,10 @@
+import /test/plain
+import ./mask { drawn, mask_of }
+
 fn hits_of(waveform: [u16], band: Band, polarity: Polarity) -> List<u64> {
-  var row = List.filled(waveform.size.ceil_div(64), u64.max_value())
-  find_hits(waveform, band, polarity, edit row)
+  var marks = Mask.new(waveform.size), row = List.filled(waveform.size.ceil_div(64), u64(0))
+  mark(waveform, band, Trigger { polarity, lead_in: 0, tail: 0 }, edit marks, 0)
+  for word in marks.used_words() { row[word.start / 64] = word.bits }
   row
 }
 
@@ -24,4 +28,56 @@ test "each bit follows its sample" (part: List<u16>, band: Band, polarity: Polar
 
     expect ((row[tick / 64] >> (tick % 64)) & 1 == 1) == is_hit
   }
+}
+
+fn marks_of(hits: plain.Grid, lead_in: Size, tail: Size, reach: Size) -> Mask {
+  (ticks, trigger) = (hits[0].size, Trigger { polarity: :both, lead_in, tail })
+  var marks = Mask.new(hits.size * ticks)
+  for channel, flags in hits {
+    waveform = flags.map(flag => u16(Int(flag)))
+    mark(waveform, Band { baseline: 0, threshold: 0 }, trigger, edit marks, channel * ticks)
+  }
+
+  marks.spread(ticks, reach)
+  marks
+}
+
+test "a hit grows into a rectangle, which stops at the event's edges" {
+  hits = drawn([
+    "#.........",
+    "..........",
+    "..........",
+    "........#.",
+    "..........",
+  ])
+
+  expect marks_of(hits, 1, 2, 1) == mask_of(drawn([
+    "###.......",
+    "###.......",
+    ".......###",
+    ".......###",
+    ".......###",
+  ]))
+}
+
+test "windows can be far larger than the event" {
+  expect marks_of(drawn(["...", ".#."]), 1 << 56, 1 << 56, 1 << 56)
+    == mask_of(drawn(["###", "###"]))
+}
+
+type Few = Int where 0 <= it <= 12
+type Ticks = Int where 1 <= it <= 600
+
+test "marks match the plain version" (
+  points: List<(u8, u16)>,
+  more_channels: Few,
+  ticks: Ticks,
+  before: u8,
+  after: u8,
+  reach: Few,
+) {
+  var hits = List.filled(more_channels + 1, List.filled(ticks, false))
+  for (channel, tick) in points { hits[Int(channel) % hits.size][Int(tick) % ticks] = true }
+  expected = plain.marks(hits, before, after, reach)
+  expect marks_of(hits, before, after, reach) == mask_of(expected)
 }

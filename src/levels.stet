@@ -5,6 +5,7 @@
 // compares. One pass finds both, if the channel has little noise and its baseline has barely moved.
 import hint
 import masks
+import ./hits { prefetch_samples }
 
 // Gaussian noise has a standard deviation of this many times its median absolute deviation.
 const sigmas_per_median = 1.4826
@@ -169,10 +170,6 @@ inline fn find_median(size: Size, guess: u16, count_at_most: fn(u16) -> Int) -> 
 
 // The lanes' counts are added up after this many samples, so that their sum fits in 16 bits.
 const count_block = 32 * 2047
-
-// Loading this far ahead reaches past the waveform's end, so that the next channel is on its way
-// from memory while this one is counted.
-const prefetch_samples = 4096
 
 simd fn count_between(samples: [u16], low: u16, high: u16) -> Int {
   require low <= high
