@@ -5,18 +5,13 @@
 
 pub module
 
+import parallel
 import ./src/audit as auditing
 import ./src/budget
-import ./src/compact
-import ./src/groups { Piece }
 import ./src/hits
 import ./src/levels
-import ./src/mask { Mask }
 import ./src/record
-import ./src/runs
-
-// How many channels ahead of compaction the marked samples are loaded.
-const prefetch_channels = 4
+import ./src/section { Section }
 
 pub type Audit = auditing.Audit
 pub type Band = hits.Band
@@ -74,39 +69,57 @@ WrongSize is Shown {
 // check event has. The budget doesn't apply to it.
 pub data Output { record: List<u8>, unsuppressed: List<u8>? }
 
-// Suppresses a series of events that have the same shape, and reuses its working memory.
+// Suppresses a series of events that have the same shape.
 pub type Suppressor {
   pub readonly settings: Settings,
   // Each channel's level in the last event, or in the one that it was calibrated with.
   pub readonly levels: List<Level>,
   is_calibrated: Bool = false,
   events_until_check: Int = 0,
-  pieces: List<Piece> = [],
-  body: List<u8> = [],
+  // Each section but the last has `width` channels.
+  width: Size,
+  sections: List<Section>,
 }
 
 pub fn Suppressor.new(settings: Settings) -> Suppressor fails BadSettings {
-  (channels, ticks) = (settings.channels, settings.ticks)
-  if channels > record.max_samples / ticks { fail :too_many_samples }
-  least = record.empty_size(channels)
+  if settings.channels > record.max_samples / settings.ticks { fail :too_many_samples }
+  least = record.empty_size(settings.channels)
   if settings.budget < least { fail :budget_too_small(least) }
 
-  Suppressor { settings, levels: List.filled(channels, Level { baseline: 0, noise: 0.0 }) }
+  Suppressor.with_sections_of(section.best_width(settings), settings)
+}
+
+// The width only changes how long an event takes.
+fn Suppressor.with_sections_of(width: Size, settings: Settings) -> Suppressor {
+  Suppressor {
+    settings,
+    levels: List.filled(settings.channels, levels.unknown),
+    width,
+    sections: List.filled_by(settings.channels.ceil_div(width), index => {
+      Section.new(settings, index * width, min((index + 1) * width, settings.channels))
+    }),
+  }
 }
 
 // Returns the record of an event. `number` is only a label, which the record carries.
 pub fn Suppressor.suppress(edit self, number: u64, samples: [u16]) -> Output fails WrongSize {
-  claim fails == (samples.size != old @settings.channels * old @settings.ticks)
-  claim if succeeds { result.record.size <= old @settings.budget }
+  tested claim fails == (samples.size != old @settings.channels * old @settings.ticks)
+  tested claim if succeeds { result.record.size <= old @settings.budget }
 
-  check_size(samples, @settings.channels * @settings.ticks)
-  var marks = Mask.new(samples.size)
-  bands = @mark(samples, edit marks)
-  @encode(samples, marks)
-  loss = @fit_budget(samples, bands)
+  (settings, width, is_calibrated) = (@settings, @width, @is_calibrated)
+  check_size(samples, settings.channels * settings.ticks)
+  var bodies = List.filled(@sections.size, List<u8>())
+  edit sections = @sections[..]
+  edit all_levels = @levels[..]
+  parallel.each_index(sections.size, index => {
+    edit own_levels = all_levels.chunk_up_to(index, width)
+    bodies[index] = sections[index].suppress(settings, samples, is_calibrated, edit own_levels)
+  })
+
+  loss = @fit_budget(edit bodies)
   Output {
-    record: record.write(number, @settings.ticks, bands, loss, @body),
-    unsuppressed: if @count_event() { @write_whole(number, samples, bands) } else { none },
+    record: @write(number, bodies, loss),
+    unsuppressed: if @count_event() { @write_whole(number, samples) } else { none },
   }
 }
 
@@ -114,10 +127,13 @@ pub fn Suppressor.suppress(edit self, number: u64, samples: [u16]) -> Output fai
 // Without this, each event is measured by itself. That follows drift, but takes a pulse that fills
 // half of its waveform for the baseline, so calibrate if waveforms are short or busy.
 pub fn Suppressor.calibrate(edit self, samples: [u16]) fails WrongSize {
-  check_size(samples, @settings.channels * @settings.ticks)
-  for channel in 0..@settings.channels {
-    @measure(channel, samples.chunk(channel, @settings.ticks))
-  }
+  (settings, width) = (@settings, @width)
+  check_size(samples, settings.channels * settings.ticks)
+  edit sections = @sections[..]
+  edit all_levels = @levels[..]
+  parallel.each_index(sections.size, index => {
+    sections[index].calibrate(settings, samples, edit all_levels.chunk_up_to(index, width))
+  })
 
   @is_calibrated = true
 }
@@ -136,72 +152,22 @@ fn check_size(samples: [u16], expected: Size) fails WrongSize {
   if samples.size != expected { fail WrongSize { expected, found: samples.size } }
 }
 
-fn Settings.band(self, level: Level) -> Band {
-  // No sample is more than 65,535 from its baseline, so a higher threshold would mean the same.
-  threshold = u16((@sigmas * level.noise).floor().to_int_clamped(0, 65_535))
-  Band { baseline: level.baseline, threshold: max(threshold, @min_threshold) }
-}
-
-fn Suppressor.measure(edit self, channel: Size, waveform: [u16]) {
-  @levels[channel] = levels.estimate(waveform, guess: @levels[channel])
-}
-
-// Sets `marks`, and returns each channel's band. This is the only stage that reads every sample,
-// and it finishes with each waveform while that's still in the cache.
-simd fn Suppressor.mark(edit self, samples: [u16], edit marks: Mask) -> List<Band> {
-  Settings { channels, ticks, polarity, lead_in, tail, neighbors, .. } = @settings
-  var bands = List<Band>()
-  for channel in 0..channels {
-    waveform = samples.chunk(channel, ticks)
-    if not @is_calibrated { @measure(channel, waveform) }
-    band = @settings.band(@levels[channel])
-    hits.mark(waveform, band, hits.Trigger { polarity, lead_in, tail }, edit marks, channel * ticks)
-    bands.push(band)
-  }
-
-  marks.spread(ticks, neighbors)
-  bands
-}
-
-// Sets `pieces` to the marked stretches, and `body` to their runs. A sample has one mark however
-// many windows cover it, so it's written once.
-simd fn Suppressor.encode(edit self, samples: [u16], marks: Mask) {
-  ticks = @settings.ticks
-  used = marks.used_words()
-  (gathered, edges) = (compact.compact(samples, used), mask.edges(used))
-  @pieces.clear()
-  @body = List.filled(runs.room_for(edges.size / 2 + @settings.channels, gathered.size), u8(0))
-
-  var taken: Size = 0, size: Size = 0
-  for index in 0..edges.size by 2 {
-    var position = edges[index]
-    while position < edges[index + 1] {
-      (channel, start) = (position / ticks, position % ticks)
-      count = min(edges[index + 1] - position, ticks - start)
-      byte_size = runs.write(gathered[taken..], count, position, edit @body[size..])
-      @pieces.push(Piece { channel, start, end: start + count, byte_size })
-      (position, taken, size) = (position + count, taken + count, size + byte_size)
-    }
-  }
-
-  @body.truncate(size)
-}
-
-fn Suppressor.fit_budget(edit self, samples: [u16], bands: [Band]) -> Loss {
+fn Suppressor.fit_budget(self, edit bodies: [List<u8>]) -> Loss {
   room = @settings.budget - record.empty_size(@settings.channels)
-  if @body.size <= room { return Loss {} }
+  if bodies.sum(body => body.size) <= room { return Loss {} }
 
   // With no neighbors, channels have nothing to do with each other.
-  labels: List<Size> = if @settings.neighbors == 0 {
-    List.filled_by(@pieces.size, index => index)
-  } else {
-    groups.label(@pieces)
-  }
-
-  budget.trim(edit @body, room, @pieces, labels, piece => {
-    waveform = samples.chunk(piece.channel, @settings.ticks)
-    hits.strength(waveform[piece.start..piece.end], bands[piece.channel], @settings.polarity)
+  budget.trim(edit bodies, room, crosses_channels: @settings.neighbors > 0, (index, body) => {
+    @sections[index].pieces(@settings, body)
   })
+}
+
+fn Suppressor.write(self, number: u64, bodies: [List<u8>], loss: Loss) -> List<u8> {
+  parts = List.filled_by(bodies.size, index => {
+    record.Part { bands: @sections[index].own_bands(), body: bodies[index] }
+  })
+
+  record.write(number, @settings.ticks, parts, loss)
 }
 
 // Returns whether this event is a check event. It goes by a count and not by the event's number,
@@ -213,12 +179,7 @@ fn Suppressor.count_event(edit self) -> Bool {
   is_due
 }
 
-simd fn Suppressor.write_whole(self, number: u64, samples: [u16], bands: [Band]) -> List<u8> {
-  ticks = @settings.ticks
-  var body = List.filled(runs.room_for(@settings.channels, samples.size), u8(0)), size: Size = 0
-  for position in 0..samples.size by ticks {
-    size += runs.write(samples[position..], ticks, position, edit body[size..])
-  }
-
-  record.write(number, ticks, bands, Loss {}, body[..size])
+fn Suppressor.write_whole(self, number: u64, samples: [u16]) -> List<u8> {
+  bodies = parallel.map(@sections, part => part.encode_whole(@settings.ticks, samples))
+  @write(number, bodies, Loss {})
 }

@@ -9,9 +9,16 @@ fn flat_event(settings: Settings, spikes: [(Int, Int, Int)]) -> List<u16> {
   samples
 }
 
+// An event this small is usually one section, so this also tries it as several.
 fn record_of(settings: Settings, samples: [u16]) -> List<u8> {
   var suppressor = Suppressor.new(settings)
-  suppressor.suppress(1, samples).record
+  output = suppressor.suppress(1, samples)
+  for width in [1, 3] {
+    var divided = Suppressor.with_sections_of(width, settings)
+    expect divided.suppress(1, samples) == output and divided.levels == suppressor.levels
+  }
+
+  output.record
 }
 
 // Draws an event with a line for each channel, and a # for each sample that was kept.
@@ -151,6 +158,16 @@ test "a series of events matches the plain version, byte for byte" (seed: Int) {
     (number, samples) = (rng.next(), random_event(settings, edit rng))
     expect suppressor.suppress(number, samples).record == plain.suppress(settings, number, samples)
   }
+}
+
+test "so does an event that it was calibrated with, in sections of any width" (seed: Int) {
+  var rng = random.new(seed)
+  settings = random_settings(edit rng)
+  var suppressor = Suppressor.with_sections_of(rng.between(1, settings.channels), settings)
+  samples = random_event(settings, edit rng)
+  suppressor.calibrate(samples)
+  _ = suppressor.suppress(1, random_event(settings, edit rng))
+  expect suppressor.suppress(2, samples).record == plain.suppress(settings, 2, samples)
 }
 
 test "kept samples come back exactly, and the rest were within the threshold" (seed: Int) {

@@ -1,77 +1,162 @@
 // Chooses what to drop from an event that's over its budget.
-import ./groups { Piece }
+import parallel
+import ./groups { Forest, Piece }
 import ./record { Loss }
 
-pub data Group { number: Size, strength: Size = 0, samples: Size = 0, byte_size: Size = 0 }
+data Group { number: Size, strength: Size = 0, samples: Size = 0, byte_size: Size = 0 }
 
-// Drops the weakest groups' runs from `body` until it fits in `room`, and returns what was lost.
-// `body` has the pieces' runs in order, and `labels` has the number of each piece's group.
-pub fn trim(
-  edit body: List<u8>,
-  room: Size,
-  pieces: [Piece],
-  labels: [Size],
-  strength_of: fn(Piece) -> Size,
-) -> Loss {
-  require labels.size == pieces.size
-  claim body.size <= room
+fn Group.add(edit self, other: Group) {
+  @strength += other.strength
+  @samples += other.samples
+  @byte_size += other.byte_size
+}
 
-  var totals = add_up(pieces, labels, strength_of)
-  var is_lost = List.filled(totals.size, false), loss = Loss {}
-  kept = rank(edit totals, room)
-  for index in kept..totals.size {
-    invariant every group in totals[kept..index] { is_flagged(is_lost, group.number) }
+// The groups of one section, some of which may carry on into other sections. `labels` has the
+// number of each piece's group.
+type Survey { pieces: List<Piece>, labels: List<Size>, totals: List<Group> }
 
-    group = totals[index]
-    is_lost[group.number] = true
-    loss.groups += 1
-    loss.samples += u32(group.samples)
-    loss.strength += u64(group.strength)
-    loss.strongest = max(loss.strongest, u64(group.strength))
+fn Survey.of(take pieces: List<Piece>, crosses_channels: Bool) -> Survey {
+  labels = if crosses_channels {
+    groups.label(pieces)
+  } else {
+    Forest.new(pieces.size).into_labels()
   }
 
-  // Only the kept groups are left, so they fit, and `add_up` says that their pieces do too.
-  prove groups_left(totals[kept..], is_lost) == 0
-  prove groups_left(totals[..kept], is_lost) <= total_size(totals[..kept])
-
-  var from: Size = 0, to: Size = 0
+  var totals = empty_groups(labels)
   for index, piece in pieces {
-    invariant to == pieces_left(pieces, labels, index, is_lost)
+    Piece { start, end, byte_size, strength, .. } = piece
+    number = labels[index]
+    totals[number].add(Group { number, strength, samples: end - start, byte_size })
+  }
 
-    if not is_lost[labels[index]] {
+  Survey { pieces, labels, totals }
+}
+
+simd fn empty_groups(labels: [Size]) -> List<Group> {
+  var last = -1
+  for label in labels { last = max(last, label) }
+  List.filled_by(last + 1, number => Group { number })
+}
+
+// Drops the weakest groups' runs from the sections' bodies until they fit in `room` between them,
+// and returns what was lost. `pieces_of` is given a section's index and its body.
+pub fn trim(
+  edit bodies: [List<u8>],
+  room: Size,
+  crosses_channels: Bool,
+  pieces_of: pure fn(Size, [u8]) -> List<Piece>,
+) -> Loss {
+  require not bodies.is_empty()
+  tested claim bodies.sum(body => body.size) <= room
+
+  surveys = parallel.filled_by(bodies.size, index => {
+    Survey.of(pieces_of(index, bodies[index]), crosses_channels)
+  })
+
+  // The sections' groups are numbered one after another, and `labels` turns those numbers into the
+  // event's.
+  var starts: List<Size> = [0]
+  for index, survey in surveys { starts.push(starts[index] + survey.totals.size) }
+  var forest = Forest.new(starts[surveys.size])
+  if crosses_channels { join_sections(edit forest, surveys, starts) }
+  labels = forest.into_labels()
+
+  var totals = empty_groups(labels)
+  for index, survey in surveys {
+    for own, group in survey.totals { totals[labels[starts[index] + own]].add(group) }
+  }
+
+  is_lost = choose_lost(totals, room)
+  var channels = List.filled(surveys.size, List<Size>())
+  parallel.each_index(surveys.size, index => {
+    own_lost = labels[starts[index]..starts[index + 1]].map(number => is_lost[number])
+    channels[index] = surveys[index].remove(edit bodies[index], own_lost)
+  })
+
+  Loss { ..count_loss(totals, is_lost), channels: channels.flatten() }
+}
+
+// Joins the groups that meet where one section ends and the next begins.
+fn join_sections(edit forest: Forest, surveys: [Survey], starts: [Size]) {
+  contacts =
+    parallel.filled_by(surveys.size - 1, index => surveys[index].contacts(surveys[index + 1]))
+  for index, pairs in contacts {
+    for (upper, lower) in pairs {
+      forest.join(starts[index] + upper, starts[index + 1] + lower)
+    }
+  }
+}
+
+// Returns the numbers of a group of this section and one of the next, wherever two touch.
+fn Survey.contacts(self, next: Survey) -> List<(Size, Size)> {
+  top = next.pieces.first() else return []
+  from = @pieces.partition_point(piece => piece.channel + 1 < top.channel)
+  var pairs = List<(Size, Size)>()
+  groups.each_contact(@pieces[from..], next.pieces, (upper, lower) => {
+    pairs.push((@labels[from + upper], next.labels[lower]))
+  })
+
+  pairs
+}
+
+// Removes the lost groups' runs from the section's body, and returns the channels that lost any.
+fn Survey.remove(self, edit body: List<u8>, is_lost: [Bool]) -> List<Size> {
+  var channels = List<Size>(), from: Size = 0, to: Size = 0
+  for index, piece in @pieces {
+    if not is_lost[@labels[index]] {
       body.copy_items(from, to, piece.byte_size)
       to += piece.byte_size
-    } else if loss.channels.last() != piece.channel {
-      loss.channels.push(piece.channel)
+    } else if channels.last() != piece.channel {
+      channels.push(piece.channel)
     }
 
     from += piece.byte_size
   }
 
   body.truncate(to)
+  channels
+}
+
+fn count_loss(totals: [Group], is_lost: [Bool]) -> Loss {
+  var loss = Loss {}
+  for number, group in totals {
+    share = Int(is_lost[number])  // Multiplying is quicker than a branch that goes either way.
+    loss.groups += u32(share)
+    loss.samples += u32(share * group.samples)
+    loss.strength += u64(share * group.strength)
+    loss.strongest = max(loss.strongest, u64(share * group.strength))
+  }
+
   loss
 }
 
-// Returns each group's totals, in order of number.
-fn add_up(pieces: [Piece], labels: [Size], strength_of: fn(Piece) -> Size) -> List<Group> {
-  require labels.size == pieces.size
-  claim every is_lost: List<Bool> {
-    groups_left(result, is_lost) == pieces_left(pieces, labels, pieces.size, is_lost)
+// Returns whether each group has to go. They're dealt into classes of about equal strength, so that
+// only the class in which the room runs out has to be sorted.
+fn choose_lost(totals: [Group], room: Size) -> List<Bool> {
+  classes = totals.map(group => class_of(group.strength))
+  var class_sizes = List.filled(Int(classes.max() else 0) + 1, 0)
+  for number, group in totals { class_sizes[classes[number]] += group.byte_size }
+
+  var marginal = u16(class_sizes.size - 1), left = room
+  while marginal > 0 and class_sizes[marginal] <= left {
+    left -= class_sizes[marginal]
+    marginal -= 1
   }
 
-  var totals = List<Group>()
-  for index, piece in pieces {
-    invariant every number, group in totals { group.number == number }
-
-    number = labels[index]
-    if number == totals.size { totals.push(Group { number }) }
-    edit group = totals[number]
-    group.strength += strength_of(piece)
-    group.samples += piece.end - piece.start
-    group.byte_size += piece.byte_size
+  var is_lost = classes.map(class => class < marginal), candidates = List<Group>()
+  for number, class in classes {
+    if class == marginal { candidates.push(totals[number]) }
   }
 
-  totals
+  kept = rank(edit candidates, left)
+  for group in candidates[kept..] { is_lost[group.number] = true }
+  is_lost
+}
+
+// There are 16 classes for each doubling of strength, and a stronger group's is never lower.
+fn class_of(strength: Size) -> u16 {
+  shift = max(strength.bit_width() - 5, 0)
+  u16(16 * shift + (strength >> shift))
 }
 
 // Sorts the groups, strongest first, and returns how many of them to keep. The sort is stable, so
@@ -100,17 +185,3 @@ fn rank(edit candidates: List<Group>, room: Size) -> Size {
 }
 
 spec fn total_size(some_groups: [Group]) -> Int { some_groups.sum(group => group.byte_size) }
-
-spec fn is_flagged(flags: [Bool], number: Int) -> Bool { flags.get(number) == true }
-
-// The bytes of the groups that aren't lost.
-spec fn groups_left(totals: [Group], is_lost: [Bool]) -> Int {
-  totals.sum(group => if is_flagged(is_lost, group.number) { 0 } else { group.byte_size })
-}
-
-// The bytes of those of the first `count` pieces that aren't lost.
-spec fn pieces_left(pieces: [Piece], labels: [Size], count: Int, is_lost: [Bool]) -> Int {
-  if count <= 0 or count > pieces.size or count > labels.size { return 0 }
-  pieces_left(pieces, labels, count - 1, is_lost)
-    + if is_flagged(is_lost, labels[count - 1]) { 0 } else { pieces[count - 1].byte_size }
-}

@@ -97,15 +97,17 @@ inline fn hits_from(waveform: [u16], at: Size, low: u16, span: u16) -> u64 {
   hits_in(padded, low, span)
 }
 
-// Returns the sum of the hits' distances from the baseline.
-pub simd fn strength(samples: [u16], band: Band, polarity: Polarity) -> Size {
+// Returns the sum of the hits' distances from the baseline, in the first `length` samples.
+pub inline fn strength(samples: [u16; 64], length: Size, band: Band, polarity: Polarity) -> Size {
   (low, span) = band.quiet_range(polarity)
-  var total: Size = 0
-  for sample in samples {
-    distance = max(sample, band.baseline) - min(sample, band.baseline)
-    total += if sample -% low > span { distance } else { 0 }
+  used = u16(length)
+  var distances = [u16(0); 64], total = u32(0)
+  for k in 0..64 {
+    distance = max(samples[k], band.baseline) - min(samples[k], band.baseline)
+    distances[k] = if (samples[k] -% low > span) & (u16(k) < used) { distance } else { 0 }
   }
 
+  for k in 0..64 { total += distances[k] }
   total
 }
 

@@ -16,11 +16,13 @@ const max_sample = 65_535
 // deviation of the quiet samples, in ADC counts.
 pub data Level { baseline: u16, noise: F64 } where 0.0 <= noise <= 100_000.0
 
+pub const unknown = Level { baseline: 0, noise: 0.0 }
+
 // A median, with how many items are less than it, and how many are at most it.
 type Median { value: u16, below: Int, at_most: Int }
 
 // The guess only changes how long this takes. The channel's last level is a good one.
-pub simd fn estimate(waveform: [u16], guess: Level = Level { baseline: 0, noise: 0.0 }) -> Level {
+pub inline fn estimate(waveform: [u16], guess: Level = unknown) -> Level {
   require not waveform.is_empty()
 
   if guess.noise > max_tallied_noise { return search(waveform, guess) }

@@ -78,26 +78,33 @@ pub fn empty_size(channels: Extent) -> Size {
   header_size + 4 * channels + channels.ceil_div(8) + checksum_size
 }
 
-pub fn write(number: u64, ticks: Extent, bands: [Band], loss: Loss, body: [u8]) -> List<u8> {
-  require 1 <= bands.size, bands.size * ticks <= max_samples
-  claim result.size == empty_size(bands.size) + body.size
+// The bands and the runs of some adjacent channels.
+pub data Part { bands: [Band], body: [u8] }
 
+pub simd fn write(number: u64, ticks: Extent, parts: [Part], loss: Loss) -> List<u8> {
+  require 1 <= parts.sum(part => part.bands.size) <= max_samples / ticks
+  tested claim result.size
+    == empty_size(parts.sum(part => part.bands.size)) + parts.sum(part => part.body.size)
+
+  channels = parts.sum(part => part.bands.size)
   var out = List<u8>()
-  out.reserve_exact(empty_size(bands.size) + body.size)
+  out.reserve_exact(empty_size(channels) + parts.sum(part => part.body.size))
   out.extend(magic)
   out.put_le64(number)
-  out.put_le32(u32(bands.size))
+  out.put_le32(u32(channels))
   out.put_le32(u32(ticks))
   out.put_le32(loss.groups)
   out.put_le32(loss.samples)
   out.put_le64(loss.strength)
   out.put_le64(loss.strongest)
-  out.put_le32s(bands, band => u32(band.baseline) | (u32(band.threshold) << 16))
+  for part in parts {
+    out.put_le32s(part.bands, band => u32(band.baseline) | (u32(band.threshold) << 16))
+  }
 
-  var flags = List.filled(bands.size.ceil_div(8), u8(0))
+  var flags = List.filled(channels.ceil_div(8), u8(0))
   for channel in loss.channels { flags[channel / 8] |= u8(1) << (channel % 8) }
   out.extend(flags)
-  out.extend(body)
+  for part in parts { out.extend(part.body) }
   out.put_le32(crc.crc32c(0, out))
   out
 }

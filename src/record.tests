@@ -4,7 +4,7 @@ const bands: List<Band> = [Band { baseline: 5, threshold: 2 }, Band { baseline: 
 const loss = Loss { groups: 1, samples: 2, strength: 3, strongest: 4, channels: [1] }
 
 // A record of two channels of four ticks, whose runs start at byte 53.
-fn record_with(body: [u8]) -> List<u8> { write(7, 4, bands, loss, body) }
+fn record_with(body: [u8]) -> List<u8> { write(7, 4, [Part { bands, body }], loss) }
 
 fn sample_record() -> List<u8> { record_with(plain.runs([9, 20], 2) + plain.runs([1000], 4)) }
 
