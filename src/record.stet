@@ -130,40 +130,57 @@ pub fn read(record: [u8]) -> Event fails Damaged {
     Band { baseline: u16.wrap(pair), threshold: u16(pair >> 16) }
   })
 
-  var loss = Loss {
+  loss = Loss {
     groups: content.load_le32(20),
     samples: content.load_le32(24),
     strength: content.load_le64(28),
     strongest: content.load_le64(36),
-  }
-
-  for channel in 0..channels {
-    if (content[flags_at + channel / 8] >> (channel % 8)) & 1 == 1 { loss.channels.push(channel) }
+    channels: flagged(content[flags_at..body_at], channels),
   }
 
   stretches = read_stretches(content, body_at, channels, ticks)
   Event { number: content.load_le64(4), ticks, bands, stretches, loss }
 }
 
+// Returns the channels whose flags are set. Any in the padding are ignored.
+fn flagged(flags: [u8], channels: Extent) -> List<Size> {
+  var found = List<Size>()
+  for at in 0..flags.size by 8 {
+    var bits = flags[at..].load_le64_padded()
+    for _ in 0..bits.count_ones() {
+      channel = 8 * at + bits.trailing_zeros()
+      if channel < channels { found.push(channel) }
+      bits &= bits -% 1
+    }
+  }
+
+  found
+}
+
+// A very large record is likely to be unsuppressed, and so to have few stretches for its size.
+const most_reserved = 40_000
+
 // Reads the runs from `start` on, and joins each to the one before if it carries straight on.
 simd fn read_stretches(content: [u8], start: Size, channels: Extent, ticks: Extent) -> List<Stretch>
     fails Damaged {
   claim if succeeds { are_in_order(result, channels, ticks) }
 
-  var stretches = List<Stretch>(), at = start
+  var stretches = List<Stretch>(), at = start, last_end = 0
+  stretches.reserve_exact(min((content.size - start) / runs.usual_size, most_reserved))
   while at < content.size {
     run = runs.read(content[at..]) else fail :bad_run(at)
-    (channel, tick) = (Int(run.position) / ticks, Int(run.position) % ticks)
+    position = Int(run.position)
+    (channel, tick) = (position / ticks, position % ticks)
     if channel >= channels or tick + run.length > ticks { fail :bad_run(at) }
+    if position < last_end { fail :bad_run(at) }
 
-    samples = run.samples[..run.length]
-    if edit stretches.last() is some(last) and (channel, tick) <= (last.channel, last.end()) {
-      if (channel, tick) != (last.channel, last.end()) { fail :bad_run(at) }
-      last.samples.extend(samples)
+    if position == last_end and tick > 0 and edit stretches.last() is some(last) {
+      run.add_to(edit last.samples)
     } else {
-      stretches.push(Stretch { channel, tick, samples })
+      stretches.push(Stretch { channel, tick, samples: run.list() })
     }
 
+    last_end = position + run.length
     at += run.byte_size
   }
 

@@ -72,3 +72,12 @@ test "so is an impossible shape" {
   content.store_le32(16, u32(ticks))
   expect read(with_checksum(content)) fails :bad_header
 }
+
+test "every channel's loss flag is read, and none in the padding" {
+  lost = Loss { channels: [0, 7, 8, 63, 64, 129] }
+  many = List.filled(130, bands[0])
+  var content = write(7, 4, [Part { bands: many, body: [] }], lost)
+  content.truncate(content.size - 4)
+  content[content.size - 1] |= 0b1111_1100
+  expect read(with_checksum(content)).loss == lost
+}

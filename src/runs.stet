@@ -15,6 +15,9 @@ const max_length = 64
 const header_size = 7
 const max_size = header_size + 2 * max_length
 
+// Runs seldom average fewer bytes than this, so it suits a guess at how many there are.
+pub const usual_size = 24
+
 type Length = Int where 1 <= it <= max_length
 type Width = Int where 0 <= it <= 3
 
@@ -107,6 +110,27 @@ inline fn write_run(
 
 // A run that has been read. Its samples are the first `length` of `samples`.
 pub data Run { position: u32, length: Length, samples: [u16; max_length], byte_size: Size }
+
+// These two copy a fixed number of samples and then drop the extra ones, which is much quicker than
+// copying a number that varies.
+pub inline fn Run.list(self) -> List<u16> {
+  var samples = if @length <= 8 {
+    copy @samples[..8]
+  } else if @length <= 48 {
+    copy @samples[..48]
+  } else {
+    copy @samples[..]
+  }
+
+  samples.truncate(@length)
+  samples
+}
+
+pub inline fn Run.add_to(self, edit samples: List<u16>) {
+  size = samples.size + @length
+  samples.extend(@samples)
+  samples.truncate(size)
+}
 
 // Reads the run at the start of `input`. Returns none if it's incomplete, or has a sample that's
 // over 65,535.

@@ -159,7 +159,7 @@ pub fn Section.own_bands(self) -> [Band] { @bands[@first - @first_scanned..@end 
 // needs them, so they're read back instead of being kept.
 pub simd fn Section.pieces(self, settings: Settings, body: [u8]) -> List<Piece> {
   var pieces = List<Piece>(), at: Size = 0
-  pieces.reserve(body.size / 24)
+  pieces.reserve(body.size / runs.usual_size)
   while at < body.size {
     run = runs.read(body[at..]) else panic("a section can't read its own run")
     (channel, start) = (Int(run.position) / settings.ticks, Int(run.position) % settings.ticks)
