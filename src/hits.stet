@@ -1,4 +1,5 @@
 // Finds the hits, which are the samples that are too far from their baseline to be noise.
+import hint
 import masks
 import ./mask { Mask }
 
@@ -11,8 +12,25 @@ pub data Band { baseline: u16, threshold: u16 }
 // Which samples count as hits, and how many ticks are kept before and after each.
 pub data Trigger { polarity: Polarity, lead_in: Size, tail: Size }
 
-// Marks the window around each hit of a waveform, whose first sample is bit `offset` of the mask.
-pub inline fn mark(waveform: [u16], band: Band, trigger: Trigger, edit marks: Mask, offset: Size) {
+// Marks the window around each hit in some adjacent channels, which are one for each band, from
+// `first` on. The mask has a bit for each of `samples`.
+pub simd fn mark(
+  samples: [u16],
+  ticks: Size,
+  first: Size,
+  bands: [Band],
+  trigger: Trigger,
+  edit marks: Mask,
+) {
+  hint.no_inline()
+  var offset: Size = first * ticks
+  for band in bands {
+    mark_one(samples[offset..offset + ticks], band, trigger, edit marks, offset)
+    offset += ticks
+  }
+}
+
+inline fn mark_one(waveform: [u16], band: Band, trigger: Trigger, edit marks: Mask, offset: Size) {
   // Starting where the last window ended keeps this linear, however long the windows are.
   var done = 0
   each_block_with_hits(waveform, band, trigger.polarity, (at, found) => {

@@ -3,7 +3,7 @@ import ./mask { drawn, mask_of }
 
 fn hits_of(waveform: [u16], band: Band, polarity: Polarity) -> List<u64> {
   var marks = Mask.new(waveform.size), row = List.filled(waveform.size.ceil_div(64), u64(0))
-  mark(waveform, band, Trigger { polarity, lead_in: 0, tail: 0 }, edit marks, 0)
+  mark(waveform, waveform.size, 0, [band], Trigger { polarity, lead_in: 0, tail: 0 }, edit marks)
   for word in marks.used_words() { row[word.start / 64] = word.bits }
   row
 }
@@ -33,11 +33,8 @@ test "each bit follows its sample" (part: List<u16>, band: Band, polarity: Polar
 fn marks_of(hits: plain.Grid, lead_in: Size, tail: Size, reach: Size) -> Mask {
   (ticks, trigger) = (hits[0].size, Trigger { polarity: :both, lead_in, tail })
   var marks = Mask.new(hits.size * ticks)
-  for channel, flags in hits {
-    waveform = flags.map(flag => u16(Int(flag)))
-    mark(waveform, Band { baseline: 0, threshold: 0 }, trigger, edit marks, channel * ticks)
-  }
-
+  bands = hits.map(_ => Band { baseline: 0, threshold: 0 })
+  mark(hits.flatten().map(flag => u16(Int(flag))), ticks, 0, bands, trigger, edit marks)
   marks.spread(ticks, reach)
   marks
 }

@@ -21,24 +21,49 @@ pub const unknown = Level { baseline: 0, noise: 0.0 }
 // A median, with how many items are less than it, and how many are at most it.
 type Median { value: u16, below: Int, at_most: Int }
 
-// The guess only changes how long this takes. The channel's last level is a good one.
-pub inline fn estimate(waveform: [u16], guess: Level = unknown) -> Level {
-  require not waveform.is_empty()
+// `update` takes up to this many channels at a time.
+pub const max_batch = 16
 
-  if guess.noise > max_tallied_noise { return search(waveform, guess) }
-  tally = Tally.of(waveform, around: guess.baseline)
-  tally.level() else search(waveform, tally.better_guess(waveform, guess))
-}
-
-// How many of a waveform's `size` samples are above each of the eight values from `low` on.
-type Tally { size: Size, low: u16, above: [Int; 8] }
+// How many of a waveform's samples are above each of eight values around its last baseline.
+pub type Tally = [Int; 8]
 
 // Eight values are enough for a median deviation of up to 2, which is a noise of up to 3.7.
 const max_tallied_noise = 3.8
 
-inline fn Tally.of(waveform: [u16], around: u16) -> Tally {
-  // With `saturating_sub` here, the compiler would subtract `low` in 64-bit lanes.
-  (size, low) = (waveform.size, around - min(around, 4))
+// Sets the levels of some adjacent channels. Their old levels only change how long this takes, and
+// `tallies` is scratch space.
+pub simd fn update(
+  waveforms: [u16],
+  ticks: u32,
+  edit levels: [Level],
+  edit tallies: [Tally; max_batch],
+) {
+  require ticks > 0, levels.size <= max_batch
+
+  hint.no_inline()
+  for index, level in levels {
+    if level.noise > max_tallied_noise { continue }
+    tallies[index] = tally(waveforms.chunk(index, ticks), level.lowest_tallied())
+  }
+
+  // Each channel's arithmetic is one long chain. In a loop of their own, several chains overlap.
+  for index, edit level in levels {
+    if level.noise > max_tallied_noise {
+      level = search(waveforms.chunk(index, ticks), level)
+    } else if solve(tallies[index], level.lowest_tallied(), ticks) is some(found) {
+      level = found
+    } else {
+      waveform = waveforms.chunk(index, ticks)
+      level = search(waveform, better_guess(tallies[index], waveform, level))
+    }
+  }
+}
+
+// With `saturating_sub` here, the compiler would subtract the result in 64-bit lanes.
+fn Level.lowest_tallied(self) -> u16 { @baseline - min(@baseline, 4) }
+
+inline fn tally(waveform: [u16], low: u16) -> Tally {
+  size = waveform.size
   var above = [0; 8], at: Size = 0
   while at + 64 <= size {
     tally_block(waveform[at..at + 64], low, u64.max_value(), edit above)
@@ -55,7 +80,7 @@ inline fn Tally.of(waveform: [u16], around: u16) -> Tally {
     tally_block(waveform[size - 64..], low, u64.max_value() <<% (at + 64 - size), edit above)
   }
 
-  Tally { size, low, above }
+  above
 }
 
 // Lane k of row j is all ones if bit j of k is zero.
@@ -93,40 +118,30 @@ inline fn tally_block(block: [u16], low: u16, wanted: u64, edit above: [Int; 8])
 
 inline fn majority(a: u64, b: u64, c: u64) -> u64 { (a & c) | (b & (a | c)) }
 
-// Returns how many of the eight values are below the median.
-inline fn Tally.median_offset(self) -> Int {
-  (above, half) = (@above, @size / 2)
-  var is_below = u8(0)
-  for k in 0..8 {
-    is_below |= if above[k] > half { u8(1) << k } else { 0 }
-  }
+// Returns the level of a waveform of `size` samples, from its tally of the values from `low` on.
+// Returns none if the level depends on other values.
+inline fn solve(above: Tally, low: u16, size: Size) -> Level? {
+  // This is how many of the eight values are below the median.
+  middle = 3 + Int(above[3] > size / 2) + Int(above[4] > size / 2)
+  if above[2] <= size / 2 or above[5] > size / 2 { return none }
 
-  is_below.count_ones()
+  // These are the numbers of samples that are at most 0, 1 and 2 from the median.
+  equal = above[middle - 1] - above[middle]
+  within_one = above[middle - 2] - above[middle + 1]
+  within_two = above[middle - 3] - above[middle + 2]
+  half = size.ceil_div(2)
+  if within_two < half { return none }
+
+  value = Int(equal < half) + Int(within_one < half)
+  at_most = above[middle - 1 - value] - above[middle + value]
+  below = max(above[middle - value] - above[middle - 1 + value], 0)  // None are below 0.
+  deviation = Median { value: u16(value), below, at_most }
+  Level { baseline: low + u16(middle), noise: sigmas_per_median * interpolate(deviation, size) }
 }
 
-// Returns none if the level depends on values that weren't tallied.
-inline fn Tally.level(self) -> Level? {
-  middle = @median_offset()
-  if not (3 <= middle <= 5) { return none }
-
-  // These are the numbers of samples that are less than 0, 1, 2 and 3 from the median.
-  var nearer = [0; 4]
-  for reach in 0..3 {
-    nearer[reach + 1] = @above[middle - 1 - reach] - @above[middle + reach]
-  }
-
-  half = @size.ceil_div(2)
-  if nearer[3] < half { return none }
-
-  value = Int(nearer[1] < half) + Int(nearer[2] < half)
-  deviation = Median { value: u16(value), below: nearer[value], at_most: nearer[value + 1] }
-  Level { baseline: @low + u16(middle), noise: sigmas_per_median * interpolate(deviation, @size) }
-}
-
-// If the median is nowhere near the guess, as in a first event, almost any sample is nearer.
-inline fn Tally.better_guess(self, waveform: [u16], guess: Level) -> Level {
-  is_far = @above[0] == 0 or @above[7] == @size
-  Level { ..guess, baseline: if is_far { waveform[0] } else { @low + u16(@median_offset()) } }
+// If no sample is near the old baseline, as in a first event, almost any sample is a better guess.
+fn better_guess(above: Tally, waveform: [u16], guess: Level) -> Level {
+  if above[0] == above[7] { Level { ..guess, baseline: waveform[0] } } else { guess }
 }
 
 // Finds any level. From a good guess, each median takes two passes.

@@ -6,6 +6,12 @@ fn gaussian(baseline: F64, sigma: F64) -> List<u16> {
   List.filled_by(4000, _ => u16((baseline + sigma * rng.normal()).round().to_int_clamped(0, 4095)))
 }
 
+fn estimate(waveform: [u16], guess: Level = unknown) -> Level {
+  var found = [guess], tallies = [[0; 8]; max_batch]
+  update(waveform, u32(waveform.size), edit found, edit tallies)
+  found[0]
+}
+
 test "a level, worked by hand" {
   // The deviations are 0, 1, 1, 2 and 890. Half of five is three quarters of the way through the
   // 1s.
@@ -65,7 +71,8 @@ test "so does a quiet waveform near the guess, even at the ends of the range" (s
 
 test "one tally is enough for up to three counts of noise, and a drift of one" {
   waveform = gaussian(900.0, each(0.0, 1.0, 2.0, 3.0))
-  level = Tally.of(waveform, around: each(u16(899), 900, 901)).level() else panic("it wasn't")
+  low = Level { baseline: each(u16(899), 900, 901), noise: 0.0 }.lowest_tallied()
+  level = solve(tally(waveform, low), low, waveform.size) else panic("it wasn't")
   expect (level.baseline, level.noise) == plain.level(waveform)
 }
 

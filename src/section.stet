@@ -17,29 +17,34 @@ pub type Section {
   first_scanned: Size,
   // There's a band for each scanned channel, and a level for each of those that it doesn't write.
   bands: List<Band>,
-  outer_levels: List<Level>,
+  levels_before: List<Level>,
+  levels_after: List<Level>,
 }
 
 // Smaller sections would spend too much of their time on starting and finishing.
-const min_samples = 32 * 1024
+const min_samples = 128 * 1024
+
+// Short waveforms are measured in batches of about this many samples.
+const batch_samples = 2048
 
 // Returns how many channels each section should write.
 pub fn best_width(settings: Settings) -> Size {
   // Scanning the neighbors should add little, but there should be enough sections to share out.
   Settings { channels, ticks, .. } = settings
   reach = min(settings.neighbors, channels)
-  min(max(min_samples.ceil_div(ticks), (channels / 16).clamp(4 * reach, 32 * reach)), channels)
+  min(max(min_samples.ceil_div(ticks), (channels / 16).clamp(4 * reach, 64 * reach)), channels)
 }
 
 pub fn Section.new(settings: Settings, first: Size, end: Size) -> Section {
   first_scanned = max(first - settings.neighbors, 0)
-  scanned = min(end + settings.neighbors, settings.channels) - first_scanned
+  end_scanned = min(end + settings.neighbors, settings.channels)
   Section {
     first,
     end,
     first_scanned,
-    bands: List.filled(scanned, Band { baseline: 0, threshold: 0 }),
-    outer_levels: List.filled(scanned - (end - first), levels.unknown),
+    bands: List.filled(end_scanned - first_scanned, Band { baseline: 0, threshold: 0 }),
+    levels_before: List.filled(first - first_scanned, levels.unknown),
+    levels_after: List.filled(end_scanned - end, levels.unknown),
   }
 }
 
@@ -51,30 +56,45 @@ pub simd fn Section.calibrate(
   samples: [u16],
   edit own_levels: [Level],
 ) {
-  for row in 0..@bands.size {
-    @measure(settings, row, samples.chunk(@first_scanned + row, settings.ticks), edit own_levels)
-  }
+  @measure(settings, samples[@first_scanned * settings.ticks..], edit own_levels, (_, _) => {})
 }
 
+// Calls `then` with the first row and the bands of each batch of channels, while their samples are
+// still in the nearest cache. Rows are counted from `first_scanned`.
 inline fn Section.measure(
   edit self,
   settings: Settings,
-  row: Size,
-  waveform: [u16],
+  scanned: [u16],
   edit own_levels: [Level],
+  then: fn(Size, [Band]),
 ) {
-  own = row - (@first - @first_scanned)
-  edit level = if 0 <= own < own_levels.size {
-    own_levels[own]
-  } else {
-    @outer_levels[if own < 0 { row } else { row - own_levels.size }]
+  ticks = settings.ticks
+  batch_size = (batch_samples / ticks).clamp(1, levels.max_batch)
+  var tallies = [[0; 8]; levels.max_batch], row: Size = 0
+  for side in 0..3 {
+    edit found = if side == 0 {
+      @levels_before[..]
+    } else if side == 1 {
+      own_levels
+    } else {
+      @levels_after[..]
+    }
+
+    for index in 0..found.size by batch_size {
+      edit batch = found[index..min(index + batch_size, found.size)]
+      levels.update(scanned[row * ticks..], u32(ticks), edit batch, edit tallies)
+      edit bands = @bands[row..row + batch.size]
+      for k, level in batch { bands[k] = band_of(settings, level) }
+      then(row, bands)
+      row += batch.size
+    }
   }
+}
 
-  level = levels.estimate(waveform, guess: level)
-
+fn band_of(settings: Settings, level: Level) -> Band {
   // No sample is more than 65,535 from its baseline, so a higher threshold would mean the same.
   threshold = u16((settings.sigmas * level.noise).to_int_clamped(0, 65_535))
-  @bands[row] = Band { baseline: level.baseline, threshold: max(threshold, settings.min_threshold) }
+  Band { baseline: level.baseline, threshold: max(threshold, settings.min_threshold) }
 }
 
 // Returns the runs of the section's marked samples.
@@ -105,16 +125,12 @@ simd fn Section.mark(
   Settings { ticks, polarity, lead_in, tail, .. } = settings
   trigger = Trigger { polarity, lead_in, tail }
   var marks = Mask.new(scanned.size)
-
-  // Measuring is one channel ahead, so that the search for hits doesn't wait for its arithmetic.
-  for row in -1..@bands.size {
-    if not is_calibrated and row + 1 < @bands.size {
-      @measure(settings, row + 1, scanned.chunk(row + 1, ticks), edit own_levels)
-    }
-
-    if row >= 0 {
-      hits.mark(scanned.chunk(row, ticks), @bands[row], trigger, edit marks, row * ticks)
-    }
+  if is_calibrated {
+    hits.mark(scanned, ticks, 0, @bands, trigger, edit marks)
+  } else {
+    @measure(settings, scanned, edit own_levels, (row, bands) => {
+      hits.mark(scanned, ticks, row, bands, trigger, edit marks)
+    })
   }
 
   marks
