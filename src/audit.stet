@@ -1,4 +1,6 @@
 // Compares a suppressed event with the samples that it came from.
+import parallel
+import ./hits { Band }
 import ./record { Event }
 
 pub data Audit {
@@ -14,28 +16,45 @@ pub data Audit {
 pub fn compare(event: Event, samples: [u16]) -> Audit {
   require samples.size == event.channels() * event.ticks
 
-  var found = Audit {}, next: Size = 0
-  for channel, band in event.bands {
-    waveform = samples.chunk(channel, event.ticks)
-    var tick = 0
-    while event.stretches.get(next) is some(stretch) and stretch.channel == channel {
-      found.add_left_out(waveform[tick..stretch.tick], band.baseline, band.threshold)
-      for k, kept in stretch.samples { found.wrong += Int(kept != waveform[stretch.tick + k]) }
-      tick = stretch.end()
-      next += 1
-    }
+  width = record.part_samples.ceil_div(event.ticks)
+  parts = parallel.filled_by(event.channels().ceil_div(width), index => {
+    compare_channels(event, samples, index * width, min((index + 1) * width, event.channels()))
+  })
 
-    found.add_left_out(waveform[tick..], band.baseline, band.threshold)
+  var found = Audit {}
+  for part in parts {
+    found.wrong += part.wrong
+    found.missed += part.missed
+    found.largest_left_out = max(found.largest_left_out, part.largest_left_out)
   }
 
   found
 }
 
-simd fn Audit.add_left_out(edit self, samples: [u16], baseline: u16, threshold: u16) {
+fn compare_channels(event: Event, samples: [u16], first: Size, end: Size) -> Audit {
+  stretches = record.stretches_in(event, first, end)
+  var found = Audit {}, next: Size = 0
+  for channel in first..end {
+    (waveform, band) = (samples.chunk(channel, event.ticks), event.bands[channel])
+    var tick = 0
+    while stretches.get(next) is some(stretch) and stretch.channel == channel {
+      found.add_left_out(waveform[tick..stretch.tick], band)
+      for k, kept in stretch.samples { found.wrong += Int(kept != waveform[stretch.tick + k]) }
+      tick = stretch.end()
+      next += 1
+    }
+
+    found.add_left_out(waveform[tick..], band)
+  }
+
+  found
+}
+
+simd fn Audit.add_left_out(edit self, samples: [u16], band: Band) {
   var missed = 0, largest = u16(0)
   for sample in samples {
-    distance = max(sample, baseline) - min(sample, baseline)
-    missed += Int(distance > threshold)
+    distance = max(sample, band.baseline) - min(sample, band.baseline)
+    missed += Int(distance > band.threshold)
     largest = max(largest, distance)
   }
 

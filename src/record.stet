@@ -196,6 +196,43 @@ pub fn Event.channels(self) -> Size { @bands.size }
 // kept. A small record can stand for 8 GiB of samples, so check `channels()` and `ticks` first if
 // you don't trust its source.
 pub fn Event.expand(self) -> List<u16> {
+  tested claim never panics
+  tested claim result.size == @bands.size * @ticks
+  tested claim every stretch in @stretches { is_placed(stretch, @ticks, result) }
+
+  if @bands.size * @ticks < min_parallel_samples { return @expand_in_order() }
+  @expand_in_parts(width: part_samples.ceil_div(@ticks))
+}
+
+// The cores need a list that's already filled. A large one comes zeroed from the system, but
+// clearing a smaller one takes about as long as expanding into it.
+const min_parallel_samples = 12 << 20
+
+// This is about how many samples a core is given at a time.
+pub const part_samples = 64 * 1024
+
+// Expands `width` channels at a time, on all cores.
+fn Event.expand_in_parts(self, width: Size) -> List<u16> {
+  var samples = List.filled(@bands.size * @ticks, u16(0))
+  samples.parallel_chunks(width * @ticks, (start, edit part) => {
+    (first, count) = (start / @ticks, part.size / @ticks)
+    for row in 0..count { part.chunk(row, @ticks).fill(@bands[first + row].baseline) }
+    for stretch in stretches_in(self, first, first + count) {
+      edit waveform = part.chunk(stretch.channel - first, @ticks)
+      waveform[stretch.tick..stretch.end()].copy_from(stretch.samples)
+    }
+  })
+
+  samples
+}
+
+// Returns the stretches of the channels `first..end`.
+pub fn stretches_in(event: Event, first: Size, end: Size) -> [Stretch] {
+  rest = event.stretches[event.stretches.partition_point(stretch => stretch.channel < first)..]
+  rest[..rest.partition_point(stretch => stretch.channel < end)]
+}
+
+fn Event.expand_in_order(self) -> List<u16> {
   claim never panics
   claim result.size == @bands.size * @ticks
   claim every stretch in @stretches { is_placed(stretch, @ticks, result) }

@@ -37,6 +37,22 @@ test "a record reads back, and expands with baselines in its gaps" {
   expect event.expand() == [5, 5, 9, 20, 1000, 300, 300, 300]
 }
 
+test "expanding in parts gives the same samples" (kept: List<u16?>, more_ticks: u8) {
+  (ticks, width) = (Int(more_ticks) % 5 + 1, each(1, 2, 3))
+  many = List.filled_by(kept.size / ticks + 1, channel => Band {
+    baseline: u16.wrap(channel),
+    threshold: 0,
+  })
+
+  var body = List<u8>()
+  for position, sample in kept {
+    if sample is some(value) { body.extend(plain.runs([value], position)) }
+  }
+
+  event = read(write(7, ticks, [Part { bands: many, body }], Loss {}))
+  expect event.expand_in_parts(width) == event.expand_in_order()
+}
+
 test "runs that follow each other are joined" {
   event = read(record_with(plain.runs([1], 0) + plain.runs([2], 1) + plain.runs([3], 3)))
   expect event.stretches.map(stretch => stretch.samples) == [[1, 2], [3]]

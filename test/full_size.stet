@@ -5,7 +5,7 @@ import ../demo/detector
 import ./plain
 
 fn main() {
-  compare_with_plain(channels: 4096, ticks: 2000, pulses: 1000)
+  compare_with_plain(channels: 4096, ticks: 3100, pulses: 1000)
   compare_with_plain(channels: 100_000, ticks: 20, pulses: 1000)
   compare_with_plain(channels: 3, ticks: 1_000_003, pulses: 1000)
   drop_millions_of_groups()
@@ -26,6 +26,13 @@ fn compare_with_plain(channels: quiet.Extent, ticks: quiet.Extent, pulses: Size)
   confirm(quiet.read(whole).expand() == samples, "an unsuppressed event comes back whole")
   found = quiet.audit(quiet.read(output.record), samples)
   confirm(found.wrong == 0 and found.missed == 0, "every hit comes back exactly")
+
+  inverted = samples.map(sample => ~sample)
+  event = quiet.read(output.record)
+  confirm(
+    quiet.audit(event, inverted) == plain.audit(event, inverted),
+    "an audit sees every sample",
+  )
 
   tight = Settings { ..roomy, budget: output.record.size - 500 }
   suppressor = Suppressor.new(tight)

@@ -1,7 +1,7 @@
 // The plain version, which the tests compare the package with. It's written to be obviously right,
 // a sample at a time, and calls none of the package's code.
 import crc
-import ../quiet { Band, Loss, Settings }
+import ../quiet { Audit, Band, Event, Loss, Settings }
 
 // Returns the record of an event.
 pub fn suppress(settings: Settings, number: u64, samples: [u16]) -> List<u8> {
@@ -85,6 +85,29 @@ fn record(number: u64, waveforms: [[u16]], bands: [Band], marked: Grid, loss: Lo
 
   out.put_le32(crc.crc32c(0, out))
   out
+}
+
+// Compares each sample with the one that was kept in its place, or else with its baseline.
+pub fn audit(event: Event, samples: [u16]) -> Audit {
+  var kept = List<u16?>.filled(samples.size, none), found = Audit {}
+  for stretch in event.stretches {
+    for k, sample in stretch.samples {
+      kept[stretch.channel * event.ticks + stretch.tick + k] = sample
+    }
+  }
+
+  for position, sample in samples {
+    if kept[position] is some(value) {
+      found.wrong += Int(value != sample)
+    } else {
+      quiet = event.bands[position / event.ticks]
+      distance = (Int(sample) - quiet.baseline).abs()
+      found.missed += Int(distance > quiet.threshold)
+      found.largest_left_out = max(found.largest_left_out, distance)
+    }
+  }
+
+  found
 }
 
 // Returns a waveform's baseline and noise.
