@@ -69,7 +69,7 @@ WrongSize is Shown {
 // check event has. The budget doesn't apply to it.
 pub data Output { record: List<u8>, unsuppressed: List<u8>? }
 
-// Suppresses a series of events that have the same shape.
+// Suppresses a series of events that have the same shape, and reuses its working memory.
 pub type Suppressor {
   pub readonly settings: Settings,
   // Each channel's level in the last event, or in the one that it was calibrated with.
@@ -79,6 +79,10 @@ pub type Suppressor {
   // Each section but the last has `width` channels.
   width: Size,
   sections: List<Section>,
+  // These have an item for each section. They're kept between events, since blocks that one thread
+  // allocates and another frees would pile up in the threads' heaps.
+  bodies: List<List<u8>>,
+  surveys: List<budget.Survey> = [],
 }
 
 pub fn Suppressor.new(settings: Settings) -> Suppressor fails BadSettings {
@@ -91,13 +95,15 @@ pub fn Suppressor.new(settings: Settings) -> Suppressor fails BadSettings {
 
 // The width only changes how long an event takes.
 fn Suppressor.with_sections_of(width: Size, settings: Settings) -> Suppressor {
+  count = settings.channels.ceil_div(width)
   Suppressor {
     settings,
     levels: List.filled(settings.channels, levels.unknown),
     width,
-    sections: List.filled_by(settings.channels.ceil_div(width), index => {
+    sections: List.filled_by(count, index => {
       Section.new(settings, index * width, min((index + 1) * width, settings.channels))
     }),
+    bodies: List.filled(count, List<u8>()),
   }
 }
 
@@ -108,17 +114,17 @@ pub fn Suppressor.suppress(edit self, number: u64, samples: [u16]) -> Output fai
 
   (settings, width, is_calibrated) = (@settings, @width, @is_calibrated)
   check_size(samples, settings.channels * settings.ticks)
-  var bodies = List.filled(@sections.size, List<u8>())
+  edit bodies = @bodies[..]
   edit sections = @sections[..]
   edit all_levels = @levels[..]
   parallel.each_index(sections.size, index => {
     edit own_levels = all_levels.chunk_up_to(index, width)
-    bodies[index] = sections[index].suppress(settings, samples, is_calibrated, edit own_levels)
+    sections[index].suppress(settings, samples, is_calibrated, edit own_levels, edit bodies[index])
   })
 
-  loss = @fit_budget(edit bodies)
+  loss = @fit_budget()
   Output {
-    record: @write(number, bodies, loss),
+    record: @write(number, @bodies, loss),
     unsuppressed: if @count_event() { @write_whole(number, samples) } else { none },
   }
 }
@@ -152,14 +158,18 @@ fn check_size(samples: [u16], expected: Size) fails WrongSize {
   if samples.size != expected { fail WrongSize { expected, found: samples.size } }
 }
 
-fn Suppressor.fit_budget(self, edit bodies: [List<u8>]) -> Loss {
+fn Suppressor.fit_budget(edit self) -> Loss {
   room = @settings.budget - record.empty_size(@settings.channels)
-  if bodies.sum(body => body.size) <= room { return Loss {} }
+  if @bodies.sum(body => body.size) <= room { return Loss {} }
 
   // With no neighbors, channels have nothing to do with each other.
-  budget.trim(edit bodies, room, crosses_channels: @settings.neighbors > 0, (index, body) => {
-    @sections[index].pieces(@settings, body)
-  })
+  budget.trim(
+    edit @bodies,
+    edit @surveys,
+    room,
+    crosses_channels: @settings.neighbors > 0,
+    (index, body) => { @sections[index].pieces(@settings, body) },
+  )
 }
 
 fn Suppressor.write(self, number: u64, bodies: [List<u8>], loss: Loss) -> List<u8> {

@@ -11,11 +11,18 @@ fn Group.add(edit self, other: Group) {
   @byte_size += other.byte_size
 }
 
-// The groups of one section, some of which may carry on into other sections. `labels` has the
-// number of each piece's group.
-type Survey { pieces: List<Piece>, labels: List<Size>, totals: List<Group> }
+// The groups of one section, some of which may carry on into other sections. There's a member for
+// each piece, but only the pieces of the first and last channels that have any are kept whole.
+pub type Survey {
+  totals: List<Group> = [],
+  members: List<Member> = [],
+  top: List<Piece> = [],
+  bottom: List<Piece> = [],
+}
 
-fn Survey.of(take pieces: List<Piece>, crosses_channels: Bool) -> Survey {
+type Member { channel: u32, group: u32, byte_size: Size }
+
+fn Survey.update(edit self, pieces: [Piece], crosses_channels: Bool) {
   labels = if crosses_channels {
     groups.label(pieces)
   } else {
@@ -29,10 +36,32 @@ fn Survey.of(take pieces: List<Piece>, crosses_channels: Bool) -> Survey {
     totals[number].add(Group { number, strength, samples: end - start, byte_size })
   }
 
-  Survey { pieces, labels, totals }
+  last = pieces.size - 1
+  overwrite(edit @totals, totals)
+  overwrite(
+    edit @top,
+    pieces[..pieces.partition_point(piece => piece.channel == pieces[0].channel)],
+  )
+  overwrite(
+    edit @bottom,
+    pieces[pieces.partition_point(piece => piece.channel < pieces[last].channel)..],
+  )
+
+  @members.clear()
+  @members.reserve_exact(pieces.size)
+  for index, piece in pieces {
+    Piece { channel, byte_size, .. } = piece
+    @members.push(Member { channel: u32(channel), group: u32(labels[index]), byte_size })
+  }
 }
 
-simd fn empty_groups(labels: [Size]) -> List<Group> {
+fn overwrite<T: Plain>(edit list: List<T>, items: [T]) {
+  list.clear()
+  list.reserve_exact(items.size)
+  list.extend(items)
+}
+
+fn empty_groups(labels: [Size]) -> List<Group> {
   var last = -1
   for label in labels { last = max(last, label) }
   List.filled_by(last + 1, number => Group { number })
@@ -40,8 +69,10 @@ simd fn empty_groups(labels: [Size]) -> List<Group> {
 
 // Drops the weakest groups' runs from the sections' bodies until they fit in `room` between them,
 // and returns what was lost. `pieces_of` is given a section's index and its body.
+// `surveys` is scratch space.
 pub fn trim(
   edit bodies: [List<u8>],
+  edit surveys: List<Survey>,
   room: Size,
   crosses_channels: Bool,
   pieces_of: pure fn(Size, [u8]) -> List<Piece>,
@@ -49,8 +80,10 @@ pub fn trim(
   require not bodies.is_empty()
   tested claim bodies.sum(body => body.size) <= room
 
-  surveys = parallel.filled_by(bodies.size, index => {
-    Survey.of(pieces_of(index, bodies[index]), crosses_channels)
+  surveys.truncate(bodies.size)
+  surveys.grow_to(bodies.size, Survey {})
+  surveys.parallel_each((index, edit survey) => {
+    survey.update(pieces_of(index, bodies[index]), crosses_channels)
   })
 
   // The sections' groups are numbered one after another, and `labels` turns those numbers into the
@@ -88,12 +121,11 @@ fn join_sections(edit forest: Forest, surveys: [Survey], starts: [Size]) {
 }
 
 // Returns the numbers of a group of this section and one of the next, wherever two touch.
-fn Survey.contacts(self, next: Survey) -> List<(Size, Size)> {
-  top = next.pieces.first() else return []
-  from = @pieces.partition_point(piece => piece.channel + 1 < top.channel)
-  var pairs = List<(Size, Size)>()
-  groups.each_contact(@pieces[from..], next.pieces, (upper, lower) => {
-    pairs.push((@labels[from + upper], next.labels[lower]))
+fn Survey.contacts(self, next: Survey) -> List<(u32, u32)> {
+  from = @members.size - @bottom.size
+  var pairs = List<(u32, u32)>()
+  groups.each_contact(@bottom, next.top, (upper, lower) => {
+    pairs.push((@members[from + upper].group, next.members[lower].group))
   })
 
   pairs
@@ -102,8 +134,8 @@ fn Survey.contacts(self, next: Survey) -> List<(Size, Size)> {
 // Removes the lost groups' runs from the section's body, and returns the channels that lost any.
 fn Survey.remove(self, edit body: List<u8>, is_lost: [Bool]) -> List<Size> {
   var channels = List<Size>(), from: Size = 0, to: Size = 0
-  for index, piece in @pieces {
-    if not is_lost[@labels[index]] {
+  for piece in @members {
+    if not is_lost[piece.group] {
       body.copy_items(from, to, piece.byte_size)
       to += piece.byte_size
     } else if channels.last() != piece.channel {

@@ -85,7 +85,16 @@ pub simd fn Mask.used_words(self) -> List<Word> {
   used.reserve(min(@words.size, 256))
   for index in 0..@words.size / 64 {
     words = @words.chunk(index, 64)
-    var left = masks.bitmask_x64(k => words[k] != 0)
+    var left = u64(0)
+    for eighth in 0..8 {
+      var bits = u8(0)
+      for k in 0..8 {
+        bits |= if words[8 * eighth + k] != 0 { u8(1) << k } else { 0 }
+      }
+
+      left |= u64(bits) << (8 * eighth)
+    }
+
     while left != 0 {
       k = masks.first_set_bit(left)
       used.push(Word { start: 64 * (64 * index + k), bits: words[k] })

@@ -97,21 +97,25 @@ fn band_of(settings: Settings, level: Level) -> Band {
   Band { baseline: level.baseline, threshold: max(threshold, settings.min_threshold) }
 }
 
-// Returns the runs of the section's marked samples.
+// Sets `body` to the runs of the section's marked samples.
 pub fn Section.suppress(
   edit self,
   settings: Settings,
   samples: [u16],
   is_calibrated: Bool,
   edit own_levels: [Level],
-) -> List<u8> {
+  edit body: List<u8>,
+) {
   ticks = settings.ticks
   origin = @first_scanned * ticks
   scanned = samples[origin..origin + @bands.size * ticks]
   var marks = @mark(settings, scanned, is_calibrated, edit own_levels)
   marks.spread(ticks, settings.neighbors)
   marks.keep_only(@first * ticks - origin, @end * ticks - origin)
-  encode(scanned, ticks, origin, marks.used_words())
+  encoded = encode(scanned, ticks, origin, marks.used_words())
+  body.clear()
+  body.reserve_exact(encoded.size)
+  body.extend(encoded)
 }
 
 // Marks the window around each hit. This is the only stage that reads every sample.
@@ -155,7 +159,8 @@ simd fn encode(scanned: [u16], ticks: record.Extent, origin: Size, marks: [mask.
     }
   }
 
-  copy out[..size]
+  out.truncate(size)
+  out
 }
 
 // Returns the runs of all of the section's samples.
