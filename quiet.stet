@@ -109,7 +109,7 @@ fn Suppressor.with_sections_of(width: Size, settings: Settings) -> Suppressor {
 
 // Returns the record of an event. `number` is only a label, which the record carries.
 pub fn Suppressor.suppress(edit self, number: u64, samples: [u16]) -> Output fails WrongSize {
-  tested claim fails == (samples.size != old @settings.channels * old @settings.ticks)
+  claim fails == (samples.size != old @settings.channels * old @settings.ticks)
   tested claim if succeeds { result.record.size <= old @settings.budget }
 
   (settings, width, is_calibrated) = (@settings, @width, @is_calibrated)

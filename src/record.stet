@@ -168,6 +168,11 @@ simd fn read_stretches(content: [u8], start: Size, channels: Extent, ticks: Exte
   var stretches = List<Stretch>(), at = start, last_end = 0
   stretches.reserve_exact(min((content.size - start) / runs.usual_size, most_reserved))
   while at < content.size {
+    invariant are_in_order(stretches, channels, ticks)
+    invariant if stretches.last() is some(latest) {
+      latest.end() > 0 and last_end == latest.channel * ticks + latest.end()
+    }
+
     run = runs.read(content[at..]) else fail :bad_run(at)
     position = Int(run.position)
     (channel, tick) = (position / ticks, position % ticks)
@@ -177,6 +182,12 @@ simd fn read_stretches(content: [u8], start: Size, channels: Extent, ticks: Exte
     if position == last_end and tick > 0 and edit stretches.last() is some(last) {
       run.add_to(edit last.samples)
     } else {
+      prove position == channel * ticks + tick
+      prove if stretches.last() is some(latest) { latest.channel <= channel }
+      prove if stretches.last() is some(latest) and latest.channel == channel {
+        latest.end() < tick
+      }
+
       stretches.push(Stretch { channel, tick, samples: run.list() })
     }
 
@@ -196,8 +207,8 @@ pub fn Event.channels(self) -> Size { @bands.size }
 // kept. A small record can stand for 8 GiB of samples, so check `channels()` and `ticks` first if
 // you don't trust its source.
 pub fn Event.expand(self) -> List<u16> {
-  tested claim never panics
-  tested claim result.size == @bands.size * @ticks
+  claim never panics
+  claim result.size == @bands.size * @ticks
   tested claim every stretch in @stretches { is_placed(stretch, @ticks, result) }
 
   if @bands.size * @ticks < min_parallel_samples { return @expand_in_order() }
@@ -213,6 +224,8 @@ pub const part_samples = 64 * 1024
 
 // Expands `width` channels at a time, on all cores.
 fn Event.expand_in_parts(self, width: Size) -> List<u16> {
+  require 1 <= width <= part_samples
+
   var samples = List.filled(@bands.size * @ticks, u16(0))
   samples.parallel_chunks(width * @ticks, (start, edit part) => {
     (first, count) = (start / @ticks, part.size / @ticks)

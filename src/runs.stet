@@ -135,7 +135,7 @@ pub inline fn Run.add_to(self, edit samples: List<u16>) {
 // Reads the run at the start of `input`. Returns none if it's incomplete, or has a sample that's
 // over 65,535.
 pub inline fn read(input: [u8]) -> Run? {
-  tested claim if result is some(run) { header_size <= run.byte_size <= input.size }
+  claim if result is some(run) { header_size <= run.byte_size <= input.size }
 
   if input.size < header_size { return none }
   length: Length = Int(input[4]) % max_length + 1
