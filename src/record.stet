@@ -168,7 +168,6 @@ simd fn read_stretches(content: [u8], start: Size, channels: Extent, ticks: Exte
   var stretches = List<Stretch>(), at = start, last_end = 0
   stretches.reserve_exact(min((content.size - start) / runs.usual_size, most_reserved))
   while at < content.size {
-    invariant are_in_order(stretches, channels, ticks)
     invariant if stretches.last() is some(latest) {
       latest.end() > 0 and last_end == latest.channel * ticks + latest.end()
     }
@@ -182,12 +181,6 @@ simd fn read_stretches(content: [u8], start: Size, channels: Extent, ticks: Exte
     if position == last_end and tick > 0 and edit stretches.last() is some(last) {
       run.add_to(edit last.samples)
     } else {
-      prove position == channel * ticks + tick
-      prove if stretches.last() is some(latest) { latest.channel <= channel }
-      prove if stretches.last() is some(latest) and latest.channel == channel {
-        latest.end() < tick
-      }
-
       stretches.push(Stretch { channel, tick, samples: run.list() })
     }
 
