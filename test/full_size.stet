@@ -1,5 +1,5 @@
 // Runs events of a real detector's size through the built package, and so through the vector
-// instructions that ordinary tests run a lane at a time.
+// instructions and the threads that ordinary tests run a lane and a section at a time.
 import quiet { Settings, Suppressor }
 import ../demo/detector
 import ./plain
@@ -16,11 +16,14 @@ fn confirm(holds: Bool, rule: Str) {
 }
 
 fn compare_with_plain(channels: quiet.Extent, ticks: quiet.Extent, pulses: Size) {
-  samples = detector.event(seed: 1, channels, ticks, pulses)
+  samples = detector.event(seed: 1, channels, ticks, pulses, tracks: 3)
   roomy = Settings { channels, ticks, budget: 1 << 30 }
   var suppressor = Suppressor.new(roomy)
   output = suppressor.suppress(1, samples)
   confirm(output.record == plain.suppress(roomy, 1, samples), "it matches the plain version")
+
+  again = suppressor.suppress(1, samples).record
+  confirm(again == output.record, "it matches when the last event's levels are a good guess")
 
   whole = output.unsuppressed else panic("the first event is a check event")
   confirm(quiet.read(whole).expand() == samples, "an unsuppressed event comes back whole")
