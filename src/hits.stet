@@ -1,5 +1,4 @@
 // Finds the hits, which are the samples that are too far from their baseline to be noise.
-import hint
 import masks
 import ./mask { Mask }
 
@@ -22,7 +21,6 @@ pub simd fn mark(
   trigger: Trigger,
   edit marks: Mask,
 ) {
-  hint.no_inline()
   var offset: Size = first * ticks
   for band in bands {
     mark_one(samples[offset..offset + ticks], band, trigger, edit marks, offset)

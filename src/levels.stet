@@ -3,7 +3,6 @@
 // Both come from medians, which pulses barely move as long as they fill less than half of the
 // waveform. A median is found without sorting, by counting the samples in a range with vector
 // compares. One pass finds both, if the channel has little noise and its baseline has barely moved.
-import hint
 import masks
 import ./hits { prefetch_samples }
 
@@ -40,7 +39,6 @@ pub simd fn update(
 ) {
   require ticks > 0, levels.size <= max_batch
 
-  hint.no_inline()
   for index, level in levels {
     if level.noise > max_tallied_noise { continue }
     tallies[index] = tally(waveforms.chunk(index, ticks), level.lowest_tallied())
@@ -146,7 +144,6 @@ fn better_guess(above: Tally, waveform: [u16], guess: Level) -> Level {
 
 // Finds any level. From a good guess, each median takes two passes.
 simd fn search(waveform: [u16], guess: Level) -> Level {
-  hint.no_inline()
   size = waveform.size
   baseline = find_median(size, guess.baseline, value => count_between(waveform, 0, value)).value
   likely = (guess.noise / sigmas_per_median + 0.5).to_int_clamped(0, max_sample)
