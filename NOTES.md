@@ -22,6 +22,7 @@
    record says how much was lost.
 6. An unsuppressed event comes back whole.
 7. A damaged record is refused, and never crashes its reader.
+8. A record is the same however many cores made it.
 
 ## Other rules
 - With `neighbors: 0`, channels are independent, so a group never crosses from one to another.

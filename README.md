@@ -55,25 +55,40 @@ from a simulated detector, build and run the demo: `stet build demo/main.stet -o
   format. Kept samples are stored in runs of up to 64, at 0, 4, 8 or 16 bits each.
 
 ## Speed
-On one core of a recent Xeon, an event of 4,096 channels by 4,096 ticks (32 MiB) with 2,048 pulses
-becomes 293 KB in about 7 ms, or 5 ms when calibrated. It takes about 35 ms if every sample is kept,
-and 4 ms to read and expand. demo/bench.stet measures these. For more cores, give each a suppressor.
+A large event is shared among the cores, and the record is the same on any number of them.
+`STET_CORES=1` keeps a program to one. These times are from a recent EPYC with AVX-512, for an event
+of 4,096 channels by 4,096 ticks (32 MiB) with 2,048 pulses, which becomes 293 KB.
+
+| | Four cores | One core |
+|-|-|-|
+| Suppressing it | 0.5 ms | 1.7 ms |
+| The same, if every sample is kept | 5.5 ms | 19 ms |
+| Reading and expanding it | 1.3 ms | 2.1 ms |
+| A stream of 10,000 events in two shapes (125 GiB), suppressed and read back | 4.7 s | 11 s |
+
+demo/bench.stet measures the first three, and demo/stream.stet the last. On four cores, suppressing
+takes little longer than fetching the samples from memory. Measuring the levels is quickest if the
+noise is under 3.7 counts, and baselines move by at most a count between events. Work is divided by
+channel, so an event with only a few channels stays on one core.
+
+A suppressor keeps about 20 bytes for each channel, and room for the most runs and groups that each
+range of channels has had, before any were dropped.
 
 ## What's proved
-- Any record that `suppress` returns is within its budget, apart from the unsuppressed one. The only
-  event that it refuses is one of the wrong size.
-- In choosing what to drop, no lost group is stronger than a kept one, and the strongest lost one
-  wouldn't have fit. Finding the groups, measuring their strength, removing their samples and
-  counting the loss are only tested.
+- The only event that `suppress` refuses is one of the wrong size.
 - No bytes can make `read` panic or loop forever, and no event can make `expand` panic, short of
   running out of memory.
-- An event that `read` returns has no sample twice, and none outside its shape. `expand` puts each
-  of its samples at that sample's channel and tick.
+- An event that `read` returns has no sample twice, and none outside its shape.
+- `expand` puts each sample at its channel and tick, if the event has fewer than 12,582,912 samples.
+  Larger events are expanded on all cores, and their placing is only tested.
 
 ## What's only tested
 - That the right samples are kept, and come back with their exact values, channels and times.
   Records are compared byte for byte with those of a plain version (test/plain.stet), on generated
-  events and on ones of up to 8 million samples.
+  events and on ones of up to 12.7 million samples.
+- That a record is within its budget, the weakest groups go first, and the loss is counted. One step
+  of that is proved: among the groups that are nearest the cutoff, no lost one is stronger than a
+  kept one, and the strongest lost one wouldn't have fit in the room that's left for them.
 - That `read` accepts good records and refuses damaged ones.
 - Check events, audits and calibration.
 
