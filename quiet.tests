@@ -170,6 +170,51 @@ test "so does an event that it was calibrated with, in sections of any width" (s
   expect suppressor.suppress(2, samples).record == plain.suppress(settings, 2, samples)
 }
 
+type Call = suppress | calibrate | refused_event | refused_calibration
+
+test "any series of calls matches the plain version, in sections of any width" (seed: Int) {
+  var rng = random.new(seed)
+  shape = random_settings(edit rng)
+  ticks = shape.ticks % 80 + 1
+  spare = if rng.chance(0.5) { 1 << 30 } else { rng.below(shape.channels * ticks) }
+  budget = record.empty_size(shape.channels) + spare
+  period = rng.between(1, 3)
+  settings = Settings { ..shape, ticks, budget, check_every: period }
+
+  var suppressor = Suppressor.with_sections_of(rng.between(1, settings.channels), settings)
+  var calibration: List<u16>? = none, measured = List<u16>(), accepted = 0
+  for _ in 0..8 {
+    (number, samples) = (rng.next(), random_event(settings, edit rng))
+    match if rng.chance(0.4) { Call.suppress } else { Call.all[rng.below(4)] } {
+      :suppress => {
+        measured = calibration else samples
+        output = suppressor.suppress(number, samples)
+        expect output.record == plain.suppress_calibrated(settings, number, samples, measured)
+        expect output.unsuppressed
+          == if accepted % period == 0 {
+            plain.unsuppressed(settings, number, samples, measured)
+          } else {
+            none
+          }
+
+        accepted += 1
+      }
+      :calibrate => {
+        suppressor.calibrate(samples)
+        calibration = samples
+        measured = samples
+      }
+      :refused_event => expect suppressor.suppress(number, samples + [0]) fails WrongSize { .. }
+      :refused_calibration => expect suppressor.calibrate(samples[1..]) fails WrongSize { .. }
+    }
+
+    for channel, waveform in measured.chunks(ticks).list() {
+      level = suppressor.levels[channel]
+      expect (level.baseline, level.noise) == plain.level(waveform)
+    }
+  }
+}
+
 test "kept samples come back exactly, and the rest were within the threshold" (seed: Int) {
   var rng = random.new(seed)
   settings = Settings { ..random_settings(edit rng), polarity: :both }

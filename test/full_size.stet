@@ -41,6 +41,18 @@ fn compare_with_plain(channels: quiet.Extent, ticks: quiet.Extent, pulses: Size)
   suppressor = Suppressor.new(tight)
   trimmed = suppressor.suppress(1, samples).record
   confirm(trimmed == plain.suppress(tight, 1, samples), "it drops what the plain version does")
+
+  // These levels are a count too high in every other channel, so that they aren't the event's own.
+  var pedestals = detector.event(seed: 2, channels, ticks, pulses: 0)
+  for channel in 0..channels by 2 {
+    for edit sample in pedestals.chunk(channel, ticks) { sample += 1 }
+  }
+
+  suppressor = Suppressor.new(roomy)
+  suppressor.calibrate(pedestals)
+  expected = plain.suppress_calibrated(roomy, 1, samples, pedestals)
+  confirm(expected != output.record, "the calibration makes a difference")
+  confirm(suppressor.suppress(1, samples).record == expected, "it matches when it's calibrated")
   Console.print("{channels} x {ticks}: {2 * samples.size} bytes became {output.record.size}")
 }
 

@@ -3,10 +3,20 @@
 import crc
 import ../quiet { Audit, Band, Event, Loss, Settings }
 
-// Returns the record of an event.
+// Returns the record of an event, which is measured by itself.
 pub fn suppress(settings: Settings, number: u64, samples: [u16]) -> List<u8> {
+  suppress_calibrated(settings, number, samples, measured: samples)
+}
+
+// Returns the record of an event, whose levels are those of `measured`.
+pub fn suppress_calibrated(
+  settings: Settings,
+  number: u64,
+  samples: [u16],
+  measured: [u16],
+) -> List<u8> {
   waveforms = samples.chunks(settings.ticks).list()
-  bands = waveforms.map(waveform => band(settings, waveform))
+  bands = measured.chunks(settings.ticks).map(waveform => band(settings, waveform))
   hits = List.filled_by(settings.channels, channel => {
     waveforms[channel].map(sample => is_hit(settings, bands[channel], sample))
   })
@@ -37,6 +47,13 @@ pub fn suppress(settings: Settings, number: u64, samples: [u16]) -> List<u8> {
       loss.channels.push_unique(channel)
     }
   }
+}
+
+// Returns the record that has every sample of an event.
+pub fn unsuppressed(settings: Settings, number: u64, samples: [u16], measured: [u16]) -> List<u8> {
+  waveforms = samples.chunks(settings.ticks).list()
+  bands = measured.chunks(settings.ticks).map(waveform => band(settings, waveform))
+  record(number, waveforms, bands, waveforms.map(_ => List.filled(settings.ticks, true)), Loss {})
 }
 
 fn band(settings: Settings, waveform: [u16]) -> Band {
