@@ -1,0 +1,49 @@
+// Runs the same series of events on each number of cores, and compares all that comes out. Ordinary
+// tests can't, since their parallel loops run in order.
+import cores
+import io
+import quiet { Audit, Level, Output, Settings, Suppressor }
+import ../demo/detector
+
+// This has enough samples to be expanded on all cores.
+const roomy = Settings { channels: 4096, ticks: 3100, budget: 1 << 30, check_every: 2 }
+
+data Outcome { output: Output, levels: List<Level>, expanded: List<u16>, audit: Audit }
+
+fn main() {
+  most = cores.count()
+  if most == 1 {
+    if Env.get("SKIP_FILE") is some(file) { io.save("{file}", "there's only one core") }
+    return
+  }
+
+  events = List.filled_by(3, seed => {
+    detector.event(seed, roomy.channels, roomy.ticks, pulses: 2000, tracks: 5)
+  })
+
+  // The limit on cores can only be lowered.
+  expected = outcomes(events)
+  for count in [most, 16, 7, 4, 3, 2, 1] {
+    if count > most { continue }
+    cores.at_most(count)
+    if outcomes(events) != expected { panic("{count} cores and {most} give different answers") }
+  }
+}
+
+// Covers events that fit and ones that don't, with and without calibration.
+fn outcomes(events: [List<u16>]) -> List<Outcome> {
+  var found = List<Outcome>()
+  for settings in [roomy, Settings { ..roomy, budget: 150_000 }] {
+    var suppressor = Suppressor.new(settings)
+    for number, samples in events {
+      if number == 2 { suppressor.calibrate(events[0]) }
+      output = suppressor.suppress(u64(number), samples)
+      event = quiet.read(output.record)
+      if (event.loss.groups == 0) != (settings == roomy) { panic("only the tight budget trims") }
+      audit = quiet.audit(event, events[1])
+      found.push(Outcome { output, levels: suppressor.levels, expanded: event.expand(), audit })
+    }
+  }
+
+  found
+}
