@@ -201,8 +201,10 @@ pub fn Event.channels(self) -> Size { @bands.size }
 // you don't trust its source.
 pub fn Event.expand(self) -> List<u16> {
   claim never panics
+  claim terminates
   claim result.size == @bands.size * @ticks
-  tested claim every stretch in @stretches { is_placed(stretch, @ticks, result) }
+  claim every stretch in @stretches { is_placed(stretch, @ticks, result) }
+  claim every at, sample in result { @is_kept_or_baseline(at, sample) }
 
   if @bands.size * @ticks < min_parallel_samples { return @expand_in_order() }
   @expand_in_parts(width: part_samples.ceil_div(@ticks))
@@ -218,22 +220,60 @@ pub const part_samples = 64 * 1024
 // Expands `width` channels at a time, on all cores.
 fn Event.expand_in_parts(self, width: Size) -> List<u16> {
   require 1 <= width <= part_samples
+  claim never panics
+  claim result.size == @bands.size * @ticks
+  claim every stretch in @stretches { is_placed(stretch, @ticks, result) }
+  claim every at, sample in result { @is_kept_or_baseline(at, sample) }
 
   var samples = List.filled(@bands.size * @ticks, u16(0))
   samples.parallel_chunks(width * @ticks, (start, edit part) => {
-    (first, count) = (start / @ticks, part.size / @ticks)
-    for row in 0..count { part.chunk(row, @ticks).fill(@bands[first + row].baseline) }
-    for stretch in stretches_in(self, first, first + count) {
-      edit waveform = part.chunk(stretch.channel - first, @ticks)
-      waveform[stretch.tick..stretch.end()].copy_from(stretch.samples)
+    invariant start % @ticks == 0
+    invariant every stretch in @stretches {
+      if stretch.channel * @ticks < start { is_placed(stretch, @ticks, samples) }
     }
+
+    invariant every at in 0..min(start, samples.size) { @is_kept_or_baseline(at, samples[at]) }
+
+    @expand_channels(start / @ticks, part.size / @ticks, edit part)
   })
 
   samples
 }
 
+// Expands `count` channels, from `first` on.
+fn Event.expand_channels(self, first: Size, count: Size, edit part: [u16]) {
+  proved require first + count <= @bands.size, part.size == count * @ticks
+  claim never panics
+  claim every stretch in @stretches {
+    if first <= stretch.channel < first + count { is_placed_from(first, stretch, @ticks, part) }
+  }
+
+  claim every at, sample in part { @is_kept_or_baseline(first * @ticks + at, sample) }
+
+  for row in 0..count {
+    invariant every at in 0..row * @ticks { part[at] == @bands[first + at / @ticks].baseline }
+
+    part.chunk(row, @ticks).fill(@bands[first + row].baseline)
+  }
+
+  own = stretches_in(self, first, first + count)
+  for index, stretch in own {
+    invariant every earlier in own[..index] { is_placed_from(first, earlier, @ticks, part) }
+    invariant every at, sample in part { @is_kept_or_baseline(first * @ticks + at, sample) }
+
+    start = (stretch.channel - first) * @ticks + stretch.tick
+    part[start..start + stretch.samples.size].copy_from(stretch.samples)
+  }
+}
+
 // Returns the stretches of the channels `first..end`.
 pub fn stretches_in(event: Event, first: Size, end: Size) -> [Stretch] {
+  claim are_in_order(result, end, event.ticks)
+  claim every stretch in result { first <= stretch.channel and event.stretches.has(stretch) }
+  claim every stretch in event.stretches {
+    if first <= stretch.channel < end { result.has(stretch) }
+  }
+
   rest = event.stretches[event.stretches.partition_point(stretch => stretch.channel < first)..]
   rest[..rest.partition_point(stretch => stretch.channel < end)]
 }
@@ -242,12 +282,20 @@ fn Event.expand_in_order(self) -> List<u16> {
   claim never panics
   claim result.size == @bands.size * @ticks
   claim every stretch in @stretches { is_placed(stretch, @ticks, result) }
+  claim every at, sample in result { @is_kept_or_baseline(at, sample) }
 
   var samples = List<u16>()
   samples.reserve_exact(@bands.size * @ticks)
-  for band in @bands { samples.grow_by(@ticks, band.baseline) }
+  for channel, band in @bands {
+    invariant samples.size == channel * @ticks
+    invariant every at, sample in samples { sample == @bands[at / @ticks].baseline }
+
+    samples.grow_by(@ticks, band.baseline)
+  }
+
   for index, stretch in @stretches {
     invariant every earlier in @stretches[..index] { is_placed(earlier, @ticks, samples) }
+    invariant every at, sample in samples { @is_kept_or_baseline(at, sample) }
 
     start = stretch.channel * @ticks + stretch.tick
     samples[start..start + stretch.samples.size].copy_from(stretch.samples)
@@ -257,8 +305,25 @@ fn Event.expand_in_order(self) -> List<u16> {
 }
 
 // Whether each of a stretch's samples is at its own channel and tick.
-spec fn is_placed(stretch: Stretch, ticks: Int, samples: [u16]) -> Bool {
-  every k, sample in stretch.samples {
-    samples.get(stretch.channel * ticks + stretch.tick + k) == sample
-  }
+pub spec fn is_placed(stretch: Stretch, ticks: Int, samples: [u16]) -> Bool {
+  is_copied_at(stretch.channel * ticks + stretch.tick, stretch.samples, samples)
+}
+
+// The same, in waveforms that start with channel `first`.
+spec fn is_placed_from(first: Int, stretch: Stretch, ticks: Int, part: [u16]) -> Bool {
+  is_copied_at((stretch.channel - first) * ticks + stretch.tick, stretch.samples, part)
+}
+
+spec fn is_copied_at(start: Int, some_samples: [u16], samples: [u16]) -> Bool {
+  every k, sample in some_samples { samples.get(start + k) == sample }
+}
+
+// Whether a stretch covers a position, or else `sample` is the baseline of the position's channel.
+spec fn Event.is_kept_or_baseline(self, position: Int, sample: u16) -> Bool {
+  (any stretch in @stretches { covers(stretch, @ticks, position) })
+    or (@bands.get(position / @ticks) is some(band) and sample == band.baseline)
+}
+
+pub spec fn covers(stretch: Stretch, ticks: Int, position: Int) -> Bool {
+  0 <= position - (stretch.channel * ticks + stretch.tick) < stretch.samples.size
 }
