@@ -150,6 +150,14 @@ pub fn read(bytes: [u8]) -> Event fails Damaged { record.read(bytes) }
 // Says what suppression did to an event, given its original samples, such as those that its
 // unsuppressed record expands to.
 pub fn audit(event: Event, samples: [u16]) -> Audit fails WrongSize {
+  claim never panics
+  claim terminates
+  claim fails == (samples.size != event.channels() * event.ticks)
+  claim if succeeds {
+    (result.wrong == 0)
+      == every stretch in event.stretches { record.is_placed(stretch, event.ticks, samples) }
+  }
+
   check_size(samples, event.channels() * event.ticks)
   auditing.compare(event, samples)
 }

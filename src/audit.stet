@@ -1,7 +1,7 @@
 // Compares a suppressed event with the samples that it came from.
 import parallel
 import ./hits { Band }
-import ./record { Event }
+import ./record { Event, is_placed }
 
 pub data Audit {
   // Kept samples that differ from the originals. Any at all means a fault, or the wrong event.
@@ -15,6 +15,9 @@ pub data Audit {
 
 pub fn compare(event: Event, samples: [u16]) -> Audit {
   require samples.size == event.channels() * event.ticks
+  claim never panics
+  claim (result.wrong == 0)
+    == every stretch in event.stretches { is_placed(stretch, event.ticks, samples) }
 
   width = record.part_samples.ceil_div(event.ticks)
   parts = parallel.filled_by(event.channels().ceil_div(width), index => {
@@ -22,7 +25,12 @@ pub fn compare(event: Event, samples: [u16]) -> Audit {
   })
 
   var found = Audit {}
-  for part in parts {
+  for index, part in parts {
+    invariant max(found.wrong, found.missed) <= index * width * event.ticks
+    invariant (found.wrong == 0) == every stretch in event.stretches {
+      if stretch.channel < index * width { is_placed(stretch, event.ticks, samples) }
+    }
+
     found.wrong += part.wrong
     found.missed += part.missed
     found.largest_left_out = max(found.largest_left_out, part.largest_left_out)
@@ -32,14 +40,36 @@ pub fn compare(event: Event, samples: [u16]) -> Audit {
 }
 
 fn compare_channels(event: Event, samples: [u16], first: Size, end: Size) -> Audit {
+  proved require samples.size == event.channels() * event.ticks, first <= end <= event.channels()
+  claim never panics
+  claim max(result.wrong, result.missed) <= (end - first) * event.ticks
+  claim (result.wrong == 0) == every stretch in event.stretches {
+    if first <= stretch.channel < end { is_placed(stretch, event.ticks, samples) }
+  }
+
   stretches = record.stretches_in(event, first, end)
   var found = Audit {}, next: Size = 0
   for channel in first..end {
+    invariant next <= stretches.size
+      and every later in stretches[next..] { later.channel >= channel }
+    invariant max(found.wrong, found.missed) <= (channel - first) * event.ticks
+    invariant (found.wrong == 0)
+      == every earlier in stretches[..next] { is_placed(earlier, event.ticks, samples) }
+
     (waveform, band) = (samples.chunk(channel, event.ticks), event.bands[channel])
     var tick = 0
     while stretches.get(next) is some(stretch) and stretch.channel == channel {
+      invariant next <= stretches.size and 0 <= tick <= event.ticks
+      invariant every later in stretches[next..] {
+        later.channel > channel or (later.channel == channel and later.tick >= tick)
+      }
+
+      invariant max(found.wrong, found.missed) <= (channel - first) * event.ticks + tick
+      invariant (found.wrong == 0)
+        == every earlier in stretches[..next] { is_placed(earlier, event.ticks, samples) }
+
       found.add_left_out(waveform[tick..stretch.tick], band)
-      for k, kept in stretch.samples { found.wrong += Int(kept != waveform[stretch.tick + k]) }
+      found.wrong += count_differences(stretch.samples, waveform[stretch.tick..stretch.end()])
       tick = stretch.end()
       next += 1
     }
@@ -50,7 +80,18 @@ fn compare_channels(event: Event, samples: [u16], first: Size, end: Size) -> Aud
   found
 }
 
+inline fn count_differences(kept: [u16], originals: [u16]) -> Size {
+  require kept.size == originals.size
+  claim result <= kept.size and (result == 0) == (kept == originals)
+
+  var count: Size = 0
+  for k, sample in kept { count += Int(sample != originals[k]) }
+  count
+}
+
 simd fn Audit.add_left_out(edit self, samples: [u16], band: Band) {
+  claim @missed <= old @missed + samples.size
+
   var missed = 0, largest = u16(0)
   for sample in samples {
     distance = max(sample, band.baseline) - min(sample, band.baseline)

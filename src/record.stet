@@ -47,7 +47,7 @@ pub type Event {
   claim are_in_order(@stretches, @bands.size, @ticks)
 
 // Whether every stretch is inside the event, and ends before any later one starts.
-spec fn are_in_order(stretches: [Stretch], channels: Int, ticks: Int) -> Bool {
+pub spec fn are_in_order(stretches: [Stretch], channels: Int, ticks: Int) -> Bool {
   (every stretch in stretches {
     stretch.channel < channels and stretch.tick + stretch.samples.size <= ticks
   })
