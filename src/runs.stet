@@ -9,6 +9,8 @@
 //
 // A run's width and length can't be predicted, so the code here doesn't branch on them. It works
 // out every width for all 64 lanes, and masks off what it doesn't want.
+part proofs/runs
+
 import masks
 
 const max_length = 64
@@ -26,7 +28,11 @@ fn bits_of(width: Width) -> Int { (2 << width) & ~2 }
 
 fn width_for(range: u16) -> Width { Int(range > 0) + Int(range > 15) + Int(range > 255) }
 
-fn payload_size(width: Width, length: Length) -> Size { (length * bits_of(width) + 7) / 8 }
+fn payload_size(width: Width, length: Length) -> Size {
+  claim result == [0, (length + 1) / 2, length, 2 * length][width] by { cases width }
+
+  (length * bits_of(width) + 7) / 8
+}
 
 // For each width, these are all ones if it's 4, 8 or 16 bits.
 const is_nibbles: [u16; 4] = [0, 0xffff, 0, 0]
@@ -42,9 +48,31 @@ pub fn room_for(stretches: Size, samples: Size) -> Size {
 // It may overwrite the bytes after them. It's faster if `samples` goes on for 64 more.
 pub inline fn write(samples: [u16], count: Size, position: Size, edit out: [u8]) -> Size {
   require count <= samples.size, position + count < 1 << 32
+  claim result <= most_bytes(count)
+  claim positions(out[..result]) == range_list(position, position + count)
+  claim every event: List<u16> {
+    every ticks: Size {
+      if is_stretch_of(event, ticks, position, samples[..count]) {
+        holds(out[..result], event, ticks, position, position + count)
+      }
+    }
+  }
 
   var size: Size = 0
   for at in 0..count by max_length {
+    spec done = min(at, count)
+
+    invariant size <= most_bytes(done)
+    invariant is_whole(out[..size])
+    invariant positions(out[..size]) == range_list(position, position + done)
+    invariant every event: List<u16> {
+      every ticks: Size {
+        if is_stretch_of(event, ticks, position, samples[..count]) {
+          holds(out[..size], event, ticks, position, position + done)
+        }
+      }
+    }
+
     length = min(count - at, max_length)
     var block = [u16(0); max_length]
     if at + max_length <= samples.size {
@@ -55,7 +83,27 @@ pub inline fn write(samples: [u16], count: Size, position: Size, edit out: [u8])
       for k in 0..max_length { block[k] = padded[k] }
     }
 
+    spec before = out[..size]
     size += write_run(block, length, u32(position + at), edit out[size..size + max_size])
+    spec run = out[before.size..size]
+    prove at % 64 == 0
+    prove size <= most_bytes(at + length)
+    prove out[..size] == before + run
+    proof positions_join(before, run)
+    prove positions(run) == range_list(position + at, position + at + length)
+    prove every event: List<u16> {
+      every ticks: Size {
+        if is_stretch_of(event, ticks, position, samples[..count]) {
+          holds(out[..size], event, ticks, position, position + at + length)
+        }
+      }
+    } by {
+      if is_stretch_of(event, ticks, position, samples[..count]) {
+        prove (position + at) % ticks == position % ticks + at
+        prove is_run_of(run, event, ticks)
+        holds_joined(before, run, event, ticks, position, position + at, position + at + length)
+      }
+    }
   }
 
   size
@@ -68,6 +116,10 @@ inline fn write_run(
   edit out: [u8],
 ) -> Size {
   require out.size == max_size
+  claim result <= header_size + 2 * length
+  claim is_run(out[..result])
+  claim position_of(out[..result]) == position and length_of(out[..result]) == length
+  claim every k in 0..length { sample_of(out[..result], k) == block[k] }
 
   // The unused lanes are set to what can't widen the range.
   used = u16(length)
@@ -84,6 +136,7 @@ inline fn write_run(
   for k in 0..max_length { least = min(least, lows[k]) }
   for k in 0..max_length { most = max(most, highs[k]) }
   width = width_for(most - least)
+  prove every k in 0..length { least <= block[k] <= most }
 
   var offsets = [u16(0); max_length], bytes = [u16(0); 32], nibbles = [u16(0); 32]
   for k in 0..max_length { offsets[k] = highs[k].saturating_sub(least) }
@@ -95,16 +148,77 @@ inline fn write_run(
     nibbles[k] = pairs[2 * k % 32] | (pairs[(2 * k + 1) % 32] <<% 8)
   }
 
+  prove every k in 0..max_length {
+    offsets[k] == if k < length { block[k] - least } else { 0 }
+  }
+
+  prove every k in 0..max_length { offsets[k] <= most - least }
+  prove if width <= 2 {
+    every k in 0..32 { bytes[k] == offsets[2 * k] + 0x100 * offsets[2 * k + 1] }
+  }
+
+  prove if width <= 1 {
+    every k in 0..32 { pairs[k] == offsets[2 * k] + 16 * offsets[2 * k + 1] }
+  }
+
+  prove every k in 0..16 { nibbles[k] == pairs[2 * k] + 0x100 * pairs[2 * k + 1] }
+
   out.store_le32(0, position)
   out[4] = u8((length - 1) + width * max_length)
   out.store_le16(5, least)
   (if_nibbles, if_bytes, if_words) = (is_nibbles[width], is_bytes[width], is_words[width])
+  spec header = out[..header_size]
+  spec words = if width == 1 { nibbles[..] } else if width == 2 { bytes[..] } else { offsets[..32] }
   for k in 0..32 {
+    invariant out[..header_size] == header
+    invariant if width > 0 {
+      every j in 0..k { has_word(out, j, words[j]) }
+    }
+
     chosen = (nibbles[k] & if_nibbles) | (bytes[k] & if_bytes) | (offsets[k] & if_words)
+    prove if width > 0 { chosen == words[k] } by { cases width }
     out.store_le16(header_size + 2 * k, chosen)
   }
 
-  for k in 0..32 { out.store_le16(header_size + 64 + 2 * k, offsets[32 + k]) }
+  for k in 0..32 {
+    invariant out[..header_size] == header
+    invariant if width > 0 {
+      every j in 0..32 { has_word(out, j, words[j]) }
+    }
+
+    invariant every j in 32..32 + k { has_word(out, j, offsets[j]) }
+
+    out.store_le16(header_size + 64 + 2 * k, offsets[32 + k])
+  }
+
+  prove if width == 1 {
+    every k in 0..32 { out[header_size + k] == pairs[k] }
+  } by {
+    prove every k in 0..32 { out[header_size + k] == pairs[k] } by {
+      prove has_word(out, k / 2, words[k / 2])
+    }
+  }
+
+  prove if width == 2 {
+    every k in 0..64 { out[header_size + k] == offsets[k] }
+  } by {
+    prove every k in 0..64 { out[header_size + k] == offsets[k] } by {
+      prove has_word(out, k / 2, words[k / 2])
+    }
+  }
+
+  prove if width == 3 {
+    every k in 0..64 {
+      out[header_size + 2 * k] + 0x100 * out[header_size + 2 * k + 1] == offsets[k]
+    }
+  }
+
+  spec run = out[..header_size + payload_size(width, length)]
+  prove width_of(run) == width and length_of(run) == length and size_of(run) == run.size
+  prove every k in 0..length { offset_in(run[header_size..], width, k) == offsets[k] } by {
+    cases width
+  }
+
   header_size + payload_size(width, length)
 }
 
@@ -136,6 +250,15 @@ pub inline fn Run.add_to(self, edit samples: List<u16>) {
 // over 65,535.
 pub inline fn read(input: [u8]) -> Run? {
   claim if result is some(run) { header_size <= run.byte_size <= input.size }
+  claim if result is some(run) {
+    bytes = input[..run.byte_size]
+    run.byte_size == size_of(input)
+      and run.position == position_of(bytes)
+      and run.length == length_of(bytes)
+      and every k in 0..run.length { run.samples[k] == sample_of(bytes, k) }
+  }
+
+  claim if size_of(input) <= input.size and is_run(input[..size_of(input)]) { result is not none }
 
   if input.size < header_size { return none }
   length: Length = Int(input[4]) % max_length + 1
@@ -154,6 +277,10 @@ pub inline fn read(input: [u8]) -> Run? {
 
   // The unused half of a last byte is tested too.
   least = input.load_le16(5)
+  spec run = input[..byte_size]
+  prove byte_size == size_of(input) and width == width_of(run) and length == length_of(run)
+  prove every k in 0..length { lanes[k] + least == sample_of(run, k) }
+  prove if width == 1 and length % 2 == 1 { lanes[length] == run[run.size - 1] / 16 }
   too_large = masks.bitmask_x64(k => lanes[k] > ~least)
   if masks.first_set_bit(too_large) < length + (length & Int(width == 1)) { return none }
 
@@ -163,6 +290,7 @@ pub inline fn read(input: [u8]) -> Run? {
 
 inline fn widen(payload: [u8], width: Width, edit lanes: [u16; max_length]) {
   require payload.size == 2 * max_length
+  claim every k in 0..max_length { lanes[k] == offset_in(payload, width, k) }
 
   var bytes = [u16(0); max_length], nibbles = [u16(0); max_length]
   for k in 0..max_length { bytes[k] = payload[k] }
@@ -177,3 +305,99 @@ inline fn widen(payload: [u8], width: Width, edit lanes: [u16; max_length]) {
     lanes[k] = (nibbles[k] & if_nibbles) | (bytes[k] & if_bytes) | (word & if_words)
   }
 }
+
+// The rest of this file says what the format means, a sample at a time, for the claims above. It
+// shares no arithmetic with the code.
+
+spec fn byte_at(bytes: [u8], at: Int) -> Int { bytes.get(at) else 0 }
+
+pub spec fn position_of(run: [u8]) -> Int {
+  byte_at(run, 0)
+    + 0x100 * byte_at(run, 1)
+    + 0x1_0000 * byte_at(run, 2)
+    + 0x100_0000 * byte_at(run, 3)
+}
+
+pub spec fn length_of(run: [u8]) -> Int { byte_at(run, 4) % 64 + 1 }
+
+spec fn width_of(run: [u8]) -> Int { byte_at(run, 4) / 64 }
+
+// The size of the run that `bytes` starts with.
+pub spec fn size_of(bytes: [u8]) -> Int {
+  match width_of(bytes) {
+    0 => 7
+    1 => 7 + (length_of(bytes) + 1) / 2
+    2 => 7 + length_of(bytes)
+    else => 7 + 2 * length_of(bytes)
+  }
+}
+
+spec fn offset_in(payload: [u8], width: Int, k: Int) -> Int {
+  match width {
+    0 => 0
+    1 => if k % 2 == 0 { byte_at(payload, k / 2) % 16 } else { byte_at(payload, k / 2) / 16 }
+    2 => byte_at(payload, k)
+    else => byte_at(payload, 2 * k) + 0x100 * byte_at(payload, 2 * k + 1)
+  }
+}
+
+pub spec fn sample_of(run: [u8], k: Int) -> Int {
+  byte_at(run, 5) + 0x100 * byte_at(run, 6) + offset_in(run[min(7, run.size)..], width_of(run), k)
+}
+
+// Whether these bytes are just one run.
+pub spec fn is_run(run: [u8]) -> Bool {
+  run.size == size_of(run)
+    and (every k in 0..length_of(run) { sample_of(run, k) <= 65_535 })
+    and if width_of(run) == 1 and length_of(run) % 2 == 1 { run[run.size - 1] < 16 }
+}
+
+// Whether `body` is a series of runs that have the event's own samples. They're in order and within
+// the positions `from..to`, and none overlaps another or crosses channels.
+pub spec fn holds(body: [u8], event: [u16], ticks: Int, from: Int, to: Int) -> Bool {
+  decreases body.size
+
+  if body.size == 0 { return from <= to }
+  if size_of(body) > body.size { return false }
+  (run, rest) = (body[..size_of(body)], body[size_of(body)..])
+  is_run_of(run, event, ticks)
+    and from <= position_of(run)
+    and holds(rest, event, ticks, position_of(run) + length_of(run), to)
+}
+
+pub spec fn is_run_of(run: [u8], event: [u16], ticks: Int) -> Bool {
+  is_run(run)
+    and is_in_one_channel(position_of(run), length_of(run), ticks)
+    and position_of(run) + length_of(run) <= event.size
+    and every k in 0..length_of(run) { sample_of(run, k) == event[position_of(run) + k] }
+}
+
+// Whether `body` ends where a run does.
+pub spec fn is_whole(body: [u8]) -> Bool {
+  decreases body.size
+
+  body.size == 0 or (size_of(body) <= body.size and is_whole(body[size_of(body)..]))
+}
+
+// The position of each sample that's stored in `body`, as often as it's stored.
+pub spec fn positions(body: [u8]) -> List<Int> {
+  decreases body.size
+
+  if size_of(body) > body.size { return [] }
+  (run, rest) = (body[..size_of(body)], body[size_of(body)..])
+  range_list(position_of(run), position_of(run) + length_of(run)) + positions(rest)
+}
+
+// Whether `samples` are those of the event from `position` on, and are all in one channel.
+pub spec fn is_stretch_of(event: [u16], ticks: Int, position: Int, samples: [u16]) -> Bool {
+  is_in_one_channel(position, samples.size, ticks)
+    and position + samples.size <= event.size
+    and samples == event[position..position + samples.size]
+}
+
+pub spec fn is_in_one_channel(position: Int, count: Int, ticks: Int) -> Bool {
+  position >= 0 and ticks > 0 and position % ticks + count <= ticks
+}
+
+// The most that the runs of a stretch take.
+pub spec fn most_bytes(count: Int) -> Int { 2 * count + 7 * ((count + 63) / 64) }

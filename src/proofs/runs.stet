@@ -1,0 +1,56 @@
+part of runs
+
+pub proof fn holds_in_wider_range(
+  body: [u8],
+  event: [u16],
+  ticks: Int,
+  from: Int,
+  to: Int,
+  earlier: Int,
+  later: Int,
+) {
+  require holds(body, event, ticks, from, to), earlier <= from, to <= later
+  claim holds(body, event, ticks, earlier, later)
+  claim is_whole(body) and from + positions(body).size <= to
+}
+
+pub proof fn positions_join(a: [u8], b: [u8]) {
+  require is_whole(a)
+  claim positions(a + b) == positions(a) + positions(b)
+  claim is_whole(a + b) == is_whole(b)
+  decreases a.size
+
+  if a.size > 0 {
+    prove size_of(a + b) == size_of(a)
+    prove (a + b)[..size_of(a)] == a[..size_of(a)] and (a + b)[size_of(a)..] == a[size_of(a)..] + b
+    positions_join(a[size_of(a)..], b)
+  }
+}
+
+pub proof fn holds_joined(
+  a: [u8],
+  b: [u8],
+  event: [u16],
+  ticks: Int,
+  from: Int,
+  middle: Int,
+  to: Int,
+) {
+  require holds(a, event, ticks, from, middle), holds(b, event, ticks, middle, to)
+  claim holds(a + b, event, ticks, from, to)
+  decreases a.size
+
+  if a.size == 0 {
+    holds_in_wider_range(b, event, ticks, middle, to, from, to)
+  } else {
+    run = a[..size_of(a)]
+    prove size_of(a + b) == size_of(a)
+    prove (a + b)[..run.size] == run and (a + b)[run.size..] == a[run.size..] + b
+    holds_joined(a[run.size..], b, event, ticks, position_of(run) + length_of(run), middle, to)
+  }
+}
+
+// Whether a run's payload has `word` as its pair of bytes number `k`.
+spec fn has_word(run: [u8], k: Int, word: u16) -> Bool {
+  byte_at(run, header_size + 2 * k) + 0x100 * byte_at(run, header_size + 2 * k + 1) == word
+}
