@@ -1,5 +1,6 @@
 // One bit for each of a series of samples, with the first sample in the lowest bit.
 import masks
+import ./bits { is_ascending, set_bits }
 
 // There are always some words after the last sample's, so that vectors needn't stop short.
 pub type Mask { pub readonly size: Size, words: List<u64> }
@@ -130,4 +131,12 @@ pub simd fn edges(used: [Word]) -> List<Int> {
   }
 
   found
+}
+
+// The positions of the words' set bits.
+pub spec fn marked(words: [Word]) -> List<Int> {
+  decreases words.size
+
+  last = words.last() else return []
+  marked(words[..words.size - 1]) + set_bits(last.start, last.bits, 64)
 }
