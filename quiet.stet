@@ -84,8 +84,30 @@ pub type Suppressor {
   bodies: List<List<u8>>,
   surveys: List<budget.Survey> = [],
 }
+  claim is_possible(@settings) and @levels.size == @settings.channels
+  claim are_tiles(@sections, @width, @settings.channels) and @bodies.size == @sections.size
+  claim @events_until_check >= 0
+
+spec fn is_possible(settings: Settings) -> Bool {
+  settings.channels * settings.ticks <= record.max_samples
+    and settings.budget >= record.empty_size(settings.channels)
+}
+
+// Whether each channel is written by just one section, and none scans a channel that isn't there.
+spec fn are_tiles(sections: [Section], width: Int, channels: Int) -> Bool {
+  width > 0
+    and (sections.size - 1) * width < channels <= sections.size * width
+    and every index, part in sections {
+      part.first == index * width
+        and part.end == min((index + 1) * width, channels)
+        and part.end_scanned() <= channels
+    }
+}
 
 pub fn Suppressor.new(settings: Settings) -> Suppressor fails BadSettings {
+  claim never panics
+  claim succeeds == is_possible(settings)
+
   if settings.channels > record.max_samples / settings.ticks { fail :too_many_samples }
   least = record.empty_size(settings.channels)
   if settings.budget < least { fail :budget_too_small(least) }
@@ -95,6 +117,8 @@ pub fn Suppressor.new(settings: Settings) -> Suppressor fails BadSettings {
 
 // The width only changes how long an event takes.
 fn Suppressor.with_sections_of(width: Size, settings: Settings) -> Suppressor {
+  proved require width > 0, is_possible(settings)
+
   count = settings.channels.ceil_div(width)
   Suppressor {
     settings,
@@ -198,6 +222,8 @@ fn Suppressor.count_event(edit self) -> Bool {
 }
 
 fn Suppressor.write_whole(self, number: u64, samples: [u16]) -> List<u8> {
+  proved require samples.size == @settings.channels * @settings.ticks
+
   bodies = parallel.map(@sections, part => part.encode_whole(@settings.ticks, samples))
   @write(number, bodies, Loss {})
 }

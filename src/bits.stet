@@ -86,3 +86,17 @@ pub proof fn counts_word(bits: u64) {
   counts_byte(bits, 6)
   counts_byte(bits, 7)
 }
+
+// Taking away the lowest set bit takes away the first position.
+pub proof fn first_bit_is_listed_first(start: Int, bits: u64, rest: u64, first: Int, count: Int) {
+  require has_bit(bits, first), every k in 0..first { not has_bit(bits, k) }
+  require every k in 0..64 { has_bit(rest, k) == (has_bit(bits, k) and k != first) }
+  claim set_bits(start, bits, count)
+    == if count <= first { [] } else { [start + first] + set_bits(start, rest, count) }
+  claim if count <= first + 1 { set_bits(start, rest, count).size == 0 }
+  decreases count
+
+  if count > 0 {
+    first_bit_is_listed_first(start, bits, rest, first, count - 1)
+  }
+}

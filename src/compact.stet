@@ -23,6 +23,9 @@ fn build_shuffles() -> [[u16; 8]; 256] {
 // Returns the samples whose bits are set, and then 64 items of no meaning, so that the last of them
 // can be stored and loaded as whole vectors.
 pub simd fn compact(samples: [u16], marks: [Word]) -> List<u16> {
+  proved require every word in marks { word.start < samples.size }
+  proved require marked(marks).size < 1 << 48
+  claim never panics
   claim result.size == marked(marks).size + 64
   claim every index, at in marked(marks) { at >= samples.size or result[index] == samples[at] }
 
@@ -30,6 +33,7 @@ pub simd fn compact(samples: [u16], marks: [Word]) -> List<u16> {
   var out = List.filled(marks.sum(word => word.bits.count_ones()) + 64, u16(0)), count: Size = 0
   for done, word in marks {
     invariant count == marked(marks[..done]).size
+    invariant count == marks[..done].sum(earlier => earlier.bits.count_ones())
     invariant every index, at in marked(marks[..done]) {
       at >= samples.size or out.get(index) == samples[at]
     }

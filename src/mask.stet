@@ -1,9 +1,14 @@
 // One bit for each of a series of samples, with the first sample in the lowest bit.
+part proofs/mask
+
 import masks
-import ./bits { is_ascending, set_bits }
+import ./bits {
+  counts_word, first_bit_is_listed_first, is_ascending, ones_below, set_bit_is_listed, set_bits,
+}
 
 // There are always some words after the last sample's, so that vectors needn't stop short.
 pub type Mask { pub readonly size: Size, words: List<u64> }
+  claim @words.size == 64 * ((@size + 4095) / 4096) + 16
 
 // A word of a mask, and the position of its lowest bit.
 pub data Word { start: Size, bits: u64 }
@@ -27,6 +32,14 @@ pub inline fn Mask.set(edit self, start: Size, end: Size) {
 
 // Clears every bit outside `start..end`.
 pub fn Mask.keep_only(edit self, start: Size, end: Size) {
+  claim @size == old @size
+  claim every at in 0..64 * @words.size { @has(at) == (start <= at < end and (old self).has(at)) }
+  claim every at: Int {
+    if @has(at) { start <= at < end }
+  }
+
+  proof masks_from(start % 64)
+  proof masks_from(end % 64)
   @words[..start / 64].fill(0)
   @words[start / 64] &= all_ones <<% (start % 64)
   @words[end / 64] &= ~(all_ones <<% (end % 64))
@@ -82,55 +95,144 @@ inline fn add_eight(edit words: [u64], from: Size, shift: masks.Lane64, to: Size
 
 // Returns the words that have any bit set, in order. Most have none.
 pub simd fn Mask.used_words(self) -> List<Word> {
+  claim are_in_order(result) and every word in result { word.start < @size + 4096 }
+  claim is_ascending(marked(result))
+  claim every at in marked(result) { @has(at) }
+  claim every at in 0..@size {
+    if @has(at) { marked(result).has(at) }
+  }
+
+  claim every word in result { word.bits != 0 }
+
   var used = List<Word>()
   used.reserve(min(@words.size, 256))
   for index in 0..@words.size / 64 {
+    invariant are_used_words(used, @words, 64 * index)
+
     words = @words.chunk(index, 64)
     var left = u64(0)
     for eighth in 0..8 {
+      invariant every k in 0..64 { has_bit(left, k) == (k < 8 * eighth and words[k] != 0) }
+
       var bits = u8(0)
       for k in 0..8 {
+        invariant every j in 0..8 { has_bit(bits, j) == (j < k and words[8 * eighth + j] != 0) }
+
         bits |= if words[8 * eighth + k] != 0 { u8(1) << k } else { 0 }
       }
 
+      proof adds_byte(left, bits, eighth)
       left |= u64(bits) << (8 * eighth)
     }
 
+    spec var next = 0
     while left != 0 {
+      invariant 0 <= next <= 64
+      invariant every k in 0..64 { has_bit(left, k) == (k >= next and words[k] != 0) }
+      invariant are_used_words(used, @words, 64 * index + next)
+
       k = masks.first_set_bit(left)
       used.push(Word { start: 64 * (64 * index + k), bits: words[k] })
       left = masks.clear_first_set_bit(left)
+      spec next = k + 1
     }
+
+    proof zero_has_no_bits()
   }
 
+  proof lists_used_words(used, self)
   used
 }
 
 // Returns the start and then the end of each stretch of set bits, in order.
 pub simd fn edges(used: [Word]) -> List<Int> {
+  proved require are_in_order(used)
+  claim result.size % 2 == 0 and spanned(result) == marked(used)
+  claim result.size <= 65 * used.size
+
   var found = List<Int>(), open_end = -1
   found.reserve(2 * used.size + 4)
-  for word in used {
+  for index, word in used {
+    spec reached = if index == 0 { 0 } else { used[index - 1].start + 64 }
+
+    invariant found.size % 2 == 0 and spanned(found) == marked(used[..index])
+    invariant every edge in found { edge <= reached }
+    invariant found.size <= 65 * index
+    invariant open_end == reached - 1 or (open_end == reached and found.last() == reached)
+
     // If the last stretch carries on into this word, its end is taken back.
     joins = word.bits & u64(Int(word.start == open_end))
     found.truncate(found.size - Int(joins))
     open_end = word.start + 63 + Int(word.bits >> 63)
 
-    // Few words have over three edges, so adding three at a time leaves little to mispredict. Once
-    // no bits are left, the next is taken to be bit 64, which ends a stretch that's still open.
-    var left = word.bits ^ (word.bits <<% 1) ^ joins
-    count = found.size + left.count_ones() + Int(word.bits >> 63)
-    while found.size < count {
-      for _ in 0..3 {
-        found.push(word.start + masks.first_set_bit(left))
-        left = masks.clear_first_set_bit(left)
-      }
-    }
-
-    found.truncate(count)
+    // Once no bits are left, the next is taken to be bit 64, which ends a stretch that's still
+    // open.
+    changes = word.bits ^ (word.bits <<% 1) ^ joins
+    proof adds_edges(found, word, joins, changes, 64)
+    add_set_bits(edit found, word.start, changes, extra: Int(word.bits >> 63))
+    prove marked(used[..index + 1]) == marked(used[..index]) + set_bits(word.start, word.bits, 64)
   }
 
   found
+}
+
+// Adds the positions of the set bits, and then `extra` times that of bit 64.
+inline fn add_set_bits(edit found: List<Int>, start: Size, bits: u64, extra: Int) {
+  proved require 0 <= extra <= 1
+  spec added = set_bits(start, bits, 64)
+  claim found == old found + added + if extra == 1 { [start + 64] } else { [] }
+
+  // Few words have over three edges, so adding three at a time leaves little to mispredict.
+  proof counts_word(bits)
+  spec before = found
+  var left = bits
+  count = found.size + left.count_ones() + extra
+  while found.size < count {
+    invariant is_adding(before, added, found, start, left)
+    decreases count - found.size
+
+    spec size = found.size
+    for pushed in 0..3 {
+      invariant is_adding(before, added, found, start, left) and found.size == size + pushed
+
+      proof if left != 0 {
+        first_bit_is_listed_first(
+          start,
+          left,
+          masks.clear_first_set_bit(left),
+          masks.first_set_bit(left),
+          64,
+        )
+      } else {
+        counts_word(left)
+      }
+
+      found.push(start + masks.first_set_bit(left))
+      left = masks.clear_first_set_bit(left)
+    }
+  }
+
+  found.truncate(count)
+}
+
+pub spec fn Mask.has(self, at: Int) -> Bool { is_set(@words, at) }
+
+spec fn is_set(words: [u64], at: Int) -> Bool {
+  at >= 0 and has_bit(words.get(at / 64) else 0, at % 64)
+}
+
+pub spec fn are_in_order(words: [Word]) -> Bool {
+  every j, later in words {
+    later.start % 64 == 0 and every earlier in words[..j] { earlier.start + 64 <= later.start }
+  }
+}
+
+// The positions from each start to its end.
+pub spec fn spanned(edges: [Int]) -> List<Int> {
+  decreases edges.size
+
+  if edges.size < 2 { return [] }
+  spanned(edges[..edges.size - 2]) + range_list(edges[edges.size - 2], edges[edges.size - 1])
 }
 
 // The positions of the words' set bits.

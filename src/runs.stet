@@ -15,7 +15,7 @@ import masks
 
 const max_length = 64
 const header_size = 7
-const max_size = header_size + 2 * max_length
+pub const max_size = header_size + 2 * max_length
 
 // Runs seldom average fewer bytes than this, so it suits a guess at how many there are.
 pub const usual_size = 24
@@ -41,6 +41,10 @@ const is_words: [u16; 4] = [0, 0, 0, 0xffff]
 
 // Returns how much room `write` needs for some stretches, which have `samples` between them.
 pub fn room_for(stretches: Size, samples: Size) -> Size {
+  proved require stretches < 1 << 48, samples < 1 << 48
+  claim never panics
+  claim result == 2 * samples + 7 * (stretches + samples / 64) + max_size
+
   2 * samples + header_size * (stretches + samples / max_length) + max_size
 }
 
@@ -48,6 +52,8 @@ pub fn room_for(stretches: Size, samples: Size) -> Size {
 // It may overwrite the bytes after them. It's faster if `samples` goes on for 64 more.
 pub inline fn write(samples: [u16], count: Size, position: Size, edit out: [u8]) -> Size {
   require count <= samples.size, position + count < 1 << 32
+  proved require most_bytes(count) + max_size <= out.size
+  claim never panics
   claim result <= most_bytes(count)
   claim positions(out[..result]) == range_list(position, position + count)
   claim every event: List<u16> {

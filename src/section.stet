@@ -1,24 +1,39 @@
 // Suppresses a range of adjacent channels. An event's sections don't depend on each other, so they
 // run on all cores, and each is small enough to stay in the cache from its first stage to its last.
 import ../quiet { Settings }
+import ./bits { is_ascending }
 import ./compact
 import ./groups { Piece }
 import ./hits { Band, Trigger }
 import ./levels { Level }
-import ./mask { Mask }
+import ./mask { Mask, Word, marked, spanned }
 import ./record
-import ./runs
+import ./runs { holds, positions }
 
 // A section writes the channels `first..end`. Its marks also depend on the hits in their neighbors,
 // so it scans those too, from `first_scanned` on.
 pub type Section {
-  first: Size,
-  end: Size,
+  pub readonly first: Size,
+  pub readonly end: Size,
   first_scanned: Size,
   // There's a band for each scanned channel, and a level for each of those that it doesn't write.
   bands: List<Band>,
   levels_before: List<Level>,
   levels_after: List<Level>,
+}
+  claim @first < @end and @first_scanned + @levels_before.size == @first
+  claim @first_scanned + @bands.size == @end + @levels_after.size
+
+// Whether the section suits events of this shape, and `samples` is one.
+pub spec fn Section.can_scan(self, ticks: Int, samples: [u16]) -> Bool {
+  ticks > 0 and @end_scanned() * ticks <= samples.size <= record.max_samples
+}
+
+pub spec fn Section.end_scanned(self) -> Int { @first_scanned + @bands.size }
+
+// Whether `body` is runs of the event's own samples, in order, from just the section's channels.
+pub spec fn Section.owns(self, body: [u8], ticks: Int, samples: [u16]) -> Bool {
+  holds(body, samples, ticks, @first * ticks, @end * ticks)
 }
 
 // Smaller sections would spend too much of their time on starting and finishing.
@@ -36,6 +51,9 @@ pub fn best_width(settings: Settings) -> Size {
 }
 
 pub fn Section.new(settings: Settings, first: Size, end: Size) -> Section {
+  require first < end <= settings.channels
+  claim result.first == first and result.end == end and result.end_scanned() <= settings.channels
+
   first_scanned = max(first - settings.neighbors, 0)
   end_scanned = min(end + settings.neighbors, settings.channels)
   Section {
@@ -106,13 +124,16 @@ pub fn Section.suppress(
   edit own_levels: [Level],
   edit body: List<u8>,
 ) {
+  proved require @can_scan(settings.ticks, samples)
+  claim @owns(body, settings.ticks, samples)
+
   ticks = settings.ticks
   origin = @first_scanned * ticks
   scanned = samples[origin..origin + @bands.size * ticks]
   var marks = @mark(settings, scanned, is_calibrated, edit own_levels)
   marks.spread(ticks, settings.neighbors)
   marks.keep_only(@first * ticks - origin, @end * ticks - origin)
-  encoded = encode(scanned, ticks, origin, marks.used_words())
+  encoded = @encode(ticks, samples, marks.used_words())
   body.clear()
   body.reserve_exact(encoded.size)
   body.extend(encoded)
@@ -140,35 +161,119 @@ simd fn Section.mark(
   marks
 }
 
-// Returns the runs of the marked samples, of which the first is at `origin` in the event. A sample
-// has one mark however many windows cover it, so it's written once.
-simd fn encode(scanned: [u16], ticks: record.Extent, origin: Size, marks: [mask.Word]) -> List<u8> {
+// Returns the runs of the marked samples, whose positions are counted from the first scanned one. A
+// sample has one mark however many windows cover it, so it's written once.
+simd fn Section.encode(self, ticks: record.Extent, samples: [u16], marks: [Word]) -> List<u8> {
+  spec all = marked(marks)
+  spec start = @first_scanned * ticks
+  proved require @can_scan(ticks, samples), mask.are_in_order(marks), is_ascending(all)
+  proved require every at in all { @first * ticks <= start + at < @end * ticks }
+  proved require every word in marks { word.start < @bands.size * ticks }
+  claim never panics
+  claim @owns(result, ticks, samples)
+  claim positions(result) == all.map(mark => start + mark)
+
   if marks.is_empty() { return [] }
+  origin = @first_scanned * ticks
+  scanned = samples[origin..origin + @bands.size * ticks]
+  proof mask.words_are_few(marks, scanned.size)
   (gathered, edges) = (compact.compact(scanned, marks), mask.edges(marks))
-  most_stretches = edges.size / 2 + scanned.size / ticks
+  most_stretches = edges.size / 2 + @bands.size
   var out = List.filled(runs.room_for(most_stretches, gathered.size), u8(0))
   var taken: Size = 0, size: Size = 0
-  for index in 0..edges.size by 2 {
-    var at = edges[index]
-    while at < edges[index + 1] {
+  spec var reached = @first * ticks - origin
+  for index in 0..edges.size / 2 {
+    invariant taken == spanned(edges[..2 * index]).size and taken <= all.size
+    invariant size <= 2 * taken + 7 * (index + reached / ticks + taken / 64) and size <= out.size
+    invariant reached == if taken == 0 { @first * ticks - origin } else { all[taken - 1] + 1 }
+    invariant holds(out[..size], samples, ticks, @first * ticks, origin + reached)
+    invariant positions(out[..size]) == all[..taken].map(mark => start + mark)
+
+    var at = edges[2 * index]
+    end = edges[2 * index + 1]
+    spec after = spanned(edges[..2 * index + 2]).size
+    proof mask.spanned_starts_with(edges, 2 * index + 2)
+    while at < end {
+      invariant taken <= after <= all.size and all[taken..after] == range_list(at, end)
+      invariant size <= 2 * taken + 7 * (index + Int(at >= end) + reached / ticks + taken / 64)
+        and size <= out.size
+      invariant reached == if taken == 0 { @first * ticks - origin } else { all[taken - 1] + 1 }
+      invariant holds(out[..size], samples, ticks, @first * ticks, origin + reached)
+      invariant positions(out[..size]) == all[..taken].map(mark => start + mark)
+      decreases end - at
+
       // Marks can carry on from the end of one channel into the next, but a run can't.
-      count = min(edges[index + 1] - at, ticks - at % ticks)
+      count = min(end - at, ticks - at % ticks)
+      prove every k in 0..count { all[taken + k] == at + k }
+      prove reached <= at and all[taken + count - 1] == at + count - 1
+      prove reached / ticks <= at / ticks < @bands.size
+      prove (origin + at) % ticks == at % ticks
+      prove runs.is_stretch_of(samples, ticks, origin + at, gathered[taken..][..count])
+      prove (at + count) / ticks >= at / ticks + Int(at + count < end)
+      spec before = out[..size]
       size += runs.write(gathered[taken..], count, origin + at, edit out[size..])
+      prove out[..size] == before + out[before.size..size]
+      proof runs.holds_added(
+        before,
+        out[before.size..size],
+        samples,
+        ticks,
+        @first * ticks,
+        origin + reached,
+        origin + at,
+        origin + at + count,
+      )
       taken += count
       at += count
+      spec reached = at
     }
   }
 
+  prove edges[..2 * (edges.size / 2)] == edges
+  proof runs.holds_in_wider_range(
+    out[..size],
+    samples,
+    ticks,
+    @first * ticks,
+    origin + reached,
+    @first * ticks,
+    @end * ticks,
+  )
   out.truncate(size)
   out
 }
 
 // Returns the runs of all of the section's samples.
 pub simd fn Section.encode_whole(self, ticks: record.Extent, samples: [u16]) -> List<u8> {
+  proved require @can_scan(ticks, samples)
+  claim never panics
+  claim @owns(result, ticks, samples)
+  claim positions(result) == range_list(@first * ticks, @end * ticks)
+
   channels = @end - @first
   var out = List.filled(runs.room_for(channels, channels * ticks), u8(0)), size: Size = 0
   for channel in @first..@end {
+    spec taken = (channel - @first) * ticks
+
+    invariant size <= 2 * taken + 7 * (channel - @first + taken / 64) and size <= out.size
+    invariant holds(out[..size], samples, ticks, @first * ticks, channel * ticks)
+    invariant positions(out[..size]) == range_list(@first * ticks, channel * ticks)
+
+    spec before = out[..size]
+    spec at = channel * ticks
+    prove runs.is_stretch_of(samples, ticks, at, samples[at..][..ticks])
     size += runs.write(samples[channel * ticks..], ticks, channel * ticks, edit out[size..])
+    prove out[..size] == before + out[before.size..size]
+    proof runs.holds_added(
+      before,
+      out[before.size..size],
+      samples,
+      ticks,
+      @first * ticks,
+      at,
+      at,
+      at + ticks,
+    )
   }
 
   copy out[..size]

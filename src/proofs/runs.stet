@@ -54,3 +54,22 @@ pub proof fn holds_joined(
 spec fn has_word(run: [u8], k: Int, word: u16) -> Bool {
   byte_at(run, header_size + 2 * k) + 0x100 * byte_at(run, header_size + 2 * k + 1) == word
 }
+
+// The runs `b` can follow the runs `a`, if they start no earlier than those end.
+pub proof fn holds_added(
+  a: [u8],
+  b: [u8],
+  event: [u16],
+  ticks: Int,
+  from: Int,
+  a_end: Int,
+  b_start: Int,
+  to: Int,
+) {
+  require holds(a, event, ticks, from, a_end), a_end <= b_start, holds(b, event, ticks, b_start, to)
+  claim holds(a + b, event, ticks, from, to) and positions(a + b) == positions(a) + positions(b)
+
+  holds_in_wider_range(a, event, ticks, from, a_end, from, b_start)
+  holds_joined(a, b, event, ticks, from, b_start, to)
+  positions_join(a, b)
+}
