@@ -157,6 +157,11 @@ pub fn Suppressor.suppress(edit self, number: u64, samples: [u16]) -> Output fai
 // Without this, each event is measured by itself. That follows drift, but takes a pulse that fills
 // half of its waveform for the baseline, so calibrate if waveforms are short or busy.
 pub fn Suppressor.calibrate(edit self, samples: [u16]) fails WrongSize {
+  claim never panics
+  claim terminates
+  claim fails == (samples.size != old @settings.channels * old @settings.ticks)
+  claim if fails { identical(self, old self) }
+
   (settings, width) = (@settings, @width)
   check_size(samples, settings.channels * settings.ticks)
   edit sections = @sections[..]

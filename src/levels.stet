@@ -3,13 +3,17 @@
 // Both come from medians, which pulses barely move as long as they fill less than half of the
 // waveform. A median is found without sorting, by counting the samples in a range with vector
 // compares. One pass finds both, if the channel has little noise and its baseline has barely moved.
+part proofs/levels
+
 import masks
+import ./bits { counts_word, ones_below }
 import ./hits { prefetch_samples }
 
 // Gaussian noise has a standard deviation of this many times its median absolute deviation.
 const sigmas_per_median = 1.4826
 
 const max_sample = 65_535
+const max_ticks = (1 << 32) - 1
 
 // `baseline` is the median sample, or the lower of the middle two. `noise` estimates the standard
 // deviation of the quiet samples, in ADC counts.
@@ -38,14 +42,39 @@ pub simd fn update(
   edit tallies: [Tally; max_batch],
 ) {
   require ticks > 0, levels.size <= max_batch
+  proved require levels.size * ticks <= waveforms.size
+  claim never panics
+  claim every index, level in levels {
+    is_median(level.baseline, waveforms[index * ticks..(index + 1) * ticks])
+  }
 
   for index, level in levels {
+    invariant every earlier in 0..index {
+      is_ready(tallies[earlier], levels[earlier], waveforms[earlier * ticks..(earlier + 1) * ticks])
+    }
+
     if level.noise > max_tallied_noise { continue }
     tallies[index] = tally(waveforms.chunk(index, ticks), level.lowest_tallied())
   }
 
   // Each channel's arithmetic is one long chain. In a loop of their own, several chains overlap.
   for index, edit level in levels {
+    invariant every earlier in 0..index {
+      is_median(levels[earlier].baseline, waveforms[earlier * ticks..(earlier + 1) * ticks])
+    }
+
+    invariant every later in index..levels.size {
+      is_ready(tallies[later], levels[later], waveforms[later * ticks..(later + 1) * ticks])
+    }
+
+    proof if level.noise <= max_tallied_noise {
+      tally_falls(
+        tallies[index],
+        waveforms[index * ticks..(index + 1) * ticks],
+        level.lowest_tallied(),
+      )
+    }
+
     if level.noise > max_tallied_noise {
       level = search(waveforms.chunk(index, ticks), level)
     } else if solve(tallies[index], level.lowest_tallied(), ticks) is some(found) {
@@ -61,10 +90,14 @@ pub simd fn update(
 fn Level.lowest_tallied(self) -> u16 { @baseline - min(@baseline, 4) }
 
 inline fn tally(waveform: [u16], low: u16) -> Tally {
+  claim is_tally(result, waveform, low)
+
   size = waveform.size
   var above = [0; 8], at: Size = 0
   while at + 64 <= size {
-    tally_block(waveform[at..at + 64], low, u64.max_value(), edit above)
+    invariant at <= size and is_tally(above, waveform[..at], low)
+
+    tally_block(waveform[at..at + 64], low, skipped: 0, edit above)
     waveform.prefetch(at + prefetch_samples)
     waveform.prefetch(at + prefetch_samples + 32)
     at += 64
@@ -73,9 +106,11 @@ inline fn tally(waveform: [u16], low: u16) -> Tally {
   if size < 64 {
     var padded = [u16(0); 64]
     padded[..size].copy_from(waveform)
-    tally_block(padded, low, u64.max_value(), edit above)
+    prove every k in 0..8 { count_above(padded[size..], low + k) == 0 }
+    prove padded[..size] == waveform
+    tally_block(padded, low, skipped: 0, edit above)
   } else if at < size {
-    tally_block(waveform[size - 64..], low, u64.max_value() <<% (at + 64 - size), edit above)
+    tally_block(waveform[size - 64..], low, skipped: at + 64 - size, edit above)
   }
 
   above
@@ -93,12 +128,18 @@ fn build_zero_bits() -> [[u64; 8]; 3] {
   rows
 }
 
-// Counts the samples whose bits are set in `wanted`. Each one's height above `low` is sliced into
+// Counts all but the first `skipped` samples. Each one's height above `low` is sliced into
 // four masks, one for each bit. Lane k then compares all 64 heights with k at once, from the lowest
 // bit up. So a lane ends up with a whole count, and the lanes never have to be added together.
-inline fn tally_block(block: [u16], low: u16, wanted: u64, edit above: [Int; 8]) {
+inline fn tally_block(block: [u16], low: u16, skipped: masks.Lane64, edit above: [Int; 8]) {
   require block.size == 64
+  proved require every count in above { 0 <= count <= 1 << 56 }
+  claim every k in 0..8 {
+    above[k] == (old above)[k] + count_above(block[skipped..], low + k)
+  }
 
+  wanted = u64.max_value() <<% skipped
+  prove every lane in 0..64 { has_bit(wanted, lane) == (lane >= skipped) } by bits
   var heights = [u8(0); 64]
   for k in 0..64 { heights[k] = u8(min(block[k].saturating_sub(low), 8)) }
   ones = masks.bitmask_x64(k => heights[k] & 1 != 0)
@@ -106,8 +147,19 @@ inline fn tally_block(block: [u16], low: u16, wanted: u64, edit above: [Int; 8])
   fours = masks.bitmask_x64(k => heights[k] & 4 != 0)
   eights = masks.bitmask_x64(k => heights[k] & 8 != 0)
   for k in 0..8 {
+    invariant every j in 0..8 {
+      above[j] == (old above)[j] + if j < k { count_above(block[skipped..], low + j) } else { 0 }
+    }
+
     by_twos = majority(twos, zero_bits[1][k], ones & zero_bits[0][k])
     is_higher = eights | majority(fours, zero_bits[2][k], by_twos)
+    prove every lane in 0..64 {
+      has_bit(is_higher & wanted, lane) == (lane >= skipped and block[lane] > low + k)
+    } by {
+      compares_slices(heights[lane], k, lane, ones, twos, fours, eights, wanted)
+    }
+
+    proof counts_lanes(is_higher & wanted, block, skipped, low + k)
 
     // A count is at most the waveform's size, so it can't wrap.
     above[k] = above[k] +% (is_higher & wanted).count_ones()
@@ -119,6 +171,13 @@ inline fn majority(a: u64, b: u64, c: u64) -> u64 { (a & c) | (b & (a | c)) }
 // Returns the level of a waveform of `size` samples, from its tally of the values from `low` on.
 // Returns none if the level depends on other values.
 inline fn solve(above: Tally, low: u16, size: Size) -> Level? {
+  proved require 0 < size <= max_ticks, falls(above, size, low)
+  claim never panics
+  claim if result is some(level) {
+    3 <= level.baseline - low <= 5
+      and above[level.baseline - low] <= size / 2 < above[level.baseline - low - 1]
+  }
+
   // This is how many of the eight values are below the median.
   middle = 3 + Int(above[3] > size / 2) + Int(above[4] > size / 2)
   if above[2] <= size / 2 or above[5] > size / 2 { return none }
@@ -144,8 +203,14 @@ fn better_guess(above: Tally, waveform: [u16], guess: Level) -> Level {
 
 // Finds any level. From a good guess, each median takes two passes.
 simd fn search(waveform: [u16], guess: Level) -> Level {
+  proved require 0 < waveform.size <= max_ticks
+  claim never panics
+  claim is_median(result.baseline, waveform)
+
   size = waveform.size
   baseline = find_median(size, guess.baseline, value => count_between(waveform, 0, value)).value
+  proof counts_agree(waveform, baseline)
+  proof counts_agree(waveform, baseline - 1)
   likely = (guess.noise / sigmas_per_median + 0.5).to_int_clamped(0, max_sample)
   deviation = find_median(size, u16(likely), reach => {
     count_between(waveform, baseline.saturating_sub(reach), baseline.saturating_add(reach))
@@ -157,6 +222,10 @@ simd fn search(waveform: [u16], guess: Level) -> Level {
 // Noise is often only a count or two, so a whole number would be far too coarse. This treats the
 // deviations that equal the median as spread evenly over the values that round to it.
 fn interpolate(median: Median, size: Size) -> F64 {
+  proved require 0 <= 2 * median.below < size <= 2 * median.at_most,
+    median.at_most <= size <= max_ticks
+  claim 0.0 <= result <= 65_536.0
+
   share = (F64(size) / 2.0 - F64(median.below)) / F64(median.at_most - median.below)
   if median.value == 0 { share / 2.0 } else { F64(median.value) - 0.5 + share }
 }
@@ -164,10 +233,18 @@ fn interpolate(median: Median, size: Size) -> F64 {
 // Returns the least value that half of the items are at most. It takes growing steps away from the
 // guess until it has passed the median, and then bisects.
 inline fn find_median(size: Size, guess: u16, count_at_most: fn(u16) -> Int) -> Median {
+  proved require 0 < size <= max_ticks
+
   var low = -1, below = 0
   var high = max_sample, at_most: Int = size
   var probe = Int(guess), step = 1
   while high - low > 1 {
+    invariant -1 <= low < high <= max_sample and 2 * below < size <= 2 * at_most
+    invariant below == if low == -1 { 0 } else { count_at_most(u16(low)) }
+    invariant at_most == if high == max_sample { Int(size) } else { count_at_most(u16(high)) }
+    invariant 1 <= step <= max_sample + 1 and -2 * max_sample <= probe <= 3 * max_sample
+    decreases high - low
+
     if not (low < probe < high) { probe = (low + high + 1) / 2 }
     count = count_at_most(u16(probe))
     if 2 * count >= size {
@@ -176,7 +253,8 @@ inline fn find_median(size: Size, guess: u16, count_at_most: fn(u16) -> Int) -> 
       (low, below, probe) = (probe, count, probe + step)
     }
 
-    step *= 2
+    // A step of this size already passes either end.
+    step = min(2 * step, max_sample + 1)
   }
 
   Median { value: u16(high), below, at_most }
@@ -187,16 +265,26 @@ const count_block = 32 * 2047
 
 simd fn count_between(samples: [u16], low: u16, high: u16) -> Int {
   require low <= high
-  tested claim result == samples.count(sample => (low <= sample) & (sample <= high))
+  claim never panics
+  claim result == count_within(samples, low, high)
 
   // A sample below `low` wraps around to a large offset, so one compare tests both ends.
   span = high - low
   var total = 0, at: Size = 0
   while at + 32 <= samples.size {
+    invariant at <= samples.size and total == count_within(samples[..at], low, high)
+    decreases samples.size - at
+
     end = min(at + count_block, samples.size)
     var counts = [u16(0); 32]
+    spec start = at
     while at + 32 <= end {
+      invariant start <= at <= end and counts.sum() == count_within(samples[start..at], low, high)
+
       for k in 0..32 {
+        invariant counts.sum() == count_within(samples[start..at + k], low, high)
+
+        prove counts[k] <= counts.sum() <= at + k - start
         counts[k] = counts[k] +% if samples[at + k] -% low <= span { 1 } else { 0 }
       }
 
@@ -205,10 +293,32 @@ simd fn count_between(samples: [u16], low: u16, high: u16) -> Int {
     }
 
     var sum = u16(0)
-    for k in 0..32 { sum = sum +% counts[k] }
+    for k in 0..32 {
+      invariant sum == counts[..k].sum()
+
+      prove counts[..k + 1].sum() <= counts.sum() <= count_block
+      sum = sum +% counts[k]
+    }
+
     total += sum
   }
 
-  for sample in samples[at..] { total += Int(sample -% low <= span) }
+  for k, sample in samples[at..] {
+    invariant total == count_within(samples[..at + k], low, high)
+
+    total += Int(sample -% low <= span)
+  }
+
   total
+}
+
+// Whether fewer than half of the samples are below `value`, and at least half are at most it.
+pub spec fn is_median(value: Int, samples: [u16]) -> Bool {
+  2 * count_above(samples, value) <= samples.size < 2 * count_above(samples, value - 1)
+}
+
+spec fn count_above(samples: [u16], value: Int) -> Int { samples.count(sample => sample > value) }
+
+spec fn count_within(samples: [u16], low: Int, high: Int) -> Int {
+  samples.count(sample => low <= sample <= high)
 }

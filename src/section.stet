@@ -74,39 +74,45 @@ pub simd fn Section.calibrate(
   samples: [u16],
   edit own_levels: [Level],
 ) {
-  @measure(settings, samples[@first_scanned * settings.ticks..], edit own_levels, (_, _) => {})
+  proved require @can_scan(settings.ticks, samples), own_levels.size == @end - @first
+  claim never panics
+
+  scanned = samples[@first_scanned * settings.ticks..]
+  var tallies = [[0; 8]; levels.max_batch], row: Size = 0
+  while row < @bands.size {
+    row = @measure_batch(settings, scanned, row, edit own_levels, edit tallies)
+  }
 }
 
-// Calls `then` with the first row and the bands of each batch of channels, while their samples are
-// still in the nearest cache. Rows are counted from `first_scanned`.
-inline fn Section.measure(
+// Sets the levels and bands of a few channels from `row` on, and returns the row after them. Rows
+// are counted from `first_scanned`.
+inline fn Section.measure_batch(
   edit self,
   settings: Settings,
   scanned: [u16],
+  row: Size,
   edit own_levels: [Level],
-  then: fn(Size, [Band]),
-) {
-  ticks = settings.ticks
-  batch_size = (batch_samples / ticks).clamp(1, levels.max_batch)
-  var tallies = [[0; 8]; levels.max_batch], row: Size = 0
-  for side in 0..3 {
-    edit found = if side == 0 {
-      @levels_before[..]
-    } else if side == 1 {
-      own_levels
-    } else {
-      @levels_after[..]
-    }
+  edit tallies: [levels.Tally; levels.max_batch],
+) -> Size {
+  proved require row < @bands.size, @bands.size * settings.ticks <= scanned.size
+  proved require own_levels.size == @end - @first
+  claim never panics
+  claim row < result <= @bands.size
 
-    for index in 0..found.size by batch_size {
-      edit batch = found[index..min(index + batch_size, found.size)]
-      levels.update(scanned[row * ticks..], u32(ticks), edit batch, edit tallies)
-      edit bands = @bands[row..row + batch.size]
-      for k, level in batch { bands[k] = band_of(settings, level) }
-      then(row, bands)
-      row += batch.size
-    }
+  ticks = settings.ticks
+  channel = @first_scanned + row
+  edit found = if channel < @first {
+    @levels_before[row..]
+  } else if channel < @end {
+    own_levels[channel - @first..]
+  } else {
+    @levels_after[channel - @end..]
   }
+
+  edit batch = found[..min((batch_samples / ticks).clamp(1, levels.max_batch), found.size)]
+  levels.update(scanned[row * ticks..], u32(ticks), edit batch, edit tallies)
+  for k, level in batch { @bands[row + k] = band_of(settings, level) }
+  row + batch.size
 }
 
 fn band_of(settings: Settings, level: Level) -> Band {
@@ -124,7 +130,7 @@ pub fn Section.suppress(
   edit own_levels: [Level],
   edit body: List<u8>,
 ) {
-  proved require @can_scan(settings.ticks, samples)
+  proved require @can_scan(settings.ticks, samples), own_levels.size == @end - @first
   claim @owns(body, settings.ticks, samples)
 
   ticks = settings.ticks
@@ -147,15 +153,21 @@ simd fn Section.mark(
   is_calibrated: Bool,
   edit own_levels: [Level],
 ) -> Mask {
+  proved require scanned.size == @bands.size * settings.ticks, own_levels.size == @end - @first
+
   Settings { ticks, polarity, lead_in, tail, .. } = settings
   trigger = Trigger { polarity, lead_in, tail }
   var marks = Mask.new(scanned.size)
   if is_calibrated {
     hits.mark(scanned, ticks, 0, @bands, trigger, edit marks)
   } else {
-    @measure(settings, scanned, edit own_levels, (row, bands) => {
-      hits.mark(scanned, ticks, row, bands, trigger, edit marks)
-    })
+    // Each batch is marked while its samples are still in the nearest cache.
+    var tallies = [[0; 8]; levels.max_batch], row: Size = 0
+    while row < @bands.size {
+      next = @measure_batch(settings, scanned, row, edit own_levels, edit tallies)
+      hits.mark(scanned, ticks, row, @bands[row..next], trigger, edit marks)
+      row = next
+    }
   }
 
   marks

@@ -1,0 +1,76 @@
+part of levels
+
+spec fn is_tally(above: Tally, waveform: [u16], low: u16) -> Bool {
+  every k in 0..8 { above[k] == count_above(waveform, low + k) }
+}
+
+// Whether `update` has the tally that it will need for this waveform.
+spec fn is_ready(above: Tally, guess: Level, waveform: [u16]) -> Bool {
+  guess.noise > max_tallied_noise or is_tally(above, waveform, guess.lowest_tallied())
+}
+
+// Fewer samples are above each higher value, and none is above the highest.
+spec fn falls(above: Tally, size: Int, low: u16) -> Bool {
+  size
+      >= above[0]
+      >= above[1]
+      >= above[2]
+      >= above[3]
+      >= above[4]
+      >= above[5]
+      >= above[6]
+      >= above[7]
+      >= 0
+    and every k in 0..8 { low + k < max_sample or above[k] == 0 }
+}
+
+proof fn tally_falls(above: Tally, waveform: [u16], low: u16) {
+  require is_tally(above, waveform, low)
+  claim falls(above, waveform.size, low)
+
+  prove every k in 0..8 {
+    count_above(waveform, low + k) >= count_above(waveform, low + k + 1)
+  } by {
+    counts_agree(waveform, low + k)
+  }
+}
+
+proof fn counts_agree(samples: [u16], value: Int) {
+  claim count_within(samples, 0, value) + count_above(samples, value) == samples.size
+  claim count_above(samples, value) >= count_above(samples, value + 1)
+  claim if value < 0 { count_above(samples, value) == samples.size }
+  claim if value >= max_sample { count_above(samples, value) == 0 }
+}
+
+proof fn compares_slices(
+  height: u8,
+  k: Int,
+  lane: Int,
+  ones: u64,
+  twos: u64,
+  fours: u64,
+  eights: u64,
+  wanted: u64,
+) {
+  require height <= 8, 0 <= k < 8, 0 <= lane < 64
+  require has_bit(ones, lane) == (height & 1 != 0), has_bit(twos, lane) == (height & 2 != 0)
+  require has_bit(fours, lane) == (height & 4 != 0), has_bit(eights, lane) == (height & 8 != 0)
+
+  spec by_twos = majority(twos, zero_bits[1][k], ones & zero_bits[0][k])
+  claim has_bit((eights | majority(fours, zero_bits[2][k], by_twos)) & wanted, lane)
+    == (height > k and has_bit(wanted, lane)) by bits
+}
+
+proof fn counts_lanes(mask: u64, block: [u16], skipped: Int, value: Int) {
+  require block.size == 64, 0 <= skipped < 64
+  require every lane in 0..64 {
+    has_bit(mask, lane) == (lane >= skipped and block[lane] > value)
+  }
+
+  claim mask.count_ones() == count_above(block[skipped..], value)
+
+  counts_word(mask)
+  prove every count in 0..65 {
+    ones_below(mask, count) == count_above(block[skipped..max(count, skipped)], value)
+  }
+}
