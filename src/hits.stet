@@ -1,4 +1,6 @@
 // Finds the hits, which are the samples that are too far from their baseline to be noise.
+part proofs/hits
+
 import masks
 import ./mask { Mask }
 
@@ -21,74 +23,211 @@ pub simd fn mark(
   trigger: Trigger,
   edit marks: Mask,
 ) {
+  proved require ticks > 0, (first + bands.size) * ticks <= samples.size, marks.size == samples.size
+  claim never panics
+  claim every at in 0..marks.size {
+    row = at / ticks
+    marks.has(at)
+      == ((old marks).has(at)
+        or (first <= row < first + bands.size
+          and is_in_window(
+            at % ticks,
+            waveform_of(row, ticks, samples),
+            bands[row - first],
+            trigger,
+          )))
+  }
+
   var offset: Size = first * ticks
-  for band in bands {
+  for index, band in bands {
+    invariant offset == (first + index) * ticks
+    invariant every at in 0..marks.size {
+      row = at / ticks
+      marks.has(at)
+        == ((old marks).has(at)
+          or (first <= row < first + index
+            and is_in_window(
+              at % ticks,
+              waveform_of(row, ticks, samples),
+              bands[row - first],
+              trigger,
+            )))
+    }
+
+    prove every at in 0..marks.size {
+      (at / ticks == first + index) == (offset <= at < offset + ticks)
+        and if at / ticks == first + index { at % ticks == at - offset }
+    }
+
     mark_one(samples[offset..offset + ticks], band, trigger, edit marks, offset)
     offset += ticks
   }
 }
 
 inline fn mark_one(waveform: [u16], band: Band, trigger: Trigger, edit marks: Mask, offset: Size) {
-  // Starting where the last window ended keeps this linear, however long the windows are.
-  var done = 0
-  each_block_with_hits(waveform, band, trigger.polarity, (at, found) => {
-    var edges = found ^ (found <<% 1)
-    while edges != 0 {
-      from = max(at + masks.first_set_bit(edges) - trigger.lead_in, done)
-      edges = masks.clear_first_set_bit(edges)
-      done = min(at + masks.first_set_bit(edges) + trigger.tail, waveform.size)
-      edges = masks.clear_first_set_bit(edges)
-      marks.set(offset + from, offset + done)
+  proved require offset + waveform.size <= marks.size
+  claim never panics
+  claim every at in 0..marks.size {
+    marks.has(at) == ((old marks).has(at) or is_in_window(at - offset, waveform, band, trigger))
+  }
+
+  (low, span) = band.quiet_range(trigger.polarity)
+  spec is_hit_at = waveform.map(sample => is_hit(sample, band, trigger.polarity))
+  spec task = Task { is_hit_at, trigger, offset, before: marks }
+  prove is_hit_at.size == waveform.size
+    and every tick, sample in waveform { is_hit_at[tick] == (sample -% low > span) }
+  var at: Size = 0, done = 0, found = [u64(0); 4]
+  while at < waveform.size {
+    invariant at % 256 == 0 and task.has_reached(at, marks, done)
+
+    var with_hits = find_hits(waveform, at, low, span, edit found)
+    spec var next = 0
+    while with_hits != 0 {
+      invariant 0 <= next <= 4 and task.has_reached(at + 64 * next, marks, done)
+      invariant every k in 0..64 {
+        if has_bit(with_hits, k) { next <= k < 4 }
+      }
+
+      invariant every k in next..4 {
+        task.has_hits(at + 64 * k, if has_bit(with_hits, k) { found[k] } else { 0 })
+      }
+
+      index = masks.first_set_bit(with_hits)
+      proof skips_blocks(task, at, next, index, marks, done)
+      mark_block(
+        at + 64 * index,
+        found[index],
+        waveform.size,
+        trigger,
+        edit marks,
+        offset,
+        edit done,
+        proof_only(task),
+      )
+      with_hits = masks.clear_first_set_bit(with_hits)
+      spec next = index + 1
     }
-  })
+
+    proof zero_has_no_bits()
+    proof skips_blocks(task, at, next, 4, marks, done)
+    at += 256
+  }
+
+  prove every tick in -offset..marks.size {
+    task.is_near_hit(tick, at) == is_in_window(tick, waveform, band, trigger)
+  }
+}
+
+// Marks the windows around the hits in the 64 ticks from `at`, for which `found` has a bit each.
+// `done` is where the last window ended. Starting there keeps this linear, however long they are.
+inline fn mark_block(
+  at: Size,
+  found: u64,
+  ticks: Size,
+  trigger: Trigger,
+  edit marks: Mask,
+  offset: Size,
+  edit done: Int,
+  task: ProofOnly<Task>,
+) {
+  proved require task.is_hit_at.size == ticks, task.trigger == trigger, task.offset == offset
+  proved require task.has_hits(at, found), task.has_reached(at, marks, done), at < 1 << 33
+  claim never panics
+  claim task.has_reached(at + 64, marks, done)
+
+  var edges = found ^ (found <<% 1)
+  spec var next = 0
+  proof has_edges(found)
+  while edges != 0 {
+    invariant 0 <= next <= 64 and task.has_reached(at + next, marks, done)
+    invariant are_edges_from(next, found, edges)
+    decreases edges
+
+    start = masks.first_set_bit(edges)
+    spec all_edges = edges
+    edges = masks.clear_first_set_bit(edges)
+    end = masks.first_set_bit(edges)
+    proof passes_stretch(
+      next,
+      found,
+      all_edges,
+      start,
+      edges,
+      end,
+      masks.clear_first_set_bit(edges),
+    )
+    edges = masks.clear_first_set_bit(edges)
+
+    prove every tick in at + next..at + end { task.is_hit(tick) == (tick >= at + start) } by {
+      prove task.is_hit(tick) == has_bit(found, tick - at)
+    }
+
+    prove task.is_hit(at + end - 1)
+    proof adds_window(task, at + next, at + start, at + end)
+    from = max(at + start - trigger.lead_in, done)
+    done = min(at + end + trigger.tail, ticks)
+    marks.set(offset + from, offset + done)
+    spec next = end
+  }
+
+  proof zero_has_no_bits()
+  prove every k in next..64 { not has_bit(found, k) }
+  prove every tick in at + next..at + 64 { not task.is_hit(tick) } by {
+    prove task.is_hit(tick) == has_bit(found, tick - at)
+  }
 }
 
 // Loading this far ahead keeps the memory busy while a waveform's hits are dealt with.
 pub const prefetch_samples = 4096
 
-// Calls `visit` with the first tick of a block of up to 64 samples, and a bit for each hit in it.
-inline fn each_block_with_hits(
-  waveform: [u16],
-  band: Band,
-  polarity: Polarity,
-  visit: fn(Size, u64),
-) {
-  (low, span) = band.quiet_range(polarity)
-  var at: Size = 0, found = [u64(0); 4]
-  while at < waveform.size {
-    var with_hits = u64(0)
-    if at + 256 <= waveform.size {
-      blocks = waveform[at..at + 256]
-      for line in 0..8 { blocks.prefetch(prefetch_samples + 32 * line) }
-      if has_hit(blocks, low, span) {
-        for index in 0..4 {
-          bits = hits_in(blocks.chunk(index, 64), low, span)
-          found[index] = bits
-          with_hits |= u64(Int(bits != 0)) << index
-        }
-      }
-    } else {
-      for index in 0..(waveform.size - at).ceil_div(64) {
-        found[index] = hits_from(waveform, at + 64 * index, low, span)
-        with_hits |= u64(Int(found[index] != 0)) << index
-      }
-    }
-
-    while with_hits != 0 {
-      index = masks.first_set_bit(with_hits)
-      visit(at + 64 * index, found[index])
-      with_hits = masks.clear_first_set_bit(with_hits)
-    }
-
-    at += 256
+// Returns a bit for each of the four blocks of 64 samples from `at`, which is set if it has hits.
+// For each that does, `found` gets a bit for each hit.
+inline fn find_hits(waveform: [u16], at: Size, low: u16, span: u16, edit found: [u64; 4]) -> u64 {
+  proved require at < waveform.size, at % 256 == 0
+  claim never panics
+  claim every k in 4..64 { not has_bit(result, k) }
+  claim every k in 0..4 {
+    are_hits(if has_bit(result, k) { found[k] } else { 0 }, waveform, at + 64 * k, low, span)
   }
+
+  proof zero_has_no_bits()
+  var with_hits = u64(0)
+  if at + 256 <= waveform.size {
+    blocks = waveform[at..at + 256]
+    for line in 0..8 { blocks.prefetch(prefetch_samples + 32 * line) }
+    if has_hit(blocks, low, span) {
+      for index in 0..4 {
+        invariant every k in 0..64 { has_bit(with_hits, k) == (k < index and found[k] != 0) }
+        invariant every k in 0..index { are_hits(found[k], waveform, at + 64 * k, low, span) }
+
+        bits = hits_in(blocks.chunk(index, 64), low, span)
+        found[index] = bits
+        proof set_bit_if(with_hits, index, bits != 0)
+        with_hits |= u64(Int(bits != 0)) << index
+      }
+    }
+  } else {
+    for index in 0..(waveform.size - at).ceil_div(64) {
+      invariant every k in 0..64 { has_bit(with_hits, k) == (k < index and found[k] != 0) }
+      invariant every k in 0..index { are_hits(found[k], waveform, at + 64 * k, low, span) }
+
+      found[index] = hits_from(waveform, at + 64 * index, low, span)
+      proof set_bit_if(with_hits, index, found[index] != 0)
+      with_hits |= u64(Int(found[index] != 0)) << index
+    }
+  }
+
+  with_hits
 }
 
 inline fn has_hit(blocks: [u16], low: u16, span: u16) -> Bool {
   require blocks.size == 256
+  claim result or every sample in blocks { sample -% low <= span }
 
   var furthest = [u16(0); 32]
   for row in 0..8 {
+    invariant every at in 0..32 * row { blocks[at] -% low <= furthest[at % 32] }
+
     for k in 0..32 { furthest[k] = max(furthest[k], blocks[32 * row + k] -% low) }
   }
 
@@ -97,14 +236,19 @@ inline fn has_hit(blocks: [u16], low: u16, span: u16) -> Bool {
 
 inline fn hits_in(block: [u16], low: u16, span: u16) -> u64 {
   require block.size == 64
+  claim every k in 0..64 { has_bit(result, k) == (block[k] -% low > span) }
 
   masks.bitmask_x64(k => block[k] -% low > span)
 }
 
 // Returns the hits in the 64 samples from `at`, or in as many as there are.
 inline fn hits_from(waveform: [u16], at: Size, low: u16, span: u16) -> u64 {
+  proved require at < waveform.size, waveform.size >= 64 or at == 0
+  claim are_hits(result, waveform, at, low, span)
+
   if waveform.size >= 64 {
     start = min(at, waveform.size - 64)
+    proof shifts_bits(at - start)
     return hits_in(waveform[start..start + 64], low, span) >> (at - start)
   }
 
@@ -130,8 +274,33 @@ pub inline fn strength(samples: [u16; 64], length: Size, band: Band, polarity: P
 // Returns the lowest quiet sample, and how far above it the highest is. A sample below the lowest
 // wraps around to a large offset from it, so one compare tests both ends.
 fn Band.quiet_range(self, polarity: Polarity) -> (u16, u16) {
+  claim every sample: u16 {
+    (sample -% result.0 > result.1) == is_hit(sample, self, polarity)
+  }
+
   // No sample is beyond the ends of a u16, so the range can stop there.
   low = if polarity is :positive { u16(0) } else { @baseline.saturating_sub(@threshold) }
   high = if polarity is :negative { u16(65_535) } else { @baseline.saturating_add(@threshold) }
   (low, high - low)
+}
+
+pub spec fn is_hit(sample: u16, band: Band, polarity: Polarity) -> Bool {
+  match polarity {
+    :positive => sample > band.baseline + band.threshold
+    :negative => sample < band.baseline - band.threshold
+    :both => sample > band.baseline + band.threshold or sample < band.baseline - band.threshold
+  }
+}
+
+// Whether a tick of the waveform is a hit, or is in the lead-in or the tail of one.
+pub spec fn is_in_window(tick: Int, waveform: [u16], band: Band, trigger: Trigger) -> Bool {
+  0 <= tick < waveform.size and any hit, sample in waveform {
+    is_hit(sample, band, trigger.polarity) and hit - trigger.lead_in <= tick <= hit + trigger.tail
+  }
+}
+
+// A channel's samples, or none if the event has no such channel.
+pub spec fn waveform_of(channel: Int, ticks: Int, samples: [u16]) -> [u16] {
+  (start, end) = (channel * ticks, channel * ticks + ticks)
+  if 0 <= start <= end <= samples.size { samples[start..end] } else { [] }
 }

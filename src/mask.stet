@@ -9,6 +9,7 @@ import ./bits {
 // There are always some words after the last sample's, so that vectors needn't stop short.
 pub type Mask { pub readonly size: Size, words: List<u64> }
   claim @words.size == 64 * ((@size + 4095) / 4096) + 16
+  claim @size < 1 << 32 and is_clear_from(@words, @size)
 
 // A word of a mask, and the position of its lowest bit.
 pub data Word { start: Size, bits: u64 }
@@ -16,14 +17,28 @@ pub data Word { start: Size, bits: u64 }
 const all_ones = u64.max_value()
 
 pub fn Mask.new(size: Size) -> Mask {
+  proved require size < 1 << 32
+  claim result.size == size and every at in 0..size { not result.has(at) }
+
+  proof zero_has_no_bits()
   Mask { size, words: List.filled(64 * size.ceil_div(4096) + 16, u64(0)) }
 }
 
 // Sets the bits `start..end`.
 pub inline fn Mask.set(edit self, start: Size, end: Size) {
+  proved require end <= @size
+  claim never panics
+  claim every at in 0..@size { @has(at) == (start <= at < end or (old self).has(at)) }
+
   var at = start
   while at < end {
+    invariant at >= start and @words.size == (old @words).size
+    invariant every other in 0..64 * @words.size {
+      is_set(@words, other) == (start <= other < min(at, end) or is_set(old @words, other))
+    }
+
     ones = all_ones >> (64 - min(end - at, 64))
+    proof sets_bits(@words[at / 64], @words[at / 64 + 1], at % 64, min(end - at, 64))
     @words[at / 64] |= ones <<% (at % 64)
     @words[at / 64 + 1] |= (ones >> 1) >> (63 - at % 64)
     at += 64
@@ -32,57 +47,111 @@ pub inline fn Mask.set(edit self, start: Size, end: Size) {
 
 // Clears every bit outside `start..end`.
 pub fn Mask.keep_only(edit self, start: Size, end: Size) {
-  claim @size == old @size
-  claim every at in 0..64 * @words.size { @has(at) == (start <= at < end and (old self).has(at)) }
-  claim every at: Int {
-    if @has(at) { start <= at < end }
+  proved require start <= end <= @size
+  claim every at in 0..@size { @has(at) == (start <= at < end and (old self).has(at)) }
+
+  clear_outside(edit @words, start, end)
+}
+
+fn clear_outside(edit words: [u64], start: Size, end: Size) {
+  proved require start <= end < 64 * words.size
+  claim never panics
+  claim every at in 0..64 * words.size {
+    is_set(words, at) == (start <= at < end and is_set(old words, at))
   }
 
   proof masks_from(start % 64)
   proof masks_from(end % 64)
-  @words[..start / 64].fill(0)
-  @words[start / 64] &= all_ones <<% (start % 64)
-  @words[end / 64] &= ~(all_ones <<% (end % 64))
-  @words[end / 64 + 1..].fill(0)
+  words[..start / 64].fill(0)
+  words[start / 64] &= all_ones <<% (start % 64)
+  words[end / 64] &= ~(all_ones <<% (end % 64))
+  words[end / 64 + 1..].fill(0)
 }
 
 // Copies each bit to the `reach` channels on either side, where a channel has `ticks` samples. Each
 // pass doubles the distance covered.
 pub simd fn Mask.spread(edit self, ticks: Size, reach: Size) {
+  proved require 0 < ticks <= @size, @size % ticks == 0
+  claim never panics
+  claim every at in 0..@size { @has(at) == (old self).has_near(at, ticks, reach) }
+
   wanted = min(reach, @size / ticks - 1)
   var covered = 0
+  proof near_nothing(self, ticks)
   while covered < wanted {
+    invariant 0 <= covered <= wanted
+    invariant every at in 0..@size { @has(at) == (old self).has_near(at, ticks, covered) }
+
     // A longer step would skip hits that are near the first or last channel.
     step = min(covered + 1, wanted - covered)
+    spec before = self
     @copy_down(step * ticks)
     @copy_up(step * ticks)
+    prove every at in 0..@size { @has(at) == (old self).has_near(at, ticks, covered + step) } by {
+      prove @has(at)
+        == (before.has(at) or before.has(at + step * ticks) or before.has(at - step * ticks))
+      near_in_steps(old self, at, ticks, covered, step)
+    }
+
     covered += step
   }
 }
 
 // Copies each set bit to `distance` before it. No word is read after it has been changed.
 inline fn Mask.copy_down(edit self, distance: Size) {
+  proved require distance < @size
+  claim never panics
+  claim every at in 0..@size {
+    @has(at) == ((old self).has(at) or (old self).has(at + distance))
+  }
+
   (whole, shift) = (distance / 64, distance % 64)
   edit words = @words[..]
-  for to in 0..(@size - distance).ceil_div(64) by 8 { add_eight(edit words, to + whole, shift, to) }
+  for eight in 0..(@size - distance).ceil_div(512) {
+    invariant every index in 8 * eight..words.size { words[index] == (old @words)[index] }
+    invariant every at in 0..512 * eight {
+      is_set(words, at) == (is_set(old @words, at) or is_set(old @words, at + distance))
+    }
+
+    add_eight(edit words, 8 * eight + whole, shift, 8 * eight)
+  }
 }
 
 // Copies each set bit to `distance` after it, in the same way.
 inline fn Mask.copy_up(edit self, distance: Size) {
+  proved require 0 < distance < @size
+  claim never panics
+  claim every at in 0..@size {
+    @has(at) == ((old self).has(at) or (old self).has(at - distance))
+  }
+
   whole = distance.ceil_div(64)
   shift = 64 * whole - distance
+  size = @size
   edit words = @words[..]
   first = words[0]
-  for eight in reverse 0..(@size - distance).ceil_div(512) {
+  for eight in reverse 0..(size - distance).ceil_div(512) {
+    invariant every index in 0..8 * eight + whole { words[index] == (old @words)[index] }
+    invariant every at in 512 * eight + 64 * whole..size {
+      is_set(words, at) == (is_set(old @words, at) or is_set(old @words, at - distance))
+    }
+
     add_eight(edit words, 8 * eight, shift, 8 * eight + whole)
   }
 
+  proof joins_words(words[whole - 1], 0, first, shift)
   words[whole - 1] |= (first <<% 1) <<% (63 - shift)
-  @keep_only(0, @size)
+  clear_outside(edit words, 0, size)
 }
 
 // Adds 512 bits to the eight words at `to`. They start at bit `shift` of the word at `from`.
 inline fn add_eight(edit words: [u64], from: Size, shift: masks.Lane64, to: Size) {
+  proved require from + 9 <= words.size, to + 8 <= words.size
+  claim every index in 0..words.size { to <= index < to + 8 or words[index] == (old words)[index] }
+  claim every at in 64 * to..64 * to + 512 {
+    is_set(words, at) == (is_set(old words, at) or is_set(old words, at + 64 * (from - to) + shift))
+  }
+
   var moved = [u64(0); 8]
   source = words[from..from + 9]
   for k in 0..8 {
@@ -91,6 +160,12 @@ inline fn add_eight(edit words: [u64], from: Size, shift: masks.Lane64, to: Size
 
   edit target = words[to..to + 8]
   for k in 0..8 { target[k] |= moved[k] }
+  prove every at in 64 * to..64 * to + 512 {
+    is_set(words, at) == (is_set(old words, at) or is_set(old words, at + 64 * (from - to) + shift))
+  } by {
+    k = at / 64 - to
+    joins_words((old words)[to + k], (old words)[from + k], (old words)[from + k + 1], shift)
+  }
 }
 
 // Returns the words that have any bit set, in order. Most have none.
@@ -216,6 +291,17 @@ inline fn add_set_bits(edit found: List<Int>, start: Size, bits: u64, extra: Int
 }
 
 pub spec fn Mask.has(self, at: Int) -> Bool { is_set(@words, at) }
+
+// Whether a bit is set at the same tick as `at`, in a channel that's at most `reach` from its own.
+pub spec fn Mask.has_near(self, at: Int, ticks: Int, reach: Int) -> Bool {
+  ticks > 0 and any row in 0..@size / ticks {
+    -reach <= row - at / ticks <= reach and @has(row * ticks + at % ticks)
+  }
+}
+
+spec fn is_clear_from(words: [u64], start: Int) -> Bool {
+  every at in start..64 * words.size { not is_set(words, at) }
+}
 
 spec fn is_set(words: [u64], at: Int) -> Bool {
   at >= 0 and has_bit(words.get(at / 64) else 0, at % 64)

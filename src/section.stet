@@ -131,6 +131,7 @@ pub fn Section.suppress(
   edit body: List<u8>,
 ) {
   proved require @can_scan(settings.ticks, samples), own_levels.size == @end - @first
+  claim never panics
   claim @owns(body, settings.ticks, samples)
 
   ticks = settings.ticks
@@ -153,7 +154,9 @@ simd fn Section.mark(
   is_calibrated: Bool,
   edit own_levels: [Level],
 ) -> Mask {
-  proved require scanned.size == @bands.size * settings.ticks, own_levels.size == @end - @first
+  proved require scanned.size == @bands.size * settings.ticks <= record.max_samples
+  proved require own_levels.size == @end - @first
+  claim result.size == scanned.size
 
   Settings { ticks, polarity, lead_in, tail, .. } = settings
   trigger = Trigger { polarity, lead_in, tail }

@@ -128,3 +128,51 @@ pub proof fn words_are_few(words: [Word], limit: Int) {
   prove every index, word in words { 64 * index <= word.start }
   prove every count in 0..words.size + 1 { marked(words[..count]).size <= 64 * count }
 }
+
+proof fn sets_bits(low: u64, high: u64, lane: Int, count: Int) {
+  require 0 <= lane < 64, 1 <= count <= 64
+
+  spec ones = all_ones >> (64 - count)
+  claim every k in 0..64 {
+    has_bit(low | (ones <<% lane), k) == (has_bit(low, k) or lane <= k < lane + count)
+  } by bits
+
+  claim every k in 0..64 {
+    has_bit(high | ((ones >> 1) >> (63 - lane)), k) == (has_bit(high, k) or k + 64 < lane + count)
+  } by bits
+}
+
+proof fn joins_words(target: u64, low: u64, high: u64, shift: Int) {
+  require 0 <= shift < 64
+  claim every k in 0..64 {
+    has_bit(target | ((low >> shift) | ((high <<% 1) <<% (63 - shift))), k)
+      == (has_bit(target, k) or has_bit(low, k + shift) or has_bit(high, k + shift - 64))
+  } by bits
+}
+
+proof fn near_nothing(mask: Mask, ticks: Int) {
+  require ticks > 0, mask.size % ticks == 0
+  claim every at in 0..mask.size { mask.has_near(at, ticks, 0) == mask.has(at) } by {
+    prove at / ticks < mask.size / ticks
+      and mask.has(at / ticks * ticks + at % ticks) == mask.has(at)
+  }
+}
+
+// What's near a position is near it, or one step before or after it, by a shorter reach.
+proof fn near_in_steps(mask: Mask, at: Int, ticks: Int, reach: Int, step: Int) {
+  require ticks > 0, mask.size % ticks == 0, 0 <= at < mask.size, 0 <= reach, 1 <= step <= reach + 1
+
+  spec after = at + step * ticks
+  spec before = at - step * ticks
+  claim mask.has_near(at, ticks, reach + step)
+    == (mask.has_near(at, ticks, reach)
+      or (after < mask.size and mask.has_near(after, ticks, reach))
+      or (before >= 0 and mask.has_near(before, ticks, reach)))
+
+  prove after / ticks == at / ticks + step and after % ticks == at % ticks
+  prove (after < mask.size) == (at / ticks + step < mask.size / ticks)
+  prove (before >= 0) == (at / ticks >= step)
+  prove if before >= 0 {
+    before / ticks == at / ticks - step and before % ticks == at % ticks
+  }
+}
