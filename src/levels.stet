@@ -45,7 +45,7 @@ pub simd fn update(
   proved require levels.size * ticks <= waveforms.size
   claim never panics
   claim every index, level in levels {
-    is_median(level.baseline, waveforms[index * ticks..(index + 1) * ticks])
+    is_level_of(level, waveforms[index * ticks..(index + 1) * ticks])
   }
 
   for index, level in levels {
@@ -60,7 +60,7 @@ pub simd fn update(
   // Each channel's arithmetic is one long chain. In a loop of their own, several chains overlap.
   for index, edit level in levels {
     invariant every earlier in 0..index {
-      is_median(levels[earlier].baseline, waveforms[earlier * ticks..(earlier + 1) * ticks])
+      is_level_of(levels[earlier], waveforms[earlier * ticks..(earlier + 1) * ticks])
     }
 
     invariant every later in index..levels.size {
@@ -173,9 +173,10 @@ inline fn majority(a: u64, b: u64, c: u64) -> u64 { (a & c) | (b & (a | c)) }
 inline fn solve(above: Tally, low: u16, size: Size) -> Level? {
   proved require 0 < size <= max_ticks, falls(above, size, low)
   claim never panics
-  claim if result is some(level) {
-    3 <= level.baseline - low <= 5
-      and above[level.baseline - low] <= size / 2 < above[level.baseline - low - 1]
+  claim every waveform: List<u16> {
+    if result is some(level) and waveform.size == size and is_tally(above, waveform, low) {
+      is_level_of(level, waveform)
+    }
   }
 
   // This is how many of the eight values are below the median.
@@ -193,6 +194,21 @@ inline fn solve(above: Tally, low: u16, size: Size) -> Level? {
   at_most = above[middle - 1 - value] - above[middle + value]
   below = max(above[middle - value] - above[middle - 1 + value], 0)  // None are below 0.
   deviation = Median { value: u16(value), below, at_most }
+  prove every waveform: List<u16> {
+    if waveform.size == size and is_tally(above, waveform, low) {
+      identical(noise_of(waveform), noise_for(value, below, at_most, size))
+        and baseline_of(waveform) == low + middle
+    }
+  } by {
+    if waveform.size == size and is_tally(above, waveform, low) {
+      counts_near(waveform, low + middle, value)
+      counts_near(waveform, low + middle, value - 1)
+      prove at_most == count_near(waveform, low + middle, value)
+      prove below == count_near(waveform, low + middle, value - 1)
+      finds_level(waveform, low + middle, value)
+    }
+  }
+
   Level { baseline: low + u16(middle), noise: sigmas_per_median * interpolate(deviation, size) }
 }
 
@@ -205,7 +221,7 @@ fn better_guess(above: Tally, waveform: [u16], guess: Level) -> Level {
 simd fn search(waveform: [u16], guess: Level) -> Level {
   proved require 0 < waveform.size <= max_ticks
   claim never panics
-  claim is_median(result.baseline, waveform)
+  claim is_level_of(result, waveform)
 
   size = waveform.size
   baseline = find_median(size, guess.baseline, value => count_between(waveform, 0, value)).value
@@ -216,6 +232,11 @@ simd fn search(waveform: [u16], guess: Level) -> Level {
     count_between(waveform, baseline.saturating_sub(reach), baseline.saturating_add(reach))
   })
 
+  proof counts_near(waveform, baseline, deviation.value)
+  proof counts_near(waveform, baseline, deviation.value - 1)
+  prove deviation.at_most == count_near(waveform, baseline, deviation.value)
+  prove deviation.below == count_near(waveform, baseline, deviation.value - 1)
+  proof finds_level(waveform, baseline, deviation.value)
   Level { baseline, noise: sigmas_per_median * interpolate(deviation, size) }
 }
 
@@ -225,6 +246,10 @@ fn interpolate(median: Median, size: Size) -> F64 {
   proved require 0 <= 2 * median.below < size <= 2 * median.at_most,
     median.at_most <= size <= max_ticks
   claim 0.0 <= result <= 65_536.0
+  claim identical(
+    sigmas_per_median * result,
+    noise_for(median.value, median.below, median.at_most, size),
+  )
 
   share = (F64(size) / 2.0 - F64(median.below)) / F64(median.at_most - median.below)
   if median.value == 0 { share / 2.0 } else { F64(median.value) - 0.5 + share }
@@ -312,9 +337,37 @@ simd fn count_between(samples: [u16], low: u16, high: u16) -> Int {
   total
 }
 
-// Whether fewer than half of the samples are below `value`, and at least half are at most it.
-pub spec fn is_median(value: Int, samples: [u16]) -> Bool {
-  2 * count_above(samples, value) <= samples.size < 2 * count_above(samples, value - 1)
+// A level depends on nothing but its waveform, whatever was guessed on the way to it.
+pub spec fn is_level_of(level: Level, waveform: [u16]) -> Bool {
+  level.baseline == baseline_of(waveform) and identical(level.noise, noise_of(waveform))
+}
+
+// The least value that half of the samples are at most.
+pub spec fn baseline_of(waveform: [u16]) -> Int {
+  values = range_list(0, max_sample + 1)
+  values.find_where(value => 2 * count_within(waveform, 0, value) >= waveform.size) else 0
+}
+
+pub spec fn noise_of(waveform: [u16]) -> F64 {
+  (baseline, reach) = (baseline_of(waveform), median_deviation(waveform))
+  below = count_near(waveform, baseline, reach - 1)
+  noise_for(reach, below, count_near(waveform, baseline, reach), waveform.size)
+}
+
+// The least distance from the baseline that half of the samples are within.
+spec fn median_deviation(waveform: [u16]) -> Int {
+  (reaches, baseline) = (range_list(0, max_sample + 1), baseline_of(waveform))
+  reaches.find_where(reach => 2 * count_near(waveform, baseline, reach) >= waveform.size) else 0
+}
+
+spec fn noise_for(deviation: Int, below: Int, at_most: Int, size: Int) -> F64 {
+  if not (0 <= deviation <= max_sample and 0 <= below < at_most <= size <= max_ticks) { return 0.0 }
+  share = (F64(size) / 2.0 - F64(below)) / F64(at_most - below)
+  1.4826 * if deviation == 0 { share / 2.0 } else { F64(deviation) - 0.5 + share }
+}
+
+spec fn count_near(samples: [u16], value: Int, reach: Int) -> Int {
+  count_within(samples, value - reach, value + reach)
 }
 
 spec fn count_above(samples: [u16], value: Int) -> Int { samples.count(sample => sample > value) }

@@ -74,3 +74,55 @@ proof fn counts_lanes(mask: u64, block: [u16], skipped: Int, value: Int) {
     ones_below(mask, count) == count_above(block[skipped..max(count, skipped)], value)
   }
 }
+
+proof fn counts_near(samples: [u16], value: Int, reach: Int) {
+  require 0 <= value <= max_sample
+
+  spec near = count_near(samples, value, reach)
+  claim near
+    == if reach < 0 {
+      0
+    } else {
+      count_above(samples, value - reach - 1) - count_above(samples, value + reach)
+    }
+
+  claim near == count_within(samples, max(value - reach, 0), min(value + reach, max_sample))
+  claim if reach >= max_sample { near == samples.size }
+}
+
+proof fn counts_more(samples: [u16], low: Int, high: Int, lower: Int, higher: Int) {
+  require lower <= low, high <= higher
+  claim count_within(samples, low, high) <= count_within(samples, lower, higher)
+}
+
+// There's only one median, so any way of finding it finds that one.
+proof fn finds_level(waveform: [u16], baseline: Int, reach: Int) {
+  spec size = waveform.size
+
+  require 0 <= baseline <= max_sample, 0 <= reach <= max_sample
+  require 2 * count_above(waveform, baseline) <= size < 2 * count_above(waveform, baseline - 1)
+  require 2 * count_near(waveform, baseline, reach - 1)
+    < size
+    <= 2 * count_near(waveform, baseline, reach)
+
+  claim baseline_of(waveform) == baseline and median_deviation(waveform) == reach
+
+  counts_agree(waveform, baseline)
+  counts_agree(waveform, baseline - 1)
+  prove every value in 0..baseline { 2 * count_within(waveform, 0, value) < size } by {
+    counts_more(waveform, 0, value, 0, baseline - 1)
+  }
+
+  prove range_list(0, max_sample + 1)[baseline] == baseline
+    and range_list(0, max_sample + 1)[reach] == reach
+  prove baseline_of(waveform) == baseline
+  prove every less in 0..reach { 2 * count_near(waveform, baseline, less) < size } by {
+    counts_more(
+      waveform,
+      baseline - less,
+      baseline + less,
+      baseline - reach + 1,
+      baseline + reach - 1,
+    )
+  }
+}
