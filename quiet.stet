@@ -11,7 +11,7 @@ import ./src/budget
 import ./src/hits
 import ./src/levels
 import ./src/record
-import ./src/section { Section }
+import ./src/section { Section, are_levels }
 
 pub type Audit = auditing.Audit
 pub type Band = hits.Band
@@ -85,22 +85,25 @@ pub type Suppressor {
   surveys: List<budget.Survey> = [],
 }
   claim is_possible(@settings) and @levels.size == @settings.channels
-  claim are_tiles(@sections, @width, @settings.channels) and @bodies.size == @sections.size
+  claim are_tiles(@sections, @width, @settings) and @bodies.size == @sections.size
   claim @events_until_check >= 0
+  claim if @is_calibrated {
+    every part in @sections { part.has_bands_of(@settings, @levels) }
+  }
 
 spec fn is_possible(settings: Settings) -> Bool {
   settings.channels * settings.ticks <= record.max_samples
     and settings.budget >= record.empty_size(settings.channels)
 }
 
-// Whether each channel is written by just one section, and none scans a channel that isn't there.
-spec fn are_tiles(sections: [Section], width: Int, channels: Int) -> Bool {
+// Whether each channel is written by just one section, which also scans its neighbors.
+spec fn are_tiles(sections: [Section], width: Int, settings: Settings) -> Bool {
   width > 0
-    and (sections.size - 1) * width < channels <= sections.size * width
+    and (sections.size - 1) * width < settings.channels <= sections.size * width
     and every index, part in sections {
       part.first == index * width
-        and part.end == min((index + 1) * width, channels)
-        and part.end_scanned() <= channels
+        and part.end == min((index + 1) * width, settings.channels)
+        and part.suits(settings)
     }
 }
 
@@ -136,16 +139,8 @@ pub fn Suppressor.suppress(edit self, number: u64, samples: [u16]) -> Output fai
   claim fails == (samples.size != old @settings.channels * old @settings.ticks)
   tested claim if succeeds { result.record.size <= old @settings.budget }
 
-  (settings, width, is_calibrated) = (@settings, @width, @is_calibrated)
-  check_size(samples, settings.channels * settings.ticks)
-  edit bodies = @bodies[..]
-  edit sections = @sections[..]
-  edit all_levels = @levels[..]
-  parallel.each_index(sections.size, index => {
-    edit own_levels = all_levels.chunk_up_to(index, width)
-    sections[index].suppress(settings, samples, is_calibrated, edit own_levels, edit bodies[index])
-  })
-
+  check_size(samples, @settings.channels * @settings.ticks)
+  @encode(samples)
   loss = @fit_budget()
   Output {
     record: @write(number, @bodies, loss),
@@ -161,14 +156,30 @@ pub fn Suppressor.calibrate(edit self, samples: [u16]) fails WrongSize {
   claim terminates
   claim fails == (samples.size != old @settings.channels * old @settings.ticks)
   claim if fails { identical(self, old self) }
+  claim if succeeds {
+    @is_calibrated and are_levels(@levels, 0, @settings.ticks, samples)
+  }
 
   (settings, width) = (@settings, @width)
   check_size(samples, settings.channels * settings.ticks)
   edit sections = @sections[..]
   edit all_levels = @levels[..]
   parallel.each_index(sections.size, index => {
+    invariant are_tiles(sections, width, settings)
+    invariant are_levels(
+      all_levels[..min(index * width, all_levels.size)],
+      0,
+      settings.ticks,
+      samples,
+    )
+    invariant every part in sections[..index] { part.is_measured(settings, samples) }
+
     sections[index].calibrate(settings, samples, edit all_levels.chunk_up_to(index, width))
   })
+
+  prove every part in sections { part.has_bands_of(settings, all_levels) } by {
+    part.agrees_with_levels(settings, samples, all_levels)
+  }
 
   @is_calibrated = true
 }
@@ -193,6 +204,50 @@ pub fn audit(event: Event, samples: [u16]) -> Audit fails WrongSize {
 
 fn check_size(samples: [u16], expected: Size) fails WrongSize {
   if samples.size != expected { fail WrongSize { expected, found: samples.size } }
+}
+
+// Sets each section's body to the runs of its wanted samples.
+fn Suppressor.encode(edit self, samples: [u16]) {
+  proved require samples.size == @settings.channels * @settings.ticks
+  claim never panics
+  claim if @is_calibrated {
+    identical(@levels, old @levels)
+  } else {
+    are_levels(@levels, 0, @settings.ticks, samples)
+  }
+
+  claim every index, part in @sections {
+    part.has_bands_of(@settings, @levels)
+      and part.owns(@bodies[index], @settings.ticks, samples)
+      and part.stores_wanted(@bodies[index], @settings, samples)
+  }
+
+  (settings, width, is_calibrated) = (@settings, @width, @is_calibrated)
+  edit bodies = @bodies[..]
+  edit sections = @sections[..]
+  edit all_levels = @levels[..]
+  parallel.each_index(sections.size, index => {
+    invariant are_tiles(sections, width, settings)
+    invariant every done in 0..index {
+      sections[done].owns(bodies[done], settings.ticks, samples)
+        and sections[done].stores_wanted(bodies[done], settings, samples)
+    }
+
+    invariant if is_calibrated {
+      identical(all_levels, old @levels)
+        and every part in sections { part.has_bands_of(settings, old @levels) }
+    } else {
+      are_levels(all_levels[..min(index * width, all_levels.size)], 0, settings.ticks, samples)
+        and every part in sections[..index] { part.is_measured(settings, samples) }
+    }
+
+    edit own_levels = all_levels.chunk_up_to(index, width)
+    sections[index].suppress(settings, samples, is_calibrated, edit own_levels, edit bodies[index])
+  })
+
+  prove every part in sections { part.has_bands_of(settings, all_levels) } by {
+    if not is_calibrated { part.agrees_with_levels(settings, samples, all_levels) }
+  }
 }
 
 fn Suppressor.fit_budget(edit self) -> Loss {

@@ -1,11 +1,13 @@
 // Suppresses a range of adjacent channels. An event's sections don't depend on each other, so they
 // run on all cores, and each is small enough to stay in the cache from its first stage to its last.
+part proofs/section
+
 import ../quiet { Settings }
 import ./bits { is_ascending }
 import ./compact
 import ./groups { Piece }
-import ./hits { Band, Trigger }
-import ./levels { Level }
+import ./hits { Band, Trigger, is_in_window, waveform_of }
+import ./levels { Level, is_level_of }
 import ./mask { Mask, Word, marked, spanned }
 import ./record
 import ./runs { holds, positions }
@@ -24,18 +26,6 @@ pub type Section {
   claim @first < @end and @first_scanned + @levels_before.size == @first
   claim @first_scanned + @bands.size == @end + @levels_after.size
 
-// Whether the section suits events of this shape, and `samples` is one.
-pub spec fn Section.can_scan(self, ticks: Int, samples: [u16]) -> Bool {
-  ticks > 0 and @end_scanned() * ticks <= samples.size <= record.max_samples
-}
-
-pub spec fn Section.end_scanned(self) -> Int { @first_scanned + @bands.size }
-
-// Whether `body` is runs of the event's own samples, in order, from just the section's channels.
-pub spec fn Section.owns(self, body: [u8], ticks: Int, samples: [u16]) -> Bool {
-  holds(body, samples, ticks, @first * ticks, @end * ticks)
-}
-
 // Smaller sections would spend too much of their time on starting and finishing.
 const min_samples = 128 * 1024
 
@@ -52,7 +42,7 @@ pub fn best_width(settings: Settings) -> Size {
 
 pub fn Section.new(settings: Settings, first: Size, end: Size) -> Section {
   require first < end <= settings.channels
-  claim result.first == first and result.end == end and result.end_scanned() <= settings.channels
+  claim result.first == first and result.end == end and result.suits(settings)
 
   first_scanned = max(first - settings.neighbors, 0)
   end_scanned = min(end + settings.neighbors, settings.channels)
@@ -76,10 +66,14 @@ pub simd fn Section.calibrate(
 ) {
   proved require @can_scan(settings.ticks, samples), own_levels.size == @end - @first
   claim never panics
+  claim @is_measured(settings, samples) and are_levels(own_levels, @first, settings.ticks, samples)
 
-  scanned = samples[@first_scanned * settings.ticks..]
+  scanned = samples[@first_scanned * settings.ticks..][..@bands.size * settings.ticks]
+  proof scanned_waveform(@first_scanned, @bands.size, settings.ticks, samples)
   var tallies = [[0; 8]; levels.max_batch], row: Size = 0
   while row < @bands.size {
+    invariant row <= @bands.size and @has_measured(row, settings, scanned, own_levels)
+
     row = @measure_batch(settings, scanned, row, edit own_levels, edit tallies)
   }
 }
@@ -97,7 +91,9 @@ inline fn Section.measure_batch(
   proved require row < @bands.size, @bands.size * settings.ticks <= scanned.size
   proved require own_levels.size == @end - @first
   claim never panics
-  claim row < result <= @bands.size
+  proved require @has_measured(row, settings, scanned, own_levels)
+  claim row < result <= @bands.size and @bands[..row] == (old @bands)[..row]
+  claim @has_measured(result, settings, scanned, own_levels)
 
   ticks = settings.ticks
   channel = @first_scanned + row
@@ -111,14 +107,21 @@ inline fn Section.measure_batch(
 
   edit batch = found[..min((batch_samples / ticks).clamp(1, levels.max_batch), found.size)]
   levels.update(scanned[row * ticks..], u32(ticks), edit batch, edit tallies)
+  prove every k, level in batch { is_level_of(level, waveform_of(row + k, ticks, scanned)) } by {
+    prove scanned[row * ticks..][k * ticks..(k + 1) * ticks] == waveform_of(row + k, ticks, scanned)
+  }
+
   for k, level in batch { @bands[row + k] = band_of(settings, level) }
   row + batch.size
 }
 
-fn band_of(settings: Settings, level: Level) -> Band {
+pub fn band_of(settings: Settings, level: Level) -> Band {
+  Band { baseline: level.baseline, threshold: threshold_for(settings, level.noise) }
+}
+
+fn threshold_for(settings: Settings, noise: F64) -> u16 {
   // No sample is more than 65,535 from its baseline, so a higher threshold would mean the same.
-  threshold = u16((settings.sigmas * level.noise).to_int_clamped(0, 65_535))
-  Band { baseline: level.baseline, threshold: max(threshold, settings.min_threshold) }
+  max(u16((settings.sigmas * noise).to_int_clamped(0, 65_535)), settings.min_threshold)
 }
 
 // Sets `body` to the runs of the section's marked samples.
@@ -133,14 +136,31 @@ pub fn Section.suppress(
   proved require @can_scan(settings.ticks, samples), own_levels.size == @end - @first
   claim never panics
   claim @owns(body, settings.ticks, samples)
+  claim @stores_wanted(body, settings, samples)
+  claim if is_calibrated {
+    @bands == old @bands and identical(own_levels, old own_levels)
+  } else {
+    @is_measured(settings, samples) and are_levels(own_levels, @first, settings.ticks, samples)
+  }
 
   ticks = settings.ticks
   origin = @first_scanned * ticks
   scanned = samples[origin..origin + @bands.size * ticks]
+  proof scanned_waveform(@first_scanned, @bands.size, ticks, samples)
   var marks = @mark(settings, scanned, is_calibrated, edit own_levels)
+  spec windows = marks
   marks.spread(ticks, settings.neighbors)
   marks.keep_only(@first * ticks - origin, @end * ticks - origin)
-  encoded = @encode(ticks, samples, marks.used_words())
+  used = marks.used_words()
+  encoded = @encode(ticks, samples, used)
+  prove every at in @first * ticks..@end * ticks {
+    positions(encoded).has(at) == is_wanted_by(@first_scanned, @bands, at, settings, samples)
+  } by {
+    prove positions(encoded).has(at) == marked(used).has(at - origin)
+    prove marked(used).has(at - origin) == windows.has_near(at - origin, ticks, settings.neighbors)
+    near_is_wanted(windows, @first_scanned, @bands, at, settings, samples)
+  }
+
   body.clear()
   body.reserve_exact(encoded.size)
   body.extend(encoded)
@@ -156,7 +176,12 @@ simd fn Section.mark(
 ) -> Mask {
   proved require scanned.size == @bands.size * settings.ticks <= record.max_samples
   proved require own_levels.size == @end - @first
-  claim result.size == scanned.size
+  claim result.size == scanned.size and has_windows(result, @bands.size, @bands, settings, scanned)
+  claim if is_calibrated {
+    @bands == old @bands and identical(own_levels, old own_levels)
+  } else {
+    @has_measured(@bands.size, settings, scanned, own_levels)
+  }
 
   Settings { ticks, polarity, lead_in, tail, .. } = settings
   trigger = Trigger { polarity, lead_in, tail }
@@ -167,6 +192,9 @@ simd fn Section.mark(
     // Each batch is marked while its samples are still in the nearest cache.
     var tallies = [[0; 8]; levels.max_batch], row: Size = 0
     while row < @bands.size {
+      invariant row <= @bands.size and @has_measured(row, settings, scanned, own_levels)
+      invariant has_windows(marks, row, @bands, settings, scanned)
+
       next = @measure_batch(settings, scanned, row, edit own_levels, edit tallies)
       hits.mark(scanned, ticks, row, @bands[row..next], trigger, edit marks)
       row = next
@@ -319,4 +347,88 @@ pub simd fn Section.pieces(self, settings: Settings, body: [u8]) -> List<Piece> 
   }
 
   pieces
+}
+
+// Whether a position is in the window of a hit, in its own channel or a neighbor. This is the rule
+// for what's kept.
+pub spec fn is_wanted(position: Int, settings: Settings, samples: [u16], bands: [Band]) -> Bool {
+  is_wanted_by(0, bands, position, settings, samples)
+}
+
+// The same, going by the channels from `first` on that there are bands for.
+spec fn is_wanted_by(
+  first: Int,
+  bands: [Band],
+  position: Int,
+  settings: Settings,
+  samples: [u16],
+) -> Bool {
+  (channel, tick) = (position / settings.ticks, position % settings.ticks)
+  any row, band in bands {
+    -settings.neighbors <= first + row - channel <= settings.neighbors
+      and is_in_window(
+        tick,
+        waveform_of(first + row, settings.ticks, samples),
+        band,
+        trigger_of(settings),
+      )
+  }
+}
+
+spec fn trigger_of(settings: Settings) -> Trigger {
+  Trigger { polarity: settings.polarity, lead_in: settings.lead_in, tail: settings.tail }
+}
+
+// Whether the section scans its channels' neighbors, and no others.
+pub spec fn Section.suits(self, settings: Settings) -> Bool {
+  @first_scanned == max(@first - settings.neighbors, 0)
+    and @first_scanned + @bands.size == min(@end + settings.neighbors, settings.channels)
+}
+
+pub spec fn Section.can_scan(self, ticks: Int, samples: [u16]) -> Bool {
+  ticks > 0 and (@first_scanned + @bands.size) * ticks <= samples.size <= record.max_samples
+}
+
+// Whether each scanned channel has the band of its waveform.
+pub spec fn Section.is_measured(self, settings: Settings, samples: [u16]) -> Bool {
+  every row, band in @bands {
+    is_band_of(band, settings, waveform_of(@first_scanned + row, settings.ticks, samples))
+  }
+}
+
+spec fn is_band_of(band: Band, settings: Settings, waveform: [u16]) -> Bool {
+  band.baseline == levels.baseline_of(waveform)
+    and band.threshold == threshold_for(settings, levels.noise_of(waveform))
+}
+
+// Whether these are the levels of the channels from `first` on.
+pub spec fn are_levels(some_levels: [Level], first: Int, ticks: Int, samples: [u16]) -> Bool {
+  every k, level in some_levels { is_level_of(level, waveform_of(first + k, ticks, samples)) }
+}
+
+// Whether the section's bands are those of the event's levels.
+pub spec fn Section.has_bands_of(self, settings: Settings, all_levels: [Level]) -> Bool {
+  every row, band in @bands {
+    all_levels.get(@first_scanned + row) is some(level) and band == band_of(settings, level)
+  }
+}
+
+// Whether `body` is runs of the event's own samples, in order, from just the section's channels.
+pub spec fn Section.owns(self, body: [u8], ticks: Int, samples: [u16]) -> Bool {
+  holds(body, samples, ticks, @first * ticks, @end * ticks)
+}
+
+pub spec fn Section.wants(self, position: Int, settings: Settings, samples: [u16]) -> Bool {
+  is_wanted_by(@first_scanned, @bands, position, settings, samples)
+}
+
+pub spec fn Section.stores_wanted(self, body: [u8], settings: Settings, samples: [u16]) -> Bool {
+  every at in @first * settings.ticks..@end * settings.ticks {
+    positions(body).has(at) == @wants(at, settings, samples)
+  }
+}
+
+pub spec fn are_bands(bands: [Band], settings: Settings, all_levels: [Level]) -> Bool {
+  bands.size == all_levels.size
+    and every channel, level in all_levels { bands[channel] == band_of(settings, level) }
 }

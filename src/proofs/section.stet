@@ -1,0 +1,122 @@
+part of section
+
+// Whether the mask has just the windows of the hits in the first `rows` scanned channels.
+spec fn has_windows(
+  marks: Mask,
+  rows: Int,
+  bands: [Band],
+  settings: Settings,
+  scanned: [u16],
+) -> Bool {
+  every at in 0..marks.size {
+    (row, tick) = (at / settings.ticks, at % settings.ticks)
+    marks.has(at)
+      == (row < rows
+        and bands.get(row) is some(band)
+        and is_in_window(
+          tick,
+          waveform_of(row, settings.ticks, scanned),
+          band,
+          trigger_of(settings),
+        ))
+  }
+}
+
+proof fn scanned_waveform(first: Int, rows: Int, ticks: Int, samples: [u16]) {
+  require first >= 0, rows >= 0, ticks > 0, (first + rows) * ticks <= samples.size
+  claim every row in 0..rows {
+    waveform_of(row, ticks, samples[first * ticks..(first + rows) * ticks])
+      == waveform_of(first + row, ticks, samples)
+  }
+}
+
+proof fn near_is_wanted(
+  windows: Mask,
+  first: Int,
+  bands: [Band],
+  position: Int,
+  settings: Settings,
+  samples: [u16],
+) {
+  spec ticks = settings.ticks
+  spec origin = first * ticks
+
+  require first >= 0,
+    origin + bands.size * ticks <= samples.size,
+    windows.size == bands.size * ticks
+  require has_windows(
+    windows,
+    bands.size,
+    bands,
+    settings,
+    samples[origin..origin + bands.size * ticks],
+  )
+  require origin <= position
+
+  claim windows.has_near(position - origin, ticks, settings.neighbors)
+    == is_wanted_by(first, bands, position, settings, samples)
+
+  tick = position % ticks
+  scanned_waveform(first, bands.size, ticks, samples)
+  prove (position - origin) % ticks == tick
+    and (position - origin) / ticks == position / ticks - first
+  prove windows.size / ticks == bands.size
+  prove every row, band in bands {
+    windows.has(row * ticks + tick)
+      == is_in_window(tick, waveform_of(first + row, ticks, samples), band, trigger_of(settings))
+  } by {
+    index_splits(row, tick, ticks)
+  }
+}
+
+// Whether the first `rows` scanned channels have the bands and levels of their waveforms.
+spec fn Section.has_measured(
+  self,
+  rows: Int,
+  settings: Settings,
+  scanned: [u16],
+  own_levels: [Level],
+) -> Bool {
+  (every row, band in @bands {
+    row >= rows or is_band_of(band, settings, waveform_of(row, settings.ticks, scanned))
+  })
+    and every k, level in own_levels {
+      row = @first - @first_scanned + k
+      row >= rows or is_level_of(level, waveform_of(row, settings.ticks, scanned))
+    }
+}
+
+// A section's neighbors are measured by other sections too, which get the same bands.
+pub proof fn Section.agrees_with_levels(
+  self,
+  settings: Settings,
+  samples: [u16],
+  all_levels: [Level],
+) {
+  require @suits(settings), @is_measured(settings, samples)
+  require all_levels.size == settings.channels, are_levels(all_levels, 0, settings.ticks, samples)
+  claim @has_bands_of(settings, all_levels)
+}
+
+// So the channels that it scans are enough to say what's wanted in its own.
+pub proof fn Section.sees_enough(
+  self,
+  settings: Settings,
+  samples: [u16],
+  all_levels: [Level],
+  bands: [Band],
+  position: Int,
+) {
+  require @suits(settings),
+    @has_bands_of(settings, all_levels),
+    all_levels.size == settings.channels
+  require are_bands(bands, settings, all_levels),
+    @first * settings.ticks <= position < @end * settings.ticks
+  claim @wants(position, settings, samples) == is_wanted(position, settings, samples, bands)
+
+  prove @first <= position / settings.ticks < @end
+  prove every row, band in @bands { bands[@first_scanned + row] == band }
+  prove every channel in @first_scanned..@first_scanned + @bands.size {
+    bands[channel] == @bands[channel - @first_scanned]
+  }
+}
