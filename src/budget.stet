@@ -1,4 +1,6 @@
 // Chooses what to drop from an event that's over its budget.
+part proofs/budget
+
 import parallel
 import ./groups { Forest, Piece }
 import ./record { Loss }
@@ -62,6 +64,8 @@ fn overwrite<T: Plain>(edit list: List<T>, items: [T]) {
 }
 
 fn empty_groups(labels: [Size]) -> List<Group> {
+  claim every number, group in result { group == Group { number } }
+
   var last = -1
   for label in labels { last = max(last, label) }
   List.filled_by(last + 1, number => Group { number })
@@ -96,7 +100,13 @@ pub fn trim(
 
   var totals = empty_groups(labels)
   for index, survey in surveys {
-    for own, group in survey.totals { totals[labels[starts[index] + own]].add(group) }
+    invariant are_numbered(totals)
+
+    for own, group in survey.totals {
+      invariant are_numbered(totals)
+
+      totals[labels[starts[index] + own]].add(group)
+    }
   }
 
   is_lost = choose_lost(totals, room)
@@ -165,28 +175,69 @@ fn count_loss(totals: [Group], is_lost: [Bool]) -> Loss {
 // Returns whether each group has to go. They're dealt into classes of about equal strength, so that
 // only the class in which the room runs out has to be sorted.
 fn choose_lost(totals: [Group], room: Size) -> List<Bool> {
+  proved require are_numbered(totals)
+  claim is_right_choice(result, totals, room)
+
   classes = totals.map(group => class_of(group.strength))
+  prove are_classes(classes, totals) by { classes_rise() }
   var class_sizes = List.filled(Int(classes.max() else 0) + 1, 0)
-  for number, group in totals { class_sizes[classes[number]] += group.byte_size }
+  for number, group in totals {
+    invariant every class, size in class_sizes {
+      size == size_between(totals[..number], classes, class, class)
+    }
+
+    prove size_between(totals[..number], classes, classes[number], classes[number])
+      <= total_size(totals[..number])
+    prove total_size(totals[..number]) <= total_size(totals)
+    class_sizes[classes[number]] += group.byte_size
+  }
 
   var marginal = u16(class_sizes.size - 1), left = room
   while marginal > 0 and class_sizes[marginal] <= left {
+    invariant marginal < class_sizes.size
+    invariant left == room - size_between(totals, classes, marginal + 1, 65_535)
+
+    prove size_between(totals, classes, marginal, 65_535)
+      == size_between(totals, classes, marginal, marginal)
+        + size_between(totals, classes, marginal + 1, 65_535)
     left -= class_sizes[marginal]
     marginal -= 1
   }
 
   var is_lost = classes.map(class => class < marginal), candidates = List<Group>()
   for number, class in classes {
+    invariant candidates == in_class(totals[..number], classes, marginal)
+    invariant are_in_order(candidates) and every group in candidates { group.number < number }
+
     if class == marginal { candidates.push(totals[number]) }
   }
 
   kept = rank(edit candidates, left)
-  for group in candidates[kept..] { is_lost[group.number] = true }
+  prove every group in candidates {
+    totals.get(group.number) == group and classes[group.number] == marginal
+  }
+
+  prove every number, group in totals {
+    if classes[number] == marginal { candidates.has(group) }
+  }
+
+  for index in kept..candidates.size {
+    invariant is_lost.size == totals.size and every number, group in totals {
+      is_lost[number] == (classes[number] < marginal or candidates[kept..index].has(group))
+    }
+
+    is_lost[candidates[index].number] = true
+  }
+
+  proof chooses_rightly(totals, classes, marginal, candidates, kept, is_lost, room)
   is_lost
 }
 
 // There are 16 classes for each doubling of strength, and a stronger group's is never lower.
 fn class_of(strength: Size) -> u16 {
+  claim never panics
+  claim result == class_for(strength)
+
   shift = max(strength.bit_width() - 5, 0)
   u16(16 * shift + (strength >> shift))
 }
@@ -194,7 +245,9 @@ fn class_of(strength: Size) -> u16 {
 // Sorts the groups, strongest first, and returns how many of them to keep. The sort is stable, so
 // of two equal groups, the one that starts later goes first.
 fn rank(edit candidates: List<Group>, room: Size) -> Size {
+  proved require are_in_order(candidates)
   claim is_permutation(candidates, old candidates) and result <= candidates.size
+  claim is_ranked(candidates)
 
   // No group that's lost is stronger than one that's kept.
   claim every kept in candidates[..result] {
@@ -217,3 +270,41 @@ fn rank(edit candidates: List<Group>, room: Size) -> Size {
 }
 
 spec fn total_size(some_groups: [Group]) -> Int { some_groups.sum(group => group.byte_size) }
+
+// The rule for what's lost from an event whose groups have to fit in `room`.
+spec fn is_right_choice(is_lost: [Bool], totals: [Group], room: Int) -> Bool {
+  // The kept groups fit, and each of them outranks each lost one.
+  is_lost.size == totals.size
+    and kept_size(totals, is_lost) <= room
+    and (every kept in totals {
+      every lost in totals {
+        if is_lost.get(kept.number) == false and is_flagged(is_lost, lost.number) {
+          outranks(kept, lost)
+        }
+      }
+    })
+    // The best of the lost ones wouldn't have fit too.
+    and if is_lost.has(true) {
+      any best in totals {
+        is_flagged(is_lost, best.number)
+          and kept_size(totals, is_lost) + best.byte_size > room
+          and every lost in totals {
+            if is_flagged(is_lost, lost.number) { not outranks(lost, best) }
+          }
+      }
+    }
+}
+
+spec fn kept_size(totals: [Group], is_lost: [Bool]) -> Int {
+  totals.sum(group => if is_flagged(is_lost, group.number) { 0 } else { group.byte_size })
+}
+
+spec fn outranks(one: Group, other: Group) -> Bool {
+  one.strength > other.strength or (one.strength == other.strength and one.number < other.number)
+}
+
+spec fn is_flagged(flags: [Bool], number: Int) -> Bool { flags.get(number) == true }
+
+spec fn are_numbered(totals: [Group]) -> Bool {
+  every number, group in totals { group.number == number }
+}
