@@ -11,7 +11,7 @@ import ./src/budget
 import ./src/hits
 import ./src/levels
 import ./src/record
-import ./src/section { Section, are_levels }
+import ./src/section { Section, Source, are_levels }
 
 pub type Audit = auditing.Audit
 pub type Band = hits.Band
@@ -82,10 +82,11 @@ pub type Suppressor {
   // These have an item for each section. They're kept between events, since blocks that one thread
   // allocates and another frees would pile up in the threads' heaps.
   bodies: List<List<u8>>,
-  surveys: List<budget.Survey> = [],
+  surveys: List<budget.Survey>,
 }
   claim is_possible(@settings) and @levels.size == @settings.channels
-  claim are_tiles(@sections, @width, @settings) and @bodies.size == @sections.size
+  claim are_tiles(@sections, @width, @settings)
+  claim @bodies.size == @sections.size and @surveys.size == @sections.size
   claim @events_until_check >= 0
   claim if @is_calibrated {
     every part in @sections { part.has_bands_of(@settings, @levels) }
@@ -131,6 +132,7 @@ fn Suppressor.with_sections_of(width: Size, settings: Settings) -> Suppressor {
       Section.new(settings, index * width, min((index + 1) * width, settings.channels))
     }),
     bodies: List.filled(count, List<u8>()),
+    surveys: List.filled(count, budget.Survey.new()),
   }
 }
 
@@ -141,7 +143,7 @@ pub fn Suppressor.suppress(edit self, number: u64, samples: [u16]) -> Output fai
 
   check_size(samples, @settings.channels * @settings.ticks)
   @encode(samples)
-  loss = @fit_budget()
+  loss = @fit_budget(proof_only(samples))
   Output {
     record: @write(number, @bodies, loss),
     unsuppressed: if @count_event() { @write_whole(number, samples) } else { none },
@@ -216,11 +218,7 @@ fn Suppressor.encode(edit self, samples: [u16]) {
     are_levels(@levels, 0, @settings.ticks, samples)
   }
 
-  claim every index, part in @sections {
-    part.has_bands_of(@settings, @levels)
-      and part.owns(@bodies[index], @settings.ticks, samples)
-      and part.stores_wanted(@bodies[index], @settings, samples)
-  }
+  claim @has_encoded(samples)
 
   (settings, width, is_calibrated) = (@settings, @width, @is_calibrated)
   edit bodies = @bodies[..]
@@ -250,18 +248,22 @@ fn Suppressor.encode(edit self, samples: [u16]) {
   }
 }
 
-fn Suppressor.fit_budget(edit self) -> Loss {
+fn Suppressor.fit_budget(edit self, samples: ProofOnly<List<u16>>) -> Loss {
+  proved require @has_encoded(samples)
+  tested claim @bodies.sum(body => body.size)
+    <= @settings.budget - record.empty_size(@settings.channels)
+
   room = @settings.budget - record.empty_size(@settings.channels)
   if @bodies.sum(body => body.size) <= room { return Loss {} }
 
   // With no neighbors, channels have nothing to do with each other.
-  budget.trim(
-    edit @bodies,
-    edit @surveys,
-    room,
-    crosses_channels: @settings.neighbors > 0,
-    (index, body) => { @sections[index].pieces(@settings, body) },
-  )
+  crosses_channels = @settings.neighbors > 0
+  source: ProofOnly<Source> = proof_only(@source(samples))
+  @surveys.parallel_each((index, edit survey) => {
+    survey.update(@sections[index].pieces(@settings, @bodies[index], source), crosses_channels)
+  })
+
+  budget.trim(edit @bodies, @surveys, room, crosses_channels)
 }
 
 fn Suppressor.write(self, number: u64, bodies: [List<u8>], loss: Loss) -> List<u8> {
@@ -286,4 +288,22 @@ fn Suppressor.write_whole(self, number: u64, samples: [u16]) -> List<u8> {
 
   bodies = parallel.map(@sections, part => part.encode_whole(@settings.ticks, samples))
   @write(number, bodies, Loss {})
+}
+
+// The bands of the suppressor's levels.
+spec fn Suppressor.bands(self) -> List<Band> {
+  @levels.map(level => section.band_of(@settings, level))
+}
+
+spec fn Suppressor.source(self, samples: [u16]) -> Source {
+  Source { samples, ticks: @settings.ticks, bands: @bands(), polarity: @settings.polarity }
+}
+
+// Whether each section's body has the runs of just its wanted samples.
+spec fn Suppressor.has_encoded(self, samples: [u16]) -> Bool {
+  samples.size == @settings.channels * @settings.ticks and every index, part in @sections {
+    part.has_bands_of(@settings, @levels)
+      and part.owns(@bodies[index], @settings.ticks, samples)
+      and part.stores_wanted(@bodies[index], @settings, samples)
+  }
 }

@@ -24,7 +24,9 @@ pub type Survey {
 
 type Member { channel: u32, group: u32, byte_size: Size }
 
-fn Survey.update(edit self, pieces: [Piece], crosses_channels: Bool) {
+pub fn Survey.new() -> Survey { Survey {} }
+
+pub fn Survey.update(edit self, pieces: [Piece], crosses_channels: Bool) {
   labels = if crosses_channels {
     groups.label(pieces)
   } else {
@@ -72,23 +74,14 @@ fn empty_groups(labels: [Size]) -> List<Group> {
 }
 
 // Drops the weakest groups' runs from the sections' bodies until they fit in `room` between them,
-// and returns what was lost. `pieces_of` is given a section's index and its body.
-// `surveys` is scratch space.
+// and returns what was lost. There's a survey of each body.
 pub fn trim(
   edit bodies: [List<u8>],
-  edit surveys: List<Survey>,
+  surveys: [Survey],
   room: Size,
   crosses_channels: Bool,
-  pieces_of: pure fn(Size, [u8]) -> List<Piece>,
 ) -> Loss {
-  require not bodies.is_empty()
-  tested claim bodies.sum(body => body.size) <= room
-
-  surveys.truncate(bodies.size)
-  surveys.grow_to(bodies.size, Survey {})
-  surveys.parallel_each((index, edit survey) => {
-    survey.update(pieces_of(index, bodies[index]), crosses_channels)
-  })
+  require not bodies.is_empty(), surveys.size == bodies.size
 
   // The sections' groups are numbered one after another, and `labels` turns those numbers into the
   // event's.

@@ -2,7 +2,14 @@
 
 // The marked ticks `start..end` of one channel, how many bytes their runs take, and the sum of
 // their hits' distances from the baseline.
-pub data Piece { channel: Size, start: Size, end: Size, byte_size: Size = 0, strength: Size = 0 }
+pub data Piece {
+  channel: Size,
+  start: Size,
+  end: Size,
+  byte_size: Size = 0,
+  strength: Size = 0,
+  runs: ProofOnly<List<u8>> = proof_only([]),
+}
 
 // Returns the number of each piece's group. Pieces in adjacent channels are in the same group if
 // they share a tick. The pieces have to be in order of position, and groups are numbered from 0 in
@@ -67,3 +74,27 @@ pub fn Forest.into_labels(take self) -> List<Size> {
 
   labels
 }
+
+// Whether the piece's numbers are ones that an event could give it.
+pub spec fn Piece.is_possible(self) -> Bool {
+  @channel + 1 < 1 << 32
+    and @start < @end < 1 << 32
+    and @byte_size == @runs.size
+    and @byte_size <= 9 * (@end - @start)
+    and @strength <= 65_535 * (@end - @start)
+}
+
+// Whether there's a gap between the piece and a later one.
+pub spec fn Piece.is_before(self, later: Piece) -> Bool {
+  @channel < later.channel or (@channel == later.channel and @end < later.start)
+}
+
+pub spec fn are_in_order(pieces: [Piece]) -> Bool {
+  every j, later in pieces {
+    later.is_possible() and every earlier in pieces[..j] { earlier.is_before(later) }
+  }
+}
+
+pub spec fn runs_of(pieces: [Piece]) -> List<u8> { pieces.flat_map(piece => piece.runs) }
+
+pub spec fn sample_count(pieces: [Piece]) -> Int { pieces.sum(piece => piece.end - piece.start) }

@@ -259,6 +259,10 @@ inline fn hits_from(waveform: [u16], at: Size, low: u16, span: u16) -> u64 {
 
 // Returns the sum of the hits' distances from the baseline, in the first `length` samples.
 pub inline fn strength(samples: [u16; 64], length: Size, band: Band, polarity: Polarity) -> Size {
+  proved require length <= 64
+  claim result == samples[..length].sum(sample => strength_of(sample, band, polarity))
+  claim result <= 65_535 * length
+
   (low, span) = band.quiet_range(polarity)
   used = u16(length)
   var distances = [u16(0); 64], total = u32(0)
@@ -267,7 +271,17 @@ pub inline fn strength(samples: [u16; 64], length: Size, band: Band, polarity: P
     distances[k] = if (samples[k] -% low > span) & (u16(k) < used) { distance } else { 0 }
   }
 
-  for k in 0..64 { total += distances[k] }
+  prove every k in 0..64 {
+    distances[k] == if k < length { strength_of(samples[k], band, polarity) } else { 0 }
+  }
+
+  for k in 0..64 {
+    invariant total == samples[..min(k, length)].sum(sample => strength_of(sample, band, polarity))
+    invariant total <= 65_535 * min(k, length)
+
+    total += distances[k]
+  }
+
   total
 }
 
@@ -289,6 +303,15 @@ pub spec fn is_hit(sample: u16, band: Band, polarity: Polarity) -> Bool {
     :positive => sample > band.baseline + band.threshold
     :negative => sample < band.baseline - band.threshold
     :both => sample > band.baseline + band.threshold or sample < band.baseline - band.threshold
+  }
+}
+
+// What a sample adds to the strength of its group.
+pub spec fn strength_of(sample: u16, band: Band, polarity: Polarity) -> Int {
+  if is_hit(sample, band, polarity) {
+    max(sample - band.baseline, band.baseline - sample)
+  } else {
+    0
   }
 }
 

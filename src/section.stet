@@ -5,7 +5,7 @@ part proofs/section
 import ../quiet { Settings }
 import ./bits { is_ascending }
 import ./compact
-import ./groups { Piece }
+import ./groups { Piece, runs_of, sample_count }
 import ./hits { Band, Trigger, is_in_window, waveform_of }
 import ./levels { Level, is_level_of }
 import ./mask { Mask, Word, marked, spanned }
@@ -326,23 +326,80 @@ pub fn Section.own_bands(self) -> [Band] { @bands[@first - @first_scanned..@end 
 
 // Returns the stretches in the runs that `suppress` made. Only an event that's over its budget
 // needs them, so they're read back instead of being kept.
-pub simd fn Section.pieces(self, settings: Settings, body: [u8]) -> List<Piece> {
+pub simd fn Section.pieces(
+  self,
+  settings: Settings,
+  body: [u8],
+  source: ProofOnly<Source>,
+) -> List<Piece> {
+  proved require source.ticks == settings.ticks, source.polarity == settings.polarity
+  proved require @can_scan(settings.ticks, source.samples),
+    @owns(body, settings.ticks, source.samples)
+  proved require every row, band in @bands { source.bands.get(@first_scanned + row) == band }
+  claim never panics
+  claim runs_of(result) == body and groups.are_in_order(result)
+  claim every piece in result { @first <= piece.channel < @end and source.has_piece(piece) }
+  claim sample_count(result) <= (@end - @first) * settings.ticks
+
+  spec ticks = settings.ticks
+  spec var reached = @first * ticks
   var pieces = List<Piece>(), at: Size = 0
   pieces.reserve(body.size / runs.usual_size)
   while at < body.size {
+    invariant at <= body.size and runs_of(pieces) == body[..at] and groups.are_in_order(pieces)
+    invariant every piece in pieces { @first <= piece.channel < @end and source.has_piece(piece) }
+    invariant reached
+      == if pieces.last() is some(latest) {
+        latest.channel * ticks + latest.end
+      } else {
+        @first * ticks
+      }
+
+    invariant 0 <= sample_count(pieces) <= reached - @first * ticks
+    invariant holds(body[at..], source.samples, ticks, reached, @end * ticks)
+
+    proof runs.holds_first(body[at..], source.samples, ticks, reached, @end * ticks)
     run = runs.read(body[at..]) else panic("a section can't read its own run")
     (channel, start) = (Int(run.position) / settings.ticks, Int(run.position) % settings.ticks)
     band = @bands[channel - @first_scanned]
     strength = hits.strength(run.samples, run.length, band, settings.polarity)
-    if edit pieces.last() is some(last) and (last.channel == channel) & (last.end == start) {
-      last.end += run.length
-      last.byte_size += run.byte_size
-      last.strength += strength
-    } else {
-      end = start + run.length
-      pieces.push(Piece { channel, start, end, byte_size: run.byte_size, strength })
+    spec bytes = body[at..at + run.byte_size]
+    spec before = pieces
+    piece = Piece {
+      channel,
+      start,
+      end: start + run.length,
+      byte_size: run.byte_size,
+      strength,
+      runs: proof_only(body[at..at + run.byte_size]),
     }
 
+    prove @first <= channel < @end and run.position == channel * ticks + start
+    proof sums_strength(source, run.samples[..run.length], channel, start)
+    prove source.has_piece(piece)
+    if edit pieces.last() is some(last) and (last.channel == channel) & (last.end == start) {
+      proof runs.holds_added(
+        last.runs,
+        bytes,
+        source.samples,
+        ticks,
+        channel * ticks + last.start,
+        reached,
+        reached,
+        reached + run.length,
+      )
+      last.end = piece.end
+      last.byte_size += piece.byte_size
+      last.strength += piece.strength
+      last.runs = proof_only(last.runs + piece.runs)
+      prove source.has_piece(last)
+    } else {
+      prove if before.last() is some(latest) { latest.is_before(piece) }
+      pieces.push(piece)
+    }
+
+    prove runs_of(pieces) == runs_of(before) + bytes
+    spec reached = run.position + run.length
     at += run.byte_size
   }
 
@@ -431,4 +488,30 @@ pub spec fn Section.stores_wanted(self, body: [u8], settings: Settings, samples:
 pub spec fn are_bands(bands: [Band], settings: Settings, all_levels: [Level]) -> Bool {
   bands.size == all_levels.size
     and every channel, level in all_levels { bands[channel] == band_of(settings, level) }
+}
+
+// An event as proofs know it, with the bands that it was suppressed by.
+pub spec data Source { samples: List<u16>, ticks: Int, bands: List<Band>, polarity: hits.Polarity }
+
+// The sum of the distances from their baselines of the hits at these positions.
+pub spec fn Source.strength_of(self, some_positions: [Int]) -> Int {
+  some_positions.sum(at => @strength_at(at))
+}
+
+spec fn Source.strength_at(self, at: Int) -> Int {
+  if @ticks > 0 and @samples.get(at) is some(sample) and @bands.get(at / @ticks) is some(band) {
+    hits.strength_of(sample, band, @polarity)
+  } else {
+    0
+  }
+}
+
+// Whether the piece's runs have just its samples, and its strength is theirs.
+pub spec fn Source.has_piece(self, piece: Piece) -> Bool {
+  (from, to) = (piece.channel * @ticks + piece.start, piece.channel * @ticks + piece.end)
+  piece.is_possible()
+    and piece.end <= @ticks
+    and holds(piece.runs, @samples, @ticks, from, to)
+    and positions(piece.runs) == range_list(from, to)
+    and piece.strength == @strength_of(range_list(from, to))
 }

@@ -73,3 +73,18 @@ pub proof fn holds_added(
   holds_joined(a, b, event, ticks, from, b_start, to)
   positions_join(a, b)
 }
+
+// What's true of a series of runs is true of the first by itself, and of the rest.
+pub proof fn holds_first(body: [u8], event: [u16], ticks: Int, from: Int, to: Int) {
+  require body.size > 0, holds(body, event, ticks, from, to)
+
+  spec run = body[..min(size_of(body), body.size)]
+  spec start = position_of(run)
+  spec end = start + length_of(run)
+  claim run.size == size_of(body) and is_run_of(run, event, ticks) and from <= start and end <= to
+  claim run.size <= header_size + 2 * length_of(run)
+  claim holds(run, event, ticks, start, end) and positions(run) == range_list(start, end)
+  claim holds(body[run.size..], event, ticks, end, to)
+
+  holds_in_wider_range(body[run.size..], event, ticks, end, to, end, to)
+}

@@ -120,3 +120,21 @@ pub proof fn Section.sees_enough(
     bands[channel] == @bands[channel - @first_scanned]
   }
 }
+
+proof fn sums_strength(source: Source, kept: [u16], channel: Int, start: Int) {
+  spec from = channel * source.ticks + start
+
+  require 0 <= channel < source.bands.size, 0 <= start, start + kept.size <= source.ticks
+  require every k, sample in kept { source.samples.get(from + k) == sample }
+
+  spec band = source.bands[channel]
+  claim source.strength_of(range_list(from, from + kept.size))
+    == kept.sum(sample => hits.strength_of(sample, band, source.polarity))
+
+  decreases kept.size
+
+  if kept.size > 0 {
+    sums_strength(source, kept[..kept.size - 1], channel, start)
+    index_splits(channel, start + kept.size - 1, source.ticks)
+  }
+}
