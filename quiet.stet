@@ -5,10 +5,13 @@
 
 pub module
 
+part src/proofs/suppressor
+
 import parallel
 import ./src/audit as auditing
 import ./src/budget
 import ./src/hits
+import ./src/groups { sample_count }
 import ./src/levels
 import ./src/record
 import ./src/section { Section, Source, are_levels }
@@ -260,9 +263,15 @@ fn Suppressor.fit_budget(edit self, samples: ProofOnly<List<u16>>) -> Loss {
   crosses_channels = @settings.neighbors > 0
   source: ProofOnly<Source> = proof_only(@source(samples))
   @surveys.parallel_each((index, edit survey) => {
+    invariant every done in 0..index {
+      @sections[done].has_pieces(@surveys[done].pieces, @bodies[done], source)
+        and @surveys[done].crosses_channels == crosses_channels
+    }
+
     survey.update(@sections[index].pieces(@settings, @bodies[index], source), crosses_channels)
   })
 
+  proof surveys_are_apart(self, source, crosses_channels)
   budget.trim(edit @bodies, @surveys, room, crosses_channels)
 }
 

@@ -2,7 +2,7 @@
 part proofs/budget
 
 import parallel
-import ./groups { Forest, Piece }
+import ./groups { Forest, Piece, Search, runs_of, sample_count }
 import ./record { Loss }
 
 data Group { number: Size, strength: Size = 0, samples: Size = 0, byte_size: Size = 0 }
@@ -20,26 +20,53 @@ pub type Survey {
   members: List<Member> = [],
   top: List<Piece> = [],
   bottom: List<Piece> = [],
+  pub readonly pieces: ProofOnly<List<Piece>> = proof_only([]),
+  pub readonly crosses_channels: ProofOnly<Bool> = proof_only(false),
 }
+  claim groups.are_in_order(@pieces) and are_members(@members, @pieces)
+  claim are_totals(@totals, shares_of(@members, @pieces)) and @totals.size <= @members.size
+  claim are_ends(@top, @bottom, @pieces)
+  claim if @crosses_channels { are_joined(shares_of(@members, @pieces)) }
 
 type Member { channel: u32, group: u32, byte_size: Size }
 
 pub fn Survey.new() -> Survey { Survey {} }
 
 pub fn Survey.update(edit self, pieces: [Piece], crosses_channels: Bool) {
+  proved require groups.are_in_order(pieces), sample_count(pieces) < 1 << 32
+  claim never panics
+  claim identical(@pieces, pieces) and @crosses_channels == crosses_channels
+
   labels = if crosses_channels {
     groups.label(pieces)
   } else {
     Forest.new(pieces.size).into_labels()
   }
 
+  prove pieces.size <= sample_count(pieces)
+  @members.clear()
+  @members.reserve_exact(pieces.size)
+  for index, piece in pieces {
+    invariant are_members(@members, pieces[..index])
+      and every k, member in @members { member.group == labels[k] }
+
+    Piece { channel, byte_size, .. } = piece
+    @members.push(Member { channel: u32(channel), group: u32(labels[index]), byte_size })
+  }
+
+  spec shares = shares_of(@members, pieces)
+  proof counts_samples(@members, pieces)
   var totals = empty_groups(labels)
   for index, piece in pieces {
+    invariant adds_up(totals, shares[..index])
+
     Piece { start, end, byte_size, strength, .. } = piece
     number = labels[index]
+    proof total_is_possible(shares, index, number)
     totals[number].add(Group { number, strength, samples: end - start, byte_size })
   }
 
+  proof has_samples(totals, shares)
   last = pieces.size - 1
   overwrite(edit @totals, totals)
   overwrite(
@@ -51,12 +78,8 @@ pub fn Survey.update(edit self, pieces: [Piece], crosses_channels: Bool) {
     pieces[pieces.partition_point(piece => piece.channel < pieces[last].channel)..],
   )
 
-  @members.clear()
-  @members.reserve_exact(pieces.size)
-  for index, piece in pieces {
-    Piece { channel, byte_size, .. } = piece
-    @members.push(Member { channel: u32(channel), group: u32(labels[index]), byte_size })
-  }
+  @pieces = proof_only(pieces)
+  @crosses_channels = proof_only(crosses_channels)
 }
 
 fn overwrite<T: Plain>(edit list: List<T>, items: [T]) {
@@ -66,10 +89,19 @@ fn overwrite<T: Plain>(edit list: List<T>, items: [T]) {
 }
 
 fn empty_groups(labels: [Size]) -> List<Group> {
-  claim every number, group in result { group == Group { number } }
+  proved require groups.are_labels(labels)
+  claim never panics
+  claim result.size <= labels.size and every label in labels { label < result.size }
+  claim every number, group in result { group == Group { number } and labels.has(number) }
 
   var last = -1
-  for label in labels { last = max(last, label) }
+  for index, label in labels {
+    invariant every earlier in labels[..index] { earlier <= last }
+    invariant last == -1 or labels.has(last)
+
+    last = max(last, label)
+  }
+
   List.filled_by(last + 1, number => Group { number })
 }
 
@@ -82,15 +114,9 @@ pub fn trim(
   crosses_channels: Bool,
 ) -> Loss {
   require not bodies.is_empty(), surveys.size == bodies.size
+  proved require are_surveys(surveys, crosses_channels)
 
-  // The sections' groups are numbered one after another, and `labels` turns those numbers into the
-  // event's.
-  var starts: List<Size> = [0]
-  for index, survey in surveys { starts.push(starts[index] + survey.totals.size) }
-  var forest = Forest.new(starts[surveys.size])
-  if crosses_channels { join_sections(edit forest, surveys, starts) }
-  labels = forest.into_labels()
-
+  Numbering { starts, labels } = number_groups(surveys, crosses_channels)
   var totals = empty_groups(labels)
   for index, survey in surveys {
     invariant are_numbered(totals)
@@ -112,12 +138,74 @@ pub fn trim(
   Loss { ..count_loss(totals, is_lost), channels: channels.flatten() }
 }
 
+// The sections' groups are numbered one after another, with each section's from its item of
+// `starts` on. `labels` turns those numbers into the event's.
+type Numbering { starts: List<Size>, labels: List<Size> }
+
+fn number_groups(surveys: [Survey], crosses_channels: Bool) -> Numbering {
+  proved require surveys.size > 0, are_surveys(surveys, crosses_channels)
+  claim never panics
+  claim result.covers(surveys)
+  claim if crosses_channels {
+    every index in 1..surveys.size {
+      every upper in surveys[index - 1].shares() {
+        every lower in surveys[index].shares() {
+          if upper.piece.touches(lower.piece) {
+            result.label(index - 1, upper.group) == result.label(index, lower.group)
+          }
+        }
+      }
+    }
+  }
+
+  var starts: List<Size> = [0]
+  for index, survey in surveys {
+    invariant are_starts(starts, surveys[..index])
+    invariant starts[index] <= surveys[..index].sum(earlier => sample_count(earlier.pieces))
+
+    prove survey.pieces.size <= sample_count(survey.pieces)
+    proof counts_fewer(surveys, index + 1)
+    starts.push(starts[index] + survey.totals.size)
+  }
+
+  var forest = Forest.new(starts[surveys.size])
+  if crosses_channels { join_sections(edit forest, surveys, starts) }
+  Numbering { starts, labels: forest.into_labels() }
+}
+
 // Joins the groups that meet where one section ends and the next begins.
 fn join_sections(edit forest: Forest, surveys: [Survey], starts: [Size]) {
+  proved require surveys.size > 0, are_apart(surveys), are_starts(starts, surveys)
+  proved require forest.size() == starts[surveys.size]
+  claim never panics
+  claim forest.size() == (old forest).size()
+  claim every index in 1..surveys.size {
+    every upper in surveys[index - 1].shares() {
+      every lower in surveys[index].shares() {
+        if upper.piece.touches(lower.piece) {
+          forest.root(starts[index - 1] + upper.group) == forest.root(starts[index] + lower.group)
+        }
+      }
+    }
+  }
+
   contacts =
     parallel.filled_by(surveys.size - 1, index => surveys[index].contacts(surveys[index + 1]))
+  prove every index, pairs in contacts { are_contacts(pairs, surveys[index], surveys[index + 1]) }
   for index, pairs in contacts {
-    for (upper, lower) in pairs {
+    invariant forest.size() == starts[surveys.size]
+    invariant every done in 0..index {
+      has_joined(forest, contacts[done], starts[done], starts[done + 1])
+    }
+
+    for count, (upper, lower) in pairs {
+      invariant forest.size() == starts[surveys.size]
+      invariant every done in 0..index {
+        has_joined(forest, contacts[done], starts[done], starts[done + 1])
+      }
+
+      invariant has_joined(forest, pairs[..count], starts[index], starts[index + 1])
+
       forest.join(starts[index] + upper, starts[index + 1] + lower)
     }
   }
@@ -125,12 +213,34 @@ fn join_sections(edit forest: Forest, surveys: [Survey], starts: [Size]) {
 
 // Returns the numbers of a group of this section and one of the next, wherever two touch.
 fn Survey.contacts(self, next: Survey) -> List<(u32, u32)> {
-  from = @members.size - @bottom.size
-  var pairs = List<(u32, u32)>()
-  groups.each_contact(@bottom, next.top, (upper, lower) => {
-    pairs.push((@members[from + upper].group, next.members[lower].group))
-  })
+  claim never panics
+  claim terminates
+  claim are_contacts(result, self, next)
 
+  from = @members.size - @bottom.size
+  var pairs = List<(u32, u32)>(), search = Search {}
+  while search.has_more(@bottom, next.top) {
+    invariant every pair in pairs { pair.0 < @totals.size and pair.1 < next.totals.size }
+    invariant every i, one in @bottom {
+      every j, other in next.top {
+        if one.touches(other) and search.has_passed(i, j) {
+          pairs.has((@members[from + i].group, next.members[j].group))
+        }
+      }
+    }
+
+    invariant pairs.size <= search.upper + search.lower
+    decreases @bottom.size + next.top.size - search.upper - search.lower
+
+    (upper, lower) = (search.upper, search.lower)
+    if search.step(@bottom, next.top) {
+      prove @shares()[from + upper].group < @totals.size
+        and next.shares()[lower].group < next.totals.size
+      pairs.push((@members[from + upper].group, next.members[lower].group))
+    }
+  }
+
+  proof only_ends_touch(self, next)
   pairs
 }
 
@@ -300,4 +410,66 @@ spec fn is_flagged(flags: [Bool], number: Int) -> Bool { flags.get(number) == tr
 
 spec fn are_numbered(totals: [Group]) -> Bool {
   every number, group in totals { group.number == number }
+}
+
+// A piece, and the number of its group.
+pub spec data Share { group: Int, piece: Piece }
+
+pub spec type Measure = strength | samples | byte_size
+
+pub spec fn Share.amount(self, measure: Measure) -> Int {
+  match measure {
+    :strength => @piece.strength
+    :samples => @piece.end - @piece.start
+    :byte_size => @piece.byte_size
+  }
+}
+
+spec fn total_of(shares: [Share], number: Int, measure: Measure) -> Int {
+  shares.sum(share => if share.group == number { share.amount(measure) } else { 0 })
+}
+
+// Whether each share is in a group, and each group's totals are those of its shares.
+spec fn adds_up(totals: [Group], shares: [Share]) -> Bool {
+  are_numbered(totals)
+    and (every share in shares { 0 <= share.group < totals.size })
+    and every number, group in totals {
+      group.strength == total_of(shares, number, :strength)
+        and group.samples == total_of(shares, number, :samples)
+        and group.byte_size == total_of(shares, number, :byte_size)
+    }
+}
+
+// The same, and no group is empty.
+spec fn are_totals(totals: [Group], shares: [Share]) -> Bool {
+  adds_up(totals, shares) and every group in totals { group.samples > 0 }
+}
+
+// Whether pieces that touch are in the same group.
+spec fn are_joined(shares: [Share]) -> Bool {
+  every upper in shares {
+    every lower in shares {
+      if upper.piece.touches(lower.piece) { upper.group == lower.group }
+    }
+  }
+}
+
+// Whether these are surveys of an event's sections, in order.
+pub spec fn are_surveys(surveys: [Survey], crosses_channels: Bool) -> Bool {
+  are_apart(surveys)
+    and surveys.sum(survey => sample_count(survey.pieces)) < 1 << 32
+    and every survey in surveys { survey.crosses_channels == crosses_channels }
+}
+
+// Each section has a channel at least, so only adjacent sections have adjacent channels.
+pub spec fn are_apart(surveys: [Survey]) -> Bool {
+  every j, later in surveys {
+    every i in 0..j { surveys[i].is_above(later, j - i) }
+  }
+}
+
+pub spec fn Survey.is_above(self, later: Survey, distance: Int) -> Bool {
+  every upper in @pieces {
+    every lower in later.pieces { upper.channel + distance <= lower.channel }
+  }
 }

@@ -1,5 +1,7 @@
 // Joins marked samples into pulse groups, which are kept or lost as a whole.
 
+part proofs/groups
+
 // The marked ticks `start..end` of one channel, how many bytes their runs take, and the sum of
 // their hits' distances from the baseline.
 pub data Piece {
@@ -15,24 +17,61 @@ pub data Piece {
 // they share a tick. The pieces have to be in order of position, and groups are numbered from 0 in
 // the order of their first pieces.
 pub fn label(pieces: [Piece]) -> List<Size> {
-  var forest = Forest.new(pieces.size)
-  each_contact(pieces, pieces, (earlier, later) => forest.join(earlier, later))
+  proved require are_in_order(pieces)
+  claim never panics
+  claim result.size == pieces.size and are_labels(result)
+  claim every i, upper in pieces {
+    every j, lower in pieces {
+      if upper.touches(lower) { result[i] == result[j] }
+    }
+  }
+
+  var forest = Forest.new(pieces.size), search = Search {}
+  while search.has_more(pieces, pieces) {
+    invariant forest.size() == pieces.size
+    invariant every i, upper in pieces {
+      every j, lower in pieces {
+        if upper.touches(lower) and search.has_passed(i, j) { forest.root(i) == forest.root(j) }
+      }
+    }
+
+    decreases 2 * pieces.size - search.upper - search.lower
+
+    (earlier, later) = (search.upper, search.lower)
+    if search.step(pieces, pieces) { forest.join(earlier, later) }
+  }
+
   forest.into_labels()
 }
 
-// Calls `visit` with the indexes of each piece of `above` and each of `below` that's in the next
-// channel and shares a tick with it.
-pub inline fn each_contact(above: [Piece], below: [Piece], visit: fn(Size, Size)) {
-  var i: Size = 0, j: Size = 0
-  while i < above.size and j < below.size {
-    (upper, lower) = (above[i], below[j])
-    (upper_start, upper_end) =
-      (place(upper.channel + 1, upper.start), place(upper.channel + 1, upper.end))
-    (lower_start, lower_end) = (place(lower.channel, lower.start), place(lower.channel, lower.end))
-    if (upper_start < lower_end) & (lower_start < upper_end) { visit(i, j) }
-    i += Int(upper_end <= lower_end)
-    j += Int(lower_end <= upper_end)
+// A search for the pieces of `below` that touch pieces of `above`. It has got to these indexes.
+pub data Search { upper: Size = 0, lower: Size = 0 }
+
+pub inline fn Search.has_more(self, above: [Piece], below: [Piece]) -> Bool {
+  @upper < above.size and @lower < below.size
+}
+
+// Returns whether the two current pieces touch, and moves on without passing any others that do.
+pub inline fn Search.step(edit self, above: [Piece], below: [Piece]) -> Bool {
+  proved require are_in_order(above), are_in_order(below), @upper < above.size, @lower < below.size
+  claim never panics
+  claim result == above[old @upper].touches(below[old @lower])
+  claim @upper + @lower > old @upper + old @lower
+  claim every i, one in above {
+    every j, other in below {
+      if one.touches(other) and @has_passed(i, j) {
+        (old self).has_passed(i, j) or (i == old @upper and j == old @lower)
+      }
+    }
   }
+
+  (upper, lower) = (above[@upper], below[@lower])
+  (upper_start, upper_end) =
+    (place(upper.channel + 1, upper.start), place(upper.channel + 1, upper.end))
+  (lower_start, lower_end) = (place(lower.channel, lower.start), place(lower.channel, lower.end))
+  @upper += Int(upper_end <= lower_end)
+  @lower += Int(lower_end <= upper_end)
+  (upper_start < lower_end) & (lower_start < upper_end)
 }
 
 // Returns a number that's in the order of channel and then tick.
@@ -40,20 +79,44 @@ fn place(channel: Size, tick: Size) -> u64 { (u64(channel) << 32) + u64(tick) }
 
 // A union-find forest, in which a parent always comes before its child.
 pub type Forest { parents: List<Size> }
+  claim is_forest(@parents)
 
 pub fn Forest.new(count: Size) -> Forest {
+  claim result.size() == count
+
   Forest { parents: List.filled_by(count, index => index) }
 }
 
 pub inline fn Forest.join(edit self, one: Size, other: Size) {
+  proved require one < @size(), other < @size()
+  claim never panics
+  claim @size() == (old self).size() and @root(one) == @root(other)
+  claim every i in 0..@size() {
+    every j in 0..@size() {
+      if (old self).root(i) == (old self).root(j) { @root(i) == @root(j) }
+    }
+  }
+
   (a, b) = (@find_root(one), @find_root(other))
+  proof links_roots(@parents, max(a, b), min(a, b))
   @parents[max(a, b)] = min(a, b)
 }
 
 // Halves the path as it goes, which keeps later searches short.
 inline fn Forest.find_root(edit self, start: Size) -> Size {
+  proved require start < @size()
+  claim never panics
+  claim @size() == (old self).size() and result == @root(start)
+  claim every i in 0..@size() { @root(i) == (old self).root(i) }
+
   var at = @parents[start]
   while @parents[at] != at {
+    invariant at < @parents.size and is_forest(@parents)
+    invariant root_in(@parents, at) == (old self).root(start)
+    invariant every i in 0..@parents.size { root_in(@parents, i) == (old self).root(i) }
+    decreases at
+
+    proof skips_parent(@parents, at)
     @parents[at] = @parents[@parents[at]]
     at = @parents[at]
   }
@@ -63,8 +126,23 @@ inline fn Forest.find_root(edit self, start: Size) -> Size {
 
 // Returns the number of each item's tree. Trees are numbered in the order of their first items.
 pub fn Forest.into_labels(take self) -> List<Size> {
+  claim never panics
+  claim result.size == @size() and are_labels(result)
+  claim every i in 0..@size() { result[i] == result[@root(i)] }
+
+  spec parents = @parents
   var labels = take @parents, count: Size = 0
   for index in 0..labels.size {
+    invariant count <= index
+      and every later in index..labels.size { labels[later] == parents[later] }
+    invariant every i in 0..index {
+      labels[i] < count and labels[i] == labels[root_in(parents, i)]
+    }
+
+    invariant every number in 0..count {
+      any i in 0..index { labels[i] == number }
+    }
+
     // A root is its own parent, so it reads the next number back. There's no branch to mispredict.
     parent = labels[index]
     labels[index] = count
@@ -73,6 +151,27 @@ pub fn Forest.into_labels(take self) -> List<Size> {
   }
 
   labels
+}
+
+pub spec fn Forest.size(self) -> Int { @parents.size }
+
+// The first item of an item's tree.
+pub spec fn Forest.root(self, item: Int) -> Int { root_in(@parents, item) }
+
+// Whether these number some groups from 0, and skip no number.
+pub spec fn are_labels(labels: [Size]) -> Bool {
+  every number in labels {
+    number < labels.size and every less in 0..number { labels.has(less) }
+  }
+}
+
+pub spec fn Search.has_passed(self, upper: Int, lower: Int) -> Bool {
+  upper < @upper or lower < @lower
+}
+
+// Whether `lower` is in the next channel, and shares a tick with the piece.
+pub spec fn Piece.touches(self, lower: Piece) -> Bool {
+  lower.channel == @channel + 1 and @start < lower.end and lower.start < @end
 }
 
 // Whether the piece's numbers are ones that an event could give it.

@@ -337,9 +337,7 @@ pub simd fn Section.pieces(
     @owns(body, settings.ticks, source.samples)
   proved require every row, band in @bands { source.bands.get(@first_scanned + row) == band }
   claim never panics
-  claim runs_of(result) == body and groups.are_in_order(result)
-  claim every piece in result { @first <= piece.channel < @end and source.has_piece(piece) }
-  claim sample_count(result) <= (@end - @first) * settings.ticks
+  claim @has_pieces(result, body, source)
 
   spec ticks = settings.ticks
   spec var reached = @first * ticks
@@ -514,4 +512,12 @@ pub spec fn Source.has_piece(self, piece: Piece) -> Bool {
     and holds(piece.runs, @samples, @ticks, from, to)
     and positions(piece.runs) == range_list(from, to)
     and piece.strength == @strength_of(range_list(from, to))
+}
+
+// Whether `body` is the runs of these pieces, which are in the section's own channels.
+pub spec fn Section.has_pieces(self, pieces: [Piece], body: [u8], source: Source) -> Bool {
+  runs_of(pieces) == body
+    and groups.are_in_order(pieces)
+    and sample_count(pieces) <= (@end - @first) * source.ticks
+    and every piece in pieces { @first <= piece.channel < @end and source.has_piece(piece) }
 }
