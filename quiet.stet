@@ -9,11 +9,12 @@ part src/proofs/suppressor
 
 import parallel
 import ./src/audit as auditing
-import ./src/budget
+import ./src/budget { joined }
 import ./src/hits
 import ./src/groups { sample_count }
 import ./src/levels
 import ./src/record
+import ./src/runs { holds, positions }
 import ./src/section { Section, Source, are_levels }
 
 pub type Audit = auditing.Audit
@@ -253,9 +254,11 @@ fn Suppressor.encode(edit self, samples: [u16]) {
 
 fn Suppressor.fit_budget(edit self, samples: ProofOnly<List<u16>>) -> Loss {
   proved require @has_encoded(samples)
-  tested claim @bodies.sum(body => body.size)
-    <= @settings.budget - record.empty_size(@settings.channels)
+  claim never panics
+  claim @bodies.sum(body => body.size) <= @settings.budget - record.empty_size(@settings.channels)
 
+  proof joins_bodies(self, @bodies, samples, @sections.size)
+  proof budget.size_of_joined(@bodies)
   room = @settings.budget - record.empty_size(@settings.channels)
   if @bodies.sum(body => body.size) <= room { return Loss {} }
 

@@ -113,50 +113,124 @@ pub fn trim(
   room: Size,
   crosses_channels: Bool,
 ) -> Loss {
-  require not bodies.is_empty(), surveys.size == bodies.size
-  proved require are_surveys(surveys, crosses_channels)
+  proved require 0 < surveys.size == bodies.size, are_surveys(surveys, crosses_channels)
+  proved require every index, survey in surveys { runs_of(survey.pieces) == bodies[index] }
+  spec pieces = surveys.flat_map(survey => survey.pieces)
+  claim never panics
+  claim bodies.sum(body => body.size) <= room
+  claim any choice: Choice {
+    choice.is_right(pieces, room, crosses_channels)
+      and joined(bodies) == kept_runs(choice.shares, choice.is_lost)
+      and choice.is_recorded_by(result)
+  }
 
-  Numbering { starts, labels } = number_groups(surveys, crosses_channels)
-  var totals = empty_groups(labels)
+  numbering = number_groups(surveys, crosses_channels)
+  spec shares = numbering.shares(surveys, surveys.size)
+  proof numbers_shares(numbering, surveys, crosses_channels)
+  totals = add_up(surveys, numbering)
+  proof totals_are_possible(totals, shares)
+  is_lost = choose_lost(totals, room)
+
+  var channels = List.filled(surveys.size, List<Size>())
+  parallel.each_index(surveys.size, index => {
+    invariant joined(bodies[..index]) == kept_runs(numbering.shares(surveys, index), is_lost)
+    invariant are_lost_channels(
+      joined(channels[..index]),
+      numbering.shares(surveys, index),
+      is_lost,
+    )
+    invariant every later in index..surveys.size { bodies[later] == (old bodies)[later] }
+
+    own_lost = numbering.labels_of(index).map(number => is_lost[number])
+    proof loses_own(numbering, surveys, index, is_lost, own_lost)
+    spec (bodies_before, channels_before) = (bodies[..index], channels[..index])
+    channels[index] = surveys[index].remove(edit bodies[index], own_lost)
+    prove joined(bodies[..index + 1]) == joined(bodies_before) + bodies[index]
+    prove joined(channels[..index + 1]) == joined(channels_before) + channels[index]
+    proof adds_lost_channels(
+      joined(channels_before),
+      channels[index],
+      numbering.shares(surveys, index),
+      surveys[index].shares_in(numbering.own_labels(index)),
+      is_lost,
+    )
+  })
+
+  prove joined(bodies) == kept_runs(shares, is_lost)
+  proof counts_loss(totals, shares, is_lost)
+  proof size_of_joined(bodies)
+  loss = Loss { ..count_loss(totals, is_lost), channels: channels.flatten() }
+  spec choice = Choice { shares, totals, is_lost }
+  prove choice.is_right(pieces, room, crosses_channels) and choice.is_recorded_by(loss)
+  loss
+}
+
+// Returns the totals of the event's groups.
+fn add_up(surveys: [Survey], numbering: Numbering) -> List<Group> {
+  spec shares = numbering.shares(surveys, surveys.size)
+  proved require numbering.covers(surveys), are_possible(shares)
+  claim never panics
+  claim are_totals(result, shares) and every label in numbering.labels { label < result.size }
+
+  var totals = empty_groups(numbering.labels)
   for index, survey in surveys {
-    invariant are_numbered(totals)
+    invariant adds_up(totals, numbering.shares(surveys, index))
+    invariant every k in 0..numbering.starts[index] { totals[numbering.labels[k]].samples > 0 }
 
-    for own, group in survey.totals {
-      invariant are_numbered(totals)
-
-      totals[labels[starts[index] + own]].add(group)
+    labels = numbering.labels_of(index)
+    proof earlier_shares_are_possible(numbering, surveys, index + 1, surveys.size)
+    survey.add_to(edit totals, labels, proof_only(numbering.shares(surveys, index)))
+    prove every k in numbering.starts[index]..numbering.starts[index + 1] {
+      numbering.labels[k] == labels[k - numbering.starts[index]]
     }
   }
 
-  is_lost = choose_lost(totals, room)
-  var channels = List.filled(surveys.size, List<Size>())
-  parallel.each_index(surveys.size, index => {
-    own_lost = labels[starts[index]..starts[index + 1]].map(number => is_lost[number])
-    channels[index] = surveys[index].remove(edit bodies[index], own_lost)
-  })
+  totals
+}
 
-  Loss { ..count_loss(totals, is_lost), channels: channels.flatten() }
+// Adds the section's groups to the event's, whose totals so far are those of `before`.
+inline fn Survey.add_to(
+  self,
+  edit totals: [Group],
+  labels: [Size],
+  before: ProofOnly<List<Share>>,
+) {
+  spec after = before + @shares_in(labels)
+  proved require labels.size == @totals.size, every label in labels { label < totals.size }
+  proved require adds_up(totals, before), are_possible(after)
+  claim never panics
+  claim adds_up(totals, after)
+  claim every number, group in totals { group.samples >= (old totals)[number].samples }
+  claim every label in labels { totals[label].samples > 0 }
+
+  proof adds_section(self, totals, labels, before)
+  for own, group in @totals {
+    invariant are_numbered(totals) and every label in labels[..own] { totals[label].samples > 0 }
+    invariant every number, sum in totals {
+      was = (old totals)[number]
+      sum.strength == was.strength + labeled_total(@totals[..own], labels, number, :strength)
+        and sum.samples == was.samples + labeled_total(@totals[..own], labels, number, :samples)
+        and sum.byte_size
+          == was.byte_size + labeled_total(@totals[..own], labels, number, :byte_size)
+    }
+
+    proof labeled_total_grows(@totals, labels, labels[own], own + 1)
+    totals[labels[own]].add(group)
+  }
 }
 
 // The sections' groups are numbered one after another, with each section's from its item of
 // `starts` on. `labels` turns those numbers into the event's.
 type Numbering { starts: List<Size>, labels: List<Size> }
 
+// Returns the event's number for each group of a section.
+fn Numbering.labels_of(self, index: Size) -> [Size] { @labels[@starts[index]..@starts[index + 1]] }
+
 fn number_groups(surveys: [Survey], crosses_channels: Bool) -> Numbering {
   proved require surveys.size > 0, are_surveys(surveys, crosses_channels)
   claim never panics
   claim result.covers(surveys)
-  claim if crosses_channels {
-    every index in 1..surveys.size {
-      every upper in surveys[index - 1].shares() {
-        every lower in surveys[index].shares() {
-          if upper.piece.touches(lower.piece) {
-            result.label(index - 1, upper.group) == result.label(index, lower.group)
-          }
-        }
-      }
-    }
-  }
+  claim if crosses_channels { result.joins_sections(surveys) }
 
   var starts: List<Size> = [0]
   for index, survey in surveys {
@@ -246,8 +320,23 @@ fn Survey.contacts(self, next: Survey) -> List<(u32, u32)> {
 
 // Removes the lost groups' runs from the section's body, and returns the channels that lost any.
 fn Survey.remove(self, edit body: List<u8>, is_lost: [Bool]) -> List<Size> {
+  spec shares = @shares()
+  proved require runs_of(@pieces) == body, is_lost.size == @totals.size
+  claim never panics
+  claim body == kept_runs(shares, is_lost) and are_lost_channels(result, shares, is_lost)
+
   var channels = List<Size>(), from: Size = 0, to: Size = 0
-  for piece in @members {
+  for index, piece in @members {
+    invariant to <= from <= body.size and body.size == (old body).size
+    invariant body[..to] == kept_runs(shares[..index], is_lost)
+    invariant body[from..] == runs_of(@pieces[index..])
+    invariant are_lost_channels(channels, shares[..index], is_lost) and channels.size <= index
+
+    spec share = shares[index]
+    prove runs_of(@pieces[index..]) == share.piece.runs + runs_of(@pieces[index + 1..])
+    prove kept_runs(shares[..index + 1], is_lost)
+      == kept_runs(shares[..index], is_lost)
+        + if is_lost[piece.group] { [] } else { share.piece.runs }
     if not is_lost[piece.group] {
       body.copy_items(from, to, piece.byte_size)
       to += piece.byte_size
@@ -263,8 +352,20 @@ fn Survey.remove(self, edit body: List<u8>, is_lost: [Bool]) -> List<Size> {
 }
 
 fn count_loss(totals: [Group], is_lost: [Bool]) -> Loss {
+  proved require are_numbered(totals), is_lost.size == totals.size < 1 << 32
+  proved require lost_total(totals, is_lost, :samples) < 1 << 32,
+    lost_total(totals, is_lost, :strength) < 1 << 48
+  claim never panics
+  claim is_count_of(result, totals, is_lost)
+
   var loss = Loss {}
   for number, group in totals {
+    invariant is_count_of(loss, totals[..number], is_lost) and loss.groups <= number
+
+    prove lost_total(totals[..number + 1], is_lost, :samples)
+      <= lost_total(totals, is_lost, :samples)
+    prove lost_total(totals[..number + 1], is_lost, :strength)
+      <= lost_total(totals, is_lost, :strength)
     share = Int(is_lost[number])  // Multiplying is quicker than a branch that goes either way.
     loss.groups += u32(share)
     loss.samples += u32(share * group.samples)
@@ -278,7 +379,8 @@ fn count_loss(totals: [Group], is_lost: [Bool]) -> Loss {
 // Returns whether each group has to go. They're dealt into classes of about equal strength, so that
 // only the class in which the room runs out has to be sorted.
 fn choose_lost(totals: [Group], room: Size) -> List<Bool> {
-  proved require are_numbered(totals)
+  proved require are_numbered(totals), total_size(totals) < 1 << 56
+  claim never panics
   claim is_right_choice(result, totals, room)
 
   classes = totals.map(group => class_of(group.strength))
@@ -406,7 +508,7 @@ spec fn outranks(one: Group, other: Group) -> Bool {
   one.strength > other.strength or (one.strength == other.strength and one.number < other.number)
 }
 
-spec fn is_flagged(flags: [Bool], number: Int) -> Bool { flags.get(number) == true }
+pub spec fn is_flagged(flags: [Bool], number: Int) -> Bool { flags.get(number) == true }
 
 spec fn are_numbered(totals: [Group]) -> Bool {
   every number, group in totals { group.number == number }
@@ -416,6 +518,14 @@ spec fn are_numbered(totals: [Group]) -> Bool {
 pub spec data Share { group: Int, piece: Piece }
 
 pub spec type Measure = strength | samples | byte_size
+
+spec fn Group.amount(self, measure: Measure) -> Int {
+  match measure {
+    :strength => @strength
+    :samples => @samples
+    :byte_size => @byte_size
+  }
+}
 
 pub spec fn Share.amount(self, measure: Measure) -> Int {
   match measure {
@@ -473,3 +583,60 @@ pub spec fn Survey.is_above(self, later: Survey, distance: Int) -> Bool {
     every lower in later.pieces { upper.channel + distance <= lower.channel }
   }
 }
+
+// How an event's pieces were grouped, and which of the groups were lost.
+pub spec type Choice { pub shares: List<Share>, totals: List<Group>, pub is_lost: List<Bool> }
+
+// Whether pieces that touch share a group, and the weakest groups were lost, but no more of them
+// than had to be.
+pub spec fn Choice.is_right(self, pieces: [Piece], room: Int, crosses_channels: Bool) -> Bool {
+  identical(@shares.map(share => share.piece), pieces)
+    and groups.are_in_order(pieces)
+    and (not crosses_channels or are_joined(@shares))
+    and are_totals(@totals, @shares)
+    and is_right_choice(@is_lost, @totals, room)
+}
+
+pub spec fn Choice.is_recorded_by(self, loss: Loss) -> Bool {
+  is_count_of(loss, @totals, @is_lost)
+    and loss.samples == lost_amount(@shares, @is_lost, :samples)
+    and loss.strength == lost_amount(@shares, @is_lost, :strength)
+    and are_lost_channels(loss.channels, @shares, @is_lost)
+}
+
+spec fn is_count_of(loss: Loss, totals: [Group], is_lost: [Bool]) -> Bool {
+  loss.groups == totals.count(group => is_flagged(is_lost, group.number))
+    and loss.samples == lost_total(totals, is_lost, :samples)
+    and loss.strength == lost_total(totals, is_lost, :strength)
+    and (every group in totals {
+      if is_flagged(is_lost, group.number) { group.strength <= loss.strongest }
+    })
+    and (loss.strongest == 0 or any group in totals {
+      is_flagged(is_lost, group.number) and group.strength == loss.strongest
+    })
+}
+
+pub spec fn are_lost_channels(channels: [Size], shares: [Share], is_lost: [Bool]) -> Bool {
+  (every share in shares {
+    if is_flagged(is_lost, share.group) { channels.has(share.piece.channel) }
+  })
+    and every channel in channels {
+      any share in shares {
+        is_flagged(is_lost, share.group) and share.piece.channel == channel
+      }
+    }
+}
+
+spec fn lost_total(totals: [Group], is_lost: [Bool], measure: Measure) -> Int {
+  totals.sum(group => if is_flagged(is_lost, group.number) { group.amount(measure) } else { 0 })
+}
+
+pub spec fn lost_amount(shares: [Share], is_lost: [Bool], measure: Measure) -> Int {
+  shares.sum(share => if is_flagged(is_lost, share.group) { share.amount(measure) } else { 0 })
+}
+
+pub spec fn kept_runs(shares: [Share], is_lost: [Bool]) -> List<u8> {
+  shares.flat_map(share => if is_flagged(is_lost, share.group) { [] } else { share.piece.runs })
+}
+
+pub spec fn joined<T: Exact>(lists: [List<T>]) -> List<T> { lists.flat_map(list => list) }

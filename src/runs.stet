@@ -12,6 +12,7 @@
 part proofs/runs
 
 import masks
+import ./bits { is_ascending }
 
 const max_length = 64
 const header_size = 7

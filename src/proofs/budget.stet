@@ -249,3 +249,313 @@ proof fn counts_fewer(surveys: [Survey], count: Int) {
 
   prove every survey in surveys { sample_count(survey.pieces) >= 0 }
 }
+
+// The section's shares, with the event's numbers for their groups.
+spec fn Survey.shares_in(self, labels: [Size]) -> List<Share> {
+  @shares().map(share => Share { group: labels.get(share.group) else 0, piece: share.piece })
+}
+
+spec fn Numbering.own_labels(self, index: Int) -> [Size] {
+  (start, end) = (@starts.get(index) else 0, @starts.get(index + 1) else 0)
+  if start <= end <= @labels.size { @labels[start..end] } else { [] }
+}
+
+// The shares of the first `count` sections.
+spec fn Numbering.shares(self, surveys: [Survey], count: Int) -> List<Share> {
+  decreases max(count, 0)
+
+  survey = surveys.get(count - 1) else return []
+  @shares(surveys, count - 1) + survey.shares_in(@own_labels(count - 1))
+}
+
+// Adding up some of the groups is adding up their shares.
+proof fn sums_by_group(
+  totals: [Group],
+  shares: [Share],
+  measure: Measure,
+  is_chosen: fn(Int) -> Bool,
+  count: Int,
+) {
+  require adds_up(totals, shares), 0 <= count <= totals.size
+  claim totals[..count].sum(group => if is_chosen(group.number) {
+    group.amount(measure)
+  } else {
+    0
+  })
+    == shares.sum(share => if share.group < count and is_chosen(share.group) {
+      share.amount(measure)
+    } else {
+      0
+    })
+
+  decreases count
+
+  if count > 0 {
+    sums_by_group(totals, shares, measure, is_chosen, count - 1)
+    prove totals[count - 1].amount(measure) == total_of(shares, count - 1, measure) by {
+      cases measure
+    }
+
+    prove shares.sum(share => if share.group < count and is_chosen(share.group) {
+      share.amount(measure)
+    } else {
+      0
+    })
+      == shares.sum(share => if share.group < count - 1 and is_chosen(share.group) {
+        share.amount(measure)
+      } else {
+        0
+      }) + if is_chosen(count - 1) { total_of(shares, count - 1, measure) } else { 0 }
+  }
+}
+
+proof fn sums_lost(totals: [Group], shares: [Share], is_lost: [Bool], measure: Measure) {
+  require adds_up(totals, shares)
+  claim lost_total(totals, is_lost, measure) == lost_amount(shares, is_lost, measure)
+
+  sums_by_group(totals, shares, measure, number => is_flagged(is_lost, number), totals.size)
+}
+
+proof fn sums_all(totals: [Group], shares: [Share], measure: Measure) {
+  require adds_up(totals, shares)
+  claim totals.sum(group => group.amount(measure)) == shares.sum(share => share.amount(measure))
+
+  sums_by_group(totals, shares, measure, _ => true, totals.size)
+}
+
+proof fn totals_are_possible(totals: [Group], shares: [Share]) {
+  require are_totals(totals, shares), are_possible(shares)
+  claim total_size(totals) < 1 << 56 and totals.size < 1 << 32
+
+  sums_all(totals, shares, :byte_size)
+  sums_all(totals, shares, :samples)
+  prove shares.sum(share => share.amount(:byte_size))
+    <= 9 * shares.sum(share => share.amount(:samples))
+  prove totals.size <= totals.sum(group => group.amount(:samples))
+}
+
+proof fn counts_loss(totals: [Group], shares: [Share], is_lost: [Bool]) {
+  require adds_up(totals, shares), are_possible(shares)
+  claim lost_total(totals, is_lost, :samples) == lost_amount(shares, is_lost, :samples) < 1 << 32
+  claim lost_total(totals, is_lost, :strength) == lost_amount(shares, is_lost, :strength) < 1 << 48
+  claim kept_runs(shares, is_lost).size == kept_size(totals, is_lost)
+
+  sums_lost(totals, shares, is_lost, :samples)
+  sums_lost(totals, shares, is_lost, :strength)
+  sums_lost(totals, shares, is_lost, :byte_size)
+  sums_all(totals, shares, :byte_size)
+  prove lost_amount(shares, is_lost, :samples) <= shares.sum(share => share.amount(:samples))
+  prove lost_amount(shares, is_lost, :strength) <= 65_535 * lost_amount(shares, is_lost, :samples)
+  prove kept_size(totals, is_lost) + lost_total(totals, is_lost, :byte_size)
+    == totals.sum(group => group.amount(:byte_size))
+  prove every count in 0..shares.size + 1 {
+    kept_runs(shares[..count], is_lost).size + lost_amount(shares[..count], is_lost, :byte_size)
+      == shares[..count].sum(share => share.amount(:byte_size))
+  }
+}
+
+pub proof fn size_of_joined(bodies: [List<u8>]) {
+  claim joined(bodies).size == bodies.sum(body => body.size)
+}
+
+// The total of those of a section's groups that are part of the event's group `number`.
+spec fn labeled_total(totals: [Group], labels: [Size], number: Int, measure: Measure) -> Int {
+  totals.sum(group => if (labels.get(group.number) else 0) == number {
+    group.amount(measure)
+  } else {
+    0
+  })
+}
+
+proof fn labeled_total_grows(totals: [Group], labels: [Size], number: Int, count: Int) {
+  require 0 <= count <= totals.size
+  claim every measure: Measure {
+    labeled_total(totals[..count], labels, number, measure)
+      <= labeled_total(totals, labels, number, measure)
+  }
+}
+
+proof fn adds_measure(
+  survey: Survey,
+  labels: [Size],
+  before: [Share],
+  number: Int,
+  measure: Measure,
+) {
+  claim total_of(before + survey.shares_in(labels), number, measure)
+    == total_of(before, number, measure) + labeled_total(survey.totals, labels, number, measure)
+
+  sums_by_group(
+    survey.totals,
+    survey.shares(),
+    measure,
+    own => (labels.get(own) else 0) == number,
+    survey.totals.size,
+  )
+  prove total_of(survey.shares_in(labels), number, measure)
+    == labeled_total(survey.totals, labels, number, measure)
+}
+
+proof fn adds_section(survey: Survey, totals: [Group], labels: [Size], before: [Share]) {
+  spec after = before + survey.shares_in(labels)
+
+  require adds_up(totals, before), are_possible(after)
+
+  claim every number, group in totals {
+    total_of(after, number, :strength)
+        == group.strength + labeled_total(survey.totals, labels, number, :strength)
+        < 1 << 48
+      and total_of(after, number, :samples)
+        == group.samples + labeled_total(survey.totals, labels, number, :samples)
+        < 1 << 48
+      and total_of(after, number, :byte_size)
+        == group.byte_size + labeled_total(survey.totals, labels, number, :byte_size)
+        < 1 << 48
+  } by {
+    adds_measure(survey, labels, before, number, :strength)
+    adds_measure(survey, labels, before, number, :samples)
+    adds_measure(survey, labels, before, number, :byte_size)
+    total_is_possible(after, after.size, number)
+  }
+}
+
+proof fn earlier_shares_are_possible(
+  numbering: Numbering,
+  surveys: [Survey],
+  fewer: Int,
+  count: Int,
+) {
+  require 0 <= fewer <= count <= surveys.size, are_possible(numbering.shares(surveys, count))
+  claim are_possible(numbering.shares(surveys, fewer))
+  decreases count
+
+  if fewer < count {
+    spec earlier = numbering.shares(surveys, count - 1)
+    spec added = surveys[count - 1].shares_in(numbering.own_labels(count - 1))
+    prove added.sum(share => share.amount(:samples)) >= 0
+    prove are_possible(earlier)
+    earlier_shares_are_possible(numbering, surveys, fewer, count - 1)
+  }
+}
+
+// Whether a share of the event is the one that a section has for one of its own.
+spec fn Numbering.is_from(self, share: Share, index: Int, own: Share) -> Bool {
+  identical(share.piece, own.piece) and share.group == @label(index, own.group)
+}
+
+proof fn lists_shares(numbering: Numbering, surveys: [Survey], count: Int) {
+  require numbering.covers(surveys), are_apart(surveys), 0 <= count <= surveys.size
+
+  spec shares = numbering.shares(surveys, count)
+  spec pieces = surveys[..count].flat_map(survey => survey.pieces)
+  claim identical(shares.map(share => share.piece), pieces) and groups.are_in_order(pieces)
+  claim shares.sum(share => share.amount(:samples))
+    == surveys[..count].sum(survey => sample_count(survey.pieces))
+  claim every share in shares {
+    any index in 0..count {
+      any own in surveys[index].shares() { numbering.is_from(share, index, own) }
+    }
+  }
+
+  decreases count
+
+  if count > 0 {
+    survey = surveys[count - 1]
+    earlier = surveys[..count - 1].flat_map(one => one.pieces)
+    added = survey.shares_in(numbering.own_labels(count - 1))
+    lists_shares(numbering, surveys, count - 1)
+    counts_samples(survey.members, survey.pieces)
+    prove identical(added.map(share => share.piece), survey.pieces)
+    prove identical(pieces, earlier + survey.pieces)
+    prove every k, share in added { numbering.is_from(share, count - 1, survey.shares()[k]) }
+    prove every k, piece in earlier {
+      every later in survey.pieces { piece.channel < later.channel }
+    } by {
+      prove identical(numbering.shares(surveys, count - 1)[k].piece, piece)
+    }
+  }
+}
+
+spec fn Numbering.joins_sections(self, surveys: [Survey]) -> Bool {
+  every index in 1..surveys.size {
+    every upper in surveys[index - 1].shares() {
+      every lower in surveys[index].shares() {
+        if upper.piece.touches(lower.piece) {
+          @label(index - 1, upper.group) == @label(index, lower.group)
+        }
+      }
+    }
+  }
+}
+
+proof fn numbers_shares(numbering: Numbering, surveys: [Survey], crosses_channels: Bool) {
+  require numbering.covers(surveys), are_surveys(surveys, crosses_channels)
+  require not crosses_channels or numbering.joins_sections(surveys)
+
+  spec shares = numbering.shares(surveys, surveys.size)
+  spec pieces = surveys.flat_map(survey => survey.pieces)
+  claim identical(shares.map(share => share.piece), pieces) and groups.are_in_order(pieces)
+  claim are_possible(shares) and (not crosses_channels or are_joined(shares))
+
+  lists_shares(numbering, surveys, surveys.size)
+  prove every k, share in shares { identical(share.piece, pieces[k]) }
+  if crosses_channels {
+    prove every i in 0..surveys.size {
+      every j in 0..surveys.size {
+        every upper in surveys[i].shares() {
+          every lower in surveys[j].shares() {
+            if upper.piece.touches(lower.piece) {
+              numbering.label(i, upper.group) == numbering.label(j, lower.group)
+            }
+          }
+        }
+      }
+    } by {
+      if upper.piece.touches(lower.piece) { prove i <= j <= i + 1 }
+    }
+  }
+}
+
+// A section loses the same shares by its own flags as by the event's.
+proof fn loses_own(
+  numbering: Numbering,
+  surveys: [Survey],
+  index: Int,
+  is_lost: [Bool],
+  own_lost: [Bool],
+) {
+  require numbering.covers(surveys), 0 <= index < surveys.size
+
+  spec labels = numbering.own_labels(index)
+  spec own = surveys[index].shares()
+  spec added = surveys[index].shares_in(labels)
+
+  require own_lost.size == labels.size,
+    every k, label in labels { is_lost.get(label) == own_lost[k] }
+
+  claim kept_runs(numbering.shares(surveys, index + 1), is_lost)
+    == kept_runs(numbering.shares(surveys, index), is_lost) + kept_runs(own, own_lost)
+  claim every channels: List<Size> {
+    if are_lost_channels(channels, own, own_lost) { are_lost_channels(channels, added, is_lost) }
+  }
+
+  prove every k, share in own {
+    identical(added[k].piece, share.piece)
+      and is_flagged(is_lost, added[k].group) == is_flagged(own_lost, share.group)
+  }
+
+  prove every count in 0..own.size + 1 {
+    kept_runs(added[..count], is_lost) == kept_runs(own[..count], own_lost)
+  }
+}
+
+proof fn adds_lost_channels(
+  a: [Size],
+  b: [Size],
+  a_shares: [Share],
+  b_shares: [Share],
+  is_lost: [Bool],
+) {
+  require are_lost_channels(a, a_shares, is_lost), are_lost_channels(b, b_shares, is_lost)
+  claim are_lost_channels(a + b, a_shares + b_shares, is_lost)
+}

@@ -12,6 +12,8 @@ pub proof fn holds_in_wider_range(
   require holds(body, event, ticks, from, to), earlier <= from, to <= later
   claim holds(body, event, ticks, earlier, later)
   claim is_whole(body) and from + positions(body).size <= to
+  claim body.size <= 9 * (to - from)
+  claim is_ascending(positions(body)) and every at in positions(body) { from <= at < to }
 }
 
 pub proof fn positions_join(a: [u8], b: [u8]) {

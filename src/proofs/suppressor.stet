@@ -20,3 +20,27 @@ proof fn surveys_are_apart(suppressor: Suppressor, source: Source, crosses_chann
       <= sections[count - 1].end * source.ticks
   }
 }
+
+// The runs of the first `count` sections, one after another, are in order too.
+proof fn joins_bodies(suppressor: Suppressor, bodies: [List<u8>], samples: [u16], count: Int) {
+  spec (sections, ticks) = (suppressor.sections, suppressor.settings.ticks)
+
+  require 0 <= count <= sections.size, bodies.size == sections.size
+  require every index, part in sections { part.owns(bodies[index], ticks, samples) }
+
+  spec end = min(count * suppressor.width, suppressor.settings.channels) * ticks
+  spec all = joined(bodies[..count])
+  claim holds(all, samples, ticks, 0, end) and all.size <= 9 * end
+  claim positions(all) == bodies[..count].flat_map(body => positions(body))
+
+  decreases count
+
+  if count > 0 {
+    (earlier, start) = (joined(bodies[..count - 1]), sections[count - 1].first * ticks)
+    joins_bodies(suppressor, bodies, samples, count - 1)
+    prove all == earlier + bodies[count - 1]
+    runs.holds_added(earlier, bodies[count - 1], samples, ticks, 0, start, start, end)
+  }
+
+  runs.holds_in_wider_range(all, samples, ticks, 0, end, 0, end)
+}
