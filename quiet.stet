@@ -11,7 +11,7 @@ import parallel
 import ./src/audit as auditing
 import ./src/budget { joined }
 import ./src/hits
-import ./src/groups { sample_count }
+import ./src/groups { runs_of, sample_count }
 import ./src/levels
 import ./src/record
 import ./src/runs { holds, positions }
@@ -143,11 +143,15 @@ fn Suppressor.with_sections_of(width: Size, settings: Settings) -> Suppressor {
 // Returns the record of an event. `number` is only a label, which the record carries.
 pub fn Suppressor.suppress(edit self, number: u64, samples: [u16]) -> Output fails WrongSize {
   claim fails == (samples.size != old @settings.channels * old @settings.ticks)
-  tested claim if succeeds { result.record.size <= old @settings.budget }
+  claim never panics
+  claim terminates
+  claim if fails { identical(self, old self) }
+  claim if succeeds { result.record.size <= old @settings.budget }
 
   check_size(samples, @settings.channels * @settings.ticks)
   @encode(samples)
   loss = @fit_budget(proof_only(samples))
+  proof budget.size_of_joined(@bodies)
   Output {
     record: @write(number, @bodies, loss),
     unsuppressed: if @count_event() { @write_whole(number, samples) } else { none },
@@ -256,6 +260,8 @@ fn Suppressor.fit_budget(edit self, samples: ProofOnly<List<u16>>) -> Loss {
   proved require @has_encoded(samples)
   claim never panics
   claim @bodies.sum(body => body.size) <= @settings.budget - record.empty_size(@settings.channels)
+  claim joined(@bodies).size < 1 << 40
+  claim every channel in result.channels { channel < @settings.channels }
 
   proof joins_bodies(self, @bodies, samples, @sections.size)
   proof budget.size_of_joined(@bodies)
@@ -275,14 +281,26 @@ fn Suppressor.fit_budget(edit self, samples: ProofOnly<List<u16>>) -> Loss {
   })
 
   proof surveys_are_apart(self, source, crosses_channels)
-  budget.trim(edit @bodies, @surveys, room, crosses_channels)
+  proof joins_pieces(self, source, @sections.size)
+  loss = budget.trim(edit @bodies, @surveys, room, crosses_channels)
+  proof budget.size_of_joined(@bodies)
+  loss
 }
 
 fn Suppressor.write(self, number: u64, bodies: [List<u8>], loss: Loss) -> List<u8> {
+  proved require bodies.size == @sections.size, joined(bodies).size < 1 << 40
+  proved require every part in @sections { part.has_bands_of(@settings, @levels) }
+  proved require every channel in loss.channels { channel < @settings.channels }
+  claim never panics
+  claim result.size == record.empty_size(@settings.channels) + joined(bodies).size
+  claim @contents(number, bodies, loss).is_in(result)
+
   parts = List.filled_by(bodies.size, index => {
     record.Part { bands: @sections[index].own_bands(), body: bodies[index] }
   })
 
+  proof joins_parts(self, bodies, parts)
+  proof record.sums_parts(parts)
   record.write(number, @settings.ticks, parts, loss)
 }
 
@@ -297,8 +315,11 @@ fn Suppressor.count_event(edit self) -> Bool {
 
 fn Suppressor.write_whole(self, number: u64, samples: [u16]) -> List<u8> {
   proved require samples.size == @settings.channels * @settings.ticks
+  proved require every part in @sections { part.has_bands_of(@settings, @levels) }
+  claim never panics
 
   bodies = parallel.map(@sections, part => part.encode_whole(@settings.ticks, samples))
+  proof joins_bodies(self, bodies, samples, bodies.size)
   @write(number, bodies, Loss {})
 }
 
@@ -318,4 +339,8 @@ spec fn Suppressor.has_encoded(self, samples: [u16]) -> Bool {
       and part.owns(@bodies[index], @settings.ticks, samples)
       and part.stores_wanted(@bodies[index], @settings, samples)
   }
+}
+
+spec fn Suppressor.contents(self, number: u64, bodies: [List<u8>], loss: Loss) -> record.Contents {
+  record.Contents { number, ticks: @settings.ticks, bands: @bands(), loss, body: joined(bodies) }
 }

@@ -118,6 +118,10 @@ pub fn trim(
   spec pieces = surveys.flat_map(survey => survey.pieces)
   claim never panics
   claim bodies.sum(body => body.size) <= room
+  claim every channel in result.channels {
+    any piece in pieces { piece.channel == channel }
+  }
+
   claim any choice: Choice {
     choice.is_right(pieces, room, crosses_channels)
       and joined(bodies) == kept_runs(choice.shares, choice.is_lost)
@@ -160,6 +164,7 @@ pub fn trim(
   proof counts_loss(totals, shares, is_lost)
   proof size_of_joined(bodies)
   loss = Loss { ..count_loss(totals, is_lost), channels: channels.flatten() }
+  prove every k, share in shares { identical(share.piece, pieces[k]) }
   spec choice = Choice { shares, totals, is_lost }
   prove choice.is_right(pieces, room, crosses_channels) and choice.is_recorded_by(loss)
   loss

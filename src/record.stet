@@ -9,6 +9,8 @@
 //   1 bit each     whether the channel lost samples, lowest bit first, padded to a whole byte
 //   any number     of runs (runs.stet), in order of position. None overlap, or cross channels
 //   4 bytes        the CRC-32C of everything before it
+part proofs/record
+
 import crc
 import ./hits { Band }
 import ./runs
@@ -82,10 +84,16 @@ pub fn empty_size(channels: Extent) -> Size {
 pub data Part { bands: [Band], body: [u8] }
 
 pub simd fn write(number: u64, ticks: Extent, parts: [Part], loss: Loss) -> List<u8> {
-  require 1 <= parts.sum(part => part.bands.size) <= max_samples / ticks
-  tested claim result.size
+  spec bands = parts.flat_map(part => part.bands)
+  spec body = parts.flat_map(part => part.body)
+  proved require 1 <= bands.size <= max_samples / ticks, body.size < 1 << 40
+  proved require every channel in loss.channels { channel < bands.size }
+  claim never panics
+  claim result.size
     == empty_size(parts.sum(part => part.bands.size)) + parts.sum(part => part.body.size)
+  claim Contents { number, ticks, bands, loss, body }.is_in(result)
 
+  proof sums_parts(parts)
   channels = parts.sum(part => part.bands.size)
   var out = List<u8>()
   out.reserve_exact(empty_size(channels) + parts.sum(part => part.body.size))
@@ -97,15 +105,52 @@ pub simd fn write(number: u64, ticks: Extent, parts: [Part], loss: Loss) -> List
   out.put_le32(loss.samples)
   out.put_le64(loss.strength)
   out.put_le64(loss.strongest)
-  for part in parts {
+  spec header = out
+  prove is_header(header, number, channels, ticks, loss)
+  for index, part in parts {
+    invariant header.is_prefix_of(out)
+      and are_bands(out[header_size..], parts[..index].flat_map(done => done.bands))
+
+    spec before = out
+    prove parts[..index].sum(done => done.bands.size) <= channels by { sums_parts(parts[..index]) }
+    proof sums_parts(parts[..index])
     out.put_le32s(part.bands, band => u32(band.baseline) | (u32(band.threshold) << 16))
+    prove every k, band in part.bands { is_band(out[before.size..], k, band) }
+    prove are_bands(out[before.size..], part.bands)
+    prove out[header_size..] == before[header_size..] + out[before.size..]
+    proof bands_join(
+      before[header_size..],
+      out[before.size..],
+      parts[..index].flat_map(done => done.bands),
+      part.bands,
+    )
   }
 
+  spec band_bytes = out[header_size..]
   var flags = List.filled(channels.ceil_div(8), u8(0))
-  for channel in loss.channels { flags[channel / 8] |= u8(1) << (channel % 8) }
+  proof zero_has_no_bits()
+  for index, channel in loss.channels {
+    invariant are_flags(flags, channels, loss.channels[..index])
+
+    proof sets_flag(flags[channel / 8], channel % 8)
+    flags[channel / 8] |= u8(1) << (channel % 8)
+  }
+
   out.extend(flags)
-  for part in parts { out.extend(part.body) }
+  for index, part in parts {
+    invariant out == header + band_bytes + flags + parts[..index].flat_map(done => done.body)
+
+    prove parts[..index].sum(done => done.body.size) <= body.size
+    proof sums_parts(parts[..index])
+    out.extend(part.body)
+  }
+
+  spec content = out
   out.put_le32(crc.crc32c(0, out))
+  prove out[..content.size] == content and out[..header_size] == header
+  prove out[header_size..header_size + 4 * channels] == band_bytes
+  prove out[header_size + 4 * channels..][..flags.size] == flags
+  prove out[header_size + 4 * channels + flags.size..content.size] == body
   out
 }
 
@@ -326,4 +371,56 @@ spec fn Event.is_kept_or_baseline(self, position: Int, sample: u16) -> Bool {
 
 pub spec fn covers(stretch: Stretch, ticks: Int, position: Int) -> Bool {
   0 <= position - (stretch.channel * ticks + stretch.tick) < stretch.samples.size
+}
+
+// What a record is written from.
+pub spec data Contents { number: u64, ticks: Int, bands: List<Band>, loss: Loss, body: List<u8> }
+
+// Whether `record` is laid out as the top of this file says, with these contents.
+pub spec fn Contents.is_in(self, record: [u8]) -> Bool {
+  channels = @bands.size
+  flags_at = 44 + 4 * channels
+  body_at = flags_at + (channels + 7) / 8
+  end = body_at + @body.size
+  record.size == end + 4
+    and is_header(record[..44], @number, channels, @ticks, @loss)
+    and are_bands(record[44..flags_at], @bands)
+    and are_flags(record[flags_at..body_at], channels, @loss.channels)
+    and record[body_at..end] == @body
+    and record.load_le32(end) == crc.crc32c_of(0, record[..end])
+}
+
+spec fn is_header(header: [u8], number: u64, channels: Int, ticks: Int, loss: Loss) -> Bool {
+  header.size == 44
+    and header[..4] == "QSS1".bytes
+    and header.load_le64(4) == number
+    and header.load_le32(12) == channels
+    and header.load_le32(16) == ticks
+    and channels > 0
+    and ticks > 0
+    and channels * ticks <= max_samples
+    and header.load_le32(20) == loss.groups
+    and header.load_le32(24) == loss.samples
+    and header.load_le64(28) == loss.strength
+    and header.load_le64(36) == loss.strongest
+}
+
+spec fn are_bands(bytes: [u8], bands: [Band]) -> Bool {
+  bytes.size == 4 * bands.size and every channel, band in bands { is_band(bytes, channel, band) }
+}
+
+spec fn is_band(bytes: [u8], channel: Int, band: Band) -> Bool {
+  0 <= 4 * channel <= bytes.size - 4
+    and bytes[4 * channel] + 0x100 * bytes[4 * channel + 1] == band.baseline
+    and bytes[4 * channel + 2] + 0x100 * bytes[4 * channel + 3] == band.threshold
+}
+
+spec fn are_flags(flags: [u8], channels: Int, lost: [Size]) -> Bool {
+  flags.size == (channels + 7) / 8
+    and (every channel in lost { channel < channels })
+    and every channel in 0..channels { is_flag_set(flags, channel) == lost.has(channel) }
+}
+
+spec fn is_flag_set(flags: [u8], channel: Int) -> Bool {
+  has_bit(flags.get(channel / 8) else 0, channel % 8)
 }

@@ -322,7 +322,12 @@ pub simd fn Section.encode_whole(self, ticks: record.Extent, samples: [u16]) -> 
   copy out[..size]
 }
 
-pub fn Section.own_bands(self) -> [Band] { @bands[@first - @first_scanned..@end - @first_scanned] }
+pub fn Section.own_bands(self) -> [Band] {
+  claim never panics
+  claim result.size == @end - @first
+
+  @bands[@first - @first_scanned..@end - @first_scanned]
+}
 
 // Returns the stretches in the runs that `suppress` made. Only an event that's over its budget
 // needs them, so they're read back instead of being kept.

@@ -44,3 +44,55 @@ proof fn joins_bodies(suppressor: Suppressor, bodies: [List<u8>], samples: [u16]
 
   runs.holds_in_wider_range(all, samples, ticks, 0, end, 0, end)
 }
+
+proof fn joins_parts(suppressor: Suppressor, bodies: [List<u8>], parts: [record.Part]) {
+  spec (sections, settings) = (suppressor.sections, suppressor.settings)
+
+  require parts.size == sections.size, bodies.size == sections.size
+  require every part in sections { part.has_bands_of(settings, suppressor.levels) }
+  require every index, part in parts {
+    part.bands == sections[index].own_bands() and part.body == bodies[index]
+  }
+
+  claim parts.flat_map(part => part.bands) == suppressor.bands()
+  claim parts.flat_map(part => part.body) == joined(bodies)
+
+  prove every index, part in sections {
+    parts[index].bands == suppressor.bands()[part.first..part.end]
+  }
+
+  prove every count in 0..parts.size + 1 {
+    parts[..count].flat_map(part => part.bands)
+      == suppressor.bands()[..min(count * suppressor.width, settings.channels)]
+  }
+
+  prove every count in 0..parts.size + 1 {
+    parts[..count].flat_map(part => part.body) == joined(bodies[..count])
+  }
+}
+
+proof fn joins_pieces(suppressor: Suppressor, source: Source, count: Int) {
+  spec (sections, surveys, bodies) = (suppressor.sections, suppressor.surveys, suppressor.bodies)
+
+  require 0 <= count <= sections.size
+  require every index, survey in surveys {
+    sections[index].has_pieces(survey.pieces, bodies[index], source)
+  }
+
+  spec pieces = surveys[..count].flat_map(survey => survey.pieces)
+  claim every piece in pieces {
+    piece.channel < suppressor.settings.channels and source.has_piece(piece)
+  }
+
+  claim runs_of(pieces) == joined(bodies[..count])
+
+  decreases count
+
+  if count > 0 {
+    joins_pieces(suppressor, source, count - 1)
+    prove identical(
+      pieces,
+      surveys[..count - 1].flat_map(survey => survey.pieces) + surveys[count - 1].pieces,
+    )
+  }
+}
