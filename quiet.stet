@@ -17,6 +17,8 @@ import ./src/record
 import ./src/runs { holds, positions }
 import ./src/section { Section, Source, are_levels }
 
+pub type Contents = record.Contents
+
 pub type Audit = auditing.Audit
 pub type Band = hits.Band
 pub type Damaged = record.Damaged

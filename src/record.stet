@@ -12,8 +12,9 @@
 part proofs/record
 
 import crc
+import ./bits { counts_byte, counts_word, first_bit_is_listed_first, set_bit_is_listed, set_bits }
 import ./hits { Band }
-import ./runs
+import ./runs { holds, positions }
 
 const magic = "QSS1"
 const header_size = 44
@@ -158,6 +159,21 @@ pub fn read(record: [u8]) -> Event fails Damaged {
   claim never panics
   claim terminates
 
+  // A record whose runs are in order is accepted, and gives back what it was written from.
+  claim every contents: Contents {
+    every samples: List<u16> {
+      if contents.is_in(record) and contents.is_from(samples) {
+        succeeds and result.has_contents(contents) and result.is_from(samples)
+      }
+    }
+  }
+
+  // A record whose checksum is wrong never is.
+  claim if succeeds {
+    end = record.size - 4
+    end >= 0 and record.load_le32(end) == crc.crc32c_of(0, record[..end])
+  }
+
   if record.size < header_size + checksum_size or not record.starts_with(magic) {
     fail :not_a_record
   }
@@ -175,6 +191,7 @@ pub fn read(record: [u8]) -> Event fails Damaged {
     Band { baseline: u16.wrap(pair), threshold: u16(pair >> 16) }
   })
 
+  prove every channel, band in bands { is_band(content[header_size..flags_at], channel, band) }
   loss = Loss {
     groups: content.load_le32(20),
     samples: content.load_le32(24),
@@ -189,13 +206,39 @@ pub fn read(record: [u8]) -> Event fails Damaged {
 
 // Returns the channels whose flags are set. Any in the padding are ignored.
 fn flagged(flags: [u8], channels: Extent) -> List<Size> {
+  proved require flags.size == (channels + 7) / 8
+  claim never panics
+  claim are_flags(flags, channels, result)
+
   var found = List<Size>()
-  for at in 0..flags.size by 8 {
+  for word in 0..flags.size.ceil_div(8) {
+    invariant found.size <= 64 * word
+      and every channel in found { channel < min(64 * word, channels) }
+    invariant every channel in 0..min(64 * word, channels) {
+      is_flag_set(flags, channel) == found.has(channel)
+    }
+
+    at = 8 * word
     var bits = flags[at..].load_le64_padded()
-    for _ in 0..bits.count_ones() {
+    spec all = bits
+    spec before = found
+    spec listed = set_bits(8 * at, all, 64)
+    proof counts_word(all)
+    proof loads_flags(flags, at, all)
+    for taken in 0..bits.count_ones() {
+      invariant set_bits(8 * at, bits, 64) == listed[taken..]
+      invariant found == before + listed[..taken].filter(flag => flag < channels)
+
+      proof takes_lowest_bit(8 * at, bits)
       channel = 8 * at + bits.trailing_zeros()
       if channel < channels { found.push(channel) }
       bits &= bits -% 1
+    }
+
+    prove every channel in 8 * at..8 * at + 64 {
+      is_flag_set(flags, channel) == listed.has(channel)
+    } by {
+      if has_bit(all, channel - 8 * at) { set_bit_is_listed(8 * at, all, 64, channel - 8 * at) }
     }
   }
 
@@ -208,13 +251,42 @@ const most_reserved = 40_000
 // Reads the runs from `start` on, and joins each to the one before if it carries straight on.
 simd fn read_stretches(content: [u8], start: Size, channels: Extent, ticks: Extent) -> List<Stretch>
     fails Damaged {
+  proved require start <= content.size
   claim if succeeds { are_in_order(result, channels, ticks) }
+  claim if succeeds { positions_in(result, ticks) == positions(content[start..]) }
+  claim every samples: List<u16> {
+    if holds(content[start..], samples, ticks, 0, channels * ticks) {
+      succeeds and every stretch in result { is_placed(stretch, ticks, samples) }
+    }
+  }
 
   var stretches = List<Stretch>(), at = start, last_end = 0
   stretches.reserve_exact(min((content.size - start) / runs.usual_size, most_reserved))
   while at < content.size {
     invariant if stretches.last() is some(latest) {
       latest.end() > 0 and last_end == latest.channel * ticks + latest.end()
+    }
+
+    invariant start <= at <= content.size and (stretches.size > 0 or last_end == 0)
+    invariant positions_in(stretches, ticks) + positions(content[at..])
+      == positions(content[start..])
+    invariant every samples: List<u16> {
+      if holds(content[start..], samples, ticks, 0, channels * ticks) {
+        holds(content[at..], samples, ticks, last_end, channels * ticks)
+          and every stretch in stretches { is_placed(stretch, ticks, samples) }
+      }
+    }
+
+    spec before = stretches
+    spec rest = content[at..]
+    prove every samples: List<u16> {
+      if holds(rest, samples, ticks, last_end, channels * ticks) {
+        runs.starts_with_run(rest, samples, ticks, last_end, channels * ticks)
+      }
+    } by {
+      if holds(rest, samples, ticks, last_end, channels * ticks) {
+        runs.holds_first(rest, samples, ticks, last_end, channels * ticks)
+      }
     }
 
     run = runs.read(content[at..]) else fail :bad_run(at)
@@ -229,6 +301,8 @@ simd fn read_stretches(content: [u8], start: Size, channels: Extent, ticks: Exte
       stretches.push(Stretch { channel, tick, samples: run.list() })
     }
 
+    prove positions_in(stretches, ticks)
+      == positions_in(before, ticks) + range_list(position, position + run.length)
     last_end = position + run.length
     at += run.byte_size
   }
@@ -423,4 +497,34 @@ spec fn are_flags(flags: [u8], channels: Int, lost: [Size]) -> Bool {
 
 spec fn is_flag_set(flags: [u8], channel: Int) -> Bool {
   has_bit(flags.get(channel / 8) else 0, channel % 8)
+}
+
+// Whether the body is runs of this event's own samples, in order and with none twice.
+pub spec fn Contents.is_from(self, samples: [u16]) -> Bool {
+  holds(@body, samples, @ticks, 0, @bands.size * @ticks)
+}
+
+// Whether each sample that the event has is the one at its channel and tick in `samples`.
+pub spec fn Event.is_from(self, samples: [u16]) -> Bool {
+  every stretch in @stretches { is_placed(stretch, @ticks, samples) }
+}
+
+pub spec fn Event.has_contents(self, contents: Contents) -> Bool {
+  @number == contents.number
+    and @ticks == contents.ticks
+    and @bands == contents.bands
+    and @positions() == positions(contents.body)
+    and Loss { ..@loss, channels: contents.loss.channels } == contents.loss
+    and (every channel in @loss.channels { contents.loss.channels.has(channel) })
+    and every channel in contents.loss.channels { @loss.channels.has(channel) }
+}
+
+// The positions of the samples that the event has. A position is channel * ticks + tick.
+pub spec fn Event.positions(self) -> List<Int> { positions_in(@stretches, @ticks) }
+
+spec fn positions_in(stretches: [Stretch], ticks: Int) -> List<Int> {
+  stretches.flat_map(stretch => {
+    start = stretch.channel * ticks + stretch.tick
+    range_list(start, start + stretch.samples.size)
+  })
 }

@@ -235,6 +235,8 @@ pub data Run { position: u32, length: Length, samples: [u16; max_length], byte_s
 // These two copy a fixed number of samples and then drop the extra ones, which is much quicker than
 // copying a number that varies.
 pub inline fn Run.list(self) -> List<u16> {
+  claim result == @samples[..@length]
+
   var samples = if @length <= 8 {
     copy @samples[..8]
   } else if @length <= 48 {
@@ -248,6 +250,8 @@ pub inline fn Run.list(self) -> List<u16> {
 }
 
 pub inline fn Run.add_to(self, edit samples: List<u16>) {
+  claim samples == old samples + @samples[..@length]
+
   size = samples.size + @length
   samples.extend(@samples)
   samples.truncate(size)

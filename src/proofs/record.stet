@@ -24,3 +24,25 @@ proof fn sets_flag(flags: u8, bit: Int) {
     has_bit(flags | (u8(1) <<% bit), k) == (has_bit(flags, k) or k == bit)
   } by bits
 }
+
+proof fn loads_flags(flags: [u8], at: Int, word: u64) {
+  require at >= 0, every k in 0..8 { u8.wrap(word >> (8 * k)) == (flags.get(at + k) else 0) }
+  claim every channel in 8 * at..8 * at + 64 {
+    is_flag_set(flags, channel) == has_bit(word, channel - 8 * at)
+  } by {
+    counts_byte(word, channel / 8 - at)
+  }
+}
+
+proof fn takes_lowest_bit(start: Int, bits: u64) {
+  require set_bits(start, bits, 64).size > 0
+
+  spec (first, rest) = (bits.trailing_zeros(), bits & (bits -% 1))
+  claim set_bits(start, bits, 64) == [start + first] + set_bits(start, rest, 64)
+
+  counts_word(bits)
+  prove bits != 0
+  prove has_bit(bits, first) and every k in 0..64 { k >= first or not has_bit(bits, k) } by bits
+  prove every k in 0..64 { has_bit(rest, k) == (has_bit(bits, k) and k != first) } by bits
+  first_bit_is_listed_first(start, bits, rest, first, 64)
+}

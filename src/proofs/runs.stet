@@ -76,6 +76,17 @@ pub proof fn holds_added(
   positions_join(a, b)
 }
 
+// `holds`, with the first run taken apart from the rest.
+pub spec fn starts_with_run(body: [u8], event: [u16], ticks: Int, from: Int, to: Int) -> Bool {
+  run = body[..min(size_of(body), body.size)]
+  end = position_of(run) + length_of(run)
+  run.size == size_of(body)
+    and is_run_of(run, event, ticks)
+    and from <= position_of(run)
+    and end <= to
+    and holds(body[run.size..], event, ticks, end, to)
+}
+
 // What's true of a series of runs is true of the first by itself, and of the rest.
 pub proof fn holds_first(body: [u8], event: [u16], ticks: Int, from: Int, to: Int) {
   require body.size > 0, holds(body, event, ticks, from, to)
@@ -83,10 +94,9 @@ pub proof fn holds_first(body: [u8], event: [u16], ticks: Int, from: Int, to: In
   spec run = body[..min(size_of(body), body.size)]
   spec start = position_of(run)
   spec end = start + length_of(run)
-  claim run.size == size_of(body) and is_run_of(run, event, ticks) and from <= start and end <= to
+  claim starts_with_run(body, event, ticks, from, to)
   claim run.size <= header_size + 2 * length_of(run)
   claim holds(run, event, ticks, start, end) and positions(run) == range_list(start, end)
-  claim holds(body[run.size..], event, ticks, end, to)
 
   holds_in_wider_range(body[run.size..], event, ticks, end, to, end, to)
 }
