@@ -8,6 +8,7 @@ pub module
 part src/proofs/suppressor
 
 import parallel
+import ./src/account
 import ./src/audit as auditing
 import ./src/budget { joined }
 import ./src/hits
@@ -153,6 +154,15 @@ pub fn Suppressor.suppress(edit self, number: u64, samples: [u16]) -> Output fai
   check_size(samples, @settings.channels * @settings.ticks)
   @encode(samples)
   loss = @fit_budget(proof_only(samples))
+  proof runs.holds_in_wider_range(
+    joined(@bodies),
+    samples,
+    @settings.ticks,
+    0,
+    samples.size,
+    0,
+    samples.size,
+  )
   proof budget.size_of_joined(@bodies)
   Output {
     record: @write(number, @bodies, loss),
@@ -262,7 +272,8 @@ fn Suppressor.fit_budget(edit self, samples: ProofOnly<List<u16>>) -> Loss {
   proved require @has_encoded(samples)
   claim never panics
   claim @bodies.sum(body => body.size) <= @settings.budget - record.empty_size(@settings.channels)
-  claim joined(@bodies).size < 1 << 40
+  claim holds(joined(@bodies), samples, @settings.ticks, 0, samples.size)
+  claim @accounts_for(samples, positions(joined(old @bodies)), positions(joined(@bodies)), result)
   claim every channel in result.channels { channel < @settings.channels }
 
   proof joins_bodies(self, @bodies, samples, @sections.size)
@@ -284,8 +295,22 @@ fn Suppressor.fit_budget(edit self, samples: ProofOnly<List<u16>>) -> Loss {
 
   proof surveys_are_apart(self, source, crosses_channels)
   proof joins_pieces(self, source, @sections.size)
+  spec pieces = @surveys.flat_map(survey => survey.pieces)
   loss = budget.trim(edit @bodies, @surveys, room, crosses_channels)
-  proof budget.size_of_joined(@bodies)
+  prove every choice: budget.Choice {
+    if choice.is_right(pieces, room, crosses_channels) and choice.is_recorded_by(loss) {
+      body = budget.kept_runs(choice.shares, choice.is_lost)
+      holds(body, samples, @settings.ticks, 0, samples.size)
+        and @accounts_for(samples, positions(runs_of(pieces)), positions(body), loss)
+    }
+  } by {
+    if choice.is_right(pieces, room, crosses_channels) and choice.is_recorded_by(loss) {
+      account.trimming_accounts(
+        source, @settings.channels, pieces, choice, crosses_channels, room, loss,
+      )
+    }
+  }
+
   loss
 }
 
@@ -345,4 +370,15 @@ spec fn Suppressor.has_encoded(self, samples: [u16]) -> Bool {
 
 spec fn Suppressor.contents(self, number: u64, bodies: [List<u8>], loss: Loss) -> record.Contents {
   record.Contents { number, ticks: @settings.ticks, bands: @bands(), loss, body: joined(bodies) }
+}
+
+spec fn Suppressor.accounts_for(
+  self,
+  samples: [u16],
+  wanted: [Int],
+  kept: [Int],
+  loss: Loss,
+) -> Bool {
+  room = @settings.budget - record.empty_size(@settings.channels)
+  account.accounts_for(@source(samples), @settings.neighbors > 0, room, wanted, kept, loss)
 }

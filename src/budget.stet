@@ -561,7 +561,7 @@ spec fn are_totals(totals: [Group], shares: [Share]) -> Bool {
 }
 
 // Whether pieces that touch are in the same group.
-spec fn are_joined(shares: [Share]) -> Bool {
+pub spec fn are_joined(shares: [Share]) -> Bool {
   every upper in shares {
     every lower in shares {
       if upper.piece.touches(lower.piece) { upper.group == lower.group }

@@ -559,3 +559,16 @@ proof fn adds_lost_channels(
   require are_lost_channels(a, a_shares, is_lost), are_lost_channels(b, b_shares, is_lost)
   claim are_lost_channels(a + b, a_shares + b_shares, is_lost)
 }
+
+pub proof fn Choice.loses_groups_with_samples(
+  self,
+  pieces: [Piece],
+  room: Int,
+  crosses_channels: Bool,
+  loss: Loss,
+) {
+  require @is_right(pieces, room, crosses_channels), @is_recorded_by(loss)
+  claim (loss.groups == 0) == (loss.samples == 0)
+
+  prove loss.groups <= lost_total(@totals, @is_lost, :samples)
+}
