@@ -9,6 +9,7 @@ part src/proofs/suppressor
 
 import parallel
 import ./src/account
+import ./src/bits { is_ascending }
 import ./src/audit as auditing
 import ./src/budget { joined }
 import ./src/hits
@@ -145,15 +146,45 @@ fn Suppressor.with_sections_of(width: Size, settings: Settings) -> Suppressor {
 
 // Returns the record of an event. `number` is only a label, which the record carries.
 pub fn Suppressor.suppress(edit self, number: u64, samples: [u16]) -> Output fails WrongSize {
-  claim fails == (samples.size != old @settings.channels * old @settings.ticks)
+  // It only refuses an event of the wrong size, and then nothing changes.
   claim never panics
   claim terminates
+  claim fails == (samples.size != old @settings.channels * old @settings.ticks)
   claim if fails { identical(self, old self) }
+
+  // The record is within its budget.
   claim if succeeds { result.record.size <= old @settings.budget }
+
+  // It reads back. Each kept sample has its own value, channel and time, and is there once.
+  claim if succeeds {
+    event = read(result.record)
+    @describes(event, number) and event.is_from(samples) and is_ascending(event.positions())
+  }
+
+  // It has just the samples that the hits call for, less the weakest groups, and records the loss.
+  claim if succeeds {
+    event = read(result.record)
+    @accounts_for(samples, @wanted(samples), event.positions(), event.loss)
+  }
+
+  // An unsuppressed event comes back whole.
+  claim if succeeds and result.unsuppressed is some(whole) {
+    event = read(whole)
+    @describes(event, number)
+      and event.positions() == range_list(0, samples.size)
+      and event.expand() == samples
+  }
+
+  // The levels are the event's own, unless the suppressor has been calibrated.
+  claim identical(@settings, old @settings) and @is_calibrated == old @is_calibrated
+  claim if succeeds and not @is_calibrated { are_levels(@levels, 0, @settings.ticks, samples) }
+  claim if @is_calibrated { identical(@levels, old @levels) }
 
   check_size(samples, @settings.channels * @settings.ticks)
   @encode(samples)
+  proof stores_wanted(self, samples)
   loss = @fit_budget(proof_only(samples))
+  proof budget.size_of_joined(@bodies)
   proof runs.holds_in_wider_range(
     joined(@bodies),
     samples,
@@ -163,9 +194,10 @@ pub fn Suppressor.suppress(edit self, number: u64, samples: [u16]) -> Output fai
     0,
     samples.size,
   )
-  proof budget.size_of_joined(@bodies)
+  bytes = @write(number, @bodies, loss)
+  proof reads_back(self, number, samples, loss, bytes)
   Output {
-    record: @write(number, @bodies, loss),
+    record: bytes,
     unsuppressed: if @count_event() { @write_whole(number, samples) } else { none },
   }
 }
@@ -344,10 +376,16 @@ fn Suppressor.write_whole(self, number: u64, samples: [u16]) -> List<u8> {
   proved require samples.size == @settings.channels * @settings.ticks
   proved require every part in @sections { part.has_bands_of(@settings, @levels) }
   claim never panics
+  claim @describes(read(result), number) and read(result).positions() == range_list(0, samples.size)
+  claim read(result).expand() == samples
 
   bodies = parallel.map(@sections, part => part.encode_whole(@settings.ticks, samples))
   proof joins_bodies(self, bodies, samples, bodies.size)
-  @write(number, bodies, Loss {})
+  proof covers_event(self, bodies)
+  bytes = @write(number, bodies, Loss {})
+  prove @contents(number, bodies, Loss {}).is_from(samples)
+  proof read(bytes).expands_to(samples)
+  bytes
 }
 
 // The bands of the suppressor's levels.
@@ -381,4 +419,13 @@ spec fn Suppressor.accounts_for(
 ) -> Bool {
   room = @settings.budget - record.empty_size(@settings.channels)
   account.accounts_for(@source(samples), @settings.neighbors > 0, room, wanted, kept, loss)
+}
+
+// The positions in the event that are in the window of a hit, in order.
+spec fn Suppressor.wanted(self, samples: [u16]) -> List<Int> {
+  range_list(0, samples.size).filter(at => section.is_wanted(at, @settings, samples, @bands()))
+}
+
+spec fn Suppressor.describes(self, event: Event, number: u64) -> Bool {
+  event.number == number and event.ticks == @settings.ticks and event.bands == @bands()
 }

@@ -46,3 +46,23 @@ proof fn takes_lowest_bit(start: Int, bits: u64) {
   prove every k in 0..64 { has_bit(rest, k) == (has_bit(bits, k) and k != first) } by bits
   first_bit_is_listed_first(start, bits, rest, first, 64)
 }
+
+// An event that has every sample expands to just those.
+pub proof fn Event.expands_to(self, samples: [u16]) {
+  require @is_from(samples),
+    samples.size == @bands.size * @ticks,
+    @positions() == range_list(0, samples.size)
+  claim @expand() == samples
+
+  prove every at in 0..samples.size { @positions()[at] == at }
+  prove every at in @positions() {
+    any stretch in @stretches { covers(stretch, @ticks, at) }
+  }
+
+  prove every at, sample in samples { @expand()[at] == sample } by {
+    prove @positions()[at] == at
+    if @stretches.first_where(stretch => covers(stretch, @ticks, at)) is some(stretch) {
+      prove stretch.samples[at - stretch.channel * @ticks - stretch.tick] == sample
+    }
+  }
+}

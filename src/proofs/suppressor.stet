@@ -96,3 +96,113 @@ proof fn joins_pieces(suppressor: Suppressor, source: Source, count: Int) {
     )
   }
 }
+
+proof fn covers_event(suppressor: Suppressor, bodies: [List<u8>]) {
+  spec (sections, settings) = (suppressor.sections, suppressor.settings)
+
+  require bodies.size == sections.size
+  require every index, part in sections {
+    positions(bodies[index]) == range_list(part.first * settings.ticks, part.end * settings.ticks)
+  }
+
+  claim bodies.flat_map(body => positions(body))
+    == range_list(0, settings.channels * settings.ticks)
+
+  prove every count in 0..bodies.size + 1 {
+    bodies[..count].flat_map(body => positions(body))
+      == range_list(0, min(count * suppressor.width, settings.channels) * settings.ticks)
+  }
+}
+
+// Numbers in ascending order are known by which ones there are.
+proof fn is_filter(numbers: [Int], from: Int, to: Int, is_chosen: fn(Int) -> Bool) {
+  require is_ascending(numbers), every at in numbers { from <= at < to }
+  require every at in from..to { numbers.has(at) == is_chosen(at) }
+  claim numbers == range_list(from, to).filter(at => is_chosen(at))
+  decreases max(to - from, 0)
+
+  if from < to {
+    is_filter(
+      if is_chosen(to - 1) { numbers[..numbers.size - 1] } else { numbers },
+      from,
+      to - 1,
+      is_chosen,
+    )
+  }
+}
+
+spec fn wanted_in(suppressor: Suppressor, samples: [u16], from: Int, to: Int) -> List<Int> {
+  range_list(from, to)
+    .filter(at => section.is_wanted(at, suppressor.settings, samples, suppressor.bands()))
+}
+
+proof fn section_stores_wanted(suppressor: Suppressor, samples: [u16], index: Int) {
+  require suppressor.has_encoded(samples), 0 <= index < suppressor.sections.size
+
+  spec (part, body) = (suppressor.sections[index], suppressor.bodies[index])
+  spec (settings, bands) = (suppressor.settings, suppressor.bands())
+  spec (from, to) = (part.first * settings.ticks, part.end * settings.ticks)
+  claim positions(body) == wanted_in(suppressor, samples, from, to)
+
+  prove section.are_bands(bands, settings, suppressor.levels)
+  runs.holds_in_wider_range(body, samples, settings.ticks, from, to, from, to)
+  prove every at in from..to {
+    positions(body).has(at) == section.is_wanted(at, settings, samples, bands)
+  } by {
+    part.sees_enough(settings, samples, suppressor.levels, bands, at)
+  }
+
+  is_filter(positions(body), from, to, at => section.is_wanted(at, settings, samples, bands))
+}
+
+proof fn sections_store_wanted(suppressor: Suppressor, samples: [u16], count: Int) {
+  require suppressor.has_encoded(samples), 0 <= count <= suppressor.sections.size
+
+  spec settings = suppressor.settings
+  spec end = min(count * suppressor.width, settings.channels) * settings.ticks
+  claim suppressor.bodies[..count].flat_map(body => positions(body))
+    == wanted_in(suppressor, samples, 0, end)
+
+  decreases count
+
+  if count > 0 {
+    start = suppressor.sections[count - 1].first * settings.ticks
+    sections_store_wanted(suppressor, samples, count - 1)
+    section_stores_wanted(suppressor, samples, count - 1)
+    range_list_join(0, start, end)
+    prove wanted_in(suppressor, samples, 0, end)
+      == wanted_in(suppressor, samples, 0, start) + wanted_in(suppressor, samples, start, end)
+  }
+}
+
+proof fn stores_wanted(suppressor: Suppressor, samples: [u16]) {
+  require suppressor.has_encoded(samples)
+  claim positions(joined(suppressor.bodies)) == suppressor.wanted(samples)
+
+  joins_bodies(suppressor, suppressor.bodies, samples, suppressor.bodies.size)
+  sections_store_wanted(suppressor, samples, suppressor.bodies.size)
+}
+
+proof fn reads_back(suppressor: Suppressor, number: u64, samples: [u16], loss: Loss, bytes: [u8]) {
+  spec settings = suppressor.settings
+  spec contents = suppressor.contents(number, suppressor.bodies, loss)
+  spec wanted = suppressor.wanted(samples)
+
+  require contents.is_in(bytes), contents.is_from(samples)
+  require suppressor.accounts_for(samples, wanted, positions(contents.body), loss)
+
+  claim read(bytes).has_contents(contents) and read(bytes).is_from(samples)
+  claim suppressor.accounts_for(samples, wanted, read(bytes).positions(), read(bytes).loss)
+
+  room = settings.budget - record.empty_size(settings.channels)
+  prove read(bytes).has_contents(contents)
+  account.reading_accounts(
+    suppressor.source(samples),
+    settings.neighbors > 0,
+    room,
+    wanted,
+    positions(contents.body),
+    loss,
+    read(bytes).loss,
+  )
+}
