@@ -119,6 +119,11 @@ spec fn are_tiles(sections: [Section], width: Int, settings: Settings) -> Bool {
 pub fn Suppressor.new(settings: Settings) -> Suppressor fails BadSettings {
   claim never panics
   claim succeeds == is_possible(settings)
+  claim if succeeds {
+    identical(result.settings, settings)
+      and not result.is_calibrated
+      and result.events_until_check == 0
+  }
 
   if settings.channels > record.max_samples / settings.ticks { fail :too_many_samples }
   least = record.empty_size(settings.channels)
@@ -175,6 +180,17 @@ pub fn Suppressor.suppress(edit self, number: u64, samples: [u16]) -> Output fai
       and event.expand() == samples
   }
 
+  // After a check event, the next comes a whole period later.
+  claim if succeeds {
+    is_check = result.unsuppressed is not none
+    if @settings.check_every is some(period) {
+      is_check == (old @events_until_check == 0)
+        and @events_until_check == (if is_check { period } else { old @events_until_check }) - 1
+    } else {
+      not is_check
+    }
+  }
+
   // The levels are the event's own, unless the suppressor has been calibrated.
   claim identical(@settings, old @settings) and @is_calibrated == old @is_calibrated
   claim if succeeds and not @is_calibrated { are_levels(@levels, 0, @settings.ticks, samples) }
@@ -210,6 +226,7 @@ pub fn Suppressor.calibrate(edit self, samples: [u16]) fails WrongSize {
   claim terminates
   claim fails == (samples.size != old @settings.channels * old @settings.ticks)
   claim if fails { identical(self, old self) }
+  claim identical(@settings, old @settings) and @events_until_check == old @events_until_check
   claim if succeeds {
     @is_calibrated and are_levels(@levels, 0, @settings.ticks, samples)
   }

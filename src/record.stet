@@ -78,6 +78,8 @@ Damaged is Shown {
 
 // Returns the size of a record that has no runs.
 pub fn empty_size(channels: Extent) -> Size {
+  claim result == 48 + 4 * channels + (channels + 7) / 8
+
   header_size + 4 * channels + channels.ceil_div(8) + checksum_size
 }
 
@@ -204,6 +206,21 @@ pub fn read(record: [u8]) -> Event fails Damaged {
   Event { number: content.load_le64(4), ticks, bands, stretches, loss }
 }
 
+// A record that differs from a good one in any one byte is refused.
+pub proof fn changed_byte_is_refused(record: [u8], changed: [u8], at: Size) {
+  require at < record.size, changed.size == record.size, changed[at] != record[at]
+  require every other in 0..record.size { other == at or changed[other] == record[other] }
+  claim if read(record) succeeds { read(changed) fails Damaged }
+
+  end = record.size - 4
+  if at < end {
+    prove changed[..end] == record[..end].with_item_at(at, changed[at])
+    crc.crc32c_shows_change(0, record[..end], at, changed[at])
+  } else if end >= 0 {
+    prove changed[..end] == record[..end] and changed.load_le32(end) != record.load_le32(end)
+  }
+}
+
 // Returns the channels whose flags are set. Any in the padding are ignored.
 fn flagged(flags: [u8], channels: Extent) -> List<Size> {
   proved require flags.size == (channels + 7) / 8
@@ -313,7 +330,11 @@ simd fn read_stretches(content: [u8], start: Size, channels: Extent, ticks: Exte
 // Returns the tick after its last sample.
 pub fn Stretch.end(self) -> Int { @tick + @samples.size }
 
-pub fn Event.channels(self) -> Size { @bands.size }
+pub fn Event.channels(self) -> Size {
+  claim result == @bands.size
+
+  @bands.size
+}
 
 // Returns every channel's waveform, one after another, with its baseline wherever no sample was
 // kept. A small record can stand for 8 GiB of samples, so check `channels()` and `ticks` first if

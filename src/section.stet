@@ -116,10 +116,19 @@ inline fn Section.measure_batch(
 }
 
 pub fn band_of(settings: Settings, level: Level) -> Band {
+  claim result.baseline == level.baseline
+    and result.threshold == threshold_for(settings, level.noise)
+
   Band { baseline: level.baseline, threshold: threshold_for(settings, level.noise) }
 }
 
 fn threshold_for(settings: Settings, noise: F64) -> u16 {
+  // It's `sigmas` times the noise, rounded down, or the minimum if that's higher.
+  spec wanted = settings.sigmas * noise
+  claim result >= settings.min_threshold
+  claim result == settings.min_threshold or F64(result) <= wanted
+  claim result == 65_535 or not (F64(result + 1) <= wanted)
+
   // No sample is more than 65,535 from its baseline, so a higher threshold would mean the same.
   max(u16((settings.sigmas * noise).to_int_clamped(0, 65_535)), settings.min_threshold)
 }
