@@ -2,7 +2,7 @@
 part proofs/budget
 
 import parallel
-import ./groups { Forest, Piece, Search, runs_of, sample_count }
+import ./groups { Forest, Piece, Search, Side, runs_of, sample_count }
 import ./record { Loss }
 
 data Group { number: Size, strength: Size = 0, samples: Size = 0, byte_size: Size = 0 }
@@ -27,6 +27,7 @@ pub type Survey {
   claim are_totals(@totals, shares_of(@members, @pieces)) and @totals.size <= @members.size
   claim are_ends(@top, @bottom, @pieces)
   claim if @crosses_channels { are_joined(shares_of(@members, @pieces)) }
+  claim are_connected(shares_of(@members, @pieces), @pieces, @crosses_channels)
 
 type Member { channel: u32, group: u32, byte_size: Size }
 
@@ -131,6 +132,7 @@ pub fn trim(
   numbering = number_groups(surveys, crosses_channels)
   spec shares = numbering.shares(surveys, surveys.size)
   proof numbers_shares(numbering, surveys, crosses_channels)
+  proof connects_shares(numbering, surveys, crosses_channels)
   totals = add_up(surveys, numbering)
   proof totals_are_possible(totals, shares)
   is_lost = choose_lost(totals, room)
@@ -236,6 +238,11 @@ fn number_groups(surveys: [Survey], crosses_channels: Bool) -> Numbering {
   claim never panics
   claim result.covers(surveys)
   claim if crosses_channels { result.joins_sections(surveys) }
+  claim every side: Side {
+    if not crosses_channels or cuts_no_survey(side, surveys) {
+      result.is_respected_by(side, surveys)
+    }
+  }
 
   var starts: List<Size> = [0]
   for index, survey in surveys {
@@ -248,6 +255,7 @@ fn number_groups(surveys: [Survey], crosses_channels: Bool) -> Numbering {
   }
 
   var forest = Forest.new(starts[surveys.size])
+  proof starts_apart(forest, surveys, starts, crosses_channels)
   if crosses_channels { join_sections(edit forest, surveys, starts) }
   Numbering { starts, labels: forest.into_labels() }
 }
@@ -256,8 +264,16 @@ fn number_groups(surveys: [Survey], crosses_channels: Bool) -> Numbering {
 fn join_sections(edit forest: Forest, surveys: [Survey], starts: [Size]) {
   proved require surveys.size > 0, are_apart(surveys), are_starts(starts, surveys)
   proved require forest.size() == starts[surveys.size]
+  proved require every side: Side {
+    if cuts_no_survey(side, surveys) { respects(side, forest, surveys, starts) }
+  }
+
   claim never panics
   claim forest.size() == (old forest).size()
+  claim every side: Side {
+    if cuts_no_survey(side, surveys) { respects(side, forest, surveys, starts) }
+  }
+
   claim every index in 1..surveys.size {
     every upper in surveys[index - 1].shares() {
       every lower in surveys[index].shares() {
@@ -273,19 +289,35 @@ fn join_sections(edit forest: Forest, surveys: [Survey], starts: [Size]) {
   prove every index, pairs in contacts { are_contacts(pairs, surveys[index], surveys[index + 1]) }
   for index, pairs in contacts {
     invariant forest.size() == starts[surveys.size]
+    invariant every side: Side {
+      if cuts_no_survey(side, surveys) { respects(side, forest, surveys, starts) }
+    }
+
     invariant every done in 0..index {
       has_joined(forest, contacts[done], starts[done], starts[done + 1])
     }
 
     for count, (upper, lower) in pairs {
       invariant forest.size() == starts[surveys.size]
+      invariant every side: Side {
+        if cuts_no_survey(side, surveys) { respects(side, forest, surveys, starts) }
+      }
+
       invariant every done in 0..index {
         has_joined(forest, contacts[done], starts[done], starts[done + 1])
       }
 
       invariant has_joined(forest, pairs[..count], starts[index], starts[index + 1])
 
+      spec before = forest
       forest.join(starts[index] + upper, starts[index + 1] + lower)
+      prove every side: Side {
+        if cuts_no_survey(side, surveys) { respects(side, forest, surveys, starts) }
+      } by {
+        if cuts_no_survey(side, surveys) {
+          joins_one_side(side, before, forest, surveys, starts, index, upper, lower)
+        }
+      }
     }
   }
 }
@@ -308,6 +340,7 @@ fn Survey.contacts(self, next: Survey) -> List<(u32, u32)> {
       }
     }
 
+    invariant every pair in pairs { is_contact(pair.0, pair.1, self, next) }
     invariant pairs.size <= search.upper + search.lower
     decreases @bottom.size + next.top.size - search.upper - search.lower
 
@@ -315,6 +348,7 @@ fn Survey.contacts(self, next: Survey) -> List<(u32, u32)> {
     if search.step(@bottom, next.top) {
       prove @shares()[from + upper].group < @totals.size
         and next.shares()[lower].group < next.totals.size
+      prove @shares()[from + upper].piece.touches(next.shares()[lower].piece)
       pairs.push((@members[from + upper].group, next.members[lower].group))
     }
   }
@@ -569,6 +603,21 @@ pub spec fn are_joined(shares: [Share]) -> Bool {
   }
 }
 
+// Whether the pieces of each group are connected. If groups don't cross channels, each has one.
+spec fn are_connected(shares: [Share], pieces: [Piece], crosses_channels: Bool) -> Bool {
+  every side: Side {
+    if not crosses_channels or side.cuts_nothing(pieces) { keeps_groups_whole(side, shares) }
+  }
+}
+
+spec fn keeps_groups_whole(side: Side, shares: [Share]) -> Bool {
+  every one in shares {
+    every other in shares {
+      if one.group == other.group { side.has(one.piece) == side.has(other.piece) }
+    }
+  }
+}
+
 // Whether these are surveys of an event's sections, in order.
 pub spec fn are_surveys(surveys: [Survey], crosses_channels: Bool) -> Bool {
   are_apart(surveys)
@@ -592,12 +641,13 @@ pub spec fn Survey.is_above(self, later: Survey, distance: Int) -> Bool {
 // How an event's pieces were grouped, and which of the groups were lost.
 pub spec type Choice { pub shares: List<Share>, totals: List<Group>, pub is_lost: List<Bool> }
 
-// Whether pieces that touch share a group, and the weakest groups were lost, but no more of them
-// than had to be.
+// Whether the groups are just the sets of pieces that touch, and the weakest were lost, but no more
+// of them than had to be.
 pub spec fn Choice.is_right(self, pieces: [Piece], room: Int, crosses_channels: Bool) -> Bool {
   identical(@shares.map(share => share.piece), pieces)
     and groups.are_in_order(pieces)
     and (not crosses_channels or are_joined(@shares))
+    and are_connected(@shares, pieces, crosses_channels)
     and are_totals(@totals, @shares)
     and is_right_choice(@is_lost, @totals, room)
 }

@@ -26,12 +26,32 @@ pub fn label(pieces: [Piece]) -> List<Size> {
     }
   }
 
+  claim every side: Side {
+    if side.cuts_nothing(pieces) {
+      every i, one in pieces {
+        every j, other in pieces {
+          if result[i] == result[j] { side.has(one) == side.has(other) }
+        }
+      }
+    }
+  }
+
   var forest = Forest.new(pieces.size), search = Search {}
   while search.has_more(pieces, pieces) {
     invariant forest.size() == pieces.size
     invariant every i, upper in pieces {
       every j, lower in pieces {
         if upper.touches(lower) and search.has_passed(i, j) { forest.root(i) == forest.root(j) }
+      }
+    }
+
+    invariant every side: Side {
+      if side.cuts_nothing(pieces) {
+        every i, one in pieces {
+          every j, other in pieces {
+            if forest.root(i) == forest.root(j) { side.has(one) == side.has(other) }
+          }
+        }
       }
     }
 
@@ -82,7 +102,7 @@ pub type Forest { parents: List<Size> }
   claim is_forest(@parents)
 
 pub fn Forest.new(count: Size) -> Forest {
-  claim result.size() == count
+  claim result.size() == count and every i in 0..count { result.root(i) == i }
 
   Forest { parents: List.filled_by(count, index => index) }
 }
@@ -95,6 +115,12 @@ pub inline fn Forest.join(edit self, one: Size, other: Size) {
     every j in 0..@size() {
       if (old self).root(i) == (old self).root(j) { @root(i) == @root(j) }
     }
+  }
+
+  claim every i in 0..@size() {
+    was = (old self).root(i)
+    (a, b) = ((old self).root(one), (old self).root(other))
+    @root(i) == if was == max(a, b) { min(a, b) } else { was }
   }
 
   (a, b) = (@find_root(one), @find_root(other))
@@ -129,6 +155,11 @@ pub fn Forest.into_labels(take self) -> List<Size> {
   claim never panics
   claim result.size == @size() and are_labels(result)
   claim every i in 0..@size() { result[i] == result[@root(i)] }
+  claim every i in 0..@size() {
+    every j in 0..@size() {
+      if result[i] == result[j] { @root(i) == @root(j) }
+    }
+  }
 
   spec parents = @parents
   var labels = take @parents, count: Size = 0
@@ -137,6 +168,12 @@ pub fn Forest.into_labels(take self) -> List<Size> {
       and every later in index..labels.size { labels[later] == parents[later] }
     invariant every i in 0..index {
       labels[i] < count and labels[i] == labels[root_in(parents, i)]
+    }
+
+    invariant every i in 0..index {
+      every j in 0..index {
+        if labels[i] == labels[j] { root_in(parents, i) == root_in(parents, j) }
+      }
     }
 
     invariant every number in 0..count {
@@ -197,3 +234,20 @@ pub spec fn are_in_order(pieces: [Piece]) -> Bool {
 pub spec fn runs_of(pieces: [Piece]) -> List<u8> { pieces.flat_map(piece => piece.runs) }
 
 pub spec fn sample_count(pieces: [Piece]) -> Int { pieces.sum(piece => piece.end - piece.start) }
+
+// One side of a cut through some pieces, given by the channel and start of each piece that it has.
+// Two pieces are connected if they're on the same side of every cut that parts none that touch.
+pub spec data Side { starts: List<(Int, Int)> }
+
+pub spec fn Side.has(self, piece: Piece) -> Bool {
+  opaque
+  any start in @starts { start.0 == piece.channel and start.1 == piece.start }
+}
+
+pub spec fn Side.cuts_nothing(self, pieces: [Piece]) -> Bool {
+  every upper in pieces {
+    every lower in pieces {
+      if upper.touches(lower) { @has(upper) == @has(lower) }
+    }
+  }
+}

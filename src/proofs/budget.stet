@@ -195,7 +195,9 @@ spec fn are_starts(starts: [Size], surveys: [Survey]) -> Bool {
   starts.size == surveys.size + 1
     and starts[0] == 0
     and (every index, survey in surveys { starts[index + 1] == starts[index] + survey.totals.size })
-    and every start in starts { start <= starts[surveys.size] }
+    and every j, later in starts {
+      every earlier in starts[..j] { earlier <= later }
+    }
 }
 
 spec fn Numbering.covers(self, surveys: [Survey]) -> Bool {
@@ -211,6 +213,7 @@ spec fn Numbering.label(self, index: Int, own: Int) -> Int {
 
 spec fn are_contacts(pairs: [(u32, u32)], above: Survey, below: Survey) -> Bool {
   (every pair in pairs { pair.0 < above.totals.size and pair.1 < below.totals.size })
+    and (every pair in pairs { is_contact(pair.0, pair.1, above, below) })
     and if above.is_above(below, 1) {
       every upper in above.shares() {
         every lower in below.shares() {
@@ -571,4 +574,129 @@ pub proof fn Choice.loses_groups_with_samples(
   claim (loss.groups == 0) == (loss.samples == 0)
 
   prove loss.groups <= lost_total(@totals, @is_lost, :samples)
+}
+
+spec fn is_contact(upper: Int, lower: Int, above: Survey, below: Survey) -> Bool {
+  any one in above.shares() {
+    one.group == upper
+      and any other in below.shares() { other.group == lower and one.piece.touches(other.piece) }
+  }
+}
+
+spec fn cuts_no_survey(side: Side, surveys: [Survey]) -> Bool {
+  every above in surveys {
+    every below in surveys {
+      every upper in above.pieces {
+        every lower in below.pieces {
+          if upper.touches(lower) { side.has(upper) == side.has(lower) }
+        }
+      }
+    }
+  }
+}
+
+// Whether the pieces of each tree are on one side.
+spec fn respects(side: Side, forest: Forest, surveys: [Survey], starts: [Size]) -> Bool {
+  starts.size > surveys.size and every i in 0..surveys.size {
+    every j in 0..surveys.size {
+      every one in surveys[i].shares() {
+        every other in surveys[j].shares() {
+          if forest.root(starts[i] + one.group) == forest.root(starts[j] + other.group) {
+            side.has(one.piece) == side.has(other.piece)
+          }
+        }
+      }
+    }
+  }
+}
+
+spec fn Numbering.is_respected_by(self, side: Side, surveys: [Survey]) -> Bool {
+  every i in 0..surveys.size {
+    every j in 0..surveys.size {
+      every one in surveys[i].shares() {
+        every other in surveys[j].shares() {
+          if @label(i, one.group) == @label(j, other.group) {
+            side.has(one.piece) == side.has(other.piece)
+          }
+        }
+      }
+    }
+  }
+}
+
+proof fn starts_apart(forest: Forest, surveys: [Survey], starts: [Size], crosses_channels: Bool) {
+  require are_starts(starts, surveys), every k in 0..starts[surveys.size] { forest.root(k) == k }
+  require every survey in surveys { survey.crosses_channels == crosses_channels }
+  claim every side: Side {
+    if not crosses_channels or cuts_no_survey(side, surveys) {
+      respects(side, forest, surveys, starts)
+    }
+  } by {
+    if not crosses_channels or cuts_no_survey(side, surveys) {
+      prove every survey in surveys { not crosses_channels or side.cuts_nothing(survey.pieces) }
+      prove every survey in surveys { keeps_groups_whole(side, survey.shares()) }
+    }
+  }
+}
+
+proof fn joins_one_side(
+  side: Side,
+  before: Forest,
+  after: Forest,
+  surveys: [Survey],
+  starts: [Size],
+  index: Int,
+  upper: Int,
+  lower: Int,
+) {
+  require are_starts(starts, surveys),
+    before.size() == starts[surveys.size],
+    0 <= index < surveys.size - 1
+  require is_contact(upper, lower, surveys[index], surveys[index + 1])
+  require cuts_no_survey(side, surveys), respects(side, before, surveys, starts)
+
+  spec (a, b) = (before.root(starts[index] + upper), before.root(starts[index + 1] + lower))
+
+  require every k in 0..before.size() {
+    after.root(k) == if before.root(k) == max(a, b) { min(a, b) } else { before.root(k) }
+  }
+
+  claim respects(side, after, surveys, starts)
+
+  prove any one in surveys[index].shares() {
+    one.group == upper and any other in surveys[index + 1].shares() {
+      other.group == lower and side.has(one.piece) == side.has(other.piece)
+    }
+  }
+
+  prove every i in 0..surveys.size {
+    every share in surveys[i].shares() { 0 <= starts[i] + share.group < before.size() }
+  }
+}
+
+proof fn lists_pieces(surveys: [Survey]) {
+  spec pieces = surveys.flat_map(survey => survey.pieces)
+  claim every survey in surveys {
+    every piece in survey.pieces {
+      any one in pieces { identical(one, piece) }
+    }
+  }
+}
+
+proof fn connects_shares(numbering: Numbering, surveys: [Survey], crosses_channels: Bool) {
+  require numbering.covers(surveys), are_apart(surveys)
+  require every side: Side {
+    if not crosses_channels or cuts_no_survey(side, surveys) {
+      numbering.is_respected_by(side, surveys)
+    }
+  }
+
+  spec pieces = surveys.flat_map(survey => survey.pieces)
+  claim are_connected(numbering.shares(surveys, surveys.size), pieces, crosses_channels)
+
+  lists_shares(numbering, surveys, surveys.size)
+  lists_pieces(surveys)
+  prove every side: Side {
+    if side.cuts_nothing(pieces) { cuts_no_survey(side, surveys) }
+  }
 }
