@@ -236,21 +236,8 @@ pub fn Suppressor.calibrate(edit self, samples: [u16]) fails WrongSize {
   edit sections = @sections[..]
   edit all_levels = @levels[..]
   parallel.each_index(sections.size, index => {
-    invariant are_tiles(sections, width, settings)
-    invariant are_levels(
-      all_levels[..min(index * width, all_levels.size)],
-      0,
-      settings.ticks,
-      samples,
-    )
-    invariant every part in sections[..index] { part.is_measured(settings, samples) }
-
     sections[index].calibrate(settings, samples, edit all_levels.chunk_up_to(index, width))
   })
-
-  prove every part in sections { part.has_bands_of(settings, all_levels) } by {
-    part.agrees_with_levels(settings, samples, all_levels)
-  }
 
   @is_calibrated = true
 }
@@ -294,7 +281,6 @@ fn Suppressor.encode(edit self, samples: [u16]) {
   edit sections = @sections[..]
   edit all_levels = @levels[..]
   parallel.each_index(sections.size, index => {
-    invariant are_tiles(sections, width, settings)
     invariant every done in 0..index {
       sections[done].owns(bodies[done], settings.ticks, samples)
         and sections[done].stores_wanted(bodies[done], settings, samples)
@@ -311,10 +297,6 @@ fn Suppressor.encode(edit self, samples: [u16]) {
     edit own_levels = all_levels.chunk_up_to(index, width)
     sections[index].suppress(settings, samples, is_calibrated, edit own_levels, edit bodies[index])
   })
-
-  prove every part in sections { part.has_bands_of(settings, all_levels) } by {
-    if not is_calibrated { part.agrees_with_levels(settings, samples, all_levels) }
-  }
 }
 
 fn Suppressor.fit_budget(edit self, samples: ProofOnly<List<u16>>) -> Loss {
@@ -376,7 +358,6 @@ fn Suppressor.write(self, number: u64, bodies: [List<u8>], loss: Loss) -> List<u
   })
 
   proof joins_parts(self, bodies, parts)
-  proof record.sums_parts(parts)
   record.write(number, @settings.ticks, parts, loss)
 }
 

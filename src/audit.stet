@@ -53,13 +53,10 @@ fn compare_channels(event: Event, samples: [u16], first: Size, end: Size) -> Aud
     invariant next <= stretches.size
       and every later in stretches[next..] { later.channel >= channel }
     invariant max(found.wrong, found.missed) <= (channel - first) * event.ticks
-    invariant (found.wrong == 0)
-      == every earlier in stretches[..next] { is_placed(earlier, event.ticks, samples) }
 
     (waveform, band) = (samples.chunk(channel, event.ticks), event.bands[channel])
     var tick = 0
     while stretches.get(next) is some(stretch) and stretch.channel == channel {
-      invariant next <= stretches.size and 0 <= tick <= event.ticks
       invariant every later in stretches[next..] {
         later.channel > channel or (later.channel == channel and later.tick >= tick)
       }

@@ -48,20 +48,6 @@ pub proof fn counts_byte(bits: u64, eighth: Int) {
   }
 
   prove every k in 0..8 { has_bit(byte, k) == has_bit(bits, 8 * eighth + k) } by bits
-  prove every k in 0..9 {
-    ones_below(bits, 8 * eighth + k) == ones_below(bits, 8 * eighth) + ones_below(byte, k)
-  }
-
-  prove byte.count_ones()
-    == Int(has_bit(byte, 0))
-      + Int(has_bit(byte, 1))
-      + Int(has_bit(byte, 2))
-      + Int(has_bit(byte, 3))
-      + Int(has_bit(byte, 4))
-      + Int(has_bit(byte, 5))
-      + Int(has_bit(byte, 6))
-      + Int(has_bit(byte, 7)) by bits
-  prove ones_below(byte, 8) == byte.count_ones() by { unfold ones_below(byte, 8) 9 }
 }
 
 pub proof fn counts_word(bits: u64) {

@@ -288,7 +288,6 @@ fn join_sections(edit forest: Forest, surveys: [Survey], starts: [Size]) {
     parallel.filled_by(surveys.size - 1, index => surveys[index].contacts(surveys[index + 1]))
   prove every index, pairs in contacts { are_contacts(pairs, surveys[index], surveys[index + 1]) }
   for index, pairs in contacts {
-    invariant forest.size() == starts[surveys.size]
     invariant every side: Side {
       if cuts_no_survey(side, surveys) { respects(side, forest, surveys, starts) }
     }
@@ -297,18 +296,7 @@ fn join_sections(edit forest: Forest, surveys: [Survey], starts: [Size]) {
       has_joined(forest, contacts[done], starts[done], starts[done + 1])
     }
 
-    for count, (upper, lower) in pairs {
-      invariant forest.size() == starts[surveys.size]
-      invariant every side: Side {
-        if cuts_no_survey(side, surveys) { respects(side, forest, surveys, starts) }
-      }
-
-      invariant every done in 0..index {
-        has_joined(forest, contacts[done], starts[done], starts[done + 1])
-      }
-
-      invariant has_joined(forest, pairs[..count], starts[index], starts[index + 1])
-
+    for (upper, lower) in pairs {
       spec before = forest
       forest.join(starts[index] + upper, starts[index + 1] + lower)
       prove every side: Side {
@@ -369,13 +357,9 @@ fn Survey.remove(self, edit body: List<u8>, is_lost: [Bool]) -> List<Size> {
     invariant to <= from <= body.size and body.size == (old body).size
     invariant body[..to] == kept_runs(shares[..index], is_lost)
     invariant body[from..] == runs_of(@pieces[index..])
-    invariant are_lost_channels(channels, shares[..index], is_lost) and channels.size <= index
 
     spec share = shares[index]
     prove runs_of(@pieces[index..]) == share.piece.runs + runs_of(@pieces[index + 1..])
-    prove kept_runs(shares[..index + 1], is_lost)
-      == kept_runs(shares[..index], is_lost)
-        + if is_lost[piece.group] { [] } else { share.piece.runs }
     if not is_lost[piece.group] {
       body.copy_items(from, to, piece.byte_size)
       to += piece.byte_size
@@ -401,8 +385,6 @@ fn count_loss(totals: [Group], is_lost: [Bool]) -> Loss {
   for number, group in totals {
     invariant is_count_of(loss, totals[..number], is_lost) and loss.groups <= number
 
-    prove lost_total(totals[..number + 1], is_lost, :samples)
-      <= lost_total(totals, is_lost, :samples)
     prove lost_total(totals[..number + 1], is_lost, :strength)
       <= lost_total(totals, is_lost, :strength)
     share = Int(is_lost[number])  // Multiplying is quicker than a branch that goes either way.

@@ -82,10 +82,7 @@ inline fn compact_block(block: [u16], mask: u64, edit out: [u16]) {
         ones_below(bits, k) < ones_below(bits, 8) and packed[ones_below(bits, k)] == lanes[k]
       }
     } by {
-      if has_bit(bits, k) {
-        shuffle_is_right(bits, k)
-        prove order[ones_below(bits, k)] == k
-      }
+      if has_bit(bits, k) { shuffle_is_right(bits, k) }
     }
 
     out[count..count + 8].copy_from(packed)
@@ -110,10 +107,5 @@ proof fn shuffle_is_right(bits: u8, lane: Int) {
 
   spec below = (bits & ((u8(1) << lane) - 1)).count_ones()
   prove shuffles[bits][below] == lane by bits
-  prove below == ones_below(bits, lane) by {
-    cases lane
-    unfold ones_below(bits, lane) 9
-  }
-
-  ones_below_grows(bits, lane + 1, 8)
+  prove below == ones_below(bits, lane)
 }

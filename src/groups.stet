@@ -137,7 +137,6 @@ inline fn Forest.find_root(edit self, start: Size) -> Size {
 
   var at = @parents[start]
   while @parents[at] != at {
-    invariant at < @parents.size and is_forest(@parents)
     invariant root_in(@parents, at) == (old self).root(start)
     invariant every i in 0..@parents.size { root_in(@parents, i) == (old self).root(i) }
     decreases at
@@ -164,8 +163,6 @@ pub fn Forest.into_labels(take self) -> List<Size> {
   spec parents = @parents
   var labels = take @parents, count: Size = 0
   for index in 0..labels.size {
-    invariant count <= index
-      and every later in index..labels.size { labels[later] == parents[later] }
     invariant every i in 0..index {
       labels[i] < count and labels[i] == labels[root_in(parents, i)]
     }

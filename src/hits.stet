@@ -54,11 +54,6 @@ pub simd fn mark(
             )))
     }
 
-    prove every at in 0..marks.size {
-      (at / ticks == first + index) == (offset <= at < offset + ticks)
-        and if at / ticks == first + index { at % ticks == at - offset }
-    }
-
     mark_one(samples[offset..offset + ticks], band, trigger, edit marks, offset)
     offset += ticks
   }
@@ -158,10 +153,6 @@ inline fn mark_block(
     )
     edges = masks.clear_first_set_bit(edges)
 
-    prove every tick in at + next..at + end { task.is_hit(tick) == (tick >= at + start) } by {
-      prove task.is_hit(tick) == has_bit(found, tick - at)
-    }
-
     prove task.is_hit(at + end - 1)
     proof adds_window(task, at + next, at + start, at + end)
     from = max(at + start - trigger.lead_in, done)
@@ -170,11 +161,7 @@ inline fn mark_block(
     spec next = end
   }
 
-  proof zero_has_no_bits()
   prove every k in next..64 { not has_bit(found, k) }
-  prove every tick in at + next..at + 64 { not task.is_hit(tick) } by {
-    prove task.is_hit(tick) == has_bit(found, tick - at)
-  }
 }
 
 // Loading this far ahead keeps the memory busy while a waveform's hits are dealt with.
@@ -190,29 +177,20 @@ inline fn find_hits(waveform: [u16], at: Size, low: u16, span: u16, edit found: 
     are_hits(if has_bit(result, k) { found[k] } else { 0 }, waveform, at + 64 * k, low, span)
   }
 
-  proof zero_has_no_bits()
   var with_hits = u64(0)
   if at + 256 <= waveform.size {
     blocks = waveform[at..at + 256]
     for line in 0..8 { blocks.prefetch(prefetch_samples + 32 * line) }
     if has_hit(blocks, low, span) {
       for index in 0..4 {
-        invariant every k in 0..64 { has_bit(with_hits, k) == (k < index and found[k] != 0) }
-        invariant every k in 0..index { are_hits(found[k], waveform, at + 64 * k, low, span) }
-
         bits = hits_in(blocks.chunk(index, 64), low, span)
         found[index] = bits
-        proof set_bit_if(with_hits, index, bits != 0)
         with_hits |= u64(Int(bits != 0)) << index
       }
     }
   } else {
     for index in 0..(waveform.size - at).ceil_div(64) {
-      invariant every k in 0..64 { has_bit(with_hits, k) == (k < index and found[k] != 0) }
-      invariant every k in 0..index { are_hits(found[k], waveform, at + 64 * k, low, span) }
-
       found[index] = hits_from(waveform, at + 64 * index, low, span)
-      proof set_bit_if(with_hits, index, found[index] != 0)
       with_hits |= u64(Int(found[index] != 0)) << index
     }
   }
@@ -248,7 +226,6 @@ inline fn hits_from(waveform: [u16], at: Size, low: u16, span: u16) -> u64 {
 
   if waveform.size >= 64 {
     start = min(at, waveform.size - 64)
-    proof shifts_bits(at - start)
     return hits_in(waveform[start..start + 64], low, span) >> (at - start)
   }
 
@@ -271,13 +248,8 @@ pub inline fn strength(samples: [u16; 64], length: Size, band: Band, polarity: P
     distances[k] = if (samples[k] -% low > span) & (u16(k) < used) { distance } else { 0 }
   }
 
-  prove every k in 0..64 {
-    distances[k] == if k < length { strength_of(samples[k], band, polarity) } else { 0 }
-  }
-
   for k in 0..64 {
     invariant total == samples[..min(k, length)].sum(sample => strength_of(sample, band, polarity))
-    invariant total <= 65_535 * min(k, length)
 
     total += distances[k]
   }

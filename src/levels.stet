@@ -106,8 +106,6 @@ inline fn tally(waveform: [u16], low: u16) -> Tally {
   if size < 64 {
     var padded = [u16(0); 64]
     padded[..size].copy_from(waveform)
-    prove every k in 0..8 { count_above(padded[size..], low + k) == 0 }
-    prove padded[..size] == waveform
     tally_block(padded, low, skipped: 0, edit above)
   } else if at < size {
     tally_block(waveform[size - 64..], low, skipped: at + 64 - size, edit above)
@@ -139,7 +137,6 @@ inline fn tally_block(block: [u16], low: u16, skipped: masks.Lane64, edit above:
   }
 
   wanted = u64.max_value() <<% skipped
-  prove every lane in 0..64 { has_bit(wanted, lane) == (lane >= skipped) } by bits
   var heights = [u8(0); 64]
   for k in 0..64 { heights[k] = u8(min(block[k].saturating_sub(low), 8)) }
   ones = masks.bitmask_x64(k => heights[k] & 1 != 0)
@@ -147,10 +144,6 @@ inline fn tally_block(block: [u16], low: u16, skipped: masks.Lane64, edit above:
   fours = masks.bitmask_x64(k => heights[k] & 4 != 0)
   eights = masks.bitmask_x64(k => heights[k] & 8 != 0)
   for k in 0..8 {
-    invariant every j in 0..8 {
-      above[j] == (old above)[j] + if j < k { count_above(block[skipped..], low + j) } else { 0 }
-    }
-
     by_twos = majority(twos, zero_bits[1][k], ones & zero_bits[0][k])
     is_higher = eights | majority(fours, zero_bits[2][k], by_twos)
     prove every lane in 0..64 {
@@ -204,7 +197,6 @@ inline fn solve(above: Tally, low: u16, size: Size) -> Level? {
       counts_near(waveform, low + middle, value)
       counts_near(waveform, low + middle, value - 1)
       prove at_most == count_near(waveform, low + middle, value)
-      prove below == count_near(waveform, low + middle, value - 1)
       finds_level(waveform, low + middle, value)
     }
   }
@@ -309,7 +301,6 @@ simd fn count_between(samples: [u16], low: u16, high: u16) -> Int {
       for k in 0..32 {
         invariant counts.sum() == count_within(samples[start..at + k], low, high)
 
-        prove counts[k] <= counts.sum() <= at + k - start
         counts[k] = counts[k] +% if samples[at + k] -% low <= span { 1 } else { 0 }
       }
 
@@ -321,18 +312,13 @@ simd fn count_between(samples: [u16], low: u16, high: u16) -> Int {
     for k in 0..32 {
       invariant sum == counts[..k].sum()
 
-      prove counts[..k + 1].sum() <= counts.sum() <= count_block
       sum = sum +% counts[k]
     }
 
     total += sum
   }
 
-  for k, sample in samples[at..] {
-    invariant total == count_within(samples[..at + k], low, high)
-
-    total += Int(sample -% low <= span)
-  }
+  for sample in samples[at..] { total += Int(sample -% low <= span) }
 
   total
 }

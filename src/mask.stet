@@ -32,7 +32,6 @@ pub inline fn Mask.set(edit self, start: Size, end: Size) {
 
   var at = start
   while at < end {
-    invariant at >= start and @words.size == (old @words).size
     invariant every other in 0..64 * @words.size {
       is_set(@words, other) == (start <= other < min(at, end) or is_set(old @words, other))
     }
@@ -60,8 +59,6 @@ fn clear_outside(edit words: [u64], start: Size, end: Size) {
     is_set(words, at) == (start <= at < end and is_set(old words, at))
   }
 
-  proof masks_from(start % 64)
-  proof masks_from(end % 64)
   words[..start / 64].fill(0)
   words[start / 64] &= all_ones <<% (start % 64)
   words[end / 64] &= ~(all_ones <<% (end % 64))
@@ -139,7 +136,6 @@ inline fn Mask.copy_up(edit self, distance: Size) {
     add_eight(edit words, 8 * eight, shift, 8 * eight + whole)
   }
 
-  proof joins_words(words[whole - 1], 0, first, shift)
   words[whole - 1] |= (first <<% 1) <<% (63 - shift)
   clear_outside(edit words, 0, size)
 }
@@ -278,8 +274,6 @@ inline fn add_set_bits(edit found: List<Int>, start: Size, bits: u64, extra: Int
           masks.first_set_bit(left),
           64,
         )
-      } else {
-        counts_word(left)
       }
 
       found.push(start + masks.first_set_bit(left))

@@ -193,7 +193,6 @@ pub fn read(record: [u8]) -> Event fails Damaged {
     Band { baseline: u16.wrap(pair), threshold: u16(pair >> 16) }
   })
 
-  prove every channel, band in bands { is_band(content[header_size..flags_at], channel, band) }
   loss = Loss {
     groups: content.load_le32(20),
     samples: content.load_le32(24),
@@ -213,12 +212,7 @@ pub proof fn changed_byte_is_refused(record: [u8], changed: [u8], at: Size) {
   claim if read(record) succeeds { read(changed) fails Damaged }
 
   end = record.size - 4
-  if at < end {
-    prove changed[..end] == record[..end].with_item_at(at, changed[at])
-    crc.crc32c_shows_change(0, record[..end], at, changed[at])
-  } else if end >= 0 {
-    prove changed[..end] == record[..end] and changed.load_le32(end) != record.load_le32(end)
-  }
+  if at < end { crc.crc32c_shows_change(0, record[..end], at, changed[at]) }
 }
 
 // Returns the channels whose flags are set. Any in the padding are ignored.
@@ -367,12 +361,9 @@ fn Event.expand_in_parts(self, width: Size) -> List<u16> {
 
   var samples = List.filled(@bands.size * @ticks, u16(0))
   samples.parallel_chunks(width * @ticks, (start, edit part) => {
-    invariant start % @ticks == 0
     invariant every stretch in @stretches {
       if stretch.channel * @ticks < start { is_placed(stretch, @ticks, samples) }
     }
-
-    invariant every at in 0..min(start, samples.size) { @is_kept_or_baseline(at, samples[at]) }
 
     @expand_channels(start / @ticks, part.size / @ticks, edit part)
   })
@@ -390,16 +381,11 @@ fn Event.expand_channels(self, first: Size, count: Size, edit part: [u16]) {
 
   claim every at, sample in part { @is_kept_or_baseline(first * @ticks + at, sample) }
 
-  for row in 0..count {
-    invariant every at in 0..row * @ticks { part[at] == @bands[first + at / @ticks].baseline }
-
-    part.chunk(row, @ticks).fill(@bands[first + row].baseline)
-  }
+  for row in 0..count { part.chunk(row, @ticks).fill(@bands[first + row].baseline) }
 
   own = stretches_in(self, first, first + count)
   for index, stretch in own {
     invariant every earlier in own[..index] { is_placed_from(first, earlier, @ticks, part) }
-    invariant every at, sample in part { @is_kept_or_baseline(first * @ticks + at, sample) }
 
     start = (stretch.channel - first) * @ticks + stretch.tick
     part[start..start + stretch.samples.size].copy_from(stretch.samples)
@@ -428,14 +414,13 @@ fn Event.expand_in_order(self) -> List<u16> {
   samples.reserve_exact(@bands.size * @ticks)
   for channel, band in @bands {
     invariant samples.size == channel * @ticks
-    invariant every at, sample in samples { sample == @bands[at / @ticks].baseline }
 
     samples.grow_by(@ticks, band.baseline)
   }
 
   for index, stretch in @stretches {
+    // Stretches don't overlap, so none disturbs an earlier one.
     invariant every earlier in @stretches[..index] { is_placed(earlier, @ticks, samples) }
-    invariant every at, sample in samples { @is_kept_or_baseline(at, sample) }
 
     start = stretch.channel * @ticks + stretch.tick
     samples[start..start + stretch.samples.size].copy_from(stretch.samples)

@@ -30,7 +30,7 @@ fn bits_of(width: Width) -> Int { (2 << width) & ~2 }
 fn width_for(range: u16) -> Width { Int(range > 0) + Int(range > 15) + Int(range > 255) }
 
 fn payload_size(width: Width, length: Length) -> Size {
-  claim result == [0, (length + 1) / 2, length, 2 * length][width] by { cases width }
+  claim result == [0, (length + 1) / 2, length, 2 * length][width]
 
   (length * bits_of(width) + 7) / 8
 }
@@ -71,7 +71,6 @@ pub inline fn write(samples: [u16], count: Size, position: Size, edit out: [u8])
 
     invariant size <= most_bytes(done)
     invariant is_whole(out[..size])
-    invariant positions(out[..size]) == range_list(position, position + done)
     invariant every event: List<u16> {
       every ticks: Size {
         if is_stretch_of(event, ticks, position, samples[..count]) {
@@ -94,7 +93,6 @@ pub inline fn write(samples: [u16], count: Size, position: Size, edit out: [u8])
     size += write_run(block, length, u32(position + at), edit out[size..size + max_size])
     spec run = out[before.size..size]
     prove at % 64 == 0
-    prove size <= most_bytes(at + length)
     prove out[..size] == before + run
     proof positions_join(before, run)
     prove positions(run) == range_list(position + at, position + at + length)

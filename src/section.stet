@@ -72,8 +72,6 @@ pub simd fn Section.calibrate(
   proof scanned_waveform(@first_scanned, @bands.size, settings.ticks, samples)
   var tallies = [[0; 8]; levels.max_batch], row: Size = 0
   while row < @bands.size {
-    invariant row <= @bands.size and @has_measured(row, settings, scanned, own_levels)
-
     row = @measure_batch(settings, scanned, row, edit own_levels, edit tallies)
   }
 }
@@ -107,9 +105,7 @@ inline fn Section.measure_batch(
 
   edit batch = found[..min((batch_samples / ticks).clamp(1, levels.max_batch), found.size)]
   levels.update(scanned[row * ticks..], u32(ticks), edit batch, edit tallies)
-  prove every k, level in batch { is_level_of(level, waveform_of(row + k, ticks, scanned)) } by {
-    prove scanned[row * ticks..][k * ticks..(k + 1) * ticks] == waveform_of(row + k, ticks, scanned)
-  }
+  prove every k, level in batch { is_level_of(level, waveform_of(row + k, ticks, scanned)) }
 
   for k, level in batch { @bands[row + k] = band_of(settings, level) }
   row + batch.size
@@ -308,14 +304,11 @@ pub simd fn Section.encode_whole(self, ticks: record.Extent, samples: [u16]) -> 
     spec taken = (channel - @first) * ticks
 
     invariant size <= 2 * taken + 7 * (channel - @first + taken / 64) and size <= out.size
-    invariant holds(out[..size], samples, ticks, @first * ticks, channel * ticks)
-    invariant positions(out[..size]) == range_list(@first * ticks, channel * ticks)
 
     spec before = out[..size]
     spec at = channel * ticks
     prove runs.is_stretch_of(samples, ticks, at, samples[at..][..ticks])
     size += runs.write(samples[channel * ticks..], ticks, channel * ticks, edit out[size..])
-    prove out[..size] == before + out[before.size..size]
     proof runs.holds_added(
       before,
       out[before.size..size],

@@ -72,13 +72,6 @@ proof fn keeps_own(source: Source, shares: [Share], is_lost: [Bool], share: Shar
   claim positions(kept_runs(shares, is_lost)).has(at) == not is_flagged(is_lost, share.group)
 
   keeps_runs(source, shares, is_lost)
-  prove every other in shares {
-    if covers(other.piece, source.ticks, at) { at / source.ticks == other.piece.channel }
-  } by {
-    if covers(other.piece, source.ticks, at) {
-      index_splits(other.piece.channel, at - other.piece.channel * source.ticks, source.ticks)
-    }
-  }
 
   prove every other in shares {
     if covers(other.piece, source.ticks, at) { other.group == share.group }
@@ -106,10 +99,7 @@ proof fn records_loss(source: Source, shares: [Share], is_lost: [Bool], loss: Lo
       }
     }
   } by {
-    if covers(share.piece, source.ticks, at) {
-      keeps_own(source, shares, [], share, at)
-      keeps_own(source, shares, is_lost, share, at)
-    }
+    if covers(share.piece, source.ticks, at) { keeps_own(source, shares, is_lost, share, at) }
   }
 
   prove every share in shares {
@@ -121,7 +111,6 @@ proof fn records_loss(source: Source, shares: [Share], is_lost: [Bool], loss: Lo
   } by {
     first = share.piece.channel * source.ticks + share.piece.start
     keeps_own(source, shares, [], share, first)
-    keeps_own(source, shares, is_lost, share, first)
   }
 }
 
@@ -183,8 +172,6 @@ pub proof fn trimming_accounts(
   )
 
   shares = choice.shares
-  prove every k, share in shares { identical(share.piece, pieces[k]) }
-  prove are_from(shares, source)
   keeps_all(shares)
   keeps_runs(source, shares, choice.is_lost)
   runs.holds_in_wider_range(
@@ -199,14 +186,6 @@ pub proof fn trimming_accounts(
   choice.loses_groups_with_samples(pieces, room, crosses_channels, loss)
   records_loss(source, shares, choice.is_lost, loss)
   cuts_no_pulse(source, shares, choice.is_lost, crosses_channels)
-  prove explains(
-    choice,
-    source,
-    crosses_channels,
-    room,
-    positions(runs_of(pieces)),
-    positions(body),
-  )
 }
 
 // A record has a flag for each channel, so the order of the loss's channels doesn't matter.

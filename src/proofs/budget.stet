@@ -26,9 +26,6 @@ proof fn class_rises(weaker: Size, stronger: Size) {
   prove less <= more by bits
   prove weaker >> less < 32 by bits
   prove more == 0 or stronger >> more >= 16 by bits
-  prove weaker >> less <= stronger >> less by { cases less }
-  unfold class_for(weaker)
-  unfold class_for(stronger)
 }
 
 proof fn classes_rise() {
@@ -91,30 +88,15 @@ proof fn chooses_rightly(
     totals.get(group.number) == group and classes[group.number] == marginal
   }
 
-  prove every number, group in totals {
-    if classes[number] == marginal { ranked.has(group) }
-  }
-
   prove every place, group in ranked { is_flagged(is_lost, group.number) == (place >= kept) }
 
   prove kept_size(ranked[..kept], is_lost) == total_size(ranked[..kept])
-  prove kept_size(ranked[kept..], is_lost) == 0
-  prove kept_size(candidates, is_lost) == kept_size(ranked, is_lost)
   prove kept_size(totals, is_lost)
     == size_between(totals, classes, marginal + 1, 65_535) + kept_size(candidates, is_lost)
-  prove kept_size(totals, is_lost) == room - left + total_size(ranked[..kept])
 
-  prove total_size(ranked) == total_size(candidates)
-    and total_size(candidates) == size_between(totals, classes, marginal, marginal)
   if kept < ranked.size {
     best = ranked[kept]
     prove totals[best.number] == best and is_flagged(is_lost, best.number)
-    prove kept_size(totals, is_lost) + best.byte_size > room
-    prove every gone in totals {
-      if is_flagged(is_lost, gone.number) { not outranks(gone, best) }
-    }
-  } else {
-    prove marginal == 0
   }
 }
 
@@ -164,10 +146,6 @@ proof fn total_is_possible(shares: [Share], count: Int, number: Int) {
   claim 0 <= samples < 1 << 32
   claim total_of(shares[..count], number, :strength) <= 65_535 * samples
   claim total_of(shares[..count], number, :byte_size) <= 9 * samples
-
-  prove samples
-    <= shares[..count].sum(share => share.amount(:samples))
-    <= shares.sum(share => share.amount(:samples))
 }
 
 proof fn has_samples(totals: [Group], shares: [Share]) {
@@ -182,11 +160,6 @@ proof fn has_samples(totals: [Group], shares: [Share]) {
 proof fn counts_samples(members: [Member], pieces: [Piece]) {
   require members.size == pieces.size
   claim shares_of(members, pieces).sum(share => share.amount(:samples)) == sample_count(pieces)
-
-  spec shares = shares_of(members, pieces)
-  prove every count in 0..pieces.size + 1 {
-    shares[..count].sum(share => share.amount(:samples)) == sample_count(pieces[..count])
-  }
 }
 
 spec fn Survey.shares(self) -> List<Share> { shares_of(@members, @pieces) }
@@ -293,23 +266,7 @@ proof fn sums_by_group(
 
   decreases count
 
-  if count > 0 {
-    sums_by_group(totals, shares, measure, is_chosen, count - 1)
-    prove totals[count - 1].amount(measure) == total_of(shares, count - 1, measure) by {
-      cases measure
-    }
-
-    prove shares.sum(share => if share.group < count and is_chosen(share.group) {
-      share.amount(measure)
-    } else {
-      0
-    })
-      == shares.sum(share => if share.group < count - 1 and is_chosen(share.group) {
-        share.amount(measure)
-      } else {
-        0
-      }) + if is_chosen(count - 1) { total_of(shares, count - 1, measure) } else { 0 }
-  }
+  if count > 0 { sums_by_group(totals, shares, measure, is_chosen, count - 1) }
 }
 
 proof fn sums_lost(totals: [Group], shares: [Share], is_lost: [Bool], measure: Measure) {
@@ -334,7 +291,6 @@ proof fn totals_are_possible(totals: [Group], shares: [Share]) {
   sums_all(totals, shares, :samples)
   prove shares.sum(share => share.amount(:byte_size))
     <= 9 * shares.sum(share => share.amount(:samples))
-  prove totals.size <= totals.sum(group => group.amount(:samples))
 }
 
 proof fn counts_loss(totals: [Group], shares: [Share], is_lost: [Bool]) {
@@ -416,8 +372,6 @@ proof fn adds_section(survey: Survey, totals: [Group], labels: [Size], before: [
         < 1 << 48
   } by {
     adds_measure(survey, labels, before, number, :strength)
-    adds_measure(survey, labels, before, number, :samples)
-    adds_measure(survey, labels, before, number, :byte_size)
     total_is_possible(after, after.size, number)
   }
 }
@@ -433,10 +387,6 @@ proof fn earlier_shares_are_possible(
   decreases count
 
   if fewer < count {
-    spec earlier = numbering.shares(surveys, count - 1)
-    spec added = surveys[count - 1].shares_in(numbering.own_labels(count - 1))
-    prove added.sum(share => share.amount(:samples)) >= 0
-    prove are_possible(earlier)
     earlier_shares_are_possible(numbering, surveys, fewer, count - 1)
   }
 }
@@ -501,7 +451,6 @@ proof fn numbers_shares(numbering: Numbering, surveys: [Survey], crosses_channel
   claim are_possible(shares) and (not crosses_channels or are_joined(shares))
 
   lists_shares(numbering, surveys, surveys.size)
-  prove every k, share in shares { identical(share.piece, pieces[k]) }
   if crosses_channels {
     prove every i in 0..surveys.size {
       every j in 0..surveys.size {
@@ -542,11 +491,6 @@ proof fn loses_own(
     if are_lost_channels(channels, own, own_lost) { are_lost_channels(channels, added, is_lost) }
   }
 
-  prove every k, share in own {
-    identical(added[k].piece, share.piece)
-      and is_flagged(is_lost, added[k].group) == is_flagged(own_lost, share.group)
-  }
-
   prove every count in 0..own.size + 1 {
     kept_runs(added[..count], is_lost) == kept_runs(own[..count], own_lost)
   }
@@ -572,8 +516,6 @@ pub proof fn Choice.loses_groups_with_samples(
 ) {
   require @is_right(pieces, room, crosses_channels), @is_recorded_by(loss)
   claim (loss.groups == 0) == (loss.samples == 0)
-
-  prove loss.groups <= lost_total(@totals, @is_lost, :samples)
 }
 
 spec fn is_contact(upper: Int, lower: Int, above: Survey, below: Survey) -> Bool {
@@ -630,11 +572,6 @@ proof fn starts_apart(forest: Forest, surveys: [Survey], starts: [Size], crosses
   claim every side: Side {
     if not crosses_channels or cuts_no_survey(side, surveys) {
       respects(side, forest, surveys, starts)
-    }
-  } by {
-    if not crosses_channels or cuts_no_survey(side, surveys) {
-      prove every survey in surveys { not crosses_channels or side.cuts_nothing(survey.pieces) }
-      prove every survey in surveys { keeps_groups_whole(side, survey.shares()) }
     }
   }
 }

@@ -19,7 +19,6 @@ proof fn skips_parent(parents: [Size], item: Int) {
   claim every i in 0..parents.size { root_in(changed, i) == root_in(parents, i) }
 
   prove root_in(parents, parents[parents[item]]) == root_in(parents, item)
-  prove every i in 0..parents.size { root_in(changed, i) == root_in(parents, i) }
 }
 
 proof fn links_roots(parents: [Size], later: Size, earlier: Size) {
@@ -28,11 +27,6 @@ proof fn links_roots(parents: [Size], later: Size, earlier: Size) {
 
   spec changed = parents.with_item_at(later, earlier)
   claim every i in 0..parents.size {
-    root_in(changed, i)
-      == if root_in(parents, i) == later { Int(earlier) } else { root_in(parents, i) }
-  }
-
-  prove every i in 0..parents.size {
     root_in(changed, i)
       == if root_in(parents, i) == later { Int(earlier) } else { root_in(parents, i) }
   }

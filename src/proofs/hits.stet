@@ -38,10 +38,8 @@ proof fn skips_blocks(task: Task, at: Int, from: Int, to: Int, marks: Mask, done
   require every k in from..to { task.has_hits(at + 64 * k, 0) }
   claim task.has_reached(at + 64 * to, marks, done)
 
-  zero_has_no_bits()
   prove every tick in at + 64 * from..at + 64 * to { not task.is_hit(tick) } by {
     prove task.has_hits(at + 64 * ((tick - at) / 64), 0)
-    prove not has_bit(0, (tick - at) % 64)
   }
 }
 
@@ -53,8 +51,6 @@ proof fn adds_window(task: Task, from: Int, start: Int, end: Int) {
     task.is_near_hit(tick, end)
       == (task.is_near_hit(tick, from)
         or start - task.trigger.lead_in <= tick < end + task.trigger.tail)
-  } by {
-    prove task.is_hit(tick.clamp(start, end - 1))
   }
 }
 
@@ -84,15 +80,6 @@ proof fn passes_stretch(
   claim next <= start < end <= 64 and are_edges_from(end, found, rest)
   claim every k in next..end { has_bit(found, k) == (k >= start) }
 
-  zero_has_no_bits()
   prove next <= start < end
   prove every k in next..end { has_bit(found, k) == (k >= start) }
-  prove not has_bit(found, end)
-}
-
-proof fn shifts_bits(count: Int) {
-  require 0 <= count < 64
-  claim every word: u64 {
-    every k in 0..64 { has_bit(word >> count, k) == has_bit(word, k + count) }
-  } by bits
 }

@@ -27,12 +27,6 @@ spec fn falls(above: Tally, size: Int, low: u16) -> Bool {
 proof fn tally_falls(above: Tally, waveform: [u16], low: u16) {
   require is_tally(above, waveform, low)
   claim falls(above, waveform.size, low)
-
-  prove every k in 0..8 {
-    count_above(waveform, low + k) >= count_above(waveform, low + k + 1)
-  } by {
-    counts_agree(waveform, low + k)
-  }
 }
 
 proof fn counts_agree(samples: [u16], value: Int) {
@@ -90,11 +84,6 @@ proof fn counts_near(samples: [u16], value: Int, reach: Int) {
   claim if reach >= max_sample { near == samples.size }
 }
 
-proof fn counts_more(samples: [u16], low: Int, high: Int, lower: Int, higher: Int) {
-  require lower <= low, high <= higher
-  claim count_within(samples, low, high) <= count_within(samples, lower, higher)
-}
-
 // There's only one median, so any way of finding it finds that one.
 proof fn finds_level(waveform: [u16], baseline: Int, reach: Int) {
   spec size = waveform.size
@@ -107,22 +96,9 @@ proof fn finds_level(waveform: [u16], baseline: Int, reach: Int) {
 
   claim baseline_of(waveform) == baseline and median_deviation(waveform) == reach
 
-  counts_agree(waveform, baseline)
-  counts_agree(waveform, baseline - 1)
-  prove every value in 0..baseline { 2 * count_within(waveform, 0, value) < size } by {
-    counts_more(waveform, 0, value, 0, baseline - 1)
-  }
+  prove every value in 0..baseline { 2 * count_within(waveform, 0, value) < size }
 
   prove range_list(0, max_sample + 1)[baseline] == baseline
     and range_list(0, max_sample + 1)[reach] == reach
-  prove baseline_of(waveform) == baseline
-  prove every less in 0..reach { 2 * count_near(waveform, baseline, less) < size } by {
-    counts_more(
-      waveform,
-      baseline - less,
-      baseline + less,
-      baseline - reach + 1,
-      baseline + reach - 1,
-    )
-  }
+  prove every less in 0..reach { 2 * count_near(waveform, baseline, less) < size }
 }

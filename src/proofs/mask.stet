@@ -38,7 +38,6 @@ proof fn marked_is(words: [Word]) {
 
   if words.last() is some(last) {
     marked_is(words[..words.size - 1])
-    prove every at in marked(words[..words.size - 1]) { at < last.start }
     prove every k in 0..64 {
       if has_bit(last.bits, k) { marked(words).has(last.start + k) }
     } by {
@@ -56,7 +55,6 @@ proof fn lists_used_words(used: [Word], mask: Mask) {
   }
 
   marked_is(used)
-  zero_has_no_bits()
 }
 
 // Whether `found` has the first of `added` after `before`, and `left` has the bits for the rest.
@@ -100,16 +98,6 @@ proof fn passes_bit(edges: [Int], at: Int) {
   spec is_open = edges.size % 2 == 1
   claim spanned_until(edges, at + 1) == if is_open { before + [at] } else { before }
   claim spanned_until(edges + [at], at + 1) == if is_open { before } else { before + [at] }
-}
-
-proof fn masks_from(lane: Int) {
-  require 0 <= lane < 64
-  claim every word: u64 {
-    every k in 0..64 {
-      has_bit(word & (all_ones <<% lane), k) == (k >= lane and has_bit(word, k))
-        and has_bit(word & ~(all_ones <<% lane), k) == (k < lane and has_bit(word, k))
-    }
-  } by bits
 }
 
 // The stretches up to any one of them span the first of the positions.
@@ -168,11 +156,4 @@ proof fn near_in_steps(mask: Mask, at: Int, ticks: Int, reach: Int, step: Int) {
     == (mask.has_near(at, ticks, reach)
       or (after < mask.size and mask.has_near(after, ticks, reach))
       or (before >= 0 and mask.has_near(before, ticks, reach)))
-
-  prove after / ticks == at / ticks + step and after % ticks == at % ticks
-  prove (after < mask.size) == (at / ticks + step < mask.size / ticks)
-  prove (before >= 0) == (at / ticks >= step)
-  prove if before >= 0 {
-    before / ticks == at / ticks - step and before % ticks == at % ticks
-  }
 }

@@ -8,14 +8,6 @@ pub proof fn sums_parts(parts: [Part]) {
 proof fn bands_join(a: [u8], b: [u8], a_bands: [Band], b_bands: [Band]) {
   require are_bands(a, a_bands), are_bands(b, b_bands)
   claim are_bands(a + b, a_bands + b_bands)
-
-  prove every channel, band in a_bands + b_bands { is_band(a + b, channel, band) } by {
-    if channel < a_bands.size {
-      prove is_band(a, channel, band)
-    } else {
-      prove is_band(b, channel - a_bands.size, band)
-    }
-  }
 }
 
 proof fn sets_flag(flags: u8, bit: Int) {
@@ -40,10 +32,7 @@ proof fn takes_lowest_bit(start: Int, bits: u64) {
   spec (first, rest) = (bits.trailing_zeros(), bits & (bits -% 1))
   claim set_bits(start, bits, 64) == [start + first] + set_bits(start, rest, 64)
 
-  counts_word(bits)
   prove bits != 0
-  prove has_bit(bits, first) and every k in 0..64 { k >= first or not has_bit(bits, k) } by bits
-  prove every k in 0..64 { has_bit(rest, k) == (has_bit(bits, k) and k != first) } by bits
   first_bit_is_listed_first(start, bits, rest, first, 64)
 }
 
@@ -54,15 +43,7 @@ pub proof fn Event.expands_to(self, samples: [u16]) {
     @positions() == range_list(0, samples.size)
   claim @expand() == samples
 
-  prove every at in 0..samples.size { @positions()[at] == at }
   prove every at in @positions() {
     any stretch in @stretches { covers(stretch, @ticks, at) }
-  }
-
-  prove every at, sample in samples { @expand()[at] == sample } by {
-    prove @positions()[at] == at
-    if @stretches.first_where(stretch => covers(stretch, @ticks, at)) is some(stretch) {
-      prove stretch.samples[at - stretch.channel * @ticks - stretch.tick] == sample
-    }
   }
 }

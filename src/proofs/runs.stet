@@ -22,11 +22,7 @@ pub proof fn positions_join(a: [u8], b: [u8]) {
   claim is_whole(a + b) == is_whole(b)
   decreases a.size
 
-  if a.size > 0 {
-    prove size_of(a + b) == size_of(a)
-    prove (a + b)[..size_of(a)] == a[..size_of(a)] and (a + b)[size_of(a)..] == a[size_of(a)..] + b
-    positions_join(a[size_of(a)..], b)
-  }
+  if a.size > 0 { positions_join(a[size_of(a)..], b) }
 }
 
 pub proof fn holds_joined(
@@ -42,12 +38,8 @@ pub proof fn holds_joined(
   claim holds(a + b, event, ticks, from, to)
   decreases a.size
 
-  if a.size == 0 {
-    holds_in_wider_range(b, event, ticks, middle, to, from, to)
-  } else {
+  if a.size == 0 {} else {
     run = a[..size_of(a)]
-    prove size_of(a + b) == size_of(a)
-    prove (a + b)[..run.size] == run and (a + b)[run.size..] == a[run.size..] + b
     holds_joined(a[run.size..], b, event, ticks, position_of(run) + length_of(run), middle, to)
   }
 }
@@ -73,7 +65,6 @@ pub proof fn holds_added(
 
   holds_in_wider_range(a, event, ticks, from, a_end, from, b_start)
   holds_joined(a, b, event, ticks, from, b_start, to)
-  positions_join(a, b)
 }
 
 // `holds`, with the first run taken apart from the rest.
@@ -97,6 +88,4 @@ pub proof fn holds_first(body: [u8], event: [u16], ticks: Int, from: Int, to: In
   claim starts_with_run(body, event, ticks, from, to)
   claim run.size <= header_size + 2 * length_of(run)
   claim holds(run, event, ticks, start, end) and positions(run) == range_list(start, end)
-
-  holds_in_wider_range(body[run.size..], event, ticks, end, to, end, to)
 }

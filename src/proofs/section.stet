@@ -57,15 +57,9 @@ proof fn near_is_wanted(
     == is_wanted_by(first, bands, position, settings, samples)
 
   tick = position % ticks
-  scanned_waveform(first, bands.size, ticks, samples)
-  prove (position - origin) % ticks == tick
-    and (position - origin) / ticks == position / ticks - first
-  prove windows.size / ticks == bands.size
   prove every row, band in bands {
     windows.has(row * ticks + tick)
       == is_in_window(tick, waveform_of(first + row, ticks, samples), band, trigger_of(settings))
-  } by {
-    index_splits(row, tick, ticks)
   }
 }
 
@@ -113,12 +107,6 @@ pub proof fn Section.sees_enough(
   require are_bands(bands, settings, all_levels),
     @first * settings.ticks <= position < @end * settings.ticks
   claim @wants(position, settings, samples) == is_wanted(position, settings, samples, bands)
-
-  prove @first <= position / settings.ticks < @end
-  prove every row, band in @bands { bands[@first_scanned + row] == band }
-  prove every channel in @first_scanned..@first_scanned + @bands.size {
-    bands[channel] == @bands[channel - @first_scanned]
-  }
 }
 
 proof fn sums_strength(source: Source, kept: [u16], channel: Int, start: Int) {

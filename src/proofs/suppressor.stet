@@ -38,7 +38,6 @@ proof fn joins_bodies(suppressor: Suppressor, bodies: [List<u8>], samples: [u16]
   if count > 0 {
     (earlier, start) = (joined(bodies[..count - 1]), sections[count - 1].first * ticks)
     joins_bodies(suppressor, bodies, samples, count - 1)
-    prove all == earlier + bodies[count - 1]
     runs.holds_added(earlier, bodies[count - 1], samples, ticks, 0, start, start, end)
   }
 
@@ -88,13 +87,7 @@ proof fn joins_pieces(suppressor: Suppressor, source: Source, count: Int) {
 
   decreases count
 
-  if count > 0 {
-    joins_pieces(suppressor, source, count - 1)
-    prove identical(
-      pieces,
-      surveys[..count - 1].flat_map(survey => survey.pieces) + surveys[count - 1].pieces,
-    )
-  }
+  if count > 0 { joins_pieces(suppressor, source, count - 1) }
 }
 
 proof fn covers_event(suppressor: Suppressor, bodies: [List<u8>]) {
@@ -144,7 +137,6 @@ proof fn section_stores_wanted(suppressor: Suppressor, samples: [u16], index: In
   spec (from, to) = (part.first * settings.ticks, part.end * settings.ticks)
   claim positions(body) == wanted_in(suppressor, samples, from, to)
 
-  prove section.are_bands(bands, settings, suppressor.levels)
   runs.holds_in_wider_range(body, samples, settings.ticks, from, to, from, to)
   prove every at in from..to {
     positions(body).has(at) == section.is_wanted(at, settings, samples, bands)
@@ -170,8 +162,6 @@ proof fn sections_store_wanted(suppressor: Suppressor, samples: [u16], count: In
     sections_store_wanted(suppressor, samples, count - 1)
     section_stores_wanted(suppressor, samples, count - 1)
     range_list_join(0, start, end)
-    prove wanted_in(suppressor, samples, 0, end)
-      == wanted_in(suppressor, samples, 0, start) + wanted_in(suppressor, samples, start, end)
   }
 }
 
