@@ -9,17 +9,15 @@ part src/proofs/suppressor
 
 import parallel
 import ./src/account
-import ./src/bits { is_ascending }
 import ./src/audit as auditing
+import ./src/bits { is_ascending }
 import ./src/budget { joined }
-import ./src/hits
 import ./src/groups { runs_of, sample_count }
+import ./src/hits
 import ./src/levels
 import ./src/record
 import ./src/runs { holds, positions }
 import ./src/section { Section, Source, are_levels }
-
-pub type Contents = record.Contents
 
 pub type Audit = auditing.Audit
 pub type Band = hits.Band
@@ -118,6 +116,7 @@ spec fn are_tiles(sections: [Section], width: Int, settings: Settings) -> Bool {
 
 pub fn Suppressor.new(settings: Settings) -> Suppressor fails BadSettings {
   claim never panics
+  claim terminates
   claim succeeds == is_possible(settings)
   claim if succeeds {
     identical(result.settings, settings)
@@ -243,7 +242,12 @@ pub fn Suppressor.calibrate(edit self, samples: [u16]) fails WrongSize {
 }
 
 // Returns what a record holds. Its `expand` gives the waveforms back.
-pub fn read(bytes: [u8]) -> Event fails Damaged { record.read(bytes) }
+pub fn read(bytes: [u8]) -> Event fails Damaged {
+  claim never panics
+  claim terminates
+
+  record.read(bytes)
+}
 
 // Says what suppression did to an event, given its original samples, such as those that its
 // unsuppressed record expands to.
@@ -382,7 +386,7 @@ fn Suppressor.write_whole(self, number: u64, samples: [u16]) -> List<u8> {
   proof covers_event(self, bodies)
   bytes = @write(number, bodies, Loss {})
   prove @contents(number, bodies, Loss {}).is_from(samples)
-  proof read(bytes).expands_to(samples)
+  proof record.expands_to(read(bytes), samples)
   bytes
 }
 

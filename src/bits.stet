@@ -27,11 +27,6 @@ pub spec fn is_ascending(numbers: [Int]) -> Bool {
   }
 }
 
-pub proof fn ones_below_grows(bits: u64, fewer: Int, count: Int) {
-  require fewer <= count
-  claim ones_below(bits, fewer) <= ones_below(bits, count)
-}
-
 pub proof fn set_bit_is_listed(start: Int, bits: u64, count: Int, k: Int) {
   require 0 <= k < count, has_bit(bits, k)
   claim set_bits(start, bits, count).get(ones_below(bits, k)) == start + k

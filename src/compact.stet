@@ -1,5 +1,5 @@
 // Mask compaction, which gathers the marked samples so that they're side by side.
-import ./bits { counts_byte, counts_word, ones_below, ones_below_grows, set_bits }
+import ./bits { counts_byte, counts_word, ones_below, set_bits }
 import ./mask { Word, marked }
 
 // For each mask of eight lanes, the positions of its set bits, lowest first.

@@ -165,7 +165,7 @@ pub fn read(record: [u8]) -> Event fails Damaged {
   claim every contents: Contents {
     every samples: List<u16> {
       if contents.is_in(record) and contents.is_from(samples) {
-        succeeds and result.has_contents(contents) and result.is_from(samples)
+        succeeds and contents.is_read_as(result) and result.is_from(samples)
       }
     }
   }
@@ -515,14 +515,15 @@ pub spec fn Event.is_from(self, samples: [u16]) -> Bool {
   every stretch in @stretches { is_placed(stretch, @ticks, samples) }
 }
 
-pub spec fn Event.has_contents(self, contents: Contents) -> Bool {
-  @number == contents.number
-    and @ticks == contents.ticks
-    and @bands == contents.bands
-    and @positions() == positions(contents.body)
-    and Loss { ..@loss, channels: contents.loss.channels } == contents.loss
-    and (every channel in @loss.channels { contents.loss.channels.has(channel) })
-    and every channel in contents.loss.channels { @loss.channels.has(channel) }
+// Whether the event has these contents. A record doesn't keep the order of the loss's channels.
+pub spec fn Contents.is_read_as(self, event: Event) -> Bool {
+  event.number == @number
+    and event.ticks == @ticks
+    and event.bands == @bands
+    and event.positions() == positions(@body)
+    and Loss { ..event.loss, channels: @loss.channels } == @loss
+    and (every channel in event.loss.channels { @loss.channels.has(channel) })
+    and every channel in @loss.channels { event.loss.channels.has(channel) }
 }
 
 // The positions of the samples that the event has. A position is channel * ticks + tick.

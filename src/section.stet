@@ -88,8 +88,8 @@ inline fn Section.measure_batch(
 ) -> Size {
   proved require row < @bands.size, @bands.size * settings.ticks <= scanned.size
   proved require own_levels.size == @end - @first
-  claim never panics
   proved require @has_measured(row, settings, scanned, own_levels)
+  claim never panics
   claim row < result <= @bands.size and @bands[..row] == (old @bands)[..row]
   claim @has_measured(result, settings, scanned, own_levels)
 

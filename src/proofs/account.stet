@@ -1,3 +1,4 @@
+// Lemmas and invariants for account.stet. Nothing here is compiled.
 part of account
 
 spec fn covers(piece: Piece, ticks: Int, at: Int) -> Bool {

@@ -1,3 +1,4 @@
+// Lemmas and invariants for budget.stet. Nothing here is compiled.
 part of budget
 
 spec fn are_in_order(some_groups: [Group]) -> Bool {

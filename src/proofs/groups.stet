@@ -1,3 +1,4 @@
+// Lemmas and invariants for groups.stet. Nothing here is compiled.
 part of groups
 
 spec fn is_forest(parents: [Size]) -> Bool {

@@ -1,3 +1,4 @@
+// Lemmas and invariants for hits.stet. Nothing here is compiled.
 part of hits
 
 // The marking of one waveform, whose bits start at `offset` in a mask that was `before`.

@@ -1,3 +1,4 @@
+// Lemmas and invariants for levels.stet. Nothing here is compiled.
 part of levels
 
 spec fn is_tally(above: Tally, waveform: [u16], low: u16) -> Bool {

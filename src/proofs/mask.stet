@@ -1,3 +1,4 @@
+// Lemmas and invariants for mask.stet. Nothing here is compiled.
 part of mask
 
 // Whether `used` has just those of the first `count` words that aren't zero.

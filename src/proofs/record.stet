@@ -1,3 +1,4 @@
+// Lemmas and invariants for record.stet. Nothing here is compiled.
 part of record
 
 pub proof fn sums_parts(parts: [Part]) {
@@ -37,13 +38,13 @@ proof fn takes_lowest_bit(start: Int, bits: u64) {
 }
 
 // An event that has every sample expands to just those.
-pub proof fn Event.expands_to(self, samples: [u16]) {
-  require @is_from(samples),
-    samples.size == @bands.size * @ticks,
-    @positions() == range_list(0, samples.size)
-  claim @expand() == samples
+pub proof fn expands_to(event: Event, samples: [u16]) {
+  require event.is_from(samples),
+    samples.size == event.bands.size * event.ticks,
+    event.positions() == range_list(0, samples.size)
+  claim event.expand() == samples
 
-  prove every at in @positions() {
-    any stretch in @stretches { covers(stretch, @ticks, at) }
+  prove every at in event.positions() {
+    any stretch in event.stretches { covers(stretch, event.ticks, at) }
   }
 }

@@ -1,3 +1,4 @@
+// Lemmas and invariants for runs.stet. Nothing here is compiled.
 part of runs
 
 pub proof fn holds_in_wider_range(

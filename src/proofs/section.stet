@@ -1,3 +1,4 @@
+// Lemmas and invariants for section.stet. Nothing here is compiled.
 part of section
 
 // Whether the mask has just the windows of the hits in the first `rows` scanned channels.
@@ -80,19 +81,7 @@ spec fn Section.has_measured(
     }
 }
 
-// A section's neighbors are measured by other sections too, which get the same bands.
-pub proof fn Section.agrees_with_levels(
-  self,
-  settings: Settings,
-  samples: [u16],
-  all_levels: [Level],
-) {
-  require @suits(settings), @is_measured(settings, samples)
-  require all_levels.size == settings.channels, are_levels(all_levels, 0, settings.ticks, samples)
-  claim @has_bands_of(settings, all_levels)
-}
-
-// So the channels that it scans are enough to say what's wanted in its own.
+// The channels that a section scans are enough to say what's wanted in its own.
 pub proof fn Section.sees_enough(
   self,
   settings: Settings,

@@ -1,3 +1,4 @@
+// Lemmas and invariants for quiet.stet. Nothing here is compiled.
 part of quiet
 
 proof fn surveys_are_apart(suppressor: Suppressor, source: Source, crosses_channels: Bool) {
@@ -181,11 +182,11 @@ proof fn reads_back(suppressor: Suppressor, number: u64, samples: [u16], loss: L
   require contents.is_in(bytes), contents.is_from(samples)
   require suppressor.accounts_for(samples, wanted, positions(contents.body), loss)
 
-  claim read(bytes).has_contents(contents) and read(bytes).is_from(samples)
+  claim contents.is_read_as(read(bytes)) and read(bytes).is_from(samples)
   claim suppressor.accounts_for(samples, wanted, read(bytes).positions(), read(bytes).loss)
 
   room = settings.budget - record.empty_size(settings.channels)
-  prove read(bytes).has_contents(contents)
+  prove contents.is_read_as(read(bytes))
   account.reading_accounts(
     suppressor.source(samples),
     settings.neighbors > 0,
