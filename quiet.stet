@@ -5,19 +5,17 @@
 
 pub module
 
-part src/proofs/suppressor
-
-import parallel
-import ./src/account
 import ./src/audit as auditing
-import ./src/bits { is_ascending }
-import ./src/budget { joined }
-import ./src/groups { runs_of, sample_count }
 import ./src/hits
 import ./src/levels
 import ./src/record
-import ./src/runs { holds, positions }
-import ./src/section { Section, Source, are_levels }
+import ./src/suppressor as suppressing { check_size }
+
+// src/suppressor.stet has the methods that make records, and the claims about them.
+pub type Suppressor = suppressing.Suppressor
+pub type BadSettings = suppressing.BadSettings
+pub type Output = suppressing.Output
+pub type WrongSize = suppressing.WrongSize
 
 pub type Audit = auditing.Audit
 pub type Band = hits.Band
@@ -50,197 +48,6 @@ pub data Settings {
   check_every: Period? = 1000,
 }
 
-// `budget_too_small` has the size of a record with no samples in it.
-pub type BadSettings = too_many_samples | budget_too_small(Size)
-
-BadSettings is Shown {
-  fn text(self) -> Text {
-    match self {
-      :too_many_samples => "channels times ticks can't be over {record.max_samples}"
-      :budget_too_small(least) => "this many channels need a budget of at least {least} bytes"
-    }
-  }
-}
-
-// The event didn't have `channels * ticks` samples.
-pub data WrongSize { expected: Size, found: Size }
-
-WrongSize is Shown {
-  fn text(self) -> Text {
-    "an event has {@expected} samples, but this one has {@found}"
-  }
-}
-
-// `record` is within the budget. `unsuppressed` is a second record, with every sample, which only a
-// check event has. The budget doesn't apply to it.
-pub data Output { record: List<u8>, unsuppressed: List<u8>? }
-
-// Suppresses a series of events that have the same shape, and reuses its working memory.
-pub type Suppressor {
-  pub readonly settings: Settings,
-  // Each channel's level in the last event, or in the one that it was calibrated with.
-  pub readonly levels: List<Level>,
-  is_calibrated: Bool = false,
-  events_until_check: Int = 0,
-  // Each section but the last has `width` channels.
-  width: Size,
-  sections: List<Section>,
-  // These have an item for each section. They're kept between events, since blocks that one thread
-  // allocates and another frees would pile up in the threads' heaps.
-  bodies: List<List<u8>>,
-  surveys: List<budget.Survey>,
-}
-  claim is_possible(@settings) and @levels.size == @settings.channels
-  claim are_tiles(@sections, @width, @settings)
-  claim @bodies.size == @sections.size and @surveys.size == @sections.size
-  claim @events_until_check >= 0
-  claim if @is_calibrated {
-    every part in @sections { part.has_bands_of(@settings, @levels) }
-  }
-
-spec fn is_possible(settings: Settings) -> Bool {
-  settings.channels * settings.ticks <= record.max_samples
-    and settings.budget >= record.empty_size(settings.channels)
-}
-
-// Whether each channel is written by just one section, which also scans its neighbors.
-spec fn are_tiles(sections: [Section], width: Int, settings: Settings) -> Bool {
-  width > 0
-    and (sections.size - 1) * width < settings.channels <= sections.size * width
-    and every index, part in sections {
-      part.first == index * width
-        and part.end == min((index + 1) * width, settings.channels)
-        and part.suits(settings)
-    }
-}
-
-pub fn Suppressor.new(settings: Settings) -> Suppressor fails BadSettings {
-  claim never panics
-  claim terminates
-  claim succeeds == is_possible(settings)
-  claim if succeeds {
-    identical(result.settings, settings)
-      and not result.is_calibrated
-      and result.events_until_check == 0
-  }
-
-  if settings.channels > record.max_samples / settings.ticks { fail :too_many_samples }
-  least = record.empty_size(settings.channels)
-  if settings.budget < least { fail :budget_too_small(least) }
-
-  Suppressor.with_sections_of(section.best_width(settings), settings)
-}
-
-// The width only changes how long an event takes.
-fn Suppressor.with_sections_of(width: Size, settings: Settings) -> Suppressor {
-  proved require width > 0, is_possible(settings)
-
-  count = settings.channels.ceil_div(width)
-  Suppressor {
-    settings,
-    levels: List.filled(settings.channels, levels.unknown),
-    width,
-    sections: List.filled_by(count, index => {
-      Section.new(settings, index * width, min((index + 1) * width, settings.channels))
-    }),
-    bodies: List.filled(count, List<u8>()),
-    surveys: List.filled(count, budget.Survey.new()),
-  }
-}
-
-// Returns the record of an event. `number` is only a label, which the record carries.
-pub fn Suppressor.suppress(edit self, number: u64, samples: [u16]) -> Output fails WrongSize {
-  // It only refuses an event of the wrong size, and then nothing changes.
-  claim never panics
-  claim terminates
-  claim fails == (samples.size != old @settings.channels * old @settings.ticks)
-  claim if fails { identical(self, old self) }
-
-  // The record is within its budget.
-  claim if succeeds { result.record.size <= old @settings.budget }
-
-  // It reads back. Each kept sample has its own value, channel and time, and is there once.
-  claim if succeeds {
-    event = read(result.record)
-    @describes(event, number) and event.is_from(samples) and is_ascending(event.positions())
-  }
-
-  // It has just the samples that the hits call for, less the weakest groups, and records the loss.
-  claim if succeeds {
-    event = read(result.record)
-    @accounts_for(samples, @wanted(samples), event.positions(), event.loss)
-  }
-
-  // An unsuppressed event comes back whole.
-  claim if succeeds and result.unsuppressed is some(whole) {
-    event = read(whole)
-    @describes(event, number)
-      and event.positions() == range_list(0, samples.size)
-      and event.expand() == samples
-  }
-
-  // After a check event, the next comes a whole period later.
-  claim if succeeds {
-    is_check = result.unsuppressed is not none
-    if @settings.check_every is some(period) {
-      is_check == (old @events_until_check == 0)
-        and @events_until_check == (if is_check { period } else { old @events_until_check }) - 1
-    } else {
-      not is_check
-    }
-  }
-
-  // The levels are the event's own, unless the suppressor has been calibrated.
-  claim identical(@settings, old @settings) and @is_calibrated == old @is_calibrated
-  claim if succeeds and not @is_calibrated { are_levels(@levels, 0, @settings.ticks, samples) }
-  claim if @is_calibrated { identical(@levels, old @levels) }
-
-  check_size(samples, @settings.channels * @settings.ticks)
-  @encode(samples)
-  proof stores_wanted(self, samples)
-  loss = @fit_budget(proof_only(samples))
-  proof budget.size_of_joined(@bodies)
-  proof runs.holds_in_wider_range(
-    joined(@bodies),
-    samples,
-    @settings.ticks,
-    0,
-    samples.size,
-    0,
-    samples.size,
-  )
-  bytes = @write(number, @bodies, loss)
-  proof reads_back(self, number, samples, loss, bytes)
-  Output {
-    record: bytes,
-    unsuppressed: if @count_event() { @write_whole(number, samples) } else { none },
-  }
-}
-
-// Measures the levels in an event that has few pulses or none, and uses them until the next call.
-// Without this, each event is measured by itself. That follows drift, but takes a pulse that fills
-// half of its waveform for the baseline, so calibrate if waveforms are short or busy.
-pub fn Suppressor.calibrate(edit self, samples: [u16]) fails WrongSize {
-  claim never panics
-  claim terminates
-  claim fails == (samples.size != old @settings.channels * old @settings.ticks)
-  claim if fails { identical(self, old self) }
-  claim identical(@settings, old @settings) and @events_until_check == old @events_until_check
-  claim if succeeds {
-    @is_calibrated and are_levels(@levels, 0, @settings.ticks, samples)
-  }
-
-  (settings, width) = (@settings, @width)
-  check_size(samples, settings.channels * settings.ticks)
-  edit sections = @sections[..]
-  edit all_levels = @levels[..]
-  parallel.each_index(sections.size, index => {
-    sections[index].calibrate(settings, samples, edit all_levels.chunk_up_to(index, width))
-  })
-
-  @is_calibrated = true
-}
-
 // Returns what a record holds. Its `expand` gives the waveforms back.
 pub fn read(bytes: [u8]) -> Event fails Damaged {
   claim never panics
@@ -262,172 +69,4 @@ pub fn audit(event: Event, samples: [u16]) -> Audit fails WrongSize {
 
   check_size(samples, event.channels() * event.ticks)
   auditing.compare(event, samples)
-}
-
-fn check_size(samples: [u16], expected: Size) fails WrongSize {
-  if samples.size != expected { fail WrongSize { expected, found: samples.size } }
-}
-
-// Sets each section's body to the runs of its wanted samples.
-fn Suppressor.encode(edit self, samples: [u16]) {
-  proved require samples.size == @settings.channels * @settings.ticks
-  claim never panics
-  claim if @is_calibrated {
-    identical(@levels, old @levels)
-  } else {
-    are_levels(@levels, 0, @settings.ticks, samples)
-  }
-
-  claim @has_encoded(samples)
-
-  (settings, width, is_calibrated) = (@settings, @width, @is_calibrated)
-  edit bodies = @bodies[..]
-  edit sections = @sections[..]
-  edit all_levels = @levels[..]
-  parallel.each_index(sections.size, index => {
-    invariant every done in 0..index {
-      sections[done].owns(bodies[done], settings.ticks, samples)
-        and sections[done].stores_wanted(bodies[done], settings, samples)
-    }
-
-    invariant if is_calibrated {
-      identical(all_levels, old @levels)
-        and every part in sections { part.has_bands_of(settings, old @levels) }
-    } else {
-      are_levels(all_levels[..min(index * width, all_levels.size)], 0, settings.ticks, samples)
-        and every part in sections[..index] { part.is_measured(settings, samples) }
-    }
-
-    edit own_levels = all_levels.chunk_up_to(index, width)
-    sections[index].suppress(settings, samples, is_calibrated, edit own_levels, edit bodies[index])
-  })
-}
-
-fn Suppressor.fit_budget(edit self, samples: ProofOnly<List<u16>>) -> Loss {
-  proved require @has_encoded(samples)
-  claim never panics
-  claim @bodies.sum(body => body.size) <= @settings.budget - record.empty_size(@settings.channels)
-  claim holds(joined(@bodies), samples, @settings.ticks, 0, samples.size)
-  claim @accounts_for(samples, positions(joined(old @bodies)), positions(joined(@bodies)), result)
-  claim every channel in result.channels { channel < @settings.channels }
-
-  proof joins_bodies(self, @bodies, samples, @sections.size)
-  proof budget.size_of_joined(@bodies)
-  room = @settings.budget - record.empty_size(@settings.channels)
-  if @bodies.sum(body => body.size) <= room { return Loss {} }
-
-  // With no neighbors, channels have nothing to do with each other.
-  crosses_channels = @settings.neighbors > 0
-  source: ProofOnly<Source> = proof_only(@source(samples))
-  @surveys.parallel_each((index, edit survey) => {
-    invariant every done in 0..index {
-      @sections[done].has_pieces(@surveys[done].pieces, @bodies[done], source)
-        and @surveys[done].crosses_channels == crosses_channels
-    }
-
-    survey.update(@sections[index].pieces(@settings, @bodies[index], source), crosses_channels)
-  })
-
-  proof surveys_are_apart(self, source, crosses_channels)
-  proof joins_pieces(self, source, @sections.size)
-  spec pieces = @surveys.flat_map(survey => survey.pieces)
-  loss = budget.trim(edit @bodies, @surveys, room, crosses_channels)
-  prove every choice: budget.Choice {
-    if choice.is_right(pieces, room, crosses_channels) and choice.is_recorded_by(loss) {
-      body = budget.kept_runs(choice.shares, choice.is_lost)
-      holds(body, samples, @settings.ticks, 0, samples.size)
-        and @accounts_for(samples, positions(runs_of(pieces)), positions(body), loss)
-    }
-  } by {
-    if choice.is_right(pieces, room, crosses_channels) and choice.is_recorded_by(loss) {
-      account.trimming_accounts(
-        source, @settings.channels, pieces, choice, crosses_channels, room, loss,
-      )
-    }
-  }
-
-  loss
-}
-
-fn Suppressor.write(self, number: u64, bodies: [List<u8>], loss: Loss) -> List<u8> {
-  proved require bodies.size == @sections.size, joined(bodies).size < 1 << 40
-  proved require every part in @sections { part.has_bands_of(@settings, @levels) }
-  proved require every channel in loss.channels { channel < @settings.channels }
-  claim never panics
-  claim result.size == record.empty_size(@settings.channels) + joined(bodies).size
-  claim @contents(number, bodies, loss).is_in(result)
-
-  parts = List.filled_by(bodies.size, index => {
-    record.Part { bands: @sections[index].own_bands(), body: bodies[index] }
-  })
-
-  proof joins_parts(self, bodies, parts)
-  record.write(number, @settings.ticks, parts, loss)
-}
-
-// Returns whether this event is a check event. It goes by a count and not by the event's number,
-// since a trigger might never pass on the numbers that would be chosen.
-fn Suppressor.count_event(edit self) -> Bool {
-  period = @settings.check_every else return false
-  is_due = @events_until_check == 0
-  @events_until_check = (if is_due { period } else { @events_until_check }) - 1
-  is_due
-}
-
-fn Suppressor.write_whole(self, number: u64, samples: [u16]) -> List<u8> {
-  proved require samples.size == @settings.channels * @settings.ticks
-  proved require every part in @sections { part.has_bands_of(@settings, @levels) }
-  claim never panics
-  claim @describes(read(result), number) and read(result).positions() == range_list(0, samples.size)
-  claim read(result).expand() == samples
-
-  bodies = parallel.map(@sections, part => part.encode_whole(@settings.ticks, samples))
-  proof joins_bodies(self, bodies, samples, bodies.size)
-  proof covers_event(self, bodies)
-  bytes = @write(number, bodies, Loss {})
-  prove @contents(number, bodies, Loss {}).is_from(samples)
-  proof record.expands_to(read(bytes), samples)
-  bytes
-}
-
-// The bands of the suppressor's levels.
-spec fn Suppressor.bands(self) -> List<Band> {
-  @levels.map(level => section.band_of(@settings, level))
-}
-
-spec fn Suppressor.source(self, samples: [u16]) -> Source {
-  Source { samples, ticks: @settings.ticks, bands: @bands(), polarity: @settings.polarity }
-}
-
-// Whether each section's body has the runs of just its wanted samples.
-spec fn Suppressor.has_encoded(self, samples: [u16]) -> Bool {
-  samples.size == @settings.channels * @settings.ticks and every index, part in @sections {
-    part.has_bands_of(@settings, @levels)
-      and part.owns(@bodies[index], @settings.ticks, samples)
-      and part.stores_wanted(@bodies[index], @settings, samples)
-  }
-}
-
-spec fn Suppressor.contents(self, number: u64, bodies: [List<u8>], loss: Loss) -> record.Contents {
-  record.Contents { number, ticks: @settings.ticks, bands: @bands(), loss, body: joined(bodies) }
-}
-
-spec fn Suppressor.accounts_for(
-  self,
-  samples: [u16],
-  wanted: [Int],
-  kept: [Int],
-  loss: Loss,
-) -> Bool {
-  room = @settings.budget - record.empty_size(@settings.channels)
-  account.accounts_for(@source(samples), @settings.neighbors > 0, room, wanted, kept, loss)
-}
-
-// The positions in the event that are in the window of a hit, in order.
-spec fn Suppressor.wanted(self, samples: [u16]) -> List<Int> {
-  range_list(0, samples.size).filter(at => section.is_wanted(at, @settings, samples, @bands()))
-}
-
-spec fn Suppressor.describes(self, event: Event, number: u64) -> Bool {
-  event.number == number and event.ticks == @settings.ticks and event.bands == @bands()
 }

@@ -14,7 +14,7 @@ fn record_of(settings: Settings, samples: [u16]) -> List<u8> {
   var suppressor = Suppressor.new(settings)
   output = suppressor.suppress(1, samples)
   for width in [1, 3] {
-    var divided = Suppressor.with_sections_of(width, settings)
+    var divided = suppressing.with_sections_of(width, settings)
     expect divided.suppress(1, samples) == output and divided.levels == suppressor.levels
   }
 
@@ -163,7 +163,7 @@ test "a series of events matches the plain version, byte for byte" (seed: Int) {
 test "so does an event that it was calibrated with, in sections of any width" (seed: Int) {
   var rng = random.new(seed)
   settings = random_settings(edit rng)
-  var suppressor = Suppressor.with_sections_of(rng.between(1, settings.channels), settings)
+  var suppressor = suppressing.with_sections_of(rng.between(1, settings.channels), settings)
   samples = random_event(settings, edit rng)
   suppressor.calibrate(samples)
   _ = suppressor.suppress(1, random_event(settings, edit rng))
@@ -181,7 +181,7 @@ test "any series of calls matches the plain version, in sections of any width" (
   period = rng.between(1, 3)
   settings = Settings { ..shape, ticks, budget, check_every: period }
 
-  var suppressor = Suppressor.with_sections_of(rng.between(1, settings.channels), settings)
+  var suppressor = suppressing.with_sections_of(rng.between(1, settings.channels), settings)
   var calibration: List<u16>? = none, measured = List<u16>(), accepted = 0
   for _ in 0..8 {
     (number, samples) = (rng.next(), random_event(settings, edit rng))

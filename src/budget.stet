@@ -33,7 +33,7 @@ type Member { channel: u32, group: u32, byte_size: Size }
 
 pub fn Survey.new() -> Survey { Survey {} }
 
-pub fn Survey.update(edit self, pieces: [Piece], crosses_channels: Bool) {
+internal fn Survey.update(edit self, pieces: [Piece], crosses_channels: Bool) {
   proved require groups.are_in_order(pieces), sample_count(pieces) < 1 << 32
   claim never panics
   claim identical(@pieces, pieces) and @crosses_channels == crosses_channels
@@ -108,7 +108,7 @@ fn empty_groups(labels: [Size]) -> List<Group> {
 
 // Drops the weakest groups' runs from the sections' bodies until they fit in `room` between them,
 // and returns what was lost. There's a survey of each body.
-pub fn trim(
+internal fn trim(
   edit bodies: [List<u8>],
   surveys: [Survey],
   room: Size,

@@ -22,7 +22,7 @@ fn build_shuffles() -> [[u16; 8]; 256] {
 
 // Returns the samples whose bits are set, and then 64 items of no meaning, so that the last of them
 // can be stored and loaded as whole vectors.
-pub simd fn compact(samples: [u16], marks: [Word]) -> List<u16> {
+internal simd fn compact(samples: [u16], marks: [Word]) -> List<u16> {
   proved require every word in marks { word.start < samples.size }
   proved require marked(marks).size < 1 << 48
   claim never panics

@@ -16,7 +16,7 @@ pub data Piece {
 // Returns the number of each piece's group. Pieces in adjacent channels are in the same group if
 // they share a tick. The pieces have to be in order of position, and groups are numbered from 0 in
 // the order of their first pieces.
-pub fn label(pieces: [Piece]) -> List<Size> {
+internal fn label(pieces: [Piece]) -> List<Size> {
   proved require are_in_order(pieces)
   claim never panics
   claim result.size == pieces.size and are_labels(result)
@@ -72,7 +72,7 @@ pub inline fn Search.has_more(self, above: [Piece], below: [Piece]) -> Bool {
 }
 
 // Returns whether the two current pieces touch, and moves on without passing any others that do.
-pub inline fn Search.step(edit self, above: [Piece], below: [Piece]) -> Bool {
+internal inline fn Search.step(edit self, above: [Piece], below: [Piece]) -> Bool {
   proved require are_in_order(above), are_in_order(below), @upper < above.size, @lower < below.size
   claim never panics
   claim result == above[old @upper].touches(below[old @lower])
@@ -107,7 +107,7 @@ pub fn Forest.new(count: Size) -> Forest {
   Forest { parents: List.filled_by(count, index => index) }
 }
 
-pub inline fn Forest.join(edit self, one: Size, other: Size) {
+internal inline fn Forest.join(edit self, one: Size, other: Size) {
   proved require one < @size(), other < @size()
   claim never panics
   claim @size() == (old self).size() and @root(one) == @root(other)

@@ -15,7 +15,7 @@ pub data Trigger { polarity: Polarity, lead_in: Size, tail: Size }
 
 // Marks the window around each hit in some adjacent channels, which are one for each band, from
 // `first` on. The mask has a bit for each of `samples`.
-pub simd fn mark(
+internal simd fn mark(
   samples: [u16],
   ticks: Size,
   first: Size,
@@ -235,7 +235,12 @@ inline fn hits_from(waveform: [u16], at: Size, low: u16, span: u16) -> u64 {
 }
 
 // Returns the sum of the hits' distances from the baseline, in the first `length` samples.
-pub inline fn strength(samples: [u16; 64], length: Size, band: Band, polarity: Polarity) -> Size {
+internal inline fn strength(
+  samples: [u16; 64],
+  length: Size,
+  band: Band,
+  polarity: Polarity,
+) -> Size {
   proved require length <= 64
   claim result == samples[..length].sum(sample => strength_of(sample, band, polarity))
   claim result <= 65_535 * length

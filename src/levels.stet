@@ -35,7 +35,7 @@ const max_tallied_noise = 3.8
 
 // Sets the levels of some adjacent channels. Their old levels only change how long this takes, and
 // `tallies` is scratch space.
-pub simd fn update(
+internal simd fn update(
   waveforms: [u16],
   ticks: u32,
   edit levels: [Level],

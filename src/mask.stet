@@ -16,7 +16,7 @@ pub data Word { start: Size, bits: u64 }
 
 const all_ones = u64.max_value()
 
-pub fn Mask.new(size: Size) -> Mask {
+internal fn Mask.new(size: Size) -> Mask {
   proved require size < 1 << 32
   claim result.size == size and every at in 0..size { not result.has(at) }
 
@@ -25,7 +25,7 @@ pub fn Mask.new(size: Size) -> Mask {
 }
 
 // Sets the bits `start..end`.
-pub inline fn Mask.set(edit self, start: Size, end: Size) {
+internal inline fn Mask.set(edit self, start: Size, end: Size) {
   proved require end <= @size
   claim never panics
   claim every at in 0..@size { @has(at) == (start <= at < end or (old self).has(at)) }
@@ -45,7 +45,7 @@ pub inline fn Mask.set(edit self, start: Size, end: Size) {
 }
 
 // Clears every bit outside `start..end`.
-pub fn Mask.keep_only(edit self, start: Size, end: Size) {
+internal fn Mask.keep_only(edit self, start: Size, end: Size) {
   proved require start <= end <= @size
   claim every at in 0..@size { @has(at) == (start <= at < end and (old self).has(at)) }
 
@@ -67,7 +67,7 @@ fn clear_outside(edit words: [u64], start: Size, end: Size) {
 
 // Copies each bit to the `reach` channels on either side, where a channel has `ticks` samples. Each
 // pass doubles the distance covered.
-pub simd fn Mask.spread(edit self, ticks: Size, reach: Size) {
+internal simd fn Mask.spread(edit self, ticks: Size, reach: Size) {
   proved require 0 < ticks <= @size, @size % ticks == 0
   claim never panics
   claim every at in 0..@size { @has(at) == (old self).has_near(at, ticks, reach) }
@@ -216,7 +216,7 @@ pub simd fn Mask.used_words(self) -> List<Word> {
 }
 
 // Returns the start and then the end of each stretch of set bits, in order.
-pub simd fn edges(used: [Word]) -> List<Int> {
+internal simd fn edges(used: [Word]) -> List<Int> {
   proved require are_in_order(used)
   claim result.size % 2 == 0 and spanned(result) == marked(used)
   claim result.size <= 65 * used.size

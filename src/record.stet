@@ -86,7 +86,7 @@ pub fn empty_size(channels: Extent) -> Size {
 // The bands and the runs of some adjacent channels.
 pub data Part { bands: [Band], body: [u8] }
 
-pub simd fn write(number: u64, ticks: Extent, parts: [Part], loss: Loss) -> List<u8> {
+internal simd fn write(number: u64, ticks: Extent, parts: [Part], loss: Loss) -> List<u8> {
   spec bands = parts.flat_map(part => part.bands)
   spec body = parts.flat_map(part => part.body)
   proved require 1 <= bands.size <= max_samples / ticks, body.size < 1 << 40

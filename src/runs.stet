@@ -41,7 +41,7 @@ const is_bytes: [u16; 4] = [0, 0, 0xffff, 0]
 const is_words: [u16; 4] = [0, 0, 0, 0xffff]
 
 // Returns how much room `write` needs for some stretches, which have `samples` between them.
-pub fn room_for(stretches: Size, samples: Size) -> Size {
+internal fn room_for(stretches: Size, samples: Size) -> Size {
   proved require stretches < 1 << 48, samples < 1 << 48
   claim never panics
   claim result == 2 * samples + 7 * (stretches + samples / 64) + max_size
@@ -51,7 +51,7 @@ pub fn room_for(stretches: Size, samples: Size) -> Size {
 
 // Writes the runs for the first `count` of `samples` at the start of `out`, and returns their size.
 // It may overwrite the bytes after them. It's faster if `samples` goes on for 64 more.
-pub inline fn write(samples: [u16], count: Size, position: Size, edit out: [u8]) -> Size {
+internal inline fn write(samples: [u16], count: Size, position: Size, edit out: [u8]) -> Size {
   require count <= samples.size, position + count < 1 << 32
   proved require most_bytes(count) + max_size <= out.size
   claim never panics
@@ -148,7 +148,16 @@ inline fn write_run(
   for k in 0..32 { bytes[k] = offsets[2 * k] | (offsets[2 * k + 1] <<% 8) }
 
   var pairs = [u16(0); 32]
-  for k in 0..32 { pairs[k] = (bytes[k] | (bytes[k] >> 4)) & 0xff }
+  for k in 0..32 {
+    // Two offsets of up to 15 share a byte.
+    invariant if width <= 1 {
+      every j in 0..k { pairs[j] == offsets[2 * j] + 16 * offsets[2 * j + 1] }
+    }
+
+    proof if width <= 1 { packs_nibbles(offsets[2 * k], offsets[2 * k + 1], bytes[k]) }
+    pairs[k] = (bytes[k] | (bytes[k] >> 4)) & 0xff
+  }
+
   for k in 0..32 {
     nibbles[k] = pairs[2 * k % 32] | (pairs[(2 * k + 1) % 32] <<% 8)
   }

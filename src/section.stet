@@ -58,7 +58,7 @@ pub fn Section.new(settings: Settings, first: Size, end: Size) -> Section {
 
 // Measures each channel's level, and sets its band. Here and below, `samples` is the whole event,
 // and `own_levels` are those of the channels that the section writes.
-pub simd fn Section.calibrate(
+internal simd fn Section.calibrate(
   edit self,
   settings: Settings,
   samples: [u16],
@@ -130,7 +130,7 @@ fn threshold_for(settings: Settings, noise: F64) -> u16 {
 }
 
 // Sets `body` to the runs of the section's marked samples.
-pub fn Section.suppress(
+internal fn Section.suppress(
   edit self,
   settings: Settings,
   samples: [u16],
@@ -292,7 +292,7 @@ simd fn Section.encode(self, ticks: record.Extent, samples: [u16], marks: [Word]
 }
 
 // Returns the runs of all of the section's samples.
-pub simd fn Section.encode_whole(self, ticks: record.Extent, samples: [u16]) -> List<u8> {
+internal simd fn Section.encode_whole(self, ticks: record.Extent, samples: [u16]) -> List<u8> {
   proved require @can_scan(ticks, samples)
   claim never panics
   claim @owns(result, ticks, samples)
@@ -333,7 +333,7 @@ pub fn Section.own_bands(self) -> [Band] {
 
 // Returns the stretches in the runs that `suppress` made. Only an event that's over its budget
 // needs them, so they're read back instead of being kept.
-pub simd fn Section.pieces(
+internal simd fn Section.pieces(
   self,
   settings: Settings,
   body: [u8],

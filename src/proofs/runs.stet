@@ -90,3 +90,8 @@ pub proof fn holds_first(body: [u8], event: [u16], ticks: Int, from: Int, to: In
   claim run.size <= header_size + 2 * length_of(run)
   claim holds(run, event, ticks, start, end) and positions(run) == range_list(start, end)
 }
+
+proof fn packs_nibbles(low: u16, high: u16, both: u16) {
+  require low < 16, high < 16, both == low | (high <<% 8)
+  claim (both | (both >> 4)) & 0xff == low + 16 * high by bits
+}

@@ -1,5 +1,5 @@
-// Lemmas and invariants for quiet.stet. Nothing here is compiled.
-part of quiet
+// Lemmas and invariants for suppressor.stet. Nothing here is compiled.
+part of suppressor
 
 proof fn surveys_are_apart(suppressor: Suppressor, source: Source, crosses_channels: Bool) {
   spec (sections, surveys) = (suppressor.sections, suppressor.surveys)
@@ -179,6 +179,7 @@ proof fn reads_back(suppressor: Suppressor, number: u64, samples: [u16], loss: L
   spec contents = suppressor.contents(number, suppressor.bodies, loss)
   spec wanted = suppressor.wanted(samples)
 
+  require max(bytes.size, samples.size) <= Size.max_items()
   require contents.is_in(bytes), contents.is_from(samples)
   require suppressor.accounts_for(samples, wanted, positions(contents.body), loss)
 
