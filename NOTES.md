@@ -23,6 +23,7 @@
 6. An unsuppressed event comes back whole.
 7. A damaged record is refused, and never crashes its reader.
 8. A record is the same however many cores made it.
+9. No settings or samples make the package panic or hang.
 
 ## Other rules
 - With `neighbors: 0`, channels are independent, so a group never crosses from one to another.

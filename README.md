@@ -75,22 +75,45 @@ A suppressor keeps about 20 bytes for each channel, and room for the most runs a
 range of channels has had, before any were dropped.
 
 ## What's proved
-- The only event that `suppress` refuses is one of the wrong size.
-- No bytes can make `read` panic or loop forever, and no event can make `expand` panic, short of
-  running out of memory.
-- An event that `read` returns has no sample twice, and none outside its shape.
-- `expand` puts each sample at its channel and tick, if the event has fewer than 12,582,912 samples.
-  Larger events are expanded on all cores, and their placing is only tested.
+These hold for every event and all settings, with or without calibration. The main claims are on
+`suppress`, in src/suppressor.stet, and go from your samples to the event that `read` returns.
+
+- **Kept samples are exact.** `read` accepts every record that `suppress` makes. Each sample in it
+  has its own value, channel and time, and none is stored twice.
+- **The right ones are kept.** They're just the hits with their lead-ins, tails and neighbors, going
+  by the baselines and thresholds in the record, less those that were lost.
+- **A record is within its budget.**
+- **The weakest groups go first.** A group is just the windows that overlap or touch, and is kept or
+  lost whole. No lost group is stronger than a kept one, and the strongest lost one wouldn't have
+  fit as well.
+- **The loss is what was dropped:** its groups, samples, strength, strongest group and channels.
+- **A check event comes back whole.** The first event is one, and then one in every `check_every`.
+- **Levels.** A baseline is the median of its channel, in the event or in the last calibration. The
+  noise follows its formula from the same samples, and the threshold follows from the noise.
+- **`expand`** puts each kept sample at its channel and tick, and the baseline everywhere else, in
+  an event of any size.
+- **`audit`** reports a wrong sample if, and only if, there is one.
+- **Refusals.** `suppress`, `calibrate` and `audit` refuse only an event of the wrong size, and a
+  refused call changes nothing. `Suppressor.new` refuses only a shape that's too large, or a budget
+  that an empty record wouldn't fit.
+- **Damage.** A record with a wrong checksum is refused, as is a good one with any one byte changed.
+  No event that `read` returns has a sample twice, or one outside its shape.
+- **No crashes.** `Suppressor.new`, `suppress`, `calibrate`, `read`, `expand` and `audit` always end,
+  and never panic, whatever they're given.
+
+The proofs take it that memory doesn't run out, that std keeps its claims, and that a parallel loop
+gives what a plain one would. They're about the source, and not the vector instructions that it's
+compiled to. They say nothing about time or memory. No rule rests on a check at run time.
 
 ## What's only tested
-- That the right samples are kept, and come back with their exact values, channels and times.
-  Records are compared byte for byte with those of a plain version (test/plain.stet), on generated
-  events and on ones of up to 12.7 million samples.
-- That a record is within its budget, the weakest groups go first, and the loss is counted. One step
-  of that is proved: among the groups that are nearest the cutoff, no lost one is stronger than a
-  kept one, and the strongest lost one wouldn't have fit in the room that's left for them.
-- That `read` accepts good records and refuses damaged ones.
-- Check events, audits and calibration.
-
-The vector code that makes a record isn't proved free of panics. Its indexes and sums are checked at
-run time where the compiler can't show that they're safe.
+- **That a record is the same on any number of cores.** test/core_counts.stet compares records,
+  levels, expansions and audits on all of the machine's cores and on fewer, down to one.
+- **The exact bytes of a record,** such as that each run is as narrow as it can be, and so how much
+  fits in a budget. Records are compared with those of a plain version (test/plain.stet), on
+  generated series of events and calibrations in sections of any width, and through the built
+  package on events of up to 12.7 million samples.
+- That of two equally strong groups, the later goes first.
+- That the noise formula measures Gaussian noise well.
+- That `read` refuses other damage, such as a record that's cut short, and which reason it gives.
+  That `loss.channels` is in order.
+- An audit's counts and its `largest_left_out`, and the limit on an unsuppressed record's size.
