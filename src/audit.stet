@@ -57,6 +57,7 @@ fn compare_channels(event: Event, samples: [u16], first: Size, end: Size) -> Aud
     (waveform, band) = (samples.chunk(channel, event.ticks), event.bands[channel])
     var tick = 0
     while stretches.get(next) is some(stretch) and stretch.channel == channel {
+      // The stretches that are left start no earlier than `tick`.
       invariant every later in stretches[next..] {
         later.channel > channel or (later.channel == channel and later.tick >= tick)
       }

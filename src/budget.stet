@@ -385,8 +385,6 @@ fn count_loss(totals: [Group], is_lost: [Bool]) -> Loss {
   for number, group in totals {
     invariant is_count_of(loss, totals[..number], is_lost) and loss.groups <= number
 
-    prove lost_total(totals[..number + 1], is_lost, :strength)
-      <= lost_total(totals, is_lost, :strength)
     share = Int(is_lost[number])  // Multiplying is quicker than a branch that goes either way.
     loss.groups += u32(share)
     loss.samples += u32(share * group.samples)

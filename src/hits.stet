@@ -132,7 +132,6 @@ inline fn mark_block(
 
   var edges = found ^ (found <<% 1)
   spec var next = 0
-  proof has_edges(found)
   while edges != 0 {
     invariant 0 <= next <= 64 and task.has_reached(at + next, marks, done)
     invariant are_edges_from(next, found, edges)

@@ -70,7 +70,6 @@ internal inline fn write(samples: [u16], count: Size, position: Size, edit out: 
     spec done = min(at, count)
 
     invariant size <= most_bytes(done)
-    invariant is_whole(out[..size])
     invariant every event: List<u16> {
       every ticks: Size {
         if is_stretch_of(event, ticks, position, samples[..count]) {
@@ -93,7 +92,6 @@ internal inline fn write(samples: [u16], count: Size, position: Size, edit out: 
     size += write_run(block, length, u32(position + at), edit out[size..size + max_size])
     spec run = out[before.size..size]
     prove at % 64 == 0
-    prove out[..size] == before + run
     proof positions_join(before, run)
     prove positions(run) == range_list(position + at, position + at + length)
     prove every event: List<u16> {
@@ -121,27 +119,15 @@ inline fn write_run(
   edit out: [u8],
 ) -> Size {
   require out.size == max_size
+  claim never panics
   claim result <= header_size + 2 * length
   claim is_run(out[..result])
   claim position_of(out[..result]) == position and length_of(out[..result]) == length
   claim every k in 0..length { sample_of(out[..result], k) == block[k] }
 
-  // The unused lanes are set to what can't widen the range.
-  used = u16(length)
-  var lows = [u16(0); max_length], highs = [u16(0); max_length]
-  for k in 0..max_length {
-    lows[k] = if u16(k) < used { block[k] } else { 65_535 }
-  }
-
-  for k in 0..max_length {
-    highs[k] = if u16(k) < used { block[k] } else { 0 }
-  }
-
-  var least = u16(65_535), most = u16(0)
-  for k in 0..max_length { least = min(least, lows[k]) }
-  for k in 0..max_length { most = max(most, highs[k]) }
+  var highs = [u16(0); max_length]
+  (least, most) = extremes(block, length, edit highs)
   width = width_for(most - least)
-  prove every k in 0..length { least <= block[k] <= most }
 
   var offsets = [u16(0); max_length], bytes = [u16(0); 32], nibbles = [u16(0); 32]
   for k in 0..max_length { offsets[k] = highs[k].saturating_sub(least) }
@@ -205,6 +191,7 @@ inline fn write_run(
     out.store_le16(header_size + 64 + 2 * k, offsets[32 + k])
   }
 
+  // Whatever the width, the payload now has each offset where the format puts it.
   prove if width == 1 {
     every k in 0..32 { out[header_size + k] == pairs[k] }
   } by {
@@ -234,6 +221,38 @@ inline fn write_run(
   }
 
   header_size + payload_size(width, length)
+}
+
+// Returns the least and the greatest of the first `length` samples. `highs` gets those samples, and
+// then zeros.
+inline fn extremes(
+  block: [u16; max_length],
+  length: Length,
+  edit highs: [u16; max_length],
+) -> (u16, u16) {
+  claim result.0 <= result.1 and every k in 0..length { result.0 <= block[k] <= result.1 }
+  claim every k in 0..max_length {
+    highs[k] == if k < length { block[k] } else { 0 }
+  }
+
+  // The unused lanes are set to what can't widen the range.
+  used = u16(length)
+  var lows = [u16(0); max_length]
+  for k in 0..max_length {
+    lows[k] = if u16(k) < used { block[k] } else { 65_535 }
+  }
+
+  for k in 0..max_length {
+    highs[k] = if u16(k) < used { block[k] } else { 0 }
+  }
+
+  var least = u16(65_535), most = u16(0)
+  for k in 0..max_length { least = min(least, lows[k]) }
+  for k in 0..max_length { most = max(most, highs[k]) }
+
+  // The first lane is always used, so the range isn't negative.
+  prove least <= block[0] <= most
+  (least, most)
 }
 
 // A run that has been read. Its samples are the first `length` of `samples`.

@@ -112,6 +112,8 @@ inline fn Section.measure_batch(
 }
 
 pub fn band_of(settings: Settings, level: Level) -> Band {
+  claim never panics
+  claim terminates
   claim result.baseline == level.baseline
     and result.threshold == threshold_for(settings, level.noise)
 

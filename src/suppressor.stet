@@ -229,6 +229,8 @@ fn Suppressor.encode(edit self, samples: [u16]) {
   edit sections = @sections[..]
   edit all_levels = @levels[..]
   parallel.each_index(sections.size, index => {
+    // No pass changes which channels a section has.
+    invariant are_tiles(sections, width, settings)
     invariant every done in 0..index {
       sections[done].owns(bodies[done], settings.ticks, samples)
         and sections[done].stores_wanted(bodies[done], settings, samples)
@@ -245,6 +247,11 @@ fn Suppressor.encode(edit self, samples: [u16]) {
     edit own_levels = all_levels.chunk_up_to(index, width)
     sections[index].suppress(settings, samples, is_calibrated, edit own_levels, edit bodies[index])
   })
+
+  // A section's neighbors were measured by other sections too, which got the same bands.
+  prove every part in sections { part.has_bands_of(settings, all_levels) } by {
+    if not is_calibrated { part.agrees_with_levels(settings, samples, all_levels) }
+  }
 }
 
 fn Suppressor.fit_budget(edit self, samples: ProofOnly<List<u16>>) -> Loss {
@@ -325,7 +332,12 @@ fn Suppressor.write_whole(self, number: u64, samples: [u16]) -> List<u8> {
   claim @describes(read(result), number) and read(result).positions() == range_list(0, samples.size)
   claim read(result).expand() == samples
 
-  bodies = parallel.map(@sections, part => part.encode_whole(@settings.ticks, samples))
+  // With `parallel.map`, an importer's claims about `suppress` can't be proved.
+  prove every part in @sections { part.can_scan(@settings.ticks, samples) }
+  bodies = parallel.filled_by(@sections.size, index => {
+    @sections[index].encode_whole(@settings.ticks, samples)
+  })
+
   proof joins_bodies(self, bodies, samples, bodies.size)
   proof covers_event(self, bodies)
   bytes = @write(number, bodies, Loss {})

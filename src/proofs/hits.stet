@@ -62,10 +62,6 @@ spec fn are_edges_from(next: Int, found: u64, edges: u64) -> Bool {
   }
 }
 
-proof fn has_edges(found: u64) {
-  claim are_edges_from(0, found, found ^ (found <<% 1)) by bits
-}
-
 proof fn passes_stretch(
   next: Int,
   found: u64,

@@ -33,7 +33,6 @@ proof fn takes_lowest_bit(start: Int, bits: u64) {
   spec (first, rest) = (bits.trailing_zeros(), bits & (bits -% 1))
   claim set_bits(start, bits, 64) == [start + first] + set_bits(start, rest, 64)
 
-  prove bits != 0
   first_bit_is_listed_first(start, bits, rest, first, 64)
 }
 

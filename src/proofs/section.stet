@@ -81,6 +81,18 @@ spec fn Section.has_measured(
     }
 }
 
+// A band depends only on its channel's waveform, whichever section measured it.
+pub proof fn Section.agrees_with_levels(
+  self,
+  settings: Settings,
+  samples: [u16],
+  all_levels: [Level],
+) {
+  require @suits(settings), @is_measured(settings, samples)
+  require all_levels.size == settings.channels, are_levels(all_levels, 0, settings.ticks, samples)
+  claim @has_bands_of(settings, all_levels)
+}
+
 // The channels that a section scans are enough to say what's wanted in its own.
 pub proof fn Section.sees_enough(
   self,
