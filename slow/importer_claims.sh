@@ -15,18 +15,30 @@ cd "$work/user"
 rm -f src/main.tests
 stet add "$package" lab/quiet
 cat > src/main.stet <<'END'
-import lab/quiet { Settings, Suppressor }
+import lab/quiet { Audit, Settings, Suppressor }
+
+// This makes each of the package's calls.
+fn check(settings: Settings, pedestals: [u16], samples: [u16]) -> Audit {
+  claim never panics
+  claim terminates
+
+  var suppressor = Suppressor.new(settings)
+  suppressor.calibrate(pedestals)
+  event = quiet.read(record_of(edit suppressor, samples))
+  quiet.audit(event, event.expand())
+}
 
 fn record_of(edit suppressor: Suppressor, samples: [u16]) -> List<u8> {
   claim never panics
   claim terminates
+  claim if succeeds { result.size <= old suppressor.settings.budget }
 
   suppressor.suppress(1, samples).record
 }
 
 fn main() {
-  var suppressor = Suppressor.new(Settings { channels: 1, ticks: 4, budget: 100 })
-  Console.print("{record_of(edit suppressor, [5, 5, 90, 5]).size}")
+  settings = Settings { channels: 1, ticks: 4, budget: 100 }
+  Console.print("{check(settings, [5, 5, 5, 5], [5, 5, 90, 5]).wrong}")
 }
 END
 
