@@ -105,9 +105,10 @@ The proofs take it that memory doesn't run out, that std keeps its claims, and t
 gives what a plain one would. They're about the source, and not the vector instructions that it's
 compiled to. They say nothing about time or memory. No rule rests on a check at run time.
 
-A program that imports the package needn't prove any of this again. If one of its own claims rests
-on the budget, that part is proved again there, which takes about a minute. Its own `never panics`
-or `terminates` on a function that calls `suppress` isn't proved yet.
+A program that imports the package needn't prove any of this again. Its own claims can rest on the
+budget, or say `never panics` and `terminates` of a function that calls the package. That part is
+then proved again there, which takes about a minute. slow/importer_claims.sh tries it, so run that
+after changing a proof.
 
 ## What's only tested
 - **That a record is the same on any number of cores.** test/core_counts.stet compares records,

@@ -166,7 +166,7 @@ inline fn add_eight(edit words: [u64], from: Size, shift: masks.Lane64, to: Size
 
 // Returns the words that have any bit set, in order. Most have none.
 pub simd fn Mask.used_words(self) -> List<Word> {
-  claim are_in_order(result) and every word in result { word.start < @size + 4096 }
+  claim are_in_order(result) and every word in result { word.start < @size }
   claim is_ascending(marked(result))
   claim every at in marked(result) { @has(at) }
   claim every at in 0..@size {

@@ -243,6 +243,8 @@ simd fn Section.encode(self, ticks: record.Extent, samples: [u16], marks: [Word]
     end = edges[2 * index + 1]
     spec after = spanned(edges[..2 * index + 2]).size
     proof mask.spanned_starts_with(edges, 2 * index + 2)
+    prove all[taken..after] == range_list(at, end)
+    prove if at < end { all[taken] == at and all[after - 1] == end - 1 }
     while at < end {
       invariant taken <= after <= all.size and all[taken..after] == range_list(at, end)
       invariant size <= 2 * taken + 7 * (index + Int(at >= end) + reached / ticks + taken / 64)
@@ -250,6 +252,12 @@ simd fn Section.encode(self, ticks: record.Extent, samples: [u16], marks: [Word]
       invariant reached == if taken == 0 { @first * ticks - origin } else { all[taken - 1] + 1 }
       invariant holds(out[..size], samples, ticks, @first * ticks, origin + reached)
       invariant positions(out[..size]) == all[..taken].map(mark => start + mark)
+
+      // The others imply this, but an importer's proof of `never panics` can't find that out.
+      invariant if at < end {
+        0 <= origin + at and origin + end <= samples.size and taken + end - at <= gathered.size
+      }
+
       decreases end - at
 
       // Marks can carry on from the end of one channel into the next, but a run can't.

@@ -50,6 +50,10 @@ proof fn marked_is(words: [Word]) {
 proof fn lists_used_words(used: [Word], mask: Mask) {
   require are_used_words(used, mask.words, mask.words.size / 64 * 64)
   claim is_ascending(marked(used))
+  claim every word in used { word.start < mask.size } by {
+    prove is_set(mask.words, word.start + word.bits.trailing_zeros())
+  }
+
   claim every at in marked(used) { mask.has(at) }
   claim every at in 0..mask.size {
     if mask.has(at) { marked(used).has(at) }
