@@ -85,7 +85,7 @@ These hold for every event and all settings, with or without calibration. The ma
 - **A record is within its budget.**
 - **The weakest groups go first.** A group is just the windows that overlap or touch, and is kept or
   lost whole. No lost group is stronger than a kept one, and the strongest lost one wouldn't have
-  fit as well.
+  fit as well. That last part is proved of the step that trims the runs, at their real sizes.
 - **The loss is what was dropped:** its groups, samples, strength, strongest group and channels.
 - **A check event comes back whole.** The first event is one, and then one in every `check_every`.
 - **Levels.** A baseline is the median of its channel, in the event or in the last calibration. The

@@ -84,3 +84,22 @@ pub spec fn accounts_for(
     and is_no_pulse_cut(source.ticks, crosses_channels, wanted, kept)
     and did_weakest_go(source, crosses_channels, room, wanted, kept, loss)
 }
+
+// Whether `kept` is all of `body`, or just as much of it as fits when the weakest groups go first.
+// This goes by the runs' real sizes. `did_weakest_go` only sees positions, so it would accept a
+// loss that was needed for some other way of writing the samples, such as a run for each.
+pub spec fn is_loss_needed(
+  source: Source,
+  crosses_channels: Bool,
+  room: Int,
+  body: [u8],
+  kept: [u8],
+) -> Bool {
+  kept == body or any choice: Choice {
+    pieces = choice.shares.map(share => share.piece)
+    (every piece in pieces { source.has_piece(piece) })
+      and runs_of(pieces) == body
+      and kept_runs(choice.shares, choice.is_lost) == kept
+      and choice.is_right(pieces, room, crosses_channels)
+  }
+}

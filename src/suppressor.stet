@@ -261,6 +261,13 @@ fn Suppressor.fit_budget(edit self, samples: ProofOnly<List<u16>>) -> Loss {
   claim holds(joined(@bodies), samples, @settings.ticks, 0, samples.size)
   claim @accounts_for(samples, positions(joined(old @bodies)), positions(joined(@bodies)), result)
   claim every channel in result.channels { channel < @settings.channels }
+  claim account.is_loss_needed(
+    @source(samples),
+    @settings.neighbors > 0,
+    @settings.budget - record.empty_size(@settings.channels),
+    joined(old @bodies),
+    joined(@bodies),
+  )
 
   proof joins_bodies(self, @bodies, samples, @sections.size)
   proof budget.size_of_joined(@bodies)
