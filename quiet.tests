@@ -241,6 +241,9 @@ test "an event that's over its budget matches the plain version, and fits" (seed
   expect bytes == plain.suppress(settings, 1, samples)
   expect bytes.size <= settings.budget
 
+  // The last byte of a budget is used.
+  expect record_of(Settings { ..settings, budget: bytes.size }, samples) == bytes
+
   // Every marked sample is either there with its own value, or counted as lost.
   event = read(bytes)
   expect kept_count(event) + event.loss.samples == kept_count(read(full))
@@ -296,6 +299,17 @@ test "an audit finds wrong samples, and pulses that were left out" {
   samples[5] += 1
   expect audit(event, samples).wrong == 1
   expect audit(event, samples[1..]) fails WrongSize { expected: 80, found: 79 }
+}
+
+test "an audit matches the plain version, even against another event" (seed: Int) {
+  var rng = random.new(seed)
+  shape = random_settings(edit rng)
+  budget = record.empty_size(shape.channels) + rng.below(shape.channels * shape.ticks)
+  samples = random_event(shape, edit rng)
+  event = read(record_of(Settings { ..shape, budget }, samples))
+  for originals in [samples, random_event(shape, edit rng)] {
+    expect audit(event, originals) == plain.audit(event, originals)
+  }
 }
 
 test "calibration keeps a pulse that fills its whole waveform" {
