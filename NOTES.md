@@ -1,14 +1,18 @@
 # Notes
 
 ## Open questions about the spec
+- **Should calibration be required?** Without it, each event is measured by itself, and a wide pulse
+  raises its own channel's baseline and threshold. It can then vanish with no loss recorded, and
+  with nothing `missed` in an audit. A pulse of 10 times the noise does over 40% of its waveform,
+  and one of any height can over half. The alternatives are to require calibration, or to carry
+  levels over from earlier events, which would make a record depend on those.
 - **What if the strongest group is too large for the budget by itself?** "The weakest go first" is
-  taken strictly, so every group goes, and the record holds only the loss. Keeping weaker groups in
-  its place would save more data, but would bias the record against large pulses.
+  taken strictly, so every group goes, and the record holds only the loss. One channel that sticks
+  after calibration can do that to every event. Keeping weaker groups in its place would save more
+  data, but would bias the record against large pulses. A list of channels to ignore would also
+  help.
 - **Does the budget cover an unsuppressed event?** It can't, since that event is many times larger.
   So a check event gets its usual bounded record, and a second, unsuppressed one beside it.
-- **Where do the levels come from?** From each event itself, unless the caller calibrates. Without
-  calibration, a pulse that fills half of its waveform is taken for the baseline, and no loss is
-  recorded. Should calibration be required?
 - **Which channels are neighbors?** Those with adjacent numbers. A detector with several planes
   should use a suppressor for each.
 
@@ -31,5 +35,6 @@
 - Of two equally strong groups, the one that starts later, by channel and then tick, goes first.
 - Check events are chosen by counting accepted events, starting with the first, and not by number.
 - A sample exactly at the threshold is quiet. A perfectly flat channel has a noise of 0.37 counts.
-- A very noisy channel gets a high threshold, and a stuck one is quiet. Neither is reported.
+- A channel that's very noisy when it's measured gets a high threshold, and a stuck one is quiet.
+  One that sticks away from its calibrated baseline is one long pulse. None of these is reported.
 - A refused event or calibration changes nothing.

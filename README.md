@@ -42,17 +42,22 @@ from a simulated detector, build and run the demo: `stet build demo/main.stet -o
 | `check_every` | 1000 | One event in this many is also kept unsuppressed. `none` turns that off |
 
 - **Levels.** The baseline is a waveform's median, and the noise comes from its median absolute
-  deviation. Each event is measured by itself, which follows drift but **mistakes a pulse that fills
-  half of its waveform for the baseline**. If waveforms are short or busy, first call
-  `suppressor.calibrate(quiet_samples)`, which fixes the levels until you call it again.
+  deviation. Each event is measured by itself, which follows drift, but **a wide pulse raises its
+  own threshold, and can vanish with no loss recorded**. One of 10 times the noise does if it fills
+  40% of its waveform, and one of any height can if it fills half. If waveforms are short or busy,
+  first call `suppressor.calibrate(quiet_samples)`, which fixes the levels until you call it again.
 - **The budget.** Windows that overlap or touch form a *group*, whose strength is the sum of its
   hits' distances from their baselines. The weakest groups are dropped until the record fits.
-  `event.loss` has their number, samples, strength and channels.
+  `event.loss` has their number, samples, strength and channels. If the strongest doesn't fit by
+  itself, they all go.
 - **Check events.** `output.unsuppressed` is a second record with every sample, outside the budget.
   It's larger than an empty record by at most 2 bytes a sample and 7 for each run of up to 64.
-  `quiet.audit(event, quiet.read(unsuppressed).expand())` says what suppression left out.
+  `quiet.audit(event, quiet.read(unsuppressed).expand())` says what suppression left out. Its
+  `missed` goes by the record's own thresholds, so watch `largest_left_out` for a vanished pulse.
 - **Records** describe themselves and have a checksum. src/record.stet and src/runs.stet give the
-  format. Kept samples are stored in runs of up to 64, at 0, 4, 8 or 16 bits each.
+  format. Kept samples are stored in runs of up to 64, at 0, 4, 8 or 16 bits each. A record doesn't
+  hold its own length, so store that beside it. One of 53 bytes can expand to 8 GiB, so check
+  `event.channels()` and `event.ticks` first if you don't trust its source.
 
 ## Speed
 A large event is shared among the cores, and the record is the same on any number of them.
@@ -72,7 +77,8 @@ noise is under 3.7 counts, and baselines move by at most a count between events.
 channel, so an event with only a few channels stays on one core.
 
 A suppressor keeps about 20 bytes for each channel, and room for the most runs and groups that each
-range of channels has had, before any were dropped.
+range of channels has had, before any were dropped. The budget doesn't limit memory: trimming an
+event can take about 200 bytes for each stretch that it had.
 
 ## What's proved
 These hold for every event and all settings, with or without calibration. The main claims are on
@@ -98,8 +104,8 @@ These hold for every event and all settings, with or without calibration. The ma
   that an empty record wouldn't fit.
 - **Damage.** A record with a wrong checksum is refused, as is a good one with any one byte changed.
   No event that `read` returns has a sample twice, or one outside its shape.
-- **No crashes.** `Suppressor.new`, `suppress`, `calibrate`, `read`, `expand` and `audit` always end,
-  and never panic, whatever they're given.
+- **No crashes.** `Suppressor.new`, `suppress`, `calibrate`, `read`, `expand` and `audit` always
+  end, and never panic, whatever they're given.
 
 The proofs take it that memory doesn't run out, that std keeps its claims, and that a parallel loop
 gives what a plain one would. They're about the source, and not the vector instructions that it's

@@ -327,3 +327,35 @@ test "calibration keeps a pulse that fills its whole waveform" {
   suppressor.calibrate(samples)
   expect suppressor.levels[2].baseline == 4095
 }
+
+// The next two show what NOTES.md's first two open questions are about.
+
+test "without calibration, a weak pulse over 40% of its waveform hides below its own threshold" {
+  settings = Settings { channels: 1, ticks: 1000, budget: unlimited }
+  var rng = random.new(1)
+  pedestals = List.filled_by(1000, _ => u16((500.5 + 2.0 * rng.normal()).to_int_clamped(0, 4095)))
+  var samples = copy pedestals
+  for edit sample in samples[300..700] { sample += 20 }
+
+  var suppressor = Suppressor.new(settings)
+  event = read(suppressor.suppress(1, samples).record)
+  expect event.stretches.is_empty() and event.loss == Loss {}
+  peak = Int(samples.sorted()[999]) - event.bands[0].baseline
+  expect peak >= 20 and audit(event, samples) == Audit { missed: 0, largest_left_out: peak }
+
+  suppressor.calibrate(pedestals)
+  calibrated = read(suppressor.suppress(2, samples).record)
+  expect calibrated.stretches.map(stretch => (stretch.tick, stretch.end())) == [(292, 716)]
+}
+
+test "a channel that sticks after calibration can cost an event all of its pulses" {
+  settings = Settings { ..small, ticks: 256, budget: record.empty_size(5) + 50 }
+  var samples = flat_event(settings, [(0, 5, 1000)])
+  var suppressor = Suppressor.new(settings)
+  suppressor.calibrate(flat_event(settings, []))
+  expect read(suppressor.suppress(1, samples).record).loss == Loss {}
+
+  samples.chunk(4, settings.ticks).fill(0)
+  event = read(suppressor.suppress(2, samples).record)
+  expect event.stretches.is_empty() and event.loss.groups == 2
+}

@@ -1,6 +1,6 @@
 // Estimates a channel's quiet level and noise.
 //
-// Both come from medians, which pulses barely move as long as they fill less than half of the
+// Both come from medians, which pulses barely move as long as they fill a small part of the
 // waveform. A median is found without sorting, by counting the samples in a range with vector
 // compares. One pass finds both, if the channel has little noise and its baseline has barely moved.
 part proofs/levels

@@ -185,8 +185,8 @@ pub fn Suppressor.suppress(edit self, number: u64, samples: [u16]) -> Output fai
 }
 
 // Measures the levels in an event that has few pulses or none, and uses them until the next call.
-// Without this, each event is measured by itself. That follows drift, but takes a pulse that fills
-// half of its waveform for the baseline, so calibrate if waveforms are short or busy.
+// Without this, each event is measured by itself. That follows drift, but a wide pulse raises its
+// own threshold and can vanish, so calibrate if waveforms are short or busy.
 pub fn Suppressor.calibrate(edit self, samples: [u16]) fails WrongSize {
   claim never panics
   claim terminates
