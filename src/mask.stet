@@ -20,7 +20,6 @@ internal fn Mask.new(size: Size) -> Mask {
   proved require size < 1 << 32
   claim result.size == size and every at in 0..size { not result.has(at) }
 
-  proof zero_has_no_bits()
   Mask { size, words: List.filled(64 * size.ceil_div(4096) + 16, u64(0)) }
 }
 
@@ -76,6 +75,7 @@ internal simd fn Mask.spread(edit self, ticks: Size, reach: Size) {
   var covered = 0
   proof near_nothing(self, ticks)
   while covered < wanted {
+    // So far, each bit has reached `covered` channels on either side.
     invariant 0 <= covered <= wanted
     invariant every at in 0..@size { @has(at) == (old self).has_near(at, ticks, covered) }
 
@@ -178,6 +178,7 @@ pub simd fn Mask.used_words(self) -> List<Word> {
   var used = List<Word>()
   used.reserve(min(@words.size, 256))
   for index in 0..@words.size / 64 {
+    // The list has just the earlier words that aren't zero.
     invariant are_used_words(used, @words, 64 * index)
 
     words = @words.chunk(index, 64)
@@ -192,7 +193,6 @@ pub simd fn Mask.used_words(self) -> List<Word> {
         bits |= if words[8 * eighth + k] != 0 { u8(1) << k } else { 0 }
       }
 
-      proof adds_byte(left, bits, eighth)
       left |= u64(bits) << (8 * eighth)
     }
 
@@ -207,8 +207,6 @@ pub simd fn Mask.used_words(self) -> List<Word> {
       left = masks.clear_first_set_bit(left)
       spec next = k + 1
     }
-
-    proof zero_has_no_bits()
   }
 
   proof lists_used_words(used, self)

@@ -176,7 +176,7 @@ inline fn write_run(
     }
 
     chosen = (nibbles[k] & if_nibbles) | (bytes[k] & if_bytes) | (offsets[k] & if_words)
-    prove if width > 0 { chosen == words[k] } by { cases width }
+    prove if width > 0 { chosen == words[k] }
     out.store_le16(header_size + 2 * k, chosen)
   }
 
@@ -216,9 +216,7 @@ inline fn write_run(
 
   spec run = out[..header_size + payload_size(width, length)]
   prove width_of(run) == width and length_of(run) == length and size_of(run) == run.size
-  prove every k in 0..length { offset_in(run[header_size..], width, k) == offsets[k] } by {
-    cases width
-  }
+  prove every k in 0..length { offset_in(run[header_size..], width, k) == offsets[k] }
 
   header_size + payload_size(width, length)
 }

@@ -153,7 +153,6 @@ internal fn Section.suppress(
   ticks = settings.ticks
   origin = @first_scanned * ticks
   scanned = samples[origin..origin + @bands.size * ticks]
-  proof scanned_waveform(@first_scanned, @bands.size, ticks, samples)
   var marks = @mark(settings, scanned, is_calibrated, edit own_levels)
   spec windows = marks
   marks.spread(ticks, settings.neighbors)
@@ -164,7 +163,6 @@ internal fn Section.suppress(
     positions(encoded).has(at) == is_wanted_by(@first_scanned, @bands, at, settings, samples)
   } by {
     prove positions(encoded).has(at) == marked(used).has(at - origin)
-    prove marked(used).has(at - origin) == windows.has_near(at - origin, ticks, settings.neighbors)
     near_is_wanted(windows, @first_scanned, @bands, at, settings, samples)
   }
 
@@ -199,7 +197,10 @@ simd fn Section.mark(
     // Each batch is marked while its samples are still in the nearest cache.
     var tallies = [[0; 8]; levels.max_batch], row: Size = 0
     while row < @bands.size {
+      // The earlier rows have their levels.
       invariant row <= @bands.size and @has_measured(row, settings, scanned, own_levels)
+
+      // Just their windows are marked.
       invariant has_windows(marks, row, @bands, settings, scanned)
 
       next = @measure_batch(settings, scanned, row, edit own_levels, edit tallies)
@@ -250,6 +251,8 @@ simd fn Section.encode(self, ticks: record.Extent, samples: [u16], marks: [Word]
       invariant size <= 2 * taken + 7 * (index + Int(at >= end) + reached / ticks + taken / 64)
         and size <= out.size
       invariant reached == if taken == 0 { @first * ticks - origin } else { all[taken - 1] + 1 }
+
+      // What's written so far is the first `taken` marked samples, with their own values.
       invariant holds(out[..size], samples, ticks, @first * ticks, origin + reached)
       invariant positions(out[..size]) == all[..taken].map(mark => start + mark)
 
@@ -287,7 +290,6 @@ simd fn Section.encode(self, ticks: record.Extent, samples: [u16], marks: [Word]
     }
   }
 
-  prove edges[..2 * (edges.size / 2)] == edges
   proof runs.holds_in_wider_range(
     out[..size],
     samples,

@@ -14,14 +14,6 @@ spec fn are_used_words(used: [Word], words: [u64], count: Int) -> Bool {
     }
 }
 
-proof fn adds_byte(word: u64, byte: u8, eighth: Int) {
-  require 0 <= eighth < 8
-  claim every k in 0..64 {
-    has_bit(word | (u64(byte) <<% (8 * eighth)), k)
-      == (has_bit(word, k) or (k / 8 == eighth and has_bit(byte, k % 8)))
-  } by bits
-}
-
 proof fn marked_is(words: [Word]) {
   require are_in_order(words)
   claim is_ascending(marked(words))
