@@ -47,9 +47,12 @@ from a simulated detector, build and run the demo: `stet build demo/main.stet -o
   40% of its waveform, and one of any height can if it fills half. If waveforms are short or busy,
   first call `suppressor.calibrate(quiet_samples)`, which fixes the levels until you call it again.
 - **The budget.** Windows that overlap or touch form a *group*, whose strength is the sum of its
-  hits' distances from their baselines. The weakest groups are dropped until the record fits.
-  `event.loss` has their number, samples, strength and channels. If the strongest doesn't fit by
-  itself, they all go.
+  hits' distances from their baselines. A group is *oversized* if a record with it and no other
+  would be over the budget, as a long track or a stuck channel can be. It's dropped whole, however
+  strong it is. Then the weakest of the others are dropped until the record fits, so one that fits
+  alone, but not beside the stronger ones, takes the weaker ones with it. `event.loss` has the
+  number, samples, strength and channels of all that were dropped. Its `strongest` can be stronger
+  than a group that was kept, so **a tight budget can lose the largest pulses**.
 - **Check events.** `output.unsuppressed` is a second record with every sample, outside the budget.
   It's larger than an empty record by at most 2 bytes a sample and 7 for each run of up to 64.
   `quiet.audit(event, quiet.read(unsuppressed).expand())` says what suppression left out. Its

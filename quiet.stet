@@ -33,7 +33,8 @@ pub type Period = Int where it >= 1
 pub data Settings {
   channels: Extent,
   ticks: Extent,
-  // The most bytes that a record may take. The weakest pulse groups are dropped to make it fit.
+  // The most bytes that a record may take. A pulse group that wouldn't fit by itself is dropped,
+  // however strong it is, and then the weakest of the others are until the record fits.
   budget: Size,
   // A sample is a hit if it's further from its baseline than both `sigmas` times the channel's
   // noise and `min_threshold` counts, in a direction that `polarity` allows.

@@ -41,8 +41,8 @@ pub spec fn is_no_pulse_cut(
   }
 }
 
-// Whether nothing was lost, or else the wanted samples were grouped, and the weakest groups went
-// until the others fit in `room`.
+// Whether nothing was lost, or else the wanted samples were grouped, and the oversized groups went,
+// and then the weakest until the others fit in `room`.
 pub spec fn did_weakest_go(
   source: Source,
   crosses_channels: Bool,
@@ -85,9 +85,10 @@ pub spec fn accounts_for(
     and did_weakest_go(source, crosses_channels, room, wanted, kept, loss)
 }
 
-// Whether `kept` is all of `body`, or just as much of it as fits when the weakest groups go first.
-// This goes by the runs' real sizes. `did_weakest_go` only sees positions, so it would accept a
-// loss that was needed for some other way of writing the samples, such as a run for each.
+// Whether `kept` is all of `body`, or just as much of it as fits when the oversized groups go
+// first, and then the weakest. This goes by the runs' real sizes. `did_weakest_go` only sees
+// positions, so it would accept a loss that was needed, or a group that was oversized, for some
+// other way of writing the samples, such as a run for each.
 pub spec fn is_loss_needed(
   source: Source,
   crosses_channels: Bool,

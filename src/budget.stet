@@ -106,8 +106,8 @@ fn empty_groups(labels: [Size]) -> List<Group> {
   List.filled_by(last + 1, number => Group { number })
 }
 
-// Drops the weakest groups' runs from the sections' bodies until they fit in `room` between them,
-// and returns what was lost. There's a survey of each body.
+// Drops the oversized groups' runs from the sections' bodies, and then the weakest groups' until
+// they fit in `room` between them. Returns what was lost. There's a survey of each body.
 internal fn trim(
   edit bodies: [List<u8>],
   surveys: [Survey],
@@ -396,15 +396,17 @@ fn count_loss(totals: [Group], is_lost: [Bool]) -> Loss {
 }
 
 // Returns whether each group has to go. They're dealt into classes of about equal strength, so that
-// only the class in which the room runs out has to be sorted.
+// only the class in which the room runs out has to be sorted. Class 0 has the oversized groups.
+// It's always below that one, so they're all lost, and take none of the room.
 fn choose_lost(totals: [Group], room: Size) -> List<Bool> {
   proved require are_numbered(totals), total_size(totals) < 1 << 56
   claim never panics
   claim is_right_choice(result, totals, room)
 
-  classes = totals.map(group => class_of(group.strength))
+  classes =
+    totals.map(group => if group.byte_size > room { 0 } else { 1 + class_of(group.strength) })
   prove are_classes(classes, totals) by { classes_rise() }
-  var class_sizes = List.filled(Int(classes.max() else 0) + 1, 0)
+  var class_sizes = List.filled(max(Int(classes.max() else 0), 1) + 1, 0)
   for number, group in totals {
     invariant every class, size in class_sizes {
       size == size_between(totals[..number], classes, class, class)
@@ -417,8 +419,8 @@ fn choose_lost(totals: [Group], room: Size) -> List<Bool> {
   }
 
   var marginal = u16(class_sizes.size - 1), left = room
-  while marginal > 0 and class_sizes[marginal] <= left {
-    invariant marginal < class_sizes.size
+  while marginal > 1 and class_sizes[marginal] <= left {
+    invariant 1 <= marginal < class_sizes.size
     invariant left == room - size_between(totals, classes, marginal + 1, 65_535)
 
     prove size_between(totals, classes, marginal, 65_535)

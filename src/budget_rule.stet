@@ -3,28 +3,41 @@ part of budget
 
 spec fn total_size(some_groups: [Group]) -> Int { some_groups.sum(group => group.byte_size) }
 
+// Whether a record with this group and no other would be over the budget. `room` is what an empty
+// record leaves of that.
+spec fn is_oversized(group: Group, room: Int) -> Bool { group.byte_size > room }
+
 // The rule for what's lost from an event whose groups have to fit in `room`.
 spec fn is_right_choice(is_lost: [Bool], totals: [Group], room: Int) -> Bool {
-  // The kept groups fit, and each of them outranks each lost one.
+  // The kept groups fit, and every oversized one is lost.
   is_lost.size == totals.size
     and kept_size(totals, is_lost) <= room
+    and (every group in totals {
+      if is_oversized(group, room) { is_flagged(is_lost, group.number) }
+    })
+    // Each kept group outranks each of the other lost ones.
     and (every kept in totals {
       every lost in totals {
-        if is_lost.get(kept.number) == false and is_flagged(is_lost, lost.number) {
+        if is_lost.get(kept.number) == false and is_crowded_out(lost, is_lost, room) {
           outranks(kept, lost)
         }
       }
     })
-    // The best of the lost ones wouldn't have fit too.
-    and if is_lost.has(true) {
+    // The best of those wouldn't have fit too.
+    and if totals.any(group => is_crowded_out(group, is_lost, room)) {
       any best in totals {
-        is_flagged(is_lost, best.number)
+        is_crowded_out(best, is_lost, room)
           and kept_size(totals, is_lost) + best.byte_size > room
           and every lost in totals {
-            if is_flagged(is_lost, lost.number) { not outranks(lost, best) }
+            if is_crowded_out(lost, is_lost, room) { not outranks(lost, best) }
           }
       }
     }
+}
+
+// Whether a group is lost, though it would have fit by itself.
+spec fn is_crowded_out(group: Group, is_lost: [Bool], room: Int) -> Bool {
+  is_flagged(is_lost, group.number) and not is_oversized(group, room)
 }
 
 spec fn kept_size(totals: [Group], is_lost: [Bool]) -> Int {
@@ -129,8 +142,8 @@ pub spec fn Survey.is_above(self, later: Survey, distance: Int) -> Bool {
 // How an event's pieces were grouped, and which of the groups were lost.
 pub spec type Choice { pub shares: List<Share>, totals: List<Group>, pub is_lost: List<Bool> }
 
-// Whether the groups are just the sets of pieces that touch, and the weakest were lost, but no more
-// of them than had to be.
+// Whether the groups are just the sets of pieces that touch, and the oversized ones were lost, and
+// then the weakest, but no more of those than had to be.
 pub spec fn Choice.is_right(self, pieces: [Piece], room: Int, crosses_channels: Bool) -> Bool {
   identical(@shares.map(share => share.piece), pieces)
     and groups.are_in_order(pieces)

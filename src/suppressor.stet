@@ -132,7 +132,8 @@ pub fn Suppressor.suppress(edit self, number: u64, samples: [u16]) -> Output fai
     @describes(event, number) and event.is_from(samples) and is_ascending(event.positions())
   }
 
-  // It has just the samples that the hits call for, less the weakest groups, and records the loss.
+  // It has just the samples that the hits call for, less the oversized groups and the weakest, and
+  // records the loss.
   claim if succeeds {
     event = read(result.record)
     @accounts_for(samples, @wanted(samples), event.positions(), event.loss)

@@ -32,21 +32,54 @@ pub fn suppress_calibrated(
 
   strongest_first.sort_by(((strength, _)) => -strength)
 
-  // Drop the weakest group, and write the record again, until it fits.
+  // Drop each group that would be over the budget in a record by itself.
+  unmarked = marked.map(row => List.filled(row.size, false))
+  empty_size = record(number, waveforms, bands, unmarked, loss).size
+  var others = List<(Int, Group)>()
+  for (strength, group) in strongest_first {
+    if empty_size + size_of(group, waveforms) > settings.budget {
+      lose(group, strength, edit marked, edit loss)
+    } else {
+      others.push((strength, group))
+    }
+  }
+
+  // Drop the weakest of the others, and write the record again, until it fits.
   loop {
     bytes = record(number, waveforms, bands, marked, loss)
     if bytes.size <= settings.budget { return bytes }
 
-    (strength, group) = strongest_first.pop() else panic("an empty record is over the budget")
-    loss.groups += 1
-    loss.strength += u64(strength)
-    loss.strongest = u64(strength)
-    for (channel, tick) in group {
-      marked[channel][tick] = false
-      loss.samples += 1
-      loss.channels.push_unique(channel)
-    }
+    (strength, group) = others.pop() else panic("an empty record is over the budget")
+    lose(group, strength, edit marked, edit loss)
   }
+}
+
+// The channel and tick of each sample in a group.
+pub type Group = List<(Int, Int)>
+
+fn lose(group: Group, strength: Int, edit marked: Grid, edit loss: Loss) {
+  loss.groups += 1
+  loss.strength += u64(strength)
+  loss.strongest = max(loss.strongest, u64(strength))
+  for (channel, tick) in group {
+    marked[channel][tick] = false
+    loss.samples += 1
+    loss.channels.push_unique(channel)
+  }
+}
+
+// Returns how many bytes a group adds to a record.
+pub fn size_of(group: Group, waveforms: [[u16]]) -> Int {
+  members = Set.of(group)
+  var size = 0
+  for (channel, start) in group {
+    if members.has((channel, start - 1)) { continue }
+    var end = start
+    while members.has((channel, end)) { end += 1 }
+    size += runs(waveforms[channel][start..end], 0).size
+  }
+
+  size
 }
 
 // Returns the record that has every sample of an event.
@@ -185,10 +218,9 @@ fn narrowest(offsets: [Int]) -> (Int, Int) {
   (3, 16)
 }
 
-// Returns the channel and tick of each sample in each group, with the groups in the order of their
-// first samples.
-pub fn groups(marked: Grid, crosses_channels: Bool) -> List<List<(Int, Int)>> {
-  var unvisited = copy marked, found = List<List<(Int, Int)>>()
+// Returns the groups in the order of their first samples.
+pub fn groups(marked: Grid, crosses_channels: Bool) -> List<Group> {
+  var unvisited = copy marked, found = List<Group>()
   for channel, row in marked {
     for tick in 0..row.size {
       if unvisited[channel][tick] {
@@ -200,12 +232,7 @@ pub fn groups(marked: Grid, crosses_channels: Bool) -> List<List<(Int, Int)>> {
   found
 }
 
-fn flood(
-  edit unvisited: Grid,
-  channel: Int,
-  tick: Int,
-  crosses_channels: Bool,
-) -> List<(Int, Int)> {
+fn flood(edit unvisited: Grid, channel: Int, tick: Int, crosses_channels: Bool) -> Group {
   var group = List<(Int, Int)>(), waiting: List<(Int, Int)> = [(channel, tick)]
   while waiting.pop() is some((c, t)) {
     if not (0 <= c < unvisited.size and 0 <= t < unvisited[c].size and unvisited[c][t]) { continue }
