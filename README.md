@@ -36,6 +36,7 @@ from a simulated detector, build and run the demo: `stet build demo/main.stet -o
 | `channels`, `ticks` | | The event's shape. Samples are u16s, and an event has fewer than 2^32 |
 | `budget` | | The most bytes in a record. An empty one takes 48, and 4⅛ more for each channel |
 | `sigmas`, `min_threshold` | 5, 0 | A *hit* is further from its baseline than `sigmas` times the noise, and than `min_threshold` counts |
+| `max_threshold` | 65,535 | A ceiling on that threshold, in counts. The default is no ceiling. It can't be below `min_threshold` |
 | `polarity` | `:both` | Or only `:positive` or `:negative` pulses |
 | `lead_in`, `tail` | 8, 16 | Ticks kept before and after each hit |
 | `neighbors` | 1 | Channels kept on each side of it |
@@ -45,7 +46,16 @@ from a simulated detector, build and run the demo: `stet build demo/main.stet -o
   deviation. Each event is measured by itself, which follows drift, but **a wide pulse raises its
   own threshold, and can vanish with no loss recorded**. One of 10 times the noise does if it fills
   40% of its waveform, and one of any height can if it fills half. If waveforms are short or busy,
-  first call `suppressor.calibrate(quiet_samples)`, which fixes the levels until you call it again.
+  set `max_threshold`, or first call `suppressor.calibrate(quiet_samples)`, which fixes the levels
+  until you call it again.
+- **Choosing `max_threshold`.** Make it the largest error that you can accept in a sample: well
+  under the smallest pulse that you need, and above the thresholds that good channels get in a quiet
+  event, which are in `event.bands`. It applies with or without calibration, and has two limits.
+  - A channel whose noise is well above the ceiling is mostly kept, along with its neighbors. That
+    uses up the budget, and can join their pulses into one oversized group.
+  - A wide pulse can still move an uncalibrated baseline, and heights are measured from there. With
+    `:both`, the quiet samples may then be kept in place of the pulse's top, which still expands to
+    within the ceiling. With one polarity, the pulse can still vanish. Calibration prevents both.
 - **The budget.** Windows that overlap or touch form a *group*, whose strength is the sum of its
   hits' distances from their baselines. A group is *oversized* if a record with it and no other
   would be over the budget, as a long track or a stuck channel can be. It's dropped whole, however

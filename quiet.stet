@@ -37,9 +37,11 @@ pub data Settings {
   // however strong it is, and then the weakest of the others are until the record fits.
   budget: Size,
   // A sample is a hit if it's further from its baseline than both `sigmas` times the channel's
-  // noise and `min_threshold` counts, in a direction that `polarity` allows.
+  // noise and `min_threshold` counts, in a direction that `polarity` allows. One that's further
+  // than `max_threshold` counts is a hit whatever the noise. None can be further than the default.
   sigmas: Sigmas = 5.0,
   min_threshold: u16 = 0,
+  max_threshold: u16 = 65_535,
   polarity: Polarity = :both,
   // How many ticks are kept before and after each hit, and how many channels on each side of it.
   lead_in: Size = 8,

@@ -185,12 +185,18 @@ test "every group can be oversized" {
 
 // The settings take few values, so that windows often meet each other and the event's edges.
 fn random_settings(edit rng: random.Rng) -> Settings {
+  min_threshold = [u16(0), 0, 10][rng.below(3)]
   Settings {
     channels: rng.between(1, 10),
     ticks: if rng.chance(0.3) { 64 * rng.between(1, 3) } else { rng.between(1, 200) },
     budget: unlimited,
     sigmas: [0.0, 2.0, 3.0, 5.0, 1e9][rng.below(5)],
-    min_threshold: [u16(0), 0, 10][rng.below(3)],
+    min_threshold,
+    max_threshold: if rng.chance(0.6) {
+      65_535
+    } else {
+      min_threshold + [u16(0), 4, 99][rng.below(3)]
+    },
     polarity: Polarity.all[rng.below(3)],
     lead_in: [0, 0, 1, 3, 70][rng.below(5)],
     tail: [0, 0, 2, 9, 70][rng.below(5)],
@@ -435,7 +441,81 @@ test "without calibration, a weak pulse over 40% of its waveform hides below its
 
   suppressor.calibrate(pedestals)
   calibrated = read(suppressor.suppress(2, samples).record)
-  expect calibrated.stretches.map(stretch => (stretch.tick, stretch.end())) == [(292, 716)]
+  expect kept_ticks(calibrated) == [(292, 716)]
+}
+
+// Its baseline is 600, which is part of the way up the pulse.
+const wide_pulse: List<u16> = [
+  500, 500, 500, 500, 600, 700, 800, 900, 1000, 900, 800, 700, 600, 500, 500, 500,
+]
+
+fn kept_ticks(event: Event) -> List<(Int, Int)> {
+  event.stretches.map(stretch => (stretch.tick, stretch.end()))
+}
+
+test "a ceiling keeps a wide pulse that would hide below its own threshold" {
+  unbounded = read(record_of(bare, wide_pulse))
+  expect unbounded.bands == [Band { baseline: 600, threshold: 742 }] and kept_ticks(unbounded) == []
+
+  bytes = record_of(Settings { ..bare, max_threshold: 100 }, wide_pulse)
+  event = read(bytes)
+  expect event.bands == [Band { baseline: 600, threshold: 100 }]
+  expect kept_ticks(event) == [(6, 11)] and bytes.size == 65
+  expect audit(event, wide_pulse) == Audit { missed: 0, largest_left_out: 100 }
+}
+
+test "below the shift in the baseline, a ceiling keeps the quiet samples too" {
+  bytes = record_of(Settings { ..bare, max_threshold: 99 }, wide_pulse)
+  event = read(bytes)
+  expect kept_ticks(event) == [(0, 4), (5, 12), (13, 16)] and bytes.size == 88
+  expect event.expand() == wide_pulse
+}
+
+test "an audit goes by the ceiling" {
+  event = read(record_of(Settings { ..bare, max_threshold: 100, polarity: :negative }, wide_pulse))
+  expect audit(event, wide_pulse) == Audit { missed: 5, largest_left_out: 400 }
+}
+
+test "a ceiling holds after calibration, in both records, and leaves the levels alone" {
+  (max_threshold, threshold, kept, size) = each((100, 75, 0, 53), (30, 30, 1, 60))
+  pedestals = List.filled_by(16, tick => u16(if tick < 15 { 480 + 10 * (tick % 5) } else { 500 }))
+  var samples = List.filled(16, u16(500))
+  (samples[5], samples[9]) = (531, 530)
+
+  var suppressor = Suppressor.new(Settings { ..bare, max_threshold: u16(max_threshold) })
+  suppressor.calibrate(pedestals)
+  output = suppressor.suppress(1, samples)
+  event = read(output.record)
+  expect event.bands == [Band { baseline: 500, threshold: u16(threshold) }]
+  expect read(output.unsuppressed else panic("it's a check event")).bands == event.bands
+  expect kept_ticks(event) == List.filled(kept, (5, 6)) and output.record.size == size
+  expect (suppressor.levels[0].baseline, suppressor.levels[0].noise) == plain.level(pedestals)
+}
+
+test "a ceiling can equal min_threshold, but can't be below it" {
+  settings = Settings { ..bare, min_threshold: 31, max_threshold: 30 }
+  expect Suppressor.new(settings) fails :max_threshold_below_min
+  expect Suppressor.new(Settings { ..settings, budget: 0 }) fails :budget_too_small(53)
+
+  samples = each(List.filled(16, u16(500)), wide_pulse)
+  expect read(record_of(Settings { ..settings, min_threshold: 30 }, samples)).bands[0].threshold
+    == 30
+}
+
+test "a channel with no loss expands to within the ceiling, whatever its levels" (seed: Int) {
+  var rng = random.new(seed)
+  shape = random_settings(edit rng)
+  max_threshold = shape.min_threshold + u16(rng.below(1 << rng.below(16)))
+  budget = record.empty_size(shape.channels) + rng.below(3 * shape.channels * shape.ticks)
+  var suppressor = Suppressor.new(Settings { ..shape, budget, max_threshold, polarity: :both })
+  if rng.chance(0.5) { suppressor.calibrate(random_event(shape, edit rng)) }
+
+  samples = random_event(shape, edit rng)
+  event = read(suppressor.suppress(1, samples).record)
+  for position, value in event.expand() {
+    if event.loss.channels.has(position / shape.ticks) { continue }
+    expect (Int(value) - samples[position]).abs() <= max_threshold
+  }
 }
 
 test "a channel that sticks after calibration doesn't cost an event its other pulses" {

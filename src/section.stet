@@ -121,14 +121,16 @@ pub fn band_of(settings: Settings, level: Level) -> Band {
 }
 
 fn threshold_for(settings: Settings, noise: F64) -> u16 {
-  // It's `sigmas` times the noise, rounded down, or the minimum if that's higher.
+  // It's `sigmas` times the noise, rounded down, but no less than the minimum, and no more than the
+  // maximum.
   spec wanted = settings.sigmas * noise
-  claim result >= settings.min_threshold
-  claim result == settings.min_threshold or F64(result) <= wanted
-  claim result == 65_535 or not (F64(result + 1) <= wanted)
+  claim min(settings.min_threshold, settings.max_threshold) <= result <= settings.max_threshold
+  claim result <= settings.min_threshold or F64(result) <= wanted
+  claim result == settings.max_threshold or not (F64(result + 1) <= wanted)
 
   // No sample is more than 65,535 from its baseline, so a higher threshold would mean the same.
-  max(u16((settings.sigmas * noise).to_int_clamped(0, 65_535)), settings.min_threshold)
+  by_noise = u16((settings.sigmas * noise).to_int_clamped(0, 65_535))
+  min(max(by_noise, settings.min_threshold), settings.max_threshold)
 }
 
 // Sets `body` to the runs of the section's marked samples.

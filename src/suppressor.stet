@@ -17,13 +17,14 @@ import ./runs { holds, positions }
 import ./section { Section, Source, are_levels }
 
 // `budget_too_small` has the size of a record with no samples in it.
-pub type BadSettings = too_many_samples | budget_too_small(Size)
+pub type BadSettings = too_many_samples | budget_too_small(Size) | max_threshold_below_min
 
 BadSettings is Shown {
   fn text(self) -> Text {
     match self {
       :too_many_samples => "channels times ticks can't be over {record.max_samples}"
       :budget_too_small(least) => "this many channels need a budget of at least {least} bytes"
+      :max_threshold_below_min => "max_threshold can't be below min_threshold"
     }
   }
 }
@@ -67,6 +68,7 @@ pub type Suppressor {
 spec fn is_possible(settings: Settings) -> Bool {
   settings.channels * settings.ticks <= record.max_samples
     and settings.budget >= record.empty_size(settings.channels)
+    and settings.min_threshold <= settings.max_threshold
 }
 
 // Whether each channel is written by just one section, which also scans its neighbors.
@@ -93,6 +95,7 @@ pub fn Suppressor.new(settings: Settings) -> Suppressor fails BadSettings {
   if settings.channels > record.max_samples / settings.ticks { fail :too_many_samples }
   least = record.empty_size(settings.channels)
   if settings.budget < least { fail :budget_too_small(least) }
+  if settings.max_threshold < settings.min_threshold { fail :max_threshold_below_min }
 
   with_sections_of(section.best_width(settings), settings)
 }
@@ -101,6 +104,7 @@ pub fn Suppressor.new(settings: Settings) -> Suppressor fails BadSettings {
 pub fn with_sections_of(width: Size, settings: Settings) -> Suppressor {
   require width > 0, settings.channels <= record.max_samples / settings.ticks
   require settings.budget >= record.empty_size(settings.channels)
+  require settings.min_threshold <= settings.max_threshold
 
   count = settings.channels.ceil_div(width)
   Suppressor {
@@ -187,7 +191,7 @@ pub fn Suppressor.suppress(edit self, number: u64, samples: [u16]) -> Output fai
 
 // Measures the levels in an event that has few pulses or none, and uses them until the next call.
 // Without this, each event is measured by itself. That follows drift, but a wide pulse raises its
-// own threshold and can vanish, so calibrate if waveforms are short or busy.
+// own threshold and can vanish, so calibrate or set `max_threshold` if waveforms are short or busy.
 pub fn Suppressor.calibrate(edit self, samples: [u16]) fails WrongSize {
   claim never panics
   claim terminates

@@ -93,7 +93,7 @@ fn band(settings: Settings, waveform: [u16]) -> Band {
   (baseline, noise) = level(waveform)
   var threshold = settings.min_threshold
   while threshold < 65_535 and F64(threshold + 1) <= settings.sigmas * noise { threshold += 1 }
-  Band { baseline, threshold }
+  Band { baseline, threshold: min(threshold, settings.max_threshold) }
 }
 
 fn is_hit(settings: Settings, quiet: Band, sample: u16) -> Bool {
