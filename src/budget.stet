@@ -405,7 +405,7 @@ fn choose_lost(totals: [Group], room: Size) -> List<Bool> {
 
   classes =
     totals.map(group => if group.byte_size > room { 0 } else { 1 + class_of(group.strength) })
-  prove are_classes(classes, totals) by { classes_rise() }
+  prove are_classes(classes, totals, room) by { classes_rise() }
   var class_sizes = List.filled(max(Int(classes.max() else 0), 1) + 1, 0)
   for number, group in totals {
     invariant every class, size in class_sizes {

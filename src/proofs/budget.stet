@@ -39,11 +39,16 @@ proof fn classes_rise() {
   }
 }
 
-// Whether each group has a class, and one in a higher class is always stronger.
-spec fn are_classes(classes: [u16], totals: [Group]) -> Bool {
-  classes.size == totals.size and every i, one in totals {
-    every j, other in totals { classes[i] <= classes[j] or one.strength > other.strength }
-  }
+// Whether each group has a class. Class 0 has just the oversized ones, and of the others, one in a
+// higher class is always stronger.
+spec fn are_classes(classes: [u16], totals: [Group], room: Int) -> Bool {
+  classes.size == totals.size
+    and (every i, group in totals { (classes[i] == 0) == is_oversized(group, room) })
+    and every i, one in totals {
+      every j, other in totals {
+        if classes[i] > classes[j] > 0 { one.strength > other.strength }
+      }
+    }
 }
 
 spec fn class_in(classes: [u16], group: Group) -> Int { classes.get(group.number) else 0 }
@@ -74,9 +79,9 @@ proof fn chooses_rightly(
   spec left = room - size_between(totals, classes, marginal + 1, 65_535)
   spec candidates = in_class(totals, classes, marginal)
 
-  require are_numbered(totals), are_classes(classes, totals), is_lost.size == totals.size
+  require are_numbered(totals), are_classes(classes, totals, room), is_lost.size == totals.size
   require is_permutation(ranked, candidates), is_ranked(ranked), 0 <= kept <= ranked.size
-  require marginal == 0 or size_between(totals, classes, marginal, marginal) > left
+  require marginal >= 1, marginal == 1 or size_between(totals, classes, marginal, marginal) > left
   require total_size(ranked[..kept]) <= left,
     kept == ranked.size or total_size(ranked[..kept + 1]) > left
   require every number, group in totals {
@@ -94,10 +99,23 @@ proof fn chooses_rightly(
   prove kept_size(ranked[..kept], is_lost) == total_size(ranked[..kept])
   prove kept_size(totals, is_lost)
     == size_between(totals, classes, marginal + 1, 65_535) + kept_size(candidates, is_lost)
+  prove kept_size(ranked[kept..], is_lost) == 0
+  prove kept_size(ranked, is_lost) == total_size(ranked[..kept])
+  prove kept_size(candidates, is_lost) == kept_size(ranked, is_lost)
+  prove kept_size(totals, is_lost) == room - left + total_size(ranked[..kept])
 
   if kept < ranked.size {
     best = ranked[kept]
-    prove totals[best.number] == best and is_flagged(is_lost, best.number)
+    prove totals[best.number] == best and is_crowded_out(best, is_lost, room)
+    prove kept_size(totals, is_lost) + best.byte_size > room
+    prove every lost in totals {
+      if is_crowded_out(lost, is_lost, room) { not outranks(lost, best) }
+    }
+  } else {
+    prove total_size(candidates) == size_between(totals, classes, marginal, marginal)
+    prove total_size(candidates) == total_size(ranked)
+    prove marginal == 1
+    prove every group in totals { not is_crowded_out(group, is_lost, room) }
   }
 }
 
