@@ -40,6 +40,36 @@ spec fn is_crowded_out(group: Group, is_lost: [Bool], room: Int) -> Bool {
   is_flagged(is_lost, group.number) and not is_oversized(group, room)
 }
 
+// If two events differ only in their oversized groups, the rule keeps the same groups of both.
+pub proof fn oversized_groups_change_nothing(one: Choice, other: Choice, room: Int) {
+  spec (ours, theirs) = (not_oversized(one.totals, room), not_oversized(other.totals, room))
+
+  require are_numbered(one.totals), is_right_choice(one.is_lost, one.totals, room)
+  require are_numbered(other.totals), is_right_choice(other.is_lost, other.totals, room)
+  require are_alike(ours, theirs)
+
+  claim every k, group in ours {
+    is_flagged(one.is_lost, group.number) == is_flagged(other.is_lost, theirs[k].number)
+  } by {
+    stays_in_order(one.totals, room)
+    stays_in_order(other.totals, room)
+    goes_by_rank(one.is_lost, one.totals, room, group)
+    goes_by_rank(other.is_lost, other.totals, room, theirs[k])
+    ranks_alike(ours, theirs, k, ours.size)
+  }
+}
+
+spec fn not_oversized(totals: [Group], room: Int) -> List<Group> {
+  totals.filter(group => not is_oversized(group, room))
+}
+
+// Whether the lists have groups of the same strengths and sizes, in the same order.
+spec fn are_alike(ours: [Group], theirs: [Group]) -> Bool {
+  ours.size == theirs.size and every k, group in ours {
+    group.strength == theirs[k].strength and group.byte_size == theirs[k].byte_size
+  }
+}
+
 spec fn kept_size(totals: [Group], is_lost: [Bool]) -> Int {
   totals.sum(group => if is_flagged(is_lost, group.number) { 0 } else { group.byte_size })
 }

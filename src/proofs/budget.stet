@@ -119,6 +119,62 @@ proof fn chooses_rightly(
   }
 }
 
+// The bytes of a group and of those that outrank it.
+spec fn size_down_to(last: Group, some_groups: [Group]) -> Int {
+  some_groups.sum(group => if outranks(last, group) { 0 } else { group.byte_size })
+}
+
+// A group that isn't oversized is kept just if it fits beside the others that outrank it.
+proof fn goes_by_rank(is_lost: [Bool], totals: [Group], room: Int, group: Group) {
+  spec others = not_oversized(totals, room)
+
+  require are_numbered(totals), is_right_choice(is_lost, totals, room), others.has(group)
+
+  claim is_flagged(is_lost, group.number) == (size_down_to(group, others) > room)
+
+  prove totals.has(group) and not is_oversized(group, room)
+  prove kept_size(others, is_lost) == kept_size(totals, is_lost)
+  if is_flagged(is_lost, group.number) {
+    prove is_crowded_out(group, is_lost, room)
+    prove every best in totals {
+      if is_crowded_out(best, is_lost, room) and not outranks(group, best) {
+        size_down_to(group, others) >= kept_size(others, is_lost) + best.byte_size
+      }
+    } by {
+      if is_crowded_out(best, is_lost, room) and not outranks(group, best) {
+        prove others.has(best)
+        prove others.sum(one => if one == best { one.byte_size } else { 0 }) >= best.byte_size
+        prove size_down_to(group, others)
+          >= kept_size(others, is_lost)
+            + others.sum(one => if one == best { one.byte_size } else { 0 })
+      }
+    }
+  } else {
+    prove size_down_to(group, others) <= kept_size(others, is_lost)
+  }
+}
+
+proof fn stays_in_order(totals: [Group], room: Int) {
+  require are_numbered(totals)
+  claim are_in_order(not_oversized(totals, room))
+  claim every group in not_oversized(totals, room) { group.number < totals.size }
+  decreases totals.size
+
+  if totals.size > 0 { stays_in_order(totals[..totals.size - 1], room) }
+}
+
+proof fn ranks_alike(ours: [Group], theirs: [Group], k: Int, count: Int) {
+  require are_alike(ours, theirs), are_in_order(ours), are_in_order(theirs)
+  require 0 <= k < ours.size, 0 <= count <= ours.size
+  claim size_down_to(ours[k], ours[..count]) == size_down_to(theirs[k], theirs[..count])
+  decreases count
+
+  if count > 0 {
+    ranks_alike(ours, theirs, k, count - 1)
+    prove outranks(ours[k], ours[count - 1]) == outranks(theirs[k], theirs[count - 1])
+  }
+}
+
 spec fn are_members(members: [Member], pieces: [Piece]) -> Bool {
   members.size == pieces.size and every index, member in members {
     member.channel == pieces[index].channel and member.byte_size == pieces[index].byte_size
