@@ -143,6 +143,12 @@ pub fn Suppressor.suppress(edit self, number: u64, samples: [u16]) -> Output fai
     @accounts_for(samples, @wanted(samples), event.positions(), event.loss)
   }
 
+  // With both polarities, a channel that lost nothing expands to within the ceiling.
+  claim if succeeds and @settings.polarity is :both {
+    event = read(result.record)
+    is_within(@settings.max_threshold, event, event.expand(), samples)
+  }
+
   // An unsuppressed event comes back whole.
   claim if succeeds and result.unsuppressed is some(whole) {
     event = read(whole)
@@ -183,6 +189,7 @@ pub fn Suppressor.suppress(edit self, number: u64, samples: [u16]) -> Output fai
   )
   bytes = @write(number, @bodies, loss)
   proof reads_back(self, number, samples, loss, bytes)
+  proof if @settings.polarity is :both { stays_within_ceiling(self, number, samples, read(bytes)) }
   Output {
     record: bytes,
     unsuppressed: if @count_event() { @write_whole(number, samples) } else { none },
@@ -398,4 +405,12 @@ spec fn Suppressor.wanted(self, samples: [u16]) -> List<Int> {
 
 spec fn Suppressor.describes(self, event: Event, number: u64) -> Bool {
   event.number == number and event.ticks == @settings.ticks and event.bands == @bands()
+}
+
+// Whether each expanded sample is within `limit` of its true value, unless its channel lost any.
+spec fn is_within(limit: Int, event: Event, expanded: [u16], samples: [u16]) -> Bool {
+  expanded.size == samples.size and every at, sample in samples {
+    (any channel in event.loss.channels { at / event.ticks == channel })
+      or -limit <= expanded[at] - sample <= limit
+  }
 }

@@ -110,6 +110,19 @@ pub proof fn Section.sees_enough(
   claim @wants(position, settings, samples) == is_wanted(position, settings, samples, bands)
 }
 
+pub proof fn hit_is_wanted(position: Int, settings: Settings, samples: [u16], bands: [Band]) {
+  spec (channel, tick) = (position / settings.ticks, position % settings.ticks)
+
+  require 0 <= position < samples.size, samples.size == bands.size * settings.ticks
+  require channel < bands.size, hits.is_hit(samples[position], bands[channel], settings.polarity)
+
+  claim is_wanted(position, settings, samples, bands)
+
+  waveform = waveform_of(channel, settings.ticks, samples)
+  prove waveform.size == settings.ticks and waveform[tick] == samples[position]
+  prove is_in_window(tick, waveform, bands[channel], trigger_of(settings))
+}
+
 proof fn sums_strength(source: Source, kept: [u16], channel: Int, start: Int) {
   spec from = channel * source.ticks + start
 

@@ -198,3 +198,38 @@ proof fn reads_back(suppressor: Suppressor, number: u64, samples: [u16], loss: L
     read(bytes).loss,
   )
 }
+
+// A hit is wanted, so it's kept unless its channel lost samples. Any other sample is within its
+// channel's threshold of the baseline.
+proof fn stays_within_ceiling(suppressor: Suppressor, number: u64, samples: [u16], event: Event) {
+  spec settings = suppressor.settings
+  spec wanted = suppressor.wanted(samples)
+
+  require settings.polarity is :both, samples.size == settings.channels * settings.ticks
+  require suppressor.describes(event, number), event.is_from(samples)
+  require suppressor.accounts_for(samples, wanted, event.positions(), event.loss)
+
+  claim is_within(settings.max_threshold, event, event.expand(), samples)
+
+  expanded = event.expand()
+  prove every at in event.positions() {
+    any stretch in event.stretches { record.covers(stretch, event.ticks, at) }
+  }
+
+  prove every at, sample in samples {
+    (any channel in event.loss.channels { at / event.ticks == channel })
+      or -settings.max_threshold <= expanded[at] - sample <= settings.max_threshold
+  } by {
+    band = event.bands[at / event.ticks]
+    prove band.threshold <= settings.max_threshold
+    if event.stretches.any(stretch => record.covers(stretch, event.ticks, at)) {
+      prove expanded[at] == sample
+    } else if hits.is_hit(sample, band, :both) {
+      section.hit_is_wanted(at, settings, samples, suppressor.bands())
+      prove range_list(0, samples.size)[at] == at
+      prove wanted.has(at) and not event.positions().has(at)
+    } else {
+      prove expanded[at] == band.baseline
+    }
+  }
+}
