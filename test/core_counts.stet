@@ -30,16 +30,18 @@ fn main() {
   }
 }
 
-// Covers events that fit and ones that don't, with and without calibration.
+// Covers events that fit and ones that don't, with and without calibration. With the tightest
+// budget, the tracks are oversized.
 fn outcomes(events: [List<u16>]) -> List<Outcome> {
   var found = List<Outcome>()
-  for settings in [roomy, Settings { ..roomy, budget: 150_000 }] {
+  tightest = Settings { ..roomy, budget: 25_000, max_threshold: 12 }
+  for settings in [roomy, Settings { ..roomy, budget: 150_000 }, tightest] {
     var suppressor = Suppressor.new(settings)
     for number, samples in events {
       if number == 2 { suppressor.calibrate(events[0]) }
       output = suppressor.suppress(u64(number), samples)
       event = quiet.read(output.record)
-      if (event.loss.groups == 0) != (settings == roomy) { panic("only the tight budget trims") }
+      if (event.loss.groups == 0) != (settings == roomy) { panic("only a tight budget trims") }
       audit = quiet.audit(event, events[1])
       found.push(Outcome { output, levels: suppressor.levels, expanded: event.expand(), audit })
     }

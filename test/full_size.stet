@@ -9,6 +9,8 @@ fn main() {
   compare_with_plain(channels: 100_000, ticks: 20, pulses: 1000)
   compare_with_plain(channels: 3, ticks: 1_000_003, pulses: 1000)
   drop_millions_of_groups()
+  drop_a_long_track()
+  keep_wide_pulses()
 }
 
 fn confirm(holds: Bool, rule: Str) {
@@ -70,4 +72,45 @@ fn drop_millions_of_groups() {
   confirm(record.size == budget, "the budget is used to the byte")
   confirm(event.stretches.all(stretch => stretch.channel == channels - 1), "the weakest go first")
   confirm(event.loss.groups == (channels - 1) * (ticks / 3), "the loss is recorded")
+}
+
+// The track crosses every section, and its part in any one of them would fit in the budget.
+fn drop_a_long_track() {
+  (channels, ticks) = (4096, 3000)
+  pulses = detector.event(seed: 1, channels, ticks, pulses: 300)
+  var samples = copy pulses
+  for channel in 0..channels { samples[channel * ticks + 5] = 4095 }
+
+  settings = Settings { channels, ticks, budget: 90_000 }
+  var suppressor = Suppressor.new(settings)
+  suppressor.calibrate(pulses)
+  record = suppressor.suppress(1, samples).record
+  expected = plain.suppress_calibrated(settings, 1, samples, pulses)
+  confirm(record == expected, "it drops the track as the plain version does")
+
+  event = quiet.read(record)
+  confirm(event.loss.groups == 1 and event.loss.channels.size == channels, "only the track goes")
+  confirm(event.stretches.size > 900, "the weaker pulses stay")
+}
+
+// Each channel has a pulse of 500 counts over most of its waveform, and there's no calibration.
+fn keep_wide_pulses() {
+  (channels, ticks) = (100_000, 32)
+  var samples = detector.event(seed: 1, channels, ticks, pulses: 0)
+  for at, edit sample in samples { sample += u16(max(500 - 35 * (at % ticks - 16).abs(), 0)) }
+
+  unbounded = Settings { channels, ticks, budget: 1 << 30 }
+  var suppressor = Suppressor.new(unbounded)
+  confirm(quiet.read(suppressor.suppress(1, samples).record).stretches.is_empty(), "they vanish")
+
+  settings = Settings { ..unbounded, max_threshold: 50, lead_in: 0, tail: 0, neighbors: 0 }
+  suppressor = Suppressor.new(settings)
+  record = suppressor.suppress(1, samples).record
+  confirm(record == plain.suppress(settings, 1, samples), "it matches with a ceiling")
+
+  expanded = quiet.read(record).expand()
+  for at, sample in samples {
+    allowed = if at % ticks == 16 { 0 } else { 50 }
+    confirm((Int(expanded[at]) - sample).abs() <= allowed, "a ceiling keeps every peak")
+  }
 }
