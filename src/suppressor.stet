@@ -262,6 +262,7 @@ fn Suppressor.encode(edit self, samples: [u16]) {
 
   // A section's neighbors were measured by other sections too, which got the same bands.
   prove every part in sections { part.has_bands_of(settings, all_levels) } by {
+    // Calibrated bands haven't changed, and measured ones depend only on their waveforms.
     if not is_calibrated { part.agrees_with_levels(settings, samples, all_levels) }
   }
 }

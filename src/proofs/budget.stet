@@ -100,22 +100,14 @@ proof fn chooses_rightly(
   prove kept_size(totals, is_lost)
     == size_between(totals, classes, marginal + 1, 65_535) + kept_size(candidates, is_lost)
   prove kept_size(ranked[kept..], is_lost) == 0
-  prove kept_size(ranked, is_lost) == total_size(ranked[..kept])
-  prove kept_size(candidates, is_lost) == kept_size(ranked, is_lost)
   prove kept_size(totals, is_lost) == room - left + total_size(ranked[..kept])
 
   if kept < ranked.size {
     best = ranked[kept]
     prove totals[best.number] == best and is_crowded_out(best, is_lost, room)
-    prove kept_size(totals, is_lost) + best.byte_size > room
     prove every lost in totals {
       if is_crowded_out(lost, is_lost, room) { not outranks(lost, best) }
     }
-  } else {
-    prove total_size(candidates) == size_between(totals, classes, marginal, marginal)
-    prove total_size(candidates) == total_size(ranked)
-    prove marginal == 1
-    prove every group in totals { not is_crowded_out(group, is_lost, room) }
   }
 }
 
@@ -132,21 +124,10 @@ proof fn goes_by_rank(is_lost: [Bool], totals: [Group], room: Int, group: Group)
 
   claim is_flagged(is_lost, group.number) == (size_down_to(group, others) > room)
 
-  prove totals.has(group) and not is_oversized(group, room)
-  prove kept_size(others, is_lost) == kept_size(totals, is_lost)
   if is_flagged(is_lost, group.number) {
-    prove is_crowded_out(group, is_lost, room)
     prove every best in totals {
       if is_crowded_out(best, is_lost, room) and not outranks(group, best) {
         size_down_to(group, others) >= kept_size(others, is_lost) + best.byte_size
-      }
-    } by {
-      if is_crowded_out(best, is_lost, room) and not outranks(group, best) {
-        prove others.has(best)
-        prove others.sum(one => if one == best { one.byte_size } else { 0 }) >= best.byte_size
-        prove size_down_to(group, others)
-          >= kept_size(others, is_lost)
-            + others.sum(one => if one == best { one.byte_size } else { 0 })
       }
     }
   } else {
@@ -169,10 +150,7 @@ proof fn ranks_alike(ours: [Group], theirs: [Group], k: Int, count: Int) {
   claim size_down_to(ours[k], ours[..count]) == size_down_to(theirs[k], theirs[..count])
   decreases count
 
-  if count > 0 {
-    ranks_alike(ours, theirs, k, count - 1)
-    prove outranks(ours[k], ours[count - 1]) == outranks(theirs[k], theirs[count - 1])
-  }
+  if count > 0 { ranks_alike(ours, theirs, k, count - 1) }
 }
 
 spec fn are_members(members: [Member], pieces: [Piece]) -> Bool {

@@ -120,7 +120,6 @@ pub proof fn hit_is_wanted(position: Int, settings: Settings, samples: [u16], ba
 
   waveform = waveform_of(channel, settings.ticks, samples)
   prove waveform.size == settings.ticks and waveform[tick] == samples[position]
-  prove is_in_window(tick, waveform, bands[channel], trigger_of(settings))
 }
 
 proof fn sums_strength(source: Source, kept: [u16], channel: Int, start: Int) {

@@ -225,11 +225,10 @@ proof fn stays_within_ceiling(suppressor: Suppressor, number: u64, samples: [u16
     if event.stretches.any(stretch => record.covers(stretch, event.ticks, at)) {
       prove expanded[at] == sample
     } else if hits.is_hit(sample, band, :both) {
+      // It's wanted and wasn't kept, so its channel is in the loss.
       section.hit_is_wanted(at, settings, samples, suppressor.bands())
       prove range_list(0, samples.size)[at] == at
       prove wanted.has(at) and not event.positions().has(at)
-    } else {
-      prove expanded[at] == band.baseline
     }
   }
 }
