@@ -51,8 +51,8 @@ from a simulated detector, build and run the demo: `stet build demo/main.stet -o
 - **Choosing `max_threshold`.** Make it the largest error that you can accept in a sample: well
   under the smallest pulse that you need, and above the thresholds that good channels get in a quiet
   event, which are in `event.bands`. It applies with or without calibration, and has two limits.
-  - A channel whose noise is well above the ceiling is mostly kept, along with its neighbors. That
-    uses up the budget, and can join their pulses into one oversized group.
+  - A very noisy channel, whose noise is well above the ceiling, is mostly kept, along with its
+    neighbors. That uses up the budget, and can join their pulses into one oversized group.
   - A wide pulse can still move an uncalibrated baseline, and heights are measured from there. With
     `:both`, the quiet samples may then be kept in place of the pulse's top, which still expands to
     within the ceiling. With one polarity, the pulse can still vanish. Calibration prevents both.
@@ -62,7 +62,8 @@ from a simulated detector, build and run the demo: `stet build demo/main.stet -o
   strong it is. Then the weakest of the others are dropped until the record fits, so one that fits
   alone, but not beside the stronger ones, takes the weaker ones with it. `event.loss` has the
   number, samples, strength and channels of all that were dropped. Its `strongest` can be stronger
-  than a group that was kept, so **a tight budget can lose the largest pulses**.
+  than a group that was kept, so **a tight budget can lose the largest pulses**. A larger budget can
+  also keep fewer groups, once a large one is no longer oversized.
 - **Check events.** `output.unsuppressed` is a second record with every sample, outside the budget.
   It's larger than an empty record by at most 2 bytes a sample and 7 for each run of up to 64.
   `quiet.audit(event, quiet.read(unsuppressed).expand())` says what suppression left out. Its
@@ -102,19 +103,25 @@ These hold for every event and all settings, with or without calibration. The ma
 - **The right ones are kept.** They're just the hits with their lead-ins, tails and neighbors, going
   by the baselines and thresholds in the record, less those that were lost.
 - **A record is within its budget.**
-- **The weakest groups go first.** A group is just the windows that overlap or touch, and is kept or
-  lost whole. No lost group is stronger than a kept one, and the strongest lost one wouldn't have
-  fit as well. That last part is proved of the step that trims the runs, at their real sizes.
+- **Oversized groups go, and then the weakest.** A group is just the windows that overlap or touch,
+  and is kept or lost whole. Every oversized group is lost. Among the others, no lost group is
+  stronger than a kept one, and the strongest lost one wouldn't have fit as well. Which groups are
+  oversized, and what would have fit, is proved of the step that trims the runs, at their real sizes.
+- **An oversized group changes nothing about which others are kept.** If two events' other groups
+  have the same strengths and sizes, in the same order, that rule keeps the same ones of both.
 - **The loss is what was dropped:** its groups, samples, strength, strongest group and channels.
+- **The ceiling limits the error.** With both polarities, every sample on a channel with no recorded
+  loss expands to within `max_threshold` of its true value.
 - **A check event comes back whole.** The first event is one, and then one in every `check_every`.
 - **Levels.** A baseline is the median of its channel, in the event or in the last calibration. The
-  noise follows its formula from the same samples, and the threshold follows from the noise.
+  noise follows its formula from the same samples, and the threshold follows from the noise,
+  `min_threshold` and `max_threshold`. Both kinds of record hold that threshold.
 - **`expand`** puts each kept sample at its channel and tick, and the baseline everywhere else, in
   an event of any size.
 - **`audit`** reports a wrong sample if, and only if, there is one.
 - **Refusals.** `suppress`, `calibrate` and `audit` refuse only an event of the wrong size, and a
-  refused call changes nothing. `Suppressor.new` refuses only a shape that's too large, or a budget
-  that an empty record wouldn't fit.
+  refused call changes nothing. `Suppressor.new` refuses only a shape that's too large, a budget
+  that an empty record wouldn't fit, or a `max_threshold` below `min_threshold`.
 - **Damage.** A record with a wrong checksum is refused, as is a good one with any one byte changed.
   No event that `read` returns has a sample twice, or one outside its shape.
 - **No crashes.** `Suppressor.new`, `suppress`, `calibrate`, `read`, `expand` and `audit` always
@@ -137,6 +144,7 @@ after changing a proof.
   generated series of events and calibrations in sections of any width, and through the built
   package on events of up to 12.7 million samples.
 - That of two equally strong groups, the later goes first.
+- Which reason `Suppressor.new` gives for a refusal.
 - That the noise formula measures Gaussian noise well.
 - That `read` refuses other damage, such as a record that's cut short, and which reason it gives.
   That `loss.channels` is in order.
