@@ -48,9 +48,10 @@ from a simulated detector, build and run the demo: `stet build demo/main.stet -o
   40% of its waveform, and one of any height can if it fills half. If waveforms are short or busy,
   set `max_threshold`, or first call `suppressor.calibrate(quiet_samples)`, which fixes the levels
   until you call it again.
-- **Choosing `max_threshold`.** Make it the largest error that you can accept in a sample: well
-  under the smallest pulse that you need, and above the thresholds that good channels get in a quiet
-  event, which are in `event.bands`. It applies with or without calibration, and has two limits.
+- **Choosing `max_threshold`.** Suppress a quiet event with no ceiling, and read the good channels'
+  thresholds from `event.bands`. Choose a ceiling above those, and well under the smallest pulse
+  that you need. With `:both`, it's then the largest error on any channel with no recorded loss. It
+  applies with or without calibration, and has two limits.
   - A very noisy channel, whose noise is well above the ceiling, is mostly kept, along with its
     neighbors. That uses up the budget, and can join their pulses into one oversized group.
   - A wide pulse can still move an uncalibrated baseline, and heights are measured from there. With
@@ -106,7 +107,8 @@ These hold for every event and all settings, with or without calibration. The ma
 - **Oversized groups go, and then the weakest.** A group is just the windows that overlap or touch,
   and is kept or lost whole. Every oversized group is lost. Among the others, no lost group is
   stronger than a kept one, and the strongest lost one wouldn't have fit as well. Which groups are
-  oversized, and what would have fit, is proved of the step that trims the runs, at their real sizes.
+  oversized, and what would have fit, is proved of the step that trims the runs, at their real
+  sizes.
 - **An oversized group changes nothing about which others are kept.** If two events' other groups
   have the same strengths and sizes, in the same order, that rule keeps the same ones of both.
 - **The loss is what was dropped:** its groups, samples, strength, strongest group and channels.
