@@ -6,6 +6,7 @@
 pub module
 
 import ./src/audit as auditing
+import ./src/boards
 import ./src/hits
 import ./src/levels
 import ./src/record
@@ -19,11 +20,13 @@ pub type WrongSize = suppressing.WrongSize
 
 pub type Audit = auditing.Audit
 pub type Band = hits.Band
+pub type Boards = boards.Boards
 pub type Damaged = record.Damaged
 pub type Event = record.Event
 pub type Extent = record.Extent
 pub type Level = levels.Level
 pub type Loss = record.Loss
+pub type MaxShift = boards.MaxShift
 pub type Polarity = hits.Polarity
 pub type Stretch = record.Stretch
 

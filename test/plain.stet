@@ -1,7 +1,7 @@
 // The plain version, which the tests compare the package with. It's written to be obviously right,
 // a sample at a time, and calls none of the package's code.
 import crc
-import ../quiet { Audit, Band, Event, Loss, Settings }
+import ../quiet { Audit, Band, Boards, Event, Loss, Settings }
 
 // Returns the record of an event, which is measured by itself.
 pub fn suppress(settings: Settings, number: u64, samples: [u16]) -> List<u8> {
@@ -155,6 +155,23 @@ pub fn audit(event: Event, samples: [u16]) -> Audit {
       found.missed += Int(distance > quiet.threshold)
       found.largest_left_out = max(found.largest_left_out, distance)
     }
+  }
+
+  found
+}
+
+// Returns the shift at each tick of each channel.
+pub fn shifts(boards: Boards?, baselines: [u16], waveforms: [[u16]]) -> List<List<Int>> {
+  ticks = waveforms[0].size
+  Boards { size, max_shift } = boards else return waveforms.map(_ => List.filled(ticks, 0))
+  var found = List<List<Int>>()
+  for first in 0..waveforms.size by size {
+    board = List.filled_by(ticks, tick => {
+      offsets = List.filled_by(size, k => Int(waveforms[first + k][tick]) - baselines[first + k])
+      offsets.sorted()[(size - 1) / 2].clamp(-max_shift, max_shift)
+    })
+
+    found.grow_by(size, board)
   }
 
   found
