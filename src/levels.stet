@@ -216,11 +216,8 @@ simd fn search(waveform: [u16], guess: Level) -> Level {
   claim is_level_of(result, waveform)
 
   size = waveform.size
-  baseline = find_median(size, guess.baseline, value => count_between(waveform, 0, value)).value
-  proof counts_agree(waveform, baseline)
-  proof counts_agree(waveform, baseline - 1)
-  likely = (guess.noise / sigmas_per_median + 0.5).to_int_clamped(0, max_sample)
-  deviation = find_median(size, u16(likely), reach => {
+  baseline = find_baseline(waveform, guess.baseline)
+  deviation = find_median(size, guess.likely_deviation(), reach => {
     count_between(waveform, baseline.saturating_sub(reach), baseline.saturating_add(reach))
   })
 
@@ -230,6 +227,39 @@ simd fn search(waveform: [u16], guess: Level) -> Level {
   prove deviation.below == count_near(waveform, baseline, deviation.value - 1)
   proof finds_level(waveform, baseline, deviation.value)
   Level { baseline, noise: sigmas_per_median * interpolate(deviation, size) }
+}
+
+internal inline fn find_baseline(waveform: [u16], guess: u16) -> u16 {
+  proved require 0 < waveform.size <= max_ticks
+
+  baseline = find_median(waveform.size, guess, value => count_between(waveform, 0, value)).value
+  proof counts_agree(waveform, baseline)
+  proof counts_agree(waveform, baseline - 1)
+  baseline
+}
+
+inline fn Level.likely_deviation(self) -> u16 {
+  u16((@noise / sigmas_per_median + 0.5).to_int_clamped(0, max_sample))
+}
+
+// Returns the level of a channel on a board, whose noise comes from the sizes of its heights.
+// `guess` only changes how long this takes, and `sizes` is scratch space.
+internal simd fn measure_heights(
+  waveform: [u16],
+  shifts: [i8],
+  baseline: u16,
+  guess: Level,
+  edit sizes: [u16],
+) -> Level {
+  // Half of a waveform is always within 32,767 of its median, so it makes no difference that the
+  // largest sizes stop at the end of a u16.
+  for tick, edit size in sizes {
+    size = u16(min((i32(waveform[tick]) - i32(baseline) - i32(shifts[tick])).abs(), max_sample))
+  }
+
+  deviation =
+    find_median(sizes.size, guess.likely_deviation(), reach => count_between(sizes, 0, reach))
+  Level { baseline, noise: sigmas_per_median * interpolate(deviation, sizes.size) }
 }
 
 // Noise is often only a count or two, so a whole number would be far too coarse. This treats the

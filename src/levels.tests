@@ -79,3 +79,25 @@ test "one tally is enough for up to three counts of noise, and a drift of one" {
 test "a count doesn't wrap in a waveform of more than 65,535 ticks" {
   expect count_between(List.filled(140_001, u16(7)), 7, 7) == 140_001
 }
+
+fn estimate_shifted(waveform: [u16], shifts: [i8], guess: Level = unknown) -> Level {
+  var sizes = List.filled(waveform.size, u16(0))
+  measure_heights(waveform, shifts, find_baseline(waveform, guess.baseline), guess, edit sizes)
+}
+
+test "noise that the shifts account for isn't the channel's" {
+  expect estimate_shifted([480, 490, 500, 510, 520], [-20, -10, 0, 10, 20])
+    == Level { baseline: 500, noise: 1.4826 * 0.25 }
+}
+
+test "a height over 65,535 doesn't wrap into a small one" {
+  expect estimate_shifted([0, 65_535], [-5, -1]) == Level { baseline: 0, noise: 1.4826 * 5.5 }
+}
+
+test "any shifts give the plain version's level" (part: List<(u16, i8)>, guess: Level) {
+  pairs = [(u16(500), i8(0))] + part.repeat(each(1, 16))
+  (waveform, shifts) = (pairs.map(pair => pair.0), pairs.map(pair => pair.1))
+  level = estimate_shifted(waveform, shifts, guess)
+  expect (level.baseline, level.noise)
+    == plain.shifted_level(waveform, shifts.map(shift => Int(shift)))
+}

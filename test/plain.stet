@@ -178,11 +178,19 @@ pub fn shifts(boards: Boards?, baselines: [u16], waveforms: [[u16]]) -> List<Lis
 }
 
 // Returns a waveform's baseline and noise.
-pub fn level(waveform: [u16]) -> (u16, F64) {
-  middle = (waveform.size - 1) / 2
-  baseline = waveform.sorted()[middle]
-  deviations = waveform.map(sample => (Int(sample) - baseline).abs()).sorted()
-  median = deviations[middle]
+pub fn level(waveform: [u16]) -> (u16, F64) { shifted_level(waveform, waveform.map(_ => 0)) }
+
+fn baseline_of(waveform: [u16]) -> u16 { waveform.sorted()[(waveform.size - 1) / 2] }
+
+fn heights(waveform: [u16], baseline: u16, shifted_by: [Int]) -> List<Int> {
+  List.filled_by(waveform.size, tick => Int(waveform[tick]) - baseline - shifted_by[tick])
+}
+
+// Returns the baseline and noise of a waveform that has these shifts.
+pub fn shifted_level(waveform: [u16], shifted_by: [Int]) -> (u16, F64) {
+  baseline = baseline_of(waveform)
+  deviations = heights(waveform, baseline, shifted_by).map(height => height.abs()).sorted()
+  median = deviations[(waveform.size - 1) / 2]
   smaller = deviations.count(deviation => deviation < median)
   equal = deviations.count(deviation => deviation == median)
   (from, width) = if median == 0 { (0.0, 0.5) } else { (F64(median) - 0.5, 1.0) }
