@@ -7,11 +7,12 @@ import ./mask { Mask }
 // The directions in which a pulse can leave the baseline.
 pub type Polarity = positive | negative | both
 
-// A sample is quiet if it's within `threshold` counts of `baseline`.
+// A sample is quiet if it's within `threshold` counts of `baseline`, after taking away any shift.
 pub data Band { baseline: u16, threshold: u16 }
 
-// Which samples count as hits, and how many ticks are kept before and after each.
-pub data Trigger { polarity: Polarity, lead_in: Size, tail: Size }
+// Which samples count as hits, and how many ticks are kept before and after each. One that's
+// further than `ceiling` from its baseline is a hit whatever its shift.
+pub data Trigger { polarity: Polarity, lead_in: Size, tail: Size, ceiling: u16 = 65_535 }
 
 // Marks the window around each hit in some adjacent channels, which are one for each band, from
 // `first` on. The mask has a bit for each of `samples`.
@@ -111,6 +112,70 @@ inline fn mark_one(waveform: [u16], band: Band, trigger: Trigger, edit marks: Ma
   prove every tick in -offset..marks.size {
     task.is_near_hit(tick, at) == is_in_window(tick, waveform, band, trigger)
   }
+}
+
+// The same, for a channel on a board, which has a shift for each tick.
+internal inline fn mark_shifted(
+  waveform: [u16],
+  shifts: [i8],
+  band: Band,
+  trigger: Trigger,
+  edit marks: Mask,
+  offset: Size,
+) {
+  limits = Limits.new(band, trigger)
+  spec is_hit_at = waveform.map(sample => is_hit(sample, band, trigger.polarity))
+  spec task = Task { is_hit_at, trigger, offset, before: marks }
+  var at: Size = 0, done = 0
+  while at < waveform.size {
+    found = limits.hits_from(waveform, shifts, at)
+    mark_block(at, found, waveform.size, trigger, edit marks, offset, edit done, proof_only(task))
+    at += 64
+  }
+}
+
+// No sample is further than this from its baseline and its shift.
+pub const max_height = 65_535 + 128
+
+// A sample on a board is quiet if its height is from `lowest` to `highest`, and its value is in the
+// ceiling's quiet range, which `low` and `span` give.
+type Limits { baseline: u16, lowest: i32, highest: i32, low: u16, span: u16 }
+
+inline fn Limits.new(band: Band, trigger: Trigger) -> Limits {
+  (low, span) = Band { ..band, threshold: trigger.ceiling }.quiet_range(trigger.polarity)
+  lowest = if trigger.polarity is :positive { i32(-max_height) } else { -i32(band.threshold) }
+  highest = if trigger.polarity is :negative { i32(max_height) } else { i32(band.threshold) }
+  Limits { baseline: band.baseline, lowest, highest, low, span }
+}
+
+inline fn Limits.flags(self, sample: u16, shift: i8) -> Bool {
+  height = height_of(sample, @baseline, shift)
+  (height < @lowest) | (height > @highest) | (sample -% @low > @span)
+}
+
+// Returns the hits in the 64 samples from `at`, or in as many as there are.
+inline fn Limits.hits_from(self, waveform: [u16], shifts: [i8], at: Size) -> u64 {
+  if waveform.size >= 64 {
+    start = min(at, waveform.size - 64)
+    waveform.prefetch(start + prefetch_samples)
+    waveform.prefetch(start + prefetch_samples + 32)
+    return @hits_in(waveform[start..start + 64], shifts[start..start + 64]) >> (at - start)
+  }
+
+  var padded = [@baseline; 64], padded_shifts = [i8(0); 64]
+  padded[..waveform.size].copy_from(waveform)
+  padded_shifts[..waveform.size].copy_from(shifts)
+  @hits_in(padded, padded_shifts)
+}
+
+inline fn Limits.hits_in(self, block: [u16], shifts: [i8]) -> u64 {
+  require block.size == 64, shifts.size == 64
+
+  masks.bitmask_x64(k => @flags(block[k], shifts[k]))
+}
+
+pub inline fn height_of(sample: u16, baseline: u16, shift: i8) -> i32 {
+  i32(sample) - i32(baseline) - i32(shift)
 }
 
 // Marks the windows around the hits in the 64 ticks from `at`, for which `found` has a bit each.
@@ -256,6 +321,23 @@ internal inline fn strength(
     invariant total == samples[..min(k, length)].sum(sample => strength_of(sample, band, polarity))
 
     total += distances[k]
+  }
+
+  total
+}
+
+// Returns the sum of the sizes of the hits' heights, in some samples of a channel on a board.
+internal inline fn shifted_strength(
+  samples: [u16],
+  shifts: [i8],
+  band: Band,
+  trigger: Trigger,
+) -> Size {
+  limits = Limits.new(band, trigger)
+  var total = u32(0)
+  for k, sample in samples {
+    size = u32(height_of(sample, band.baseline, shifts[k]).abs())
+    total += if limits.flags(sample, shifts[k]) { size } else { 0 }
   }
 
   total

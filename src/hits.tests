@@ -1,3 +1,5 @@
+import random
+import /quiet { Settings }
 import /test/plain
 import ./mask { drawn, mask_of }
 
@@ -28,6 +30,35 @@ test "each bit follows its sample" (part: List<u16>, band: Band, polarity: Polar
 
     expect ((row[tick / 64] >> (tick % 64)) & 1 == 1) == is_hit
   }
+}
+
+test "on a board, hits and strengths match the plain version" (seed: Int) {
+  var rng = random.new(seed)
+  ends = [u16(0), 1, 20, 500, 65_515, 65_534, 65_535]
+  band = Band { baseline: ends[rng.below(7)], threshold: ends[rng.below(7)] }
+  (polarity, ceiling) = (Polarity.all[rng.below(3)], max(ends[rng.below(7)], band.threshold))
+  trigger = Trigger { polarity, lead_in: 0, tail: 0, ceiling }
+  ticks = [1, 63, 64, 65, 200][rng.below(5)]
+
+  // Each sample is at the edge of one of the two rules, or as near to it as a u16 can be.
+  shifts = List.filled_by(ticks, _ => i8(rng.between(-127, 127)))
+  waveform = shifts.map(shift => {
+    sign = 2 * rng.below(2) - 1
+    edge = if rng.chance(0.5) { sign * band.threshold + shift } else { sign * ceiling }
+    u16((edge + band.baseline + rng.between(-1, 1)).clamp(0, 65_535))
+  })
+
+  settings = Settings { channels: 1, ticks, budget: 0, polarity, max_threshold: ceiling }
+  expected = List.filled_by(ticks, k => plain.is_hit(settings, band, waveform[k], shifts[k]))
+  var marks = Mask.new(ticks)
+  mark_shifted(waveform, shifts, band, trigger, edit marks, 0)
+  expect marks == mask_of([expected])
+
+  sizes = List.filled_by(min(ticks, 64), k => {
+    if expected[k] { (Int(waveform[k]) - band.baseline - shifts[k]).abs() } else { 0 }
+  })
+
+  expect shifted_strength(waveform[..sizes.size], shifts, band, trigger) == sizes.sum()
 }
 
 fn marks_of(hits: plain.Grid, lead_in: Size, tail: Size, reach: Size) -> Mask {

@@ -7,7 +7,7 @@ part proofs/levels
 
 import masks
 import ./bits { counts_word, ones_below }
-import ./hits { prefetch_samples }
+import ./hits { height_of, prefetch_samples }
 
 // Gaussian noise has a standard deviation of this many times its median absolute deviation.
 const sigmas_per_median = 1.4826
@@ -254,7 +254,7 @@ internal simd fn measure_heights(
   // Half of a waveform is always within 32,767 of its median, so it makes no difference that the
   // largest sizes stop at the end of a u16.
   for tick, edit size in sizes {
-    size = u16(min((i32(waveform[tick]) - i32(baseline) - i32(shifts[tick])).abs(), max_sample))
+    size = u16(min(height_of(waveform[tick], baseline, shifts[tick]).abs(), max_sample))
   }
 
   deviation =

@@ -18,7 +18,7 @@ pub fn suppress_calibrated(
   waveforms = samples.chunks(settings.ticks).list()
   bands = measured.chunks(settings.ticks).map(waveform => band(settings, waveform))
   hits = List.filled_by(settings.channels, channel => {
-    waveforms[channel].map(sample => is_hit(settings, bands[channel], sample))
+    waveforms[channel].map(sample => is_hit(settings, bands[channel], sample, 0))
   })
 
   var marked = marks(hits, settings.lead_in, settings.tail, settings.neighbors), loss = Loss {}
@@ -96,12 +96,17 @@ fn band(settings: Settings, waveform: [u16]) -> Band {
   Band { baseline, threshold: min(threshold, settings.max_threshold) }
 }
 
-fn is_hit(settings: Settings, quiet: Band, sample: u16) -> Bool {
+pub fn is_hit(settings: Settings, quiet: Band, sample: u16, shift: Int) -> Bool {
   rise = Int(sample) - quiet.baseline
+  is_beyond(settings, rise - shift, quiet.threshold)
+    or is_beyond(settings, rise, settings.max_threshold)
+}
+
+fn is_beyond(settings: Settings, rise: Int, limit: Int) -> Bool {
   match settings.polarity {
-    :positive => rise > quiet.threshold
-    :negative => -rise > quiet.threshold
-    :both => rise.abs() > quiet.threshold
+    :positive => rise > limit
+    :negative => -rise > limit
+    :both => rise.abs() > limit
   }
 }
 
