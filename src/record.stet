@@ -1,6 +1,6 @@
 // The record of one event. Numbers are little-endian.
 //
-//   4 bytes        "QSS1"
+//   4 bytes        "QSS1", or "QSS2" if it has boards
 //   8 bytes        the event's number
 //   4 + 4 bytes    how many channels and ticks it has. Their product is from 1 to 2^32 - 1
 //   4 + 4 bytes    how many groups and samples were lost
@@ -8,16 +8,21 @@
 //   4 per channel  its baseline and its threshold, in 2 bytes each
 //   1 bit each     whether the channel lost samples, lowest bit first, padded to a whole byte
 //   any number     of runs (runs.stet), in order of position. None overlap, or cross channels
+//   1 per sample   with boards, the shift of each sample in those runs, in two's complement
+//   4 + 1 bytes    with boards, their size and their `max_shift`
 //   4 bytes        the CRC-32C of everything before it
 part proofs/record
 
 import crc
 import ./bits { counts_byte, counts_word, first_bit_is_listed_first, set_bit_is_listed, set_bits }
+import ./boards { Boards, MaxShift }
 import ./hits { Band }
 import ./runs { holds, positions }
 
 const magic = "QSS1"
+const magic_with_boards = "QSS2"
 const header_size = 44
+const boards_size = 5
 const checksum_size = 4
 
 // A position has to fit in a run's four bytes.
@@ -45,6 +50,9 @@ pub type Event {
   pub readonly bands: List<Band>,
   pub readonly stretches: List<Stretch>,
   pub readonly loss: Loss,
+  pub readonly boards: Boards?,
+  // With boards, this has the shifts of each stretch. Without them, it's empty.
+  kept_shifts: List<List<i8>>,
 }
   claim @bands.size * @ticks <= max_samples
   claim are_in_order(@stretches, @bands.size, @ticks)
@@ -63,30 +71,40 @@ pub spec fn are_in_order(stretches: [Stretch], channels: Int, ticks: Int) -> Boo
 }
 
 // `bad_run` has the offset of the run in the record.
-pub type Damaged = not_a_record | bad_checksum | bad_header | bad_run(Size)
+pub type Damaged = not_a_record | bad_checksum | bad_header | bad_run(Size) | bad_shifts
 
 Damaged is Shown {
   fn text(self) -> Text {
     match self {
       :not_a_record => "this isn't an event record"
       :bad_checksum => "the record is incomplete, or has been changed"
-      :bad_header => "the record has an impossible number of channels or ticks"
+      :bad_header => "the record has an impossible number of channels, ticks or boards"
       :bad_run(offset) => "the run at byte {offset} is impossible"
+      :bad_shifts => "the record doesn't have one possible shift for each sample"
     }
   }
 }
 
 // Returns the size of a record that has no runs.
-pub fn empty_size(channels: Extent) -> Size {
-  claim result == 48 + 4 * channels + (channels + 7) / 8
+pub fn empty_size(channels: Extent, boards: Boards? = none) -> Size {
+  claim result == 48 + 4 * channels + (channels + 7) / 8 + if boards is none { 0 } else { 5 }
 
-  header_size + 4 * channels + channels.ceil_div(8) + checksum_size
+  added = if boards is none { 0 } else { boards_size }
+  header_size + 4 * channels + channels.ceil_div(8) + added + checksum_size
 }
 
 // The bands and the runs of some adjacent channels.
 pub data Part { bands: [Band], body: [u8] }
 
-internal simd fn write(number: u64, ticks: Extent, parts: [Part], loss: Loss) -> List<u8> {
+// With boards, there's a shift for each sample in the runs.
+internal simd fn write(
+  number: u64,
+  ticks: Extent,
+  parts: [Part],
+  loss: Loss,
+  boards: Boards? = none,
+  shifts: [i8] = [],
+) -> List<u8> {
   spec bands = parts.flat_map(part => part.bands)
   spec body = parts.flat_map(part => part.body)
   proved require 1 <= bands.size <= max_samples / ticks, body.size < 1 << 40
@@ -99,8 +117,8 @@ internal simd fn write(number: u64, ticks: Extent, parts: [Part], loss: Loss) ->
   proof sums_parts(parts)
   channels = parts.sum(part => part.bands.size)
   var out = List<u8>()
-  out.reserve_exact(empty_size(channels) + parts.sum(part => part.body.size))
-  out.extend(magic)
+  out.reserve_exact(empty_size(channels, boards) + parts.sum(part => part.body.size) + shifts.size)
+  out.extend(if boards is none { magic } else { magic_with_boards })
   out.put_le64(number)
   out.put_le32(u32(channels))
   out.put_le32(u32(ticks))
@@ -148,6 +166,7 @@ internal simd fn write(number: u64, ticks: Extent, parts: [Part], loss: Loss) ->
     out.extend(part.body)
   }
 
+  if boards is some(board) { put_shifts(edit out, shifts, board) }
   spec content = out
   out.put_le32(crc.crc32c(0, out))
   prove out[..content.size] == content and out[..header_size] == header
@@ -155,6 +174,12 @@ internal simd fn write(number: u64, ticks: Extent, parts: [Part], loss: Loss) ->
   prove out[header_size + 4 * channels..][..flags.size] == flags
   prove out[header_size + 4 * channels + flags.size..content.size] == body
   out
+}
+
+inline fn put_shifts(edit out: List<u8>, shifts: [i8], boards: Boards) {
+  out.extend(shifts.map(shift => u8.wrap(shift)))
+  out.put_le32(u32(boards.size))
+  out.push(u8(boards.max_shift))
 }
 
 pub fn read(record: [u8]) -> Event fails Damaged {
@@ -176,7 +201,8 @@ pub fn read(record: [u8]) -> Event fails Damaged {
     end >= 0 and record.load_le32(end) == crc.crc32c_of(0, record[..end])
   }
 
-  if record.size < header_size + checksum_size or not record.starts_with(magic) {
+  has_boards = record.starts_with(magic_with_boards)
+  if record.size < header_size + checksum_size or not (has_boards or record.starts_with(magic)) {
     fail :not_a_record
   }
 
@@ -185,7 +211,10 @@ pub fn read(record: [u8]) -> Event fails Damaged {
 
   channels = Extent.of(content.load_le32(12)) else fail :bad_header
   ticks = Extent.of(content.load_le32(16)) else fail :bad_header
-  if channels > max_samples / ticks or empty_size(channels) > record.size { fail :bad_header }
+  boards: Boards? = if has_boards { read_boards(content, channels) } else { none }
+  if channels > max_samples / ticks or empty_size(channels, boards) > record.size {
+    fail :bad_header
+  }
 
   flags_at = header_size + 4 * channels
   body_at = flags_at + channels.ceil_div(8)
@@ -201,8 +230,43 @@ pub fn read(record: [u8]) -> Event fails Damaged {
     channels: flagged(content[flags_at..body_at], channels),
   }
 
-  stretches = read_stretches(content, body_at, channels, ticks)
-  Event { number: content.load_le64(4), ticks, bands, stretches, loss }
+  rest = content[body_at..content.size - if has_boards { boards_size } else { 0 }]
+  body_size = if has_boards { runs.find_end(rest) } else { rest.size }
+  stretches = read_stretches(content[..body_at + body_size], body_at, channels, ticks)
+  kept_shifts = if boards is some(board) {
+    read_shifts(rest[body_size..], stretches, board)
+  } else {
+    []
+  }
+
+  Event { number: content.load_le64(4), ticks, bands, stretches, loss, boards, kept_shifts }
+}
+
+fn read_boards(content: [u8], channels: Extent) -> Boards fails Damaged {
+  at = content.size - boards_size
+  max_shift = MaxShift.of(content[at + 4]) else fail :bad_header
+  boards = Boards { size: content.load_le32(at), max_shift }
+  if not boards.divide(channels) { fail :bad_header }
+  boards
+}
+
+// Shares the shifts out among the stretches.
+simd fn read_shifts(bytes: [u8], stretches: [Stretch], boards: Boards) -> List<List<i8>>
+    fails Damaged {
+  shifts = bytes.map(byte => i8.wrap(byte))
+  (lowest, highest) = (i8(-boards.max_shift), i8(boards.max_shift))
+  if shifts.any(shift => (shift < lowest) | (shift > highest)) { fail :bad_shifts }
+
+  var found = List<List<i8>>(), at: Size = 0
+  found.reserve_exact(stretches.size)
+  for stretch in stretches {
+    if stretch.samples.size > shifts.size - at { fail :bad_shifts }
+    found.push(copy shifts[at..at + stretch.samples.size])
+    at += stretch.samples.size
+  }
+
+  if at != shifts.size { fail :bad_shifts }
+  found
 }
 
 // A record that differs from a good one in any one byte is refused.
@@ -328,6 +392,14 @@ pub fn Event.channels(self) -> Size {
   claim result == @bands.size
 
   @bands.size
+}
+
+// Returns the shift of each sample in `stretches[index]`. Without boards, they're all 0.
+pub fn Event.shifts_of(self, index: Size) -> List<i8> {
+  require index < @stretches.size
+
+  if @boards is none { return List.filled(@stretches[index].samples.size, i8(0)) }
+  @kept_shifts[index]
 }
 
 // Returns every channel's waveform, one after another, with its baseline wherever no sample was

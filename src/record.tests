@@ -97,3 +97,50 @@ test "every channel's loss flag is read, and none in the padding" {
   content[content.size - 1] |= 0b1111_1100
   expect read(with_checksum(content)).loss == lost
 }
+
+const two_boards = Boards { size: 8, max_shift: 20 }
+
+// A record of 16 channels of four ticks, with three samples in two stretches.
+fn record_with_shifts(shifts: [i8], boards: Boards? = two_boards) -> List<u8> {
+  body = plain.runs([9], 2) + plain.runs([20], 3) + plain.runs([1000], 60)
+  write(7, 4, [Part { bands: bands.repeat(8), body }], loss, boards, shifts)
+}
+
+test "boards change the first four bytes, and add the shifts and their own settings" {
+  without = record_with_shifts([], boards: none)
+  content = concat(["QSS2", without[4..without.size - 4], [20, 0xec, 0xff, 8, 0, 0, 0, 20]])
+  expect record_with_shifts([20, -20, -1]) == with_checksum(content)
+  expect empty_size(16, two_boards) == empty_size(16) + 5
+}
+
+test "each stretch reads back with its shifts, which are 0 without boards" {
+  (event, without) = (read(record_with_shifts([20, -20, -1])), read(record_with_shifts([], none)))
+  expect event.boards == two_boards and without.boards is none
+  expect event.stretches == without.stretches and event.expand() == without.expand()
+  expect event.shifts_of(0) == [20, -20] and event.shifts_of(1) == [-1]
+  expect without.shifts_of(0) == [0, 0] and without.shifts_of(1) == [0]
+}
+
+test "a record with boards is refused if it's cut short, or has any bit flipped" {
+  record = record_with_shifts([20, -20, -1])
+  for size in 0..record.size { expect refusal(record[..size]) is not none }
+  for bit in 0..record.size * 8 {
+    var changed = copy record
+    changed[bit / 8] ^= u8(1) << (bit % 8)
+    expect refusal(changed) == if bit < 32 { :not_a_record } else { :bad_checksum }
+  }
+}
+
+test "too few shifts, too many or too large a one are refused" {
+  expect read(record_with_shifts(List.filled(each(0, 1, 2, 4, 5), i8(0)))) fails :bad_shifts
+  expect read(record_with_shifts([0, each(i8(21), -21, -128), 0])) fails :bad_shifts
+}
+
+test "so are impossible boards" {
+  (size, max_shift) = each((0, 20), (4, 20), (9, 20), (32, 20), (8, 128))
+  var content = record_with_shifts([0, 0, 0])
+  content.truncate(content.size - 9)
+  content.put_le32(u32(size))
+  content.push(u8(max_shift))
+  expect read(with_checksum(content)) fails :bad_header
+}

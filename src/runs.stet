@@ -341,6 +341,30 @@ inline fn widen(payload: [u8], width: Width, edit lanes: [u16; max_length]) {
   }
 }
 
+// Where a run's samples are in the event, and how many bytes it takes.
+pub data Outline { position: u32, length: Length, byte_size: Size }
+
+// Reads just the header of the run at the start of `input`. Returns none if the run is incomplete.
+pub inline fn outline(input: [u8]) -> Outline? {
+  if input.size < header_size { return none }
+  length: Length = Int(input[4]) % max_length + 1
+  byte_size = header_size + payload_size(Int(input[4]) / max_length, length)
+  if byte_size > input.size { return none }
+  Outline { position: input.load_le32(0), length, byte_size }
+}
+
+// Returns where the runs end in `input`, which has some runs and then a byte for each of their
+// samples. If it doesn't, the answer means nothing.
+pub fn find_end(input: [u8]) -> Size {
+  var at: Size = 0, samples = 0
+  while at + samples < input.size and outline(input[at..]) is some(run) {
+    samples += run.length
+    at += run.byte_size
+  }
+
+  at
+}
+
 // The rest of this file says what the format means, a sample at a time, for the claims above. It
 // shares no arithmetic with the code.
 
