@@ -52,6 +52,9 @@ pub data Settings {
   neighbors: Size = 1,
   // One event in this many is also kept unsuppressed, starting with the first.
   check_every: Period? = 1000,
+  // The readout boards, whose channels share noise. A sample's distance from its baseline is then
+  // measured less its board's shift at that tick, except that `max_threshold` ignores the shift.
+  boards: Boards? = none,
 }
 
 // Returns what a record holds. Its `expand` gives the waveforms back.

@@ -329,7 +329,7 @@ test "an event keeps the same groups with or without its oversized ones" (seed: 
   samples.chunk(rng.below(channels), ticks).fill([u16(0), 111, 4095][rng.below(3)])
   kept = picture(calibrated_event(shape, samples)).map(line => line.bytes.map(mark => mark == '#'))
   groups = plain.groups(kept, crosses_channels: shape.neighbors > 0)
-  sizes = groups.map(group => plain.size_of(group, samples.chunks(ticks).list()))
+  sizes = groups.map(group => plain.size_of(group, samples.chunks(ticks).list(), shape.boards))
   room = rng.below(sizes.max() else 1)
 
   var without = copy samples
@@ -530,4 +530,154 @@ test "a channel that sticks after calibration doesn't cost an event its other pu
   event = read(suppressor.suppress(2, samples).record)
   expect event.stretches == before.stretches
   expect event.loss.groups == 1 and event.loss.channels == [3, 4]
+}
+
+// With these, a calibration on `steady()` makes every threshold 10.
+const boarded = Settings {
+  ..bare,
+  channels: 16,
+  budget: 10_000,
+  min_threshold: 10,
+  boards: Boards { size: 8, max_shift: 20 },
+}
+
+// An event of that shape that's 500 everywhere.
+fn steady() -> List<u16> { List.filled(16 * 16, u16(500)) }
+
+// Returns the event with new values at one tick, in the channels from `first` on.
+fn with_values(take samples: List<u16>, tick: Int, first: Int, values: [u16]) -> List<u16> {
+  for k, value in values { samples[(first + k) * 16 + tick] = value }
+  samples
+}
+
+fn at_tick_5(values: [u16]) -> List<u16> { with_values(steady(), tick: 5, first: 0, values) }
+
+// Suppresses an event in sections that hold part of a board, one board or both.
+fn output_of(settings: Settings, samples: [u16], pedestals: List<u16>? = steady()) -> Output {
+  outputs = [3, 8, 16].map(width => {
+    var suppressor = suppressing.with_sections_of(width, settings)
+    if pedestals is some(measured) { suppressor.calibrate(measured) }
+    suppressor.suppress(1, samples)
+  })
+
+  expected = plain.suppress_calibrated(settings, 1, samples, pedestals else copy samples)
+  expect outputs.all(output => output == outputs[0]) and outputs[0].record == expected
+  outputs[0]
+}
+
+fn event_of(settings: Settings, samples: [u16], pedestals: List<u16>? = steady()) -> Event {
+  read(output_of(settings, samples, pedestals).record)
+}
+
+// Returns the channel, tick, value and shift of each kept sample.
+fn kept_in(event: Event) -> List<(Int, Int, Int, Int)> {
+  var kept = List<(Int, Int, Int, Int)>()
+  for index, stretch in event.stretches {
+    for k, shift in event.shifts_of(index) {
+      kept.push((stretch.channel, stretch.tick + k, stretch.samples[k], shift))
+    }
+  }
+
+  kept
+}
+
+// The same for the first board's samples at tick 5, if they all have one shift.
+fn whole_board(values: [u16], shift: Int) -> List<(Int, Int, Int, Int)> {
+  List.filled_by(8, channel => (channel, 5, Int(values[channel]), shift))
+}
+
+const pulse_on_shift: [u16; 8] = [515, 515, 540, 515, 515, 515, 515, 515]
+
+test "a pulse is kept with its raw value and its shift, and the shared noise isn't" {
+  samples = at_tick_5(pulse_on_shift)
+  output = output_of(boarded, samples)
+  event = read(output.record)
+  expect kept_in(event) == [(2, 5, 540, 15)] and event.expand() == at_tick_5([500, 500, 540])
+
+  whole = read(output.unsuppressed else panic("it's a check event"))
+  expect whole.expand() == samples and kept_in(whole).size == samples.size
+  expect kept_in(whole).filter(kept => kept.3 != 0) == whole_board(pulse_on_shift, 15)
+}
+
+test "without boards, or with a max_shift of 0, the shared noise is kept too" {
+  setting = each<Boards?>(none, Boards { size: 8, max_shift: 0 })
+  event = event_of(Settings { ..boarded, boards: setting }, at_tick_5(pulse_on_shift))
+  expect kept_in(event) == whole_board(pulse_on_shift, 0)
+}
+
+test "a sample at its baseline can be a hit, and its neighbors cross to the next board" {
+  (settings, samples) = (Settings { ..boarded, neighbors: 1 }, at_tick_5([485; 7]))
+  expect kept_in(event_of(settings, samples))
+    == [(6, 5, 485, -15), (7, 5, 500, -15), (8, 5, 500, 0)]
+  expect kept_in(event_of(Settings { ..settings, polarity: :negative }, samples)) == []
+}
+
+test "a pulse on over half of a board is taken for a shift" {
+  expect kept_in(event_of(boarded, at_tick_5([515; 4]))) == whole_board([515; 8], 0)[..4]
+  expect kept_in(event_of(boarded, at_tick_5([515; 5]))) == whole_board([500; 8], 15)[5..]
+}
+
+test "a shift can't hide a sample beyond the ceiling, or beyond the threshold plus max_shift" {
+  samples = at_tick_5([530; 8])
+  expect kept_in(event_of(boarded, samples)) == []
+  expect kept_in(event_of(Settings { ..boarded, max_threshold: 30 }, samples)) == []
+  expect kept_in(event_of(Settings { ..boarded, max_threshold: 29 }, samples))
+    == whole_board([530; 8], 20)
+  expect kept_in(event_of(boarded, at_tick_5([531; 8]))) == whole_board([531; 8], 20)
+}
+
+test "shared noise doesn't raise the thresholds, with or without calibration" {
+  noise = List.filled_by(256, at => u16(if at % 16 < 15 { 480 + 10 * (at % 16 % 5) } else { 500 }))
+  samples = with_values(noise, tick: 0, first: 3, [510])
+  pedestals = each<List<u16>?>(none, noise)
+  settings = Settings { ..boarded, min_threshold: 0 }
+  event = event_of(settings, samples, pedestals)
+  expect event.bands == List.filled(16, Band { baseline: 500, threshold: 1 })
+  expect kept_in(event) == [(3, 0, 510, -20)]
+  expect kept_in(event_of(Settings { ..settings, boards: none }, samples, pedestals)) == []
+}
+
+test "strength goes by height, and shifts count toward the budget" {
+  first = with_values(steady(), tick: 3, first: 0, [515, 540, 515, 515, 515, 515, 515, 515])
+  samples = with_values(first, tick: 9, first: 8, [485, 485, 485, 485, 515, 485, 485, 485])
+  bytes = output_of(boarded, samples).record
+  expect kept_in(read(bytes)) == [(1, 3, 540, 15), (12, 9, 515, -15)]
+  expect output_of(Settings { ..boarded, budget: bytes.size }, samples).record == bytes
+
+  event = event_of(Settings { ..boarded, budget: bytes.size - 1 }, samples)
+  expect kept_in(event) == [(12, 9, 515, -15)]
+  expect event.loss == Loss { groups: 1, samples: 1, strength: 25, strongest: 25, channels: [1] }
+}
+
+test "a height can be over 65,535" {
+  var pedestals = steady()
+  pedestals[..16].fill(0)
+  samples = with_values(pedestals, tick: 5, first: 0, [65_535, 480, 480, 480, 480, 480, 480, 480])
+  settings = Settings { ..boarded, min_threshold: 65_535 }
+  bytes = output_of(settings, samples, pedestals).record
+  expect kept_in(read(bytes)) == [(0, 5, 65_535, -20)]
+
+  event = event_of(Settings { ..settings, budget: bytes.size - 1 }, samples, pedestals)
+  expect kept_in(event) == [] and event.loss.strength == 65_555
+}
+
+fn with_board_size(size: Size) -> Settings {
+  Settings { ..boarded, boards: Boards { size, max_shift: 127 } }
+}
+
+test "a board's size has to be at least 8, and divide the channels" {
+  for size in [0, 4, 9, 32] {
+    expect Suppressor.new(with_board_size(size)) fails :bad_board_size
+  }
+
+  for size in [8, 16] {
+    expect kept_in(event_of(with_board_size(size), steady())) == []
+  }
+
+  expect MaxShift.of(128) is none and MaxShift.of(-1) is none
+}
+
+test "a budget has to have room for the boards" {
+  expect Suppressor.new(Settings { ..boarded, budget: 118 }) fails :budget_too_small(119)
+  expect output_of(Settings { ..boarded, budget: 119 }, at_tick_5([900])).record.size == 119
 }

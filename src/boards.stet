@@ -1,5 +1,6 @@
 // Finds the noise that the channels of a readout board share. A board's shift at a tick is the
 // median of its samples' offsets from their baselines, limited to `max_shift` either way.
+import ./runs
 
 pub const min_size = 8
 
@@ -30,11 +31,21 @@ internal fn Shifts.of(self, channel: Size) -> [i8] {
   @values.chunk(channel / boards.size, @ticks)
 }
 
+// Adds the shift of each sample in some runs to `kept`.
+internal fn Shifts.gather(self, body: [u8], edit kept: List<i8>) {
+  var at: Size = 0
+  while runs.outline(body[at..]) is some(run) {
+    (channel, tick) = (Int(run.position) / @ticks, Int(run.position) % @ticks)
+    kept.extend(@of(channel)[tick..tick + run.length])
+    at += run.byte_size
+  }
+}
+
 // This many ticks are worked on side by side.
 const lanes = 64
 
 // A core is given the shifts of about this many samples at a time.
-const part_samples = 128 * 1024
+pub const part_samples = 128 * 1024
 
 // Finds the shifts of an event. There's a baseline for each channel.
 internal fn Shifts.update(edit self, baselines: [u16], samples: [u16]) {

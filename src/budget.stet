@@ -29,7 +29,7 @@ pub type Survey {
   claim if @crosses_channels { are_joined(shares_of(@members, @pieces)) }
   claim are_connected(shares_of(@members, @pieces), @pieces, @crosses_channels)
 
-type Member { channel: u32, group: u32, byte_size: Size }
+type Member { channel: u32, group: u32, run_size: Size }
 
 pub fn Survey.new() -> Survey { Survey {} }
 
@@ -51,8 +51,8 @@ internal fn Survey.update(edit self, pieces: [Piece], crosses_channels: Bool) {
     invariant are_members(@members, pieces[..index])
       and every k, member in @members { member.group == labels[k] }
 
-    Piece { channel, byte_size, .. } = piece
-    @members.push(Member { channel: u32(channel), group: u32(labels[index]), byte_size })
+    Piece { channel, run_size, .. } = piece
+    @members.push(Member { channel: u32(channel), group: u32(labels[index]), run_size })
   }
 
   spec shares = shares_of(@members, pieces)
@@ -361,13 +361,13 @@ fn Survey.remove(self, edit body: List<u8>, is_lost: [Bool]) -> List<Size> {
     spec share = shares[index]
     prove runs_of(@pieces[index..]) == share.piece.runs + runs_of(@pieces[index + 1..])
     if not is_lost[piece.group] {
-      body.copy_items(from, to, piece.byte_size)
-      to += piece.byte_size
+      body.copy_items(from, to, piece.run_size)
+      to += piece.run_size
     } else if channels.last() != piece.channel {
       channels.push(piece.channel)
     }
 
-    from += piece.byte_size
+    from += piece.run_size
   }
 
   body.truncate(to)

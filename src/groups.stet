@@ -2,13 +2,14 @@
 
 part proofs/groups
 
-// The marked ticks `start..end` of one channel, how many bytes their runs take, and the sum of
-// their hits' distances from the baseline.
+// The marked ticks `start..end` of one channel, and the sum of the sizes of their hits' heights.
+// They add `byte_size` bytes to a record, of which `run_size` are runs and the rest are shifts.
 pub data Piece {
   channel: Size,
   start: Size,
   end: Size,
   byte_size: Size = 0,
+  run_size: Size = 0,
   strength: Size = 0,
   runs: ProofOnly<List<u8>> = proof_only([]),
 }

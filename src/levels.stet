@@ -7,6 +7,7 @@ part proofs/levels
 
 import masks
 import ./bits { counts_word, ones_below }
+import ./boards { Shifts }
 import ./hits { height_of, prefetch_samples }
 
 // Gaussian noise has a standard deviation of this many times its median absolute deviation.
@@ -229,7 +230,7 @@ simd fn search(waveform: [u16], guess: Level) -> Level {
   Level { baseline, noise: sigmas_per_median * interpolate(deviation, size) }
 }
 
-internal inline fn find_baseline(waveform: [u16], guess: u16) -> u16 {
+inline fn find_baseline(waveform: [u16], guess: u16) -> u16 {
   proved require 0 < waveform.size <= max_ticks
 
   baseline = find_median(waveform.size, guess, value => count_between(waveform, 0, value)).value
@@ -242,9 +243,48 @@ inline fn Level.likely_deviation(self) -> u16 {
   u16((@noise / sigmas_per_median + 0.5).to_int_clamped(0, max_sample))
 }
 
+// Sets the levels and the shifts of an event that has boards. The shifts need every baseline, and
+// the noise needs the shifts, so this takes three passes.
+internal fn update_with_boards(samples: [u16], edit levels: [Level], edit shifts: Shifts) {
+  ticks = shifts.ticks
+  width = boards.part_samples.ceil_div(ticks)
+  var baselines = levels.map(level => level.baseline)
+  baselines.parallel_chunks(width, (first, edit part) => {
+    update_baselines(samples, ticks, first, edit part)
+  })
+
+  shifts.update(baselines, samples)
+  levels.parallel_chunks(width, (first, edit part) => {
+    update_from_heights(samples, shifts, baselines, first, edit part)
+  })
+}
+
+// Sets the baselines of the channels from `first` on.
+simd fn update_baselines(samples: [u16], ticks: Size, first: Size, edit baselines: [u16]) {
+  for k, edit baseline in baselines {
+    baseline = find_baseline(samples.chunk(first + k, ticks), baseline)
+  }
+}
+
+// Sets the levels of the channels from `first` on.
+simd fn update_from_heights(
+  samples: [u16],
+  shifts: Shifts,
+  baselines: [u16],
+  first: Size,
+  edit levels: [Level],
+) {
+  var sizes = List.filled(shifts.ticks, u16(0))
+  for k, edit level in levels {
+    channel = first + k
+    waveform = samples.chunk(channel, shifts.ticks)
+    level = measure_heights(waveform, shifts.of(channel), baselines[channel], level, edit sizes)
+  }
+}
+
 // Returns the level of a channel on a board, whose noise comes from the sizes of its heights.
 // `guess` only changes how long this takes, and `sizes` is scratch space.
-internal simd fn measure_heights(
+inline fn measure_heights(
   waveform: [u16],
   shifts: [i8],
   baseline: u16,

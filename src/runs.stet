@@ -353,6 +353,16 @@ pub inline fn outline(input: [u8]) -> Outline? {
   Outline { position: input.load_le32(0), length, byte_size }
 }
 
+pub fn count_samples(body: [u8]) -> Size {
+  var at: Size = 0, samples: Size = 0
+  while outline(body[at..]) is some(run) {
+    samples += run.length
+    at += run.byte_size
+  }
+
+  samples
+}
+
 // Returns where the runs end in `input`, which has some runs and then a byte for each of their
 // samples. If it doesn't, the answer means nothing.
 pub fn find_end(input: [u8]) -> Size {

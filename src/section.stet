@@ -4,6 +4,7 @@ part proofs/section
 
 import ../quiet { Settings }
 import ./bits { is_ascending }
+import ./boards { Shifts }
 import ./compact
 import ./groups { Piece, runs_of, sample_count }
 import ./hits { Band, Trigger, is_in_window, waveform_of }
@@ -111,6 +112,13 @@ inline fn Section.measure_batch(
   row + batch.size
 }
 
+// Sets each channel's band from levels that have been measured already, for the whole event.
+internal fn Section.set_bands(edit self, settings: Settings, all_levels: [Level]) {
+  for row in 0..@bands.size {
+    @bands[row] = band_of(settings, all_levels[@first_scanned + row])
+  }
+}
+
 pub fn band_of(settings: Settings, level: Level) -> Band {
   claim never panics
   claim terminates
@@ -128,17 +136,19 @@ fn threshold_for(settings: Settings, noise: F64) -> u16 {
   claim result <= settings.min_threshold or F64(result) <= wanted
   claim result == settings.max_threshold or not (F64(result + 1) <= wanted)
 
-  // No sample is more than 65,535 from its baseline, so a higher threshold would mean the same.
+  // `max_threshold` is never higher than this.
   by_noise = u16((settings.sigmas * noise).to_int_clamped(0, 65_535))
   min(max(by_noise, settings.min_threshold), settings.max_threshold)
 }
 
-// Sets `body` to the runs of the section's marked samples.
+// Sets `body` to the runs of the section's marked samples. Unless it `has_levels` already, which it
+// must with boards, it measures them as it goes.
 internal fn Section.suppress(
   edit self,
   settings: Settings,
   samples: [u16],
-  is_calibrated: Bool,
+  shifts: Shifts,
+  has_levels: Bool,
   edit own_levels: [Level],
   edit body: List<u8>,
 ) {
@@ -146,7 +156,7 @@ internal fn Section.suppress(
   claim never panics
   claim @owns(body, settings.ticks, samples)
   claim @stores_wanted(body, settings, samples)
-  claim if is_calibrated {
+  claim if has_levels {
     @bands == old @bands and identical(own_levels, old own_levels)
   } else {
     @is_measured(settings, samples) and are_levels(own_levels, @first, settings.ticks, samples)
@@ -155,7 +165,12 @@ internal fn Section.suppress(
   ticks = settings.ticks
   origin = @first_scanned * ticks
   scanned = samples[origin..origin + @bands.size * ticks]
-  var marks = @mark(settings, scanned, is_calibrated, edit own_levels)
+  var marks = if settings.boards is none {
+    @mark(settings, scanned, has_levels, edit own_levels)
+  } else {
+    @mark_shifted(settings, scanned, shifts)
+  }
+
   spec windows = marks
   marks.spread(ticks, settings.neighbors)
   marks.keep_only(@first * ticks - origin, @end * ticks - origin)
@@ -178,22 +193,21 @@ simd fn Section.mark(
   edit self,
   settings: Settings,
   scanned: [u16],
-  is_calibrated: Bool,
+  has_levels: Bool,
   edit own_levels: [Level],
 ) -> Mask {
   proved require scanned.size == @bands.size * settings.ticks <= record.max_samples
   proved require own_levels.size == @end - @first
   claim result.size == scanned.size and has_windows(result, @bands.size, @bands, settings, scanned)
-  claim if is_calibrated {
+  claim if has_levels {
     @bands == old @bands and identical(own_levels, old own_levels)
   } else {
     @has_measured(@bands.size, settings, scanned, own_levels)
   }
 
-  Settings { ticks, polarity, lead_in, tail, .. } = settings
-  trigger = Trigger { polarity, lead_in, tail }
+  (ticks, trigger) = (settings.ticks, trigger_for(settings))
   var marks = Mask.new(scanned.size)
-  if is_calibrated {
+  if has_levels {
     hits.mark(scanned, ticks, 0, @bands, trigger, edit marks)
   } else {
     // Each batch is marked while its samples are still in the nearest cache.
@@ -212,6 +226,24 @@ simd fn Section.mark(
   }
 
   marks
+}
+
+// The same, with boards.
+simd fn Section.mark_shifted(self, settings: Settings, scanned: [u16], shifts: Shifts) -> Mask {
+  (ticks, trigger) = (settings.ticks, trigger_for(settings))
+  var marks = Mask.new(scanned.size)
+  for row, band in @bands {
+    waveform = scanned.chunk(row, ticks)
+    own_shifts = shifts.of(@first_scanned + row)
+    hits.mark_shifted(waveform, own_shifts, band, trigger, edit marks, row * ticks)
+  }
+
+  marks
+}
+
+inline fn trigger_for(settings: Settings) -> Trigger {
+  Settings { polarity, lead_in, tail, max_threshold, .. } = settings
+  Trigger { polarity, lead_in, tail, ceiling: max_threshold }
 }
 
 // Returns the runs of the marked samples, whose positions are counted from the first scanned one. A
@@ -350,6 +382,7 @@ pub fn Section.own_bands(self) -> [Band] {
 internal simd fn Section.pieces(
   self,
   settings: Settings,
+  shifts: Shifts,
   body: [u8],
   source: ProofOnly<Source>,
 ) -> List<Piece> {
@@ -381,14 +414,21 @@ internal simd fn Section.pieces(
     run = runs.read(body[at..]) else panic("a section can't read its own run")
     (channel, start) = (Int(run.position) / settings.ticks, Int(run.position) % settings.ticks)
     band = @bands[channel - @first_scanned]
-    strength = hits.strength(run.samples, run.length, band, settings.polarity)
+    (strength, shift_bytes) = if settings.boards is none {
+      (hits.strength(run.samples, run.length, band, settings.polarity), 0)
+    } else {
+      (kept, own_shifts) = (run.samples[..run.length], shifts.of(channel)[start..][..run.length])
+      (hits.shifted_strength(kept, own_shifts, band, trigger_for(settings)), run.length)
+    }
+
     spec bytes = body[at..at + run.byte_size]
     spec before = pieces
     piece = Piece {
       channel,
       start,
       end: start + run.length,
-      byte_size: run.byte_size,
+      byte_size: run.byte_size + shift_bytes,
+      run_size: run.byte_size,
       strength,
       runs: proof_only(body[at..at + run.byte_size]),
     }
@@ -409,6 +449,7 @@ internal simd fn Section.pieces(
       )
       last.end = piece.end
       last.byte_size += piece.byte_size
+      last.run_size += piece.run_size
       last.strength += piece.strength
       last.runs = proof_only(last.runs + piece.runs)
       prove source.has_piece(last)

@@ -8,6 +8,7 @@ import parallel
 import ../quiet { Settings, read }
 import ./account
 import ./bits { is_ascending }
+import ./boards { Shifts }
 import ./budget { joined }
 import ./groups { runs_of, sample_count }
 import ./hits { Band }
@@ -17,7 +18,11 @@ import ./runs { holds, positions }
 import ./section { Section, Source, are_levels }
 
 // `budget_too_small` has the size of a record with no samples in it.
-pub type BadSettings = too_many_samples | budget_too_small(Size) | max_threshold_below_min
+pub type BadSettings =
+  | too_many_samples
+  | budget_too_small(Size)
+  | max_threshold_below_min
+  | bad_board_size
 
 BadSettings is Shown {
   fn text(self) -> Text {
@@ -25,6 +30,7 @@ BadSettings is Shown {
       :too_many_samples => "channels times ticks can't be over {record.max_samples}"
       :budget_too_small(least) => "this many channels need a budget of at least {least} bytes"
       :max_threshold_below_min => "max_threshold can't be below min_threshold"
+      :bad_board_size => "a board's size has to be at least {boards.min_size}, and divide channels"
     }
   }
 }
@@ -47,6 +53,8 @@ pub type Suppressor {
   pub readonly settings: Settings,
   // Each channel's level in the last event, or in the one that it was calibrated with.
   pub readonly levels: List<Level>,
+  // The shifts of the last event, or of a calibration since then.
+  shifts: Shifts,
   is_calibrated: Bool = false,
   events_until_check: Int = 0,
   // Each section but the last has `width` channels.
@@ -67,7 +75,7 @@ pub type Suppressor {
 
 spec fn is_possible(settings: Settings) -> Bool {
   settings.channels * settings.ticks <= record.max_samples
-    and settings.budget >= record.empty_size(settings.channels)
+    and settings.budget >= record.empty_size(settings.channels, settings.boards)
     and settings.min_threshold <= settings.max_threshold
 }
 
@@ -93,23 +101,34 @@ pub fn Suppressor.new(settings: Settings) -> Suppressor fails BadSettings {
   }
 
   if settings.channels > record.max_samples / settings.ticks { fail :too_many_samples }
-  least = record.empty_size(settings.channels)
+  least = record.empty_size(settings.channels, settings.boards)
   if settings.budget < least { fail :budget_too_small(least) }
   if settings.max_threshold < settings.min_threshold { fail :max_threshold_below_min }
+  if not has_whole_boards(settings) { fail :bad_board_size }
 
   with_sections_of(section.best_width(settings), settings)
+}
+
+fn has_whole_boards(settings: Settings) -> Bool {
+  settings.boards is none or (settings.boards is some(board) and board.divide(settings.channels))
+}
+
+// Returns how much of the budget an empty record leaves.
+fn room_in(settings: Settings) -> Int {
+  settings.budget - record.empty_size(settings.channels, settings.boards)
 }
 
 // The width only changes how long an event takes.
 pub fn with_sections_of(width: Size, settings: Settings) -> Suppressor {
   require width > 0, settings.channels <= record.max_samples / settings.ticks
-  require settings.budget >= record.empty_size(settings.channels)
-  require settings.min_threshold <= settings.max_threshold
+  require settings.budget >= record.empty_size(settings.channels, settings.boards)
+  require settings.min_threshold <= settings.max_threshold, has_whole_boards(settings)
 
   count = settings.channels.ceil_div(width)
   Suppressor {
     settings,
     levels: List.filled(settings.channels, levels.unknown),
+    shifts: Shifts.new(settings.boards, settings.channels, settings.ticks),
     width,
     sections: List.filled_by(count, index => {
       Section.new(settings, index * width, min((index + 1) * width, settings.channels))
@@ -174,6 +193,7 @@ pub fn Suppressor.suppress(edit self, number: u64, samples: [u16]) -> Output fai
   claim if @is_calibrated { identical(@levels, old @levels) }
 
   check_size(samples, @settings.channels * @settings.ticks)
+  if @settings.boards is not none { @find_shifts(samples) }
   @encode(samples)
   proof stores_wanted(self, samples)
   loss = @fit_budget(proof_only(samples))
@@ -211,17 +231,36 @@ pub fn Suppressor.calibrate(edit self, samples: [u16]) fails WrongSize {
 
   (settings, width) = (@settings, @width)
   check_size(samples, settings.channels * settings.ticks)
-  edit sections = @sections[..]
-  edit all_levels = @levels[..]
-  parallel.each_index(sections.size, index => {
-    sections[index].calibrate(settings, samples, edit all_levels.chunk_up_to(index, width))
-  })
+  if settings.boards is none {
+    edit sections = @sections[..]
+    edit all_levels = @levels[..]
+    parallel.each_index(sections.size, index => {
+      sections[index].calibrate(settings, samples, edit all_levels.chunk_up_to(index, width))
+    })
+  } else {
+    @measure_with_boards(samples)
+  }
 
   @is_calibrated = true
 }
 
 pub fn check_size(samples: [u16], expected: Size) fails WrongSize {
   if samples.size != expected { fail WrongSize { expected, found: samples.size } }
+}
+
+// A section can't measure its own levels if there are boards, since a board can span sections.
+fn Suppressor.measure_with_boards(edit self, samples: [u16]) {
+  levels.update_with_boards(samples, edit @levels, edit @shifts)
+  for edit part in @sections { part.set_bands(@settings, @levels) }
+}
+
+// Finds an event's shifts, and unless it's calibrated, the levels that they depend on.
+fn Suppressor.find_shifts(edit self, samples: [u16]) {
+  if @is_calibrated {
+    @shifts.update(@levels.map(level => level.baseline), samples)
+  } else {
+    @measure_with_boards(samples)
+  }
 }
 
 // Sets each section's body to the runs of its wanted samples.
@@ -236,7 +275,9 @@ fn Suppressor.encode(edit self, samples: [u16]) {
 
   claim @has_encoded(samples)
 
-  (settings, width, is_calibrated) = (@settings, @width, @is_calibrated)
+  (settings, width) = (@settings, @width)
+  has_levels = @is_calibrated or settings.boards is not none
+  shifts = @shifts
   edit bodies = @bodies[..]
   edit sections = @sections[..]
   edit all_levels = @levels[..]
@@ -248,7 +289,7 @@ fn Suppressor.encode(edit self, samples: [u16]) {
         and sections[done].stores_wanted(bodies[done], settings, samples)
     }
 
-    invariant if is_calibrated {
+    invariant if has_levels {
       identical(all_levels, old @levels)
         and every part in sections { part.has_bands_of(settings, old @levels) }
     } else {
@@ -257,35 +298,42 @@ fn Suppressor.encode(edit self, samples: [u16]) {
     }
 
     edit own_levels = all_levels.chunk_up_to(index, width)
-    sections[index].suppress(settings, samples, is_calibrated, edit own_levels, edit bodies[index])
+    sections[index].suppress(
+      settings,
+      samples,
+      shifts,
+      has_levels,
+      edit own_levels,
+      edit bodies[index],
+    )
   })
 
   // A section's neighbors were measured by other sections too, which got the same bands.
   prove every part in sections { part.has_bands_of(settings, all_levels) } by {
     // Calibrated bands haven't changed, and measured ones depend only on their waveforms.
-    if not is_calibrated { part.agrees_with_levels(settings, samples, all_levels) }
+    if not has_levels { part.agrees_with_levels(settings, samples, all_levels) }
   }
 }
 
 fn Suppressor.fit_budget(edit self, samples: ProofOnly<List<u16>>) -> Loss {
   proved require @has_encoded(samples)
   claim never panics
-  claim @bodies.sum(body => body.size) <= @settings.budget - record.empty_size(@settings.channels)
+  claim @bodies.sum(body => body.size) <= room_in(@settings)
   claim holds(joined(@bodies), samples, @settings.ticks, 0, samples.size)
   claim @accounts_for(samples, positions(joined(old @bodies)), positions(joined(@bodies)), result)
   claim every channel in result.channels { channel < @settings.channels }
   claim account.is_loss_needed(
     @source(samples),
     @settings.neighbors > 0,
-    @settings.budget - record.empty_size(@settings.channels),
+    room_in(@settings),
     joined(old @bodies),
     joined(@bodies),
   )
 
   proof joins_bodies(self, @bodies, samples, @sections.size)
   proof budget.size_of_joined(@bodies)
-  room = @settings.budget - record.empty_size(@settings.channels)
-  if @bodies.sum(body => body.size) <= room { return Loss {} }
+  room = room_in(@settings)
+  if @bodies.sum(body => body.size) + @count_shifts(@bodies) <= room { return Loss {} }
 
   // With no neighbors, channels have nothing to do with each other.
   crosses_channels = @settings.neighbors > 0
@@ -296,7 +344,10 @@ fn Suppressor.fit_budget(edit self, samples: ProofOnly<List<u16>>) -> Loss {
         and @surveys[done].crosses_channels == crosses_channels
     }
 
-    survey.update(@sections[index].pieces(@settings, @bodies[index], source), crosses_channels)
+    survey.update(
+      @sections[index].pieces(@settings, @shifts, @bodies[index], source),
+      crosses_channels,
+    )
   })
 
   proof surveys_are_apart(self, source, crosses_channels)
@@ -320,20 +371,30 @@ fn Suppressor.fit_budget(edit self, samples: ProofOnly<List<u16>>) -> Loss {
   loss
 }
 
+// Returns how many shifts a record with these runs has. Each takes a byte.
+fn Suppressor.count_shifts(self, bodies: [List<u8>]) -> Size {
+  if @settings.boards is none { 0 } else { bodies.sum(body => runs.count_samples(body)) }
+}
+
 fn Suppressor.write(self, number: u64, bodies: [List<u8>], loss: Loss) -> List<u8> {
   proved require bodies.size == @sections.size, joined(bodies).size < 1 << 40
   proved require every part in @sections { part.has_bands_of(@settings, @levels) }
   proved require every channel in loss.channels { channel < @settings.channels }
   claim never panics
-  claim result.size == record.empty_size(@settings.channels) + joined(bodies).size
+  claim result.size == record.empty_size(@settings.channels, @settings.boards) + joined(bodies).size
   claim @contents(number, bodies, loss).is_in(result)
 
   parts = List.filled_by(bodies.size, index => {
     record.Part { bands: @sections[index].own_bands(), body: bodies[index] }
   })
 
+  var shifts = List<i8>()
+  if @settings.boards is not none {
+    for body in bodies { @shifts.gather(body, edit shifts) }
+  }
+
   proof joins_parts(self, bodies, parts)
-  record.write(number, @settings.ticks, parts, loss)
+  record.write(number, @settings.ticks, parts, loss, @settings.boards, shifts)
 }
 
 // Returns whether this event is a check event. It goes by a count and not by the event's number,
@@ -395,7 +456,7 @@ spec fn Suppressor.accounts_for(
   kept: [Int],
   loss: Loss,
 ) -> Bool {
-  room = @settings.budget - record.empty_size(@settings.channels)
+  room = room_in(@settings)
   account.accounts_for(@source(samples), @settings.neighbors > 0, room, wanted, kept, loss)
 }
 

@@ -16,15 +16,23 @@ pub fn suppress_calibrated(
   measured: [u16],
 ) -> List<u8> {
   waveforms = samples.chunks(settings.ticks).list()
-  bands = measured.chunks(settings.ticks).map(waveform => band(settings, waveform))
-  hits = List.filled_by(settings.channels, channel => {
-    waveforms[channel].map(sample => is_hit(settings, bands[channel], sample, 0))
+  bands = levels(settings, measured).map(((baseline, noise)) => band(settings, baseline, noise))
+  shifted_by = shifts(settings.boards, bands.map(quiet => quiet.baseline), waveforms)
+  hits = List.filled_by(settings.channels, c => {
+    List.filled_by(
+      settings.ticks,
+      t => is_hit(settings, bands[c], waveforms[c][t], shifted_by[c][t]),
+    )
   })
 
   var marked = marks(hits, settings.lead_in, settings.tail, settings.neighbors), loss = Loss {}
   var strongest_first = groups(marked, crosses_channels: settings.neighbors > 0).map(group => {
     strength = group.sum(((c, t)) => {
-      if hits[c][t] { (Int(waveforms[c][t]) - bands[c].baseline).abs() } else { 0 }
+      if hits[c][t] {
+        (Int(waveforms[c][t]) - bands[c].baseline - shifted_by[c][t]).abs()
+      } else {
+        0
+      }
     })
 
     (strength, group)
@@ -34,10 +42,10 @@ pub fn suppress_calibrated(
 
   // Drop each group that would be over the budget in a record by itself.
   unmarked = marked.map(row => List.filled(row.size, false))
-  empty_size = record(number, waveforms, bands, unmarked, loss).size
+  empty_size = record(number, settings.boards, waveforms, bands, unmarked, loss).size
   var others = List<(Int, Group)>()
   for (strength, group) in strongest_first {
-    if empty_size + size_of(group, waveforms) > settings.budget {
+    if empty_size + size_of(group, waveforms, settings.boards) > settings.budget {
       lose(group, strength, edit marked, edit loss)
     } else {
       others.push((strength, group))
@@ -46,7 +54,7 @@ pub fn suppress_calibrated(
 
   // Drop the weakest of the others, and write the record again, until it fits.
   loop {
-    bytes = record(number, waveforms, bands, marked, loss)
+    bytes = record(number, settings.boards, waveforms, bands, marked, loss)
     if bytes.size <= settings.budget { return bytes }
 
     (strength, group) = others.pop() else panic("an empty record is over the budget")
@@ -69,9 +77,9 @@ fn lose(group: Group, strength: Int, edit marked: Grid, edit loss: Loss) {
 }
 
 // Returns how many bytes a group adds to a record.
-pub fn size_of(group: Group, waveforms: [[u16]]) -> Int {
+pub fn size_of(group: Group, waveforms: [[u16]], boards: Boards?) -> Int {
   members = Set.of(group)
-  var size = 0
+  var size = if boards is none { 0 } else { Int(group.size) }
   for (channel, start) in group {
     if members.has((channel, start - 1)) { continue }
     var end = start
@@ -85,12 +93,19 @@ pub fn size_of(group: Group, waveforms: [[u16]]) -> Int {
 // Returns the record that has every sample of an event.
 pub fn unsuppressed(settings: Settings, number: u64, samples: [u16], measured: [u16]) -> List<u8> {
   waveforms = samples.chunks(settings.ticks).list()
-  bands = measured.chunks(settings.ticks).map(waveform => band(settings, waveform))
-  record(number, waveforms, bands, waveforms.map(_ => List.filled(settings.ticks, true)), Loss {})
+  bands = levels(settings, measured).map(((baseline, noise)) => band(settings, baseline, noise))
+  marked = waveforms.map(_ => List.filled(settings.ticks, true))
+  record(number, settings.boards, waveforms, bands, marked, Loss {})
 }
 
-fn band(settings: Settings, waveform: [u16]) -> Band {
-  (baseline, noise) = level(waveform)
+// Returns each channel's baseline and noise.
+pub fn levels(settings: Settings, measured: [u16]) -> List<(u16, F64)> {
+  waveforms = measured.chunks(settings.ticks).list()
+  shifted_by = shifts(settings.boards, waveforms.map(baseline_of), waveforms)
+  List.filled_by(waveforms.size, channel => shifted_level(waveforms[channel], shifted_by[channel]))
+}
+
+fn band(settings: Settings, baseline: u16, noise: F64) -> Band {
   var threshold = settings.min_threshold
   while threshold < 65_535 and F64(threshold + 1) <= settings.sigmas * noise { threshold += 1 }
   Band { baseline, threshold: min(threshold, settings.max_threshold) }
@@ -111,9 +126,16 @@ fn is_beyond(settings: Settings, rise: Int, limit: Int) -> Bool {
 }
 
 // Writes the marked samples, as src/record.stet describes.
-fn record(number: u64, waveforms: [[u16]], bands: [Band], marked: Grid, loss: Loss) -> List<u8> {
+fn record(
+  number: u64,
+  boards: Boards?,
+  waveforms: [[u16]],
+  bands: [Band],
+  marked: Grid,
+  loss: Loss,
+) -> List<u8> {
   ticks = waveforms[0].size
-  var out = copy "QSS1".bytes
+  var out = copy (if boards is none { "QSS1" } else { "QSS2" }).bytes
   out.put_le64(number)
   for n in [u32(bands.size), u32(ticks), loss.groups, loss.samples] { out.put_le32(n) }
   for n in [loss.strength, loss.strongest] { out.put_le64(n) }
@@ -136,6 +158,17 @@ fn record(number: u64, waveforms: [[u16]], bands: [Band], marked: Grid, loss: Lo
 
       tick += same.size
     }
+  }
+
+  if boards is some(board) {
+    for channel, row in shifts(board, bands.map(quiet => quiet.baseline), waveforms) {
+      for tick, shift in row {
+        if marked[channel][tick] { out.push(u8(shift.floor_mod(256))) }
+      }
+    }
+
+    out.put_le32(u32(board.size))
+    out.push(u8(board.max_shift))
   }
 
   out.put_le32(crc.crc32c(0, out))

@@ -155,7 +155,7 @@ proof fn ranks_alike(ours: [Group], theirs: [Group], k: Int, count: Int) {
 
 spec fn are_members(members: [Member], pieces: [Piece]) -> Bool {
   members.size == pieces.size and every index, member in members {
-    member.channel == pieces[index].channel and member.byte_size == pieces[index].byte_size
+    member.channel == pieces[index].channel and member.run_size == pieces[index].run_size
   }
 }
 
