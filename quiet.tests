@@ -681,3 +681,17 @@ test "a budget has to have room for the boards" {
   expect Suppressor.new(Settings { ..boarded, budget: 118 }) fails :budget_too_small(119)
   expect output_of(Settings { ..boarded, budget: 119 }, at_tick_5([900])).record.size == 119
 }
+
+test "an audit works out the shifts again, and counts a kept sample that's wrong once" {
+  samples = at_tick_5(pulse_on_shift)
+  event = event_of(boarded, samples)
+  expect audit(event, samples) == Audit { wrong: 0, missed: 0, largest_left_out: 15 }
+  expect audit(event, at_tick_5([514, 514, each(u16(540), 541), 514, 514, 514, 514, 514])).wrong
+    == 1
+}
+
+test "an audit's missed goes by height, and its largest_left_out by the baseline" {
+  samples = at_tick_5([485; 7])
+  event = event_of(Settings { ..boarded, neighbors: 1, polarity: :negative }, samples)
+  expect audit(event, samples) == Audit { wrong: 0, missed: 1, largest_left_out: 15 }
+}

@@ -465,7 +465,7 @@ fn Event.expand_channels(self, first: Size, count: Size, edit part: [u16]) {
 }
 
 // Returns the stretches of the channels `first..end`.
-pub fn stretches_in(event: Event, first: Size, end: Size) -> [Stretch] {
+fn stretches_in(event: Event, first: Size, end: Size) -> [Stretch] {
   claim are_in_order(result, end, event.ticks)
   claim every stretch in result { first <= stretch.channel and event.stretches.has(stretch) }
   claim every stretch in event.stretches {

@@ -175,22 +175,26 @@ fn record(
   out
 }
 
-// Compares each sample with the one that was kept in its place, or else with its baseline.
+// Compares each sample and its shift with those that were kept in their place, or else with its
+// baseline.
 pub fn audit(event: Event, samples: [u16]) -> Audit {
-  var kept = List<u16?>.filled(samples.size, none), found = Audit {}
-  for stretch in event.stretches {
-    for k, sample in stretch.samples {
-      kept[stretch.channel * event.ticks + stretch.tick + k] = sample
+  var kept = List<(u16, Int)?>.filled(samples.size, none), found = Audit {}
+  for index, stretch in event.stretches {
+    for k, shift in event.shifts_of(index) {
+      kept[stretch.channel * event.ticks + stretch.tick + k] = (stretch.samples[k], Int(shift))
     }
   }
 
+  baselines = event.bands.map(quiet => quiet.baseline)
+  shifted_by = shifts(event.boards, baselines, samples.chunks(event.ticks).list()).flatten()
   for position, sample in samples {
-    if kept[position] is some(value) {
-      found.wrong += Int(value != sample)
+    if kept[position] is some((value, shift)) {
+      found.wrong += Int(value != sample or shift != shifted_by[position])
     } else {
       quiet = event.bands[position / event.ticks]
       distance = (Int(sample) - quiet.baseline).abs()
-      found.missed += Int(distance > quiet.threshold)
+      height = Int(sample) - quiet.baseline - shifted_by[position]
+      found.missed += Int(height.abs() > quiet.threshold)
       found.largest_left_out = max(found.largest_left_out, distance)
     }
   }
