@@ -1,5 +1,5 @@
 // Times single calls, on usual events and odd ones. stream.stet times a whole stream.
-import quiet { Extent, Settings, Suppressor }
+import quiet { Boards, Extent, Settings, Suppressor }
 import random
 import ./detector
 
@@ -29,6 +29,28 @@ fn time_shape(channels: Extent, ticks: Extent) {
   var suppressor = Suppressor.new(usual)
   records = events.map(samples => suppressor.suppress(0, samples).record)
   report("read and expand", size, round => {
+    2 * quiet.read(records[round % records.size]).expand().size
+  })
+
+  if channels % 32 == 0 { time_boards(usual, events) }
+}
+
+// Each 32 channels share 5 counts of noise.
+fn time_boards(usual: Settings, quieter: [List<u16>]) {
+  events = List.filled_by(quieter.size, seed => {
+    detector.with_shared_noise(quieter[seed], seed + 10, usual.ticks, board_size: 32, sigma: 5.0)
+  })
+
+  settings = Settings { ..usual, boards: Boards { size: 32, max_shift: 25 } }
+  tight = 53 + 5 * usual.channels + events[0].size / 256
+  time_suppress("with boards", settings, events)
+  time_suppress("  calibrated", settings, events, is_calibrated: true)
+  time_suppress("  over budget", Settings { ..settings, budget: tight }, events)
+  time_suppress("  all marked", Settings { ..settings, sigmas: 0.0 }, events)
+
+  var suppressor = Suppressor.new(settings)
+  records = events.map(samples => suppressor.suppress(0, samples).record)
+  report("  read, expand", events[0].size, round => {
     2 * quiet.read(records[round % records.size]).expand().size
   })
 }

@@ -36,6 +36,26 @@ pub fn event(seed: Int, channels: Size, ticks: Size, pulses: Size, tracks: Size 
   signal.map(value => u16(F64(value).round().to_int_clamped(0, 4095)))
 }
 
+// Returns the event with noise that each `board_size` channels share, whose standard deviation is
+// `sigma` counts.
+pub fn with_shared_noise(
+  samples: [u16],
+  seed: Int,
+  ticks: Size,
+  board_size: Size,
+  sigma: F64,
+) -> List<u16> {
+  var rng = random.new(seed), noisy = List<u16>()
+  for board in samples.chunks(board_size * ticks) {
+    shared = List.filled_by(ticks, _ => sigma * rng.normal())
+    for at, sample in board {
+      noisy.push(u16((F64(sample) + shared[at % ticks]).round().to_int_clamped(0, 4095)))
+    }
+  }
+
+  noisy
+}
+
 // A pulse rises quickly and decays slowly.
 fn add_pulse(edit waveform: [F32], start: Size, height: F64) {
   for tick in start..min(start + 24, waveform.size) {
