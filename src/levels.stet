@@ -8,7 +8,7 @@ part proofs/levels
 import masks
 import ./bits { counts_word, ones_below }
 import ./boards { Shifts }
-import ./hits { height_of, prefetch_samples }
+import ./hits { prefetch_samples }
 
 // Gaussian noise has a standard deviation of this many times its median absolute deviation.
 const sigmas_per_median = 1.4826
@@ -291,15 +291,35 @@ inline fn measure_heights(
   guess: Level,
   edit sizes: [u16],
 ) -> Level {
-  // Half of a waveform is always within 32,767 of its median, so it makes no difference that the
-  // largest sizes stop at the end of a u16.
-  for tick, edit size in sizes {
-    size = u16(min(height_of(waveform[tick], baseline, shifts[tick]).abs(), max_sample))
-  }
-
+  find_sizes(waveform, shifts, baseline, edit sizes)
   deviation =
     find_median(sizes.size, guess.likely_deviation(), reach => count_between(sizes, 0, reach))
   Level { baseline, noise: sigmas_per_median * interpolate(deviation, sizes.size) }
+}
+
+inline fn find_sizes(waveform: [u16], shifts: [i8], baseline: u16, edit sizes: [u16]) {
+  var at: Size = 0
+  while at + 64 <= waveform.size {
+    (block, own_shifts) = (waveform[at..at + 64], shifts[at..at + 64])
+    var found = [u16(0); 64]
+    for k in 0..64 { found[k] = size_of(block[k], baseline, own_shifts[k]) }
+    sizes[at..at + 64].copy_from(found)
+    waveform.prefetch(at + prefetch_samples)
+    waveform.prefetch(at + prefetch_samples + 32)
+    at += 64
+  }
+
+  for tick in at..waveform.size {
+    sizes[tick] = size_of(waveform[tick], baseline, shifts[tick])
+  }
+}
+
+// Returns the size of a height, or 65,535 if it's more. Half of a waveform is always within 32,767
+// of its median, so that makes no difference to the noise.
+inline fn size_of(sample: u16, baseline: u16, shift: i8) -> u16 {
+  above = sample.saturating_sub(baseline).saturating_add(u16(max(-i16(shift), 0)))
+  below = baseline.saturating_sub(sample).saturating_add(u16(max(i16(shift), 0)))
+  max(above, below) - min(above, below)
 }
 
 // Noise is often only a count or two, so a whole number would be far too coarse. This treats the
