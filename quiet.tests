@@ -204,7 +204,24 @@ fn random_settings(edit rng: random.Rng) -> Settings {
   }
 }
 
+fn random_board_settings(edit rng: random.Rng) -> Settings {
+  size = [8, 8, 9][rng.below(3)]
+  Settings {
+    ..random_settings(edit rng),
+    channels: size * rng.between(1, 2),
+    ticks: if rng.chance(0.15) { rng.between(63, 70) } else { rng.between(1, 12) },
+    boards: Boards { size, max_shift: [0, 3, 20, 127][rng.below(4)] },
+  }
+}
+
 fn random_event(settings: Settings, edit rng: random.Rng) -> List<u16> {
+  samples = random_signal(settings, edit rng)
+  board = settings.boards else return samples
+  if rng.chance(0.4) { return samples }
+  detector.with_shared_noise(samples, rng.below(1 << 30), settings.ticks, board.size, sigma: 15.0)
+}
+
+fn random_signal(settings: Settings, edit rng: random.Rng) -> List<u16> {
   (channels, ticks) = (settings.channels, settings.ticks)
   match rng.below(4) {
     0 => List.filled_by(channels * ticks, _ => u16(rng.below(65_536)))
@@ -240,11 +257,20 @@ type Call = suppress | calibrate | refused_event | refused_calibration
 test "any series of calls matches the plain version, in sections of any width" (seed: Int) {
   var rng = random.new(seed)
   shape = random_settings(edit rng)
-  ticks = shape.ticks % 80 + 1
+  compare_calls(Settings { ..shape, ticks: shape.ticks % 80 + 1 }, edit rng)
+}
+
+test "so does one with boards" (seed: Int) {
+  var rng = random.new(seed)
+  compare_calls(random_board_settings(edit rng), edit rng)
+}
+
+fn compare_calls(shape: Settings, edit rng: random.Rng) {
+  ticks = shape.ticks
   spare = if rng.chance(0.5) { 1 << 30 } else { rng.below(shape.channels * ticks) }
-  budget = record.empty_size(shape.channels) + spare
+  budget = record.empty_size(shape.channels, shape.boards) + spare
   period = rng.between(1, 3)
-  settings = Settings { ..shape, ticks, budget, check_every: period }
+  settings = Settings { ..shape, budget, check_every: period }
 
   var suppressor = suppressing.with_sections_of(rng.between(1, settings.channels), settings)
   var calibration: List<u16>? = none, measured = List<u16>(), accepted = 0
@@ -273,10 +299,9 @@ test "any series of calls matches the plain version, in sections of any width" (
       :refused_calibration => expect suppressor.calibrate(samples[1..]) fails WrongSize { .. }
     }
 
-    for channel, waveform in measured.chunks(ticks).list() {
-      level = suppressor.levels[channel]
-      expect (level.baseline, level.noise) == plain.level(waveform)
-    }
+    if measured.is_empty() { continue }
+    expect suppressor.levels.map(level => (level.baseline, level.noise))
+      == plain.levels(settings, measured)
   }
 }
 
@@ -694,4 +719,91 @@ test "an audit's missed goes by height, and its largest_left_out by the baseline
   samples = at_tick_5([485; 7])
   event = event_of(Settings { ..boarded, neighbors: 1, polarity: :negative }, samples)
   expect audit(event, samples) == Audit { wrong: 0, missed: 1, largest_left_out: 15 }
+}
+
+test "with boards, an audit matches the plain version, even against another event" (seed: Int) {
+  var rng = random.new(seed)
+  shape = random_board_settings(edit rng)
+  budget =
+    record.empty_size(shape.channels, shape.boards) + rng.below(3 * shape.channels * shape.ticks)
+  samples = random_event(shape, edit rng)
+  event = read(record_of(Settings { ..shape, budget }, samples))
+  expect audit(event, samples).wrong == 0
+
+  // This changes a board's shift at one tick, and may change no kept sample.
+  var nudged = copy samples
+  tick = rng.below(shape.ticks)
+  for channel in 0..5 { nudged[channel * shape.ticks + tick] ^= 4 }
+  for originals in [samples, nudged, random_event(shape, edit rng)] {
+    expect audit(event, originals) == plain.audit(event, originals)
+  }
+}
+
+test "kept samples have their values and shifts, and no shift hides a large pulse" (seed: Int) {
+  var rng = random.new(seed)
+  shape = random_board_settings(edit rng)
+  least = record.empty_size(shape.channels, shape.boards)
+  settings = Settings { ..shape, budget: least + rng.below(6 * shape.channels * shape.ticks) }
+  var suppressor = Suppressor.new(settings)
+  if rng.chance(0.5) { suppressor.calibrate(random_event(shape, edit rng)) }
+
+  samples = random_event(shape, edit rng)
+  bytes = suppressor.suppress(1, samples).record
+  expect bytes.size <= settings.budget
+
+  (event, waveforms) = (read(bytes), samples.chunks(shape.ticks).list())
+  shifts = plain.shifts(shape.boards, event.bands.map(band => band.baseline), waveforms)
+  for (channel, tick, value, shift) in kept_in(event) {
+    expect value == waveforms[channel][tick] and shift == shifts[channel][tick]
+  }
+
+  (kept, board) = (picture(event), shape.boards else panic("it has boards"))
+  for channel, band in event.bands {
+    if event.loss.channels.has(channel) { continue }
+    limit = min(Int(band.threshold) + board.max_shift, settings.max_threshold)
+    for tick, sample in waveforms[channel] {
+      if kept[channel][tick] == '#' { continue }
+      expect shape.polarity is :negative or Int(sample) - band.baseline <= limit
+      expect shape.polarity is :positive or Int(band.baseline) - sample <= limit
+    }
+  }
+}
+
+test "after calibration, moving a whole board at a tick changes no hit and no strength" (
+  seed: Int,
+) {
+  var rng = random.new(seed)
+  settings = Settings { ..boarded, polarity: Polarity.all[rng.below(3)] }
+
+  // At most three channels of each board have pulses, so each median starts within 5 of 0.
+  samples = List.filled_by(256, at => {
+    reach = if at / 16 % 8 < 3 and rng.chance(0.3) { 60 } else { 5 }
+    u16(500 + rng.between(-reach, reach))
+  })
+
+  amounts = List.filled_by(2, _ => List.filled_by(16, _ => rng.between(-15, 15)))
+  moved = List.filled_by(256, at => u16(amounts[at / 128][at % 16] + samples[at]))
+  expect picture(event_of(settings, moved)) == picture(event_of(settings, samples))
+
+  // With no room, the loss has every hit's strength.
+  full = Settings { ..settings, budget: record.empty_size(16, settings.boards) }
+  expect event_of(full, moved).loss == event_of(full, samples).loss
+}
+
+test "a group's shifts count toward whether it's oversized" {
+  // Channel 0's run takes 7 bytes and its shifts 16. Channel 9's hit takes 8 in all.
+  var samples = with_values(steady(), tick: 5, first: 9, [520])
+  samples[..16].fill(600)
+  (room, kept) = each((22, 9), (23, 0))
+  event = event_of(Settings { ..boarded, budget: 119 + room }, samples)
+  expect event.stretches.map(stretch => stretch.channel) == [kept]
+}
+
+test "a hit that's only beyond the ceiling can have no strength, and is still kept or recorded" {
+  (settings, samples) = (Settings { ..boarded, max_threshold: 12 }, at_tick_5([515; 8]))
+  expect kept_in(event_of(settings, samples)) == whole_board([515; 8], 15)
+
+  event = event_of(Settings { ..settings, budget: 119 + 7 * 8 }, samples)
+  expect event.loss == Loss { groups: 1, samples: 1, strength: 0, strongest: 0, channels: [7] }
+  expect audit(event, samples) == Audit { wrong: 0, missed: 0, largest_left_out: 15 }
 }
