@@ -2,7 +2,7 @@
 // tests can't, since their parallel loops run in order.
 import cores
 import io
-import quiet { Audit, Level, Output, Settings, Suppressor }
+import quiet { Audit, Boards, Level, Output, Settings, Suppressor }
 import ../demo/detector
 
 // This has enough samples to be expanded on all cores.
@@ -30,12 +30,13 @@ fn main() {
   }
 }
 
-// Covers events that fit and ones that don't, with and without calibration. With the tightest
-// budget, the tracks are oversized.
+// Covers events that fit and ones that don't, with and without calibration or boards. With the
+// tightest budget, the tracks are oversized.
 fn outcomes(events: [List<u16>]) -> List<Outcome> {
   var found = List<Outcome>()
   tightest = Settings { ..roomy, budget: 25_000, max_threshold: 12 }
-  for settings in [roomy, Settings { ..roomy, budget: 150_000 }, tightest] {
+  boarded = Settings { ..roomy, budget: 300_000, boards: Boards { size: 128, max_shift: 20 } }
+  for settings in [roomy, Settings { ..roomy, budget: 150_000 }, tightest, boarded] {
     var suppressor = Suppressor.new(settings)
     for number, samples in events {
       if number == 2 { suppressor.calibrate(events[0]) }

@@ -1,6 +1,7 @@
 // Runs events of a real detector's size through the built package, and so through the vector
 // instructions and the threads that ordinary tests run a lane and a section at a time.
-import quiet { Settings, Suppressor }
+import quiet { Boards, Settings, Suppressor }
+import random
 import ../demo/detector
 import ./plain
 
@@ -8,6 +9,14 @@ fn main() {
   compare_with_plain(channels: 4096, ticks: 3100, pulses: 1000)
   compare_with_plain(channels: 100_000, ticks: 20, pulses: 1000)
   compare_with_plain(channels: 3, ticks: 1_000_003, pulses: 1000)
+  compare_with_plain(channels: 4096, ticks: 1100, pulses: 1000, Boards { size: 32, max_shift: 25 })
+  compare_with_plain(channels: 70_000, ticks: 20, pulses: 1000, Boards {
+    size: 70_000,
+    max_shift: 127,
+  })
+
+  compare_with_plain(channels: 9, ticks: 200_003, pulses: 1000, Boards { size: 9, max_shift: 7 })
+  see_through_shared_noise()
   drop_millions_of_groups()
   drop_a_long_track()
   keep_wide_pulses()
@@ -17,9 +26,18 @@ fn confirm(holds: Bool, rule: Str) {
   if not holds { panic("broken: {rule}") }
 }
 
-fn compare_with_plain(channels: quiet.Extent, ticks: quiet.Extent, pulses: Size) {
-  samples = detector.event(seed: 1, channels, ticks, pulses, tracks: 3)
-  roomy = Settings { channels, ticks, budget: 1 << 30 }
+fn compare_with_plain(
+  channels: quiet.Extent,
+  ticks: quiet.Extent,
+  pulses: Size,
+  boards: Boards? = none,
+) {
+  var samples = detector.event(seed: 1, channels, ticks, pulses, tracks: 3)
+  if boards is some(board) {
+    samples = detector.with_shared_noise(samples, seed: 3, ticks, board.size, sigma: 5.0)
+  }
+
+  roomy = Settings { channels, ticks, budget: 1 << 30, boards }
   var suppressor = Suppressor.new(roomy)
   output = suppressor.suppress(1, samples)
   confirm(output.record == plain.suppress(roomy, 1, samples), "it matches the plain version")
@@ -29,6 +47,7 @@ fn compare_with_plain(channels: quiet.Extent, ticks: quiet.Extent, pulses: Size)
 
   whole = output.unsuppressed else panic("the first event is a check event")
   confirm(quiet.read(whole).expand() == samples, "an unsuppressed event comes back whole")
+  confirm(quiet.audit(quiet.read(whole), samples).wrong == 0, "so do its shifts")
   found = quiet.audit(quiet.read(output.record), samples)
   confirm(found.wrong == 0 and found.missed == 0, "every hit comes back exactly")
 
@@ -56,6 +75,39 @@ fn compare_with_plain(channels: quiet.Extent, ticks: quiet.Extent, pulses: Size)
   confirm(expected != output.record, "the calibration makes a difference")
   confirm(suppressor.suppress(1, samples).record == expected, "it matches when it's calibrated")
   Console.print("{channels} x {ticks}: {2 * samples.size} bytes became {output.record.size}")
+}
+
+// Each channel has 2.5 counts of its own noise, and each 32 share 5 more. The pulses are 20 high.
+fn see_through_shared_noise() {
+  (channels, ticks) = (256, 2000)
+  var rng = random.new(1)
+  own = List.filled_by(
+    channels * ticks,
+    _ => u16((500.5 + 2.5 * rng.normal()).to_int_clamped(0, 4095)),
+  )
+  var samples = detector.with_shared_noise(own, seed: 2, ticks, board_size: 32, sigma: 5.0)
+  starts = List.filled_by(60, pulse => 4 * pulse * ticks + rng.below(ticks - 4))
+  for start in starts {
+    for edit sample in samples[start..start + 4] { sample += 20 }
+  }
+
+  settings = Settings { channels, ticks, budget: 1 << 30, check_every: none }
+  (without, _) = count_found(settings, samples, starts)
+  boarded = Settings { ..settings, boards: Boards { size: 32, max_shift: 25 } }
+  (found, kept) = count_found(boarded, samples, starts)
+  confirm(without < 30 and found == 60, "boards find the pulses that shared noise hides")
+  confirm(kept < samples.size / 50, "they keep little else")
+}
+
+// Returns how many of these positions are kept, and how many samples are.
+fn count_found(settings: Settings, samples: [u16], positions: [Int]) -> (Int, Int) {
+  var suppressor = Suppressor.new(settings)
+  stretches = quiet.read(suppressor.suppress(1, samples).record).stretches
+  found = positions.count(at => stretches.any(stretch => {
+    stretch.channel == at / settings.ticks and stretch.tick <= at % settings.ticks < stretch.end()
+  }))
+
+  (found, stretches.sum(stretch => stretch.samples.size))
 }
 
 // Every third sample is a group by itself, which is too many for the plain version. Those in the
