@@ -346,6 +346,14 @@ pub data Outline { position: u32, length: Length, byte_size: Size }
 
 // Reads just the header of the run at the start of `input`. Returns none if the run is incomplete.
 pub inline fn outline(input: [u8]) -> Outline? {
+  claim (result is none) == (size_of(input) > input.size)
+  claim if result is some(run) {
+    bytes = input[..min(size_of(input), input.size)]
+    run.byte_size == size_of(input)
+      and run.position == position_of(bytes)
+      and run.length == length_of(bytes)
+  }
+
   if input.size < header_size { return none }
   length: Length = Int(input[4]) % max_length + 1
   byte_size = header_size + payload_size(Int(input[4]) / max_length, length)
@@ -354,8 +362,15 @@ pub inline fn outline(input: [u8]) -> Outline? {
 }
 
 pub fn count_samples(body: [u8]) -> Size {
+  claim never panics
+  claim result == positions(body).size
+
   var at: Size = 0, samples: Size = 0
   while outline(body[at..]) is some(run) {
+    invariant at <= body.size and samples <= 10 * at
+    invariant samples + positions(body[at..]).size == positions(body).size
+    decreases body.size - at
+
     samples += run.length
     at += run.byte_size
   }
@@ -366,8 +381,25 @@ pub fn count_samples(body: [u8]) -> Size {
 // Returns where the runs end in `input`, which has some runs and then a byte for each of their
 // samples. If it doesn't, the answer means nothing.
 pub fn find_end(input: [u8]) -> Size {
+  claim never panics
+  claim result <= input.size
+  claim every end in 0..input.size + 1 {
+    if are_runs_until(end, input) { result == end }
+  }
+
   var at: Size = 0, samples = 0
   while at + samples < input.size and outline(input[at..]) is some(run) {
+    invariant at <= input.size and 0 <= samples <= 10 * at
+    invariant every end in 0..input.size + 1 {
+      if are_runs_until(end, input) {
+        at <= end
+          and is_whole(input[at..end])
+          and end + samples + positions(input[at..end]).size == input.size
+      }
+    }
+
+    decreases input.size - at
+
     samples += run.length
     at += run.byte_size
   }
@@ -446,6 +478,13 @@ pub spec fn is_whole(body: [u8]) -> Bool {
   decreases body.size
 
   body.size == 0 or (size_of(body) <= body.size and is_whole(body[size_of(body)..]))
+}
+
+// Whether `input` has runs up to `end`, and then a byte for each of their samples.
+pub spec fn are_runs_until(end: Int, input: [u8]) -> Bool {
+  0 <= end <= input.size
+    and is_whole(input[..end])
+    and end + positions(input[..end]).size == input.size
 }
 
 // The position of each sample that's stored in `body`, as often as it's stored.

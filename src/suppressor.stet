@@ -207,7 +207,7 @@ pub fn Suppressor.suppress(edit self, number: u64, samples: [u16]) -> Output fai
     0,
     samples.size,
   )
-  bytes = @write(number, @bodies, loss)
+  bytes = @write(number, @bodies, loss, proof_only(samples))
   proof reads_back(self, number, samples, loss, bytes)
   proof if @settings.polarity is :both { stays_within_ceiling(self, number, samples, read(bytes)) }
   Output {
@@ -376,7 +376,13 @@ fn Suppressor.count_shifts(self, bodies: [List<u8>]) -> Size {
   if @settings.boards is none { 0 } else { bodies.sum(body => runs.count_samples(body)) }
 }
 
-fn Suppressor.write(self, number: u64, bodies: [List<u8>], loss: Loss) -> List<u8> {
+fn Suppressor.write(
+  self,
+  number: u64,
+  bodies: [List<u8>],
+  loss: Loss,
+  samples: ProofOnly<List<u16>>,
+) -> List<u8> {
   proved require bodies.size == @sections.size, joined(bodies).size < 1 << 40
   proved require every part in @sections { part.has_bands_of(@settings, @levels) }
   proved require every channel in loss.channels { channel < @settings.channels }
@@ -388,11 +394,7 @@ fn Suppressor.write(self, number: u64, bodies: [List<u8>], loss: Loss) -> List<u
     record.Part { bands: @sections[index].own_bands(), body: bodies[index] }
   })
 
-  var shifts = List<i8>()
-  if @settings.boards is not none {
-    for body in bodies { @shifts.gather(body, edit shifts) }
-  }
-
+  shifts = if @settings.boards is none { [] } else { @shifts.gather(bodies.flatten(), samples) }
   proof joins_parts(self, bodies, parts)
   record.write(number, @settings.ticks, parts, loss, @settings.boards, shifts)
 }
@@ -421,7 +423,7 @@ fn Suppressor.write_whole(self, number: u64, samples: [u16]) -> List<u8> {
 
   proof joins_bodies(self, bodies, samples, bodies.size)
   proof covers_event(self, bodies)
-  bytes = @write(number, bodies, Loss {})
+  bytes = @write(number, bodies, Loss {}, proof_only(samples))
   prove @contents(number, bodies, Loss {}).is_from(samples)
   proof record.expands_to(read(bytes), samples)
   bytes

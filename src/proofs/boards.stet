@@ -1,0 +1,143 @@
+// Lemmas and invariants for boards.stet. Nothing here is compiled.
+part of boards
+
+// Shifts are numbered by board, and then by tick.
+spec fn Readout.shift_number(self, boards: Boards, number: Int) -> Int {
+  if @ticks > 0 {
+    @board_shift(boards, number / @ticks * boards.size, number % @ticks)
+  } else {
+    0
+  }
+}
+
+spec fn Readout.has_shifts(self, boards: Boards, start: Int, shifts: [i8]) -> Bool {
+  every k, shift in shifts { shift == @shift_number(boards, start + k) }
+}
+
+proof fn has_row(shifts: Shifts, channel: Int) {
+  require 0 <= channel < shifts.channels
+  claim if shifts.boards is some(board) {
+    0 <= channel / board.size * shifts.ticks <= shifts.values.size - shifts.ticks
+  }
+
+  if shifts.boards is some(board) { prove channel / board.size < shifts.channels / board.size }
+}
+
+proof fn is_inside(number: Int, ticks: Int, size: Int, channels: Int) {
+  require ticks > 0, size > 0, channels >= 0, 0 <= number < channels / size * ticks
+  claim 0 <= number / ticks * size <= channels - size
+
+  prove number / ticks < channels / size
+}
+
+proof fn lists_shifts(values: [i8], boards: Boards, channels: Int, readout: Readout) {
+  spec (size, ticks) = (boards.size, readout.ticks)
+
+  require ticks > 0, size > 0, channels > 0, channels % size == 0
+  require values.size == channels / size * ticks, readout.has_shifts(boards, 0, values)
+
+  claim every channel in 0..channels {
+    every tick in 0..ticks {
+      values.get(channel / size * ticks + tick) == readout.shift(boards, channel, tick)
+    }
+  } by {
+    prove channel / size < channels / size
+    index_splits(channel / size, tick, ticks)
+  }
+}
+
+proof fn gathers_run(shifts: Shifts, position: Int, length: Int, later: [Int]) {
+  spec (channel, tick) = (position / shifts.ticks, position % shifts.ticks)
+
+  require position >= 0, length >= 0, tick + length <= shifts.row(channel).size
+
+  claim shifts.at_each(range_list(position, position + length) + later)
+    == shifts.row(channel)[tick..tick + length] + shifts.at_each(later)
+
+  prove every k in 0..length {
+    (position + k) / shifts.ticks == channel and (position + k) % shifts.ticks == tick + k
+  } by {
+    index_splits(channel, tick + k, shifts.ticks)
+  }
+
+  prove shifts.at_each(range_list(position, position + length))
+    == shifts.row(channel)[tick..tick + length]
+}
+
+// Whether `load_row` made this row from a channel's samples, from `tick` on.
+spec fn is_row(
+  row: [u8; lanes],
+  readout: Readout,
+  max_shift: Int,
+  channel: Int,
+  tick: Int,
+) -> Bool {
+  every k in 0..lanes {
+    row[k] <= 2 * max_shift
+      and if tick + k < readout.ticks {
+        row[k] == limited(readout.offset(channel, tick + k), max_shift) + max_shift
+      }
+  }
+}
+
+spec fn rows_below(rows: [[u8; lanes]], lane: Int, value: Int) -> Int {
+  rows.count(row => (row.get(lane) else 0) < value)
+}
+
+// Whether a lane's median is in `low..high`.
+spec fn has_median(rows: [[u8; lanes]], lane: Int, low: Int, high: Int) -> Bool {
+  high <= 256 and 2 * rows_below(rows, lane, low) < rows.size <= 2 * rows_below(rows, lane, high)
+}
+
+spec fn is_median(value: Int, offsets: [Int]) -> Bool {
+  2 * count_up_to(offsets, value - 1) < offsets.size <= 2 * count_up_to(offsets, value)
+}
+
+proof fn finds_median(offsets: [Int]) {
+  require offsets.size > 0, every offset in offsets { -65_535 <= offset <= 65_535 }
+  claim is_median(median_of(offsets), offsets)
+
+  (values, median) = (range_list(-65_535, 65_536), median_of(offsets))
+  prove count_up_to(offsets, values[131_070]) == offsets.size
+  prove count_up_to(offsets, -65_536) == 0
+  prove -65_535 <= median <= 65_535 and values[median + 65_535] == median
+  prove if median > -65_535 { values[median + 65_534] == median - 1 }
+}
+
+proof fn counts_rise(offsets: [Int], lower: Int, higher: Int) {
+  claim if lower <= higher { count_up_to(offsets, lower) <= count_up_to(offsets, higher) }
+}
+
+proof fn counts_rows(rows: [[u8; lanes]], lane: Int, offsets: [Int], max_shift: Int, value: Int) {
+  require 0 <= lane < lanes, max_shift >= 0, rows.size == offsets.size
+  require every index, row in rows { row[lane] == limited(offsets[index], max_shift) + max_shift }
+  claim rows_below(rows, lane, value)
+    == if value <= 0 {
+      0
+    } else if value > 2 * max_shift {
+      Int(rows.size)
+    } else {
+      count_up_to(offsets, value - max_shift - 1)
+    }
+
+  decreases rows.size
+
+  if rows.size > 0 {
+    counts_rows(rows[..rows.size - 1], lane, offsets[..rows.size - 1], max_shift, value)
+  }
+}
+
+// The median of the limited offsets is the limited median.
+proof fn finds_shift(rows: [[u8; lanes]], lane: Int, found: Int, offsets: [Int], max_shift: Int) {
+  require 0 <= lane < lanes, max_shift >= 0, rows.size == offsets.size
+  require every offset in offsets { -65_535 <= offset <= 65_535 }
+  require every index, row in rows { row[lane] == limited(offsets[index], max_shift) + max_shift }
+  require has_median(rows, lane, found, found + 1)
+  claim found - max_shift == limited(median_of(offsets), max_shift)
+
+  finds_median(offsets)
+  counts_rows(rows, lane, offsets, max_shift, found)
+  counts_rows(rows, lane, offsets, max_shift, found + 1)
+  counts_rise(offsets, median_of(offsets), found - max_shift - 1)
+  counts_rise(offsets, found - max_shift, median_of(offsets) - 1)
+}
