@@ -364,6 +364,10 @@ pub spec fn is_hit(sample: u16, band: Band, polarity: Polarity) -> Bool {
   }
 }
 
+pub spec fn size_of_height(sample: Int, baseline: Int, shift: Int) -> Int {
+  max(sample - baseline - shift, baseline + shift - sample)
+}
+
 // What a sample adds to the strength of its group.
 pub spec fn strength_of(sample: u16, band: Band, polarity: Polarity) -> Int {
   if is_hit(sample, band, polarity) {

@@ -7,8 +7,8 @@ part proofs/levels
 
 import masks
 import ./bits { counts_word, ones_below }
-import ./boards { Shifts }
-import ./hits { prefetch_samples }
+import ./boards { Readout, Shifts }
+import ./hits { prefetch_samples, waveform_of }
 
 // Gaussian noise has a standard deviation of this many times its median absolute deviation.
 const sigmas_per_median = 1.4826
@@ -232,10 +232,13 @@ simd fn search(waveform: [u16], guess: Level) -> Level {
 
 inline fn find_baseline(waveform: [u16], guess: u16) -> u16 {
   proved require 0 < waveform.size <= max_ticks
+  claim never panics
+  claim result == baseline_of(waveform) and is_median(result, waveform)
 
   baseline = find_median(waveform.size, guess, value => count_between(waveform, 0, value)).value
   proof counts_agree(waveform, baseline)
   proof counts_agree(waveform, baseline - 1)
+  proof finds_baseline(waveform, baseline)
   baseline
 }
 
@@ -246,22 +249,49 @@ inline fn Level.likely_deviation(self) -> u16 {
 // Sets the levels and the shifts of an event that has boards. The shifts need every baseline, and
 // the noise needs the shifts, so this takes three passes.
 internal fn update_with_boards(samples: [u16], edit levels: [Level], edit shifts: Shifts) {
+  proved require shifts.boards is not none, levels.size == shifts.channels
+  proved require samples.size == shifts.channels * shifts.ticks
+  claim never panics
+  claim shifts.are_of(readout_of(levels, shifts.ticks, samples))
+  claim are_shifted_levels(levels, shifts, samples)
+
   ticks = shifts.ticks
   width = boards.part_samples.ceil_div(ticks)
   var baselines = levels.map(level => level.baseline)
   baselines.parallel_chunks(width, (first, edit part) => {
+    invariant every channel, baseline in baselines {
+      channel >= first or baseline == baseline_of(waveform_of(channel, ticks, samples))
+    }
+
     update_baselines(samples, ticks, first, edit part)
   })
 
   shifts.update(baselines, samples)
   levels.parallel_chunks(width, (first, edit part) => {
+    invariant every channel, level in levels {
+      channel >= first
+        or is_shifted_level_of(level, waveform_of(channel, ticks, samples), shifts.row(channel))
+    }
+
     update_from_heights(samples, shifts, baselines, first, edit part)
   })
+
+  prove levels.map(level => level.baseline) == baselines
 }
 
 // Sets the baselines of the channels from `first` on.
 simd fn update_baselines(samples: [u16], ticks: Size, first: Size, edit baselines: [u16]) {
+  proved require 0 < ticks <= max_ticks, (first + baselines.size) * ticks <= samples.size
+  claim never panics
+  claim every k, baseline in baselines {
+    baseline == baseline_of(waveform_of(first + k, ticks, samples))
+  }
+
   for k, edit baseline in baselines {
+    invariant every done in 0..k {
+      baselines[done] == baseline_of(waveform_of(first + done, ticks, samples))
+    }
+
     baseline = find_baseline(samples.chunk(first + k, ticks), baseline)
   }
 }
@@ -274,8 +304,28 @@ simd fn update_from_heights(
   first: Size,
   edit levels: [Level],
 ) {
+  spec ticks = shifts.ticks
+  proved require shifts.boards is not none, samples.size == shifts.channels * ticks
+  proved require first + levels.size <= baselines.size == shifts.channels
+  proved require every channel, baseline in baselines {
+    baseline == baseline_of(waveform_of(channel, ticks, samples))
+  }
+
+  claim never panics
+  claim every k, level in levels {
+    is_shifted_level_of(level, waveform_of(first + k, ticks, samples), shifts.row(first + k))
+  }
+
   var sizes = List.filled(shifts.ticks, u16(0))
   for k, edit level in levels {
+    invariant every done in 0..k {
+      is_shifted_level_of(
+        levels[done],
+        waveform_of(first + done, ticks, samples),
+        shifts.row(first + done),
+      )
+    }
+
     channel = first + k
     waveform = samples.chunk(channel, shifts.ticks)
     level = measure_heights(waveform, shifts.of(channel), baselines[channel], level, edit sizes)
@@ -291,15 +341,27 @@ inline fn measure_heights(
   guess: Level,
   edit sizes: [u16],
 ) -> Level {
+  proved require 0 < waveform.size <= max_ticks, waveform.size == shifts.size == sizes.size
+  proved require baseline == baseline_of(waveform)
+  claim never panics
+  claim is_shifted_level_of(result, waveform, shifts)
+
   find_sizes(waveform, shifts, baseline, edit sizes)
   deviation =
     find_median(sizes.size, guess.likely_deviation(), reach => count_between(sizes, 0, reach))
+  proof finds_shifted_noise(waveform, shifts, sizes, deviation)
   Level { baseline, noise: sigmas_per_median * interpolate(deviation, sizes.size) }
 }
 
 inline fn find_sizes(waveform: [u16], shifts: [i8], baseline: u16, edit sizes: [u16]) {
+  proved require waveform.size == shifts.size == sizes.size
+  claim never panics
+  claim are_sizes(sizes, waveform, shifts, baseline)
+
   var at: Size = 0
   while at + 64 <= waveform.size {
+    invariant at <= waveform.size and are_sizes(sizes[..at], waveform, shifts, baseline)
+
     (block, own_shifts) = (waveform[at..at + 64], shifts[at..at + 64])
     var found = [u16(0); 64]
     for k in 0..64 { found[k] = size_of(block[k], baseline, own_shifts[k]) }
@@ -317,6 +379,8 @@ inline fn find_sizes(waveform: [u16], shifts: [i8], baseline: u16, edit sizes: [
 // Returns the size of a height, or 65,535 if it's more. Half of a waveform is always within 32,767
 // of its median, so that makes no difference to the noise.
 inline fn size_of(sample: u16, baseline: u16, shift: i8) -> u16 {
+  claim result == min(hits.size_of_height(sample, baseline, shift), max_sample)
+
   above = sample.saturating_sub(baseline).saturating_add(u16(max(-i16(shift), 0)))
   below = baseline.saturating_sub(sample).saturating_add(u16(max(i16(shift), 0)))
   max(above, below) - min(above, below)
@@ -434,6 +498,39 @@ pub spec fn noise_of(waveform: [u16]) -> F64 {
 spec fn median_deviation(waveform: [u16]) -> Int {
   (reaches, baseline) = (range_list(0, max_sample + 1), baseline_of(waveform))
   reaches.find_where(reach => 2 * count_near(waveform, baseline, reach) >= waveform.size) else 0
+}
+
+// The same for a channel on a board, whose noise goes by the sizes of its heights.
+pub spec fn is_shifted_level_of(level: Level, waveform: [u16], shifts: [i8]) -> Bool {
+  level.baseline == baseline_of(waveform)
+    and identical(level.noise, shifted_noise_of(waveform, shifts))
+}
+
+spec fn shifted_noise_of(waveform: [u16], shifts: [i8]) -> F64 {
+  opaque
+  (sizes, reaches) = (height_sizes(waveform, shifts), range_list(0, hits.max_height + 1))
+  median = reaches.find_where(reach => 2 * count_sizes(sizes, reach) >= sizes.size) else 0
+  noise_for(median, count_sizes(sizes, median - 1), count_sizes(sizes, median), sizes.size)
+}
+
+spec fn height_sizes(waveform: [u16], shifts: [i8]) -> List<Int> {
+  baseline = baseline_of(waveform)
+  range_list(0, waveform.size).map(tick => {
+    hits.size_of_height(waveform.get(tick) else 0, baseline, shifts.get(tick) else 0)
+  })
+}
+
+spec fn count_sizes(sizes: [Int], reach: Int) -> Int { sizes.count(size => size <= reach) }
+
+// Whether these are the levels of an event that has these shifts.
+pub spec fn are_shifted_levels(levels: [Level], shifts: Shifts, samples: [u16]) -> Bool {
+  every channel, level in levels {
+    is_shifted_level_of(level, waveform_of(channel, shifts.ticks, samples), shifts.row(channel))
+  }
+}
+
+pub spec fn readout_of(levels: [Level], ticks: Int, samples: [u16]) -> Readout {
+  Readout { ticks, baselines: levels.map(level => level.baseline), samples }
 }
 
 spec fn noise_for(deviation: Int, below: Int, at_most: Int, size: Int) -> F64 {

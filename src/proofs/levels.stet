@@ -103,3 +103,88 @@ proof fn finds_level(waveform: [u16], baseline: Int, reach: Int) {
     and range_list(0, max_sample + 1)[reach] == reach
   prove every less in 0..reach { 2 * count_near(waveform, baseline, less) < size }
 }
+
+spec fn is_median(value: Int, waveform: [u16]) -> Bool {
+  2 * count_above(waveform, value) <= waveform.size < 2 * count_above(waveform, value - 1)
+}
+
+proof fn finds_baseline(waveform: [u16], baseline: Int) {
+  require 0 <= baseline <= max_sample, is_median(baseline, waveform)
+  claim baseline_of(waveform) == baseline
+
+  prove every value in 0..baseline { 2 * count_within(waveform, 0, value) < waveform.size }
+
+  counts_agree(waveform, baseline)
+  prove range_list(0, max_sample + 1)[baseline] == baseline
+}
+
+proof fn baseline_is_median(waveform: [u16]) {
+  require waveform.size > 0
+  claim 0 <= baseline_of(waveform) <= max_sample and is_median(baseline_of(waveform), waveform)
+
+  (values, baseline) = (range_list(0, max_sample + 1), baseline_of(waveform))
+  prove count_within(waveform, 0, values[max_sample]) == waveform.size
+  prove 0 <= baseline <= max_sample and values[baseline] == baseline
+  prove if baseline > 0 { values[baseline - 1] == baseline - 1 }
+  counts_agree(waveform, baseline)
+  counts_agree(waveform, baseline - 1)
+}
+
+spec fn are_sizes(sizes: [u16], waveform: [u16], shifts: [i8], baseline: Int) -> Bool {
+  sizes.size <= min(waveform.size, shifts.size) and every tick, size in sizes {
+    size == min(hits.size_of_height(waveform[tick], baseline, shifts[tick]), max_sample)
+  }
+}
+
+// Below 65,535, it makes no difference that sizes stop there.
+proof fn counts_sizes(sizes: [u16], exact: [Int], reach: Int) {
+  require sizes.size == exact.size, reach < max_sample
+  require every tick, size in sizes { size == min(exact[tick], max_sample) }
+  claim count_within(sizes, 0, reach) == count_sizes(exact, reach)
+  decreases sizes.size
+
+  if sizes.size > 0 {
+    counts_sizes(sizes[..sizes.size - 1], exact[..sizes.size - 1], reach)
+  }
+}
+
+// Every sample on the baseline's shorter side has a height of under 65,535.
+proof fn one_side_is_near(sizes: [u16], waveform: [u16], shifts: [i8], baseline: Int) {
+  require 0 <= baseline <= max_sample, sizes.size == waveform.size
+  require are_sizes(sizes, waveform, shifts, baseline)
+  claim count_within(sizes, 0, max_sample - 1)
+    >= if baseline < 32_768 {
+      waveform.size - count_above(waveform, baseline)
+    } else {
+      count_above(waveform, baseline - 1)
+    }
+
+  decreases sizes.size
+
+  if sizes.size > 0 {
+    one_side_is_near(sizes[..sizes.size - 1], waveform[..sizes.size - 1], shifts, baseline)
+  }
+}
+
+proof fn finds_shifted_noise(waveform: [u16], shifts: [i8], sizes: [u16], median: Median) {
+  spec (count, value) = (waveform.size, Int(median.value))
+
+  require sizes.size == count, are_sizes(sizes, waveform, shifts, baseline_of(waveform))
+  require median.below == count_within(sizes, 0, value - 1)
+  require median.at_most == count_within(sizes, 0, value)
+  require 2 * median.below < count <= 2 * median.at_most
+
+  claim identical(
+    shifted_noise_of(waveform, shifts),
+    noise_for(value, median.below, median.at_most, count),
+  )
+
+  exact = height_sizes(waveform, shifts)
+  baseline_is_median(waveform)
+  one_side_is_near(sizes, waveform, shifts, baseline_of(waveform))
+  prove value < max_sample
+  counts_sizes(sizes, exact, value)
+  counts_sizes(sizes, exact, value - 1)
+  prove every less in 0..value { 2 * count_sizes(exact, less) < count }
+  prove range_list(0, hits.max_height + 1)[value] == value
+}
