@@ -72,8 +72,7 @@ pub fn audit(event: Event, samples: [u16]) -> Audit fails WrongSize {
   claim terminates
   claim fails == (samples.size != event.channels() * event.ticks)
   claim if succeeds {
-    (result.wrong == 0)
-      == every stretch in event.stretches { record.is_placed(stretch, event.ticks, samples) }
+    (result.wrong == 0) == (event.is_from(samples) and event.has_shifts_of(samples))
   }
 
   check_size(samples, event.channels() * event.ticks)

@@ -1,6 +1,6 @@
 // Compares a suppressed event with the samples that it came from.
 import parallel
-import ./boards { Shifts }
+import ./boards { Readout, Shifts }
 import ./hits { Band, height_of }
 import ./record { Event, is_placed }
 
@@ -18,8 +18,7 @@ pub data Audit {
 pub fn compare(event: Event, samples: [u16]) -> Audit {
   require samples.size == event.channels() * event.ticks
   claim never panics
-  claim (result.wrong == 0)
-    == every stretch in event.stretches { is_placed(stretch, event.ticks, samples) }
+  claim (result.wrong == 0) == (event.is_from(samples) and event.has_shifts_of(samples))
 
   var shifts = Shifts.new(event.boards, event.channels(), event.ticks)
   if event.boards is not none {
@@ -40,8 +39,8 @@ pub fn compare(event: Event, samples: [u16]) -> Audit {
   var found = Audit {}
   for index, part in parts {
     invariant max(found.wrong, found.missed) <= index * width * event.ticks
-    invariant (found.wrong == 0) == every stretch in event.stretches {
-      if stretch.channel < index * width { is_placed(stretch, event.ticks, samples) }
+    invariant (found.wrong == 0) == every number, stretch in event.stretches {
+      if stretch.channel < index * width { is_right(event, number, samples) }
     }
 
     found.wrong += part.wrong
@@ -54,16 +53,22 @@ pub fn compare(event: Event, samples: [u16]) -> Audit {
 
 fn compare_channels(event: Event, samples: [u16], shifts: Shifts, first: Size, end: Size) -> Audit {
   proved require samples.size == event.channels() * event.ticks, first <= end <= event.channels()
+  proved require shifts.boards == event.boards, shifts.are_of(event.readout(samples))
+  proved require shifts.channels == event.channels(), shifts.ticks == event.ticks
   claim never panics
   claim max(result.wrong, result.missed) <= (end - first) * event.ticks
-  claim (result.wrong == 0) == every stretch in event.stretches {
-    if first <= stretch.channel < end { is_placed(stretch, event.ticks, samples) }
+  claim (result.wrong == 0) == every number, stretch in event.stretches {
+    if first <= stretch.channel < end { is_right(event, number, samples) }
   }
 
   stretches = event.stretches[..]
   var found = Audit {}, next = stretches.partition_point(stretch => stretch.channel < first)
+  spec skipped = next
   for channel in first..end {
-    invariant next <= stretches.size
+    invariant (found.wrong == 0)
+      == every number in skipped..next { is_right(event, number, samples) }
+    invariant every number in skipped..next { first <= stretches[number].channel < channel }
+    invariant skipped <= next <= stretches.size
       and every later in stretches[next..] { later.channel >= channel }
     invariant max(found.wrong, found.missed) <= (channel - first) * event.ticks
 
@@ -77,18 +82,13 @@ fn compare_channels(event: Event, samples: [u16], shifts: Shifts, first: Size, e
       }
 
       invariant max(found.wrong, found.missed) <= (channel - first) * event.ticks + tick
+      invariant skipped <= next <= stretches.size and 0 <= tick <= event.ticks
+      invariant every number in skipped..next { first <= stretches[number].channel <= channel }
       invariant (found.wrong == 0)
-        == every earlier in stretches[..next] { is_placed(earlier, event.ticks, samples) }
+        == every number in skipped..next { is_right(event, number, samples) }
 
       found.add_left_out(waveform, own_shifts, tick, stretch.tick, band)
-      originals = waveform[stretch.tick..stretch.end()]
-      found.wrong += if event.boards is none {
-        count_differences(stretch.samples, originals)
-      } else {
-        true_shifts = own_shifts[stretch.tick..stretch.end()]
-        count_shifted_differences(stretch.samples, event.shifts_of(next), originals, true_shifts)
-      }
-
+      found.wrong += count_wrong(event, next, waveform, own_shifts, proof_only(samples))
       tick = stretch.end()
       next += 1
     }
@@ -97,6 +97,38 @@ fn compare_channels(event: Event, samples: [u16], shifts: Shifts, first: Size, e
   }
 
   found
+}
+
+// Returns how many samples of stretch number `index` differ from its channel's true ones.
+inline fn count_wrong(
+  event: Event,
+  index: Size,
+  waveform: [u16],
+  shifts: [i8],
+  samples: ProofOnly<List<u16>>,
+) -> Size {
+  proved require index < event.stretches.size, samples.size == event.channels() * event.ticks
+  spec channel = event.stretches[index].channel
+  proved require waveform == hits.waveform_of(channel, event.ticks, samples)
+  proved require if event.boards is not none {
+    shifts.size == event.ticks and every tick, shift in shifts {
+      shift == event.readout(samples).shift(event.boards, channel, tick)
+    }
+  }
+
+  claim never panics
+  claim result <= event.stretches[index].samples.size
+  claim (result == 0) == is_right(event, index, samples)
+
+  stretch = event.stretches[index]
+  prove waveform.size == event.ticks
+  originals = waveform[stretch.tick..stretch.end()]
+  prove is_placed(stretch, event.ticks, samples) == (stretch.samples == originals)
+  if event.boards is none { return count_differences(stretch.samples, originals) }
+
+  (kept_shifts, true_shifts) = (event.shifts_of(index), shifts[stretch.tick..stretch.end()])
+  prove event.has_true_shifts(index, event.readout(samples)) == (kept_shifts == true_shifts)
+  count_shifted_differences(stretch.samples, kept_shifts, originals, true_shifts)
 }
 
 inline fn count_differences(kept: [u16], originals: [u16]) -> Size {
@@ -114,6 +146,9 @@ inline fn count_shifted_differences(
   originals: [u16],
   true_shifts: [i8],
 ) -> Size {
+  require kept.size == shifts.size == originals.size == true_shifts.size
+  claim result <= kept.size and (result == 0) == (kept == originals and shifts == true_shifts)
+
   var count: Size = 0
   for k, sample in kept {
     count += Int((sample != originals[k]) | (shifts[k] != true_shifts[k]))
@@ -131,6 +166,7 @@ simd fn Audit.add_left_out(
   end: Size,
   band: Band,
 ) {
+  proved require start <= end <= waveform.size, shifts.size == 0 or shifts.size == waveform.size
   claim @missed <= old @missed + end - start
 
   samples = waveform[start..end]
@@ -153,4 +189,11 @@ simd fn Audit.add_left_out(
 
 inline fn distance(sample: u16, baseline: u16) -> u16 {
   max(sample, baseline) - min(sample, baseline)
+}
+
+// Whether stretch number `index` has the values and the shifts of these samples.
+spec fn is_right(event: Event, index: Int, samples: [u16]) -> Bool {
+  event.stretches.get(index) is some(stretch)
+    and is_placed(stretch, event.ticks, samples)
+    and event.has_true_shifts(index, event.readout(samples))
 }

@@ -15,7 +15,7 @@ part proofs/record
 
 import crc
 import ./bits { counts_byte, counts_word, first_bit_is_listed_first, set_bit_is_listed, set_bits }
-import ./boards { Boards, MaxShift }
+import ./boards { Boards, MaxShift, Readout, Shifts }
 import ./hits { Band }
 import ./runs { holds, positions }
 
@@ -56,6 +56,11 @@ pub type Event {
 }
   claim @bands.size * @ticks <= max_samples
   claim are_in_order(@stretches, @bands.size, @ticks)
+  claim if @boards is some(board) {
+    board.divide(@bands.size) and have_same_sizes(@kept_shifts, @stretches)
+  }
+
+  claim @bands.size > 0
 
 // Whether every stretch is inside the event, and ends before any later one starts.
 pub spec fn are_in_order(stretches: [Stretch], channels: Int, ticks: Int) -> Bool {
@@ -109,10 +114,14 @@ internal simd fn write(
   spec body = parts.flat_map(part => part.body)
   proved require 1 <= bands.size <= max_samples / ticks, body.size < 1 << 40
   proved require every channel in loss.channels { channel < bands.size }
+  proved require shifts.size <= max_samples
+  proved require if boards is some(board) { board.size <= max_samples } else { shifts.size == 0 }
   claim never panics
   claim result.size
-    == empty_size(parts.sum(part => part.bands.size)) + parts.sum(part => part.body.size)
-  claim Contents { number, ticks, bands, loss, body }.is_in(result)
+    == empty_size(parts.sum(part => part.bands.size), boards)
+      + parts.sum(part => part.body.size)
+      + shifts.size
+  claim Contents { number, ticks, bands, loss, body, boards, shifts }.is_in(result)
 
   proof sums_parts(parts)
   channels = parts.sum(part => part.bands.size)
@@ -127,7 +136,7 @@ internal simd fn write(
   out.put_le64(loss.strength)
   out.put_le64(loss.strongest)
   spec header = out
-  prove is_header(header, number, channels, ticks, loss)
+  prove is_header(header, number, channels, ticks, loss, boards)
   for index, part in parts {
     invariant header.is_prefix_of(out)
       and are_bands(out[header_size..], parts[..index].flat_map(done => done.bands))
@@ -166,17 +175,24 @@ internal simd fn write(
     out.extend(part.body)
   }
 
+  spec runs_end = out.size
   if boards is some(board) { put_shifts(edit out, shifts, board) }
   spec content = out
   out.put_le32(crc.crc32c(0, out))
   prove out[..content.size] == content and out[..header_size] == header
   prove out[header_size..header_size + 4 * channels] == band_bytes
   prove out[header_size + 4 * channels..][..flags.size] == flags
-  prove out[header_size + 4 * channels + flags.size..content.size] == body
+  prove out[header_size + 4 * channels + flags.size..runs_end] == body
+  prove out[runs_end..content.size] == content[runs_end..]
+  prove are_shifts(out[runs_end..content.size], shifts, boards)
   out
 }
 
 inline fn put_shifts(edit out: List<u8>, shifts: [i8], boards: Boards) {
+  proved require boards.size <= max_samples, out.size < 1 << 42, shifts.size <= max_samples
+  claim never panics
+  claim (old out).is_prefix_of(out) and are_shifts(out[(old out).size..], shifts, boards)
+
   out.extend(shifts.map(shift => u8.wrap(shift)))
   out.put_le32(u32(boards.size))
   out.push(u8(boards.max_shift))
@@ -232,7 +248,26 @@ pub fn read(record: [u8]) -> Event fails Damaged {
 
   rest = content[body_at..content.size - if has_boards { boards_size } else { 0 }]
   body_size = if has_boards { runs.find_end(rest) } else { rest.size }
+  prove every contents: Contents {
+    every samples: List<u16> {
+      if contents.is_in(record) and contents.is_from(samples) {
+        body_size == contents.body.size
+          and content[..body_at + body_size][body_at..] == contents.body
+          and are_bytes_of(rest[body_size..], contents.shifts)
+      }
+    }
+  } by {
+    if contents.is_in(record) and contents.is_from(samples) {
+      end = channels * ticks
+      runs.holds_in_wider_range(contents.body, samples, ticks, 0, end, 0, end)
+      prove boards == contents.boards
+      prove rest[..contents.body.size] == contents.body
+      prove if has_boards { runs.are_runs_until(contents.body.size, rest) }
+    }
+  }
+
   stretches = read_stretches(content[..body_at + body_size], body_at, channels, ticks)
+  proof counts_positions(stretches, ticks)
   kept_shifts = if boards is some(board) {
     read_shifts(rest[body_size..], stretches, board)
   } else {
@@ -243,6 +278,13 @@ pub fn read(record: [u8]) -> Event fails Damaged {
 }
 
 fn read_boards(content: [u8], channels: Extent) -> Boards fails Damaged {
+  proved require content.size >= boards_size
+  spec size = content.load_le32(content.size - 5)
+  spec limit = content[content.size - 1]
+  claim never panics
+  claim succeeds == (size >= 8 and channels % size == 0 and limit <= 127)
+  claim if succeeds { result.size == size and result.max_shift == limit }
+
   at = content.size - boards_size
   max_shift = MaxShift.of(content[at + 4]) else fail :bad_header
   boards = Boards { size: content.load_le32(at), max_shift }
@@ -253,13 +295,30 @@ fn read_boards(content: [u8], channels: Extent) -> Boards fails Damaged {
 // Shares the shifts out among the stretches.
 simd fn read_shifts(bytes: [u8], stretches: [Stretch], boards: Boards) -> List<List<i8>>
     fails Damaged {
+  claim never panics
+  claim if succeeds { have_same_sizes(result, stretches) }
+  claim every written: List<i8> {
+    if are_bytes_of(bytes, written) and are_possible(written, sample_count(stretches), boards) {
+      succeeds and result.flat_map(own => own) == written
+    }
+  }
+
   shifts = bytes.map(byte => i8.wrap(byte))
+  prove every written: List<i8> {
+    if are_bytes_of(bytes, written) { shifts == written }
+  }
+
   (lowest, highest) = (i8(-boards.max_shift), i8(boards.max_shift))
   if shifts.any(shift => (shift < lowest) | (shift > highest)) { fail :bad_shifts }
 
   var found = List<List<i8>>(), at: Size = 0
   found.reserve_exact(stretches.size)
-  for stretch in stretches {
+  for index, stretch in stretches {
+    invariant at == sample_count(stretches[..index]) <= shifts.size
+    invariant have_same_sizes(found, stretches[..index])
+      and found.flat_map(own => own) == shifts[..at]
+
+    prove sample_count(stretches[..index + 1]) <= sample_count(stretches)
     if stretch.samples.size > shifts.size - at { fail :bad_shifts }
     found.push(copy shifts[at..at + stretch.samples.size])
     at += stretch.samples.size
@@ -397,6 +456,9 @@ pub fn Event.channels(self) -> Size {
 // Returns the shift of each sample in `stretches[index]`. Without boards, they're all 0.
 pub fn Event.shifts_of(self, index: Size) -> List<i8> {
   require index < @stretches.size
+  claim never panics
+  claim result.size == @stretches[index].samples.size
+  claim every k, shift in result { shift == @shift(index, k) }
 
   if @boards is none { return List.filled(@stretches[index].samples.size, i8(0)) }
   @kept_shifts[index]
@@ -526,7 +588,15 @@ pub spec fn covers(stretch: Stretch, ticks: Int, position: Int) -> Bool {
 }
 
 // What a record is written from.
-pub spec data Contents { number: u64, ticks: Int, bands: List<Band>, loss: Loss, body: List<u8> }
+pub spec data Contents {
+  number: u64,
+  ticks: Int,
+  bands: List<Band>,
+  loss: Loss,
+  body: List<u8>,
+  boards: Boards?,
+  shifts: List<i8>,
+}
 
 // Whether `record` is laid out as the top of this file says, with these contents.
 pub spec fn Contents.is_in(self, record: [u8]) -> Bool {
@@ -534,17 +604,26 @@ pub spec fn Contents.is_in(self, record: [u8]) -> Bool {
   flags_at = 44 + 4 * channels
   body_at = flags_at + (channels + 7) / 8
   end = body_at + @body.size
-  record.size == end + 4
-    and is_header(record[..44], @number, channels, @ticks, @loss)
+  checksum_at = if @boards is none { end } else { end + @shifts.size + 5 }
+  record.size == checksum_at + 4
+    and is_header(record[..44], @number, channels, @ticks, @loss, @boards)
     and are_bands(record[44..flags_at], @bands)
     and are_flags(record[flags_at..body_at], channels, @loss.channels)
     and record[body_at..end] == @body
-    and record.load_le32(end) == crc.crc32c_of(0, record[..end])
+    and are_shifts(record[end..checksum_at], @shifts, @boards)
+    and record.load_le32(checksum_at) == crc.crc32c_of(0, record[..checksum_at])
 }
 
-spec fn is_header(header: [u8], number: u64, channels: Int, ticks: Int, loss: Loss) -> Bool {
+spec fn is_header(
+  header: [u8],
+  number: u64,
+  channels: Int,
+  ticks: Int,
+  loss: Loss,
+  boards: Boards?,
+) -> Bool {
   header.size == 44
-    and header[..4] == "QSS1".bytes
+    and header[..4] == (if boards is none { "QSS1".bytes } else { "QSS2".bytes })
     and header.load_le64(4) == number
     and header.load_le32(12) == channels
     and header.load_le32(16) == ticks
@@ -577,9 +656,55 @@ spec fn is_flag_set(flags: [u8], channel: Int) -> Bool {
   has_bit(flags.get(channel / 8) else 0, channel % 8)
 }
 
-// Whether the body is runs of this event's own samples, in order and with none twice.
+spec fn are_shifts(bytes: [u8], shifts: [i8], boards: Boards?) -> Bool {
+  board = boards else return bytes.size == 0 and shifts.size == 0
+  bytes.size == shifts.size + 5
+    and are_bytes_of(bytes[..shifts.size], shifts)
+    and bytes.load_le32(shifts.size) == board.size
+    and bytes[shifts.size + 4] == board.max_shift
+}
+
+spec fn are_bytes_of(bytes: [u8], shifts: [i8]) -> Bool {
+  bytes.size == shifts.size and every k, shift in shifts {
+    bytes[k] == if shift < 0 { 256 + shift } else { Int(shift) }
+  }
+}
+
+// Whether these could be the shifts of `count` samples.
+spec fn are_possible(shifts: [i8], count: Int, boards: Boards) -> Bool {
+  shifts.size == count and every shift in shifts { -boards.max_shift <= shift <= boards.max_shift }
+}
+
+// Whether the body is runs of this event's own samples, in order and with none twice, and with
+// boards, each has a possible shift.
 pub spec fn Contents.is_from(self, samples: [u16]) -> Bool {
   holds(@body, samples, @ticks, 0, @bands.size * @ticks)
+    and if @boards is some(board) {
+      board.size >= 8
+        and @bands.size % board.size == 0
+        and are_possible(@shifts, positions(@body).size, board)
+    }
+}
+
+// What `shifts_of(index)` has for sample number `k`.
+pub spec fn Event.shift(self, index: Int, k: Int) -> Int {
+  if @boards is not none and @kept_shifts.get(index) is some(own) { own.get(k) else 0 } else { 0 }
+}
+
+// Whether each sample that the event has comes with the shift that the rule gives it, going by
+// these samples, and the event's own baselines and boards.
+pub spec fn Event.has_shifts_of(self, samples: [u16]) -> Bool {
+  every index in 0..@stretches.size { @has_true_shifts(index, @readout(samples)) }
+}
+
+internal spec fn Event.has_true_shifts(self, index: Int, readout: Readout) -> Bool {
+  @stretches.get(index) is some(stretch) and every k in 0..stretch.samples.size {
+    @shift(index, k) == readout.shift(@boards, stretch.channel, stretch.tick + k)
+  }
+}
+
+internal spec fn Event.readout(self, samples: [u16]) -> Readout {
+  Readout { ticks: @ticks, baselines: @bands.map(band => band.baseline), samples }
 }
 
 // Whether each sample that the event has is the one at its channel and tick in `samples`.
@@ -593,6 +718,8 @@ pub spec fn Contents.is_read_as(self, event: Event) -> Bool {
     and event.ticks == @ticks
     and event.bands == @bands
     and event.positions() == positions(@body)
+    and event.boards == @boards
+    and event.kept_shifts.flat_map(own => own) == @shifts
     and Loss { ..event.loss, channels: @loss.channels } == @loss
     and (every channel in event.loss.channels { @loss.channels.has(channel) })
     and every channel in @loss.channels { event.loss.channels.has(channel) }

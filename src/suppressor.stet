@@ -448,7 +448,9 @@ spec fn Suppressor.has_encoded(self, samples: [u16]) -> Bool {
 }
 
 spec fn Suppressor.contents(self, number: u64, bodies: [List<u8>], loss: Loss) -> record.Contents {
-  record.Contents { number, ticks: @settings.ticks, bands: @bands(), loss, body: joined(bodies) }
+  (body, ticks) = (joined(bodies), @settings.ticks)
+  shifts = if @settings.boards is none { [] } else { @shifts.at_each(positions(body)) }
+  record.Contents { number, ticks, bands: @bands(), loss, body, boards: @settings.boards, shifts }
 }
 
 spec fn Suppressor.accounts_for(

@@ -47,3 +47,59 @@ pub proof fn expands_to(event: Event, samples: [u16]) {
     any stretch in event.stretches { covers(stretch, event.ticks, at) }
   }
 }
+
+spec fn sample_count(stretches: [Stretch]) -> Int { stretches.sum(stretch => stretch.samples.size) }
+
+spec fn have_same_sizes(shifts: [List<i8>], stretches: [Stretch]) -> Bool {
+  shifts.size == stretches.size
+    and every index, stretch in stretches { shifts[index].size == stretch.samples.size }
+}
+
+proof fn counts_positions(stretches: [Stretch], ticks: Int) {
+  claim positions_in(stretches, ticks).size == sample_count(stretches)
+}
+
+// Shifts that are right for the stretches' positions, one after another, are right for each
+// stretch.
+proof fn shares_shifts(kept: [List<i8>], stretches: [Stretch], shifts: Shifts) {
+  spec ticks = shifts.ticks
+
+  require have_same_sizes(kept, stretches)
+  require every stretch in stretches { stretch.tick + stretch.samples.size <= ticks }
+  require kept.flat_map(own => own) == shifts.at_each(positions_in(stretches, ticks))
+
+  claim every index, stretch in stretches {
+    every k, shift in kept[index] { shift == shifts.at(stretch.channel, stretch.tick + k) }
+  }
+
+  decreases stretches.size
+
+  if stretches.last() is some(last) {
+    (count, start) = (stretches.size - 1, last.channel * ticks + last.tick)
+    (before, own) =
+      (positions_in(stretches[..count], ticks), range_list(start, start + last.samples.size))
+    earlier = kept[..count].flat_map(list => list)
+    prove positions_in(stretches, ticks) == before + own
+    prove earlier + kept[count] == shifts.at_each(before) + shifts.at_each(own)
+    prove earlier.size == before.size
+    prove earlier == shifts.at_each(before) and kept[count] == shifts.at_each(own)
+    shares_shifts(kept[..count], stretches[..count], shifts)
+    prove every k, shift in kept[count] { shift == shifts.at(last.channel, last.tick + k) } by {
+      index_splits(last.channel, last.tick + k, ticks)
+    }
+  }
+}
+
+pub proof fn reads_shifts(contents: Contents, event: Event, shifts: Shifts, samples: [u16]) {
+  require contents.is_read_as(event), shifts.are_of(event.readout(samples))
+  require shifts.boards == event.boards,
+    shifts.ticks == event.ticks,
+    shifts.channels == event.bands.size
+  require if event.boards is not none {
+    contents.shifts == shifts.at_each(positions(contents.body))
+  }
+
+  claim event.has_shifts_of(samples)
+
+  if event.boards is not none { shares_shifts(event.kept_shifts, event.stretches, shifts) }
+}
