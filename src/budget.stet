@@ -3,6 +3,7 @@ part budget_rule, proofs/budget
 
 import parallel
 import ./groups { Forest, Piece, Search, Side, runs_of, sample_count }
+import ./hits { max_height }
 import ./record { Loss }
 
 data Group { number: Size, strength: Size = 0, samples: Size = 0, byte_size: Size = 0 }
@@ -107,7 +108,8 @@ fn empty_groups(labels: [Size]) -> List<Group> {
 }
 
 // Drops the oversized groups' runs from the sections' bodies, and then the weakest groups' until
-// they fit in `room` between them. Returns what was lost. There's a survey of each body.
+// they fit in `room` between them, along with any shifts. Returns what was lost. There's a survey
+// of each body.
 internal fn trim(
   edit bodies: [List<u8>],
   surveys: [Survey],
@@ -377,7 +379,7 @@ fn Survey.remove(self, edit body: List<u8>, is_lost: [Bool]) -> List<Size> {
 fn count_loss(totals: [Group], is_lost: [Bool]) -> Loss {
   proved require are_numbered(totals), is_lost.size == totals.size < 1 << 32
   proved require lost_total(totals, is_lost, :samples) < 1 << 32,
-    lost_total(totals, is_lost, :strength) < 1 << 48
+    lost_total(totals, is_lost, :strength) < 1 << 49
   claim never panics
   claim is_count_of(result, totals, is_lost)
 

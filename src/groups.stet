@@ -2,6 +2,8 @@
 
 part proofs/groups
 
+import ./hits { max_height }
+
 // The marked ticks `start..end` of one channel, and the sum of the sizes of their hits' heights.
 // They add `byte_size` bytes to a record, of which `run_size` are runs and the rest are shifts.
 pub data Piece {
@@ -213,9 +215,9 @@ pub spec fn Piece.touches(self, lower: Piece) -> Bool {
 pub spec fn Piece.is_possible(self) -> Bool {
   @channel + 1 < 1 << 32
     and @start < @end < 1 << 32
-    and @byte_size == @runs.size
-    and @byte_size <= 9 * (@end - @start)
-    and @strength <= 65_535 * (@end - @start)
+    and @run_size == @runs.size
+    and @run_size <= @byte_size <= 10 * (@end - @start)
+    and @strength <= max_height * (@end - @start)
 }
 
 // Whether there's a gap between the piece and a later one.

@@ -25,6 +25,7 @@ internal simd fn mark(
   edit marks: Mask,
 ) {
   proved require ticks > 0, (first + bands.size) * ticks <= samples.size, marks.size == samples.size
+  proved require trigger.ceiling == 65_535
   claim never panics
   claim every at in 0..marks.size {
     row = at / ticks
@@ -34,6 +35,7 @@ internal simd fn mark(
           and is_in_window(
             at % ticks,
             waveform_of(row, ticks, samples),
+            [],
             bands[row - first],
             trigger,
           )))
@@ -50,6 +52,7 @@ internal simd fn mark(
             and is_in_window(
               at % ticks,
               waveform_of(row, ticks, samples),
+              [],
               bands[row - first],
               trigger,
             )))
@@ -61,14 +64,14 @@ internal simd fn mark(
 }
 
 inline fn mark_one(waveform: [u16], band: Band, trigger: Trigger, edit marks: Mask, offset: Size) {
-  proved require offset + waveform.size <= marks.size
+  proved require offset + waveform.size <= marks.size, trigger.ceiling == 65_535
   claim never panics
   claim every at in 0..marks.size {
-    marks.has(at) == ((old marks).has(at) or is_in_window(at - offset, waveform, band, trigger))
+    marks.has(at) == ((old marks).has(at) or is_in_window(at - offset, waveform, [], band, trigger))
   }
 
   (low, span) = band.quiet_range(trigger.polarity)
-  spec is_hit_at = waveform.map(sample => is_hit(sample, band, trigger.polarity))
+  spec is_hit_at = waveform.map(sample => is_hit(sample, 0, band, trigger))
   spec task = Task { is_hit_at, trigger, offset, before: marks }
   prove is_hit_at.size == waveform.size
     and every tick, sample in waveform { is_hit_at[tick] == (sample -% low > span) }
@@ -110,7 +113,7 @@ inline fn mark_one(waveform: [u16], band: Band, trigger: Trigger, edit marks: Ma
   }
 
   prove every tick in -offset..marks.size {
-    task.is_near_hit(tick, at) == is_in_window(tick, waveform, band, trigger)
+    task.is_near_hit(tick, at) == is_in_window(tick, waveform, [], band, trigger)
   }
 }
 
@@ -123,14 +126,32 @@ internal inline fn mark_shifted(
   edit marks: Mask,
   offset: Size,
 ) {
+  proved require offset + waveform.size <= marks.size, shifts.size == waveform.size
+  claim never panics
+  claim every at in 0..marks.size {
+    marks.has(at)
+      == ((old marks).has(at) or is_in_window(at - offset, waveform, shifts, band, trigger))
+  }
+
   limits = Limits.new(band, trigger)
-  spec is_hit_at = waveform.map(sample => is_hit(sample, band, trigger.polarity))
+  spec is_hit_at = range_list(0, waveform.size).map(tick => {
+    is_hit(waveform.get(tick) else 0, shifts.get(tick) else 0, band, trigger)
+  })
+
   spec task = Task { is_hit_at, trigger, offset, before: marks }
+  prove is_hit_at.size == waveform.size
+    and every tick, sample in waveform { is_hit_at[tick] == limits.flags(sample, shifts[tick]) }
   var at: Size = 0, done = 0
   while at < waveform.size {
+    invariant at % 64 == 0 and task.has_reached(at, marks, done)
+
     found = limits.hits_from(waveform, shifts, at)
     mark_block(at, found, waveform.size, trigger, edit marks, offset, edit done, proof_only(task))
     at += 64
+  }
+
+  prove every tick in -offset..marks.size {
+    task.is_near_hit(tick, at) == is_in_window(tick, waveform, shifts, band, trigger)
   }
 }
 
@@ -142,6 +163,13 @@ pub const max_height = 65_535 + 128
 type Limits { baseline: u16, lowest: i32, highest: i32, low: u16, span: u16 }
 
 inline fn Limits.new(band: Band, trigger: Trigger) -> Limits {
+  claim result.baseline == band.baseline and not result.flags(band.baseline, 0)
+  claim every sample: u16 {
+    every shift: i8 {
+      result.flags(sample, shift) == is_hit(sample, shift, band, trigger)
+    }
+  }
+
   (low, span) = Band { ..band, threshold: trigger.ceiling }.quiet_range(trigger.polarity)
   lowest = if trigger.polarity is :positive { i32(-max_height) } else { -i32(band.threshold) }
   highest = if trigger.polarity is :negative { i32(max_height) } else { i32(band.threshold) }
@@ -155,6 +183,12 @@ inline fn Limits.flags(self, sample: u16, shift: i8) -> Bool {
 
 // Returns the hits in the 64 samples from `at`, or in as many as there are.
 inline fn Limits.hits_from(self, waveform: [u16], shifts: [i8], at: Size) -> u64 {
+  proved require at < waveform.size == shifts.size, at % 64 == 0, not @flags(@baseline, 0)
+  claim never panics
+  claim every k in 0..64 {
+    has_bit(result, k) == (at + k < waveform.size and @flags(waveform[at + k], shifts[at + k]))
+  }
+
   if waveform.size >= 64 {
     start = min(at, waveform.size - 64)
     waveform.prefetch(start + prefetch_samples)
@@ -170,6 +204,7 @@ inline fn Limits.hits_from(self, waveform: [u16], shifts: [i8], at: Size) -> u64
 
 inline fn Limits.hits_in(self, block: [u16], shifts: [i8]) -> u64 {
   require block.size == 64, shifts.size == 64
+  claim every k in 0..64 { has_bit(result, k) == @flags(block[k], shifts[k]) }
 
   masks.bitmask_x64(k => @flags(block[k], shifts[k]))
 }
@@ -303,13 +338,13 @@ internal inline fn strength(
   samples: [u16; 64],
   length: Size,
   band: Band,
-  polarity: Polarity,
+  trigger: Trigger,
 ) -> Size {
-  proved require length <= 64
-  claim result == samples[..length].sum(sample => strength_of(sample, band, polarity))
+  proved require length <= 64, trigger.ceiling == 65_535
+  claim result == total_strength(samples[..length], [], band, trigger)
   claim result <= 65_535 * length
 
-  (low, span) = band.quiet_range(polarity)
+  (low, span) = band.quiet_range(trigger.polarity)
   used = u16(length)
   var distances = [u16(0); 64], total = u32(0)
   for k in 0..64 {
@@ -318,7 +353,9 @@ internal inline fn strength(
   }
 
   for k in 0..64 {
-    invariant total == samples[..min(k, length)].sum(sample => strength_of(sample, band, polarity))
+    invariant total
+      == total_strength(samples[..min(k, length)], [], band, trigger)
+      <= 65_535 * min(k, length)
 
     total += distances[k]
   }
@@ -333,9 +370,16 @@ internal inline fn shifted_strength(
   band: Band,
   trigger: Trigger,
 ) -> Size {
+  proved require samples.size <= 64, samples.size <= shifts.size
+  claim never panics
+  claim result == total_strength(samples, shifts, band, trigger)
+  claim result <= max_height * samples.size
+
   limits = Limits.new(band, trigger)
   var total = u32(0)
   for k, sample in samples {
+    invariant total == total_strength(samples[..k], shifts, band, trigger) <= max_height * k
+
     size = u32(height_of(sample, band.baseline, shifts[k]).abs())
     total += if limits.flags(sample, shifts[k]) { size } else { 0 }
   }
@@ -347,7 +391,7 @@ internal inline fn shifted_strength(
 // wraps around to a large offset from it, so one compare tests both ends.
 fn Band.quiet_range(self, polarity: Polarity) -> (u16, u16) {
   claim every sample: u16 {
-    (sample -% result.0 > result.1) == is_hit(sample, self, polarity)
+    (sample -% result.0 > result.1) == is_beyond(sample - @baseline, @threshold, polarity)
   }
 
   // No sample is beyond the ends of a u16, so the range can stop there.
@@ -356,12 +400,19 @@ fn Band.quiet_range(self, polarity: Polarity) -> (u16, u16) {
   (low, high - low)
 }
 
-pub spec fn is_hit(sample: u16, band: Band, polarity: Polarity) -> Bool {
+// Whether an offset is more than `limit` from 0, in a direction that the polarity allows.
+pub spec fn is_beyond(offset: Int, limit: Int, polarity: Polarity) -> Bool {
   match polarity {
-    :positive => sample > band.baseline + band.threshold
-    :negative => sample < band.baseline - band.threshold
-    :both => sample > band.baseline + band.threshold or sample < band.baseline - band.threshold
+    :positive => offset > limit
+    :negative => offset < -limit
+    :both => offset > limit or offset < -limit
   }
+}
+
+// This is the rule for a hit. Without boards, the shift is 0.
+pub spec fn is_hit(sample: u16, shift: Int, band: Band, trigger: Trigger) -> Bool {
+  is_beyond(sample - band.baseline - shift, band.threshold, trigger.polarity)
+    or is_beyond(sample - band.baseline, trigger.ceiling, trigger.polarity)
 }
 
 pub spec fn size_of_height(sample: Int, baseline: Int, shift: Int) -> Int {
@@ -369,18 +420,34 @@ pub spec fn size_of_height(sample: Int, baseline: Int, shift: Int) -> Int {
 }
 
 // What a sample adds to the strength of its group.
-pub spec fn strength_of(sample: u16, band: Band, polarity: Polarity) -> Int {
-  if is_hit(sample, band, polarity) {
-    max(sample - band.baseline, band.baseline - sample)
+pub spec fn strength_of(sample: u16, shift: Int, band: Band, trigger: Trigger) -> Int {
+  if is_hit(sample, shift, band, trigger) {
+    size_of_height(sample, band.baseline, shift)
   } else {
     0
   }
 }
 
+// Here and below, a sample that has no shift in `shifts` has one of 0.
+pub spec fn total_strength(samples: [u16], shifts: [i8], band: Band, trigger: Trigger) -> Int {
+  decreases samples.size
+
+  last = samples.last() else return 0
+  total_strength(samples[..samples.size - 1], shifts, band, trigger)
+    + strength_of(last, shifts.get(samples.size - 1) else 0, band, trigger)
+}
+
 // Whether a tick of the waveform is a hit, or is in the lead-in or the tail of one.
-pub spec fn is_in_window(tick: Int, waveform: [u16], band: Band, trigger: Trigger) -> Bool {
+pub spec fn is_in_window(
+  tick: Int,
+  waveform: [u16],
+  shifts: [i8],
+  band: Band,
+  trigger: Trigger,
+) -> Bool {
   0 <= tick < waveform.size and any hit, sample in waveform {
-    is_hit(sample, band, trigger.polarity) and hit - trigger.lead_in <= tick <= hit + trigger.tail
+    is_hit(sample, shifts.get(hit) else 0, band, trigger)
+      and hit - trigger.lead_in <= tick <= hit + trigger.tail
   }
 }
 

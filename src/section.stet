@@ -114,6 +114,10 @@ inline fn Section.measure_batch(
 
 // Sets each channel's band from levels that have been measured already, for the whole event.
 internal fn Section.set_bands(edit self, settings: Settings, all_levels: [Level]) {
+  proved require @suits(settings), all_levels.size == settings.channels
+  claim never panics
+  claim @suits(settings) and @has_bands_of(settings, all_levels)
+
   for row in 0..@bands.size {
     @bands[row] = band_of(settings, all_levels[@first_scanned + row])
   }
@@ -153,9 +157,10 @@ internal fn Section.suppress(
   edit body: List<u8>,
 ) {
   proved require @can_scan(settings.ticks, samples), own_levels.size == @end - @first
+  proved require @suits(settings), are_for(shifts, settings), has_levels or settings.boards is none
   claim never panics
   claim @owns(body, settings.ticks, samples)
-  claim @stores_wanted(body, settings, samples)
+  claim @stores_wanted(body, settings, samples, shifts)
   claim if has_levels {
     @bands == old @bands and identical(own_levels, old own_levels)
   } else {
@@ -166,7 +171,7 @@ internal fn Section.suppress(
   origin = @first_scanned * ticks
   scanned = samples[origin..origin + @bands.size * ticks]
   var marks = if settings.boards is none {
-    @mark(settings, scanned, has_levels, edit own_levels)
+    @mark(settings, scanned, proof_only(shifts), has_levels, edit own_levels)
   } else {
     @mark_shifted(settings, scanned, shifts)
   }
@@ -177,10 +182,11 @@ internal fn Section.suppress(
   used = marks.used_words()
   encoded = @encode(ticks, samples, used)
   prove every at in @first * ticks..@end * ticks {
-    positions(encoded).has(at) == is_wanted_by(@first_scanned, @bands, at, settings, samples)
+    positions(encoded).has(at)
+      == is_wanted_by(@first_scanned, @bands, at, settings, samples, shifts)
   } by {
     prove positions(encoded).has(at) == marked(used).has(at - origin)
-    near_is_wanted(windows, @first_scanned, @bands, at, settings, samples)
+    near_is_wanted(windows, @first_scanned, @bands, at, settings, samples, shifts)
   }
 
   body.clear()
@@ -193,12 +199,15 @@ simd fn Section.mark(
   edit self,
   settings: Settings,
   scanned: [u16],
+  shifts: ProofOnly<Shifts>,
   has_levels: Bool,
   edit own_levels: [Level],
 ) -> Mask {
   proved require scanned.size == @bands.size * settings.ticks <= record.max_samples
   proved require own_levels.size == @end - @first
-  claim result.size == scanned.size and has_windows(result, @bands.size, @bands, settings, scanned)
+  proved require settings.boards is none, shifts.boards is none
+  claim result.size == scanned.size
+    and has_windows(result, @first_scanned, @bands.size, @bands, settings, scanned, shifts)
   claim if has_levels {
     @bands == old @bands and identical(own_levels, old own_levels)
   } else {
@@ -217,7 +226,7 @@ simd fn Section.mark(
       invariant row <= @bands.size and @has_measured(row, settings, scanned, own_levels)
 
       // Just their windows are marked.
-      invariant has_windows(marks, row, @bands, settings, scanned)
+      invariant has_windows(marks, @first_scanned, row, @bands, settings, scanned, shifts)
 
       next = @measure_batch(settings, scanned, row, edit own_levels, edit tallies)
       hits.mark(scanned, ticks, row, @bands[row..next], trigger, edit marks)
@@ -230,9 +239,18 @@ simd fn Section.mark(
 
 // The same, with boards.
 simd fn Section.mark_shifted(self, settings: Settings, scanned: [u16], shifts: Shifts) -> Mask {
+  proved require scanned.size == @bands.size * settings.ticks <= record.max_samples
+  proved require @suits(settings), are_for(shifts, settings), settings.boards is not none
+  claim never panics
+  claim result.size == scanned.size
+    and has_windows(result, @first_scanned, @bands.size, @bands, settings, scanned, shifts)
+
   (ticks, trigger) = (settings.ticks, trigger_for(settings))
   var marks = Mask.new(scanned.size)
   for row, band in @bands {
+    invariant marks.size == scanned.size
+      and has_windows(marks, @first_scanned, row, @bands, settings, scanned, shifts)
+
     waveform = scanned.chunk(row, ticks)
     own_shifts = shifts.of(@first_scanned + row)
     hits.mark_shifted(waveform, own_shifts, band, trigger, edit marks, row * ticks)
@@ -241,9 +259,13 @@ simd fn Section.mark_shifted(self, settings: Settings, scanned: [u16], shifts: S
   marks
 }
 
+// Without boards, the thresholds already see to the ceiling.
 inline fn trigger_for(settings: Settings) -> Trigger {
+  claim result == trigger_of(settings)
+
   Settings { polarity, lead_in, tail, max_threshold, .. } = settings
-  Trigger { polarity, lead_in, tail, ceiling: max_threshold }
+  ceiling = if settings.boards is none { u16(65_535) } else { max_threshold }
+  Trigger { polarity, lead_in, tail, ceiling }
 }
 
 // Returns the runs of the marked samples, whose positions are counted from the first scanned one. A
@@ -386,7 +408,8 @@ internal simd fn Section.pieces(
   body: [u8],
   source: ProofOnly<Source>,
 ) -> List<Piece> {
-  proved require source.ticks == settings.ticks, source.polarity == settings.polarity
+  proved require source.ticks == settings.ticks, source.trigger == trigger_of(settings)
+  proved require identical(source.shifts, shifts), are_for(shifts, settings), @suits(settings)
   proved require @can_scan(settings.ticks, source.samples),
     @owns(body, settings.ticks, source.samples)
   proved require every row, band in @bands { source.bands.get(@first_scanned + row) == band }
@@ -395,6 +418,7 @@ internal simd fn Section.pieces(
 
   spec ticks = settings.ticks
   spec var reached = @first * ticks
+  trigger = trigger_for(settings)
   var pieces = List<Piece>(), at: Size = 0
   pieces.reserve(body.size / runs.usual_size)
   while at < body.size {
@@ -413,12 +437,14 @@ internal simd fn Section.pieces(
     proof runs.holds_first(body[at..], source.samples, ticks, reached, @end * ticks)
     run = runs.read(body[at..]) else panic("a section can't read its own run")
     (channel, start) = (Int(run.position) / settings.ticks, Int(run.position) % settings.ticks)
+    prove @first <= channel < @end and run.position == channel * ticks + start
+    prove start + run.length <= ticks
     band = @bands[channel - @first_scanned]
     (strength, shift_bytes) = if settings.boards is none {
-      (hits.strength(run.samples, run.length, band, settings.polarity), 0)
+      (hits.strength(run.samples, run.length, band, trigger), 0)
     } else {
       (kept, own_shifts) = (run.samples[..run.length], shifts.of(channel)[start..][..run.length])
-      (hits.shifted_strength(kept, own_shifts, band, trigger_for(settings)), run.length)
+      (hits.shifted_strength(kept, own_shifts, band, trigger), run.length)
     }
 
     spec bytes = body[at..at + run.byte_size]
@@ -433,8 +459,13 @@ internal simd fn Section.pieces(
       runs: proof_only(body[at..at + run.byte_size]),
     }
 
-    prove @first <= channel < @end and run.position == channel * ticks + start
-    proof sums_strength(source, run.samples[..run.length], channel, start)
+    spec in_run = if settings.boards is none {
+      []
+    } else {
+      shifts.row(channel)[start..][..run.length]
+    }
+
+    proof sums_strength(source, run.samples[..run.length], in_run, channel, start)
     prove source.has_piece(piece)
     if edit pieces.last() is some(last) and (last.channel == channel) & (last.end == start) {
       proof runs.holds_added(
@@ -468,8 +499,14 @@ internal simd fn Section.pieces(
 
 // Whether a position is in the window of a hit, in its own channel or a neighbor. This is the rule
 // for what's kept.
-pub spec fn is_wanted(position: Int, settings: Settings, samples: [u16], bands: [Band]) -> Bool {
-  is_wanted_by(0, bands, position, settings, samples)
+pub spec fn is_wanted(
+  position: Int,
+  settings: Settings,
+  samples: [u16],
+  bands: [Band],
+  shifts: Shifts,
+) -> Bool {
+  is_wanted_by(0, bands, position, settings, samples, shifts)
 }
 
 // The same, going by the channels from `first` on that there are bands for.
@@ -479,6 +516,7 @@ spec fn is_wanted_by(
   position: Int,
   settings: Settings,
   samples: [u16],
+  shifts: Shifts,
 ) -> Bool {
   (channel, tick) = (position / settings.ticks, position % settings.ticks)
   any row, band in bands {
@@ -486,14 +524,27 @@ spec fn is_wanted_by(
       and is_in_window(
         tick,
         waveform_of(first + row, settings.ticks, samples),
+        shifts.row(first + row),
         band,
         trigger_of(settings),
       )
   }
 }
 
-spec fn trigger_of(settings: Settings) -> Trigger {
-  Trigger { polarity: settings.polarity, lead_in: settings.lead_in, tail: settings.tail }
+pub spec fn trigger_of(settings: Settings) -> Trigger {
+  Trigger {
+    polarity: settings.polarity,
+    lead_in: settings.lead_in,
+    tail: settings.tail,
+    ceiling: if settings.boards is none { 65_535 } else { settings.max_threshold },
+  }
+}
+
+// Whether the shifts are for events of these settings' shape and boards.
+pub spec fn are_for(shifts: Shifts, settings: Settings) -> Bool {
+  shifts.boards == settings.boards
+    and shifts.channels == settings.channels
+    and shifts.ticks == settings.ticks
 }
 
 // Whether the section scans its channels' neighbors, and no others.
@@ -535,13 +586,25 @@ pub spec fn Section.owns(self, body: [u8], ticks: Int, samples: [u16]) -> Bool {
   holds(body, samples, ticks, @first * ticks, @end * ticks)
 }
 
-pub spec fn Section.wants(self, position: Int, settings: Settings, samples: [u16]) -> Bool {
-  is_wanted_by(@first_scanned, @bands, position, settings, samples)
+pub spec fn Section.wants(
+  self,
+  position: Int,
+  settings: Settings,
+  samples: [u16],
+  shifts: Shifts,
+) -> Bool {
+  is_wanted_by(@first_scanned, @bands, position, settings, samples, shifts)
 }
 
-pub spec fn Section.stores_wanted(self, body: [u8], settings: Settings, samples: [u16]) -> Bool {
+pub spec fn Section.stores_wanted(
+  self,
+  body: [u8],
+  settings: Settings,
+  samples: [u16],
+  shifts: Shifts,
+) -> Bool {
   every at in @first * settings.ticks..@end * settings.ticks {
-    positions(body).has(at) == @wants(at, settings, samples)
+    positions(body).has(at) == @wants(at, settings, samples, shifts)
   }
 }
 
@@ -550,29 +613,48 @@ pub spec fn are_bands(bands: [Band], settings: Settings, all_levels: [Level]) ->
     and every channel, level in all_levels { bands[channel] == band_of(settings, level) }
 }
 
-// An event as proofs know it, with the bands that it was suppressed by.
-pub spec data Source { samples: List<u16>, ticks: Int, bands: List<Band>, polarity: hits.Polarity }
+// An event as proofs know it, with the bands and shifts that it was suppressed by.
+pub spec data Source {
+  samples: List<u16>,
+  ticks: Int,
+  bands: List<Band>,
+  shifts: Shifts,
+  trigger: Trigger,
+}
 
-// The sum of the distances from their baselines of the hits at these positions.
+// The sum of the sizes of the heights of the hits at these positions.
 pub spec fn Source.strength_of(self, some_positions: [Int]) -> Int {
   some_positions.sum(at => @strength_at(at))
 }
 
-spec fn Source.strength_at(self, at: Int) -> Int {
+pub spec fn Source.strength_at(self, at: Int) -> Int {
   if @ticks > 0 and @samples.get(at) is some(sample) and @bands.get(at / @ticks) is some(band) {
-    hits.strength_of(sample, band, @polarity)
+    hits.strength_of(sample, @shifts.at(at / @ticks, at % @ticks), band, @trigger)
   } else {
     0
   }
 }
 
-// Whether the piece's runs have just its samples, and its strength is theirs.
+pub spec fn Source.is_hit(self, at: Int) -> Bool {
+  @ticks > 0
+    and @samples.get(at) is some(sample)
+    and @bands.get(at / @ticks) is some(band)
+    and hits.is_hit(sample, @shifts.at(at / @ticks, at % @ticks), band, @trigger)
+}
+
+// How many bytes some runs add to a record, with their samples' shifts.
+pub spec fn Source.size_of(self, body: [u8]) -> Int {
+  body.size + if @shifts.boards is none { 0 } else { Int(positions(body).size) }
+}
+
+// Whether the piece's runs have just its samples, and its size and strength are theirs.
 pub spec fn Source.has_piece(self, piece: Piece) -> Bool {
   (from, to) = (piece.channel * @ticks + piece.start, piece.channel * @ticks + piece.end)
   piece.is_possible()
     and piece.end <= @ticks
     and holds(piece.runs, @samples, @ticks, from, to)
     and positions(piece.runs) == range_list(from, to)
+    and piece.byte_size == @size_of(piece.runs)
     and piece.strength == @strength_of(range_list(from, to))
 }
 

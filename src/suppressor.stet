@@ -15,7 +15,7 @@ import ./hits { Band }
 import ./levels { Level }
 import ./record { Event, Loss }
 import ./runs { holds, positions }
-import ./section { Section, Source, are_levels }
+import ./section { Section, Source, are_for, are_levels }
 
 // `budget_too_small` has the size of a record with no samples in it.
 pub type BadSettings =
@@ -66,7 +66,7 @@ pub type Suppressor {
   surveys: List<budget.Survey>,
 }
   claim is_possible(@settings) and @levels.size == @settings.channels
-  claim are_tiles(@sections, @width, @settings)
+  claim are_tiles(@sections, @width, @settings) and are_for(@shifts, @settings)
   claim @bodies.size == @sections.size and @surveys.size == @sections.size
   claim @events_until_check >= 0
   claim if @is_calibrated {
@@ -77,6 +77,9 @@ spec fn is_possible(settings: Settings) -> Bool {
   settings.channels * settings.ticks <= record.max_samples
     and settings.budget >= record.empty_size(settings.channels, settings.boards)
     and settings.min_threshold <= settings.max_threshold
+    and if settings.boards is some(board) {
+      board.size >= 8 and settings.channels % board.size == 0
+    }
 }
 
 // Whether each channel is written by just one section, which also scans its neighbors.
@@ -155,6 +158,12 @@ pub fn Suppressor.suppress(edit self, number: u64, samples: [u16]) -> Output fai
     @describes(event, number) and event.is_from(samples) and is_ascending(event.positions())
   }
 
+  // Each also has its board's shift at that tick, going by the baselines in the record.
+  claim if succeeds { read(result.record).has_shifts_of(samples) }
+
+  // A shift never hides a large pulse.
+  claim if succeeds { keeps_large_pulses(@settings, read(result.record), samples) }
+
   // It has just the samples that the hits call for, less the oversized groups and the weakest, and
   // records the loss.
   claim if succeeds {
@@ -174,6 +183,7 @@ pub fn Suppressor.suppress(edit self, number: u64, samples: [u16]) -> Output fai
     @describes(event, number)
       and event.positions() == range_list(0, samples.size)
       and event.expand() == samples
+      and event.has_shifts_of(samples)
   }
 
   // After a check event, the next comes a whole period later.
@@ -187,14 +197,17 @@ pub fn Suppressor.suppress(edit self, number: u64, samples: [u16]) -> Output fai
     }
   }
 
-  // The levels are the event's own, unless the suppressor has been calibrated.
+  // The shifts are the event's own, and so are the levels, unless the suppressor has been
+  // calibrated.
+  claim if succeeds { @has_shifts_of(samples) }
   claim identical(@settings, old @settings) and @is_calibrated == old @is_calibrated
-  claim if succeeds and not @is_calibrated { are_levels(@levels, 0, @settings.ticks, samples) }
+  claim if succeeds and not @is_calibrated { @has_levels_of(samples) }
   claim if @is_calibrated { identical(@levels, old @levels) }
 
   check_size(samples, @settings.channels * @settings.ticks)
   if @settings.boards is not none { @find_shifts(samples) }
   @encode(samples)
+  prove @has_shifts_of(samples)
   proof stores_wanted(self, samples)
   loss = @fit_budget(proof_only(samples))
   proof budget.size_of_joined(@bodies)
@@ -209,6 +222,8 @@ pub fn Suppressor.suppress(edit self, number: u64, samples: [u16]) -> Output fai
   )
   bytes = @write(number, @bodies, loss, proof_only(samples))
   proof reads_back(self, number, samples, loss, bytes)
+  proof reads_shifts(self, number, @bodies, samples, loss, read(bytes))
+  proof hides_no_large_pulse(self, number, samples, read(bytes))
   proof if @settings.polarity is :both { stays_within_ceiling(self, number, samples, read(bytes)) }
   Output {
     record: bytes,
@@ -226,21 +241,11 @@ pub fn Suppressor.calibrate(edit self, samples: [u16]) fails WrongSize {
   claim if fails { identical(self, old self) }
   claim identical(@settings, old @settings) and @events_until_check == old @events_until_check
   claim if succeeds {
-    @is_calibrated and are_levels(@levels, 0, @settings.ticks, samples)
+    @is_calibrated and @has_levels_of(samples) and @has_shifts_of(samples)
   }
 
-  (settings, width) = (@settings, @width)
-  check_size(samples, settings.channels * settings.ticks)
-  if settings.boards is none {
-    edit sections = @sections[..]
-    edit all_levels = @levels[..]
-    parallel.each_index(sections.size, index => {
-      sections[index].calibrate(settings, samples, edit all_levels.chunk_up_to(index, width))
-    })
-  } else {
-    @measure_with_boards(samples)
-  }
-
+  check_size(samples, @settings.channels * @settings.ticks)
+  if @settings.boards is none { @measure(samples) } else { @measure_with_boards(samples) }
   @is_calibrated = true
 }
 
@@ -248,14 +253,58 @@ pub fn check_size(samples: [u16], expected: Size) fails WrongSize {
   if samples.size != expected { fail WrongSize { expected, found: samples.size } }
 }
 
+// Sets the levels, and each section's bands.
+fn Suppressor.measure(edit self, samples: [u16]) {
+  proved require samples.size == @settings.channels * @settings.ticks
+  claim never panics
+  claim are_levels(@levels, 0, @settings.ticks, samples)
+  claim every part in @sections { part.has_bands_of(@settings, @levels) }
+
+  (settings, width) = (@settings, @width)
+  edit sections = @sections[..]
+  edit all_levels = @levels[..]
+  parallel.each_index(sections.size, index => {
+    invariant are_tiles(sections, width, settings)
+    invariant are_levels(
+      all_levels[..min(index * width, all_levels.size)],
+      0,
+      settings.ticks,
+      samples,
+    )
+    invariant every part in sections[..index] { part.is_measured(settings, samples) }
+
+    sections[index].calibrate(settings, samples, edit all_levels.chunk_up_to(index, width))
+  })
+
+  prove every part in sections { part.has_bands_of(settings, all_levels) } by {
+    part.agrees_with_levels(settings, samples, all_levels)
+  }
+}
+
 // A section can't measure its own levels if there are boards, since a board can span sections.
 fn Suppressor.measure_with_boards(edit self, samples: [u16]) {
+  proved require @settings.boards is not none, samples.size == @settings.channels * @settings.ticks
+  claim never panics
+  claim @has_levels_of(samples) and @has_shifts_of(samples)
+  claim every part in @sections { part.has_bands_of(@settings, @levels) }
+
   levels.update_with_boards(samples, edit @levels, edit @shifts)
-  for edit part in @sections { part.set_bands(@settings, @levels) }
+  for index, edit part in @sections {
+    invariant are_tiles(@sections, @width, @settings)
+    invariant every done in 0..index { @sections[done].has_bands_of(@settings, @levels) }
+
+    part.set_bands(@settings, @levels)
+  }
 }
 
 // Finds an event's shifts, and unless it's calibrated, the levels that they depend on.
 fn Suppressor.find_shifts(edit self, samples: [u16]) {
+  proved require @settings.boards is not none, samples.size == @settings.channels * @settings.ticks
+  claim never panics
+  claim @has_shifts_of(samples)
+  claim if @is_calibrated { identical(@levels, old @levels) } else { @has_levels_of(samples) }
+  claim every part in @sections { part.has_bands_of(@settings, @levels) }
+
   if @is_calibrated {
     @shifts.update(@levels.map(level => level.baseline), samples)
   } else {
@@ -266,8 +315,12 @@ fn Suppressor.find_shifts(edit self, samples: [u16]) {
 // Sets each section's body to the runs of its wanted samples.
 fn Suppressor.encode(edit self, samples: [u16]) {
   proved require samples.size == @settings.channels * @settings.ticks
+  proved require if @settings.boards is not none {
+    every part in @sections { part.has_bands_of(@settings, @levels) }
+  }
+
   claim never panics
-  claim if @is_calibrated {
+  claim if @is_calibrated or @settings.boards is not none {
     identical(@levels, old @levels)
   } else {
     are_levels(@levels, 0, @settings.ticks, samples)
@@ -286,7 +339,7 @@ fn Suppressor.encode(edit self, samples: [u16]) {
     invariant are_tiles(sections, width, settings)
     invariant every done in 0..index {
       sections[done].owns(bodies[done], settings.ticks, samples)
-        and sections[done].stores_wanted(bodies[done], settings, samples)
+        and sections[done].stores_wanted(bodies[done], settings, samples, shifts)
     }
 
     invariant if has_levels {
@@ -318,7 +371,7 @@ fn Suppressor.encode(edit self, samples: [u16]) {
 fn Suppressor.fit_budget(edit self, samples: ProofOnly<List<u16>>) -> Loss {
   proved require @has_encoded(samples)
   claim never panics
-  claim @bodies.sum(body => body.size) <= room_in(@settings)
+  claim @source(samples).size_of(joined(@bodies)) <= room_in(@settings)
   claim holds(joined(@bodies), samples, @settings.ticks, 0, samples.size)
   claim @accounts_for(samples, positions(joined(old @bodies)), positions(joined(@bodies)), result)
   claim every channel in result.channels { channel < @settings.channels }
@@ -332,6 +385,7 @@ fn Suppressor.fit_budget(edit self, samples: ProofOnly<List<u16>>) -> Loss {
 
   proof joins_bodies(self, @bodies, samples, @sections.size)
   proof budget.size_of_joined(@bodies)
+  proof counts_positions(self, samples)
   room = room_in(@settings)
   if @bodies.sum(body => body.size) + @count_shifts(@bodies) <= room { return Loss {} }
 
@@ -358,6 +412,7 @@ fn Suppressor.fit_budget(edit self, samples: ProofOnly<List<u16>>) -> Loss {
     if choice.is_right(pieces, room, crosses_channels) and choice.is_recorded_by(loss) {
       body = budget.kept_runs(choice.shares, choice.is_lost)
       holds(body, samples, @settings.ticks, 0, samples.size)
+        and source.size_of(body) <= room
         and @accounts_for(samples, positions(runs_of(pieces)), positions(body), loss)
     }
   } by {
@@ -373,7 +428,21 @@ fn Suppressor.fit_budget(edit self, samples: ProofOnly<List<u16>>) -> Loss {
 
 // Returns how many shifts a record with these runs has. Each takes a byte.
 fn Suppressor.count_shifts(self, bodies: [List<u8>]) -> Size {
-  if @settings.boards is none { 0 } else { bodies.sum(body => runs.count_samples(body)) }
+  spec count = bodies.sum(body => positions(body).size)
+  proved require count <= record.max_samples
+  claim never panics
+  claim result == if @settings.boards is none { 0 } else { count }
+
+  if @settings.boards is none { return 0 }
+  var total: Size = 0
+  for index, body in bodies {
+    invariant total == bodies[..index].sum(done => positions(done).size)
+
+    prove bodies[..index + 1].sum(done => positions(done).size) <= count
+    total += runs.count_samples(body)
+  }
+
+  total
 }
 
 fn Suppressor.write(
@@ -386,10 +455,23 @@ fn Suppressor.write(
   proved require bodies.size == @sections.size, joined(bodies).size < 1 << 40
   proved require every part in @sections { part.has_bands_of(@settings, @levels) }
   proved require every channel in loss.channels { channel < @settings.channels }
+  proved require holds(
+    joined(bodies),
+    samples,
+    @settings.ticks,
+    0,
+    @settings.channels * @settings.ticks,
+  )
   claim never panics
-  claim result.size == record.empty_size(@settings.channels, @settings.boards) + joined(bodies).size
+  claim result.size
+    == record.empty_size(@settings.channels, @settings.boards)
+      + @source(samples).size_of(joined(bodies))
   claim @contents(number, bodies, loss).is_in(result)
+  claim @contents(number, bodies, loss).is_from(samples)
 
+  spec size = @settings.channels * @settings.ticks
+  proof runs.holds_in_wider_range(joined(bodies), samples, @settings.ticks, 0, size, 0, size)
+  proof budget.size_of_joined(bodies)
   parts = List.filled_by(bodies.size, index => {
     record.Part { bands: @sections[index].own_bands(), body: bodies[index] }
   })
@@ -411,9 +493,10 @@ fn Suppressor.count_event(edit self) -> Bool {
 fn Suppressor.write_whole(self, number: u64, samples: [u16]) -> List<u8> {
   proved require samples.size == @settings.channels * @settings.ticks
   proved require every part in @sections { part.has_bands_of(@settings, @levels) }
+  proved require @has_shifts_of(samples)
   claim never panics
   claim @describes(read(result), number) and read(result).positions() == range_list(0, samples.size)
-  claim read(result).expand() == samples
+  claim read(result).expand() == samples and read(result).has_shifts_of(samples)
 
   // With `parallel.map`, an importer's claims about `suppress` can't be proved.
   prove every part in @sections { part.can_scan(@settings.ticks, samples) }
@@ -425,6 +508,7 @@ fn Suppressor.write_whole(self, number: u64, samples: [u16]) -> List<u8> {
   proof covers_event(self, bodies)
   bytes = @write(number, bodies, Loss {}, proof_only(samples))
   prove @contents(number, bodies, Loss {}).is_from(samples)
+  proof reads_shifts(self, number, bodies, samples, Loss {}, read(bytes))
   proof record.expands_to(read(bytes), samples)
   bytes
 }
@@ -435,7 +519,23 @@ spec fn Suppressor.bands(self) -> List<Band> {
 }
 
 spec fn Suppressor.source(self, samples: [u16]) -> Source {
-  Source { samples, ticks: @settings.ticks, bands: @bands(), polarity: @settings.polarity }
+  trigger = section.trigger_of(@settings)
+  Source { samples, ticks: @settings.ticks, bands: @bands(), shifts: @shifts, trigger }
+}
+
+spec fn Suppressor.has_levels_of(self, samples: [u16]) -> Bool {
+  if @settings.boards is none {
+    are_levels(@levels, 0, @settings.ticks, samples)
+  } else {
+    levels.are_shifted_levels(@levels, @shifts, samples)
+  }
+}
+
+// Whether its shifts are those of these samples, going by its baselines.
+spec fn Suppressor.has_shifts_of(self, samples: [u16]) -> Bool { @shifts.are_of(@readout(samples)) }
+
+spec fn Suppressor.readout(self, samples: [u16]) -> boards.Readout {
+  levels.readout_of(@levels, @settings.ticks, samples)
 }
 
 // Whether each section's body has the runs of just its wanted samples.
@@ -443,7 +543,7 @@ spec fn Suppressor.has_encoded(self, samples: [u16]) -> Bool {
   samples.size == @settings.channels * @settings.ticks and every index, part in @sections {
     part.has_bands_of(@settings, @levels)
       and part.owns(@bodies[index], @settings.ticks, samples)
-      and part.stores_wanted(@bodies[index], @settings, samples)
+      and part.stores_wanted(@bodies[index], @settings, samples, @shifts)
   }
 }
 
@@ -466,11 +566,15 @@ spec fn Suppressor.accounts_for(
 
 // The positions in the event that are in the window of a hit, in order.
 spec fn Suppressor.wanted(self, samples: [u16]) -> List<Int> {
-  range_list(0, samples.size).filter(at => section.is_wanted(at, @settings, samples, @bands()))
+  range_list(0, samples.size)
+    .filter(at => section.is_wanted(at, @settings, samples, @bands(), @shifts))
 }
 
 spec fn Suppressor.describes(self, event: Event, number: u64) -> Bool {
-  event.number == number and event.ticks == @settings.ticks and event.bands == @bands()
+  event.number == number
+    and event.ticks == @settings.ticks
+    and event.bands == @bands()
+    and event.boards == @settings.boards
 }
 
 // Whether each expanded sample is within `limit` of its true value, unless its channel lost any.
@@ -478,5 +582,22 @@ spec fn is_within(limit: Int, event: Event, expanded: [u16], samples: [u16]) -> 
   expanded.size == samples.size and every at, sample in samples {
     (any channel in event.loss.channels { at / event.ticks == channel })
       or -limit <= expanded[at] - sample <= limit
+  }
+}
+
+// Whether each sample that's further from its baseline than its threshold plus `max_shift`, or than
+// the ceiling, in an allowed direction, is kept unless its channel lost any.
+spec fn keeps_large_pulses(settings: Settings, event: Event, samples: [u16]) -> Bool {
+  max_shift = if settings.boards is some(board) { Int(board.max_shift) } else { 0 }
+  every at, sample in samples {
+    event.bands.get(at / event.ticks) is some(band)
+      and if hits.is_beyond(
+        sample - band.baseline,
+        min(band.threshold + max_shift, settings.max_threshold),
+        settings.polarity,
+      ) {
+        event.positions().has(at)
+          or any channel in event.loss.channels { at / event.ticks == channel }
+      }
   }
 }

@@ -32,6 +32,8 @@ proof fn keeps_runs(source: Source, shares: [Share], is_lost: [Bool]) {
     == shares.sum(share => share.amount(:samples))
   claim source.strength_of(kept) + lost_amount(shares, is_lost, :strength)
     == shares.sum(share => share.amount(:strength))
+  claim source.size_of(kept_runs(shares, is_lost)) + lost_amount(shares, is_lost, :byte_size)
+    == shares.sum(share => share.amount(:byte_size))
   claim every at in kept {
     any share in shares {
       not is_flagged(is_lost, share.group) and covers(share.piece, ticks, at)
@@ -163,6 +165,7 @@ pub proof fn trimming_accounts(
 
   spec body = kept_runs(choice.shares, choice.is_lost)
   claim holds(body, source.samples, source.ticks, 0, channels * source.ticks)
+  claim source.size_of(body) <= room
   claim accounts_for(
     source,
     crosses_channels,
@@ -184,6 +187,7 @@ pub proof fn trimming_accounts(
     0,
     channels * source.ticks,
   )
+  choice.keeps_what_fits(pieces, room, crosses_channels)
   choice.loses_groups_with_samples(pieces, room, crosses_channels, loss)
   records_loss(source, shares, choice.is_lost, loss)
   cuts_no_pulse(source, shares, choice.is_lost, crosses_channels)

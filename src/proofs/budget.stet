@@ -197,8 +197,8 @@ proof fn total_is_possible(shares: [Share], count: Int, number: Int) {
 
   spec samples = total_of(shares[..count], number, :samples)
   claim 0 <= samples < 1 << 32
-  claim total_of(shares[..count], number, :strength) <= 65_535 * samples
-  claim total_of(shares[..count], number, :byte_size) <= 9 * samples
+  claim total_of(shares[..count], number, :strength) <= max_height * samples
+  claim total_of(shares[..count], number, :byte_size) <= 10 * samples
 }
 
 proof fn has_samples(totals: [Group], shares: [Share]) {
@@ -343,26 +343,27 @@ proof fn totals_are_possible(totals: [Group], shares: [Share]) {
   sums_all(totals, shares, :byte_size)
   sums_all(totals, shares, :samples)
   prove shares.sum(share => share.amount(:byte_size))
-    <= 9 * shares.sum(share => share.amount(:samples))
+    <= 10 * shares.sum(share => share.amount(:samples))
 }
 
 proof fn counts_loss(totals: [Group], shares: [Share], is_lost: [Bool]) {
   require adds_up(totals, shares), are_possible(shares)
   claim lost_total(totals, is_lost, :samples) == lost_amount(shares, is_lost, :samples) < 1 << 32
-  claim lost_total(totals, is_lost, :strength) == lost_amount(shares, is_lost, :strength) < 1 << 48
-  claim kept_runs(shares, is_lost).size == kept_size(totals, is_lost)
+  claim lost_total(totals, is_lost, :strength) == lost_amount(shares, is_lost, :strength) < 1 << 49
+  claim kept_runs(shares, is_lost).size <= kept_size(totals, is_lost)
 
   sums_lost(totals, shares, is_lost, :samples)
   sums_lost(totals, shares, is_lost, :strength)
   sums_lost(totals, shares, is_lost, :byte_size)
   sums_all(totals, shares, :byte_size)
   prove lost_amount(shares, is_lost, :samples) <= shares.sum(share => share.amount(:samples))
-  prove lost_amount(shares, is_lost, :strength) <= 65_535 * lost_amount(shares, is_lost, :samples)
+  prove lost_amount(shares, is_lost, :strength)
+    <= max_height * lost_amount(shares, is_lost, :samples)
   prove kept_size(totals, is_lost) + lost_total(totals, is_lost, :byte_size)
     == totals.sum(group => group.amount(:byte_size))
   prove every count in 0..shares.size + 1 {
     kept_runs(shares[..count], is_lost).size + lost_amount(shares[..count], is_lost, :byte_size)
-      == shares[..count].sum(share => share.amount(:byte_size))
+      <= shares[..count].sum(share => share.amount(:byte_size))
   }
 }
 
@@ -416,7 +417,7 @@ proof fn adds_section(survey: Survey, totals: [Group], labels: [Size], before: [
   claim every number, group in totals {
     total_of(after, number, :strength)
         == group.strength + labeled_total(survey.totals, labels, number, :strength)
-        < 1 << 48
+        < 1 << 49
       and total_of(after, number, :samples)
         == group.samples + labeled_total(survey.totals, labels, number, :samples)
         < 1 << 48
@@ -569,6 +570,17 @@ pub proof fn Choice.loses_groups_with_samples(
 ) {
   require @is_right(pieces, room, crosses_channels), @is_recorded_by(loss)
   claim (loss.groups == 0) == (loss.samples == 0)
+}
+
+pub proof fn Choice.keeps_what_fits(self, pieces: [Piece], room: Int, crosses_channels: Bool) {
+  require @is_right(pieces, room, crosses_channels)
+  claim @shares.sum(share => share.amount(:byte_size)) - lost_amount(@shares, @is_lost, :byte_size)
+    <= room
+
+  sums_lost(@totals, @shares, @is_lost, :byte_size)
+  sums_all(@totals, @shares, :byte_size)
+  prove kept_size(@totals, @is_lost) + lost_total(@totals, @is_lost, :byte_size)
+    == @totals.sum(group => group.amount(:byte_size))
 }
 
 spec fn is_contact(upper: Int, lower: Int, above: Survey, below: Survey) -> Bool {

@@ -4,10 +4,12 @@ part of section
 // Whether the mask has just the windows of the hits in the first `rows` scanned channels.
 spec fn has_windows(
   marks: Mask,
+  first: Int,
   rows: Int,
   bands: [Band],
   settings: Settings,
   scanned: [u16],
+  shifts: Shifts,
 ) -> Bool {
   every at in 0..marks.size {
     (row, tick) = (at / settings.ticks, at % settings.ticks)
@@ -17,6 +19,7 @@ spec fn has_windows(
         and is_in_window(
           tick,
           waveform_of(row, settings.ticks, scanned),
+          shifts.row(first + row),
           band,
           trigger_of(settings),
         ))
@@ -38,6 +41,7 @@ proof fn near_is_wanted(
   position: Int,
   settings: Settings,
   samples: [u16],
+  shifts: Shifts,
 ) {
   spec ticks = settings.ticks
   spec origin = first * ticks
@@ -47,20 +51,27 @@ proof fn near_is_wanted(
     windows.size == bands.size * ticks
   require has_windows(
     windows,
+    first,
     bands.size,
     bands,
     settings,
     samples[origin..origin + bands.size * ticks],
+    shifts,
   )
   require origin <= position
 
   claim windows.has_near(position - origin, ticks, settings.neighbors)
-    == is_wanted_by(first, bands, position, settings, samples)
+    == is_wanted_by(first, bands, position, settings, samples, shifts)
 
   tick = position % ticks
   prove every row, band in bands {
-    windows.has(row * ticks + tick)
-      == is_in_window(tick, waveform_of(first + row, ticks, samples), band, trigger_of(settings))
+    windows.has(row * ticks + tick) == is_in_window(
+      tick,
+      waveform_of(first + row, ticks, samples),
+      shifts.row(first + row),
+      band,
+      trigger_of(settings),
+    )
   }
 }
 
@@ -100,6 +111,7 @@ pub proof fn Section.sees_enough(
   samples: [u16],
   all_levels: [Level],
   bands: [Band],
+  shifts: Shifts,
   position: Int,
 ) {
   require @suits(settings),
@@ -107,35 +119,46 @@ pub proof fn Section.sees_enough(
     all_levels.size == settings.channels
   require are_bands(bands, settings, all_levels),
     @first * settings.ticks <= position < @end * settings.ticks
-  claim @wants(position, settings, samples) == is_wanted(position, settings, samples, bands)
+  claim @wants(position, settings, samples, shifts)
+    == is_wanted(position, settings, samples, bands, shifts)
 }
 
-pub proof fn hit_is_wanted(position: Int, settings: Settings, samples: [u16], bands: [Band]) {
+pub proof fn hit_is_wanted(
+  position: Int,
+  settings: Settings,
+  samples: [u16],
+  bands: [Band],
+  shifts: Shifts,
+) {
   spec (channel, tick) = (position / settings.ticks, position % settings.ticks)
 
   require 0 <= position < samples.size, samples.size == bands.size * settings.ticks
-  require channel < bands.size, hits.is_hit(samples[position], bands[channel], settings.polarity)
+  require channel < bands.size,
+    hits.is_hit(samples[position], shifts.at(channel, tick), bands[channel], trigger_of(settings))
 
-  claim is_wanted(position, settings, samples, bands)
+  claim is_wanted(position, settings, samples, bands, shifts)
 
   waveform = waveform_of(channel, settings.ticks, samples)
   prove waveform.size == settings.ticks and waveform[tick] == samples[position]
 }
 
-proof fn sums_strength(source: Source, kept: [u16], channel: Int, start: Int) {
+proof fn sums_strength(source: Source, kept: [u16], shifts: [i8], channel: Int, start: Int) {
   spec from = channel * source.ticks + start
 
   require 0 <= channel < source.bands.size, 0 <= start, start + kept.size <= source.ticks
   require every k, sample in kept { source.samples.get(from + k) == sample }
+  require every k in 0..kept.size {
+    (shifts.get(k) else 0) == source.shifts.at(channel, start + k)
+  }
 
   spec band = source.bands[channel]
   claim source.strength_of(range_list(from, from + kept.size))
-    == kept.sum(sample => hits.strength_of(sample, band, source.polarity))
+    == hits.total_strength(kept, shifts, band, source.trigger)
 
   decreases kept.size
 
   if kept.size > 0 {
-    sums_strength(source, kept[..kept.size - 1], channel, start)
+    sums_strength(source, kept[..kept.size - 1], shifts, channel, start)
     index_splits(channel, start + kept.size - 1, source.ticks)
   }
 }

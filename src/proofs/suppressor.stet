@@ -45,6 +45,25 @@ proof fn joins_bodies(suppressor: Suppressor, bodies: [List<u8>], samples: [u16]
   runs.holds_in_wider_range(all, samples, ticks, 0, end, 0, end)
 }
 
+proof fn counts_positions(suppressor: Suppressor, samples: [u16]) {
+  spec (bodies, ticks) = (suppressor.bodies, suppressor.settings.ticks)
+
+  require suppressor.has_encoded(samples)
+
+  claim bodies.sum(body => positions(body).size) == positions(joined(bodies)).size <= samples.size
+
+  joins_bodies(suppressor, bodies, samples, bodies.size)
+  runs.holds_in_wider_range(joined(bodies), samples, ticks, 0, samples.size, 0, samples.size)
+  sums_positions(bodies)
+}
+
+proof fn sums_positions(bodies: [List<u8>]) {
+  claim bodies.sum(body => positions(body).size) == bodies.flat_map(body => positions(body)).size
+  decreases bodies.size
+
+  if bodies.size > 0 { sums_positions(bodies[..bodies.size - 1]) }
+}
+
 proof fn joins_parts(suppressor: Suppressor, bodies: [List<u8>], parts: [record.Part]) {
   spec (sections, settings) = (suppressor.sections, suppressor.settings)
 
@@ -126,8 +145,9 @@ proof fn is_filter(numbers: [Int], from: Int, to: Int, is_chosen: fn(Int) -> Boo
 }
 
 spec fn wanted_in(suppressor: Suppressor, samples: [u16], from: Int, to: Int) -> List<Int> {
-  range_list(from, to)
-    .filter(at => section.is_wanted(at, suppressor.settings, samples, suppressor.bands()))
+  range_list(from, to).filter(
+    at => section.is_wanted(at, suppressor.settings, samples, suppressor.bands(), suppressor.shifts)
+  )
 }
 
 proof fn section_stores_wanted(suppressor: Suppressor, samples: [u16], index: Int) {
@@ -140,12 +160,17 @@ proof fn section_stores_wanted(suppressor: Suppressor, samples: [u16], index: In
 
   runs.holds_in_wider_range(body, samples, settings.ticks, from, to, from, to)
   prove every at in from..to {
-    positions(body).has(at) == section.is_wanted(at, settings, samples, bands)
+    positions(body).has(at) == section.is_wanted(at, settings, samples, bands, suppressor.shifts)
   } by {
-    part.sees_enough(settings, samples, suppressor.levels, bands, at)
+    part.sees_enough(settings, samples, suppressor.levels, bands, suppressor.shifts, at)
   }
 
-  is_filter(positions(body), from, to, at => section.is_wanted(at, settings, samples, bands))
+  is_filter(
+    positions(body),
+    from,
+    to,
+    at => section.is_wanted(at, settings, samples, bands, suppressor.shifts),
+  )
 }
 
 proof fn sections_store_wanted(suppressor: Suppressor, samples: [u16], count: Int) {
@@ -186,7 +211,7 @@ proof fn reads_back(suppressor: Suppressor, number: u64, samples: [u16], loss: L
   claim contents.is_read_as(read(bytes)) and read(bytes).is_from(samples)
   claim suppressor.accounts_for(samples, wanted, read(bytes).positions(), read(bytes).loss)
 
-  room = settings.budget - record.empty_size(settings.channels)
+  room = settings.budget - record.empty_size(settings.channels, settings.boards)
   prove contents.is_read_as(read(bytes))
   account.reading_accounts(
     suppressor.source(samples),
@@ -199,8 +224,8 @@ proof fn reads_back(suppressor: Suppressor, number: u64, samples: [u16], loss: L
   )
 }
 
-// A hit is wanted, so it's kept unless its channel lost samples. Any other sample is within its
-// channel's threshold of the baseline.
+// A hit is wanted, so it's kept unless its channel lost samples. Any other sample is within the
+// ceiling of its baseline.
 proof fn stays_within_ceiling(suppressor: Suppressor, number: u64, samples: [u16], event: Event) {
   spec settings = suppressor.settings
   spec wanted = suppressor.wanted(samples)
@@ -224,11 +249,52 @@ proof fn stays_within_ceiling(suppressor: Suppressor, number: u64, samples: [u16
     prove band.threshold <= settings.max_threshold
     if event.stretches.any(stretch => record.covers(stretch, event.ticks, at)) {
       prove expanded[at] == sample
-    } else if hits.is_hit(sample, band, :both) {
+    } else if suppressor.source(samples).is_hit(at) {
       // It's wanted and wasn't kept, so its channel is in the loss.
-      section.hit_is_wanted(at, settings, samples, suppressor.bands())
+      section.hit_is_wanted(at, settings, samples, suppressor.bands(), suppressor.shifts)
       prove range_list(0, samples.size)[at] == at
       prove wanted.has(at) and not event.positions().has(at)
     }
   }
+}
+
+proof fn reads_shifts(
+  suppressor: Suppressor,
+  number: u64,
+  bodies: [List<u8>],
+  samples: [u16],
+  loss: Loss,
+  event: Event,
+) {
+  spec contents = suppressor.contents(number, bodies, loss)
+
+  require suppressor.has_shifts_of(samples), contents.is_read_as(event)
+
+  claim event.has_shifts_of(samples)
+
+  prove identical(event.readout(samples), suppressor.readout(samples))
+  record.reads_shifts(contents, event, suppressor.shifts, samples)
+}
+
+// No shift is over `max_shift`, so such a sample is a hit.
+proof fn hides_no_large_pulse(suppressor: Suppressor, number: u64, samples: [u16], event: Event) {
+  spec settings = suppressor.settings
+  spec wanted = suppressor.wanted(samples)
+
+  require samples.size == settings.channels * settings.ticks, suppressor.describes(event, number)
+  require suppressor.accounts_for(samples, wanted, event.positions(), event.loss)
+
+  claim keeps_large_pulses(settings, event, samples)
+
+  prove every at in 0..samples.size {
+    at / event.ticks < event.bands.size
+      and if suppressor.source(samples).is_hit(at) { wanted.has(at) }
+  } by {
+    if suppressor.source(samples).is_hit(at) {
+      section.hit_is_wanted(at, settings, samples, suppressor.bands(), suppressor.shifts)
+      prove range_list(0, samples.size)[at] == at
+    }
+  }
+
+  prove every band in event.bands { band.threshold <= settings.max_threshold }
 }
