@@ -303,6 +303,27 @@ pub spec fn Readout.shift(self, boards: Boards?, channel: Int, tick: Int) -> Int
   }
 }
 
+// The addition of `amount` to all of the samples of board number `board` at one tick.
+pub spec data Change { boards: Boards, board: Int, tick: Int, amount: Int }
+
+// Whether that's the only difference between two events.
+pub spec fn Change.is_between(self, before: Readout, after: Readout) -> Bool {
+  first = @board * @boards.size
+  every channel in 0..before.baselines.size {
+    every tick in 0..before.ticks {
+      is_changed = first <= channel < first + @boards.size and tick == @tick
+      after.offset(channel, tick)
+        == before.offset(channel, tick) + if is_changed { @amount } else { 0 }
+    }
+  }
+}
+
+// Whether the board's median at that tick is within `max_shift`.
+pub spec fn Change.has_small_median(self, readout: Readout) -> Bool {
+  median = median_of(readout.offsets(@boards, @board * @boards.size, @tick))
+  -@boards.max_shift <= median <= @boards.max_shift
+}
+
 // What `of` returns.
 pub spec fn Shifts.row(self, channel: Int) -> [i8] {
   opaque

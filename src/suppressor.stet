@@ -249,6 +249,36 @@ pub fn Suppressor.calibrate(edit self, samples: [u16]) fails WrongSize {
   @is_calibrated = true
 }
 
+// After calibration and with no ceiling, adding the same amount to all of a board's samples at a
+// tick changes no hit and no strength, so long as the median is within `max_shift` before and
+// after. `one` and `other` are a calibrated suppressor as `suppress` leaves it after each of the
+// events.
+pub proof fn shared_noise_changes_nothing(
+  one: Suppressor,
+  samples: [u16],
+  other: Suppressor,
+  moved: [u16],
+  change: boards.Change,
+) {
+  require identical(one.settings, other.settings), identical(one.levels, other.levels)
+  require one.has_shifts_of(samples), other.has_shifts_of(moved)
+  require one.settings.max_threshold == 65_535, one.settings.boards == change.boards
+  require samples.size == moved.size == one.settings.channels * one.settings.ticks
+  require change.is_between(one.readout(samples), other.readout(moved))
+  require change.has_small_median(one.readout(samples)),
+    change.has_small_median(other.readout(moved))
+
+  claim every at in 0..samples.size {
+    one.source(samples).is_hit(at) == other.source(moved).is_hit(at)
+      and one.source(samples).strength_at(at) == other.source(moved).strength_at(at)
+  } by {
+    (channel, tick) = (at / one.settings.ticks, at % one.settings.ticks)
+    prove channel < one.settings.channels and channel * one.settings.ticks + tick == at
+    change.keeps_height(one.readout(samples), other.readout(moved), channel, tick)
+    prove samples[at] - one.shifts.at(channel, tick) == moved[at] - other.shifts.at(channel, tick)
+  }
+}
+
 pub fn check_size(samples: [u16], expected: Size) fails WrongSize {
   if samples.size != expected { fail WrongSize { expected, found: samples.size } }
 }

@@ -141,3 +141,48 @@ proof fn finds_shift(rows: [[u8; lanes]], lane: Int, found: Int, offsets: [Int],
   counts_rise(offsets, median_of(offsets), found - max_shift - 1)
   counts_rise(offsets, found - max_shift, median_of(offsets) - 1)
 }
+
+proof fn counts_move(before: [Int], after: [Int], amount: Int, value: Int) {
+  require before.size == after.size, every k, offset in before { after[k] == offset + amount }
+  claim count_up_to(after, value + amount) == count_up_to(before, value)
+  decreases before.size
+
+  if before.size > 0 {
+    counts_move(before[..before.size - 1], after[..before.size - 1], amount, value)
+  }
+}
+
+proof fn median_moves(before: [Int], after: [Int], amount: Int) {
+  require 0 < before.size == after.size, every k, offset in before { after[k] == offset + amount }
+  require every offset in before { -65_535 <= offset <= 65_535 }
+  require every offset in after { -65_535 <= offset <= 65_535 }
+  claim median_of(after) == median_of(before) + amount
+
+  median = median_of(before)
+  finds_median(before)
+  finds_median(after)
+  counts_move(before, after, amount, median)
+  counts_move(before, after, amount, median - 1)
+  counts_rise(after, median_of(after), median + amount - 1)
+  counts_rise(after, median + amount, median_of(after) - 1)
+}
+
+pub proof fn Change.keeps_height(self, before: Readout, after: Readout, channel: Int, tick: Int) {
+  spec (size, channels) = (@boards.size, before.baselines.size)
+
+  require size > 0, channels % size == 0, 0 <= channel < channels, 0 <= tick < before.ticks
+  require @is_between(before, after), @has_small_median(before), @has_small_median(after)
+
+  claim before.offset(channel, tick) - before.shift(@boards, channel, tick)
+    == after.offset(channel, tick) - after.shift(@boards, channel, tick)
+
+  first = channel / size * size
+  prove channel / size < channels / size
+  prove 0 <= first <= channel < first + size <= channels
+  added = if channel / size == @board and tick == @tick { @amount } else { 0 }
+  prove every own in first..first + size {
+    after.offset(own, tick) == before.offset(own, tick) + added
+  }
+
+  median_moves(before.offsets(@boards, first, tick), after.offsets(@boards, first, tick), added)
+}
