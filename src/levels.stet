@@ -434,7 +434,7 @@ inline fn find_median(size: Size, guess: u16, count_at_most: fn(u16) -> Int) -> 
 // The lanes' counts are added up after this many samples, so that their sum fits in 16 bits.
 const count_block = 32 * 2047
 
-simd fn count_between(samples: [u16], low: u16, high: u16) -> Int {
+inline fn count_between(samples: [u16], low: u16, high: u16) -> Int {
   require low <= high
   claim never panics
   claim result == count_within(samples, low, high)
