@@ -227,7 +227,7 @@ simd fn search(waveform: [u16], guess: Level) -> Level {
   prove deviation.at_most == count_near(waveform, baseline, deviation.value)
   prove deviation.below == count_near(waveform, baseline, deviation.value - 1)
   proof finds_level(waveform, baseline, deviation.value)
-  Level { baseline, noise: sigmas_per_median * interpolate(deviation, size) }
+  level_from(baseline, deviation, size)
 }
 
 inline fn find_baseline(waveform: [u16], guess: u16) -> u16 {
@@ -347,10 +347,21 @@ inline fn measure_heights(
   claim is_shifted_level_of(result, waveform, shifts)
 
   find_sizes(waveform, shifts, baseline, edit sizes)
-  deviation =
-    find_median(sizes.size, guess.likely_deviation(), reach => count_between(sizes, 0, reach))
+  deviation = find_median_size(sizes, guess.likely_deviation())
   proof finds_shifted_noise(waveform, shifts, sizes, deviation)
-  Level { baseline, noise: sigmas_per_median * interpolate(deviation, sizes.size) }
+  level_from(baseline, deviation, sizes.size)
+}
+
+inline fn find_median_size(sizes: [u16], guess: u16) -> Median {
+  proved require 0 < sizes.size <= max_ticks
+  claim never panics
+  claim result.below == count_within(sizes, 0, result.value - 1)
+  claim result.at_most == count_within(sizes, 0, result.value)
+  claim 0 <= 2 * result.below < sizes.size <= 2 * result.at_most and result.at_most <= sizes.size
+
+  // The search takes the counts at the two ends for granted.
+  prove count_within(sizes, 0, -1) == 0 and count_within(sizes, 0, max_sample) == sizes.size
+  find_median(sizes.size, guess, reach => count_between(sizes, 0, reach))
 }
 
 inline fn find_sizes(waveform: [u16], shifts: [i8], baseline: u16, edit sizes: [u16]) {
@@ -384,6 +395,19 @@ inline fn size_of(sample: u16, baseline: u16, shift: i8) -> u16 {
   above = sample.saturating_sub(baseline).saturating_add(u16(max(-i16(shift), 0)))
   below = baseline.saturating_sub(sample).saturating_add(u16(max(i16(shift), 0)))
   max(above, below) - min(above, below)
+}
+
+inline fn level_from(baseline: u16, deviation: Median, size: Size) -> Level {
+  proved require 0 <= 2 * deviation.below < size <= 2 * deviation.at_most,
+    deviation.at_most <= size <= max_ticks
+  claim never panics
+  claim result.baseline == baseline
+  claim identical(
+    result.noise,
+    noise_for(deviation.value, deviation.below, deviation.at_most, size),
+  )
+
+  Level { baseline, noise: sigmas_per_median * interpolate(deviation, size) }
 }
 
 // Noise is often only a count or two, so a whole number would be far too coarse. This treats the
