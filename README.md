@@ -28,7 +28,8 @@ fn main() {
 ```
 
 That prints ticks 192..217 for channels 2, 3 and 4, and then `true`. For a picture of what's kept
-from a simulated detector, build and run the demo: `stet build demo/main.stet -o tmp/demo && tmp/demo`.
+from a simulated detector, build and run the demo: `stet build demo/main.stet -o tmp/demo &&
+tmp/demo`.
 
 ## Using it
 | Setting | Default | Meaning |
@@ -41,6 +42,7 @@ from a simulated detector, build and run the demo: `stet build demo/main.stet -o
 | `lead_in`, `tail` | 8, 16 | Ticks kept before and after each hit |
 | `neighbors` | 1 | Channels kept on each side of it |
 | `check_every` | 1000 | One event in this many is also kept unsuppressed. `none` turns that off |
+| `boards` | `none` | `quiet.Boards { size, max_shift }` sees pulses through the noise that a board's channels share. See Boards, below |
 
 - **Levels.** The baseline is a waveform's median, and the noise comes from its median absolute
   deviation. Each event is measured by itself, which follows drift, but **a wide pulse raises its
@@ -58,21 +60,63 @@ from a simulated detector, build and run the demo: `stet build demo/main.stet -o
     `:both`, the quiet samples may then be kept in place of the pulse's top, which still expands to
     within the ceiling. With one polarity, the pulse can still vanish. Calibration prevents both.
 - **The budget.** Windows that overlap or touch form a *group*, whose strength is the sum of its
-  hits' distances from their baselines. A group is *oversized* if a record with it and no other
-  would be over the budget, as a long track or a stuck channel can be. It's dropped whole, however
-  strong it is. Then the weakest of the others are dropped until the record fits, so one that fits
-  alone, but not beside the stronger ones, takes the weaker ones with it. `event.loss` has the
-  number, samples, strength and channels of all that were dropped. Its `strongest` can be stronger
-  than a group that was kept, so **a tight budget can lose the largest pulses**. A larger budget can
-  also keep fewer groups, once a large one is no longer oversized.
+  hits' distances from their baselines, less any shifts. A group is *oversized* if a record with it
+  and no other would be over the budget, as a long track or a stuck channel can be. It's dropped
+  whole, however strong it is. Then the weakest of the others are dropped until the record fits, so
+  one that fits alone, but not beside the stronger ones, takes the weaker ones with it. `event.loss`
+  has the number, samples, strength and channels of all that were dropped. Its `strongest` can be
+  stronger than a group that was kept, so **a tight budget can lose the largest pulses**. A larger
+  budget can also keep fewer groups, once a large one is no longer oversized.
 - **Check events.** `output.unsuppressed` is a second record with every sample, outside the budget.
-  It's larger than an empty record by at most 2 bytes a sample and 7 for each run of up to 64.
+  It's larger than an empty record by at most 2 bytes a sample and 7 for each run of up to 64,
+  and with boards, by one more byte a sample.
   `quiet.audit(event, quiet.read(unsuppressed).expand())` says what suppression left out. Its
   `missed` goes by the record's own thresholds, so watch `largest_left_out` for a vanished pulse.
 - **Records** describe themselves and have a checksum. src/record.stet and src/runs.stet give the
   format. Kept samples are stored in runs of up to 64, at 0, 4, 8 or 16 bits each. A record doesn't
   hold its own length, so store that beside it. One of 53 bytes can expand to 8 GiB, so check
   `event.channels()` and `event.ticks` first if you don't trust its source.
+
+## Boards
+Channels on one readout board pick up the same noise at the same moment, which raises their
+thresholds. With `boards: quiet.Boards { size: 32, max_shift: 25 }`, the first 32 channels are one
+board, the next 32 are another, and so on. The size has to be at least 8 and divide `channels`, or
+`Suppressor.new` fails with `:bad_board_size`. `max_shift` is from 0 to 127 counts.
+
+At each tick, a board's *shift* is the median of its samples less their baselines (the lower of two
+middle values), limited to `max_shift` either way. Every event has its own shifts, even after
+calibration. A sample's *height* is its value less its baseline and its shift. Noise, hits,
+strengths and an audit's `missed` then go by heights. A sample that's further than `max_threshold`
+from its baseline, in an allowed direction, is a hit whatever the shift.
+
+Kept samples have their raw values, and `expand` fills the gaps with baselines, so the shared noise
+isn't there. `event.shifts_of(index)` has the shift of each sample in `event.stretches[index]`, in
+both kinds of record, and `event.boards` has the setting. Without boards, the shifts are 0. An audit
+counts a kept sample with a wrong shift in `wrong`, and its `largest_left_out` is still a distance
+from the baseline, so it includes the shared noise.
+
+- **Choosing `max_shift`.** Suppress a quiet event with a `max_shift` of 127, and look at the shifts
+  in its unsuppressed record. Choose a little more than the largest, which is four or five times
+  their standard deviation. If it's too low, the rest of a large shift looks like a pulse on the
+  whole board. A higher one lets a larger pulse hide: only a sample that's further from its baseline
+  than its threshold plus `max_shift` is sure to be a hit.
+- **Bytes.** Boards add 5 to a record, and one for each kept sample. Those count toward the budget,
+  and toward whether a group is oversized. Shared noise also makes runs wider, so the event under
+  Speed takes 615 KB with 5 counts of it, of which about a quarter is shifts. A version of this
+  package from before boards refuses such a record.
+- **Time.** Suppressing takes about three and a half times as long, or three times with calibration.
+  Speed has the numbers.
+
+Boards have these limits:
+- **A pulse on half or more of a board's channels at once can be taken for a shift.** A weak one can
+  then vanish with no loss recorded, and the quiet channels can look like pulses of the other sign.
+  Channels that are stuck or unconnected pull the median toward them in the same way.
+- **Small boards give more false hits,** since a median of few channels is itself noisy. With 2.5
+  counts of a channel's own noise, 5 shared and the default `sigmas`, 16.8 million quiet samples had
+  1,324 hits on boards of 8, 106 on boards of 16, 25 on boards of 32 and 12 on boards of 64.
+- **`max_threshold` has to be above the shared noise too,** since it ignores the shift. The
+  thresholds in `event.bands` leave that noise out, so choose a ceiling above them plus `max_shift`.
+  On those boards of 32, whose thresholds were about 12, a ceiling of 20 made the 25 hits 4,487.
 
 ## Speed
 A large event is shared among the cores, and the record is the same on any number of them.
@@ -91,24 +135,48 @@ takes little longer than fetching the samples from memory. Measuring the levels 
 noise is under 3.7 counts, and baselines move by at most a count between events. Work is divided by
 channel, so an event with only a few channels stays on one core.
 
+Boards were timed on a slower Xeon with AVX-512, on the same event. With boards, each 32 channels
+also share 5 counts of noise. The shifts take one more pass over the samples, and measuring the
+levels takes two more, which calibration saves.
+
+| Suppressing it | Four cores | One core |
+|-|-|-|
+| Without boards | 1.2 ms | 3.5 ms |
+| With boards | 4.2 ms | 12 ms |
+| Calibrated, without boards | 0.8 ms | 2.5 ms |
+| Calibrated, with boards | 2.7 ms | 7.3 ms |
+| If every sample is kept, without boards | 11 ms | 24 ms |
+| If every sample is kept, with boards | 40 ms | 56 ms |
+
 A suppressor keeps about 20 bytes for each channel, and room for the most runs and groups that each
 range of channels has had, before any were dropped. The budget doesn't limit memory: trimming an
-event can take about 200 bytes for each stretch that it had.
+event can take about 200 bytes for each stretch that it had. With boards, it also keeps a byte for
+each board at each tick, and each core borrows 64 bytes for each of a board's channels and 2 for
+each tick.
 
 ## What's proved
-These hold for every event and all settings, with or without calibration. The main claims are on
-`suppress`, in src/suppressor.stet, and go from your samples to the event that `read` returns.
+These hold for every event and all settings, with or without calibration or boards. The main claims
+are on `suppress`, in src/suppressor.stet, and go from your samples to the event that `read`
+returns.
 
 - **Kept samples are exact.** `read` accepts every record that `suppress` makes. Each sample in it
   has its own value, channel and time, and none is stored twice.
+- **So are their shifts,** in both kinds of record. Each is its board's limited median at that tick,
+  going by the record's baselines, or 0 without boards.
+- **A shift never hides a large pulse.** A sample that's further from its baseline than its
+  threshold plus `max_shift`, or than `max_threshold`, in an allowed direction, is kept unless the
+  record says that its channel lost samples.
+- **Shared noise changes nothing.** After calibration and with no ceiling, adding the same amount to
+  all of a board's samples at a tick changes no hit and no strength, so long as the median is within
+  `max_shift` before and after.
 - **The right ones are kept.** They're just the hits with their lead-ins, tails and neighbors, going
-  by the baselines and thresholds in the record, less those that were lost.
-- **A record is within its budget.**
+  by the baselines and thresholds in the record and the event's shifts, less those that were lost.
+- **A record is within its budget,** with its shifts.
 - **Oversized groups go, and then the weakest.** A group is just the windows that overlap or touch,
   and is kept or lost whole. Every oversized group is lost. Among the others, no lost group is
   stronger than a kept one, and the strongest lost one wouldn't have fit as well. Which groups are
   oversized, and what would have fit, is proved of the step that trims the runs, at their real
-  sizes.
+  sizes and with their shifts.
 - **An oversized group changes nothing about which others are kept.** If two events' other groups
   have the same strengths and sizes, in the same order, that rule keeps the same ones of both.
 - **The loss is what was dropped:** its groups, samples, strength, strongest group and channels.
@@ -116,14 +184,15 @@ These hold for every event and all settings, with or without calibration. The ma
   loss expands to within `max_threshold` of its true value.
 - **A check event comes back whole.** The first event is one, and then one in every `check_every`.
 - **Levels.** A baseline is the median of its channel, in the event or in the last calibration. The
-  noise follows its formula from the same samples, and the threshold follows from the noise,
-  `min_threshold` and `max_threshold`. Both kinds of record hold that threshold.
+  noise follows its formula from the same samples, or with boards from their exact heights, and the
+  threshold follows from the noise, `min_threshold` and `max_threshold`. Both kinds of record hold
+  that threshold.
 - **`expand`** puts each kept sample at its channel and tick, and the baseline everywhere else, in
   an event of any size.
-- **`audit`** reports a wrong sample if, and only if, there is one.
+- **`audit`** reports a wrong sample if, and only if, one has a wrong value or shift.
 - **Refusals.** `suppress`, `calibrate` and `audit` refuse only an event of the wrong size, and a
   refused call changes nothing. `Suppressor.new` refuses only a shape that's too large, a budget
-  that an empty record wouldn't fit, or a `max_threshold` below `min_threshold`.
+  that an empty record wouldn't fit, a `max_threshold` below `min_threshold`, or a bad board size.
 - **Damage.** A record with a wrong checksum is refused, as is a good one with any one byte changed.
   No event that `read` returns has a sample twice, or one outside its shape.
 - **No crashes.** `Suppressor.new`, `suppress`, `calibrate`, `read`, `expand` and `audit` always
@@ -135,7 +204,7 @@ compiled to. They say nothing about time or memory. No rule rests on a check at 
 
 A program that imports the package needn't prove any of this again. Its own claims can rest on the
 budget, or say `never panics` and `terminates` of a function that calls the package. That part is
-then proved again there, which takes about a minute. slow/importer_claims.sh tries it, so run that
+then proved again there, which takes a minute or two. slow/importer_claims.sh tries it, so run that
 after changing a proof.
 
 ## What's only tested
@@ -144,10 +213,12 @@ after changing a proof.
 - **The exact bytes of a record,** such as that each run is as narrow as it can be, and so how much
   fits in a budget. Records are compared with those of a plain version (test/plain.stet), on
   generated series of events and calibrations in sections of any width, and through the built
-  package on events of up to 12.7 million samples.
+  package on events of up to 12.7 million samples. That covers boards too, and that a record without
+  them is the same as it always was.
 - That of two equally strong groups, the later goes first.
 - Which reason `Suppressor.new` gives for a refusal.
-- That the noise formula measures Gaussian noise well.
-- That `read` refuses other damage, such as a record that's cut short, and which reason it gives.
-  That `loss.channels` is in order.
+- That the noise formula measures Gaussian noise well, and that boards find pulses of 20 counts
+  under 5 counts of shared noise.
+- That `read` refuses other damage, such as a record that's cut short or has impossible shifts, and
+  which reason it gives. That `loss.channels` is in order.
 - An audit's counts and its `largest_left_out`, and the limit on an unsuppressed record's size.
