@@ -121,13 +121,10 @@ inline fn count_wrong(
   claim (result == 0) == is_right(event, index, samples)
 
   stretch = event.stretches[index]
-  prove waveform.size == event.ticks
   originals = waveform[stretch.tick..stretch.end()]
-  prove is_placed(stretch, event.ticks, samples) == (stretch.samples == originals)
   if event.boards is none { return count_differences(stretch.samples, originals) }
 
   (kept_shifts, true_shifts) = (event.shifts_of(index), shifts[stretch.tick..stretch.end()])
-  prove event.has_true_shifts(index, event.readout(samples)) == (kept_shifts == true_shifts)
   count_shifted_differences(stretch.samples, kept_shifts, originals, true_shifts)
 }
 

@@ -46,7 +46,6 @@ internal fn Shifts.of(self, channel: Size) -> [i8] {
   claim result == @row(channel)
 
   boards = @boards else return []
-  proof has_row(self, channel)
   @values.chunk(channel / boards.size, @ticks)
 }
 
@@ -59,14 +58,11 @@ internal fn Shifts.gather(self, body: [u8], samples: ProofOnly<List<u16>>) -> Li
   var kept = List<i8>(), at: Size = 0
   spec var reached = 0
   while runs.outline(body[at..]) is some(run) {
-    invariant at <= body.size and 0 <= kept.size <= reached
-    invariant holds(body[at..], samples, @ticks, reached, @channels * @ticks)
     invariant kept + @at_each(positions(body[at..])) == @at_each(positions(body))
     decreases body.size - at
 
     proof runs.holds_first(body[at..], samples, @ticks, reached, @channels * @ticks)
     (channel, tick) = (Int(run.position) / @ticks, Int(run.position) % @ticks)
-    prove channel < @channels and tick + run.length <= @ticks
     proof gathers_run(self, run.position, run.length, positions(body[at + run.byte_size..]))
     kept.extend(@of(channel)[tick..tick + run.length])
     spec reached = run.position + run.length
@@ -94,10 +90,6 @@ internal fn Shifts.update(edit self, baselines: [u16], samples: [u16]) {
   @values.parallel_chunks(
     lanes * (part_samples / lanes).ceil_div(boards.size),
     (start, edit part) => {
-      invariant every number, shift in @values {
-        number >= start or shift == readout.shift_number(boards, number)
-      }
-
       find_part(boards, ticks, baselines, samples, start, edit part)
     },
   )
@@ -128,14 +120,8 @@ simd fn find_part(
 
     (first, tick) = ((start + done) / ticks * boards.size, (start + done) % ticks)
     count = min(min(ticks - tick, part.size - done), lanes)
-    proof is_inside(start + done, ticks, boards.size, baselines.size)
     found = find_block(boards, ticks, baselines, samples, first, tick, edit rows)
     part[done..done + count].copy_from(found[..count])
-    prove every k in 0..count {
-      part[done + k] == readout.shift_number(boards, start + done + k)
-    } by {
-      index_splits((start + done) / ticks, tick + k, ticks)
-    }
 
     done += count
   }
@@ -166,7 +152,6 @@ inline fn find_block(
     }
 
     channel = first + index
-    prove channel * ticks + ticks <= samples.size
     load_row(samples[channel * ticks + tick..], baselines[channel], boards.max_shift, edit row)
   }
 
@@ -222,7 +207,6 @@ inline fn find_medians(rows: [[u8; lanes]], most: Size, edit medians: [u8; lanes
 
   half = u32(rows.size.ceil_div(2))
   for k in 0..lanes { medians[k] = 0 }
-  prove most.bit_width() <= 8 and most < 1 << most.bit_width() by bits
   for bit in reverse 0..most.bit_width() {
     invariant every k in 0..lanes { has_median(rows, k, medians[k], medians[k] + (1 << bit)) }
 

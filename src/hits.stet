@@ -82,6 +82,7 @@ inline fn mark_one(waveform: [u16], band: Band, trigger: Trigger, edit marks: Ma
     var with_hits = find_hits(waveform, at, low, span, edit found)
     spec var next = 0
     while with_hits != 0 {
+      // The blocks before number `next` have their windows.
       invariant 0 <= next <= 4 and task.has_reached(at + 64 * next, marks, done)
       invariant every k in 0..64 {
         if has_bit(with_hits, k) { next <= k < 4 }
@@ -107,7 +108,6 @@ inline fn mark_one(waveform: [u16], band: Band, trigger: Trigger, edit marks: Ma
       spec next = index + 1
     }
 
-    proof zero_has_no_bits()
     proof skips_blocks(task, at, next, 4, marks, done)
     at += 256
   }
@@ -143,15 +143,12 @@ internal inline fn mark_shifted(
     and every tick, sample in waveform { is_hit_at[tick] == limits.flags(sample, shifts[tick]) }
   var at: Size = 0, done = 0
   while at < waveform.size {
+    // Just the hits before `at` have their windows.
     invariant at % 64 == 0 and task.has_reached(at, marks, done)
 
     found = limits.hits_from(waveform, shifts, at)
     mark_block(at, found, waveform.size, trigger, edit marks, offset, edit done, proof_only(task))
     at += 64
-  }
-
-  prove every tick in -offset..marks.size {
-    task.is_near_hit(tick, at) == is_in_window(tick, waveform, shifts, band, trigger)
   }
 }
 

@@ -275,8 +275,6 @@ internal fn update_with_boards(samples: [u16], edit levels: [Level], edit shifts
 
     update_from_heights(samples, shifts, baselines, first, edit part)
   })
-
-  prove levels.map(level => level.baseline) == baselines
 }
 
 // Sets the baselines of the channels from `first` on.
@@ -288,10 +286,6 @@ simd fn update_baselines(samples: [u16], ticks: Size, first: Size, edit baseline
   }
 
   for k, edit baseline in baselines {
-    invariant every done in 0..k {
-      baselines[done] == baseline_of(waveform_of(first + done, ticks, samples))
-    }
-
     baseline = find_baseline(samples.chunk(first + k, ticks), baseline)
   }
 }
@@ -318,14 +312,6 @@ simd fn update_from_heights(
 
   var sizes = List.filled(shifts.ticks, u16(0))
   for k, edit level in levels {
-    invariant every done in 0..k {
-      is_shifted_level_of(
-        levels[done],
-        waveform_of(first + done, ticks, samples),
-        shifts.row(first + done),
-      )
-    }
-
     channel = first + k
     waveform = samples.chunk(channel, shifts.ticks)
     level = measure_heights(waveform, shifts.of(channel), baselines[channel], level, edit sizes)
@@ -371,8 +357,6 @@ inline fn find_sizes(waveform: [u16], shifts: [i8], baseline: u16, edit sizes: [
 
   var at: Size = 0
   while at + 64 <= waveform.size {
-    invariant at <= waveform.size and are_sizes(sizes[..at], waveform, shifts, baseline)
-
     (block, own_shifts) = (waveform[at..at + 64], shifts[at..at + 64])
     var found = [u16(0); 64]
     for k in 0..64 { found[k] = size_of(block[k], baseline, own_shifts[k]) }

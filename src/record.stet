@@ -304,9 +304,6 @@ simd fn read_shifts(bytes: [u8], stretches: [Stretch], boards: Boards) -> List<L
   }
 
   shifts = bytes.map(byte => i8.wrap(byte))
-  prove every written: List<i8> {
-    if are_bytes_of(bytes, written) { shifts == written }
-  }
 
   (lowest, highest) = (i8(-boards.max_shift), i8(boards.max_shift))
   if shifts.any(shift => (shift < lowest) | (shift > highest)) { fail :bad_shifts }
@@ -318,7 +315,6 @@ simd fn read_shifts(bytes: [u8], stretches: [Stretch], boards: Boards) -> List<L
     invariant have_same_sizes(found, stretches[..index])
       and found.flat_map(own => own) == shifts[..at]
 
-    prove sample_count(stretches[..index + 1]) <= sample_count(stretches)
     if stretch.samples.size > shifts.size - at { fail :bad_shifts }
     found.push(copy shifts[at..at + stretch.samples.size])
     at += stretch.samples.size

@@ -367,7 +367,6 @@ pub fn count_samples(body: [u8]) -> Size {
 
   var at: Size = 0, samples: Size = 0
   while outline(body[at..]) is some(run) {
-    invariant at <= body.size and samples <= 10 * at
     invariant samples + positions(body[at..]).size == positions(body).size
     decreases body.size - at
 
@@ -389,7 +388,6 @@ pub fn find_end(input: [u8]) -> Size {
 
   var at: Size = 0, samples = 0
   while at + samples < input.size and outline(input[at..]) is some(run) {
-    invariant at <= input.size and 0 <= samples <= 10 * at
     invariant every end in 0..input.size + 1 {
       if are_runs_until(end, input) {
         at <= end

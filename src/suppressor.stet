@@ -207,10 +207,8 @@ pub fn Suppressor.suppress(edit self, number: u64, samples: [u16]) -> Output fai
   check_size(samples, @settings.channels * @settings.ticks)
   if @settings.boards is not none { @find_shifts(samples) }
   @encode(samples)
-  prove @has_shifts_of(samples)
   proof stores_wanted(self, samples)
   loss = @fit_budget(proof_only(samples))
-  proof budget.size_of_joined(@bodies)
   proof runs.holds_in_wider_range(
     joined(@bodies),
     samples,
@@ -273,8 +271,9 @@ pub proof fn shared_noise_changes_nothing(
       and one.source(samples).strength_at(at) == other.source(moved).strength_at(at)
   } by {
     (channel, tick) = (at / one.settings.ticks, at % one.settings.ticks)
-    prove channel < one.settings.channels and channel * one.settings.ticks + tick == at
     change.keeps_height(one.readout(samples), other.readout(moved), channel, tick)
+
+    // The sample and its shift move together.
     prove samples[at] - one.shifts.at(channel, tick) == moved[at] - other.shifts.at(channel, tick)
   }
 }
@@ -294,21 +293,8 @@ fn Suppressor.measure(edit self, samples: [u16]) {
   edit sections = @sections[..]
   edit all_levels = @levels[..]
   parallel.each_index(sections.size, index => {
-    invariant are_tiles(sections, width, settings)
-    invariant are_levels(
-      all_levels[..min(index * width, all_levels.size)],
-      0,
-      settings.ticks,
-      samples,
-    )
-    invariant every part in sections[..index] { part.is_measured(settings, samples) }
-
     sections[index].calibrate(settings, samples, edit all_levels.chunk_up_to(index, width))
   })
-
-  prove every part in sections { part.has_bands_of(settings, all_levels) } by {
-    part.agrees_with_levels(settings, samples, all_levels)
-  }
 }
 
 // A section can't measure its own levels if there are boards, since a board can span sections.
@@ -319,12 +305,7 @@ fn Suppressor.measure_with_boards(edit self, samples: [u16]) {
   claim every part in @sections { part.has_bands_of(@settings, @levels) }
 
   levels.update_with_boards(samples, edit @levels, edit @shifts)
-  for index, edit part in @sections {
-    invariant are_tiles(@sections, @width, @settings)
-    invariant every done in 0..index { @sections[done].has_bands_of(@settings, @levels) }
-
-    part.set_bands(@settings, @levels)
-  }
+  for edit part in @sections { part.set_bands(@settings, @levels) }
 }
 
 // Finds an event's shifts, and unless it's calibrated, the levels that they depend on.
@@ -468,7 +449,6 @@ fn Suppressor.count_shifts(self, bodies: [List<u8>]) -> Size {
   for index, body in bodies {
     invariant total == bodies[..index].sum(done => positions(done).size)
 
-    prove bodies[..index + 1].sum(done => positions(done).size) <= count
     total += runs.count_samples(body)
   }
 
@@ -501,7 +481,6 @@ fn Suppressor.write(
 
   spec size = @settings.channels * @settings.ticks
   proof runs.holds_in_wider_range(joined(bodies), samples, @settings.ticks, 0, size, 0, size)
-  proof budget.size_of_joined(bodies)
   parts = List.filled_by(bodies.size, index => {
     record.Part { bands: @sections[index].own_bands(), body: bodies[index] }
   })

@@ -19,15 +19,6 @@ proof fn has_row(shifts: Shifts, channel: Int) {
   claim if shifts.boards is some(board) {
     0 <= channel / board.size * shifts.ticks <= shifts.values.size - shifts.ticks
   }
-
-  if shifts.boards is some(board) { prove channel / board.size < shifts.channels / board.size }
-}
-
-proof fn is_inside(number: Int, ticks: Int, size: Int, channels: Int) {
-  require ticks > 0, size > 0, channels >= 0, 0 <= number < channels / size * ticks
-  claim 0 <= number / ticks * size <= channels - size
-
-  prove number / ticks < channels / size
 }
 
 proof fn lists_shifts(values: [i8], boards: Boards, channels: Int, readout: Readout) {
@@ -40,9 +31,6 @@ proof fn lists_shifts(values: [i8], boards: Boards, channels: Int, readout: Read
     every tick in 0..ticks {
       values.get(channel / size * ticks + tick) == readout.shift(boards, channel, tick)
     }
-  } by {
-    prove channel / size < channels / size
-    index_splits(channel / size, tick, ticks)
   }
 }
 
@@ -53,15 +41,6 @@ proof fn gathers_run(shifts: Shifts, position: Int, length: Int, later: [Int]) {
 
   claim shifts.at_each(range_list(position, position + length) + later)
     == shifts.row(channel)[tick..tick + length] + shifts.at_each(later)
-
-  prove every k in 0..length {
-    (position + k) / shifts.ticks == channel and (position + k) % shifts.ticks == tick + k
-  } by {
-    index_splits(channel, tick + k, shifts.ticks)
-  }
-
-  prove shifts.at_each(range_list(position, position + length))
-    == shifts.row(channel)[tick..tick + length]
 }
 
 // Whether `load_row` made this row from a channel's samples, from `tick` on.
@@ -98,14 +77,7 @@ proof fn finds_median(offsets: [Int]) {
   claim is_median(median_of(offsets), offsets)
 
   (values, median) = (range_list(-65_535, 65_536), median_of(offsets))
-  prove count_up_to(offsets, values[131_070]) == offsets.size
-  prove count_up_to(offsets, -65_536) == 0
-  prove -65_535 <= median <= 65_535 and values[median + 65_535] == median
   prove if median > -65_535 { values[median + 65_534] == median - 1 }
-}
-
-proof fn counts_rise(offsets: [Int], lower: Int, higher: Int) {
-  claim if lower <= higher { count_up_to(offsets, lower) <= count_up_to(offsets, higher) }
 }
 
 proof fn counts_rows(rows: [[u8; lanes]], lane: Int, offsets: [Int], max_shift: Int, value: Int) {
@@ -138,8 +110,6 @@ proof fn finds_shift(rows: [[u8; lanes]], lane: Int, found: Int, offsets: [Int],
   finds_median(offsets)
   counts_rows(rows, lane, offsets, max_shift, found)
   counts_rows(rows, lane, offsets, max_shift, found + 1)
-  counts_rise(offsets, median_of(offsets), found - max_shift - 1)
-  counts_rise(offsets, found - max_shift, median_of(offsets) - 1)
 }
 
 proof fn counts_move(before: [Int], after: [Int], amount: Int, value: Int) {
@@ -159,12 +129,9 @@ proof fn median_moves(before: [Int], after: [Int], amount: Int) {
   claim median_of(after) == median_of(before) + amount
 
   median = median_of(before)
-  finds_median(before)
   finds_median(after)
   counts_move(before, after, amount, median)
   counts_move(before, after, amount, median - 1)
-  counts_rise(after, median_of(after), median + amount - 1)
-  counts_rise(after, median + amount, median_of(after) - 1)
 }
 
 pub proof fn Change.keeps_height(self, before: Readout, after: Readout, channel: Int, tick: Int) {
@@ -177,8 +144,6 @@ pub proof fn Change.keeps_height(self, before: Readout, after: Readout, channel:
     == after.offset(channel, tick) - after.shift(@boards, channel, tick)
 
   first = channel / size * size
-  prove channel / size < channels / size
-  prove 0 <= first <= channel < first + size <= channels
   added = if channel / size == @board and tick == @tick { @amount } else { 0 }
   prove every own in first..first + size {
     after.offset(own, tick) == before.offset(own, tick) + added

@@ -104,7 +104,6 @@ proof fn chooses_rightly(
 
   if kept < ranked.size {
     best = ranked[kept]
-    prove totals[best.number] == best and is_crowded_out(best, is_lost, room)
     prove every lost in totals {
       if is_crowded_out(lost, is_lost, room) { not outranks(lost, best) }
     }
@@ -130,8 +129,6 @@ proof fn goes_by_rank(is_lost: [Bool], totals: [Group], room: Int, group: Group)
         size_down_to(group, others) >= kept_size(others, is_lost) + best.byte_size
       }
     }
-  } else {
-    prove size_down_to(group, others) <= kept_size(others, is_lost)
   }
 }
 
@@ -579,8 +576,6 @@ pub proof fn Choice.keeps_what_fits(self, pieces: [Piece], room: Int, crosses_ch
 
   sums_lost(@totals, @shares, @is_lost, :byte_size)
   sums_all(@totals, @shares, :byte_size)
-  prove kept_size(@totals, @is_lost) + lost_total(@totals, @is_lost, :byte_size)
-    == @totals.sum(group => group.amount(:byte_size))
 }
 
 spec fn is_contact(upper: Int, lower: Int, above: Survey, below: Survey) -> Bool {
@@ -669,10 +664,6 @@ proof fn joins_one_side(
     one.group == upper and any other in surveys[index + 1].shares() {
       other.group == lower and side.has(one.piece) == side.has(other.piece)
     }
-  }
-
-  prove every i in 0..surveys.size {
-    every share in surveys[i].shares() { 0 <= starts[i] + share.group < before.size() }
   }
 }
 

@@ -112,9 +112,6 @@ proof fn finds_baseline(waveform: [u16], baseline: Int) {
   require 0 <= baseline <= max_sample, is_median(baseline, waveform)
   claim baseline_of(waveform) == baseline
 
-  prove every value in 0..baseline { 2 * count_within(waveform, 0, value) < waveform.size }
-
-  counts_agree(waveform, baseline)
   prove range_list(0, max_sample + 1)[baseline] == baseline
 }
 
@@ -123,11 +120,7 @@ proof fn baseline_is_median(waveform: [u16]) {
   claim 0 <= baseline_of(waveform) <= max_sample and is_median(baseline_of(waveform), waveform)
 
   (values, baseline) = (range_list(0, max_sample + 1), baseline_of(waveform))
-  prove count_within(waveform, 0, values[max_sample]) == waveform.size
-  prove 0 <= baseline <= max_sample and values[baseline] == baseline
   prove if baseline > 0 { values[baseline - 1] == baseline - 1 }
-  counts_agree(waveform, baseline)
-  counts_agree(waveform, baseline - 1)
 }
 
 spec fn are_sizes(sizes: [u16], waveform: [u16], shifts: [i8], baseline: Int) -> Bool {
@@ -182,6 +175,8 @@ proof fn finds_shifted_noise(waveform: [u16], shifts: [i8], sizes: [u16], median
   exact = height_sizes(waveform, shifts)
   baseline_is_median(waveform)
   one_side_is_near(sizes, waveform, shifts, baseline_of(waveform))
+
+  // So the median is among the sizes that are exact.
   prove value < max_sample
   counts_sizes(sizes, exact, value)
   counts_sizes(sizes, exact, value - 1)

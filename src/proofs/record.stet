@@ -74,20 +74,8 @@ proof fn shares_shifts(kept: [List<i8>], stretches: [Stretch], shifts: Shifts) {
 
   decreases stretches.size
 
-  if stretches.last() is some(last) {
-    (count, start) = (stretches.size - 1, last.channel * ticks + last.tick)
-    (before, own) =
-      (positions_in(stretches[..count], ticks), range_list(start, start + last.samples.size))
-    earlier = kept[..count].flat_map(list => list)
-    prove positions_in(stretches, ticks) == before + own
-    prove earlier + kept[count] == shifts.at_each(before) + shifts.at_each(own)
-    prove earlier.size == before.size
-    prove earlier == shifts.at_each(before) and kept[count] == shifts.at_each(own)
-    shares_shifts(kept[..count], stretches[..count], shifts)
-    prove every k, shift in kept[count] { shift == shifts.at(last.channel, last.tick + k) } by {
-      index_splits(last.channel, last.tick + k, ticks)
-    }
-  }
+  last = stretches.size - 1
+  if last >= 0 { shares_shifts(kept[..last], stretches[..last], shifts) }
 }
 
 pub proof fn reads_shifts(contents: Contents, event: Event, shifts: Shifts, samples: [u16]) {

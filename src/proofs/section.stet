@@ -137,9 +137,6 @@ pub proof fn hit_is_wanted(
     hits.is_hit(samples[position], shifts.at(channel, tick), bands[channel], trigger_of(settings))
 
   claim is_wanted(position, settings, samples, bands, shifts)
-
-  waveform = waveform_of(channel, settings.ticks, samples)
-  prove waveform.size == settings.ticks and waveform[tick] == samples[position]
 }
 
 proof fn sums_strength(source: Source, kept: [u16], shifts: [i8], channel: Int, start: Int) {
@@ -159,6 +156,5 @@ proof fn sums_strength(source: Source, kept: [u16], shifts: [i8], channel: Int, 
 
   if kept.size > 0 {
     sums_strength(source, kept[..kept.size - 1], shifts, channel, start)
-    index_splits(channel, start + kept.size - 1, source.ticks)
   }
 }

@@ -76,10 +76,6 @@ proof fn joins_parts(suppressor: Suppressor, bodies: [List<u8>], parts: [record.
   claim parts.flat_map(part => part.bands) == suppressor.bands()
   claim parts.flat_map(part => part.body) == joined(bodies)
 
-  prove every index, part in sections {
-    parts[index].bands == suppressor.bands()[part.first..part.end]
-  }
-
   prove every count in 0..parts.size + 1 {
     parts[..count].flat_map(part => part.bands)
       == suppressor.bands()[..min(count * suppressor.width, settings.channels)]
@@ -248,6 +244,7 @@ proof fn stays_within_ceiling(suppressor: Suppressor, number: u64, samples: [u16
     band = event.bands[at / event.ticks]
     prove band.threshold <= settings.max_threshold
     if event.stretches.any(stretch => record.covers(stretch, event.ticks, at)) {
+      // It was kept.
       prove expanded[at] == sample
     } else if suppressor.source(samples).is_hit(at) {
       // It's wanted and wasn't kept, so its channel is in the loss.
@@ -272,7 +269,6 @@ proof fn reads_shifts(
 
   claim event.has_shifts_of(samples)
 
-  prove identical(event.readout(samples), suppressor.readout(samples))
   record.reads_shifts(contents, event, suppressor.shifts, samples)
 }
 
