@@ -1,13 +1,16 @@
 # Notes
 
 ## Open questions about the spec
-None.
+- Should rule 11 leave out muted channels? The ticket for `muted` doesn't mention `max_threshold`,
+  and dropping a spark that's beyond it would break that rule. For now both hold: the spark is still
+  dropped, and the record lists its channel in `loss.channels`, as Other rules says.
 
 ## Rules that must always hold
 1. Every kept sample comes back with its exact raw value, channel and time, and with its board's
    exact shift at that tick. Without boards, that's 0.
-2. A pulse whose height crosses its threshold is kept with its lead-in, its tail and its neighboring
-   channels, unless the record says that it was lost.
+2. A pulse whose height crosses its threshold, on a channel that isn't muted, is kept with its
+   lead-in, its tail and its neighboring channels, muted or not, unless the record says that it was
+   lost.
 3. No sample is stored twice, however the pulses' windows overlap.
 4. A record is never larger than its budget, with the bytes that boards add to it.
 5. When an event doesn't fit, whole groups go. A group is *oversized* if a record with it and no
@@ -28,6 +31,11 @@ None.
     after.
 14. Without boards, a record is the same as before there were any, byte for byte. Boards add at most
     8 bytes to a record, and one for each kept sample.
+15. A muted channel has no hits, so it starts no window and adds nothing to a group's strength.
+16. Muting a channel changes no baseline, no noise, no shift, and no hit or threshold on any other
+    channel. Rule 1 holds for its samples too.
+17. With nothing muted, a record is the same as before there was muting, byte for byte. Muting adds
+    no bytes to a record.
 
 ## Other rules
 - An unsuppressed record is outside the budget. A check event gets its usual bounded record too.
@@ -39,8 +47,9 @@ None.
 - A group that would fill the budget exactly isn't oversized. One that fits alone, but not beside
   the stronger ones, takes the weaker ones with it.
 - Calibration is optional, and without it no level is carried from one event to the next.
-- No threshold is above `max_threshold`, with or without calibration. Both kinds of record hold the
-  threshold that was used, and an audit goes by that. Baselines and noise don't depend on it.
+- No threshold is above `max_threshold`, with or without calibration, except that a muted channel's
+  is 65,535. Both kinds of record hold the threshold that was used, and an audit goes by that.
+  Baselines and noise don't depend on it.
 - A `max_threshold` below `min_threshold` is refused, but a bad shape or budget is reported first.
   Equal values give every channel that threshold.
 - Check events are chosen by counting accepted events, starting with the first, and not by number.
@@ -48,8 +57,15 @@ None.
 - A channel that's very noisy when it's measured gets a high threshold, up to `max_threshold`, and a
   stuck one is quiet. One that sticks away from its calibrated baseline is one long pulse. None of
   these is reported as a fault.
-- A bad board size is reported only if the other settings are good.
-- No threshold is above 65,535, though a height can be. Such a height is always beyond it.
+- A bad board size is reported after a bad shape, budget or ceiling. A muted number that isn't a
+  channel, such as a negative one, is reported last of all.
+- No threshold is above 65,535, though a height can be. Such a height is always beyond it. On a
+  muted channel it's still no hit, but an audit's `missed` counts it if it's left out, since a record
+  doesn't say which channels were muted.
+- With both polarities, a muted channel is in `loss.channels` if a sample that's further than
+  `max_threshold` from its baseline is left out. That adds nothing to the loss's groups, samples or
+  strengths. With one polarity or no ceiling, a muted channel is there only if a lost group covered
+  it.
 - A sample that's a hit only because of `max_threshold` adds the size of its height to its group's
   strength, even if that's 0 or points the other way. If it's lost, an audit's `missed` leaves it out.
 - An audit works out the true shifts from the samples that it's given and the record's baselines. A
