@@ -55,6 +55,9 @@ pub data Settings {
   // The readout boards, whose channels share noise. A sample's distance from its baseline is then
   // measured less its board's shift at that tick, except that `max_threshold` ignores the shift.
   boards: Boards? = none,
+  // The channels that are known to be bad, in any order. They have no hits, so their samples are
+  // kept only where a neighbor's window covers them.
+  muted: List<Int> = [],
 }
 
 // Returns what a record holds. Its `expand` gives the waveforms back.

@@ -807,3 +807,106 @@ test "a hit that's only beyond the ceiling can have no strength, and is still ke
   expect event.loss == Loss { groups: 1, samples: 1, strength: 0, strongest: 0, channels: [7] }
   expect audit(event, samples) == Audit { wrong: 0, missed: 0, largest_left_out: 15 }
 }
+
+const muting = Settings { ..boarded, boards: none, muted: [3] }
+
+// An event of that shape that's 500 everywhere but at the given channels and ticks.
+fn steady_with(spikes: [(Int, Int, Int)]) -> List<u16> {
+  var samples = steady()
+  for (channel, tick, value) in spikes { samples[channel * 16 + tick] = u16(value) }
+  samples
+}
+
+// Channel 3 sparks three times, and channel 8 has a pulse.
+fn sparking() -> List<u16> {
+  steady_with([(3, 2, 900), (3, 6, 900), (3, 10, 900), (8, 5, 540)])
+}
+
+test "a muted channel's sparks are left out, with or without calibration" {
+  output = output_of(muting, sparking(), pedestals: none)
+  event = read(output.record)
+  expect kept_in(event) == [(8, 5, 540, 0)] and output.record.size == 121 and event.loss == Loss {}
+  expect event.bands
+    == List.filled_by(16, c => Band { baseline: 500, threshold: if c == 3 { 65_535 } else { 10 } })
+  expect read(output.unsuppressed else panic("it's a check event")).bands == event.bands
+  expect audit(event, sparking()) == Audit { wrong: 0, missed: 0, largest_left_out: 400 }
+  expect output_of(muting, sparking(), pedestals: steady()) == output
+  expect kept_in(event_of(Settings { ..muting, muted: [] }, sparking(), pedestals: none))
+    == [(3, 2, 900, 0), (3, 6, 900, 0), (3, 10, 900, 0), (8, 5, 540, 0)]
+}
+
+test "a muted channel's sparks don't take the budget" {
+  settings = Settings { ..muting, budget: 128 }
+  event = event_of(settings, sparking(), pedestals: none)
+  expect kept_in(event) == [(8, 5, 540, 0)] and event.loss == Loss {}
+
+  unmuted = event_of(Settings { ..settings, muted: [] }, sparking(), pedestals: none)
+  expect kept_in(unmuted) == [(3, 2, 900, 0), (3, 6, 900, 0)]
+  expect unmuted.loss
+    == Loss { groups: 2, samples: 2, strength: 440, strongest: 400, channels: [3, 8] }
+}
+
+test "a muted channel is kept in a neighbor's window, and adds nothing to its strength" {
+  settings = Settings { ..muting, neighbors: 1 }
+  samples = steady_with([(4, 5, 540), (3, 5, 900), (3, 10, 900)])
+  bytes = output_of(settings, samples, pedestals: none).record
+  expect kept_in(read(bytes)) == [(3, 5, 900, 0), (4, 5, 540, 0), (5, 5, 500, 0)]
+  expect bytes.size == 135
+
+  event = event_of(Settings { ..settings, budget: 134 }, samples, pedestals: none)
+  expect kept_in(event) == []
+  expect event.loss
+    == Loss { groups: 1, samples: 3, strength: 40, strongest: 40, channels: [3, 4, 5] }
+}
+
+test "a window reaches past a muted channel" {
+  event = event_of(Settings { ..muting, neighbors: 2 }, steady_with([(4, 5, 540)]), pedestals: none)
+  expect kept_in(event)
+    == [(2, 5, 500, 0), (3, 5, 500, 0), (4, 5, 540, 0), (5, 5, 500, 0), (6, 5, 500, 0)]
+}
+
+test "a muted channel still counts toward its board's shift" {
+  samples = at_tick_5([515; 5])
+  expect kept_in(event_of(Settings { ..boarded, muted: [3] }, samples))
+    == [(5, 5, 500, 15), (6, 5, 500, 15), (7, 5, 500, 15)]
+  expect kept_in(event_of(Settings { ..boarded, muted: [3, 6] }, samples))
+    == [(5, 5, 500, 15), (7, 5, 500, 15)]
+}
+
+test "the order of the muted channels and any repeats don't matter, and all can be muted" {
+  bytes = output_of(Settings { ..muting, muted: [8, 3, 8] }, sparking(), pedestals: none).record
+  expect kept_in(read(bytes)) == [] and bytes.size == 114 and read(bytes).loss == Loss {}
+  expect output_of(Settings { ..muting, muted: [3, 8] }, sparking(), pedestals: none).record
+    == bytes
+
+  all_muted = Settings { ..muting, muted: List.filled_by(16, channel => channel) }
+  event = event_of(all_muted, sparking(), pedestals: none)
+  expect kept_in(event) == [] and event.bands.all(band => band.threshold == 65_535)
+}
+
+test "a muted number that isn't a channel is refused, if the other settings are good" {
+  expect Suppressor.new(Settings { ..muting, muted: [0, 15] }).settings.muted == [0, 15]
+
+  bad = Settings { ..muting, muted: each<List<Int>>([16], [3, 16], [-1]) }
+  expect Suppressor.new(bad) fails :bad_muted_channel
+  expect Suppressor.new(Settings { ..bad, budget: 113 }) fails :budget_too_small(114)
+  expect Suppressor.new(Settings { ..bad, max_threshold: 9 }) fails :max_threshold_below_min
+  expect Suppressor.new(Settings { ..with_board_size(9), muted: bad.muted }) fails :bad_board_size
+}
+
+test "on a muted channel, even a height over 65,535 is no hit and has no strength" {
+  var pedestals = steady()
+  pedestals[..16].fill(0)
+  samples = with_values(pedestals, tick: 5, first: 0, [65_535, 480, 480, 480, 480, 480, 480, 480])
+  settings = Settings { ..boarded, muted: [0], neighbors: 1 }
+  event = event_of(settings, samples, pedestals)
+  expect kept_in(event) == [] and event.loss == Loss {}
+
+  // The record doesn't say that the channel was muted, so an audit can only go by its threshold.
+  expect audit(event, samples) == Audit { wrong: 0, missed: 1, largest_left_out: 65_535 }
+
+  beside = with_values(samples, tick: 5, first: 1, [520])
+  expect kept_in(event_of(settings, beside, pedestals))
+    == [(0, 5, 65_535, -20), (1, 5, 520, -20), (2, 5, 480, -20)]
+  expect event_of(Settings { ..settings, budget: 119 }, beside, pedestals).loss.strength == 40
+}

@@ -19,13 +19,16 @@ pub type Section {
   pub readonly first: Size,
   pub readonly end: Size,
   first_scanned: Size,
-  // There's a band for each scanned channel, and a level for each of those that it doesn't write.
+  // There's a band and a flag for each scanned channel, and a level for each of those that it
+  // doesn't write.
   bands: List<Band>,
+  is_muted: List<Bool>,
   levels_before: List<Level>,
   levels_after: List<Level>,
 }
   claim @first < @end and @first_scanned + @levels_before.size == @first
   claim @first_scanned + @bands.size == @end + @levels_after.size
+  claim @is_muted.size == @bands.size
 
 // Smaller sections would spend too much of their time on starting and finishing.
 const min_samples = 128 * 1024
@@ -41,8 +44,10 @@ pub fn best_width(settings: Settings) -> Size {
   min(max(min_samples.ceil_div(ticks), (channels / 16).clamp(4 * reach, 64 * reach)), channels)
 }
 
-pub fn Section.new(settings: Settings, first: Size, end: Size) -> Section {
+// `is_muted` has a flag for each of the event's channels.
+internal fn Section.new(settings: Settings, is_muted: [Bool], first: Size, end: Size) -> Section {
   require first < end <= settings.channels
+  proved require is_muted.size == settings.channels, are_muted_flags(is_muted, 0, settings)
   claim result.first == first and result.end == end and result.suits(settings)
 
   first_scanned = max(first - settings.neighbors, 0)
@@ -52,6 +57,7 @@ pub fn Section.new(settings: Settings, first: Size, end: Size) -> Section {
     end,
     first_scanned,
     bands: List.filled(end_scanned - first_scanned, Band { baseline: 0, threshold: 0 }),
+    is_muted: is_muted[first_scanned..end_scanned],
     levels_before: List.filled(first - first_scanned, levels.unknown),
     levels_after: List.filled(end_scanned - end, levels.unknown),
   }
@@ -108,7 +114,10 @@ inline fn Section.measure_batch(
   levels.update(scanned[row * ticks..], u32(ticks), edit batch, edit tallies)
   prove every k, level in batch { is_level_of(level, waveform_of(row + k, ticks, scanned)) }
 
-  for k, level in batch { @bands[row + k] = band_of(settings, level) }
+  for k, level in batch {
+    @bands[row + k] = band_of(settings, level, @is_muted[row + k])
+  }
+
   row + batch.size
 }
 
@@ -119,17 +128,20 @@ internal fn Section.set_bands(edit self, settings: Settings, all_levels: [Level]
   claim @suits(settings) and @has_bands_of(settings, all_levels)
 
   for row in 0..@bands.size {
-    @bands[row] = band_of(settings, all_levels[@first_scanned + row])
+    @bands[row] = band_of(settings, all_levels[@first_scanned + row], @is_muted[row])
   }
 }
 
-pub fn band_of(settings: Settings, level: Level) -> Band {
+// Without boards, no sample can be beyond a muted channel's threshold, so that's all it takes to
+// mute one.
+pub fn band_of(settings: Settings, level: Level, is_muted: Bool) -> Band {
   claim never panics
   claim terminates
   claim result.baseline == level.baseline
-    and result.threshold == threshold_for(settings, level.noise)
+    and result.threshold == if is_muted { 65_535 } else { threshold_for(settings, level.noise) }
 
-  Band { baseline: level.baseline, threshold: threshold_for(settings, level.noise) }
+  threshold = if is_muted { u16(65_535) } else { threshold_for(settings, level.noise) }
+  Band { baseline: level.baseline, threshold }
 }
 
 fn threshold_for(settings: Settings, noise: F64) -> u16 {
@@ -251,6 +263,8 @@ simd fn Section.mark_shifted(self, settings: Settings, scanned: [u16], shifts: S
     invariant marks.size == scanned.size
       and has_windows(marks, @first_scanned, row, @bands, settings, scanned, shifts)
 
+    // Its threshold isn't enough here, since the ceiling ignores it, and a height can be over it.
+    if @is_muted[row] { continue }
     waveform = scanned.chunk(row, ticks)
     own_shifts = shifts.of(@first_scanned + row)
     hits.mark_shifted(waveform, own_shifts, band, trigger, edit marks, row * ticks)
@@ -442,6 +456,8 @@ internal simd fn Section.pieces(
     band = @bands[channel - @first_scanned]
     (strength, shift_bytes) = if settings.boards is none {
       (hits.strength(run.samples, run.length, band, trigger), 0)
+    } else if @is_muted[channel - @first_scanned] {
+      (0, run.length)
     } else {
       (kept, own_shifts) = (run.samples[..run.length], shifts.of(channel)[start..][..run.length])
       (hits.shifted_strength(kept, own_shifts, band, trigger), run.length)
@@ -521,6 +537,7 @@ spec fn is_wanted_by(
   (channel, tick) = (position / settings.ticks, position % settings.ticks)
   any row, band in bands {
     -settings.neighbors <= first + row - channel <= settings.neighbors
+      and not settings.muted.has(first + row)
       and is_in_window(
         tick,
         waveform_of(first + row, settings.ticks, samples),
@@ -547,10 +564,16 @@ pub spec fn are_for(shifts: Shifts, settings: Settings) -> Bool {
     and shifts.ticks == settings.ticks
 }
 
-// Whether the section scans its channels' neighbors, and no others.
+// Whether the flags say which of the channels from `first` on are muted.
+pub spec fn are_muted_flags(flags: [Bool], first: Int, settings: Settings) -> Bool {
+  every k, flag in flags { flag == settings.muted.has(first + k) }
+}
+
+// Whether the section scans its channels' neighbors, and no others, and knows which are muted.
 pub spec fn Section.suits(self, settings: Settings) -> Bool {
   @first_scanned == max(@first - settings.neighbors, 0)
     and @first_scanned + @bands.size == min(@end + settings.neighbors, settings.channels)
+    and are_muted_flags(@is_muted, @first_scanned, settings)
 }
 
 pub spec fn Section.can_scan(self, ticks: Int, samples: [u16]) -> Bool {
@@ -560,13 +583,15 @@ pub spec fn Section.can_scan(self, ticks: Int, samples: [u16]) -> Bool {
 // Whether each scanned channel has the band of its waveform.
 pub spec fn Section.is_measured(self, settings: Settings, samples: [u16]) -> Bool {
   every row, band in @bands {
-    is_band_of(band, settings, waveform_of(@first_scanned + row, settings.ticks, samples))
+    waveform = waveform_of(@first_scanned + row, settings.ticks, samples)
+    is_band_of(band, settings, waveform, @is_muted[row])
   }
 }
 
-spec fn is_band_of(band: Band, settings: Settings, waveform: [u16]) -> Bool {
+spec fn is_band_of(band: Band, settings: Settings, waveform: [u16], is_muted: Bool) -> Bool {
   band.baseline == levels.baseline_of(waveform)
-    and band.threshold == threshold_for(settings, levels.noise_of(waveform))
+    and band.threshold
+      == if is_muted { 65_535 } else { threshold_for(settings, levels.noise_of(waveform)) }
 }
 
 // Whether these are the levels of the channels from `first` on.
@@ -577,7 +602,8 @@ pub spec fn are_levels(some_levels: [Level], first: Int, ticks: Int, samples: [u
 // Whether the section's bands are those of the event's levels.
 pub spec fn Section.has_bands_of(self, settings: Settings, all_levels: [Level]) -> Bool {
   every row, band in @bands {
-    all_levels.get(@first_scanned + row) is some(level) and band == band_of(settings, level)
+    all_levels.get(@first_scanned + row) is some(level)
+      and band == band_of(settings, level, settings.muted.has(@first_scanned + row))
   }
 }
 
@@ -609,8 +635,9 @@ pub spec fn Section.stores_wanted(
 }
 
 pub spec fn are_bands(bands: [Band], settings: Settings, all_levels: [Level]) -> Bool {
-  bands.size == all_levels.size
-    and every channel, level in all_levels { bands[channel] == band_of(settings, level) }
+  bands.size == all_levels.size and every channel, level in all_levels {
+    bands[channel] == band_of(settings, level, settings.muted.has(channel))
+  }
 }
 
 // An event as proofs know it, with the bands and shifts that it was suppressed by.
@@ -620,6 +647,7 @@ pub spec data Source {
   bands: List<Band>,
   shifts: Shifts,
   trigger: Trigger,
+  muted: List<Int>,
 }
 
 // The sum of the sizes of the heights of the hits at these positions.
@@ -628,7 +656,10 @@ pub spec fn Source.strength_of(self, some_positions: [Int]) -> Int {
 }
 
 pub spec fn Source.strength_at(self, at: Int) -> Int {
-  if @ticks > 0 and @samples.get(at) is some(sample) and @bands.get(at / @ticks) is some(band) {
+  if @ticks > 0
+      and not @muted.has(at / @ticks)
+      and @samples.get(at) is some(sample)
+      and @bands.get(at / @ticks) is some(band) {
     hits.strength_of(sample, @shifts.at(at / @ticks, at % @ticks), band, @trigger)
   } else {
     0
@@ -637,6 +668,7 @@ pub spec fn Source.strength_at(self, at: Int) -> Int {
 
 pub spec fn Source.is_hit(self, at: Int) -> Bool {
   @ticks > 0
+    and not @muted.has(at / @ticks)
     and @samples.get(at) is some(sample)
     and @bands.get(at / @ticks) is some(band)
     and hits.is_hit(sample, @shifts.at(at / @ticks, at % @ticks), band, @trigger)

@@ -23,6 +23,7 @@ pub type BadSettings =
   | budget_too_small(Size)
   | max_threshold_below_min
   | bad_board_size
+  | bad_muted_channel
 
 BadSettings is Shown {
   fn text(self) -> Text {
@@ -31,6 +32,7 @@ BadSettings is Shown {
       :budget_too_small(least) => "this many channels need a budget of at least {least} bytes"
       :max_threshold_below_min => "max_threshold can't be below min_threshold"
       :bad_board_size => "a board's size has to be at least {boards.min_size}, and divide channels"
+      :bad_muted_channel => "a muted channel's number has to be from 0 to one less than channels"
     }
   }
 }
@@ -77,6 +79,7 @@ spec fn is_possible(settings: Settings) -> Bool {
   settings.channels * settings.ticks <= record.max_samples
     and settings.budget >= record.empty_size(settings.channels, settings.boards)
     and settings.min_threshold <= settings.max_threshold
+    and (every channel in settings.muted { 0 <= channel < settings.channels })
     and if settings.boards is some(board) {
       board.size >= 8 and settings.channels % board.size == 0
     }
@@ -108,12 +111,27 @@ pub fn Suppressor.new(settings: Settings) -> Suppressor fails BadSettings {
   if settings.budget < least { fail :budget_too_small(least) }
   if settings.max_threshold < settings.min_threshold { fail :max_threshold_below_min }
   if not has_whole_boards(settings) { fail :bad_board_size }
+  if not mutes_only_channels(settings) { fail :bad_muted_channel }
 
   with_sections_of(section.best_width(settings), settings)
 }
 
 fn has_whole_boards(settings: Settings) -> Bool {
   settings.boards is none or (settings.boards is some(board) and board.divide(settings.channels))
+}
+
+fn mutes_only_channels(settings: Settings) -> Bool {
+  settings.muted.all(channel => 0 <= channel < settings.channels)
+}
+
+// Returns whether each channel is muted.
+fn muted_flags(settings: Settings) -> List<Bool> {
+  require mutes_only_channels(settings)
+  claim section.are_muted_flags(result, 0, settings) and result.size == settings.channels
+
+  var is_muted = List.filled(settings.channels, false)
+  for channel in settings.muted { is_muted[channel] = true }
+  is_muted
 }
 
 // Returns how much of the budget an empty record leaves.
@@ -126,15 +144,17 @@ pub fn with_sections_of(width: Size, settings: Settings) -> Suppressor {
   require width > 0, settings.channels <= record.max_samples / settings.ticks
   require settings.budget >= record.empty_size(settings.channels, settings.boards)
   require settings.min_threshold <= settings.max_threshold, has_whole_boards(settings)
+  require mutes_only_channels(settings)
 
   count = settings.channels.ceil_div(width)
+  is_muted = muted_flags(settings)
   Suppressor {
     settings,
     levels: List.filled(settings.channels, levels.unknown),
     shifts: Shifts.new(settings.boards, settings.channels, settings.ticks),
     width,
     sections: List.filled_by(count, index => {
-      Section.new(settings, index * width, min((index + 1) * width, settings.channels))
+      Section.new(settings, is_muted, index * width, min((index + 1) * width, settings.channels))
     }),
     bodies: List.filled(count, List<u8>()),
     surveys: List.filled(count, budget.Survey.new()),
@@ -524,12 +544,19 @@ fn Suppressor.write_whole(self, number: u64, samples: [u16]) -> List<u8> {
 
 // The bands of the suppressor's levels.
 spec fn Suppressor.bands(self) -> List<Band> {
-  @levels.map(level => section.band_of(@settings, level))
+  range_list(0, @levels.size).map(channel => {
+    section.band_of(
+      @settings,
+      @levels.get(channel) else levels.unknown,
+      @settings.muted.has(channel),
+    )
+  })
 }
 
 spec fn Suppressor.source(self, samples: [u16]) -> Source {
   trigger = section.trigger_of(@settings)
-  Source { samples, ticks: @settings.ticks, bands: @bands(), shifts: @shifts, trigger }
+  (ticks, muted) = (@settings.ticks, @settings.muted)
+  Source { samples, ticks, bands: @bands(), shifts: @shifts, trigger, muted }
 }
 
 spec fn Suppressor.has_levels_of(self, samples: [u16]) -> Bool {

@@ -16,12 +16,13 @@ pub fn suppress_calibrated(
   measured: [u16],
 ) -> List<u8> {
   waveforms = samples.chunks(settings.ticks).list()
-  bands = levels(settings, measured).map(((baseline, noise)) => band(settings, baseline, noise))
+  bands = bands_of(settings, measured)
   shifted_by = shifts(settings.boards, bands.map(quiet => quiet.baseline), waveforms)
   hits = List.filled_by(settings.channels, c => {
+    is_muted = settings.muted.has(c)
     List.filled_by(
       settings.ticks,
-      t => is_hit(settings, bands[c], waveforms[c][t], shifted_by[c][t]),
+      t => not is_muted and is_hit(settings, bands[c], waveforms[c][t], shifted_by[c][t]),
     )
   })
 
@@ -93,7 +94,7 @@ pub fn size_of(group: Group, waveforms: [[u16]], boards: Boards?) -> Int {
 // Returns the record that has every sample of an event.
 pub fn unsuppressed(settings: Settings, number: u64, samples: [u16], measured: [u16]) -> List<u8> {
   waveforms = samples.chunks(settings.ticks).list()
-  bands = levels(settings, measured).map(((baseline, noise)) => band(settings, baseline, noise))
+  bands = bands_of(settings, measured)
   marked = waveforms.map(_ => List.filled(settings.ticks, true))
   record(number, settings.boards, waveforms, bands, marked, Loss {})
 }
@@ -103,6 +104,12 @@ pub fn levels(settings: Settings, measured: [u16]) -> List<(u16, F64)> {
   waveforms = measured.chunks(settings.ticks).list()
   shifted_by = shifts(settings.boards, waveforms.map(baseline_of), waveforms)
   List.filled_by(waveforms.size, channel => shifted_level(waveforms[channel], shifted_by[channel]))
+}
+
+fn bands_of(settings: Settings, measured: [u16]) -> List<Band> {
+  var bands = levels(settings, measured).map(((baseline, noise)) => band(settings, baseline, noise))
+  for channel in settings.muted { bands[channel].threshold = 65_535 }
+  bands
 }
 
 fn band(settings: Settings, baseline: u16, noise: F64) -> Band {

@@ -84,7 +84,8 @@ spec fn Section.has_measured(
   own_levels: [Level],
 ) -> Bool {
   (every row, band in @bands {
-    row >= rows or is_band_of(band, settings, waveform_of(row, settings.ticks, scanned))
+    row >= rows
+      or is_band_of(band, settings, waveform_of(row, settings.ticks, scanned), @is_muted[row])
   })
     and every k, level in own_levels {
       row = @first - @first_scanned + k
