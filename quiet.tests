@@ -910,3 +910,40 @@ test "on a muted channel, even a height over 65,535 is no hit and has no strengt
     == [(0, 5, 65_535, -20), (1, 5, 520, -20), (2, 5, 480, -20)]
   expect event_of(Settings { ..settings, budget: 119 }, beside, pedestals).loss.strength == 40
 }
+
+test "a muted channel that leaves out a spark beyond the ceiling is listed in the loss" {
+  setting = each<Boards?>(none, boarded.boards)
+  pedestals = each<List<u16>?>(none, steady())
+  settings = Settings { ..muting, boards: setting, max_threshold: 399 }
+  output = output_of(settings, sparking(), pedestals)
+  event = read(output.record)
+  expect kept_in(event) == [(8, 5, 540, 0)] and event.loss == Loss { channels: [3] }
+  expect event.bands[3].threshold == 65_535 and audit(event, sparking()).missed == 0
+  expect read(output.unsuppressed else panic("it's a check event")).loss == Loss {}
+  expect event_of(settings, steady_with([(3, 15, 100)]), pedestals).loss == Loss { channels: [3] }
+
+  // A spark at the ceiling is within it, and one polarity promises no limit on the error.
+  for other in [
+    Settings { ..settings, max_threshold: 400 },
+    Settings { ..settings, polarity: :positive },
+  ] {
+    unlisted = event_of(other, sparking(), pedestals)
+    expect kept_in(unlisted) == [(8, 5, 540, 0)] and unlisted.loss == Loss {}
+  }
+}
+
+test "it isn't listed if a neighbor's window keeps the spark, and has no strength if that's lost" {
+  setting = each<Boards?>(none, boarded.boards)
+  settings = Settings { ..muting, boards: setting, max_threshold: 30, neighbors: 1 }
+  samples = steady_with([(2, 5, 540), (3, 5, 900)])
+  event = event_of(settings, samples)
+  expect event.expand() == samples and event.loss == Loss {}
+  expect event_of(Settings { ..settings, budget: 119 }, samples).loss
+    == Loss { groups: 1, samples: 3, strength: 40, strongest: 40, channels: [1, 2, 3] }
+}
+
+test "it's listed only in the event that had the spark" {
+  var suppressor = Suppressor.new(Settings { ..muting, max_threshold: 30 })
+  expect read(suppressor.suppress(1, sparking()).record).loss == Loss { channels: [3] }
+  expect read(suppressor.suppress(2, steady()).record).loss == Loss {}
+}

@@ -43,6 +43,14 @@ internal inline fn Mask.set(edit self, start: Size, end: Size) {
   }
 }
 
+internal inline fn Mask.is_marked(self, at: Size) -> Bool {
+  proved require at < @size
+  claim never panics
+  claim result == @has(at)
+
+  (@words[at / 64] >> (at % 64)) & 1 == 1
+}
+
 // Clears every bit outside `start..end`.
 internal fn Mask.keep_only(edit self, start: Size, end: Size) {
   proved require start <= end <= @size

@@ -31,7 +31,8 @@ pub const max_samples = (1 << 32) - 1
 // A number of channels or ticks.
 pub type Extent = Int where 1 <= it <= max_samples
 
-// What was dropped to fit the budget. `channels` has those that lost any sample, in order.
+// What was dropped to fit the budget. `channels` has those that lost any sample, in order. With
+// both polarities, that includes a muted one that left out a sample beyond `max_threshold`.
 pub data Loss {
   groups: u32 = 0,
   samples: u32 = 0,

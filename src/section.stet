@@ -25,6 +25,8 @@ pub type Section {
   is_muted: List<Bool>,
   levels_before: List<Level>,
   levels_after: List<Level>,
+  // The muted channels that it writes, and that won't expand to within the ceiling in this event.
+  pub readonly over_ceiling: List<Size> = [],
 }
   claim @first < @end and @first_scanned + @levels_before.size == @first
   claim @first_scanned + @bands.size == @end + @levels_after.size
@@ -191,6 +193,7 @@ internal fn Section.suppress(
   spec windows = marks
   marks.spread(ticks, settings.neighbors)
   marks.keep_only(@first * ticks - origin, @end * ticks - origin)
+  @over_ceiling = @find_over_ceiling(settings, samples, marks)
   used = marks.used_words()
   encoded = @encode(ticks, samples, used)
   prove every at in @first * ticks..@end * ticks {
@@ -271,6 +274,44 @@ simd fn Section.mark_shifted(self, settings: Settings, scanned: [u16], shifts: S
   }
 
   marks
+}
+
+// With both polarities, a channel with no recorded loss has to expand to within the ceiling. This
+// returns the muted channels that wouldn't, since they have a sample beyond it that isn't marked.
+fn Section.find_over_ceiling(self, settings: Settings, samples: [u16], marks: Mask) -> List<Size> {
+  (ticks, ceiling) = (settings.ticks, settings.max_threshold)
+  var found = List<Size>()
+  if settings.muted.is_empty() or settings.polarity is not :both or ceiling == 65_535 {
+    return found
+  }
+
+  for channel in @first..@end {
+    row = channel - @first_scanned
+    if not @is_muted[row] { continue }
+    if leaves_out(
+      samples.chunk(channel, ticks),
+      @bands[row].baseline,
+      ceiling,
+      marks,
+      row * ticks,
+    ) {
+      found.push(channel)
+    }
+  }
+
+  found
+}
+
+// Whether a sample that's further than `ceiling` from the baseline isn't marked. The waveform's
+// marks start at `offset`.
+fn leaves_out(waveform: [u16], baseline: u16, ceiling: u16, marks: Mask, offset: Size) -> Bool {
+  for tick, sample in waveform {
+    if (Int(sample) - baseline).abs() > ceiling and not marks.is_marked(offset + tick) {
+      return true
+    }
+  }
+
+  false
 }
 
 // Without boards, the thresholds already see to the ceiling.

@@ -228,7 +228,7 @@ pub fn Suppressor.suppress(edit self, number: u64, samples: [u16]) -> Output fai
   if @settings.boards is not none { @find_shifts(samples) }
   @encode(samples)
   proof stores_wanted(self, samples)
-  loss = @fit_budget(proof_only(samples))
+  loss = @with_over_ceiling(@fit_budget(proof_only(samples)))
   proof runs.holds_in_wider_range(
     joined(@bodies),
     samples,
@@ -454,6 +454,13 @@ fn Suppressor.fit_budget(edit self, samples: ProofOnly<List<u16>>) -> Loss {
     }
   }
 
+  loss
+}
+
+// Adds the muted channels that won't expand to within the ceiling. A record has a flag for each
+// channel, so their order and any repeats don't matter.
+fn Suppressor.with_over_ceiling(self, take loss: Loss) -> Loss {
+  for part in @sections { loss.channels.extend(part.over_ceiling) }
   loss
 }
 

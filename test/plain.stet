@@ -55,11 +55,29 @@ pub fn suppress_calibrated(
 
   // Drop the weakest of the others, and write the record again, until it fits.
   loop {
+    list_over_ceiling(settings, waveforms, bands, marked, edit loss)
     bytes = record(number, settings.boards, waveforms, bands, marked, loss)
     if bytes.size <= settings.budget { return bytes }
 
     (strength, group) = others.pop() else panic("an empty record is over the budget")
     lose(group, strength, edit marked, edit loss)
+  }
+}
+
+// With both polarities, a muted channel that leaves out a sample beyond the ceiling has lost it.
+fn list_over_ceiling(
+  settings: Settings,
+  waveforms: [[u16]],
+  bands: [Band],
+  marked: Grid,
+  edit loss: Loss,
+) {
+  if settings.polarity is not :both { return }
+  for channel in settings.muted {
+    for tick, sample in waveforms[channel] {
+      error = if marked[channel][tick] { 0 } else { Int(sample) - bands[channel].baseline }
+      if error.abs() > settings.max_threshold { loss.channels.push_unique(channel) }
+    }
   }
 }
 
