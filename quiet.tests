@@ -947,3 +947,73 @@ test "it's listed only in the event that had the spark" {
   expect read(suppressor.suppress(1, sparking()).record).loss == Loss { channels: [3] }
   expect read(suppressor.suppress(2, steady()).record).loss == Loss {}
 }
+
+// These may have boards, and mute some channels in any order, perhaps more than once.
+fn random_muted_settings(edit rng: random.Rng) -> Settings {
+  shape = if rng.chance(0.5) { random_board_settings(edit rng) } else { random_settings(edit rng) }
+  muted = List.filled_by(rng.between(1, shape.channels), _ => rng.below(shape.channels))
+  Settings { ..shape, ticks: (shape.ticks - 1) % 80 + 1, muted }
+}
+
+test "with muted channels, any series of calls matches the plain version" (seed: Int) {
+  var rng = random.new(seed)
+  compare_calls(random_muted_settings(edit rng), edit rng)
+}
+
+// Returns the levels, the record and the unsuppressed record of one event.
+fn outcome_of(
+  settings: Settings,
+  samples: [u16],
+  pedestals: List<u16>?,
+) -> (List<Level>, Event, Event) {
+  var suppressor = suppressing.with_sections_of(3, settings)
+  if pedestals is some(measured) { suppressor.calibrate(measured) }
+  output = suppressor.suppress(1, samples)
+  whole = output.unsuppressed else panic("it's a check event")
+  (suppressor.levels, read(output.record), read(whole))
+}
+
+test "muting changes no level or shift, and no other channel's hits or threshold" (seed: Int) {
+  var rng = random.new(seed)
+
+  // These keep nothing but the hits.
+  settings = Settings { ..random_muted_settings(edit rng), lead_in: 0, tail: 0, neighbors: 0 }
+  samples = random_event(settings, edit rng)
+  pedestals: List<u16>? = if rng.chance(0.5) { random_event(settings, edit rng) } else { none }
+  (measured, event, whole) = outcome_of(settings, samples, pedestals)
+  (usual_levels, usual, usual_whole) =
+    outcome_of(Settings { ..settings, muted: [] }, samples, pedestals)
+  expect measured == usual_levels and kept_in(whole) == kept_in(usual_whole)
+  expect kept_in(event) == kept_in(usual).filter(kept => not settings.muted.has(kept.0))
+  for channel, band in usual.bands {
+    threshold = if settings.muted.has(channel) { u16(65_535) } else { band.threshold }
+    expect event.bands[channel] == Band { ..band, threshold }
+  }
+
+  expect whole.bands == event.bands
+}
+
+test "with muted channels, kept samples are exact, and the ceiling still limits the error" (
+  seed: Int,
+) {
+  var rng = random.new(seed)
+  shape = random_muted_settings(edit rng)
+  max_threshold = shape.min_threshold + u16(rng.below(1 << rng.below(16)))
+  budget =
+    record.empty_size(shape.channels, shape.boards) + rng.below(6 * shape.channels * shape.ticks)
+  samples = random_event(shape, edit rng)
+  pedestals: List<u16>? = if rng.chance(0.5) { random_event(shape, edit rng) } else { none }
+  (_, event, _) =
+    outcome_of(Settings { ..shape, budget, max_threshold, polarity: :both }, samples, pedestals)
+
+  waveforms = samples.chunks(shape.ticks).list()
+  shifts = plain.shifts(shape.boards, event.bands.map(band => band.baseline), waveforms)
+  for (channel, tick, value, shift) in kept_in(event) {
+    expect value == waveforms[channel][tick] and shift == shifts[channel][tick]
+  }
+
+  for position, value in event.expand() {
+    if event.loss.channels.has(position / shape.ticks) { continue }
+    expect (Int(value) - samples[position]).abs() <= max_threshold
+  }
+}
