@@ -26,6 +26,10 @@ fn time_shape(channels: Extent, ticks: Extent) {
   time_suppress("all marked", Settings { ..usual, sigmas: 0.0 }, events)
   time_suppress("300 neighbors", Settings { ..usual, neighbors: 300 }, events)
 
+  muting = Settings { ..usual, muted: List.filled_by(channels.ceil_div(100), k => 100 * k) }
+  time_suppress("1% muted", muting, events)
+  time_suppress("  with a ceiling", Settings { ..muting, max_threshold: 100 }, events)
+
   var suppressor = Suppressor.new(usual)
   records = events.map(samples => suppressor.suppress(0, samples).record)
   report("read and expand", size, round => {

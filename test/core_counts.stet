@@ -30,13 +30,14 @@ fn main() {
   }
 }
 
-// Covers events that fit and ones that don't, with and without calibration or boards. With the
-// tightest budget, the tracks are oversized.
+// Covers events that fit and ones that don't, with and without calibration, boards or muting.
+// With the tightest budget, the tracks are oversized.
 fn outcomes(events: [List<u16>]) -> List<Outcome> {
   var found = List<Outcome>()
   tightest = Settings { ..roomy, budget: 25_000, max_threshold: 12 }
   boarded = Settings { ..roomy, budget: 300_000, boards: Boards { size: 128, max_shift: 20 } }
-  for settings in [roomy, Settings { ..roomy, budget: 150_000 }, tightest, boarded] {
+  muting = Settings { ..boarded, max_threshold: 60, muted: List.filled_by(500, k => 7 * k) }
+  for settings in [roomy, Settings { ..roomy, budget: 150_000 }, tightest, boarded, muting] {
     var suppressor = Suppressor.new(settings)
     for number, samples in events {
       if number == 2 { suppressor.calibrate(events[0]) }

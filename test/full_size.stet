@@ -20,6 +20,9 @@ fn main() {
   drop_millions_of_groups()
   drop_a_long_track()
   keep_wide_pulses()
+  mute_a_sparking_channel()
+  mute_many_channels(boards: none)
+  mute_many_channels(Boards { size: 32, max_shift: 25 })
 }
 
 fn confirm(holds: Bool, rule: Str) {
@@ -165,4 +168,42 @@ fn keep_wide_pulses() {
     allowed = if at % ticks == 16 { 0 } else { 50 }
     confirm((Int(expanded[at]) - sample).abs() <= allowed, "a ceiling keeps every peak")
   }
+}
+
+// The budget has room for just the 60 pulses, and each of one channel's 64 sparks is stronger.
+fn mute_a_sparking_channel() {
+  (channels, ticks) = (256, 2000)
+  var samples = detector.event(seed: 1, channels, ticks, pulses: 0), rng = random.new(1)
+  starts = List.filled_by(60, pulse => 4 * pulse * ticks + rng.below(ticks - 4))
+  for start in starts {
+    for edit sample in samples[start..start + 4] { sample += 100 }
+  }
+
+  roomy = Settings { channels, ticks, budget: 1 << 30, min_threshold: 30, check_every: none }
+  var suppressor = Suppressor.new(roomy)
+  settings = Settings { ..roomy, budget: suppressor.suppress(1, samples).record.size }
+  for spark in 0..64 { samples[250 * ticks + 10 + 30 * spark] = 4095 }
+
+  (without, _) = count_found(settings, samples, starts)
+  (found, _) = count_found(Settings { ..settings, muted: [250] }, samples, starts)
+  confirm(without < 10 and found == 60, "muting gives the budget back to the pulses")
+}
+
+// Every seventh channel is muted, so some are at the edges of sections.
+fn mute_many_channels(boards: Boards?) {
+  (channels, ticks) = (4096, 1100)
+  samples = detector.event(seed: 1, channels, ticks, pulses: 1000, tracks: 3)
+  muted = List.filled_by(channels.ceil_div(7), k => 7 * k)
+  roomy = Settings { channels, ticks, budget: 1 << 30, max_threshold: 60, boards, muted }
+  var suppressor = Suppressor.new(roomy)
+  record = suppressor.suppress(1, samples).record
+  confirm(record == plain.suppress(roomy, 1, samples), "it matches with muted channels")
+
+  loss = quiet.read(record).loss
+  confirm(loss.groups == 0 and not loss.channels.is_empty(), "some of them are over the ceiling")
+
+  tight = Settings { ..roomy, budget: record.size - 500 }
+  suppressor = Suppressor.new(tight)
+  trimmed = suppressor.suppress(1, samples).record
+  confirm(trimmed == plain.suppress(tight, 1, samples), "and when it's over its budget")
 }
