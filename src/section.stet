@@ -31,6 +31,9 @@ pub type Section {
   claim @first < @end and @first_scanned + @levels_before.size == @first
   claim @first_scanned + @bands.size == @end + @levels_after.size
   claim @is_muted.size == @bands.size
+  claim every row, band in @bands {
+    if @is_muted[row] { band.threshold == 65_535 }
+  }
 
 // Smaller sections would spend too much of their time on starting and finishing.
 const min_samples = 128 * 1024
@@ -58,7 +61,7 @@ internal fn Section.new(settings: Settings, is_muted: [Bool], first: Size, end: 
     first,
     end,
     first_scanned,
-    bands: List.filled(end_scanned - first_scanned, Band { baseline: 0, threshold: 0 }),
+    bands: List.filled(end_scanned - first_scanned, Band { baseline: 0, threshold: 65_535 }),
     is_muted: is_muted[first_scanned..end_scanned],
     levels_before: List.filled(first - first_scanned, levels.unknown),
     levels_after: List.filled(end_scanned - end, levels.unknown),
@@ -175,6 +178,7 @@ internal fn Section.suppress(
   claim never panics
   claim @owns(body, settings.ticks, samples)
   claim @stores_wanted(body, settings, samples, shifts)
+  claim @lists_over_ceiling(body, settings, samples)
   claim if has_levels {
     @bands == old @bands and identical(own_levels, old own_levels)
   } else {
@@ -204,6 +208,7 @@ internal fn Section.suppress(
     near_is_wanted(windows, @first_scanned, @bands, at, settings, samples, shifts)
   }
 
+  proof lists_unmarked(self, encoded, settings, samples, marks)
   body.clear()
   body.reserve_exact(encoded.size)
   body.extend(encoded)
@@ -220,7 +225,7 @@ simd fn Section.mark(
 ) -> Mask {
   proved require scanned.size == @bands.size * settings.ticks <= record.max_samples
   proved require own_levels.size == @end - @first
-  proved require settings.boards is none, shifts.boards is none
+  proved require settings.boards is none, shifts.boards is none, @suits(settings)
   claim result.size == scanned.size
     and has_windows(result, @first_scanned, @bands.size, @bands, settings, scanned, shifts)
   claim if has_levels {
@@ -279,6 +284,14 @@ simd fn Section.mark_shifted(self, settings: Settings, scanned: [u16], shifts: S
 // With both polarities, a channel with no recorded loss has to expand to within the ceiling. This
 // returns the muted channels that wouldn't, since they have a sample beyond it that isn't marked.
 fn Section.find_over_ceiling(self, settings: Settings, samples: [u16], marks: Mask) -> List<Size> {
+  proved require @can_scan(settings.ticks, samples), @suits(settings)
+  proved require marks.size == @bands.size * settings.ticks
+  claim never panics
+  claim result.size <= @end - @first
+  claim every channel: Size {
+    result.has(channel) == (channel < @end and @has_unmarked(channel, settings, samples, marks))
+  }
+
   (ticks, ceiling) = (settings.ticks, settings.max_threshold)
   var found = List<Size>()
   if settings.muted.is_empty() or settings.polarity is not :both or ceiling == 65_535 {
@@ -286,6 +299,11 @@ fn Section.find_over_ceiling(self, settings: Settings, samples: [u16], marks: Ma
   }
 
   for channel in @first..@end {
+    invariant found.size <= channel - @first
+    invariant every other: Size {
+      found.has(other) == (other < channel and @has_unmarked(other, settings, samples, marks))
+    }
+
     row = channel - @first_scanned
     if not @is_muted[row] { continue }
     if leaves_out(
@@ -305,6 +323,10 @@ fn Section.find_over_ceiling(self, settings: Settings, samples: [u16], marks: Ma
 // Whether a sample that's further than `ceiling` from the baseline isn't marked. The waveform's
 // marks start at `offset`.
 fn leaves_out(waveform: [u16], baseline: u16, ceiling: u16, marks: Mask, offset: Size) -> Bool {
+  proved require offset + waveform.size <= marks.size
+  claim never panics
+  claim result == is_unmarked_beyond(waveform, baseline, ceiling, marks, offset)
+
   for tick, sample in waveform {
     if (Int(sample) - baseline).abs() > ceiling and not marks.is_marked(offset + tick) {
       return true
@@ -464,6 +486,7 @@ internal simd fn Section.pieces(
   source: ProofOnly<Source>,
 ) -> List<Piece> {
   proved require source.ticks == settings.ticks, source.trigger == trigger_of(settings)
+  proved require source.muted == settings.muted
   proved require identical(source.shifts, shifts), are_for(shifts, settings), @suits(settings)
   proved require @can_scan(settings.ticks, source.samples),
     @owns(body, settings.ticks, source.samples)
@@ -495,13 +518,14 @@ internal simd fn Section.pieces(
     prove @first <= channel < @end and run.position == channel * ticks + start
     prove start + run.length <= ticks
     band = @bands[channel - @first_scanned]
-    (strength, shift_bytes) = if settings.boards is none {
-      (hits.strength(run.samples, run.length, band, trigger), 0)
-    } else if @is_muted[channel - @first_scanned] {
-      (0, run.length)
+    shift_bytes = if settings.boards is none { 0 } else { run.length }
+    strength = if @is_muted[channel - @first_scanned] {
+      0
+    } else if settings.boards is none {
+      hits.strength(run.samples, run.length, band, trigger)
     } else {
       (kept, own_shifts) = (run.samples[..run.length], shifts.of(channel)[start..][..run.length])
-      (hits.shifted_strength(kept, own_shifts, band, trigger), run.length)
+      hits.shifted_strength(kept, own_shifts, band, trigger)
     }
 
     spec bytes = body[at..at + run.byte_size]
@@ -672,6 +696,30 @@ pub spec fn Section.stores_wanted(
 ) -> Bool {
   every at in @first * settings.ticks..@end * settings.ticks {
     positions(body).has(at) == @wants(at, settings, samples, shifts)
+  }
+}
+
+// Whether a sample is on a muted channel, and too far from its baseline to be left out in silence.
+pub spec fn is_over_ceiling(settings: Settings, channel: Int, sample: Int, baseline: Int) -> Bool {
+  settings.polarity is :both
+    and settings.muted.has(channel)
+    and hits.is_beyond(sample - baseline, settings.max_threshold, :both)
+}
+
+// Whether `over_ceiling` has just the section's channels with such a sample that `body` lacks.
+pub spec fn Section.lists_over_ceiling(
+  self,
+  body: [u8],
+  settings: Settings,
+  samples: [u16],
+) -> Bool {
+  @over_ceiling.size <= @end - @first and every channel: Size {
+    @over_ceiling.has(channel)
+      == (@first <= channel < @end
+        and any tick, sample in waveform_of(channel, settings.ticks, samples) {
+          is_over_ceiling(settings, channel, sample, @bands[channel - @first_scanned].baseline)
+            and not positions(body).has(channel * settings.ticks + tick)
+        })
   }
 }
 

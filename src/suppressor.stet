@@ -185,10 +185,20 @@ pub fn Suppressor.suppress(edit self, number: u64, samples: [u16]) -> Output fai
   claim if succeeds { keeps_large_pulses(@settings, read(result.record), samples) }
 
   // It has just the samples that the hits call for, less the oversized groups and the weakest, and
-  // records the loss.
+  // records the loss. Any other channel in the loss is a muted one that's over the ceiling.
   claim if succeeds {
     event = read(result.record)
-    @accounts_for(samples, @wanted(samples), event.positions(), event.loss)
+    any dropped: Loss {
+      @accounts_for(samples, @wanted(samples), event.positions(), dropped)
+        and @adds_over_ceiling(samples, event.positions(), dropped, event.loss)
+    }
+  }
+
+  // A muted channel's threshold is 65,535, and nothing is kept that only muted channels can reach.
+  claim if succeeds {
+    event = read(result.record)
+    (every channel in @settings.muted { event.bands[channel].threshold == 65_535 })
+      and every at in event.positions() { is_near_unmuted(@settings, at / event.ticks) }
   }
 
   // With both polarities, a channel that lost nothing expands to within the ceiling.
@@ -228,7 +238,10 @@ pub fn Suppressor.suppress(edit self, number: u64, samples: [u16]) -> Output fai
   if @settings.boards is not none { @find_shifts(samples) }
   @encode(samples)
   proof stores_wanted(self, samples)
-  loss = @with_over_ceiling(@fit_budget(proof_only(samples)))
+  proof finds_over_ceiling(self, samples)
+  var loss = @fit_budget(proof_only(samples))
+  spec dropped = loss
+  @list_over_ceiling(edit loss)
   proof runs.holds_in_wider_range(
     joined(@bodies),
     samples,
@@ -239,10 +252,14 @@ pub fn Suppressor.suppress(edit self, number: u64, samples: [u16]) -> Output fai
     samples.size,
   )
   bytes = @write(number, @bodies, loss, proof_only(samples))
-  proof reads_back(self, number, samples, loss, bytes)
+  proof reads_back(self, number, samples, dropped, loss, bytes)
   proof reads_shifts(self, number, @bodies, samples, loss, read(bytes))
-  proof hides_no_large_pulse(self, number, samples, read(bytes))
-  proof if @settings.polarity is :both { stays_within_ceiling(self, number, samples, read(bytes)) }
+  proof keeps_no_spark(self, number, samples, dropped, read(bytes))
+  proof hides_no_large_pulse(self, number, samples, dropped, read(bytes))
+  proof if @settings.polarity is :both {
+    stays_within_ceiling(self, number, samples, dropped, read(bytes))
+  }
+
   Output {
     record: bytes,
     unsuppressed: if @count_event() { @write_whole(number, samples) } else { none },
@@ -295,6 +312,43 @@ pub proof fn shared_noise_changes_nothing(
 
     // The sample and its shift move together.
     prove samples[at] - one.shifts.at(channel, tick) == moved[at] - other.shifts.at(channel, tick)
+  }
+}
+
+// Muting changes no baseline and no noise. `one` and `other` differ only in what they mute, and are
+// as `calibrate` leaves them after the same samples, or as `suppress` does without calibration.
+pub proof fn muting_changes_no_level(one: Suppressor, other: Suppressor, samples: [u16]) {
+  require identical(other.settings, Settings { ..one.settings, muted: other.settings.muted })
+  require one.has_levels_of(samples), other.has_levels_of(samples)
+  require one.has_shifts_of(samples), other.has_shifts_of(samples)
+
+  claim identical(one.levels, other.levels)
+
+  prove one.readout(samples).baselines == other.readout(samples).baselines
+  prove every channel, level in one.levels { identical(level, other.levels[channel]) } by {
+    have_same_shifts(one, other, samples, channel)
+  }
+}
+
+// With the same levels, it changes no shift either, and no threshold, hit or strength on a channel
+// that neither of them mutes. Here they're as `suppress` leaves them.
+pub proof fn muting_changes_no_other_channel(one: Suppressor, other: Suppressor, samples: [u16]) {
+  spec (settings, ticks) = (one.settings, one.settings.ticks)
+
+  require identical(other.settings, Settings { ..settings, muted: other.settings.muted })
+  require identical(one.levels, other.levels), samples.size == settings.channels * ticks
+  require one.has_shifts_of(samples), other.has_shifts_of(samples)
+
+  claim every at in 0..samples.size {
+    channel = at / ticks
+    one.shifts.at(channel, at % ticks) == other.shifts.at(channel, at % ticks)
+      and if not settings.muted.has(channel) and not other.settings.muted.has(channel) {
+        one.bands()[channel] == other.bands()[channel]
+          and one.source(samples).is_hit(at) == other.source(samples).is_hit(at)
+          and one.source(samples).strength_at(at) == other.source(samples).strength_at(at)
+      }
+  } by {
+    have_same_shifts(one, other, samples, at / ticks)
   }
 }
 
@@ -358,6 +412,9 @@ fn Suppressor.encode(edit self, samples: [u16]) {
   }
 
   claim @has_encoded(samples)
+  claim every index, part in @sections {
+    part.lists_over_ceiling(@bodies[index], @settings, samples)
+  }
 
   (settings, width) = (@settings, @width)
   has_levels = @is_calibrated or settings.boards is not none
@@ -371,6 +428,7 @@ fn Suppressor.encode(edit self, samples: [u16]) {
     invariant every done in 0..index {
       sections[done].owns(bodies[done], settings.ticks, samples)
         and sections[done].stores_wanted(bodies[done], settings, samples, shifts)
+        and sections[done].lists_over_ceiling(bodies[done], settings, samples)
     }
 
     invariant if has_levels {
@@ -459,9 +517,14 @@ fn Suppressor.fit_budget(edit self, samples: ProofOnly<List<u16>>) -> Loss {
 
 // Adds the muted channels that won't expand to within the ceiling. A record has a flag for each
 // channel, so their order and any repeats don't matter.
-fn Suppressor.with_over_ceiling(self, take loss: Loss) -> Loss {
+fn Suppressor.list_over_ceiling(self, edit loss: Loss) {
+  claim never panics
+  claim Loss { ..loss, channels: (old loss).channels } == old loss
+  claim every channel: Size {
+    loss.channels.has(channel) == ((old loss).channels.has(channel) or @lists(channel))
+  }
+
   for part in @sections { loss.channels.extend(part.over_ceiling) }
-  loss
 }
 
 // Returns how many shifts a record with these runs has. Each takes a byte.
@@ -607,6 +670,30 @@ spec fn Suppressor.accounts_for(
   account.accounts_for(@source(samples), @settings.neighbors > 0, room, wanted, kept, loss)
 }
 
+// Whether a channel is muted, and has a sample beyond the ceiling that isn't among those `kept`.
+// That only counts with both polarities.
+spec fn Suppressor.is_over_ceiling(self, channel: Int, samples: [u16], kept: [Int]) -> Bool {
+  @levels.get(channel) is some(level)
+    and any tick, sample in hits.waveform_of(channel, @settings.ticks, samples) {
+      section.is_over_ceiling(@settings, channel, sample, level.baseline)
+        and not kept.has(channel * @settings.ticks + tick)
+    }
+}
+
+// Whether `loss` is what the budget `dropped`, with just those channels added.
+spec fn Suppressor.adds_over_ceiling(
+  self,
+  samples: [u16],
+  kept: [Int],
+  dropped: Loss,
+  loss: Loss,
+) -> Bool {
+  Loss { ..loss, channels: dropped.channels } == dropped and every channel: Size {
+    loss.channels.has(channel)
+      == (dropped.channels.has(channel) or @is_over_ceiling(channel, samples, kept))
+  }
+}
+
 // The positions in the event that are in the window of a hit, in order.
 spec fn Suppressor.wanted(self, samples: [u16]) -> List<Int> {
   range_list(0, samples.size)
@@ -620,6 +707,12 @@ spec fn Suppressor.describes(self, event: Event, number: u64) -> Bool {
     and event.boards == @settings.boards
 }
 
+spec fn is_near_unmuted(settings: Settings, channel: Int) -> Bool {
+  any other in 0..settings.channels {
+    -settings.neighbors <= other - channel <= settings.neighbors and not settings.muted.has(other)
+  }
+}
+
 // Whether each expanded sample is within `limit` of its true value, unless its channel lost any.
 spec fn is_within(limit: Int, event: Event, expanded: [u16], samples: [u16]) -> Bool {
   expanded.size == samples.size and every at, sample in samples {
@@ -629,14 +722,16 @@ spec fn is_within(limit: Int, event: Event, expanded: [u16], samples: [u16]) -> 
 }
 
 // Whether each sample that's further from its baseline than its threshold plus `max_shift`, or than
-// the ceiling, in an allowed direction, is kept unless its channel lost any.
+// the ceiling, in an allowed direction, is kept unless its channel lost any. With one
+// polarity, the ceiling doesn't apply to a muted channel.
 spec fn keeps_large_pulses(settings: Settings, event: Event, samples: [u16]) -> Bool {
   max_shift = if settings.boards is some(board) { Int(board.max_shift) } else { 0 }
   every at, sample in samples {
+    has_ceiling = settings.polarity is :both or not settings.muted.has(at / event.ticks)
     event.bands.get(at / event.ticks) is some(band)
       and if hits.is_beyond(
         sample - band.baseline,
-        min(band.threshold + max_shift, settings.max_threshold),
+        min(band.threshold + max_shift, if has_ceiling { settings.max_threshold } else { 65_535 }),
         settings.polarity,
       ) {
         event.positions().has(at)

@@ -192,24 +192,3 @@ pub proof fn trimming_accounts(
   records_loss(source, shares, choice.is_lost, loss)
   cuts_no_pulse(source, shares, choice.is_lost, crosses_channels)
 }
-
-// A record has a flag for each channel, so the order of the loss's channels doesn't matter.
-pub proof fn reading_accounts(
-  source: Source,
-  crosses_channels: Bool,
-  room: Int,
-  wanted: [Int],
-  kept: [Int],
-  written: Loss,
-  loss: Loss,
-) {
-  require accounts_for(source, crosses_channels, room, wanted, kept, written)
-  require Loss { ..loss, channels: written.channels } == written
-  require every channel in loss.channels { written.channels.has(channel) }
-  require every channel in written.channels { loss.channels.has(channel) }
-  claim accounts_for(source, crosses_channels, room, wanted, kept, loss)
-
-  prove every choice: Choice {
-    if choice.is_recorded_by(written) { choice.is_recorded_by(loss) }
-  }
-}

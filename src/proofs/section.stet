@@ -15,6 +15,7 @@ spec fn has_windows(
     (row, tick) = (at / settings.ticks, at % settings.ticks)
     marks.has(at)
       == (row < rows
+        and not settings.muted.has(first + row)
         and bands.get(row) is some(band)
         and is_in_window(
           tick,
@@ -65,14 +66,69 @@ proof fn near_is_wanted(
 
   tick = position % ticks
   prove every row, band in bands {
-    windows.has(row * ticks + tick) == is_in_window(
-      tick,
-      waveform_of(first + row, ticks, samples),
-      shifts.row(first + row),
-      band,
-      trigger_of(settings),
-    )
+    windows.has(row * ticks + tick)
+      == (not settings.muted.has(first + row)
+        and is_in_window(
+          tick,
+          waveform_of(first + row, ticks, samples),
+          shifts.row(first + row),
+          band,
+          trigger_of(settings),
+        ))
   }
+}
+
+spec fn is_unmarked_beyond(
+  waveform: [u16],
+  baseline: Int,
+  ceiling: Int,
+  marks: Mask,
+  offset: Int,
+) -> Bool {
+  any tick, sample in waveform {
+    hits.is_beyond(sample - baseline, ceiling, :both) and not marks.has(offset + tick)
+  }
+}
+
+spec fn Section.has_unmarked(
+  self,
+  channel: Int,
+  settings: Settings,
+  samples: [u16],
+  marks: Mask,
+) -> Bool {
+  row = channel - @first_scanned
+  @first <= channel < @end
+    and settings.polarity is :both
+    and settings.muted.has(channel)
+    and is_unmarked_beyond(
+      waveform_of(channel, settings.ticks, samples),
+      @bands[row].baseline,
+      settings.max_threshold,
+      marks,
+      row * settings.ticks,
+    )
+}
+
+proof fn lists_unmarked(
+  part: Section,
+  body: [u8],
+  settings: Settings,
+  samples: [u16],
+  marks: Mask,
+) {
+  spec ticks = settings.ticks
+
+  require part.can_scan(ticks, samples), part.over_ceiling.size <= part.end - part.first
+  require every channel: Size {
+    part.over_ceiling.has(channel) == part.has_unmarked(channel, settings, samples, marks)
+  }
+
+  require every at in part.first * ticks..part.end * ticks {
+    positions(body).has(at) == marks.has(at - part.first_scanned * ticks)
+  }
+
+  claim part.lists_over_ceiling(body, settings, samples)
 }
 
 // Whether the first `rows` scanned channels have the bands and levels of their waveforms.
@@ -134,6 +190,7 @@ pub proof fn hit_is_wanted(
   spec (channel, tick) = (position / settings.ticks, position % settings.ticks)
 
   require 0 <= position < samples.size, samples.size == bands.size * settings.ticks
+  require not settings.muted.has(channel)
   require channel < bands.size,
     hits.is_hit(samples[position], shifts.at(channel, tick), bands[channel], trigger_of(settings))
 
@@ -151,7 +208,11 @@ proof fn sums_strength(source: Source, kept: [u16], shifts: [i8], channel: Int, 
 
   spec band = source.bands[channel]
   claim source.strength_of(range_list(from, from + kept.size))
-    == hits.total_strength(kept, shifts, band, source.trigger)
+    == if source.muted.has(channel) {
+      0
+    } else {
+      hits.total_strength(kept, shifts, band, source.trigger)
+    }
 
   decreases kept.size
 

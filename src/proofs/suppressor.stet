@@ -195,40 +195,131 @@ proof fn stores_wanted(suppressor: Suppressor, samples: [u16]) {
   sections_store_wanted(suppressor, samples, suppressor.bodies.size)
 }
 
-proof fn reads_back(suppressor: Suppressor, number: u64, samples: [u16], loss: Loss, bytes: [u8]) {
-  spec settings = suppressor.settings
+spec fn Suppressor.lists(self, channel: Size) -> Bool {
+  any part in @sections { part.over_ceiling.has(channel) }
+}
+
+proof fn finds_over_ceiling(suppressor: Suppressor, samples: [u16]) {
+  spec (sections, settings) = (suppressor.sections, suppressor.settings)
+  spec wanted = suppressor.wanted(samples)
+
+  require suppressor.has_encoded(samples)
+  require every index, part in sections {
+    part.lists_over_ceiling(suppressor.bodies[index], settings, samples)
+  }
+
+  claim every channel: Size {
+    suppressor.lists(channel) == suppressor.is_over_ceiling(channel, samples, wanted)
+  } by {
+    if 0 <= channel < settings.channels {
+      index = channel / suppressor.width
+      section_finds_over_ceiling(suppressor, samples, index, channel)
+    }
+  }
+}
+
+proof fn section_finds_over_ceiling(
+  suppressor: Suppressor,
+  samples: [u16],
+  index: Int,
+  channel: Size,
+) {
+  require suppressor.has_encoded(samples), 0 <= index < suppressor.sections.size
+
+  spec (part, body) = (suppressor.sections[index], suppressor.bodies[index])
+  spec (settings, wanted) = (suppressor.settings, suppressor.wanted(samples))
+
+  require part.lists_over_ceiling(body, settings, samples), part.first <= channel < part.end
+
+  claim part.over_ceiling.has(channel) == suppressor.is_over_ceiling(channel, samples, wanted)
+
+  prove every tick in 0..settings.ticks {
+    at = channel * settings.ticks + tick
+    positions(body).has(at) == wanted.has(at)
+  } by {
+    at = channel * settings.ticks + tick
+    part.sees_enough(
+      settings,
+      samples,
+      suppressor.levels,
+      suppressor.bands(),
+      suppressor.shifts,
+      at,
+    )
+    prove range_list(0, samples.size)[at] == at
+  }
+}
+
+// A wanted sample that wasn't kept puts its channel in the loss anyway.
+proof fn adds_over_ceiling(
+  suppressor: Suppressor,
+  samples: [u16],
+  kept: [Int],
+  dropped: Loss,
+  channel: Size,
+) {
+  spec wanted = suppressor.wanted(samples)
+
+  require account.is_loss_recorded(suppressor.source(samples), wanted, kept, dropped)
+  require not dropped.channels.has(channel)
+
+  claim suppressor.is_over_ceiling(channel, samples, wanted)
+    == suppressor.is_over_ceiling(channel, samples, kept)
+
+  prove every tick in 0..suppressor.settings.ticks {
+    at = channel * suppressor.settings.ticks + tick
+    wanted.has(at) == kept.has(at)
+  }
+}
+
+proof fn reads_back(
+  suppressor: Suppressor,
+  number: u64,
+  samples: [u16],
+  dropped: Loss,
+  loss: Loss,
+  bytes: [u8],
+) {
   spec contents = suppressor.contents(number, suppressor.bodies, loss)
   spec wanted = suppressor.wanted(samples)
 
   require max(bytes.size, samples.size) <= Size.max_items()
   require contents.is_in(bytes), contents.is_from(samples)
-  require suppressor.accounts_for(samples, wanted, positions(contents.body), loss)
+  require suppressor.accounts_for(samples, wanted, positions(contents.body), dropped)
+  require suppressor.adds_over_ceiling(samples, wanted, dropped, loss)
 
   claim contents.is_read_as(read(bytes)) and read(bytes).is_from(samples)
-  claim suppressor.accounts_for(samples, wanted, read(bytes).positions(), read(bytes).loss)
+  claim suppressor.accounts_for(samples, wanted, read(bytes).positions(), dropped)
+  claim suppressor.adds_over_ceiling(samples, read(bytes).positions(), dropped, read(bytes).loss)
 
-  room = settings.budget - record.empty_size(settings.channels, settings.boards)
   prove contents.is_read_as(read(bytes))
-  account.reading_accounts(
-    suppressor.source(samples),
-    settings.neighbors > 0,
-    room,
-    wanted,
-    positions(contents.body),
-    loss,
-    read(bytes).loss,
-  )
+  kept = positions(contents.body)
+  prove every channel: Size {
+    loss.channels.has(channel)
+      == (dropped.channels.has(channel) or suppressor.is_over_ceiling(channel, samples, kept))
+  } by {
+    if not dropped.channels.has(channel) {
+      adds_over_ceiling(suppressor, samples, kept, dropped, channel)
+    }
+  }
 }
 
 // A hit is wanted, so it's kept unless its channel lost samples. Any other sample is within the
-// ceiling of its baseline.
-proof fn stays_within_ceiling(suppressor: Suppressor, number: u64, samples: [u16], event: Event) {
+// ceiling of its baseline, or else it's on a muted channel, which is then in the loss.
+proof fn stays_within_ceiling(
+  suppressor: Suppressor,
+  number: u64,
+  samples: [u16],
+  dropped: Loss,
+  event: Event,
+) {
   spec settings = suppressor.settings
   spec wanted = suppressor.wanted(samples)
 
   require settings.polarity is :both, samples.size == settings.channels * settings.ticks
   require suppressor.describes(event, number), event.is_from(samples)
-  require suppressor.accounts_for(samples, wanted, event.positions(), event.loss)
+  require suppressor.accounts_for(samples, wanted, event.positions(), dropped)
+  require suppressor.adds_over_ceiling(samples, event.positions(), dropped, event.loss)
 
   claim is_within(settings.max_threshold, event, event.expand(), samples)
 
@@ -242,10 +333,12 @@ proof fn stays_within_ceiling(suppressor: Suppressor, number: u64, samples: [u16
       or -settings.max_threshold <= expanded[at] - sample <= settings.max_threshold
   } by {
     band = event.bands[at / event.ticks]
-    prove band.threshold <= settings.max_threshold
+    prove settings.muted.has(at / event.ticks) or band.threshold <= settings.max_threshold
     if event.stretches.any(stretch => record.covers(stretch, event.ticks, at)) {
       // It was kept.
       prove expanded[at] == sample
+    } else if settings.muted.has(at / event.ticks) {
+      lists_left_out(suppressor, samples, event.positions(), at)
     } else if suppressor.source(samples).is_hit(at) {
       // It's wanted and wasn't kept, so its channel is in the loss.
       section.hit_is_wanted(at, settings, samples, suppressor.bands(), suppressor.shifts)
@@ -273,12 +366,19 @@ proof fn reads_shifts(
 }
 
 // No shift is over `max_shift`, so such a sample is a hit.
-proof fn hides_no_large_pulse(suppressor: Suppressor, number: u64, samples: [u16], event: Event) {
+proof fn hides_no_large_pulse(
+  suppressor: Suppressor,
+  number: u64,
+  samples: [u16],
+  dropped: Loss,
+  event: Event,
+) {
   spec settings = suppressor.settings
   spec wanted = suppressor.wanted(samples)
 
   require samples.size == settings.channels * settings.ticks, suppressor.describes(event, number)
-  require suppressor.accounts_for(samples, wanted, event.positions(), event.loss)
+  require suppressor.accounts_for(samples, wanted, event.positions(), dropped)
+  require suppressor.adds_over_ceiling(samples, event.positions(), dropped, event.loss)
 
   claim keeps_large_pulses(settings, event, samples)
 
@@ -292,5 +392,67 @@ proof fn hides_no_large_pulse(suppressor: Suppressor, number: u64, samples: [u16
     }
   }
 
-  prove every band in event.bands { band.threshold <= settings.max_threshold }
+  prove every at, sample in samples {
+    if section.is_over_ceiling(
+      settings,
+      at / event.ticks,
+      sample,
+      event.bands[at / event.ticks].baseline,
+    ) {
+      event.positions().has(at) or event.loss.channels.has(at / event.ticks)
+    }
+  } by {
+    lists_left_out(suppressor, samples, event.positions(), at)
+  }
+
+  prove every channel, band in event.bands {
+    if settings.muted.has(channel) {
+      band.threshold == 65_535
+    } else {
+      band.threshold <= settings.max_threshold
+    }
+  }
+}
+
+proof fn lists_left_out(suppressor: Suppressor, samples: [u16], kept: [Int], at: Int) {
+  spec settings = suppressor.settings
+  spec channel = at / settings.ticks
+
+  require 0 <= at < samples.size == settings.channels * settings.ticks
+
+  claim suppressor.bands().get(channel) is some(band)
+    and if section.is_over_ceiling(settings, channel, samples[at], band.baseline) {
+      kept.has(at) or suppressor.is_over_ceiling(channel, samples, kept)
+    }
+
+  prove hits.waveform_of(channel, settings.ticks, samples)[at % settings.ticks] == samples[at]
+}
+
+proof fn keeps_no_spark(
+  suppressor: Suppressor,
+  number: u64,
+  samples: [u16],
+  dropped: Loss,
+  event: Event,
+) {
+  spec settings = suppressor.settings
+
+  require suppressor.describes(event, number)
+  require suppressor.accounts_for(samples, suppressor.wanted(samples), event.positions(), dropped)
+
+  claim every channel in settings.muted { event.bands[channel].threshold == 65_535 }
+  claim every at in event.positions() { is_near_unmuted(settings, at / event.ticks) }
+}
+
+proof fn have_same_shifts(one: Suppressor, other: Suppressor, samples: [u16], channel: Int) {
+  require identical(other.settings, Settings { ..one.settings, muted: other.settings.muted })
+  require one.readout(samples).baselines == other.readout(samples).baselines
+  require one.has_shifts_of(samples), other.has_shifts_of(samples)
+  require 0 <= channel < one.settings.channels
+
+  claim one.shifts.row(channel) == other.shifts.row(channel)
+
+  prove every tick in 0..one.settings.ticks {
+    one.shifts.at(channel, tick) == other.shifts.at(channel, tick)
+  }
 }
