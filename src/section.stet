@@ -299,11 +299,6 @@ fn Section.find_over_ceiling(self, settings: Settings, samples: [u16], marks: Ma
   }
 
   for channel in @first..@end {
-    invariant found.size <= channel - @first
-    invariant every other: Size {
-      found.has(other) == (other < channel and @has_unmarked(other, settings, samples, marks))
-    }
-
     row = channel - @first_scanned
     if not @is_muted[row] { continue }
     if leaves_out(

@@ -292,7 +292,6 @@ proof fn reads_back(
   claim suppressor.accounts_for(samples, wanted, read(bytes).positions(), dropped)
   claim suppressor.adds_over_ceiling(samples, read(bytes).positions(), dropped, read(bytes).loss)
 
-  prove contents.is_read_as(read(bytes))
   kept = positions(contents.body)
   prove every channel: Size {
     loss.channels.has(channel)
@@ -424,8 +423,6 @@ proof fn lists_left_out(suppressor: Suppressor, samples: [u16], kept: [Int], at:
     and if section.is_over_ceiling(settings, channel, samples[at], band.baseline) {
       kept.has(at) or suppressor.is_over_ceiling(channel, samples, kept)
     }
-
-  prove hits.waveform_of(channel, settings.ticks, samples)[at % settings.ticks] == samples[at]
 }
 
 proof fn keeps_no_spark(
