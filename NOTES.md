@@ -60,8 +60,8 @@
 - A bad board size is reported after a bad shape, budget or ceiling. A muted number that isn't a
   channel, such as a negative one, is reported last of all.
 - No threshold is above 65,535, though a height can be. Such a height is always beyond it. On a
-  muted channel it's still no hit, but an audit's `missed` counts it if it's left out, since a record
-  doesn't say which channels were muted.
+  muted channel it's still no hit, but an audit's `missed` counts it if it's left out, since a
+  record doesn't say which channels were muted.
 - With both polarities, a muted channel is in `loss.channels` if a sample that's further than
   `max_threshold` from its baseline is left out. That adds nothing to the loss's groups, samples or
   strengths. With one polarity or no ceiling, a muted channel is there only if a lost group covered

@@ -43,6 +43,7 @@ tmp/demo`.
 | `neighbors` | 1 | Channels kept on each side of it |
 | `check_every` | 1000 | One event in this many is also kept unsuppressed. `none` turns that off |
 | `boards` | `none` | `quiet.Boards { size, max_shift }` sees pulses through the noise that a board's channels share. See Boards, below |
+| `muted` | `[]` | The numbers of channels that are known to be bad, and so have no hits. See Muted channels, below |
 
 - **Levels.** The baseline is a waveform's median, and the noise comes from its median absolute
   deviation. Each event is measured by itself, which follows drift, but **a wide pulse raises its
@@ -53,7 +54,7 @@ tmp/demo`.
 - **Choosing `max_threshold`.** Suppress a quiet event with no ceiling, and read the good channels'
   thresholds from `event.bands`. Choose a ceiling above those, and well under the smallest pulse
   that you need. With `:both`, it's then the largest error on any channel with no recorded loss. It
-  applies with or without calibration, and has two limits.
+  applies with or without calibration, but not to a muted channel's threshold. It has two limits.
   - A very noisy channel, whose noise is well above the ceiling, is mostly kept, along with its
     neighbors. That uses up the budget, and can join their pulses into one oversized group.
   - A wide pulse can still move an uncalibrated baseline, and heights are measured from there. With
@@ -87,7 +88,7 @@ At each tick, a board's *shift* is the median of its samples less their baseline
 middle values), limited to `max_shift` either way. Every event has its own shifts, even after
 calibration. A sample's *height* is its value less its baseline and its shift. Noise, hits,
 strengths and an audit's `missed` then go by heights. A sample that's further than `max_threshold`
-from its baseline, in an allowed direction, is a hit whatever the shift.
+from its baseline, in an allowed direction, is a hit whatever the shift, unless it's muted.
 
 Kept samples have their raw values, and `expand` fills the gaps with baselines, so the shared noise
 isn't there. `event.shifts_of(index)` has the shift of each sample in `event.stretches[index]`, in
@@ -117,6 +118,24 @@ Boards have these limits:
 - **`max_threshold` has to be above the shared noise too,** since it ignores the shift. The
   thresholds in `event.bands` leave that noise out, so choose a ceiling above them plus `max_shift`.
   On those boards of 32, whose thresholds were about 12, a ceiling of 20 made the 25 hits 4,487.
+
+## Muted channels
+A channel that sparks can take the whole budget, since its spikes are stronger than real pulses.
+With `muted: [3, 17]`, those channels have no hits, so their sparks start no window and add nothing
+to a group's strength. **A real pulse on a muted channel is kept only where a neighbor's window
+covers it.** The list's order and any repeats don't matter. If a number isn't one of the event's
+channels, `Suppressor.new` fails with `:bad_muted_channel`.
+
+A muted channel is still a neighbor. Its samples in another channel's window are kept and counted
+like any others, and the window reaches past it. Its baseline and noise are still measured, and it
+still counts toward its board's shift.
+
+- **Records** give its threshold as 65,535, whatever `max_threshold` is, and are no larger for it.
+  So an audit's `missed` leaves its sparks out, and `largest_left_out` still shows them. The one
+  exception is a height over 65,535, which takes boards and a baseline at the end of the range.
+- **With a ceiling and both polarities, it can be in `loss.channels` when no group was lost.** That
+  happens if a sample further than `max_threshold` from its baseline is left out, so the ceiling
+  still limits the error on every channel that isn't listed. The loss's other fields don't count it.
 
 ## Speed
 A large event is shared among the cores, and the record is the same on any number of them.
@@ -155,9 +174,9 @@ each board at each tick, and each core borrows 64 bytes for each of a board's ch
 each tick.
 
 ## What's proved
-These hold for every event and all settings, with or without calibration or boards. The main claims
-are on `suppress`, in src/suppressor.stet, and go from your samples to the event that `read`
-returns.
+These hold for every event and all settings, with or without calibration, boards or muting. The main
+claims are on `suppress`, in src/suppressor.stet, and go from your samples to the event that
+`read` returns.
 
 - **Kept samples are exact.** `read` accepts every record that `suppress` makes. Each sample in it
   has its own value, channel and time, and none is stored twice.
@@ -165,12 +184,15 @@ returns.
   going by the record's baselines, or 0 without boards.
 - **A shift never hides a large pulse.** A sample that's further from its baseline than its
   threshold plus `max_shift`, or than `max_threshold`, in an allowed direction, is kept unless the
-  record says that its channel lost samples.
+  record says that its channel lost samples. With one polarity, that leaves out muted channels.
 - **Shared noise changes nothing.** After calibration and with no ceiling, adding the same amount to
   all of a board's samples at a tick changes no hit and no strength, so long as the median is within
   `max_shift` before and after.
 - **The right ones are kept.** They're just the hits with their lead-ins, tails and neighbors, going
   by the baselines and thresholds in the record and the event's shifts, less those that were lost.
+- **A muted channel has no hits.** It starts no window and adds nothing to a strength, but is kept
+  in its neighbors' windows, with exact values and shifts. Its threshold is 65,535.
+- **Muting a channel changes no level, no shift, and no other channel's thresholds or hits.**
 - **A record is within its budget,** with its shifts.
 - **Oversized groups go, and then the weakest.** A group is just the windows that overlap or touch,
   and is kept or lost whole. Every oversized group is lost. Among the others, no lost group is
@@ -179,20 +201,23 @@ returns.
   sizes and with their shifts.
 - **An oversized group changes nothing about which others are kept.** If two events' other groups
   have the same strengths and sizes, in the same order, that rule keeps the same ones of both.
-- **The loss is what was dropped:** its groups, samples, strength, strongest group and channels.
+- **The loss is what was dropped:** its groups, samples, strength, strongest group and channels. Its
+  other channels are just the muted ones that left out a sample beyond the ceiling, with both
+  polarities.
 - **The ceiling limits the error.** With both polarities, every sample on a channel with no recorded
-  loss expands to within `max_threshold` of its true value.
+  loss expands to within `max_threshold` of its true value, even if it's muted.
 - **A check event comes back whole.** The first event is one, and then one in every `check_every`.
 - **Levels.** A baseline is the median of its channel, in the event or in the last calibration. The
   noise follows its formula from the same samples, or with boards from their exact heights, and the
-  threshold follows from the noise, `min_threshold` and `max_threshold`. Both kinds of record hold
-  that threshold.
+  threshold follows from the noise, `min_threshold` and `max_threshold`, unless the channel is
+  muted. Both kinds of record hold that threshold.
 - **`expand`** puts each kept sample at its channel and tick, and the baseline everywhere else, in
   an event of any size.
 - **`audit`** reports a wrong sample if, and only if, one has a wrong value or shift.
 - **Refusals.** `suppress`, `calibrate` and `audit` refuse only an event of the wrong size, and a
   refused call changes nothing. `Suppressor.new` refuses only a shape that's too large, a budget
-  that an empty record wouldn't fit, a `max_threshold` below `min_threshold`, or a bad board size.
+  that an empty record wouldn't fit, a `max_threshold` below `min_threshold`, a bad board size, or a
+  muted number that isn't a channel.
 - **Damage.** A record with a wrong checksum is refused, as is a good one with any one byte changed.
   No event that `read` returns has a sample twice, or one outside its shape.
 - **No crashes.** `Suppressor.new`, `suppress`, `calibrate`, `read`, `expand` and `audit` always
@@ -213,8 +238,8 @@ after changing a proof.
 - **The exact bytes of a record,** such as that each run is as narrow as it can be, and so how much
   fits in a budget. Records are compared with those of a plain version (test/plain.stet), on
   generated series of events and calibrations in sections of any width, and through the built
-  package on events of up to 12.7 million samples. That covers boards too, and that a record without
-  them is the same as it always was.
+  package on events of up to 12.7 million samples. That covers boards and muting too, and that a
+  record without them is the same as it always was.
 - That of two equally strong groups, the later goes first.
 - Which reason `Suppressor.new` gives for a refusal.
 - That the noise formula measures Gaussian noise well, and that boards find pulses of 20 counts
