@@ -178,39 +178,44 @@ These hold for every event and all settings, with or without calibration, boards
 claims are on `suppress`, in src/suppressor.stet, and go from your samples to the event that
 `read` returns.
 
+They go by the baselines and thresholds in the record, so **none says that a real pulse is a hit**.
+A wide pulse without calibration, a weak one on half or more of a board, or one on a muted channel
+can vanish with no loss recorded.
+
 - **Kept samples are exact.** `read` accepts every record that `suppress` makes. Each sample in it
   has its own value, channel and time, and none is stored twice.
-- **So are their shifts,** in both kinds of record. Each is its board's limited median at that tick,
-  going by the record's baselines, or 0 without boards.
-- **A shift never hides a large pulse.** A sample that's further from its baseline than its
-  threshold plus `max_shift`, or than `max_threshold`, in an allowed direction, is kept unless the
-  record says that its channel lost samples. With one polarity, that leaves out muted channels.
-- **Shared noise changes nothing.** After calibration and with no ceiling, adding the same amount to
-  all of a board's samples at a tick changes no hit and no strength, so long as the median is within
-  `max_shift` before and after.
-- **The right ones are kept.** They're just the hits with their lead-ins, tails and neighbors, going
-  by the baselines and thresholds in the record and the event's shifts, less those that were lost.
+- **So are their shifts,** in both kinds of record. Each is the median that Boards describes, or 0
+  without boards.
+- **The right samples are kept.** They're the hits with their lead-ins, tails and neighbors, and no
+  others, less the groups that were lost.
+- **A shift never hides a large pulse.** Large means further from the baseline, in an allowed
+  direction, than the threshold plus `max_shift`, or than `max_threshold`. On a channel that isn't
+  muted, such a sample is kept unless the channel is in `loss.channels`.
+- **Shared noise changes no hit and no strength,** after calibration and with no ceiling. That is,
+  you can add the same amount to all of a board's samples at a tick, so long as the median is within
+  `max_shift` before and after. It can still make a group take more bytes, and so be lost.
 - **A muted channel has no hits.** It starts no window and adds nothing to a strength, but is kept
   in its neighbors' windows, with exact values and shifts. Its threshold is 65,535.
-- **Muting a channel changes no level, no shift, and no other channel's thresholds or hits.**
+- **Muting a channel changes no baseline, noise or shift,** and no other channel's threshold or
+  hits.
 - **A record is within its budget,** with its shifts.
-- **Oversized groups go, and then the weakest.** A group is just the windows that overlap or touch,
-  and is kept or lost whole. Every oversized group is lost. Among the others, no lost group is
-  stronger than a kept one, and the strongest lost one wouldn't have fit as well. Which groups are
-  oversized, and what would have fit, is proved of the step that trims the runs, at their real
-  sizes and with their shifts.
-- **An oversized group changes nothing about which others are kept.** If two events' other groups
-  have the same strengths and sizes, in the same order, that rule keeps the same ones of both.
-- **The loss is what was dropped:** its groups, samples, strength, strongest group and channels. Its
-  other channels are just the muted ones that left out a sample beyond the ceiling, with both
-  polarities.
+- **A group is kept or lost whole.** It's just the windows that overlap or touch.
+- **Oversized groups go, and then the weakest.** Every oversized group is lost. Among the others, no
+  lost group is stronger than a kept one, and the strongest lost one wouldn't have fit as well. That
+  this goes by each group's real size in bytes is proved of the step that drops groups, and only
+  tested of `suppress` as a whole.
+- **An oversized group changes nothing about which others are kept.** Which of two equally strong
+  groups goes first is only tested.
+- **The loss is what was dropped:** its groups, samples, strength, strongest group and channels.
+  With both polarities, `loss.channels` also has each muted channel that left out a sample beyond
+  the ceiling. It has no others.
 - **The ceiling limits the error.** With both polarities, every sample on a channel with no recorded
   loss expands to within `max_threshold` of its true value, even if it's muted.
 - **A check event comes back whole.** The first event is one, and then one in every `check_every`.
 - **Levels.** A baseline is the median of its channel, in the event or in the last calibration. The
-  noise follows its formula from the same samples, or with boards from their exact heights, and the
-  threshold follows from the noise, `min_threshold` and `max_threshold`, unless the channel is
-  muted. Both kinds of record hold that threshold.
+  noise comes from the median absolute deviation of the same samples, or with boards, of their
+  heights. Unless the channel is muted, its threshold is `sigmas` times the noise, rounded down and
+  held between `min_threshold` and `max_threshold`. Both kinds of record hold that threshold.
 - **`expand`** puts each kept sample at its channel and tick, and the baseline everywhere else, in
   an event of any size.
 - **`audit`** reports a wrong sample if, and only if, one has a wrong value or shift.
@@ -221,7 +226,9 @@ claims are on `suppress`, in src/suppressor.stet, and go from your samples to th
 - **Damage.** A record with a wrong checksum is refused, as is a good one with any one byte changed.
   No event that `read` returns has a sample twice, or one outside its shape.
 - **No crashes.** `Suppressor.new`, `suppress`, `calibrate`, `read`, `expand` and `audit` always
-  end, and never panic, whatever they're given.
+  end, and never panic, whatever they're given. But **building `Settings` panics if a number is out
+  of its type's range**, as with `channels` or `check_every` of 0, a negative `lead_in` or `sigmas`,
+  or a `max_shift` of 128. Check a number from outside first, as `quiet.MaxShift.of(n)` does.
 
 The proofs take it that memory doesn't run out, that std keeps its claims, and that a parallel loop
 gives what a plain one would. They're about the source, and not the vector instructions that it's
