@@ -50,3 +50,61 @@ ticks, all 500, with `min_threshold` 10, no lead-in, tail or neighbors, and noth
    gets an alarm for every spark, and one that tests the second, as the README's example does,
    isn't told that the ceiling was passed. This is the open question in NOTES.md.
 8. **A record of 53 bytes expands to 8 GiB,** and neither `read` nor `expand` takes a limit.
+
+## 2027-01-09, at 18d5e27, a second look at the same code
+**No bug found.** There are four more gaps for the owner to decide, and the eight above still stand.
+
+### What was tried
+All of it ran in a separate program that added the package with `stet add`.
+- A second model, written in Python, on 18,692 events in 3,060 series. They had drifting baselines,
+  tracks, clipped and coarse samples, calibrations, boards and muting, and 3,758 lost some groups
+  and kept others. Records, check events, expansions and audits all matched, in a release and in
+  plain, `--dev`, `--min`, JavaScript and WASI builds, and under valgrind.
+- The same series against the package as it was before muting, before boards and before the ceiling,
+  with the later settings off, and for the oldest, no group oversized. Every byte was the same.
+  demo/bench.stet is as fast as before muting, within this machine's noise.
+- Eight suppressors at once, in parallel loops, on separate cores and in tasks, which gave what they
+  do one at a time. So did a copied suppressor, and calls after a refusal, past a deadline, or after
+  198 others were stopped part way by a limit on time or memory.
+- Two streams of 20,000 events that were over their budget, with a burst in a new place each time.
+  Memory stayed under 40 MB, which is 2 MB more than after 2,000.
+- One setting changed at a time at 16.8 million samples, up to 10 million muted numbers and a board
+  of 16.8 million channels. The slowest suppress took 2.6 s.
+- 16,882 records that were joined to another, padded, zeroed at the end or cut at the start, which
+  were all refused. A record that's inside another's samples comes back whole.
+- The demo and slow/importer_claims.sh, which pass.
+
+ARM wasn't tried, since this toolchain couldn't build for it. Node 22 crashed on 6 of the 90 WASI
+runs. That seems to be Node's fault, since all 90 pass with `--no-turbo-fast-api-calls`, or with its
+WASI calls wrapped in plain functions.
+
+### More gaps that could hurt a user
+Each was seen, and follows from README.md's rules, but README.md doesn't warn of it. The worst come
+first. Gaps 9 and 10 start from the same settings and event as those above.
+
+9. **With one polarity, a calibrated baseline that drifts the other way hides pulses, with no loss
+   recorded.** With `:positive`, calibrate on 500 everywhere. An event of 470, with 505 at channel 3
+   tick 5, gives an empty record, even with `max_threshold` 10. Without calibration, that pulse is
+   kept. Only an audit shows it, with `missed` 255. README.md offers calibration as the cure for
+   vanished pulses. Should it say how often to repeat it, or the record show the drift?
+10. **One wide pulse in a calibration deafens its channel until the next.** With `:positive` and
+    `max_threshold` 50, calibrate on an event whose channel 3 is 4,000 for ticks 0 to 8. That's
+    accepted, and a later pulse of 3,000 there gives an empty record with no loss. README.md does
+    ask for quiet samples, but nothing tells a user that theirs weren't.
+11. **If most of a channel's samples are equal, its noise is under 0.75 counts, however far the
+    others are.** The noise is then kept, as one oversized group that takes every pulse with it,
+    though that's recorded. Two usual kinds of readout do this, with the default settings and a
+    budget of 4,096.
+    - A 12-bit ADC in the top bits of a u16. Take 8 channels of 1,000 ticks at 8,000, with 8,016 at
+      every tenth tick and 12,000 at channel 3 tick 205. The threshold is 2, and nothing is kept,
+      with or without calibration. Divided by 16, or with `min_threshold` 16, the pulse is kept.
+    - A baseline at 0, which clips the noise. On 64 channels of 1,000 ticks with a Gaussian noise of
+      3, the noise is measured as 0.67, and none of 16 pulses of 200 counts is kept. With a baseline
+      of 2, all are.
+
+    Should README.md say when to set `min_threshold`?
+12. **Short waveforms give far more false hits than `sigmas` suggests, and calibration adds to
+    them,** since it measures just one event. In 4.2 million quiet samples with a noise of 3 and the
+    default `sigmas`, there were 2 at 4,096 ticks, 486 at 32, 3,430 at 16 and 40,948 at 8. After
+    calibrating on another such event, there were 1, 819, 6,629 and 80,735. README.md advises
+    calibration for short waveforms. Should `calibrate` take several events?
