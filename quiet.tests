@@ -1017,3 +1017,28 @@ test "with muted channels, kept samples are exact, and the ceiling still limits 
     expect (Int(value) - samples[position]).abs() <= max_threshold
   }
 }
+
+const positive = Settings { ..boarded, boards: none, polarity: :positive }
+
+// Every baseline has sunk by 30 counts since `steady()`, and channel 3 has a pulse of 35.
+fn sunken() -> List<u16> {
+  with_values(List.filled(16 * 16, u16(470)), tick: 5, first: 3, [505])
+}
+
+test "with one polarity, baselines that have drifted the other way are listed in the loss" {
+  output = output_of(Settings { ..positive, max_threshold: each(u16(65_535), 10) }, sunken())
+  event = read(output.record)
+  expect kept_in(event) == [] and output.record.size == 114
+  expect event.bands == List.filled(16, Band { baseline: 500, threshold: 10 })
+  expect event.loss == Loss { channels: List.filled_by(16, channel => channel) }
+  expect read(output.unsuppressed else panic("it's a check event")).loss == Loss {}
+}
+
+test "so is a channel whose calibration caught a wide pulse, unless it's muted" {
+  var pedestals = steady()
+  pedestals.chunk(3, 16)[..9].fill(4000)
+  samples = steady_with([(3, 5, 3000)])
+  event = event_of(positive, samples, pedestals)
+  expect kept_in(event) == [] and event.loss == Loss { channels: [3] }
+  expect event_of(Settings { ..positive, muted: [3] }, samples, pedestals).loss == Loss {}
+}
