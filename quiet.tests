@@ -1042,3 +1042,57 @@ test "so is a channel whose calibration caught a wide pulse, unless it's muted" 
   expect kept_in(event) == [] and event.loss == Loss { channels: [3] }
   expect event_of(Settings { ..positive, muted: [3] }, samples, pedestals).loss == Loss {}
 }
+
+// These have one polarity, thresholds of a few counts, and perhaps a ceiling or a muted channel.
+fn random_one_way_settings(take shape: Settings, edit rng: random.Rng) -> Settings {
+  min_threshold = u16(rng.below(5))
+  Settings {
+    ..shape,
+    ticks: (shape.ticks - 1) % 140 + 1,
+    min_threshold,
+    max_threshold: if rng.chance(0.5) { 65_535 } else { min_threshold + u16(rng.below(3)) },
+    polarity: if rng.chance(0.5) { :positive } else { :negative },
+    muted: List.filled_by(rng.below(2), _ => rng.below(shape.channels)),
+  }
+}
+
+// Each channel is a few counts from `level` for none, about half or all of its ticks, and has a few
+// small pulses. The numbers are small so that samples are often exactly at a threshold.
+fn drifting_event(settings: Settings, level: Int, edit rng: random.Rng) -> List<u16> {
+  var samples = List<u16>()
+  for _ in 0..settings.channels {
+    (ticks, drift) = (settings.ticks, rng.between(-9, 9))
+    moved = [0, ticks / 2 - 1, ticks / 2, ticks / 2 + 1, ticks][rng.below(5)]
+    var offsets = List.filled_by(ticks, tick => if tick < moved { drift } else { 0 })
+    if rng.chance(0.5) { rng.shuffle(edit offsets) } else if rng.chance(0.5) { offsets.reverse() }
+    for _ in 0..rng.below(4) { offsets[rng.below(ticks)] += rng.between(-20, 20) }
+    for offset in offsets { samples.push(u16((level + offset).clamp(0, 65_535))) }
+  }
+
+  samples
+}
+
+fn random_level(edit rng: random.Rng) -> Int { [3, 500, 500, 65_532][rng.below(4)] }
+
+test "whatever the calibration, a pulse of over twice the threshold is kept or reported" (
+  seed: Int,
+) {
+  var rng = random.new(seed)
+  shape = random_one_way_settings(random_settings(edit rng), edit rng)
+  budget = record.empty_size(shape.channels) + rng.below(6 * shape.channels * shape.ticks)
+  level = random_level(edit rng)
+  (pedestals, samples) =
+    (drifting_event(shape, level, edit rng), drifting_event(shape, level, edit rng))
+  (_, event, _) = outcome_of(Settings { ..shape, budget }, samples, pedestals)
+
+  kept = picture(event)
+  for channel, band in event.bands {
+    if shape.muted.has(channel) or event.loss.channels.has(channel) { continue }
+    waveform = samples.chunk(channel, shape.ticks)
+    median = Int(waveform.sorted()[(shape.ticks - 1) / 2])
+    for tick, sample in waveform {
+      rise = if shape.polarity is :positive { Int(sample) - median } else { median - sample }
+      expect rise <= 2 * Int(band.threshold) or kept[channel][tick] == '#'
+    }
+  }
+}

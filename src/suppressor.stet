@@ -184,6 +184,14 @@ pub fn Suppressor.suppress(edit self, number: u64, samples: [u16]) -> Output fai
   // A shift never hides a large pulse.
   claim if succeeds { keeps_large_pulses(@settings, read(result.record), samples) }
 
+  // Nor does a calibration that no longer fits, if there's one polarity and there are no boards.
+  claim if succeeds
+      and @is_calibrated
+      and @settings.polarity is not :both
+      and @settings.boards is none {
+    keeps_pulses_from_median(@settings, read(result.record), samples)
+  }
+
   // It has just the samples that the hits call for, less the oversized groups and the weakest, and
   // records the loss. Any other channel in the loss is a muted one that's over the ceiling.
   claim if succeeds {
@@ -736,6 +744,22 @@ spec fn keeps_large_pulses(settings: Settings, event: Event, samples: [u16]) -> 
       ) {
         event.positions().has(at)
           or any channel in event.loss.channels { at / event.ticks == channel }
+      }
+  }
+}
+
+// Whether each sample that's further than twice its threshold from its own waveform's median, in an
+// allowed direction, is kept unless its channel is muted or in the loss. This doesn't go by the
+// baselines in the record, which can be wrong.
+spec fn keeps_pulses_from_median(settings: Settings, event: Event, samples: [u16]) -> Bool {
+  every at, sample in samples {
+    channel = at / event.ticks
+    median = levels.baseline_of(hits.waveform_of(channel, event.ticks, samples))
+    event.bands.get(channel) is some(band)
+      and if hits.is_beyond(sample - median, 2 * band.threshold, settings.polarity) {
+        event.positions().has(at)
+          or settings.muted.has(channel)
+          or any listed in event.loss.channels { listed == channel }
       }
   }
 }
