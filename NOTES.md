@@ -29,13 +29,21 @@
 13. After calibration and with no ceiling, adding the same amount to all of a board's samples at a
     tick changes no hit and no strength, so long as the median is within `max_shift` before and
     after.
-14. Without boards, a record is the same as before there were any, byte for byte. Boards add at most
-    8 bytes to a record, and one for each kept sample.
+14. Without boards, a record is the same as before there were any, byte for byte, except that it
+    lists adrift channels. Boards add at most 8 bytes to a record, and one for each kept sample.
 15. A muted channel has no hits, so it starts no window and adds nothing to a group's strength.
 16. Muting a channel changes no baseline, no noise, no shift, and no hit or threshold on any other
     channel. Rule 1 holds for its samples too.
-17. With nothing muted, a record is the same as before there was muting, byte for byte. Muting adds
-    no bytes to a record.
+17. With nothing muted, a record is the same as before there was muting, byte for byte, except that
+    it lists adrift channels. Muting adds no bytes to a record.
+18. After calibration, with one polarity and no boards, a sample that's further than twice its
+    threshold from its own waveform's median, in the allowed direction, is kept, unless its channel
+    is muted or in `loss.channels`.
+19. After calibration and with one polarity, a channel that isn't muted is *adrift* in an event if
+    half or more of its heights, kept or not, are beyond its threshold in the direction that the
+    polarity ignores. It's then in the bounded record's `loss.channels`, and nothing else changes.
+    So an event with no adrift channel has the same record as before they were listed, byte for
+    byte.
 
 ## Other rules
 - An unsuppressed record is outside the budget. A check event gets its usual bounded record too.
@@ -56,7 +64,7 @@
 - A sample exactly at the threshold is quiet. A perfectly flat channel has a noise of 0.37 counts.
 - A channel that's very noisy when it's measured gets a high threshold, up to `max_threshold`, and a
   stuck one is quiet. One that sticks away from its calibrated baseline is one long pulse. None of
-  these is reported as a fault.
+  these is reported as a fault, but one that sticks in the ignored direction is adrift.
 - A bad board size is reported after a bad shape, budget or ceiling. A muted number that isn't a
   channel, such as a negative one, is reported last of all.
 - No threshold is above 65,535, though a height can be. Such a height is always beyond it. On a

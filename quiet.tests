@@ -249,7 +249,8 @@ test "so does an event that it was calibrated with, in sections of any width" (s
   samples = random_event(settings, edit rng)
   suppressor.calibrate(samples)
   _ = suppressor.suppress(1, random_event(settings, edit rng))
-  expect suppressor.suppress(2, samples).record == plain.suppress(settings, 2, samples)
+  expect suppressor.suppress(2, samples).record
+    == plain.suppress_calibrated(settings, 2, samples, samples)
 }
 
 type Call = suppress | calibrate | refused_event | refused_calibration
@@ -280,7 +281,7 @@ fn compare_calls(shape: Settings, edit rng: random.Rng) {
       :suppress => {
         measured = calibration else samples
         output = suppressor.suppress(number, samples)
-        expect output.record == plain.suppress_calibrated(settings, number, samples, measured)
+        expect output.record == plain.suppress_calibrated(settings, number, samples, calibration)
         expect output.unsuppressed
           == if accepted % period == 0 {
             plain.unsuppressed(settings, number, samples, measured)
@@ -585,7 +586,7 @@ fn output_of(settings: Settings, samples: [u16], pedestals: List<u16>? = steady(
     suppressor.suppress(1, samples)
   })
 
-  expected = plain.suppress_calibrated(settings, 1, samples, pedestals else copy samples)
+  expected = plain.suppress_calibrated(settings, 1, samples, pedestals)
   expect outputs.all(output => output == outputs[0]) and outputs[0].record == expected
   outputs[0]
 }
@@ -1043,12 +1044,102 @@ test "so is a channel whose calibration caught a wide pulse, unless it's muted" 
   expect event_of(Settings { ..positive, muted: [3] }, samples, pedestals).loss == Loss {}
 }
 
+test "a channel is adrift only in the event that shows it" {
+  var suppressor = Suppressor.new(Settings {
+    ..positive,
+    boards: each<Boards?>(none, Boards { size: 8, max_shift: 0 }),
+  })
+
+  suppressor.calibrate(steady())
+  expect read(suppressor.suppress(1, sunken()).record).loss.channels.size == 16
+  expect read(suppressor.suppress(2, steady()).record).loss == Loss {}
+}
+
+test "no channel is adrift without calibration, or with both polarities" {
+  bytes = output_of(positive, sunken(), pedestals: none).record
+  expect kept_in(read(bytes)) == [(3, 5, 505, 0)] and bytes.size == 121
+  expect read(bytes).loss == Loss {}
+
+  event = event_of(Settings { ..positive, polarity: :both }, sunken())
+  expect kept_count(event) == 255 and picture(event)[3][5] == '.' and event.loss == Loss {}
+}
+
+// Channel 3 has `value` at its first `count` ticks. Returns how many samples were kept, and the
+// channels in the loss.
+fn with_stretch(polarity: Polarity, ticks: Extent, value: u16, count: Size) -> (Int, List<Size>) {
+  pedestals = List.filled(16 * ticks, u16(500))
+  var samples = copy pedestals
+  samples.chunk(3, ticks)[..count].fill(value)
+  event = event_of(Settings { ..positive, polarity, ticks }, samples, pedestals)
+  (kept_count(event), event.loss.channels)
+}
+
+test with_stretch {
+  :positive, 16, 489, 8  => (0, [3])
+  :positive, 16, 489, 7  => (0, [])
+  :positive, 16, 490, 16 => (0, [])
+  :positive, 15, 489, 8  => (0, [3])
+  :positive, 15, 489, 7  => (0, [])
+  :negative, 16, 511, 8  => (0, [3])
+  :negative, 16, 510, 16 => (0, [])
+  :negative, 16, 489, 8  => (8, [])
+}
+
+// Channel 3 has sunk by 30 counts, and has a pulse that's still a hit.
+fn one_sunken() -> List<u16> {
+  steady_with(List.filled_by(16, tick => (3, tick, if tick == 5 { 600 } else { 470 })))
+}
+
+test "kept samples count toward being adrift" {
+  event = event_of(Settings { ..positive, lead_in: 8, tail: 16 }, one_sunken())
+  expect kept_count(event) == 16 and event.expand() == one_sunken()
+  expect event.loss == Loss { channels: [3] }
+}
+
+test "an adrift channel is listed once and in order among those that lost a group" {
+  settings = Settings { ..positive, budget: 121 }
+  event = event_of(settings, with_values(one_sunken(), tick: 5, first: 1, [540]))
+  expect kept_in(event) == [(3, 5, 600, 0)]
+  expect event.loss == Loss { groups: 1, samples: 1, strength: 40, strongest: 40, channels: [1, 3] }
+
+  other = event_of(settings, with_values(one_sunken(), tick: 5, first: 1, [700]))
+  expect kept_in(other) == [(1, 5, 700, 0)]
+  expect other.loss == Loss { groups: 1, samples: 1, strength: 100, strongest: 100, channels: [3] }
+}
+
+test "on a board, being adrift goes by height, and not by the ceiling" {
+  (value, listed) = each((470, 0), (469, 8))
+  var samples = steady()
+  samples[..8 * 16].fill(u16(value))
+  settings = Settings { ..boarded, polarity: :positive, max_threshold: each(u16(65_535), 10) }
+  bytes = output_of(settings, samples).record
+  expect kept_in(read(bytes)) == [] and bytes.size == 119
+  expect read(bytes).loss == Loss { channels: List.filled_by(listed, channel => channel) }
+}
+
+test "a sample that's a hit by the ceiling can still count toward being adrift" {
+  var samples = steady()
+  samples[..8 * 16].fill(530)
+  samples.chunk(3, 16).fill(511)
+  boards = Boards { size: 8, max_shift: 30 }
+  event = event_of(Settings { ..positive, boards, max_threshold: 10 }, samples)
+  expect kept_count(event) == 8 * 16 and event.loss == Loss { channels: [3] }
+}
+
+test "a muted channel isn't adrift, even with heights below -65,535" {
+  var pedestals = steady(), samples = List.filled(16 * 16, u16(520))
+  pedestals[..16].fill(65_535)
+  samples[..16].fill(0)
+  settings = Settings { ..boarded, polarity: :positive, min_threshold: 65_535 }
+  expect event_of(settings, samples, pedestals).loss == Loss { channels: [0] }
+  expect event_of(Settings { ..settings, muted: [0] }, samples, pedestals).loss == Loss {}
+}
+
 // These have one polarity, thresholds of a few counts, and perhaps a ceiling or a muted channel.
-fn random_one_way_settings(take shape: Settings, edit rng: random.Rng) -> Settings {
+fn random_one_way_settings(shape: Settings, edit rng: random.Rng) -> Settings {
   min_threshold = u16(rng.below(5))
   Settings {
     ..shape,
-    ticks: (shape.ticks - 1) % 140 + 1,
     min_threshold,
     max_threshold: if rng.chance(0.5) { 65_535 } else { min_threshold + u16(rng.below(3)) },
     polarity: if rng.chance(0.5) { :positive } else { :negative },
@@ -1093,6 +1184,27 @@ test "whatever the calibration, a pulse of over twice the threshold is kept or r
     for tick, sample in waveform {
       rise = if shape.polarity is :positive { Int(sample) - median } else { median - sample }
       expect rise <= 2 * Int(band.threshold) or kept[channel][tick] == '#'
+    }
+  }
+}
+
+test "drifting events match the plain version, with or without boards or calibration" (seed: Int) {
+  var rng = random.new(seed)
+  base = if rng.chance(0.5) { random_board_settings(edit rng) } else { random_settings(edit rng) }
+  shape = random_one_way_settings(Settings { ..base, ticks: (base.ticks - 1) % 80 + 1 }, edit rng)
+  spare = if rng.chance(0.7) { 1 << 30 } else { rng.below(shape.channels * shape.ticks) }
+  settings = Settings { ..shape, budget: record.empty_size(shape.channels, shape.boards) + spare }
+  level = random_level(edit rng)
+
+  var suppressor = suppressing.with_sections_of(rng.between(1, settings.channels), settings)
+  var calibration: List<u16>? = none
+  for _ in 0..4 {
+    samples = drifting_event(settings, level, edit rng)
+    expect suppressor.suppress(1, samples).record
+      == plain.suppress_calibrated(settings, 1, samples, calibration)
+    if rng.chance(0.6) {
+      suppressor.calibrate(samples)
+      calibration = samples
     }
   }
 }

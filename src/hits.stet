@@ -1,4 +1,7 @@
 // Finds the hits, which are the samples that are too far from their baseline to be noise.
+//
+// The same pass can tell whether a channel is *adrift*, which means that half or more of its
+// samples are that far in the direction that the polarity ignores.
 part proofs/hits
 
 import masks
@@ -15,7 +18,8 @@ pub data Band { baseline: u16, threshold: u16 }
 pub data Trigger { polarity: Polarity, lead_in: Size, tail: Size, ceiling: u16 = 65_535 }
 
 // Marks the window around each hit in some adjacent channels, which are one for each band, from
-// `first` on. The mask has a bit for each of `samples`.
+// `first` on. The mask has a bit for each of `samples`. If it `finds_drift`, it returns the
+// channels that are adrift.
 internal simd fn mark(
   samples: [u16],
   ticks: Size,
@@ -23,7 +27,8 @@ internal simd fn mark(
   bands: [Band],
   trigger: Trigger,
   edit marks: Mask,
-) {
+  finds_drift: Bool = false,
+) -> List<Size> {
   proved require ticks > 0, (first + bands.size) * ticks <= samples.size, marks.size == samples.size
   proved require trigger.ceiling == 65_535
   claim never panics
@@ -41,7 +46,7 @@ internal simd fn mark(
           )))
   }
 
-  var offset: Size = first * ticks
+  var offset: Size = first * ticks, adrift = List<Size>()
   for index, band in bands {
     invariant offset == (first + index) * ticks
     invariant every at in 0..marks.size {
@@ -58,24 +63,43 @@ internal simd fn mark(
             )))
     }
 
-    mark_one(samples[offset..offset + ticks], band, trigger, edit marks, offset)
+    waveform = samples[offset..offset + ticks]
+
+    // With a copy of the loop for each case, the usual one does no extra work.
+    if not finds_drift {
+      _ = mark_one(waveform, band, trigger, edit marks, offset, finds_drift: false)
+    } else if mark_one(waveform, band, trigger, edit marks, offset, finds_drift: true) {
+      adrift.push(first + index)
+    }
+
     offset += ticks
   }
+
+  adrift
 }
 
-inline fn mark_one(waveform: [u16], band: Band, trigger: Trigger, edit marks: Mask, offset: Size) {
+// Returns whether the channel was found to be adrift.
+inline fn mark_one(
+  waveform: [u16],
+  band: Band,
+  trigger: Trigger,
+  edit marks: Mask,
+  offset: Size,
+  finds_drift: Bool,
+) -> Bool {
   proved require offset + waveform.size <= marks.size, trigger.ceiling == 65_535
   claim never panics
   claim every at in 0..marks.size {
     marks.has(at) == ((old marks).has(at) or is_in_window(at - offset, waveform, [], band, trigger))
   }
 
-  (low, span) = band.quiet_range(trigger.polarity)
+  // Looking both ways costs nothing in a quiet block, so only the others are looked at twice.
+  (low, span) = band.quiet_range(if finds_drift { :both } else { trigger.polarity })
   spec is_hit_at = waveform.map(sample => is_hit(sample, 0, band, trigger))
   spec task = Task { is_hit_at, trigger, offset, before: marks }
   prove is_hit_at.size == waveform.size
     and every tick, sample in waveform { is_hit_at[tick] == (sample -% low > span) }
-  var at: Size = 0, done = 0, found = [u64(0); 4]
+  var at: Size = 0, done = 0, ignored = 0, found = [u64(0); 4]
   while at < waveform.size {
     invariant at % 256 == 0 and task.has_reached(at, marks, done)
 
@@ -94,9 +118,16 @@ inline fn mark_one(waveform: [u16], band: Band, trigger: Trigger, edit marks: Ma
 
       index = masks.first_set_bit(with_hits)
       proof skips_blocks(task, at, next, index, marks, done)
+      var bits = found[index]
+      if finds_drift {
+        (own_low, own_span) = band.quiet_range(trigger.polarity)
+        bits = hits_from(waveform, at + 64 * index, own_low, own_span)
+        ignored += (found[index] & ~bits).count_ones()
+      }
+
       mark_block(
         at + 64 * index,
-        found[index],
+        bits,
         waveform.size,
         trigger,
         edit marks,
@@ -115,6 +146,8 @@ inline fn mark_one(waveform: [u16], band: Band, trigger: Trigger, edit marks: Ma
   prove every tick in -offset..marks.size {
     task.is_near_hit(tick, at) == is_in_window(tick, waveform, [], band, trigger)
   }
+
+  2 * ignored >= waveform.size
 }
 
 // The same, for a channel on a board, which has a shift for each tick.
@@ -125,7 +158,8 @@ internal inline fn mark_shifted(
   trigger: Trigger,
   edit marks: Mask,
   offset: Size,
-) {
+  finds_drift: Bool = false,
+) -> Bool {
   proved require offset + waveform.size <= marks.size, shifts.size == waveform.size
   claim never panics
   claim every at in 0..marks.size {
@@ -133,7 +167,8 @@ internal inline fn mark_shifted(
       == ((old marks).has(at) or is_in_window(at - offset, waveform, shifts, band, trigger))
   }
 
-  limits = Limits.new(band, trigger)
+  limits =
+    Limits.new(band, if finds_drift { Trigger { ..trigger, polarity: :both } } else { trigger })
   spec is_hit_at = range_list(0, waveform.size).map(tick => {
     is_hit(waveform.get(tick) else 0, shifts.get(tick) else 0, band, trigger)
   })
@@ -141,15 +176,23 @@ internal inline fn mark_shifted(
   spec task = Task { is_hit_at, trigger, offset, before: marks }
   prove is_hit_at.size == waveform.size
     and every tick, sample in waveform { is_hit_at[tick] == limits.flags(sample, shifts[tick]) }
-  var at: Size = 0, done = 0
+  var at: Size = 0, done = 0, ignored = 0
   while at < waveform.size {
     // Just the hits before `at` have their windows.
     invariant at % 64 == 0 and task.has_reached(at, marks, done)
 
-    found = limits.hits_from(waveform, shifts, at)
+    var found = limits.hits_from(waveform, shifts, at)
+    if finds_drift and found != 0 {
+      found = Limits.new(band, trigger).hits_from(waveform, shifts, at)
+      others = Limits.of_ignored(band, trigger.polarity).hits_from(waveform, shifts, at)
+      ignored += others.count_ones()
+    }
+
     mark_block(at, found, waveform.size, trigger, edit marks, offset, edit done, proof_only(task))
     at += 64
   }
+
+  2 * ignored >= waveform.size
 }
 
 // No sample is further than this from its baseline and its shift.
@@ -171,6 +214,13 @@ inline fn Limits.new(band: Band, trigger: Trigger) -> Limits {
   lowest = if trigger.polarity is :positive { i32(-max_height) } else { -i32(band.threshold) }
   highest = if trigger.polarity is :negative { i32(max_height) } else { i32(band.threshold) }
   Limits { baseline: band.baseline, lowest, highest, low, span }
+}
+
+// These flag just the heights that are beyond the threshold in the ignored direction.
+inline fn Limits.of_ignored(band: Band, polarity: Polarity) -> Limits {
+  lowest = if polarity is :positive { -i32(band.threshold) } else { i32(-max_height) }
+  highest = if polarity is :negative { i32(band.threshold) } else { i32(max_height) }
+  Limits { baseline: band.baseline, lowest, highest, low: 0, span: 65_535 }
 }
 
 inline fn Limits.flags(self, sample: u16, shift: i8) -> Bool {

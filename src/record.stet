@@ -6,7 +6,7 @@
 //   4 + 4 bytes    how many groups and samples were lost
 //   8 + 8 bytes    the strength of all the lost groups, and of the strongest of them
 //   4 per channel  its baseline and its threshold, in 2 bytes each
-//   1 bit each     whether the channel lost samples, lowest bit first, padded to a whole byte
+//   1 bit each     whether the channel is in the loss, lowest bit first, padded to a whole byte
 //   any number     of runs (runs.stet), in order of position. None overlap, or cross channels
 //   1 per sample   with boards, the shift of each sample in those runs, in two's complement
 //   4 + 1 bytes    with boards, their size and their `max_shift`
@@ -32,7 +32,9 @@ pub const max_samples = (1 << 32) - 1
 pub type Extent = Int where 1 <= it <= max_samples
 
 // What was dropped to fit the budget. `channels` has those that lost any sample, in order. With
-// both polarities, that includes a muted one that left out a sample beyond `max_threshold`.
+// both polarities, that includes a muted one that left out a sample beyond `max_threshold`. With
+// one, it also has those that are adrift from their calibration. So it can have channels when
+// `groups` is 0.
 pub data Loss {
   groups: u32 = 0,
   samples: u32 = 0,

@@ -27,6 +27,8 @@ pub type Section {
   levels_after: List<Level>,
   // The muted channels that it writes, and that won't expand to within the ceiling in this event.
   pub readonly over_ceiling: List<Size> = [],
+  // The channels that it writes, and that are adrift from their calibration in this event.
+  pub readonly adrift: List<Size> = [],
 }
   claim @first < @end and @first_scanned + @levels_before.size == @first
   claim @first_scanned + @bands.size == @end + @levels_after.size
@@ -162,24 +164,24 @@ fn threshold_for(settings: Settings, noise: F64) -> u16 {
   min(max(by_noise, settings.min_threshold), settings.max_threshold)
 }
 
-// Sets `body` to the runs of the section's marked samples. Unless it `has_levels` already, which it
-// must with boards, it measures them as it goes.
+// Sets `body` to the runs of the section's marked samples. It measures the levels as it goes,
+// unless it `is_calibrated` or there are boards, when it has them already.
 internal fn Section.suppress(
   edit self,
   settings: Settings,
   samples: [u16],
   shifts: Shifts,
-  has_levels: Bool,
+  is_calibrated: Bool,
   edit own_levels: [Level],
   edit body: List<u8>,
 ) {
   proved require @can_scan(settings.ticks, samples), own_levels.size == @end - @first
-  proved require @suits(settings), are_for(shifts, settings), has_levels or settings.boards is none
+  proved require @suits(settings), are_for(shifts, settings)
   claim never panics
   claim @owns(body, settings.ticks, samples)
   claim @stores_wanted(body, settings, samples, shifts)
   claim @lists_over_ceiling(body, settings, samples)
-  claim if has_levels {
+  claim if is_calibrated or settings.boards is not none {
     @bands == old @bands and identical(own_levels, old own_levels)
   } else {
     @is_measured(settings, samples) and are_levels(own_levels, @first, settings.ticks, samples)
@@ -188,12 +190,15 @@ internal fn Section.suppress(
   ticks = settings.ticks
   origin = @first_scanned * ticks
   scanned = samples[origin..origin + @bands.size * ticks]
+  var adrift_rows = List<Size>()
   var marks = if settings.boards is none {
-    @mark(settings, scanned, proof_only(shifts), has_levels, edit own_levels)
+    @mark(settings, scanned, proof_only(shifts), is_calibrated, edit own_levels, edit adrift_rows)
   } else {
-    @mark_shifted(settings, scanned, shifts)
+    @mark_shifted(settings, scanned, shifts, is_calibrated, edit adrift_rows)
   }
 
+  @adrift =
+    adrift_rows.map(row => Size(@first_scanned + row)).filter(channel => @first <= channel < @end)
   spec windows = marks
   marks.spread(ticks, settings.neighbors)
   marks.keep_only(@first * ticks - origin, @end * ticks - origin)
@@ -214,21 +219,23 @@ internal fn Section.suppress(
   body.extend(encoded)
 }
 
-// Marks the window around each hit. This is the only stage that reads every sample.
+// Marks the window around each hit, and finds the rows that are adrift. This is the only stage that
+// reads every sample.
 simd fn Section.mark(
   edit self,
   settings: Settings,
   scanned: [u16],
   shifts: ProofOnly<Shifts>,
-  has_levels: Bool,
+  is_calibrated: Bool,
   edit own_levels: [Level],
+  edit adrift_rows: List<Size>,
 ) -> Mask {
   proved require scanned.size == @bands.size * settings.ticks <= record.max_samples
   proved require own_levels.size == @end - @first
   proved require settings.boards is none, shifts.boards is none, @suits(settings)
   claim result.size == scanned.size
     and has_windows(result, @first_scanned, @bands.size, @bands, settings, scanned, shifts)
-  claim if has_levels {
+  claim if is_calibrated {
     @bands == old @bands and identical(own_levels, old own_levels)
   } else {
     @has_measured(@bands.size, settings, scanned, own_levels)
@@ -236,8 +243,9 @@ simd fn Section.mark(
 
   (ticks, trigger) = (settings.ticks, trigger_for(settings))
   var marks = Mask.new(scanned.size)
-  if has_levels {
-    hits.mark(scanned, ticks, 0, @bands, trigger, edit marks)
+  if is_calibrated {
+    adrift_rows =
+      hits.mark(scanned, ticks, 0, @bands, trigger, edit marks, can_drift(settings, is_calibrated))
   } else {
     // Each batch is marked while its samples are still in the nearest cache.
     var tallies = [[0; 8]; levels.max_batch], row: Size = 0
@@ -249,7 +257,7 @@ simd fn Section.mark(
       invariant has_windows(marks, @first_scanned, row, @bands, settings, scanned, shifts)
 
       next = @measure_batch(settings, scanned, row, edit own_levels, edit tallies)
-      hits.mark(scanned, ticks, row, @bands[row..next], trigger, edit marks)
+      _ = hits.mark(scanned, ticks, row, @bands[row..next], trigger, edit marks)
       row = next
     }
   }
@@ -258,7 +266,14 @@ simd fn Section.mark(
 }
 
 // The same, with boards.
-simd fn Section.mark_shifted(self, settings: Settings, scanned: [u16], shifts: Shifts) -> Mask {
+simd fn Section.mark_shifted(
+  self,
+  settings: Settings,
+  scanned: [u16],
+  shifts: Shifts,
+  is_calibrated: Bool,
+  edit adrift_rows: List<Size>,
+) -> Mask {
   proved require scanned.size == @bands.size * settings.ticks <= record.max_samples
   proved require @suits(settings), are_for(shifts, settings), settings.boards is not none
   claim never panics
@@ -266,6 +281,7 @@ simd fn Section.mark_shifted(self, settings: Settings, scanned: [u16], shifts: S
     and has_windows(result, @first_scanned, @bands.size, @bands, settings, scanned, shifts)
 
   (ticks, trigger) = (settings.ticks, trigger_for(settings))
+  finds_drift = can_drift(settings, is_calibrated)
   var marks = Mask.new(scanned.size)
   for row, band in @bands {
     invariant marks.size == scanned.size
@@ -275,10 +291,22 @@ simd fn Section.mark_shifted(self, settings: Settings, scanned: [u16], shifts: S
     if @is_muted[row] { continue }
     waveform = scanned.chunk(row, ticks)
     own_shifts = shifts.of(@first_scanned + row)
-    hits.mark_shifted(waveform, own_shifts, band, trigger, edit marks, row * ticks)
+    offset = row * ticks
+
+    // With a copy of the loop for each case, the usual one does no extra work.
+    if not finds_drift {
+      _ = hits.mark_shifted(waveform, own_shifts, band, trigger, edit marks, offset, false)
+    } else if hits.mark_shifted(waveform, own_shifts, band, trigger, edit marks, offset, true) {
+      adrift_rows.push(row)
+    }
   }
 
   marks
+}
+
+// With both polarities, a baseline that has drifted makes hits, so it's kept or lost like a pulse.
+inline fn can_drift(settings: Settings, is_calibrated: Bool) -> Bool {
+  is_calibrated and settings.polarity is not :both
 }
 
 // With both polarities, a channel with no recorded loss has to expand to within the ceiling. This

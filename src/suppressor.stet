@@ -249,7 +249,7 @@ pub fn Suppressor.suppress(edit self, number: u64, samples: [u16]) -> Output fai
   proof finds_over_ceiling(self, samples)
   var loss = @fit_budget(proof_only(samples))
   spec dropped = loss
-  @list_over_ceiling(edit loss)
+  @list_other_channels(edit loss)
   proof runs.holds_in_wider_range(
     joined(@bodies),
     samples,
@@ -277,6 +277,7 @@ pub fn Suppressor.suppress(edit self, number: u64, samples: [u16]) -> Output fai
 // Measures the levels in an event that has few pulses or none, and uses them until the next call.
 // Without this, each event is measured by itself. That follows drift, but a wide pulse raises its
 // own threshold and can vanish, so calibrate or set `max_threshold` if waveforms are short or busy.
+// With one polarity, a channel that no longer fits its level is listed in its record's loss.
 pub fn Suppressor.calibrate(edit self, samples: [u16]) fails WrongSize {
   claim never panics
   claim terminates
@@ -424,8 +425,8 @@ fn Suppressor.encode(edit self, samples: [u16]) {
     part.lists_over_ceiling(@bodies[index], @settings, samples)
   }
 
-  (settings, width) = (@settings, @width)
-  has_levels = @is_calibrated or settings.boards is not none
+  (settings, width, is_calibrated) = (@settings, @width, @is_calibrated)
+  spec has_levels = is_calibrated or settings.boards is not none
   shifts = @shifts
   edit bodies = @bodies[..]
   edit sections = @sections[..]
@@ -452,7 +453,7 @@ fn Suppressor.encode(edit self, samples: [u16]) {
       settings,
       samples,
       shifts,
-      has_levels,
+      is_calibrated,
       edit own_levels,
       edit bodies[index],
     )
@@ -523,16 +524,19 @@ fn Suppressor.fit_budget(edit self, samples: ProofOnly<List<u16>>) -> Loss {
   loss
 }
 
-// Adds the muted channels that won't expand to within the ceiling. A record has a flag for each
-// channel, so their order and any repeats don't matter.
-fn Suppressor.list_over_ceiling(self, edit loss: Loss) {
+// Adds the muted channels that won't expand to within the ceiling, and those that are adrift. A
+// record has a flag for each channel, so their order and any repeats don't matter.
+fn Suppressor.list_other_channels(self, edit loss: Loss) {
   claim never panics
   claim Loss { ..loss, channels: (old loss).channels } == old loss
   claim every channel: Size {
     loss.channels.has(channel) == ((old loss).channels.has(channel) or @lists(channel))
   }
 
-  for part in @sections { loss.channels.extend(part.over_ceiling) }
+  for part in @sections {
+    loss.channels.extend(part.over_ceiling)
+    loss.channels.extend(part.adrift)
+  }
 }
 
 // Returns how many shifts a record with these runs has. Each takes a byte.

@@ -5,18 +5,18 @@ import ../quiet { Audit, Band, Boards, Event, Loss, Settings }
 
 // Returns the record of an event, which is measured by itself.
 pub fn suppress(settings: Settings, number: u64, samples: [u16]) -> List<u8> {
-  suppress_calibrated(settings, number, samples, measured: samples)
+  suppress_calibrated(settings, number, samples, calibration: none)
 }
 
-// Returns the record of an event, whose levels are those of `measured`.
+// Returns the record of an event, whose levels are those of the `calibration`, if there is one.
 pub fn suppress_calibrated(
   settings: Settings,
   number: u64,
   samples: [u16],
-  measured: [u16],
+  calibration: [u16]?,
 ) -> List<u8> {
   waveforms = samples.chunks(settings.ticks).list()
-  bands = bands_of(settings, measured)
+  bands = bands_of(settings, calibration else samples)
   shifted_by = shifts(settings.boards, bands.map(quiet => quiet.baseline), waveforms)
   hits = List.filled_by(settings.channels, c => {
     is_muted = settings.muted.has(c)
@@ -53,6 +53,10 @@ pub fn suppress_calibrated(
     }
   }
 
+  if calibration is not none {
+    list_adrift(settings, waveforms, bands, shifted_by, edit loss)
+  }
+
   // Drop the weakest of the others, and write the record again, until it fits.
   loop {
     list_over_ceiling(settings, waveforms, bands, marked, edit loss)
@@ -78,6 +82,26 @@ fn list_over_ceiling(
       error = if marked[channel][tick] { 0 } else { Int(sample) - bands[channel].baseline }
       if error.abs() > settings.max_threshold { loss.channels.push_unique(channel) }
     }
+  }
+}
+
+// With one polarity, a channel that isn't muted is adrift if half or more of its heights are beyond
+// its threshold the other way.
+fn list_adrift(
+  settings: Settings,
+  waveforms: [[u16]],
+  bands: [Band],
+  shifted_by: [List<Int>],
+  edit loss: Loss,
+) {
+  if settings.polarity is :both { return }
+  for channel, quiet in bands {
+    if settings.muted.has(channel) { continue }
+    beyond = heights(waveforms[channel], quiet.baseline, shifted_by[channel]).count(height => {
+      height.abs() > quiet.threshold and (height < 0) == (settings.polarity is :positive)
+    })
+
+    if beyond >= settings.ticks - beyond { loss.channels.push_unique(channel) }
   }
 }
 
