@@ -5,6 +5,7 @@
 part proofs/hits
 
 import masks
+import ./bits { counts_word, ones_below }
 import ./mask { Mask }
 
 // The directions in which a pulse can leave the baseline.
@@ -46,6 +47,13 @@ internal simd fn mark(
           )))
   }
 
+  claim result.size <= bands.size and every row: Size {
+    result.has(row)
+      == (finds_drift
+        and first <= row < first + bands.size
+        and is_adrift(waveform_of(row, ticks, samples), [], bands[row - first], trigger.polarity))
+  }
+
   var offset: Size = first * ticks, adrift = List<Size>()
   for index, band in bands {
     invariant offset == (first + index) * ticks
@@ -61,6 +69,13 @@ internal simd fn mark(
               bands[row - first],
               trigger,
             )))
+    }
+
+    invariant adrift.size <= index and every row: Size {
+      adrift.has(row)
+        == (finds_drift
+          and first <= row < first + index
+          and is_adrift(waveform_of(row, ticks, samples), [], bands[row - first], trigger.polarity))
     }
 
     waveform = samples[offset..offset + ticks]
@@ -93,15 +108,23 @@ inline fn mark_one(
     marks.has(at) == ((old marks).has(at) or is_in_window(at - offset, waveform, [], band, trigger))
   }
 
+  claim if finds_drift { result == is_adrift(waveform, [], band, trigger.polarity) }
+
   // Looking both ways costs nothing in a quiet block, so only the others are looked at twice.
   (low, span) = band.quiet_range(if finds_drift { :both } else { trigger.polarity })
   spec is_hit_at = waveform.map(sample => is_hit(sample, 0, band, trigger))
   spec task = Task { is_hit_at, trigger, offset, before: marks }
-  prove is_hit_at.size == waveform.size
-    and every tick, sample in waveform { is_hit_at[tick] == (sample -% low > span) }
+  prove is_hit_at.size == waveform.size and every tick, sample in waveform {
+    (sample -% low > span)
+      == (is_hit_at[tick]
+        or (finds_drift and is_ignored_at(tick, waveform, [], band, trigger.polarity)))
+  }
+
   var at: Size = 0, done = 0, ignored = 0, found = [u64(0); 4]
   while at < waveform.size {
     invariant at % 256 == 0 and task.has_reached(at, marks, done)
+    invariant ignored
+      == if finds_drift { count_ignored(at, waveform, [], band, trigger.polarity) } else { 0 }
 
     var with_hits = find_hits(waveform, at, low, span, edit found)
     spec var next = 0
@@ -113,21 +136,40 @@ inline fn mark_one(
       }
 
       invariant every k in next..4 {
-        task.has_hits(at + 64 * k, if has_bit(with_hits, k) { found[k] } else { 0 })
+        are_hits(if has_bit(with_hits, k) { found[k] } else { 0 }, waveform, at + 64 * k, low, span)
       }
+
+      invariant ignored
+        == if finds_drift {
+          count_ignored(at + 64 * next, waveform, [], band, trigger.polarity)
+        } else {
+          0
+        }
 
       index = masks.first_set_bit(with_hits)
       proof skips_blocks(task, at, next, index, marks, done)
-      var bits = found[index]
+      proof if finds_drift {
+        counts_no_more(at, next, index, waveform, band, trigger.polarity, low, span)
+      }
+
+      var own = found[index]
       if finds_drift {
         (own_low, own_span) = band.quiet_range(trigger.polarity)
-        bits = hits_from(waveform, at + 64 * index, own_low, own_span)
-        ignored += (found[index] & ~bits).count_ones()
+        own = hits_from(waveform, at + 64 * index, own_low, own_span)
+        proof counts_block(
+          at + 64 * index,
+          found[index] & ~own,
+          waveform,
+          [],
+          band,
+          trigger.polarity,
+        )
+        ignored += (found[index] & ~own).count_ones()
       }
 
       mark_block(
         at + 64 * index,
-        bits,
+        own,
         waveform.size,
         trigger,
         edit marks,
@@ -140,6 +182,10 @@ inline fn mark_one(
     }
 
     proof skips_blocks(task, at, next, 4, marks, done)
+    proof if finds_drift {
+      counts_no_more(at, next, 4, waveform, band, trigger.polarity, low, span)
+    }
+
     at += 256
   }
 
@@ -147,6 +193,7 @@ inline fn mark_one(
     task.is_near_hit(tick, at) == is_in_window(tick, waveform, [], band, trigger)
   }
 
+  proof counts_none(waveform.size, at, waveform, [], band, trigger.polarity)
   2 * ignored >= waveform.size
 }
 
@@ -167,6 +214,10 @@ internal inline fn mark_shifted(
       == ((old marks).has(at) or is_in_window(at - offset, waveform, shifts, band, trigger))
   }
 
+  claim if finds_drift {
+    result == is_adrift(waveform, shifts, band, trigger.polarity)
+  }
+
   limits =
     Limits.new(band, if finds_drift { Trigger { ..trigger, polarity: :both } } else { trigger })
   spec is_hit_at = range_list(0, waveform.size).map(tick => {
@@ -174,17 +225,26 @@ internal inline fn mark_shifted(
   })
 
   spec task = Task { is_hit_at, trigger, offset, before: marks }
-  prove is_hit_at.size == waveform.size
-    and every tick, sample in waveform { is_hit_at[tick] == limits.flags(sample, shifts[tick]) }
+  prove is_hit_at.size == waveform.size and every tick, sample in waveform {
+    is_hit_at[tick] == is_hit(sample, shifts[tick], band, trigger)
+  }
+
   var at: Size = 0, done = 0, ignored = 0
   while at < waveform.size {
     // Just the hits before `at` have their windows.
     invariant at % 64 == 0 and task.has_reached(at, marks, done)
+    invariant ignored
+      == if finds_drift { count_ignored(at, waveform, shifts, band, trigger.polarity) } else { 0 }
 
     var found = limits.hits_from(waveform, shifts, at)
+    proof if finds_drift and found == 0 {
+      counts_block(at, 0, waveform, shifts, band, trigger.polarity)
+    }
+
     if finds_drift and found != 0 {
       found = Limits.new(band, trigger).hits_from(waveform, shifts, at)
       others = Limits.of_ignored(band, trigger.polarity).hits_from(waveform, shifts, at)
+      proof counts_block(at, others, waveform, shifts, band, trigger.polarity)
       ignored += others.count_ones()
     }
 
@@ -192,6 +252,7 @@ internal inline fn mark_shifted(
     at += 64
   }
 
+  proof counts_none(waveform.size, at, waveform, shifts, band, trigger.polarity)
   2 * ignored >= waveform.size
 }
 
@@ -218,6 +279,14 @@ inline fn Limits.new(band: Band, trigger: Trigger) -> Limits {
 
 // These flag just the heights that are beyond the threshold in the ignored direction.
 inline fn Limits.of_ignored(band: Band, polarity: Polarity) -> Limits {
+  claim result.baseline == band.baseline and not result.flags(band.baseline, 0)
+  claim every sample: u16 {
+    every shift: i8 {
+      result.flags(sample, shift)
+        == is_ignored(sample - band.baseline - shift, band.threshold, polarity)
+    }
+  }
+
   lowest = if polarity is :positive { -i32(band.threshold) } else { i32(-max_height) }
   highest = if polarity is :negative { i32(band.threshold) } else { i32(max_height) }
   Limits { baseline: band.baseline, lowest, highest, low: 0, span: 65_535 }
@@ -496,6 +565,48 @@ pub spec fn is_in_window(
     is_hit(sample, shifts.get(hit) else 0, band, trigger)
       and hit - trigger.lead_in <= tick <= hit + trigger.tail
   }
+}
+
+// Whether a height is beyond the threshold in the direction that the polarity ignores.
+pub spec fn is_ignored(height: Int, threshold: Int, polarity: Polarity) -> Bool {
+  match polarity {
+    :positive => height < -threshold
+    :negative => height > threshold
+    :both => false
+  }
+}
+
+spec fn is_ignored_at(
+  tick: Int,
+  waveform: [u16],
+  shifts: [i8],
+  band: Band,
+  polarity: Polarity,
+) -> Bool {
+  waveform.get(tick) is some(sample)
+    and is_ignored(sample - band.baseline - (shifts.get(tick) else 0), band.threshold, polarity)
+}
+
+// How many such heights there are before tick `end`.
+pub spec fn count_ignored(
+  end: Int,
+  waveform: [u16],
+  shifts: [i8],
+  band: Band,
+  polarity: Polarity,
+) -> Int {
+  decreases end
+  claim 0 <= result <= max(end, 0)
+  claim if shifts.size == 0 and band.threshold == 65_535 { result == 0 }
+
+  if end <= 0 { return 0 }
+  count_ignored(end - 1, waveform, shifts, band, polarity)
+    + Int(is_ignored_at(end - 1, waveform, shifts, band, polarity))
+}
+
+// This is the rule for a calibrated channel that isn't muted.
+pub spec fn is_adrift(waveform: [u16], shifts: [i8], band: Band, polarity: Polarity) -> Bool {
+  2 * count_ignored(waveform.size, waveform, shifts, band, polarity) >= waveform.size
 }
 
 // A channel's samples, or none if the event has no such channel.

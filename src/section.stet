@@ -181,6 +181,7 @@ internal fn Section.suppress(
   claim @owns(body, settings.ticks, samples)
   claim @stores_wanted(body, settings, samples, shifts)
   claim @lists_over_ceiling(body, settings, samples)
+  claim @lists_adrift(settings, samples, shifts, is_calibrated)
   claim if is_calibrated or settings.boards is not none {
     @bands == old @bands and identical(own_levels, old own_levels)
   } else {
@@ -199,6 +200,7 @@ internal fn Section.suppress(
 
   @adrift =
     adrift_rows.map(row => Size(@first_scanned + row)).filter(channel => @first <= channel < @end)
+  proof lists_rows(self, adrift_rows, settings, samples, shifts, is_calibrated)
   spec windows = marks
   marks.spread(ticks, settings.neighbors)
   marks.keep_only(@first * ticks - origin, @end * ticks - origin)
@@ -232,9 +234,13 @@ simd fn Section.mark(
 ) -> Mask {
   proved require scanned.size == @bands.size * settings.ticks <= record.max_samples
   proved require own_levels.size == @end - @first
-  proved require settings.boards is none, shifts.boards is none, @suits(settings)
+  proved require settings.boards is none,
+    shifts.boards is none,
+    @suits(settings),
+    adrift_rows.is_empty()
   claim result.size == scanned.size
     and has_windows(result, @first_scanned, @bands.size, @bands, settings, scanned, shifts)
+  claim @are_adrift_rows(adrift_rows, @bands.size, settings, scanned, shifts, is_calibrated)
   claim if is_calibrated {
     @bands == old @bands and identical(own_levels, old own_levels)
   } else {
@@ -276,7 +282,9 @@ simd fn Section.mark_shifted(
 ) -> Mask {
   proved require scanned.size == @bands.size * settings.ticks <= record.max_samples
   proved require @suits(settings), are_for(shifts, settings), settings.boards is not none
+  proved require adrift_rows.is_empty()
   claim never panics
+  claim @are_adrift_rows(adrift_rows, @bands.size, settings, scanned, shifts, is_calibrated)
   claim result.size == scanned.size
     and has_windows(result, @first_scanned, @bands.size, @bands, settings, scanned, shifts)
 
@@ -286,6 +294,7 @@ simd fn Section.mark_shifted(
   for row, band in @bands {
     invariant marks.size == scanned.size
       and has_windows(marks, @first_scanned, row, @bands, settings, scanned, shifts)
+    invariant @are_adrift_rows(adrift_rows, row, settings, scanned, shifts, is_calibrated)
 
     // Its threshold isn't enough here, since the ceiling ignores it, and a height can be over it.
     if @is_muted[row] { continue }
@@ -743,6 +752,36 @@ pub spec fn Section.lists_over_ceiling(
           is_over_ceiling(settings, channel, sample, @bands[channel - @first_scanned].baseline)
             and not positions(body).has(channel * settings.ticks + tick)
         })
+  }
+}
+
+// Whether a channel with this waveform is adrift, if its band is from a calibration.
+pub spec fn is_adrift(
+  settings: Settings,
+  channel: Int,
+  waveform: [u16],
+  band: Band,
+  shifts: Shifts,
+) -> Bool {
+  settings.polarity is not :both
+    and not settings.muted.has(channel)
+    and hits.is_adrift(waveform, shifts.row(channel), band, settings.polarity)
+}
+
+// Whether `adrift` has just the section's channels that are.
+pub spec fn Section.lists_adrift(
+  self,
+  settings: Settings,
+  samples: [u16],
+  shifts: Shifts,
+  is_calibrated: Bool,
+) -> Bool {
+  @adrift.size <= @bands.size and every channel: Size {
+    waveform = waveform_of(channel, settings.ticks, samples)
+    @adrift.has(channel)
+      == (is_calibrated
+        and @first <= channel < @end
+        and is_adrift(settings, channel, waveform, @bands[channel - @first_scanned], shifts))
   }
 }
 

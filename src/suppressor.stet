@@ -193,12 +193,12 @@ pub fn Suppressor.suppress(edit self, number: u64, samples: [u16]) -> Output fai
   }
 
   // It has just the samples that the hits call for, less the oversized groups and the weakest, and
-  // records the loss. Any other channel in the loss is a muted one that's over the ceiling.
+  // records the loss. Any other channel in the loss is adrift, or is muted and over the ceiling.
   claim if succeeds {
     event = read(result.record)
     any dropped: Loss {
       @accounts_for(samples, @wanted(samples), event.positions(), dropped)
-        and @adds_over_ceiling(samples, event.positions(), dropped, event.loss)
+        and @adds_other_channels(samples, event.positions(), dropped, event.loss)
     }
   }
 
@@ -247,6 +247,7 @@ pub fn Suppressor.suppress(edit self, number: u64, samples: [u16]) -> Output fai
   @encode(samples)
   proof stores_wanted(self, samples)
   proof finds_over_ceiling(self, samples)
+  proof finds_adrift(self, samples)
   var loss = @fit_budget(proof_only(samples))
   spec dropped = loss
   @list_other_channels(edit loss)
@@ -266,6 +267,8 @@ pub fn Suppressor.suppress(edit self, number: u64, samples: [u16]) -> Output fai
   proof hides_no_large_pulse(self, number, samples, dropped, read(bytes))
   proof if @settings.polarity is :both {
     stays_within_ceiling(self, number, samples, dropped, read(bytes))
+  } else if @is_calibrated and @settings.boards is none {
+    drift_hides_no_large_pulse(self, number, samples, dropped, read(bytes))
   }
 
   Output {
@@ -423,6 +426,7 @@ fn Suppressor.encode(edit self, samples: [u16]) {
   claim @has_encoded(samples)
   claim every index, part in @sections {
     part.lists_over_ceiling(@bodies[index], @settings, samples)
+      and part.lists_adrift(@settings, samples, @shifts, @is_calibrated)
   }
 
   (settings, width, is_calibrated) = (@settings, @width, @is_calibrated)
@@ -438,6 +442,7 @@ fn Suppressor.encode(edit self, samples: [u16]) {
       sections[done].owns(bodies[done], settings.ticks, samples)
         and sections[done].stores_wanted(bodies[done], settings, samples, shifts)
         and sections[done].lists_over_ceiling(bodies[done], settings, samples)
+        and sections[done].lists_adrift(settings, samples, shifts, is_calibrated)
     }
 
     invariant if has_levels {
@@ -530,7 +535,10 @@ fn Suppressor.list_other_channels(self, edit loss: Loss) {
   claim never panics
   claim Loss { ..loss, channels: (old loss).channels } == old loss
   claim every channel: Size {
-    loss.channels.has(channel) == ((old loss).channels.has(channel) or @lists(channel))
+    loss.channels.has(channel)
+      == ((old loss).channels.has(channel)
+        or @lists_over_ceiling(channel)
+        or @lists_adrift(channel))
   }
 
   for part in @sections {
@@ -692,8 +700,15 @@ spec fn Suppressor.is_over_ceiling(self, channel: Int, samples: [u16], kept: [In
     }
 }
 
-// Whether `loss` is what the budget `dropped`, with just those channels added.
-spec fn Suppressor.adds_over_ceiling(
+spec fn Suppressor.is_adrift(self, channel: Int, samples: [u16]) -> Bool {
+  waveform = hits.waveform_of(channel, @settings.ticks, samples)
+  @is_calibrated
+    and @bands().get(channel) is some(band)
+    and section.is_adrift(@settings, channel, waveform, band, @shifts)
+}
+
+// Whether `loss` is what the budget `dropped`, with just those two kinds of channel added.
+spec fn Suppressor.adds_other_channels(
   self,
   samples: [u16],
   kept: [Int],
@@ -702,7 +717,9 @@ spec fn Suppressor.adds_over_ceiling(
 ) -> Bool {
   Loss { ..loss, channels: dropped.channels } == dropped and every channel: Size {
     loss.channels.has(channel)
-      == (dropped.channels.has(channel) or @is_over_ceiling(channel, samples, kept))
+      == (dropped.channels.has(channel)
+        or @is_over_ceiling(channel, samples, kept)
+        or @is_adrift(channel, samples))
   }
 }
 

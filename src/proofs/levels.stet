@@ -123,6 +123,37 @@ proof fn baseline_is_median(waveform: [u16]) {
   prove if baseline > 0 { values[baseline - 1] == baseline - 1 }
 }
 
+// If the median were beyond the threshold, half of the samples would be.
+pub proof fn median_is_not_ignored(waveform: [u16], band: hits.Band, polarity: hits.Polarity) {
+  require not hits.is_adrift(waveform, [], band, polarity)
+  claim not hits.is_ignored(baseline_of(waveform) - band.baseline, band.threshold, polarity)
+
+  baseline_is_median(waveform)
+  counts_ignored(waveform.size, waveform, band, polarity, baseline_of(waveform))
+}
+
+proof fn counts_ignored(
+  end: Int,
+  waveform: [u16],
+  band: hits.Band,
+  polarity: hits.Polarity,
+  value: Int,
+) {
+  require 0 <= end <= waveform.size
+  claim if hits.is_ignored(value - band.baseline, band.threshold, polarity) {
+    hits.count_ignored(end, waveform, [], band, polarity)
+      >= if polarity is :positive {
+        end - count_above(waveform[..end], value)
+      } else {
+        count_above(waveform[..end], value - 1)
+      }
+  }
+
+  decreases end
+
+  if end > 0 { counts_ignored(end - 1, waveform, band, polarity, value) }
+}
+
 spec fn are_sizes(sizes: [u16], waveform: [u16], shifts: [i8], baseline: Int) -> Bool {
   sizes.size <= min(waveform.size, shifts.size) and every tick, size in sizes {
     size == min(hits.size_of_height(waveform[tick], baseline, shifts[tick]), max_sample)

@@ -131,6 +131,54 @@ proof fn lists_unmarked(
   claim part.lists_over_ceiling(body, settings, samples)
 }
 
+// Whether `found` has just those of the first `rows` scanned channels that are adrift.
+spec fn Section.are_adrift_rows(
+  self,
+  found: [Size],
+  rows: Int,
+  settings: Settings,
+  scanned: [u16],
+  shifts: Shifts,
+  is_calibrated: Bool,
+) -> Bool {
+  found.size <= rows and every row: Size {
+    waveform = waveform_of(row, settings.ticks, scanned)
+    found.has(row)
+      == (is_calibrated
+        and row < rows
+        and @bands.get(row) is some(band)
+        and is_adrift(settings, @first_scanned + row, waveform, band, shifts))
+  }
+}
+
+proof fn lists_rows(
+  part: Section,
+  found: [Size],
+  settings: Settings,
+  samples: [u16],
+  shifts: Shifts,
+  is_calibrated: Bool,
+) {
+  spec (first, rows, ticks) = (part.first_scanned, part.bands.size, settings.ticks)
+
+  require part.can_scan(ticks, samples), part.adrift.size <= found.size
+  require part.are_adrift_rows(
+    found,
+    rows,
+    settings,
+    samples[first * ticks..(first + rows) * ticks],
+    shifts,
+    is_calibrated,
+  )
+  require every channel: Size {
+    part.adrift.has(channel) == (part.first <= channel < part.end and found.has(channel - first))
+  }
+
+  claim part.lists_adrift(settings, samples, shifts, is_calibrated)
+
+  scanned_waveform(first, rows, ticks, samples)
+}
+
 // Whether the first `rows` scanned channels have the bands and levels of their waveforms.
 spec fn Section.has_measured(
   self,

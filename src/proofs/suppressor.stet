@@ -195,7 +195,30 @@ proof fn stores_wanted(suppressor: Suppressor, samples: [u16]) {
   sections_store_wanted(suppressor, samples, suppressor.bodies.size)
 }
 
-spec fn Suppressor.lists(self, channel: Size) -> Bool {
+spec fn Suppressor.lists_adrift(self, channel: Size) -> Bool {
+  any part in @sections { part.adrift.has(channel) }
+}
+
+proof fn finds_adrift(suppressor: Suppressor, samples: [u16]) {
+  spec (sections, settings) = (suppressor.sections, suppressor.settings)
+
+  require every part in sections {
+    part.has_bands_of(settings, suppressor.levels)
+      and part.lists_adrift(settings, samples, suppressor.shifts, suppressor.is_calibrated)
+  }
+
+  claim every channel: Size {
+    suppressor.lists_adrift(channel) == suppressor.is_adrift(channel, samples)
+  } by {
+    if channel < settings.channels {
+      part = sections[channel / suppressor.width]
+      prove part.first <= channel < part.end
+      prove part.adrift.has(channel) == suppressor.is_adrift(channel, samples)
+    }
+  }
+}
+
+spec fn Suppressor.lists_over_ceiling(self, channel: Size) -> Bool {
   any part in @sections { part.over_ceiling.has(channel) }
 }
 
@@ -209,7 +232,7 @@ proof fn finds_over_ceiling(suppressor: Suppressor, samples: [u16]) {
   }
 
   claim every channel: Size {
-    suppressor.lists(channel) == suppressor.is_over_ceiling(channel, samples, wanted)
+    suppressor.lists_over_ceiling(channel) == suppressor.is_over_ceiling(channel, samples, wanted)
   } by {
     if 0 <= channel < settings.channels {
       index = channel / suppressor.width
@@ -286,16 +309,18 @@ proof fn reads_back(
   require max(bytes.size, samples.size) <= Size.max_items()
   require contents.is_in(bytes), contents.is_from(samples)
   require suppressor.accounts_for(samples, wanted, positions(contents.body), dropped)
-  require suppressor.adds_over_ceiling(samples, wanted, dropped, loss)
+  require suppressor.adds_other_channels(samples, wanted, dropped, loss)
 
   claim contents.is_read_as(read(bytes)) and read(bytes).is_from(samples)
   claim suppressor.accounts_for(samples, wanted, read(bytes).positions(), dropped)
-  claim suppressor.adds_over_ceiling(samples, read(bytes).positions(), dropped, read(bytes).loss)
+  claim suppressor.adds_other_channels(samples, read(bytes).positions(), dropped, read(bytes).loss)
 
   kept = positions(contents.body)
   prove every channel: Size {
     loss.channels.has(channel)
-      == (dropped.channels.has(channel) or suppressor.is_over_ceiling(channel, samples, kept))
+      == (dropped.channels.has(channel)
+        or suppressor.is_over_ceiling(channel, samples, kept)
+        or suppressor.is_adrift(channel, samples))
   } by {
     if not dropped.channels.has(channel) {
       adds_over_ceiling(suppressor, samples, kept, dropped, channel)
@@ -318,7 +343,7 @@ proof fn stays_within_ceiling(
   require settings.polarity is :both, samples.size == settings.channels * settings.ticks
   require suppressor.describes(event, number), event.is_from(samples)
   require suppressor.accounts_for(samples, wanted, event.positions(), dropped)
-  require suppressor.adds_over_ceiling(samples, event.positions(), dropped, event.loss)
+  require suppressor.adds_other_channels(samples, event.positions(), dropped, event.loss)
 
   claim is_within(settings.max_threshold, event, event.expand(), samples)
 
@@ -377,7 +402,7 @@ proof fn hides_no_large_pulse(
 
   require samples.size == settings.channels * settings.ticks, suppressor.describes(event, number)
   require suppressor.accounts_for(samples, wanted, event.positions(), dropped)
-  require suppressor.adds_over_ceiling(samples, event.positions(), dropped, event.loss)
+  require suppressor.adds_other_channels(samples, event.positions(), dropped, event.loss)
 
   claim keeps_large_pulses(settings, event, samples)
 
@@ -409,6 +434,37 @@ proof fn hides_no_large_pulse(
       band.threshold == 65_535
     } else {
       band.threshold <= settings.max_threshold
+    }
+  }
+}
+
+// A channel that isn't listed isn't adrift, so its median is at most a threshold the wrong side of
+// its baseline. A sample that's over two thresholds from there is a hit.
+proof fn drift_hides_no_large_pulse(
+  suppressor: Suppressor,
+  number: u64,
+  samples: [u16],
+  dropped: Loss,
+  event: Event,
+) {
+  spec settings = suppressor.settings
+
+  require suppressor.is_calibrated, settings.polarity is not :both, settings.boards is none
+  require samples.size == settings.channels * settings.ticks, suppressor.describes(event, number)
+  require keeps_large_pulses(settings, event, samples)
+  require suppressor.adds_other_channels(samples, event.positions(), dropped, event.loss)
+
+  claim keeps_pulses_from_median(settings, event, samples)
+
+  prove every channel, band in event.bands {
+    median = levels.baseline_of(hits.waveform_of(channel, event.ticks, samples))
+    settings.muted.has(channel)
+      or event.loss.channels.has(channel)
+      or not hits.is_ignored(median - band.baseline, band.threshold, settings.polarity)
+  } by {
+    if not settings.muted.has(channel) and not event.loss.channels.has(channel) {
+      waveform = hits.waveform_of(channel, event.ticks, samples)
+      levels.median_is_not_ignored(waveform, band, settings.polarity)
     }
   }
 }
