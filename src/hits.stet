@@ -108,25 +108,25 @@ inline fn mark_one(
     marks.has(at) == ((old marks).has(at) or is_in_window(at - offset, waveform, [], band, trigger))
   }
 
-  claim if finds_drift { result == is_adrift(waveform, [], band, trigger.polarity) }
+  claim result == (finds_drift and is_adrift(waveform, [], band, trigger.polarity))
 
-  // Looking both ways costs nothing in a quiet block, so only the others are looked at twice.
-  (low, span) = band.quiet_range(if finds_drift { :both } else { trigger.polarity })
+  (low, span) = band.quiet_range(trigger.polarity)
   spec is_hit_at = waveform.map(sample => is_hit(sample, 0, band, trigger))
   spec task = Task { is_hit_at, trigger, offset, before: marks }
-  prove is_hit_at.size == waveform.size and every tick, sample in waveform {
-    (sample -% low > span)
-      == (is_hit_at[tick]
-        or (finds_drift and is_ignored_at(tick, waveform, [], band, trigger.polarity)))
-  }
-
+  spec drift = Drift { waveform, shifts: [], band, polarity: trigger.polarity }
+  prove is_hit_at.size == waveform.size
+    and every tick, sample in waveform { is_hit_at[tick] == (sample -% low > span) }
   var at: Size = 0, done = 0, ignored = 0, found = [u64(0); 4]
   while at < waveform.size {
     invariant at % 256 == 0 and task.has_reached(at, marks, done)
-    invariant ignored
-      == if finds_drift { count_ignored(at, waveform, [], band, trigger.polarity) } else { 0 }
+    invariant ignored == if finds_drift { drift.count(at) } else { 0 }
 
-    var with_hits = find_hits(waveform, at, low, span, edit found)
+    var with_hits = if finds_drift {
+      find_hits_and_count(waveform, at, band, trigger.polarity, edit found, edit ignored)
+    } else {
+      find_hits(waveform, at, low, span, edit found)
+    }
+
     spec var next = 0
     while with_hits != 0 {
       // The blocks before number `next` have their windows.
@@ -136,40 +136,14 @@ inline fn mark_one(
       }
 
       invariant every k in next..4 {
-        are_hits(if has_bit(with_hits, k) { found[k] } else { 0 }, waveform, at + 64 * k, low, span)
+        task.has_hits(at + 64 * k, if has_bit(with_hits, k) { found[k] } else { 0 })
       }
-
-      invariant ignored
-        == if finds_drift {
-          count_ignored(at + 64 * next, waveform, [], band, trigger.polarity)
-        } else {
-          0
-        }
 
       index = masks.first_set_bit(with_hits)
       proof skips_blocks(task, at, next, index, marks, done)
-      proof if finds_drift {
-        counts_no_more(at, next, index, waveform, band, trigger.polarity, low, span)
-      }
-
-      var own = found[index]
-      if finds_drift {
-        (own_low, own_span) = band.quiet_range(trigger.polarity)
-        own = hits_from(waveform, at + 64 * index, own_low, own_span)
-        proof counts_block(
-          at + 64 * index,
-          found[index] & ~own,
-          waveform,
-          [],
-          band,
-          trigger.polarity,
-        )
-        ignored += (found[index] & ~own).count_ones()
-      }
-
       mark_block(
         at + 64 * index,
-        own,
+        found[index],
         waveform.size,
         trigger,
         edit marks,
@@ -182,10 +156,6 @@ inline fn mark_one(
     }
 
     proof skips_blocks(task, at, next, 4, marks, done)
-    proof if finds_drift {
-      counts_no_more(at, next, 4, waveform, band, trigger.polarity, low, span)
-    }
-
     at += 256
   }
 
@@ -193,8 +163,8 @@ inline fn mark_one(
     task.is_near_hit(tick, at) == is_in_window(tick, waveform, [], band, trigger)
   }
 
-  proof counts_none(waveform.size, at, waveform, [], band, trigger.polarity)
-  2 * ignored >= waveform.size
+  proof drift.counts_none(waveform.size, at)
+  finds_drift and 2 * ignored >= waveform.size
 }
 
 // The same, for a channel on a board, which has a shift for each tick.
@@ -214,15 +184,20 @@ internal inline fn mark_shifted(
       == ((old marks).has(at) or is_in_window(at - offset, waveform, shifts, band, trigger))
   }
 
-  claim if finds_drift {
-    result == is_adrift(waveform, shifts, band, trigger.polarity)
-  }
+  claim result == (finds_drift and is_adrift(waveform, shifts, band, trigger.polarity))
 
   limits =
     Limits.new(band, if finds_drift { Trigger { ..trigger, polarity: :both } } else { trigger })
   spec is_hit_at = range_list(0, waveform.size).map(tick => {
     is_hit(waveform.get(tick) else 0, shifts.get(tick) else 0, band, trigger)
   })
+
+  spec drift = Drift {
+    waveform,
+    shifts,
+    band,
+    polarity: if finds_drift { trigger.polarity } else { :both },
+  }
 
   spec task = Task { is_hit_at, trigger, offset, before: marks }
   prove is_hit_at.size == waveform.size and every tick, sample in waveform {
@@ -232,28 +207,23 @@ internal inline fn mark_shifted(
   var at: Size = 0, done = 0, ignored = 0
   while at < waveform.size {
     // Just the hits before `at` have their windows.
-    invariant at % 64 == 0 and task.has_reached(at, marks, done)
-    invariant ignored
-      == if finds_drift { count_ignored(at, waveform, shifts, band, trigger.polarity) } else { 0 }
+    invariant at % 64 == 0 and task.has_reached(at, marks, done) and ignored == drift.count(at)
 
-    var found = limits.hits_from(waveform, shifts, at)
-    proof if finds_drift and found == 0 {
-      counts_block(at, 0, waveform, shifts, band, trigger.polarity)
-    }
-
+    var found = limits.hits_from(waveform, shifts, at), others = u64(0)
     if finds_drift and found != 0 {
+      // A hit by the ceiling can have an ignored height too.
       found = Limits.new(band, trigger).hits_from(waveform, shifts, at)
       others = Limits.of_ignored(band, trigger.polarity).hits_from(waveform, shifts, at)
-      proof counts_block(at, others, waveform, shifts, band, trigger.polarity)
-      ignored += others.count_ones()
     }
 
+    proof drift.counts_block(at, others)
+    ignored += others.count_ones()
     mark_block(at, found, waveform.size, trigger, edit marks, offset, edit done, proof_only(task))
     at += 64
   }
 
-  proof counts_none(waveform.size, at, waveform, shifts, band, trigger.polarity)
-  2 * ignored >= waveform.size
+  proof drift.counts_none(waveform.size, at)
+  finds_drift and 2 * ignored >= waveform.size
 }
 
 // No sample is further than this from its baseline and its shift.
@@ -388,6 +358,7 @@ inline fn find_hits(waveform: [u16], at: Size, low: u16, span: u16, edit found: 
   proved require at < waveform.size, at % 256 == 0
   claim never panics
   claim every k in 4..64 { not has_bit(result, k) }
+  claim every k in 0..4 { not has_bit(result, k) or at + 64 * k < waveform.size }
   claim every k in 0..4 {
     are_hits(if has_bit(result, k) { found[k] } else { 0 }, waveform, at + 64 * k, low, span)
   }
@@ -411,6 +382,68 @@ inline fn find_hits(waveform: [u16], at: Size, low: u16, span: u16, edit found: 
   }
 
   with_hits
+}
+
+// The same, and it adds the samples that are beyond the threshold the other way to `ignored`. A
+// block that has only those is returned too.
+inline fn find_hits_and_count(
+  waveform: [u16],
+  at: Size,
+  band: Band,
+  polarity: Polarity,
+  edit found: [u64; 4],
+  edit ignored: Int,
+) -> u64 {
+  spec drift = Drift { waveform, shifts: [], band, polarity }
+  spec quiet = band.quiet_range(polarity)
+  proved require at < waveform.size, at % 256 == 0, ignored == drift.count(at)
+  claim never panics
+  claim every k in 4..64 { not has_bit(result, k) }
+  claim every k in 0..4 {
+    are_hits(if has_bit(result, k) { found[k] } else { 0 }, waveform, at + 64 * k, quiet.0, quiet.1)
+  }
+
+  claim ignored == drift.count(at + 256)
+
+  // Looking both ways costs nothing in a quiet block, so only the others are looked at twice.
+  (both_low, both_span) = band.quiet_range(:both)
+  with_either = find_hits(waveform, at, both_low, both_span, edit found)
+  if with_either == 0 {
+    proof drift.counts_block(at, 0)
+    proof drift.counts_block(at + 64, 0)
+    proof drift.counts_block(at + 128, 0)
+    proof drift.counts_block(at + 192, 0)
+    return 0
+  }
+
+  (low, span) = band.quiet_range(polarity)
+  for index in 0..4 {
+    invariant ignored == drift.count(at + 64 * index)
+    invariant every k in 0..index {
+      are_hits(if has_bit(with_either, k) { found[k] } else { 0 }, waveform, at + 64 * k, low, span)
+    }
+
+    invariant every k in index..4 {
+      are_hits(
+        if has_bit(with_either, k) { found[k] } else { 0 },
+        waveform,
+        at + 64 * k,
+        both_low,
+        both_span,
+      )
+    }
+
+    if with_either & (u64(1) << index) == 0 {
+      proof drift.counts_block(at + 64 * index, 0)
+      continue
+    }
+
+    either = replace(edit found[index], hits_from(waveform, at + 64 * index, low, span))
+    proof drift.counts_block(at + 64 * index, either & ~found[index])
+    ignored += (either & ~found[index]).count_ones()
+  }
+
+  with_either
 }
 
 inline fn has_hit(blocks: [u16], low: u16, span: u16) -> Bool {
@@ -576,37 +609,26 @@ pub spec fn is_ignored(height: Int, threshold: Int, polarity: Polarity) -> Bool 
   }
 }
 
-spec fn is_ignored_at(
-  tick: Int,
-  waveform: [u16],
-  shifts: [i8],
-  band: Band,
-  polarity: Polarity,
-) -> Bool {
-  waveform.get(tick) is some(sample)
-    and is_ignored(sample - band.baseline - (shifts.get(tick) else 0), band.threshold, polarity)
+// A waveform, with all that decides whether it's adrift.
+pub spec data Drift { waveform: List<u16>, shifts: List<i8>, band: Band, polarity: Polarity }
+
+spec fn Drift.is_ignored(self, tick: Int) -> Bool {
+  @waveform.get(tick) is some(sample)
+    and is_ignored(sample - @band.baseline - (@shifts.get(tick) else 0), @band.threshold, @polarity)
 }
 
 // How many such heights there are before tick `end`.
-pub spec fn count_ignored(
-  end: Int,
-  waveform: [u16],
-  shifts: [i8],
-  band: Band,
-  polarity: Polarity,
-) -> Int {
+pub spec fn Drift.count(self, end: Int) -> Int {
   decreases end
   claim 0 <= result <= max(end, 0)
-  claim if shifts.size == 0 and band.threshold == 65_535 { result == 0 }
+  claim if @shifts.size == 0 and @band.threshold == 65_535 { result == 0 }
 
-  if end <= 0 { return 0 }
-  count_ignored(end - 1, waveform, shifts, band, polarity)
-    + Int(is_ignored_at(end - 1, waveform, shifts, band, polarity))
+  if end <= 0 { 0 } else { @count(end - 1) + Int(@is_ignored(end - 1)) }
 }
 
 // This is the rule for a calibrated channel that isn't muted.
 pub spec fn is_adrift(waveform: [u16], shifts: [i8], band: Band, polarity: Polarity) -> Bool {
-  2 * count_ignored(waveform.size, waveform, shifts, band, polarity) >= waveform.size
+  2 * Drift { waveform, shifts, band, polarity }.count(waveform.size) >= waveform.size
 }
 
 // A channel's samples, or none if the event has no such channel.

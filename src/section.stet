@@ -198,8 +198,7 @@ internal fn Section.suppress(
     @mark_shifted(settings, scanned, shifts, is_calibrated, edit adrift_rows)
   }
 
-  @adrift =
-    adrift_rows.map(row => Size(@first_scanned + row)).filter(channel => @first <= channel < @end)
+  @adrift = @own_channels(adrift_rows)
   proof lists_rows(self, adrift_rows, settings, samples, shifts, is_calibrated)
   spec windows = marks
   marks.spread(ticks, settings.neighbors)
@@ -311,6 +310,17 @@ simd fn Section.mark_shifted(
   }
 
   marks
+}
+
+// Returns the channels at these rows, except for those that it only scans.
+fn Section.own_channels(self, rows: [Size]) -> List<Size> {
+  claim never panics
+  claim result.size <= rows.size and every channel: Size {
+    result.has(channel) == (@first <= channel < @end and rows.has(channel - @first_scanned))
+  }
+
+  own = rows.filter(row => @first <= @first_scanned + row < @end)
+  own.map(row => Size(@first_scanned + row))
 }
 
 // With both polarities, a baseline that has drifted makes hits, so it's kept or lost like a pulse.

@@ -81,71 +81,18 @@ proof fn passes_stretch(
   prove every k in next..end { has_bit(found, k) == (k >= start) }
 }
 
-proof fn counts_none(
-  from: Int,
-  to: Int,
-  waveform: [u16],
-  shifts: [i8],
-  band: Band,
-  polarity: Polarity,
-) {
-  require 0 <= from <= to
-  require every tick in from..to { not is_ignored_at(tick, waveform, shifts, band, polarity) }
-  claim count_ignored(to, waveform, shifts, band, polarity)
-    == count_ignored(from, waveform, shifts, band, polarity)
+proof fn Drift.counts_none(self, from: Int, to: Int) {
+  require 0 <= from <= to, every tick in from..to { not @is_ignored(tick) }
+  claim @count(to) == @count(from)
   decreases to - from
 
-  if from < to { counts_none(from, to - 1, waveform, shifts, band, polarity) }
+  if from < to { @counts_none(from, to - 1) }
 }
 
-// Blocks that are quiet both ways add nothing to the count.
-proof fn counts_no_more(
-  at: Int,
-  from: Int,
-  to: Int,
-  waveform: [u16],
-  band: Band,
-  polarity: Polarity,
-  low: u16,
-  span: u16,
-) {
-  require 0 <= at, 0 <= from <= to
-  require every tick, sample in waveform {
-    sample -% low > span or not is_ignored_at(tick, waveform, [], band, polarity)
-  }
-
-  require every k in from..to { are_hits(0, waveform, at + 64 * k, low, span) }
-  claim count_ignored(at + 64 * to, waveform, [], band, polarity)
-    == count_ignored(at + 64 * from, waveform, [], band, polarity)
-
-  prove every tick in at + 64 * from..at + 64 * to {
-    not is_ignored_at(tick, waveform, [], band, polarity)
-  } by {
-    prove are_hits(0, waveform, at + 64 * ((tick - at) / 64), low, span)
-  }
-
-  counts_none(at + 64 * from, at + 64 * to, waveform, [], band, polarity)
-}
-
-proof fn counts_block(
-  at: Int,
-  found: u64,
-  waveform: [u16],
-  shifts: [i8],
-  band: Band,
-  polarity: Polarity,
-) {
-  spec before = count_ignored(at, waveform, shifts, band, polarity)
-
-  require 0 <= at
-  require every k in 0..64 {
-    has_bit(found, k) == is_ignored_at(at + k, waveform, shifts, band, polarity)
-  }
-
-  claim count_ignored(at + 64, waveform, shifts, band, polarity) == before + found.count_ones()
+proof fn Drift.counts_block(self, at: Int, found: u64) {
+  require 0 <= at, every k in 0..64 { has_bit(found, k) == @is_ignored(at + k) }
+  claim @count(at + 64) == @count(at) + found.count_ones()
 
   counts_word(found)
-  prove every count in 0..65 {
-    count_ignored(at + count, waveform, shifts, band, polarity) == before + ones_below(found, count)
-  }
+  prove every count in 0..65 { @count(at + count) == @count(at) + ones_below(found, count) }
 }

@@ -141,7 +141,7 @@ proof fn counts_ignored(
 ) {
   require 0 <= end <= waveform.size
   claim if hits.is_ignored(value - band.baseline, band.threshold, polarity) {
-    hits.count_ignored(end, waveform, [], band, polarity)
+    hits.Drift { waveform, shifts: [], band, polarity }.count(end)
       >= if polarity is :positive {
         end - count_above(waveform[..end], value)
       } else {
