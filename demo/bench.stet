@@ -21,6 +21,12 @@ fn time_shape(channels: Extent, ticks: Extent) {
   Console.print("{channels} channels of {ticks} ticks")
   time_suppress("usual", usual, events)
   time_suppress("calibrated", usual, events, is_calibrated: true)
+  time_suppress(
+    "  one polarity",
+    Settings { ..usual, polarity: :positive },
+    events,
+    is_calibrated: true,
+  )
   time_suppress("noisy", usual, noisy)
   time_suppress("over budget", Settings { ..usual, budget: 48 + 5 * channels + size / 256 }, events)
   time_suppress("all marked", Settings { ..usual, sigmas: 0.0 }, events)
@@ -49,6 +55,12 @@ fn time_boards(usual: Settings, quieter: [List<u16>]) {
   tight = 53 + 5 * usual.channels + events[0].size / 256
   time_suppress("with boards", settings, events)
   time_suppress("  calibrated", settings, events, is_calibrated: true)
+  time_suppress(
+    "    one polarity",
+    Settings { ..settings, polarity: :positive },
+    events,
+    is_calibrated: true,
+  )
   time_suppress("  over budget", Settings { ..settings, budget: tight }, events)
   time_suppress("  all marked", Settings { ..settings, sigmas: 0.0 }, events)
 

@@ -30,17 +30,28 @@ fn main() {
   }
 }
 
-// Covers events that fit and ones that don't, with and without calibration, boards or muting.
-// With the tightest budget, the tracks are oversized.
+// Covers events that fit and ones that don't, with and without calibration, boards, muting or
+// adrift channels. With the tightest budget, the tracks are oversized.
 fn outcomes(events: [List<u16>]) -> List<Outcome> {
   var found = List<Outcome>()
   tightest = Settings { ..roomy, budget: 25_000, max_threshold: 12 }
   boarded = Settings { ..roomy, budget: 300_000, boards: Boards { size: 128, max_shift: 20 } }
   muting = Settings { ..boarded, max_threshold: 60, muted: List.filled_by(500, k => 7 * k) }
-  for settings in [roomy, Settings { ..roomy, budget: 150_000 }, tightest, boarded, muting] {
+  one_way = Settings { ..roomy, budget: 150_000, polarity: :positive }
+  for settings in [
+    roomy,
+    Settings { ..roomy, budget: 150_000 },
+    tightest,
+    boarded,
+    muting,
+    one_way,
+  ] {
     var suppressor = Suppressor.new(settings)
     for number, samples in events {
-      if number == 2 { suppressor.calibrate(events[0]) }
+      if number == 2 {
+        suppressor.calibrate(if settings == one_way { raised(events[0]) } else { events[0] })
+      }
+
       output = suppressor.suppress(u64(number), samples)
       event = quiet.read(output.record)
       if (event.loss.groups == 0) != (settings == roomy) { panic("only a tight budget trims") }
@@ -50,4 +61,9 @@ fn outcomes(events: [List<u16>]) -> List<Outcome> {
   }
 
   found
+}
+
+// Returns the event with every seventh channel 30 counts higher.
+fn raised(samples: [u16]) -> List<u16> {
+  List.filled_by(samples.size, at => samples[at] + if at / roomy.ticks % 7 == 0 { 30 } else { 0 })
 }

@@ -23,6 +23,10 @@ fn main() {
   mute_a_sparking_channel()
   mute_many_channels(boards: none)
   mute_many_channels(Boards { size: 32, max_shift: 25 })
+  list_adrift_channels(channels: 4096, ticks: 1100, :positive, boards: none)
+  list_adrift_channels(channels: 4096, ticks: 1100, :negative, Boards { size: 32, max_shift: 25 })
+  list_adrift_channels(channels: 20_000, ticks: 21, :negative, boards: none)
+  list_adrift_channels(channels: 9, ticks: 200_003, :positive, boards: none)
 }
 
 fn confirm(holds: Bool, rule: Str) {
@@ -206,4 +210,47 @@ fn mute_many_channels(boards: Boards?) {
   suppressor = Suppressor.new(tight)
   trimmed = suppressor.suppress(1, samples).record
   confirm(trimmed == plain.suppress(tight, 1, samples), "and when it's over its budget")
+}
+
+// Every fifth channel has drifted by 30 counts since calibration. Half of those did so for just
+// under half of their ticks, so that their noise and pulses decide whether they're adrift.
+fn list_adrift_channels(
+  channels: quiet.Extent,
+  ticks: quiet.Extent,
+  polarity: quiet.Polarity,
+  boards: Boards?,
+) {
+  var pedestals = detector.event(seed: 2, channels, ticks, pulses: 0)
+  var samples = detector.event(seed: 1, channels, ticks, pulses: 1000)
+  for channel in 0..channels by 5 {
+    moved = if channel % 2 == 0 { ticks } else { (ticks - 1) / 2 }
+    for edit sample in samples.chunk(channel, ticks)[..moved] { sample -= 30 }
+  }
+
+  if polarity is :negative {
+    (pedestals, samples) = (pedestals.map(sample => ~sample), samples.map(sample => ~sample))
+  }
+
+  settings = Settings {
+    channels,
+    ticks,
+    budget: 1 << 30,
+    sigmas: 3.0,
+    max_threshold: 20,
+    polarity,
+    boards,
+  }
+
+  var suppressor = Suppressor.new(settings)
+  suppressor.calibrate(pedestals)
+  record = suppressor.suppress(1, samples).record
+  expected = plain.suppress_calibrated(settings, 1, samples, pedestals)
+  confirm(record == expected, "it matches with channels that are adrift")
+
+  loss = quiet.read(record).loss
+  confirm(loss.groups == 0 and loss.channels.has(0), "they're listed, though no group was lost")
+
+  suppressor.calibrate(samples)
+  after = quiet.read(suppressor.suppress(2, samples).record).loss
+  confirm(after.channels.is_empty(), "calibrating again clears them")
 }
