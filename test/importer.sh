@@ -23,3 +23,15 @@ if grep '^deps/.*: proved' "$work/proved"; then
   echo "the program had to prove the package's claims"
   exit 1
 fi
+
+# Callers copy the example, so it has to report a loss too. This changes it by a sed script, and
+# expects it to print these channels.
+cp src/main.stet "$work/example"
+reports() {
+  sed "$2" "$work/example" > src/main.stet
+  stet run src/main.stet > "$work/printed"
+  grep -qF "channels $1 " "$work/printed" || { echo "the example didn't report $1 after $2"; exit 1; }
+}
+
+# A muted channel sparks beyond the ceiling.
+reports '[3]' 's/= 740/= 900/; s/budget: 4096/&, max_threshold: 50, muted: [3]/'
