@@ -30,8 +30,18 @@ cp src/main.stet "$work/example"
 reports() {
   sed "$2" "$work/example" > src/main.stet
   stet run src/main.stet > "$work/printed"
-  grep -qF "channels $1 " "$work/printed" || { echo "the example didn't report $1 after $2"; exit 1; }
+  if ! grep -qF "channels $1 " "$work/printed"; then
+    echo "the example didn't report $1 after $2"
+    exit 1
+  fi
 }
+
+# There's a case for each reason that a channel can be listed. First, a group is dropped.
+reports '[2, 3, 4]' 's/budget: 4096/budget: 100/'
+
+# A channel is adrift from its calibration.
+reports '[3]' 's/budget: 4096/&, polarity: :positive/
+  s/^  output = /  suppressor.calibrate(samples); samples[3000..4000].fill(470); output = /'
 
 # A muted channel sparks beyond the ceiling.
 reports '[3]' 's/= 740/= 900/; s/budget: 4096/&, max_threshold: 50, muted: [3]/'
