@@ -1,9 +1,7 @@
 # Notes
 
 ## Open questions about the spec
-- Should rule 11 leave out muted channels? The ticket for `muted` doesn't mention `max_threshold`,
-  and dropping a spark that's beyond it would break that rule. For now both hold: the spark is still
-  dropped, and the record lists its channel in `loss.channels`, as Other rules says.
+None.
 
 ## Rules that must always hold
 1. Every kept sample comes back with its exact raw value, channel and time, and with its board's
@@ -23,7 +21,7 @@
 10. An oversized group changes nothing about which other groups are kept. Among the others, no lost
     group is stronger than a kept one.
 11. With both polarities, every sample on a channel with no recorded loss expands to within
-    `max_threshold` of its true value.
+    `max_threshold` of its true value, even if the channel is muted.
 12. A shift never hides a large pulse. A sample further from its baseline than its threshold plus
     `max_shift`, in an allowed direction, is kept unless the record says that it was lost.
 13. After calibration and with no ceiling, adding the same amount to all of a board's samples at a

@@ -22,7 +22,8 @@ fn main() {
     Console.print("channel {stretch.channel}, ticks {stretch.tick}..{stretch.end()}")
   }
 
-  if event.loss.groups > 0 { Console.print("channels {event.loss.channels} lost samples") }
+  listed = event.loss.channels  // See "When a channel is listed", below.
+  if not listed.is_empty() { Console.print("channels {listed} may have lost samples") }
   Console.print("{event.expand() == samples}")  // Baselines fill the gaps.
 }
 ```
@@ -77,6 +78,32 @@ tmp/demo`.
   format. Kept samples are stored in runs of up to 64, at 0, 4, 8 or 16 bits each. A record doesn't
   hold its own length, so store that beside it. One of 53 bytes can expand to 8 GiB, so check
   `event.channels()` and `event.ticks` first if you don't trust its source.
+
+## When a channel is listed
+Test `event.loss.channels` for a loss, since it can have channels when `loss.groups` is 0. Each is
+there once and in order, for one or more of these reasons, and the record doesn't say which. The
+loss's other fields count only the first.
+
+| Reason | When it can happen | What to do |
+|-|-|-|
+| A group that covered it was dropped | The event was over its budget | Raise `budget`, or mute a bad channel. If the group is most of the event, see Noise that's measured too low |
+| It's muted, and a sample further than `max_threshold` from its baseline was left out | With a ceiling and `:both` | Nothing, if you expect it to spark. Its error isn't within the ceiling |
+| It's *adrift*, so its pulses may be hidden | After calibration, with one polarity | Calibrate again |
+
+A channel is adrift in an event if half or more of its samples, kept or not, are beyond its
+threshold in the direction that the polarity ignores. Either its baseline has moved since
+calibration, or that caught a wide pulse. With boards this goes by heights, so less any shift. A
+muted channel is never adrift, and each event is judged by itself. Being adrift changes nothing
+else in the record, and an unsuppressed record lists no channels.
+
+- **What to do.** Call `suppressor.calibrate` on a new, quiet event, and don't trust the channel in
+  the records that listed it. With one polarity and a `loss.groups` of 0, every listed channel is
+  adrift. One that's listed just once may only have had a wide pulse of the other sign. If channels
+  are soon adrift again, calibrate more often, or use a suppressor that isn't calibrated.
+- **A drift within the threshold isn't reported, and can hide a pulse of up to twice the
+  threshold.** With `:positive` and a threshold of 10, a baseline that sinks from 500 to 490 hides a
+  pulse that reaches 510. So calibrate regularly too, if you need such pulses. Nor is a drift of any
+  size reported if it lasts for under half of an event.
 
 ## Boards
 Channels on one readout board pick up the same noise at the same moment, which raises their
@@ -133,9 +160,8 @@ still counts toward its board's shift.
 - **Records** give its threshold as 65,535, whatever `max_threshold` is, and are no larger for it.
   So an audit's `missed` leaves its sparks out, and `largest_left_out` still shows them. The one
   exception is a height over 65,535, which takes boards and a baseline at the end of the range.
-- **With a ceiling and both polarities, it can be in `loss.channels` when no group was lost.** That
-  happens if a sample further than `max_threshold` from its baseline is left out, so the ceiling
-  still limits the error on every channel that isn't listed. The loss's other fields don't count it.
+- **With a ceiling and both polarities, it can be in `loss.channels` when no group was lost,** so
+  that the ceiling still limits the error on every channel that isn't. See When a channel is listed.
 
 ## Speed
 A large event is shared among the cores, and the record is the same on any number of them.
