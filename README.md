@@ -51,7 +51,7 @@ tmp/demo`.
   own threshold, and can vanish with no loss recorded**. One of 10 times the noise does if it fills
   40% of its waveform, and one of any height can if it fills half. If waveforms are short or busy,
   set `max_threshold`, or first call `suppressor.calibrate(quiet_samples)`, which fixes the levels
-  until you call it again.
+  until you call it again. If most samples are equal, see Noise that's measured too low.
 - **Choosing `max_threshold`.** Suppress a quiet event with no ceiling, and read the good channels'
   thresholds from `event.bands`. Choose a ceiling above those, and well under the smallest pulse
   that you need. With `:both`, it's then the largest error on any channel with no recorded loss. It
@@ -104,6 +104,24 @@ else in the record, and an unsuppressed record lists no channels.
   threshold.** With `:positive` and a threshold of 10, a baseline that sinks from 500 to 490 hides a
   pulse that reaches 510. So calibrate regularly too, if you need such pulses. Nor is a drift of any
   size reported if it lasts for under half of an event.
+
+## Noise that's measured too low
+If most of a channel's samples are equal, its noise is measured as under 0.75 counts, however far
+off the others are, and the default threshold is 3 or less. Its noise is then taken for hits, which
+join into one oversized group, so **the default settings can lose every pulse**. The loss is
+recorded, but calibration doesn't help. Two usual kinds of readout do this: a quiet 12-bit ADC in
+the top bits, whose samples move in steps of 16, and a baseline at 0, which clips the noise.
+
+- **How to recognize it.** Even a quiet event is mostly kept, or lost as one group that has most of
+  its samples. The thresholds in `event.bands` are 2 or 3, though its quiet samples stray further.
+- **Choosing `min_threshold`.** Set it to at least the furthest that a quiet event's samples are
+  from their baselines, and under the smallest pulse that you need. For the ADC, that's a whole
+  number of steps, and two, or 32, is a good start. For a clipped baseline, it's about `sigmas`
+  times the noise that there'd be without clipping, so 15 for a noise of 3.
+
+On 64 channels of 1,000 ticks with a budget of 4,096, each kind kept none of 16 pulses with the
+default settings. With a `min_threshold` of 32 for the first and 15 for the second, each kept all
+16, with no loss.
 
 ## Boards
 Channels on one readout board pick up the same noise at the same moment, which raises their

@@ -1208,3 +1208,44 @@ test "drifting events match the plain version, with or without boards or calibra
     }
   }
 }
+
+test "a drift within the threshold isn't reported, and hides a pulse of up to twice that" {
+  (value, kept) = each((510, 0), (511, 1))
+  event =
+    event_of(positive, with_values(List.filled(16 * 16, u16(490)), tick: 5, first: 3, [u16(value)]))
+  expect kept_count(event) == kept and event.loss == Loss {}
+}
+
+test "samples that move in steps of 16 lose their pulse, unless min_threshold is set" {
+  var samples = List.filled_by(8 * 1000, at => u16(if at % 10 == 0 { 8016 } else { 8000 }))
+  samples[3 * 1000 + 205] = 12_000
+  settings = Settings { channels: 8, ticks: 1000, budget: 4096 }
+  lost = read(record_of(settings, samples))
+  expect lost.bands.all(band => band.threshold == 2) and lost.stretches.is_empty()
+  expect lost.loss.groups == 1 and lost.loss.samples == 8000
+
+  bytes = record_of(Settings { ..settings, min_threshold: 32 }, samples)
+  event = read(bytes)
+  expect event.stretches.map(stretch => stretch.channel) == [2, 3, 4]
+  expect kept_ticks(event) == List.filled(3, (197, 222))
+  expect bytes.size == 202 and event.loss == Loss {}
+}
+
+// Returns samples with a Gaussian noise of 3 counts, which is clipped at 0.
+fn with_noise(seed: Int, size: Size, baseline: F64) -> List<u16> {
+  var rng = random.new(seed)
+  List.filled_by(size, _ => u16((baseline + 3.0 * rng.normal()).round().to_int_clamped(0, 4095)))
+}
+
+test "so do samples that are clipped at 0, whether or not it's calibrated" {
+  var samples = with_noise(seed: 1, 8 * 1000, baseline: 0.0)
+  samples[3 * 1000 + 205] = 200
+  pedestals = each<List<u16>?>(none, with_noise(seed: 2, 8 * 1000, baseline: 0.0))
+  settings = Settings { channels: 8, ticks: 1000, budget: 4096 }
+  (measured, lost, _) = outcome_of(settings, samples, pedestals)
+  expect measured.all(level => level.noise < 0.75) and lost.bands.all(band => band.threshold == 3)
+  expect lost.stretches.is_empty() and lost.loss.groups == 1
+
+  (_, event, _) = outcome_of(Settings { ..settings, min_threshold: 15 }, samples, pedestals)
+  expect kept_ticks(event) == List.filled(3, (197, 222)) and event.loss == Loss {}
+}
