@@ -52,6 +52,11 @@ tmp/demo`.
   40% of its waveform, and one of any height can if it fills half. If waveforms are short or busy,
   set `max_threshold`, or first call `suppressor.calibrate(quiet_samples)`, which fixes the levels
   until you call it again. If most samples are equal, see Noise that's measured too low.
+- **Short waveforms give false hits, and calibration about doubles them,** since it measures just
+  one event, and a few samples give only a rough level. In 262,144 quiet samples with a noise of 3,
+  waveforms of 16 ticks had 217 false hits, and 401 after calibration. Those of 4,096 ticks had
+  none. The cure is a `min_threshold` of `sigmas` times the true noise. With 15, the short ones had
+  1 either way.
 - **Choosing `max_threshold`.** Suppress a quiet event with no ceiling, and read the good channels'
   thresholds from `event.bands`. Choose a ceiling above those, and well under the smallest pulse
   that you need. With `:both`, it's then the largest error on any channel with no recorded loss. It

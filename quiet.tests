@@ -1249,3 +1249,32 @@ test "so do samples that are clipped at 0, whether or not it's calibrated" {
   (_, event, _) = outcome_of(Settings { ..settings, min_threshold: 15 }, samples, pedestals)
   expect kept_ticks(event) == List.filled(3, (197, 222)) and event.loss == Loss {}
 }
+
+// Returns how many of 262,144 quiet samples are hits.
+fn false_hits(ticks: Extent, min_threshold: u16, is_calibrated: Bool) -> Int {
+  size = 262_144
+  settings = Settings {
+    ..bare,
+    channels: size / ticks,
+    ticks,
+    budget: unlimited,
+    min_threshold,
+    check_every: none,
+  }
+
+  var suppressor = Suppressor.new(settings)
+  if is_calibrated {
+    suppressor.calibrate(with_noise(seed: 3, size, baseline: 500.0))
+  }
+
+  kept_count(read(suppressor.suppress(1, with_noise(seed: 1, size, baseline: 500.0)).record))
+}
+
+test false_hits {
+  16, 0, false   => 230
+  16, 0, true    => 416
+  4096, 0, false => 0
+  4096, 0, true  => 0
+  16, 15, false  => 0
+  16, 15, true   => 0
+}

@@ -280,6 +280,7 @@ pub fn Suppressor.suppress(edit self, number: u64, samples: [u16]) -> Output fai
 // Measures the levels in an event that has few pulses or none, and uses them until the next call.
 // Without this, each event is measured by itself. That follows drift, but a wide pulse raises its
 // own threshold and can vanish, so calibrate or set `max_threshold` if waveforms are short or busy.
+// Short ones need a `min_threshold` too, since calibration about doubles their false hits.
 // With one polarity, a channel that no longer fits its level is listed in its record's loss.
 pub fn Suppressor.calibrate(edit self, samples: [u16]) fails WrongSize {
   claim never panics
