@@ -216,6 +216,10 @@ levels takes two more, which calibration saves.
 | If every sample is kept, without boards | 11 ms | 24 ms |
 | If every sample is kept, with boards | 40 ms | 56 ms |
 
+After calibration and with one polarity, looking for adrift channels adds up to 5% on that event,
+with or without boards, and up to 30% on waveforms of 100 ticks or fewer. An event in which most
+channels are adrift can take up to two and a half times as long.
+
 A suppressor keeps about 20 bytes for each channel, and room for the most runs and groups that each
 range of channels has had, before any were dropped. The budget doesn't limit memory: trimming an
 event can take about 200 bytes for each stretch that it had. With boards, it also keeps a byte for
@@ -227,9 +231,9 @@ These hold for every event and all settings, with or without calibration, boards
 claims are on `suppress`, in src/suppressor.stet, and go from your samples to the event that
 `read` returns.
 
-They go by the baselines and thresholds in the record, so **none says that a real pulse is a hit**.
-A wide pulse without calibration, a weak one on half or more of a board, or one on a muted channel
-can vanish with no loss recorded.
+They go by the thresholds in the record, and all but one by its baselines, so **none says that a
+real pulse is a hit**. A wide pulse without calibration, a weak one on half or more of a board or on
+a baseline that has drifted, or one on a muted channel can vanish with no loss recorded.
 
 - **Kept samples are exact.** `read` accepts every record that `suppress` makes. Each sample in it
   has its own value, channel and time, and none is stored twice.
@@ -240,6 +244,9 @@ can vanish with no loss recorded.
 - **A shift never hides a large pulse.** Large means further from the baseline, in an allowed
   direction, than the threshold plus `max_shift`, or than `max_threshold`. On a channel that isn't
   muted, such a sample is kept unless the channel is in `loss.channels`.
+- **Nor does a calibration that no longer fits,** with one polarity and no boards. A sample that's
+  further than twice its threshold from its own waveform's median, in the allowed direction, is
+  kept unless its channel is muted or in `loss.channels`.
 - **Shared noise changes no hit and no strength,** after calibration and with no ceiling. That is,
   you can add the same amount to all of a board's samples at a tick, so long as the median is within
   `max_shift` before and after. It can still make a group take more bytes, and so be lost.
@@ -257,7 +264,8 @@ can vanish with no loss recorded.
   groups goes first is only tested.
 - **The loss is what was dropped:** its groups, samples, strength, strongest group and channels.
   With both polarities, `loss.channels` also has each muted channel that left out a sample beyond
-  the ceiling. It has no others.
+  the ceiling. With one, after calibration, it also has each channel that's adrift in this event,
+  with or without boards. It has no others.
 - **The ceiling limits the error.** With both polarities, every sample on a channel with no recorded
   loss expands to within `max_threshold` of its true value, even if it's muted.
 - **A check event comes back whole.** The first event is one, and then one in every `check_every`.
@@ -294,12 +302,14 @@ after changing a proof.
 - **The exact bytes of a record,** such as that each run is as narrow as it can be, and so how much
   fits in a budget. Records are compared with those of a plain version (test/plain.stet), on
   generated series of events and calibrations in sections of any width, and through the built
-  package on events of up to 12.7 million samples. That covers boards and muting too, and that a
-  record without them is the same as it always was.
+  package on events of up to 12.7 million samples. That covers boards, muting and adrift channels
+  too, and that a record without them is the same as it always was.
 - That of two equally strong groups, the later goes first.
 - Which reason `Suppressor.new` gives for a refusal.
 - That the noise formula measures Gaussian noise well, and that boards find pulses of 20 counts
-  under 5 counts of shared noise.
+  under 5 counts of shared noise. What's said above of noise that's measured too low, and of short
+  waveforms, is tested on similar events.
 - That `read` refuses other damage, such as a record that's cut short or has impossible shifts, and
-  which reason it gives. That `loss.channels` is in order.
+  which reason it gives. That `loss.channels` is in order with no repeats, and that an unsuppressed
+  record has no loss.
 - An audit's counts and its `largest_left_out`, and the limit on an unsuppressed record's size.
