@@ -71,13 +71,6 @@ internal simd fn mark(
             )))
     }
 
-    invariant adrift.size <= index and every row: Size {
-      adrift.has(row)
-        == (finds_drift
-          and first <= row < first + index
-          and is_adrift(waveform_of(row, ticks, samples), [], bands[row - first], trigger.polarity))
-    }
-
     waveform = samples[offset..offset + ticks]
 
     // With a copy of the loop for each case, the usual one does no extra work.
@@ -222,7 +215,6 @@ internal inline fn mark_shifted(
     at += 64
   }
 
-  proof drift.counts_none(waveform.size, at)
   finds_drift and 2 * ignored >= waveform.size
 }
 
@@ -409,6 +401,7 @@ inline fn find_hits_and_count(
   (both_low, both_span) = band.quiet_range(:both)
   with_either = find_hits(waveform, at, both_low, both_span, edit found)
   if with_either == 0 {
+    // None of the four blocks adds to the count.
     proof drift.counts_block(at, 0)
     proof drift.counts_block(at + 64, 0)
     proof drift.counts_block(at + 128, 0)

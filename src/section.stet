@@ -291,9 +291,10 @@ simd fn Section.mark_shifted(
   finds_drift = can_drift(settings, is_calibrated)
   var marks = Mask.new(scanned.size)
   for row, band in @bands {
+    // The earlier rows have their windows, and are listed if they're adrift.
     invariant marks.size == scanned.size
       and has_windows(marks, @first_scanned, row, @bands, settings, scanned, shifts)
-    invariant @are_adrift_rows(adrift_rows, row, settings, scanned, shifts, is_calibrated)
+      and @are_adrift_rows(adrift_rows, row, settings, scanned, shifts, is_calibrated)
 
     // Its threshold isn't enough here, since the ceiling ignores it, and a height can be over it.
     if @is_muted[row] { continue }

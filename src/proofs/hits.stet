@@ -93,6 +93,5 @@ proof fn Drift.counts_block(self, at: Int, found: u64) {
   require 0 <= at, every k in 0..64 { has_bit(found, k) == @is_ignored(at + k) }
   claim @count(at + 64) == @count(at) + found.count_ones()
 
-  counts_word(found)
   prove every count in 0..65 { @count(at + count) == @count(at) + ones_below(found, count) }
 }

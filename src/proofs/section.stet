@@ -175,8 +175,6 @@ proof fn lists_rows(
   }
 
   claim part.lists_adrift(settings, samples, shifts, is_calibrated)
-
-  scanned_waveform(first, rows, ticks, samples)
 }
 
 // Whether the first `rows` scanned channels have the bands and levels of their waveforms.
