@@ -244,9 +244,9 @@ a baseline that has drifted, or one on a muted channel can vanish with no loss r
 - **A shift never hides a large pulse.** Large means further from the baseline, in an allowed
   direction, than the threshold plus `max_shift`, or than `max_threshold`. On a channel that isn't
   muted, such a sample is kept unless the channel is in `loss.channels`.
-- **Nor does a calibration that no longer fits,** with one polarity and no boards. A sample that's
-  further than twice its threshold from its own waveform's median, in the allowed direction, is
-  kept unless its channel is muted or in `loss.channels`.
+- **A calibration that no longer fits never hides a large pulse in silence,** with one polarity and
+  no boards. Here large means further than twice the threshold from its own waveform's median, in
+  the allowed direction. Such a sample is kept unless its channel is muted or in `loss.channels`.
 - **Shared noise changes no hit and no strength,** after calibration and with no ceiling. That is,
   you can add the same amount to all of a board's samples at a tick, so long as the median is within
   `max_shift` before and after. It can still make a group take more bytes, and so be lost.

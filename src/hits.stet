@@ -5,7 +5,7 @@
 part proofs/hits
 
 import masks
-import ./bits { counts_word, ones_below }
+import ./bits { ones_below }
 import ./mask { Mask }
 
 // The directions in which a pulse can leave the baseline.
