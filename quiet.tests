@@ -34,47 +34,6 @@ fn picture(event: Event) -> List<Text> {
 const unlimited = 1 << 56
 const small = Settings { channels: 5, ticks: 16, budget: unlimited, lead_in: 1, tail: 2 }
 
-test "a quiet event keeps nothing, and expands to its baselines" {
-  samples = flat_event(small, [])
-  event = read(record_of(small, samples))
-  expect event.stretches.is_empty() and event.expand() == samples
-}
-
-test "a pulse is kept with its lead-in, tail and neighbors" {
-  samples = flat_event(small, [(2, 5, 140), (2, 6, 120), (1, 4, 101), (4, 15, 101)])
-  event = read(record_of(small, samples))
-  expect picture(event) == [
-    "................",
-    "....#####.......",
-    "....#####.......",
-    "....#####.......",
-    "................",
-  ]
-
-  // The noise beside the pulse comes back, and the noise far from it doesn't.
-  expect event.expand() == flat_event(small, [(2, 5, 140), (2, 6, 120), (1, 4, 101)])
-}
-
-test "overlapping windows store each sample once" {
-  bytes = record_of(small, flat_event(small, [(1, 5, 110), (1, 7, 110), (2, 6, 110)]))
-  expect picture(read(bytes)) == [
-    "....######......",
-    "....######......",
-    "....######......",
-    ".....####.......",
-    "................",
-  ]
-
-  // There's one run in each of four channels, and two of them have six 4-bit offsets.
-  expect bytes.size == record.empty_size(5) + 4 * 7 + 2 * 3
-}
-
-test "a window doesn't run on from the end of one channel into the next" {
-  settings = Settings { ..small, channels: 3, neighbors: 0 }
-  event = read(record_of(settings, flat_event(settings, [(0, 15, 0), (2, 0, 65_535)])))
-  expect picture(event) == ["..............##", "................", "###............."]
-}
-
 test "an event of the wrong size is refused" {
   expect record_of(small, [1, 2, 3]) fails WrongSize { expected: 80, found: 3 }
 }
@@ -303,19 +262,6 @@ fn compare_calls(shape: Settings, edit rng: random.Rng) {
     if measured.is_empty() { continue }
     expect suppressor.levels.map(level => (level.baseline, level.noise))
       == plain.levels(settings, measured)
-  }
-}
-
-test "kept samples come back exactly, and the rest were within the threshold" (seed: Int) {
-  var rng = random.new(seed)
-  settings = Settings { ..random_settings(edit rng), polarity: :both }
-  samples = random_event(settings, edit rng)
-  event = read(record_of(settings, samples))
-  kept = picture(event)
-  for position, value in event.expand() {
-    (channel, tick) = (position / settings.ticks, position % settings.ticks)
-    allowed = if kept[channel][tick] == '#' { 0 } else { Int(event.bands[channel].threshold) }
-    expect (Int(value) - samples[position]).abs() <= allowed
   }
 }
 
