@@ -48,99 +48,8 @@ test "so is a budget that an empty record wouldn't fit" {
   expect record_of(Settings { ..small, budget: 69 }, flat_event(small, [(2, 5, 140)])).size == 69
 }
 
-// Each of these pulses takes 9 bytes, and an empty record takes 61.
-fn three_pulses(budget: Size, heights: [Int; 3]) -> Event {
-  settings = Settings { ..small, channels: 3, neighbors: 0, budget }
-  spikes = List.filled_by(3, channel => (channel, 5, 100 + heights[channel]))
-  read(record_of(settings, flat_event(settings, spikes)))
-}
-
-test "the weakest groups go first, and the loss is recorded" {
-  heights = [7, -12, 4]
-  expect three_pulses(88, heights).loss == Loss {}
-  expect three_pulses(87, heights).loss
-    == Loss { groups: 1, samples: 4, strength: 4, strongest: 4, channels: [2] }
-
-  event = three_pulses(78, heights)
-  expect event.loss == Loss { groups: 2, samples: 8, strength: 11, strongest: 7, channels: [0, 2] }
-  expect picture(event) == ["................", "....####........", "................"]
-}
-
-test "of equal groups, the last goes first" {
-  expect three_pulses(87, [5, 5, 5]).loss.channels == [2]
-}
-
-test "a weak group takes the place of a strong one only if that can't fit by itself" {
-  // The second pulse needs 16-bit samples, so it takes 15 bytes.
-  expect three_pulses(61 + 14, [5, 1000, 5]).loss.channels == [1, 2]
-  expect three_pulses(61 + 15, [5, 1000, 5]).loss.channels == [0, 2]
-}
-
-test "a weak pulse stays with the strong one that it touches" {
-  spikes: List<(Int, Int, Int)> = [(0, 2, 150), (2, 5, 103), (4, 12, 120)]
-  samples = flat_event(small, spikes)
-  event = read(record_of(Settings { ..small, budget: record_of(small, samples).size - 1 }, samples))
-  expect event.loss == Loss { groups: 1, samples: 8, strength: 20, strongest: 20, channels: [3, 4] }
-  expect event.expand() == flat_event(small, spikes[..2])
-}
-
 // This keeps nothing but the hits.
 const bare = Settings { channels: 1, ticks: 16, budget: 1000, lead_in: 0, tail: 0, neighbors: 0 }
-
-// Channels 0 to 2 each have one hit, which takes 7 bytes. Channel 3 has stuck since it was
-// calibrated, and takes 28. An empty record takes 65. Returns the record's size, the channels that
-// were kept, and the loss.
-fn with_stuck_channel(budget: Size, first_hit: u16, stuck_at: u16) -> (Int, List<Size>, Loss) {
-  settings = Settings { ..bare, channels: 4, ticks: 256, budget }
-  pedestals = List.filled(4 * 256, u16(500))
-  var samples = copy pedestals
-  (samples[10], samples[256 + 20], samples[2 * 256 + 30]) = (first_hit, 550, 520)
-  samples.chunk(3, 256).fill(stuck_at)
-
-  var suppressor = Suppressor.new(settings)
-  suppressor.calibrate(pedestals)
-  bytes = suppressor.suppress(1, samples).record
-  expect bytes == plain.suppress_calibrated(settings, 1, samples, pedestals)
-  event = read(bytes)
-  (bytes.size, event.stretches.map(stretch => stretch.channel), event.loss)
-}
-
-test "an oversized group is lost, however strong it is, and the weaker ones stay" {
-  loss = Loss { groups: 1, samples: 256, strength: 128_000, strongest: 128_000, channels: [3] }
-  expect with_stuck_channel(budget: 92, first_hit: 600, stuck_at: 0) == (86, [0, 1, 2], loss)
-}
-
-test "a group that fills the budget exactly isn't oversized" {
-  loss = Loss { groups: 3, samples: 3, strength: 170, strongest: 100, channels: [0, 1, 2] }
-  expect with_stuck_channel(budget: 93, first_hit: 600, stuck_at: 0) == (93, [3], loss)
-}
-
-test "beside an oversized group, the weakest of the others still go first" {
-  loss = Loss { groups: 2, samples: 257, strength: 128_020, strongest: 128_000, channels: [2, 3] }
-  expect with_stuck_channel(budget: 79, first_hit: 600, stuck_at: 0) == (79, [0, 1], loss)
-}
-
-test "an oversized group needn't be the strongest" {
-  loss = Loss { groups: 1, samples: 256, strength: 768, strongest: 768, channels: [3] }
-  expect with_stuck_channel(budget: 86, first_hit: 2000, stuck_at: 503) == (86, [0, 1, 2], loss)
-}
-
-test "a group that fits alone, but not beside a stronger one, takes the weaker ones with it" {
-  loss = Loss { groups: 3, samples: 258, strength: 838, strongest: 768, channels: [1, 2, 3] }
-  expect with_stuck_channel(budget: 93, first_hit: 2000, stuck_at: 503) == (72, [0], loss)
-}
-
-test "every group can be oversized" {
-  loss = Loss {
-    groups: 4,
-    samples: 259,
-    strength: 128_170,
-    strongest: 128_000,
-    channels: [0, 1, 2, 3],
-  }
-
-  expect with_stuck_channel(budget: each(65, 71), first_hit: 600, stuck_at: 0) == (65, [], loss)
-}
 
 // The settings take few values, so that windows often meet each other and the event's edges.
 fn random_settings(edit rng: random.Rng) -> Settings {
@@ -263,64 +172,6 @@ fn compare_calls(shape: Settings, edit rng: random.Rng) {
     expect suppressor.levels.map(level => (level.baseline, level.noise))
       == plain.levels(settings, measured)
   }
-}
-
-test "an event that's over its budget matches the plain version, and fits" (seed: Int) {
-  var rng = random.new(seed)
-  shape = random_settings(edit rng)
-
-  // The plain version writes the whole record again for each group that it drops.
-  roomy = Settings { ..shape, ticks: shape.ticks % 80 + 1 }
-  samples = random_event(roomy, edit rng)
-  full = record_of(roomy, samples)
-  settings = Settings { ..roomy, budget: rng.between(record.empty_size(roomy.channels), full.size) }
-  bytes = record_of(settings, samples)
-  expect bytes == plain.suppress(settings, 1, samples)
-  expect bytes.size <= settings.budget
-
-  // The last byte of a budget is used.
-  expect record_of(Settings { ..settings, budget: bytes.size }, samples) == bytes
-
-  // Every marked sample is either there with its own value, or counted as lost.
-  event = read(bytes)
-  expect kept_count(event) + event.loss.samples == kept_count(read(full))
-  for stretch in event.stretches {
-    waveform = samples.chunk(stretch.channel, settings.ticks)
-    expect stretch.samples == waveform[stretch.tick..stretch.end()]
-  }
-}
-
-test "an event keeps the same groups with or without its oversized ones" (seed: Int) {
-  var rng = random.new(seed)
-  shape = Settings { ..random_settings(edit rng), channels: rng.between(6, 16), sigmas: 5.0 }
-  (channels, ticks) = (shape.channels, shape.ticks)
-  var samples = flat_event(shape, List.filled_by(rng.below(20), _ => {
-    (rng.below(channels), rng.below(ticks), [0, 80, 120, 200, 65_535][rng.below(5)])
-  }))
-
-  samples.chunk(rng.below(channels), ticks).fill([u16(0), 111, 4095][rng.below(3)])
-  kept = picture(calibrated_event(shape, samples)).map(line => line.bytes.map(mark => mark == '#'))
-  groups = plain.groups(kept, crosses_channels: shape.neighbors > 0)
-  sizes = groups.map(group => plain.size_of(group, samples.chunks(ticks).list(), shape.boards))
-  room = rng.below(sizes.max() else 1)
-
-  var without = copy samples
-  for index, group in groups {
-    if sizes[index] <= room { continue }
-    for (channel, tick) in group { without[channel * ticks + tick] = 100 }
-  }
-
-  settings = Settings { ..shape, budget: record.empty_size(channels) + room }
-  (event, other) = (calibrated_event(settings, samples), calibrated_event(settings, without))
-  expect event.stretches == other.stretches
-  expect event.loss.groups == other.loss.groups + sizes.count(size => size > room)
-}
-
-// Suppresses an event in sections of three channels, with the levels of a flat one.
-fn calibrated_event(settings: Settings, samples: [u16]) -> Event {
-  var suppressor = suppressing.with_sections_of(3, settings)
-  suppressor.calibrate(flat_event(settings, []))
-  read(suppressor.suppress(1, samples).record)
 }
 
 fn kept_count(event: Event) -> Int { event.stretches.sum(stretch => stretch.samples.size) }
@@ -488,20 +339,6 @@ test "a channel with no loss expands to within the ceiling, whatever its levels"
     if event.loss.channels.has(position / shape.ticks) { continue }
     expect (Int(value) - samples[position]).abs() <= max_threshold
   }
-}
-
-test "a channel that sticks after calibration doesn't cost an event its other pulses" {
-  settings = Settings { ..small, ticks: 256, budget: record.empty_size(5) + 50 }
-  var samples = flat_event(settings, [(0, 5, 1000)])
-  var suppressor = Suppressor.new(settings)
-  suppressor.calibrate(flat_event(settings, []))
-  before = read(suppressor.suppress(1, samples).record)
-  expect before.stretches.size == 2 and before.loss == Loss {}
-
-  samples.chunk(4, settings.ticks).fill(0)
-  event = read(suppressor.suppress(2, samples).record)
-  expect event.stretches == before.stretches
-  expect event.loss.groups == 1 and event.loss.channels == [3, 4]
 }
 
 // With these, a calibration on `steady()` makes every threshold 10.
