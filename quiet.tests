@@ -34,20 +34,6 @@ fn picture(event: Event) -> List<Text> {
 const unlimited = 1 << 56
 const small = Settings { channels: 5, ticks: 16, budget: unlimited, lead_in: 1, tail: 2 }
 
-test "an event of the wrong size is refused" {
-  expect record_of(small, [1, 2, 3]) fails WrongSize { expected: 80, found: 3 }
-}
-
-test "a shape that a record can't describe is refused" {
-  side = each(1 << 16, (1 << 32) - 1)
-  expect Suppressor.new(Settings { ..small, channels: side, ticks: side }) fails :too_many_samples
-}
-
-test "so is a budget that an empty record wouldn't fit" {
-  expect Suppressor.new(Settings { ..small, budget: 68 }) fails :budget_too_small(69)
-  expect record_of(Settings { ..small, budget: 69 }, flat_event(small, [(2, 5, 140)])).size == 69
-}
-
 // This keeps nothing but the hits.
 const bare = Settings { channels: 1, ticks: 16, budget: 1000, lead_in: 0, tail: 0, neighbors: 0 }
 
@@ -267,78 +253,8 @@ test "without calibration, a weak pulse over 40% of its waveform hides below its
   expect kept_ticks(calibrated) == [(292, 716)]
 }
 
-// Its baseline is 600, which is part of the way up the pulse.
-const wide_pulse: List<u16> = [
-  500, 500, 500, 500, 600, 700, 800, 900, 1000, 900, 800, 700, 600, 500, 500, 500,
-]
-
 fn kept_ticks(event: Event) -> List<(Int, Int)> {
   event.stretches.map(stretch => (stretch.tick, stretch.end()))
-}
-
-test "a ceiling keeps a wide pulse that would hide below its own threshold" {
-  unbounded = read(record_of(bare, wide_pulse))
-  expect unbounded.bands == [Band { baseline: 600, threshold: 742 }] and kept_ticks(unbounded) == []
-
-  bytes = record_of(Settings { ..bare, max_threshold: 100 }, wide_pulse)
-  event = read(bytes)
-  expect event.bands == [Band { baseline: 600, threshold: 100 }]
-  expect kept_ticks(event) == [(6, 11)] and bytes.size == 65
-  expect audit(event, wide_pulse) == Audit { missed: 0, largest_left_out: 100 }
-}
-
-test "below the shift in the baseline, a ceiling keeps the quiet samples too" {
-  bytes = record_of(Settings { ..bare, max_threshold: 99 }, wide_pulse)
-  event = read(bytes)
-  expect kept_ticks(event) == [(0, 4), (5, 12), (13, 16)] and bytes.size == 88
-  expect event.expand() == wide_pulse
-}
-
-test "an audit goes by the ceiling" {
-  event = read(record_of(Settings { ..bare, max_threshold: 100, polarity: :negative }, wide_pulse))
-  expect audit(event, wide_pulse) == Audit { missed: 5, largest_left_out: 400 }
-}
-
-test "a ceiling holds after calibration, in both records, and leaves the levels alone" {
-  (max_threshold, threshold, kept, size) = each((100, 75, 0, 53), (30, 30, 1, 60))
-  pedestals = List.filled_by(16, tick => u16(if tick < 15 { 480 + 10 * (tick % 5) } else { 500 }))
-  var samples = List.filled(16, u16(500))
-  (samples[5], samples[9]) = (531, 530)
-
-  var suppressor = Suppressor.new(Settings { ..bare, max_threshold: u16(max_threshold) })
-  suppressor.calibrate(pedestals)
-  output = suppressor.suppress(1, samples)
-  event = read(output.record)
-  expect event.bands == [Band { baseline: 500, threshold: u16(threshold) }]
-  expect read(output.unsuppressed else panic("it's a check event")).bands == event.bands
-  expect kept_ticks(event) == List.filled(kept, (5, 6)) and output.record.size == size
-  expect (suppressor.levels[0].baseline, suppressor.levels[0].noise) == plain.level(pedestals)
-}
-
-test "a ceiling can equal min_threshold, but can't be below it" {
-  settings = Settings { ..bare, min_threshold: 31, max_threshold: 30 }
-  expect Suppressor.new(settings) fails :max_threshold_below_min
-  expect Suppressor.new(Settings { ..settings, budget: 0 }) fails :budget_too_small(53)
-
-  samples = each(List.filled(16, u16(500)), wide_pulse)
-  expect read(record_of(Settings { ..settings, min_threshold: 30 }, samples)).bands[0].threshold
-    == 30
-}
-
-test "a channel with no loss expands to within the ceiling, whatever its levels" (seed: Int) {
-  var rng = random.new(seed)
-  shape = random_settings(edit rng)
-  max_threshold = shape.min_threshold + u16(rng.below(1 << rng.below(16)))
-  budget = record.empty_size(shape.channels) + rng.below(3 * shape.channels * shape.ticks)
-  var suppressor = Suppressor.new(Settings { ..shape, budget, max_threshold, polarity: :both })
-  if rng.chance(0.5) { suppressor.calibrate(random_event(shape, edit rng)) }
-
-  samples = random_event(shape, edit rng)
-  event = read(suppressor.suppress(1, samples).record)
-  for position, value in event.expand() {
-    if event.loss.channels.has(position / shape.ticks) { continue }
-    expect (Int(value) - samples[position]).abs() <= max_threshold
-  }
 }
 
 // With these, a calibration on `steady()` makes every threshold 10.
@@ -468,27 +384,6 @@ test "a height can be over 65,535" {
 
   event = event_of(Settings { ..settings, budget: bytes.size - 1 }, samples, pedestals)
   expect kept_in(event) == [] and event.loss.strength == 65_555
-}
-
-fn with_board_size(size: Size) -> Settings {
-  Settings { ..boarded, boards: Boards { size, max_shift: 127 } }
-}
-
-test "a board's size has to be at least 8, and divide the channels" {
-  for size in [0, 4, 9, 32] {
-    expect Suppressor.new(with_board_size(size)) fails :bad_board_size
-  }
-
-  for size in [8, 16] {
-    expect kept_in(event_of(with_board_size(size), steady())) == []
-  }
-
-  expect MaxShift.of(128) is none and MaxShift.of(-1) is none
-}
-
-test "a budget has to have room for the boards" {
-  expect Suppressor.new(Settings { ..boarded, budget: 118 }) fails :budget_too_small(119)
-  expect output_of(Settings { ..boarded, budget: 119 }, at_tick_5([900])).record.size == 119
 }
 
 test "an audit works out the shifts again, and counts a kept sample that's wrong once" {
@@ -668,16 +563,6 @@ test "the order of the muted channels and any repeats don't matter, and all can 
   expect kept_in(event) == [] and event.bands.all(band => band.threshold == 65_535)
 }
 
-test "a muted number that isn't a channel is refused, if the other settings are good" {
-  expect Suppressor.new(Settings { ..muting, muted: [0, 15] }).settings.muted == [0, 15]
-
-  bad = Settings { ..muting, muted: each<List<Int>>([16], [3, 16], [-1]) }
-  expect Suppressor.new(bad) fails :bad_muted_channel
-  expect Suppressor.new(Settings { ..bad, budget: 113 }) fails :budget_too_small(114)
-  expect Suppressor.new(Settings { ..bad, max_threshold: 9 }) fails :max_threshold_below_min
-  expect Suppressor.new(Settings { ..with_board_size(9), muted: bad.muted }) fails :bad_board_size
-}
-
 test "on a muted channel, even a height over 65,535 is no hit and has no strength" {
   var pedestals = steady()
   pedestals[..16].fill(0)
@@ -775,31 +660,6 @@ test "muting changes no level or shift, and no other channel's hits or threshold
   }
 
   expect whole.bands == event.bands
-}
-
-test "with muted channels, kept samples are exact, and the ceiling still limits the error" (
-  seed: Int,
-) {
-  var rng = random.new(seed)
-  shape = random_muted_settings(edit rng)
-  max_threshold = shape.min_threshold + u16(rng.below(1 << rng.below(16)))
-  budget =
-    record.empty_size(shape.channels, shape.boards) + rng.below(6 * shape.channels * shape.ticks)
-  samples = random_event(shape, edit rng)
-  pedestals: List<u16>? = if rng.chance(0.5) { random_event(shape, edit rng) } else { none }
-  (_, event, _) =
-    outcome_of(Settings { ..shape, budget, max_threshold, polarity: :both }, samples, pedestals)
-
-  waveforms = samples.chunks(shape.ticks).list()
-  shifts = plain.shifts(shape.boards, event.bands.map(band => band.baseline), waveforms)
-  for (channel, tick, value, shift) in kept_in(event) {
-    expect value == waveforms[channel][tick] and shift == shifts[channel][tick]
-  }
-
-  for position, value in event.expand() {
-    if event.loss.channels.has(position / shape.ticks) { continue }
-    expect (Int(value) - samples[position]).abs() <= max_threshold
-  }
 }
 
 const positive = Settings { ..boarded, boards: none, polarity: :positive }

@@ -86,6 +86,15 @@ pub fn suppress_against_plain(
   outcome
 }
 
+// Expects each kept sample to have its value in `samples`, and the plain version's shift.
+pub fn expect_exact_values_and_shifts(settings: Settings, event: Event, samples: [u16]) {
+  waveforms = samples.chunks(settings.ticks).list()
+  shifts = plain.shifts(settings.boards, event.bands.map(band => band.baseline), waveforms)
+  for (channel, tick, value, shift) in kept_in(event) {
+    expect value == waveforms[channel][tick] and shift == shifts[channel][tick]
+  }
+}
+
 // Draws an event with a line for each channel, and a # for each sample that was kept.
 pub fn picture(event: Event) -> List<Text> {
   var lines = List.filled(event.channels(), List.filled(event.ticks, u8('.')))
