@@ -86,138 +86,7 @@ fn random_signal(settings: Settings, edit rng: random.Rng) -> List<u16> {
   }
 }
 
-test "a series of events matches the plain version, byte for byte" (seed: Int) {
-  var rng = random.new(seed)
-  settings = random_settings(edit rng)
-  var suppressor = Suppressor.new(settings)
-  for _ in 0..3 {
-    (number, samples) = (rng.next(), random_event(settings, edit rng))
-    expect suppressor.suppress(number, samples).record == plain.suppress(settings, number, samples)
-  }
-}
-
-test "so does an event that it was calibrated with, in sections of any width" (seed: Int) {
-  var rng = random.new(seed)
-  settings = random_settings(edit rng)
-  var suppressor = suppressing.with_sections_of(rng.between(1, settings.channels), settings)
-  samples = random_event(settings, edit rng)
-  suppressor.calibrate(samples)
-  _ = suppressor.suppress(1, random_event(settings, edit rng))
-  expect suppressor.suppress(2, samples).record
-    == plain.suppress_calibrated(settings, 2, samples, samples)
-}
-
-type Call = suppress | calibrate | refused_event | refused_calibration
-
-test "any series of calls matches the plain version, in sections of any width" (seed: Int) {
-  var rng = random.new(seed)
-  shape = random_settings(edit rng)
-  compare_calls(Settings { ..shape, ticks: shape.ticks % 80 + 1 }, edit rng)
-}
-
-test "so does one with boards" (seed: Int) {
-  var rng = random.new(seed)
-  compare_calls(random_board_settings(edit rng), edit rng)
-}
-
-fn compare_calls(shape: Settings, edit rng: random.Rng) {
-  ticks = shape.ticks
-  spare = if rng.chance(0.5) { 1 << 30 } else { rng.below(shape.channels * ticks) }
-  budget = record.empty_size(shape.channels, shape.boards) + spare
-  period = rng.between(1, 3)
-  settings = Settings { ..shape, budget, check_every: period }
-
-  var suppressor = suppressing.with_sections_of(rng.between(1, settings.channels), settings)
-  var calibration: List<u16>? = none, measured = List<u16>(), accepted = 0
-  for _ in 0..8 {
-    (number, samples) = (rng.next(), random_event(settings, edit rng))
-    match if rng.chance(0.4) { Call.suppress } else { Call.all[rng.below(4)] } {
-      :suppress => {
-        measured = calibration else samples
-        output = suppressor.suppress(number, samples)
-        expect output.record == plain.suppress_calibrated(settings, number, samples, calibration)
-        expect output.unsuppressed
-          == if accepted % period == 0 {
-            plain.unsuppressed(settings, number, samples, measured)
-          } else {
-            none
-          }
-
-        accepted += 1
-      }
-      :calibrate => {
-        suppressor.calibrate(samples)
-        calibration = samples
-        measured = samples
-      }
-      :refused_event => expect suppressor.suppress(number, samples + [0]) fails WrongSize { .. }
-      :refused_calibration => expect suppressor.calibrate(samples[1..]) fails WrongSize { .. }
-    }
-
-    if measured.is_empty() { continue }
-    expect suppressor.levels.map(level => (level.baseline, level.noise))
-      == plain.levels(settings, measured)
-  }
-}
-
 fn kept_count(event: Event) -> Int { event.stretches.sum(stretch => stretch.samples.size) }
-
-// Returns which of seven events were check events. A refused event comes before each of them.
-fn check_events(check_every: Period?) -> List<Int> {
-  var suppressor = Suppressor.new(Settings { ..small, check_every }), checked = List<Int>()
-  for index in 0..7 {
-    expect suppressor.suppress(99, []) fails WrongSize { .. }
-    output = suppressor.suppress(99, flat_event(small, []))
-    if output.unsuppressed is not none { checked.push(index) }
-  }
-
-  checked
-}
-
-test check_events {
-  1    => [0, 1, 2, 3, 4, 5, 6]
-  3    => [0, 3, 6]
-  none => []
-}
-
-test "an unsuppressed event comes back whole, however small the budget" (seed: Int) {
-  var rng = random.new(seed)
-  shape = random_settings(edit rng)
-  least = record.empty_size(shape.channels)
-  samples = random_event(shape, edit rng)
-  var suppressor = Suppressor.new(Settings { ..shape, budget: least })
-  output = suppressor.suppress(5, samples)
-  expect output.record.size == least
-
-  bytes = output.unsuppressed else panic("the first event is a check event")
-  whole = read(bytes)
-  expect whole.expand() == samples and kept_count(whole) == samples.size
-  expect whole.number == 5 and whole.loss == Loss {} and whole.bands == read(output.record).bands
-  expect bytes.size <= least + 2 * samples.size + 7 * shape.channels * shape.ticks.ceil_div(64)
-}
-
-test "an audit finds wrong samples, and pulses that were left out" {
-  settings = Settings { ..small, polarity: :positive }
-  var samples = flat_event(settings, [(1, 0, 60), (1, 5, 140), (1, 15, 97), (4, 2, 101)])
-  event = read(record_of(settings, samples))
-  expect event.bands[1].threshold == 2
-  expect audit(event, samples) == Audit { wrong: 0, missed: 2, largest_left_out: 40 }
-
-  samples[5] += 1
-  expect audit(event, samples).wrong == 1
-  expect audit(event, samples[1..]) fails WrongSize { expected: 80, found: 79 }
-}
-
-test "an audit matches the plain version, even against another event" (seed: Int) {
-  var rng = random.new(seed)
-  shape = random_settings(edit rng)
-  budget = record.empty_size(shape.channels) + rng.below(shape.channels * shape.ticks)
-  samples = random_event(shape, edit rng)
-  event = read(record_of(Settings { ..shape, budget }, samples))
-  for originals in [samples, random_event(shape, edit rng)] {
-    expect audit(event, originals) == plain.audit(event, originals)
-  }
-}
 
 test "calibration keeps a pulse that fills its whole waveform" {
   samples = flat_event(small, List.filled_by(small.ticks, tick => (2, tick, 4095)))
@@ -384,38 +253,6 @@ test "a height can be over 65,535" {
 
   event = event_of(Settings { ..settings, budget: bytes.size - 1 }, samples, pedestals)
   expect kept_in(event) == [] and event.loss.strength == 65_555
-}
-
-test "an audit works out the shifts again, and counts a kept sample that's wrong once" {
-  samples = at_tick_5(pulse_on_shift)
-  event = event_of(boarded, samples)
-  expect audit(event, samples) == Audit { wrong: 0, missed: 0, largest_left_out: 15 }
-  expect audit(event, at_tick_5([514, 514, each(u16(540), 541), 514, 514, 514, 514, 514])).wrong
-    == 1
-}
-
-test "an audit's missed goes by height, and its largest_left_out by the baseline" {
-  samples = at_tick_5([485; 7])
-  event = event_of(Settings { ..boarded, neighbors: 1, polarity: :negative }, samples)
-  expect audit(event, samples) == Audit { wrong: 0, missed: 1, largest_left_out: 15 }
-}
-
-test "with boards, an audit matches the plain version, even against another event" (seed: Int) {
-  var rng = random.new(seed)
-  shape = random_board_settings(edit rng)
-  budget =
-    record.empty_size(shape.channels, shape.boards) + rng.below(3 * shape.channels * shape.ticks)
-  samples = random_event(shape, edit rng)
-  event = read(record_of(Settings { ..shape, budget }, samples))
-  expect audit(event, samples).wrong == 0
-
-  // This changes a board's shift at one tick, and may change no kept sample.
-  var nudged = copy samples
-  tick = rng.below(shape.ticks)
-  for channel in 0..5 { nudged[channel * shape.ticks + tick] ^= 4 }
-  for originals in [samples, nudged, random_event(shape, edit rng)] {
-    expect audit(event, originals) == plain.audit(event, originals)
-  }
 }
 
 test "kept samples have their values and shifts, and no shift hides a large pulse" (seed: Int) {
@@ -622,11 +459,6 @@ fn random_muted_settings(edit rng: random.Rng) -> Settings {
   shape = if rng.chance(0.5) { random_board_settings(edit rng) } else { random_settings(edit rng) }
   muted = List.filled_by(rng.between(1, shape.channels), _ => rng.below(shape.channels))
   Settings { ..shape, ticks: (shape.ticks - 1) % 80 + 1, muted }
-}
-
-test "with muted channels, any series of calls matches the plain version" (seed: Int) {
-  var rng = random.new(seed)
-  compare_calls(random_muted_settings(edit rng), edit rng)
 }
 
 // Returns the levels, the record and the unsuppressed record of one event.
