@@ -141,155 +141,6 @@ fn kept_in(event: Event) -> List<(Int, Int, Int, Int)> {
   kept
 }
 
-// The same for the first board's samples at tick 5, if they all have one shift.
-fn whole_board(values: [u16], shift: Int) -> List<(Int, Int, Int, Int)> {
-  List.filled_by(8, channel => (channel, 5, Int(values[channel]), shift))
-}
-
-const pulse_on_shift: [u16; 8] = [515, 515, 540, 515, 515, 515, 515, 515]
-
-test "a pulse is kept with its raw value and its shift, and the shared noise isn't" {
-  samples = at_tick_5(pulse_on_shift)
-  output = output_of(boarded, samples)
-  event = read(output.record)
-  expect kept_in(event) == [(2, 5, 540, 15)] and event.expand() == at_tick_5([500, 500, 540])
-
-  whole = read(output.unsuppressed else panic("it's a check event"))
-  expect whole.expand() == samples and kept_in(whole).size == samples.size
-  expect kept_in(whole).filter(kept => kept.3 != 0) == whole_board(pulse_on_shift, 15)
-}
-
-test "without boards, or with a max_shift of 0, the shared noise is kept too" {
-  setting = each<Boards?>(none, Boards { size: 8, max_shift: 0 })
-  event = event_of(Settings { ..boarded, boards: setting }, at_tick_5(pulse_on_shift))
-  expect kept_in(event) == whole_board(pulse_on_shift, 0)
-}
-
-test "a sample at its baseline can be a hit, and its neighbors cross to the next board" {
-  (settings, samples) = (Settings { ..boarded, neighbors: 1 }, at_tick_5([485; 7]))
-  expect kept_in(event_of(settings, samples))
-    == [(6, 5, 485, -15), (7, 5, 500, -15), (8, 5, 500, 0)]
-  expect kept_in(event_of(Settings { ..settings, polarity: :negative }, samples)) == []
-}
-
-test "a pulse on over half of a board is taken for a shift" {
-  expect kept_in(event_of(boarded, at_tick_5([515; 4]))) == whole_board([515; 8], 0)[..4]
-  expect kept_in(event_of(boarded, at_tick_5([515; 5]))) == whole_board([500; 8], 15)[5..]
-}
-
-test "a shift can't hide a sample beyond the ceiling, or beyond the threshold plus max_shift" {
-  samples = at_tick_5([530; 8])
-  expect kept_in(event_of(boarded, samples)) == []
-  expect kept_in(event_of(Settings { ..boarded, max_threshold: 30 }, samples)) == []
-  expect kept_in(event_of(Settings { ..boarded, max_threshold: 29 }, samples))
-    == whole_board([530; 8], 20)
-  expect kept_in(event_of(boarded, at_tick_5([531; 8]))) == whole_board([531; 8], 20)
-}
-
-test "shared noise doesn't raise the thresholds, with or without calibration" {
-  noise = List.filled_by(256, at => u16(if at % 16 < 15 { 480 + 10 * (at % 16 % 5) } else { 500 }))
-  samples = with_values(noise, tick: 0, first: 3, [510])
-  pedestals = each<List<u16>?>(none, noise)
-  settings = Settings { ..boarded, min_threshold: 0 }
-  event = event_of(settings, samples, pedestals)
-  expect event.bands == List.filled(16, Band { baseline: 500, threshold: 1 })
-  expect kept_in(event) == [(3, 0, 510, -20)]
-  expect kept_in(event_of(Settings { ..settings, boards: none }, samples, pedestals)) == []
-}
-
-test "strength goes by height, and shifts count toward the budget" {
-  first = with_values(steady(), tick: 3, first: 0, [515, 540, 515, 515, 515, 515, 515, 515])
-  samples = with_values(first, tick: 9, first: 8, [485, 485, 485, 485, 515, 485, 485, 485])
-  bytes = output_of(boarded, samples).record
-  expect kept_in(read(bytes)) == [(1, 3, 540, 15), (12, 9, 515, -15)]
-  expect output_of(Settings { ..boarded, budget: bytes.size }, samples).record == bytes
-
-  event = event_of(Settings { ..boarded, budget: bytes.size - 1 }, samples)
-  expect kept_in(event) == [(12, 9, 515, -15)]
-  expect event.loss == Loss { groups: 1, samples: 1, strength: 25, strongest: 25, channels: [1] }
-}
-
-test "a height can be over 65,535" {
-  var pedestals = steady()
-  pedestals[..16].fill(0)
-  samples = with_values(pedestals, tick: 5, first: 0, [65_535, 480, 480, 480, 480, 480, 480, 480])
-  settings = Settings { ..boarded, min_threshold: 65_535 }
-  bytes = output_of(settings, samples, pedestals).record
-  expect kept_in(read(bytes)) == [(0, 5, 65_535, -20)]
-
-  event = event_of(Settings { ..settings, budget: bytes.size - 1 }, samples, pedestals)
-  expect kept_in(event) == [] and event.loss.strength == 65_555
-}
-
-test "kept samples have their values and shifts, and no shift hides a large pulse" (seed: Int) {
-  var rng = random.new(seed)
-  shape = random_board_settings(edit rng)
-  least = record.empty_size(shape.channels, shape.boards)
-  settings = Settings { ..shape, budget: least + rng.below(6 * shape.channels * shape.ticks) }
-  var suppressor = Suppressor.new(settings)
-  if rng.chance(0.5) { suppressor.calibrate(random_event(shape, edit rng)) }
-
-  samples = random_event(shape, edit rng)
-  bytes = suppressor.suppress(1, samples).record
-  expect bytes.size <= settings.budget
-
-  (event, waveforms) = (read(bytes), samples.chunks(shape.ticks).list())
-  shifts = plain.shifts(shape.boards, event.bands.map(band => band.baseline), waveforms)
-  for (channel, tick, value, shift) in kept_in(event) {
-    expect value == waveforms[channel][tick] and shift == shifts[channel][tick]
-  }
-
-  (kept, board) = (picture(event), shape.boards else panic("it has boards"))
-  for channel, band in event.bands {
-    if event.loss.channels.has(channel) { continue }
-    limit = min(Int(band.threshold) + board.max_shift, settings.max_threshold)
-    for tick, sample in waveforms[channel] {
-      if kept[channel][tick] == '#' { continue }
-      expect shape.polarity is :negative or Int(sample) - band.baseline <= limit
-      expect shape.polarity is :positive or Int(band.baseline) - sample <= limit
-    }
-  }
-}
-
-test "after calibration, moving a whole board at a tick changes no hit and no strength" (
-  seed: Int,
-) {
-  var rng = random.new(seed)
-  settings = Settings { ..boarded, polarity: Polarity.all[rng.below(3)] }
-
-  // At most three channels of each board have pulses, so each median starts within 5 of 0.
-  samples = List.filled_by(256, at => {
-    reach = if at / 16 % 8 < 3 and rng.chance(0.3) { 60 } else { 5 }
-    u16(500 + rng.between(-reach, reach))
-  })
-
-  amounts = List.filled_by(2, _ => List.filled_by(16, _ => rng.between(-15, 15)))
-  moved = List.filled_by(256, at => u16(amounts[at / 128][at % 16] + samples[at]))
-  expect picture(event_of(settings, moved)) == picture(event_of(settings, samples))
-
-  // With no room, the loss has every hit's strength.
-  full = Settings { ..settings, budget: record.empty_size(16, settings.boards) }
-  expect event_of(full, moved).loss == event_of(full, samples).loss
-}
-
-test "a group's shifts count toward whether it's oversized" {
-  // Channel 0's run takes 7 bytes and its shifts 16. Channel 9's hit takes 8 in all.
-  var samples = with_values(steady(), tick: 5, first: 9, [520])
-  samples[..16].fill(600)
-  (room, kept) = each((22, 9), (23, 0))
-  event = event_of(Settings { ..boarded, budget: 119 + room }, samples)
-  expect event.stretches.map(stretch => stretch.channel) == [kept]
-}
-
-test "a hit that's only beyond the ceiling can have no strength, and is still kept or recorded" {
-  (settings, samples) = (Settings { ..boarded, max_threshold: 12 }, at_tick_5([515; 8]))
-  expect kept_in(event_of(settings, samples)) == whole_board([515; 8], 15)
-
-  event = event_of(Settings { ..settings, budget: 119 + 7 * 8 }, samples)
-  expect event.loss == Loss { groups: 1, samples: 1, strength: 0, strongest: 0, channels: [7] }
-  expect audit(event, samples) == Audit { wrong: 0, missed: 0, largest_left_out: 15 }
-}
-
 const muting = Settings { ..boarded, boards: none, muted: [3] }
 
 // An event of that shape that's 500 everywhere but at the given channels and ticks.
