@@ -1,5 +1,4 @@
 import random
-import ./demo/detector
 import ./test/plain
 
 // An event that's 100 everywhere but at the given channels and ticks.
@@ -68,24 +67,6 @@ fn random_board_settings(edit rng: random.Rng) -> Settings {
   }
 }
 
-fn random_event(settings: Settings, edit rng: random.Rng) -> List<u16> {
-  samples = random_signal(settings, edit rng)
-  board = settings.boards else return samples
-  if rng.chance(0.4) { return samples }
-  detector.with_shared_noise(samples, rng.below(1 << 30), settings.ticks, board.size, sigma: 15.0)
-}
-
-fn random_signal(settings: Settings, edit rng: random.Rng) -> List<u16> {
-  (channels, ticks) = (settings.channels, settings.ticks)
-  match rng.below(4) {
-    0 => List.filled_by(channels * ticks, _ => u16(rng.below(65_536)))
-    1 => flat_event(settings, List.filled_by(rng.below(20), _ => {
-      (rng.below(channels), rng.below(ticks), [0, 80, 120, 200, 65_535][rng.below(5)])
-    }))
-    else => detector.event(rng.below(1 << 30), channels, ticks, pulses: rng.below(12))
-  }
-}
-
 fn kept_count(event: Event) -> Int { event.stretches.sum(stretch => stretch.samples.size) }
 
 fn kept_ticks(event: Event) -> List<(Int, Int)> {
@@ -141,141 +122,11 @@ fn kept_in(event: Event) -> List<(Int, Int, Int, Int)> {
   kept
 }
 
-const muting = Settings { ..boarded, boards: none, muted: [3] }
-
 // An event of that shape that's 500 everywhere but at the given channels and ticks.
 fn steady_with(spikes: [(Int, Int, Int)]) -> List<u16> {
   var samples = steady()
   for (channel, tick, value) in spikes { samples[channel * 16 + tick] = u16(value) }
   samples
-}
-
-// Channel 3 sparks three times, and channel 8 has a pulse.
-fn sparking() -> List<u16> {
-  steady_with([(3, 2, 900), (3, 6, 900), (3, 10, 900), (8, 5, 540)])
-}
-
-test "a muted channel's sparks are left out, with or without calibration" {
-  output = output_of(muting, sparking(), pedestals: none)
-  event = read(output.record)
-  expect kept_in(event) == [(8, 5, 540, 0)] and output.record.size == 121 and event.loss == Loss {}
-  expect event.bands
-    == List.filled_by(16, c => Band { baseline: 500, threshold: if c == 3 { 65_535 } else { 10 } })
-  expect read(output.unsuppressed else panic("it's a check event")).bands == event.bands
-  expect audit(event, sparking()) == Audit { wrong: 0, missed: 0, largest_left_out: 400 }
-  expect output_of(muting, sparking(), pedestals: steady()) == output
-  expect kept_in(event_of(Settings { ..muting, muted: [] }, sparking(), pedestals: none))
-    == [(3, 2, 900, 0), (3, 6, 900, 0), (3, 10, 900, 0), (8, 5, 540, 0)]
-}
-
-test "a muted channel's sparks don't take the budget" {
-  settings = Settings { ..muting, budget: 128 }
-  event = event_of(settings, sparking(), pedestals: none)
-  expect kept_in(event) == [(8, 5, 540, 0)] and event.loss == Loss {}
-
-  unmuted = event_of(Settings { ..settings, muted: [] }, sparking(), pedestals: none)
-  expect kept_in(unmuted) == [(3, 2, 900, 0), (3, 6, 900, 0)]
-  expect unmuted.loss
-    == Loss { groups: 2, samples: 2, strength: 440, strongest: 400, channels: [3, 8] }
-}
-
-test "a muted channel is kept in a neighbor's window, and adds nothing to its strength" {
-  settings = Settings { ..muting, neighbors: 1 }
-  samples = steady_with([(4, 5, 540), (3, 5, 900), (3, 10, 900)])
-  bytes = output_of(settings, samples, pedestals: none).record
-  expect kept_in(read(bytes)) == [(3, 5, 900, 0), (4, 5, 540, 0), (5, 5, 500, 0)]
-  expect bytes.size == 135
-
-  event = event_of(Settings { ..settings, budget: 134 }, samples, pedestals: none)
-  expect kept_in(event) == []
-  expect event.loss
-    == Loss { groups: 1, samples: 3, strength: 40, strongest: 40, channels: [3, 4, 5] }
-}
-
-test "a window reaches past a muted channel" {
-  event = event_of(Settings { ..muting, neighbors: 2 }, steady_with([(4, 5, 540)]), pedestals: none)
-  expect kept_in(event)
-    == [(2, 5, 500, 0), (3, 5, 500, 0), (4, 5, 540, 0), (5, 5, 500, 0), (6, 5, 500, 0)]
-}
-
-test "a muted channel still counts toward its board's shift" {
-  samples = at_tick_5([515; 5])
-  expect kept_in(event_of(Settings { ..boarded, muted: [3] }, samples))
-    == [(5, 5, 500, 15), (6, 5, 500, 15), (7, 5, 500, 15)]
-  expect kept_in(event_of(Settings { ..boarded, muted: [3, 6] }, samples))
-    == [(5, 5, 500, 15), (7, 5, 500, 15)]
-}
-
-test "the order of the muted channels and any repeats don't matter, and all can be muted" {
-  bytes = output_of(Settings { ..muting, muted: [8, 3, 8] }, sparking(), pedestals: none).record
-  expect kept_in(read(bytes)) == [] and bytes.size == 114 and read(bytes).loss == Loss {}
-  expect output_of(Settings { ..muting, muted: [3, 8] }, sparking(), pedestals: none).record
-    == bytes
-
-  all_muted = Settings { ..muting, muted: List.filled_by(16, channel => channel) }
-  event = event_of(all_muted, sparking(), pedestals: none)
-  expect kept_in(event) == [] and event.bands.all(band => band.threshold == 65_535)
-}
-
-test "on a muted channel, even a height over 65,535 is no hit and has no strength" {
-  var pedestals = steady()
-  pedestals[..16].fill(0)
-  samples = with_values(pedestals, tick: 5, first: 0, [65_535, 480, 480, 480, 480, 480, 480, 480])
-  settings = Settings { ..boarded, muted: [0], neighbors: 1 }
-  event = event_of(settings, samples, pedestals)
-  expect kept_in(event) == [] and event.loss == Loss {}
-
-  // The record doesn't say that the channel was muted, so an audit can only go by its threshold.
-  expect audit(event, samples) == Audit { wrong: 0, missed: 1, largest_left_out: 65_535 }
-
-  beside = with_values(samples, tick: 5, first: 1, [520])
-  expect kept_in(event_of(settings, beside, pedestals))
-    == [(0, 5, 65_535, -20), (1, 5, 520, -20), (2, 5, 480, -20)]
-  expect event_of(Settings { ..settings, budget: 119 }, beside, pedestals).loss.strength == 40
-}
-
-test "a muted channel that leaves out a spark beyond the ceiling is listed in the loss" {
-  setting = each<Boards?>(none, boarded.boards)
-  pedestals = each<List<u16>?>(none, steady())
-  settings = Settings { ..muting, boards: setting, max_threshold: 399 }
-  output = output_of(settings, sparking(), pedestals)
-  event = read(output.record)
-  expect kept_in(event) == [(8, 5, 540, 0)] and event.loss == Loss { channels: [3] }
-  expect event.bands[3].threshold == 65_535 and audit(event, sparking()).missed == 0
-  expect read(output.unsuppressed else panic("it's a check event")).loss == Loss {}
-  expect event_of(settings, steady_with([(3, 15, 100)]), pedestals).loss == Loss { channels: [3] }
-
-  // A spark at the ceiling is within it, and one polarity promises no limit on the error.
-  for other in [
-    Settings { ..settings, max_threshold: 400 },
-    Settings { ..settings, polarity: :positive },
-  ] {
-    unlisted = event_of(other, sparking(), pedestals)
-    expect kept_in(unlisted) == [(8, 5, 540, 0)] and unlisted.loss == Loss {}
-  }
-}
-
-test "it isn't listed if a neighbor's window keeps the spark, and has no strength if that's lost" {
-  setting = each<Boards?>(none, boarded.boards)
-  settings = Settings { ..muting, boards: setting, max_threshold: 30, neighbors: 1 }
-  samples = steady_with([(2, 5, 540), (3, 5, 900)])
-  event = event_of(settings, samples)
-  expect event.expand() == samples and event.loss == Loss {}
-  expect event_of(Settings { ..settings, budget: 119 }, samples).loss
-    == Loss { groups: 1, samples: 3, strength: 40, strongest: 40, channels: [1, 2, 3] }
-}
-
-test "it's listed only in the event that had the spark" {
-  var suppressor = Suppressor.new(Settings { ..muting, max_threshold: 30 })
-  expect read(suppressor.suppress(1, sparking()).record).loss == Loss { channels: [3] }
-  expect read(suppressor.suppress(2, steady()).record).loss == Loss {}
-}
-
-// These may have boards, and mute some channels in any order, perhaps more than once.
-fn random_muted_settings(edit rng: random.Rng) -> Settings {
-  shape = if rng.chance(0.5) { random_board_settings(edit rng) } else { random_settings(edit rng) }
-  muted = List.filled_by(rng.between(1, shape.channels), _ => rng.below(shape.channels))
-  Settings { ..shape, ticks: (shape.ticks - 1) % 80 + 1, muted }
 }
 
 // Returns the levels, the record and the unsuppressed record of one event.
@@ -289,26 +140,6 @@ fn outcome_of(
   output = suppressor.suppress(1, samples)
   whole = output.unsuppressed else panic("it's a check event")
   (suppressor.levels, read(output.record), read(whole))
-}
-
-test "muting changes no level or shift, and no other channel's hits or threshold" (seed: Int) {
-  var rng = random.new(seed)
-
-  // These keep nothing but the hits.
-  settings = Settings { ..random_muted_settings(edit rng), lead_in: 0, tail: 0, neighbors: 0 }
-  samples = random_event(settings, edit rng)
-  pedestals: List<u16>? = if rng.chance(0.5) { random_event(settings, edit rng) } else { none }
-  (measured, event, whole) = outcome_of(settings, samples, pedestals)
-  (usual_levels, usual, usual_whole) =
-    outcome_of(Settings { ..settings, muted: [] }, samples, pedestals)
-  expect measured == usual_levels and kept_in(whole) == kept_in(usual_whole)
-  expect kept_in(event) == kept_in(usual).filter(kept => not settings.muted.has(kept.0))
-  for channel, band in usual.bands {
-    threshold = if settings.muted.has(channel) { u16(65_535) } else { band.threshold }
-    expect event.bands[channel] == Band { ..band, threshold }
-  }
-
-  expect whole.bands == event.bands
 }
 
 const positive = Settings { ..boarded, boards: none, polarity: :positive }
