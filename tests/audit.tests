@@ -1,10 +1,11 @@
 // What an audit says of a suppressed event.
 import random
-import /quiet { Audit, Settings, WrongSize, audit }
+import /quiet { Audit, Boards, Loss, Settings, WrongSize, audit }
 import /test/plain
 import ./generators { random_board_settings, random_event, random_settings, with_random_room }
 import ./helpers {
-  across, boarded, flat_event, small, steady, suppress_against_plain, suppress_in_each_width,
+  across, boarded, flat_event, kept_in, small, standard, steady, suppress_against_plain,
+  suppress_in_each_width,
 }
 
 test "an audit finds wrong samples, and pulses that were left out" {
@@ -33,6 +34,27 @@ test "an audit's missed goes by height, and its largest_left_out by the baseline
   samples = flat_event(settings, across(tick: 5, [485; 7]))
   event = suppress_against_plain(settings, samples, calibration: steady).event
   expect audit(event, samples) == Audit { wrong: 0, missed: 1, largest_left_out: 15 }
+}
+
+test "a lost hit by the ceiling is missed only if its height is beyond the threshold" {
+  boards = Boards { size: 8, max_shift: 30 }
+  settings = Settings { ..standard, polarity: :positive, max_threshold: 10, boards, budget: 127 }
+  samples = flat_event(settings, across(tick: 5, [530; 8]) + [(3, 5, 511)])
+  event = suppress_against_plain(settings, samples, calibration: steady).event
+  expect kept_in(event) == [(3, 5, 511, 30)] and audit(event, samples).missed == 0
+  expect event.loss
+    == Loss { groups: 7, samples: 7, strength: 0, strongest: 0, channels: [0, 1, 2, 4, 5, 6, 7] }
+
+  tight = Settings { ..settings, budget: 119 }
+  empty = suppress_against_plain(tight, samples, calibration: steady).event
+  expect kept_in(empty) == [] and audit(empty, samples).missed == 1
+  expect empty.loss == Loss {
+    groups: 8,
+    samples: 8,
+    strength: 19,
+    strongest: 19,
+    channels: [0, 1, 2, 3, 4, 5, 6, 7],
+  }
 }
 
 test "an audit matches the plain version, even against another event" (seed: Int) {

@@ -32,6 +32,14 @@ test "without boards, or with a max_shift of 0, the shared noise is kept too" {
   expect kept_in(event) == whole_board(pulse_on_shift, 0)
 }
 
+test "boards take their bytes even with a max_shift of 0" {
+  (boards, size) = each<(Boards?, Int)>((none, 121), (Boards { size: 8, max_shift: 0 }, 127))
+  settings = Settings { ..standard, boards }
+  samples = flat_event(settings, [(3, 5, 540)])
+  Outcome { record, event, .. } = suppress_against_plain(settings, samples, calibration: steady)
+  expect kept_in(event) == [(3, 5, 540, 0)] and record.size == size
+}
+
 test "a sample at its baseline can be a hit, and its neighbors cross to the next board" {
   settings = Settings { ..boarded, neighbors: 1 }
   samples = flat_event(settings, across(tick: 5, [485; 7]))

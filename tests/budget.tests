@@ -7,8 +7,8 @@ import ./generators {
   random_event, random_settings, random_spikes, shortened, spikes_level, with_room,
 }
 import ./helpers {
-  Value, along, bare, flat_event, kept_channels, kept_count, picture, small, suppress_against_plain,
-  suppress_in_each_width,
+  Outcome, Value, along, bare, flat_event, kept_channels, kept_count, kept_in, picture, small,
+  standard, steady, suppress_against_plain, suppress_in_each_width,
 }
 
 // Each of these pulses takes 9 bytes, and an empty record takes 61.
@@ -31,6 +31,29 @@ test "the weakest groups go first, and the loss is recorded" {
 
 test "of equal groups, the last goes first" {
   expect three_pulses(87, [5, 5, 5]).loss.channels == [2]
+}
+
+test "of equal groups, the later channel goes first, even if its tick is earlier" {
+  settings = Settings { ..standard, budget: 121 }
+  samples = flat_event(settings, [(2, 9, 540), (5, 1, 460)])
+  event = suppress_against_plain(settings, samples, calibration: steady).event
+  expect kept_in(event) == [(2, 9, 540, 0)]
+  expect event.loss == Loss { groups: 1, samples: 1, strength: 40, strongest: 40, channels: [5] }
+}
+
+test "windows that only meet at a corner are separate groups" {
+  settings = Settings { ..standard, neighbors: 1, budget: 135 }
+  at_corner = flat_event(settings, [(2, 5, 540), (5, 6, 530)])
+  Outcome { record, event, .. } = suppress_against_plain(settings, at_corner, calibration: steady)
+  expect kept_in(event) == [(1, 5, 500, 0), (2, 5, 540, 0), (3, 5, 500, 0)] and record.size == 135
+  expect event.loss
+    == Loss { groups: 1, samples: 3, strength: 30, strongest: 30, channels: [4, 5, 6] }
+
+  side_by_side = flat_event(settings, [(2, 5, 540), (5, 5, 530)])
+  joined = suppress_against_plain(settings, side_by_side, calibration: steady).event
+  expect kept_in(joined) == []
+  expect joined.loss
+    == Loss { groups: 1, samples: 6, strength: 70, strongest: 70, channels: [1, 2, 3, 4, 5, 6] }
 }
 
 test "a weak group takes the place of a strong one only if that can't fit by itself" {

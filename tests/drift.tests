@@ -1,6 +1,6 @@
 // When a channel is adrift from its calibration, and that it's then listed in the loss.
 import random
-import /quiet { Band, Boards, Extent, Loss, Polarity, Settings, Suppressor, read }
+import /quiet { Band, Boards, Extent, Loss, Output, Polarity, Settings, Suppressor, read }
 import /src/suppressor as suppressing
 import /test/plain
 import ./generators {
@@ -42,6 +42,35 @@ test "a channel is adrift only in the event that shows it" {
   suppressor.calibrate(steady)
   expect read(suppressor.suppress(1, sunken).record).loss.channels.size == 16
   expect read(suppressor.suppress(2, steady).record).loss == Loss {}
+}
+
+test "a channel stays adrift until a calibration is accepted, and no calibration is an event" {
+  settings = Settings { ..positive, neighbors: 2, check_every: 3 }
+  samples = flat_event(settings, along(channel: 3, 470) + [(3, 5, 505)])
+  var suppressor = Suppressor.new(settings), outputs = List<Output>()
+  suppressor.calibrate(steady)
+  outputs.push(suppressor.suppress(1, samples))
+
+  var refusal = ""
+  suppressor.calibrate(steady[..255]) catch reason { refusal = "{reason}" }
+  expect refusal == "an event has 256 samples, but this one has 255"
+  outputs.push(suppressor.suppress(2, samples))
+  for output in outputs {
+    event = read(output.record)
+    expect kept_in(event) == [] and output.record.size == 114
+    expect event.loss == Loss { channels: [3] }
+  }
+
+  suppressor.calibrate(flat_event(settings, along(channel: 3, 470)))
+  for number in [u64(3), 4] { outputs.push(suppressor.suppress(number, samples)) }
+  for output in outputs[2..] {
+    event = read(output.record)
+    expect kept_in(event)
+      == [(1, 5, 500, 0), (2, 5, 500, 0), (3, 5, 505, 0), (4, 5, 500, 0), (5, 5, 500, 0)]
+    expect output.record.size == 149 and event.loss == Loss {}
+  }
+
+  expect outputs.map(output => output.unsuppressed is not none) == [true, false, false, true]
 }
 
 test "no channel is adrift without calibration" {

@@ -150,3 +150,13 @@ test "a muted channel is listed only in the event that had the spark" {
   expect read(suppressor.suppress(1, sparking).record).loss == Loss { channels: [3] }
   expect read(suppressor.suppress(2, steady).record).loss == Loss {}
 }
+
+test "a muted channel over the ceiling is listed in order among those that lost a group" {
+  settings = Settings { ..muting, max_threshold: 50, budget: 121 }
+  samples = flat_event(settings, [(1, 5, 520), (3, 5, 900), (8, 5, 530), (12, 5, 540)])
+  event = suppress_against_plain(settings, samples, calibration: steady).event
+  expect kept_in(event) == [(12, 5, 540, 0)]
+  expect event.loss
+    == Loss { groups: 2, samples: 2, strength: 50, strongest: 30, channels: [1, 3, 8] }
+  expect audit(event, samples) == Audit { wrong: 0, missed: 2, largest_left_out: 400 }
+}

@@ -60,3 +60,21 @@ test "a muted number that isn't a channel is refused, if the other settings are 
   expect Suppressor.new(Settings { ..bad, max_threshold: 9 }) fails :max_threshold_below_min
   expect Suppressor.new(Settings { ..with_board_size(9), muted: bad.muted }) fails :bad_board_size
 }
+
+fn refusal_of(settings: Settings) -> Text {
+  _ = Suppressor.new(settings) catch reason { return "{reason}" }
+  ""
+}
+
+test "a refusal's text gives the first setting that's bad" {
+  expect refusal_of(Settings { ..standard, channels: 65_536, ticks: 65_536, budget: 0 })
+    == "channels times ticks can't be over 4294967295"
+  expect refusal_of(Settings { ..standard, budget: 113 })
+    == "this many channels need a budget of at least 114 bytes"
+  expect refusal_of(Settings { ..with_board_size(9), max_threshold: 9 })
+    == "max_threshold can't be below min_threshold"
+  expect refusal_of(with_board_size(9))
+    == "a board's size has to be at least 8, and divide channels"
+  expect refusal_of(Settings { ..standard, muted: [16] })
+    == "a muted channel's number has to be from 0 to one less than channels"
+}
