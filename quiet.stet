@@ -10,15 +10,15 @@ import ./src/boards
 import ./src/hits
 import ./src/levels
 import ./src/record
-import ./src/suppressor as suppressing { check_size }
+import ./src/refusals { check_size }
+import ./src/suppressor as suppressing
 
 // src/suppressor.stet has the methods that make records, and the claims about them.
 pub type Suppressor = suppressing.Suppressor
-pub type BadSettings = suppressing.BadSettings
 pub type Output = suppressing.Output
-pub type WrongSize = suppressing.WrongSize
 
 pub type Audit = auditing.Audit
+pub type BadSettings = refusals.BadSettings
 pub type Band = hits.Band
 pub type Boards = boards.Boards
 pub type Damaged = record.Damaged
@@ -29,6 +29,7 @@ pub type Loss = record.Loss
 pub type MaxShift = boards.MaxShift
 pub type Polarity = hits.Polarity
 pub type Stretch = record.Stretch
+pub type WrongSize = refusals.WrongSize
 
 pub type Sigmas = F64 where it >= 0.0
 pub type Period = Int where it >= 1

@@ -14,37 +14,9 @@ import ./groups { runs_of, sample_count }
 import ./hits { Band }
 import ./levels { Level }
 import ./record { Event, Loss }
+import ./refusals { BadSettings, WrongSize, check_settings, check_size, is_possible }
 import ./runs { holds, positions }
 import ./section { Section, Source, are_for, are_levels }
-
-// `budget_too_small` has the size of a record with no samples in it.
-pub type BadSettings =
-  | too_many_samples
-  | budget_too_small(Size)
-  | max_threshold_below_min
-  | bad_board_size
-  | bad_muted_channel
-
-BadSettings is Shown {
-  fn text(self) -> Text {
-    match self {
-      :too_many_samples => "channels times ticks can't be over {record.max_samples}"
-      :budget_too_small(least) => "this many channels need a budget of at least {least} bytes"
-      :max_threshold_below_min => "max_threshold can't be below min_threshold"
-      :bad_board_size => "a board's size has to be at least {boards.min_size}, and divide channels"
-      :bad_muted_channel => "a muted channel's number has to be from 0 to one less than channels"
-    }
-  }
-}
-
-// The event didn't have `channels * ticks` samples.
-pub data WrongSize { expected: Size, found: Size }
-
-WrongSize is Shown {
-  fn text(self) -> Text {
-    "an event has {@expected} samples, but this one has {@found}"
-  }
-}
 
 // `record` is within the budget. `unsuppressed` is a second record, with every sample, which only a
 // check event has. The budget doesn't apply to it.
@@ -75,16 +47,6 @@ pub type Suppressor {
     every part in @sections { part.has_bands_of(@settings, @levels) }
   }
 
-spec fn is_possible(settings: Settings) -> Bool {
-  settings.channels * settings.ticks <= record.max_samples
-    and settings.budget >= record.empty_size(settings.channels, settings.boards)
-    and settings.min_threshold <= settings.max_threshold
-    and (every channel in settings.muted { 0 <= channel < settings.channels })
-    and if settings.boards is some(board) {
-      board.size >= 8 and settings.channels % board.size == 0
-    }
-}
-
 // Whether each channel is written by just one section, which also scans its neighbors.
 spec fn are_tiles(sections: [Section], width: Int, settings: Settings) -> Bool {
   width > 0
@@ -106,27 +68,12 @@ pub fn Suppressor.new(settings: Settings) -> Suppressor fails BadSettings {
       and result.events_until_check == 0
   }
 
-  if settings.channels > record.max_samples / settings.ticks { fail :too_many_samples }
-  least = record.empty_size(settings.channels, settings.boards)
-  if settings.budget < least { fail :budget_too_small(least) }
-  if settings.max_threshold < settings.min_threshold { fail :max_threshold_below_min }
-  if not has_whole_boards(settings) { fail :bad_board_size }
-  if not mutes_only_channels(settings) { fail :bad_muted_channel }
-
   with_sections_of(section.best_width(settings), settings)
-}
-
-fn has_whole_boards(settings: Settings) -> Bool {
-  settings.boards is none or (settings.boards is some(board) and board.divide(settings.channels))
-}
-
-fn mutes_only_channels(settings: Settings) -> Bool {
-  settings.muted.all(channel => 0 <= channel < settings.channels)
 }
 
 // Returns whether each channel is muted.
 fn muted_flags(settings: Settings) -> List<Bool> {
-  require mutes_only_channels(settings)
+  proved require is_possible(settings)
   claim section.are_muted_flags(result, 0, settings) and result.size == settings.channels
 
   var is_muted = List.filled(settings.channels, false)
@@ -140,12 +87,10 @@ fn room_in(settings: Settings) -> Int {
 }
 
 // The width only changes how long an event takes.
-pub fn with_sections_of(width: Size, settings: Settings) -> Suppressor {
-  require width > 0, settings.channels <= record.max_samples / settings.ticks
-  require settings.budget >= record.empty_size(settings.channels, settings.boards)
-  require settings.min_threshold <= settings.max_threshold, has_whole_boards(settings)
-  require mutes_only_channels(settings)
+pub fn with_sections_of(width: Size, settings: Settings) -> Suppressor fails BadSettings {
+  require width > 0
 
+  check_settings(settings)
   count = settings.channels.ceil_div(width)
   is_muted = muted_flags(settings)
   Suppressor {
@@ -363,10 +308,6 @@ pub proof fn muting_changes_no_other_channel(one: Suppressor, other: Suppressor,
   } by {
     have_same_shifts(one, other, samples, at / ticks)
   }
-}
-
-pub fn check_size(samples: [u16], expected: Size) fails WrongSize {
-  if samples.size != expected { fail WrongSize { expected, found: samples.size } }
 }
 
 // Sets the levels, and each section's bands.
