@@ -8,6 +8,11 @@ import masks
 import ./bits { ones_below }
 import ./mask { Mask }
 
+pub const max_sample = 65_535
+
+// No sample is further than this from its baseline, so as a ceiling it makes no hits.
+pub const no_ceiling: u16 = max_sample
+
 // The directions in which a pulse can leave the baseline.
 pub type Polarity = positive | negative | both
 
@@ -16,7 +21,7 @@ pub data Band { baseline: u16, threshold: u16 }
 
 // Which samples count as hits, and how many ticks are kept before and after each. One that's
 // further than `ceiling` from its baseline is a hit whatever its shift.
-pub data Trigger { polarity: Polarity, lead_in: Size, tail: Size, ceiling: u16 = 65_535 }
+pub data Trigger { polarity: Polarity, lead_in: Size, tail: Size, ceiling: u16 = no_ceiling }
 
 // Marks the window around each hit in some adjacent channels, which are one for each band, from
 // `first` on. The mask has a bit for each of `samples`. If it `finds_drift`, it returns the
@@ -31,7 +36,7 @@ internal simd fn mark(
   finds_drift: Bool = false,
 ) -> List<Size> {
   proved require ticks > 0, (first + bands.size) * ticks <= samples.size, marks.size == samples.size
-  proved require trigger.ceiling == 65_535
+  proved require trigger.ceiling == no_ceiling
   claim never panics
   claim every at in 0..marks.size {
     row = at / ticks
@@ -95,7 +100,7 @@ inline fn mark_one(
   offset: Size,
   finds_drift: Bool,
 ) -> Bool {
-  proved require offset + waveform.size <= marks.size, trigger.ceiling == 65_535
+  proved require offset + waveform.size <= marks.size, trigger.ceiling == no_ceiling
   claim never panics
   claim every at in 0..marks.size {
     marks.has(at) == ((old marks).has(at) or is_in_window(at - offset, waveform, [], band, trigger))
@@ -219,7 +224,7 @@ internal inline fn mark_shifted(
 }
 
 // No sample is further than this from its baseline and its shift.
-pub const max_height = 65_535 + 128
+pub const max_height = max_sample + 128
 
 // A sample on a board is quiet if its height is from `lowest` to `highest`, and its value is in the
 // ceiling's quiet range, which `low` and `span` give.
@@ -251,7 +256,7 @@ inline fn Limits.of_ignored(band: Band, polarity: Polarity) -> Limits {
 
   lowest = if polarity is :positive { -i32(band.threshold) } else { i32(-max_height) }
   highest = if polarity is :negative { i32(band.threshold) } else { i32(max_height) }
-  Limits { baseline: band.baseline, lowest, highest, low: 0, span: 65_535 }
+  Limits { baseline: band.baseline, lowest, highest, low: 0, span: max_sample }
 }
 
 inline fn Limits.flags(self, sample: u16, shift: i8) -> Bool {
@@ -482,9 +487,9 @@ internal inline fn strength(
   band: Band,
   trigger: Trigger,
 ) -> Size {
-  proved require length <= 64, trigger.ceiling == 65_535
+  proved require length <= 64, trigger.ceiling == no_ceiling
   claim result == total_strength(samples[..length], [], band, trigger)
-  claim result <= 65_535 * length
+  claim result <= max_sample * length
 
   (low, span) = band.quiet_range(trigger.polarity)
   used = u16(length)
@@ -497,7 +502,7 @@ internal inline fn strength(
   for k in 0..64 {
     invariant total
       == total_strength(samples[..min(k, length)], [], band, trigger)
-      <= 65_535 * min(k, length)
+      <= max_sample * min(k, length)
 
     total += distances[k]
   }
@@ -538,7 +543,7 @@ fn Band.quiet_range(self, polarity: Polarity) -> (u16, u16) {
 
   // No sample is beyond the ends of a u16, so the range can stop there.
   low = if polarity is :positive { u16(0) } else { @baseline.saturating_sub(@threshold) }
-  high = if polarity is :negative { u16(65_535) } else { @baseline.saturating_add(@threshold) }
+  high = if polarity is :negative { u16(max_sample) } else { @baseline.saturating_add(@threshold) }
   (low, high - low)
 }
 
@@ -614,7 +619,7 @@ spec fn Drift.is_ignored(self, tick: Int) -> Bool {
 pub spec fn Drift.count(self, end: Int) -> Int {
   decreases end
   claim 0 <= result <= max(end, 0)
-  claim if @shifts.size == 0 and @band.threshold == 65_535 { result == 0 }
+  claim if @shifts.size == 0 and @band.threshold == max_sample { result == 0 }
 
   if end <= 0 { 0 } else { @count(end - 1) + Int(@is_ignored(end - 1)) }
 }

@@ -8,12 +8,11 @@ part proofs/levels
 import masks
 import ./bits { counts_word, ones_below }
 import ./boards { Readout, Shifts }
-import ./hits { prefetch_samples, waveform_of }
+import ./hits { max_sample, prefetch_samples, waveform_of }
 
 // Gaussian noise has a standard deviation of this many times its median absolute deviation.
 const sigmas_per_median = 1.4826
 
-const max_sample = 65_535
 const max_ticks = (1 << 32) - 1
 
 // `baseline` is the median sample, or the lower of the middle two. `noise` estimates the standard

@@ -7,11 +7,12 @@ import ./bits { is_ascending }
 import ./boards { Shifts }
 import ./compact
 import ./groups { Piece, runs_of, sample_count }
-import ./hits { Band, Trigger, is_in_window, waveform_of }
+import ./hits { Band, Trigger, is_in_window, no_ceiling, waveform_of }
 import ./levels { Level, is_level_of }
 import ./mask { Mask, Word, marked, spanned }
 import ./record
 import ./runs { holds, positions }
+import ./thresholds { are_bands, band_of, is_band_of, muted_threshold }
 
 // A section writes the channels `first..end`. Its marks also depend on the hits in their neighbors,
 // so it scans those too, from `first_scanned` on.
@@ -34,7 +35,7 @@ pub type Section {
   claim @first_scanned + @bands.size == @end + @levels_after.size
   claim @is_muted.size == @bands.size
   claim every row, band in @bands {
-    if @is_muted[row] { band.threshold == 65_535 }
+    if @is_muted[row] { band.threshold == muted_threshold }
   }
 
 // Smaller sections would spend too much of their time on starting and finishing.
@@ -63,7 +64,10 @@ internal fn Section.new(settings: Settings, is_muted: [Bool], first: Size, end: 
     first,
     end,
     first_scanned,
-    bands: List.filled(end_scanned - first_scanned, Band { baseline: 0, threshold: 65_535 }),
+    bands: List.filled(end_scanned - first_scanned, Band {
+      baseline: 0,
+      threshold: muted_threshold,
+    }),
     is_muted: is_muted[first_scanned..end_scanned],
     levels_before: List.filled(first - first_scanned, levels.unknown),
     levels_after: List.filled(end_scanned - end, levels.unknown),
@@ -137,31 +141,6 @@ internal fn Section.set_bands(edit self, settings: Settings, all_levels: [Level]
   for row in 0..@bands.size {
     @bands[row] = band_of(settings, all_levels[@first_scanned + row], @is_muted[row])
   }
-}
-
-// Without boards, no sample can be beyond a muted channel's threshold, so that's all it takes to
-// mute one.
-pub fn band_of(settings: Settings, level: Level, is_muted: Bool) -> Band {
-  claim never panics
-  claim terminates
-  claim result.baseline == level.baseline
-    and result.threshold == if is_muted { 65_535 } else { threshold_for(settings, level.noise) }
-
-  threshold = if is_muted { u16(65_535) } else { threshold_for(settings, level.noise) }
-  Band { baseline: level.baseline, threshold }
-}
-
-fn threshold_for(settings: Settings, noise: F64) -> u16 {
-  // It's `sigmas` times the noise, rounded down, but no less than the minimum, and no more than the
-  // maximum.
-  spec wanted = settings.sigmas * noise
-  claim min(settings.min_threshold, settings.max_threshold) <= result <= settings.max_threshold
-  claim result <= settings.min_threshold or F64(result) <= wanted
-  claim result == settings.max_threshold or not (F64(result + 1) <= wanted)
-
-  // `max_threshold` is never higher than this.
-  by_noise = u16((settings.sigmas * noise).to_int_clamped(0, 65_535))
-  min(max(by_noise, settings.min_threshold), settings.max_threshold)
 }
 
 // Sets `body` to the runs of the section's marked samples. It measures the levels as it goes,
@@ -342,7 +321,7 @@ fn Section.find_over_ceiling(self, settings: Settings, samples: [u16], marks: Ma
 
   (ticks, ceiling) = (settings.ticks, settings.max_threshold)
   var found = List<Size>()
-  if settings.muted.is_empty() or settings.polarity is not :both or ceiling == 65_535 {
+  if settings.muted.is_empty() or settings.polarity is not :both or ceiling == no_ceiling {
     return found
   }
 
@@ -384,7 +363,7 @@ inline fn trigger_for(settings: Settings) -> Trigger {
   claim result == trigger_of(settings)
 
   Settings { polarity, lead_in, tail, max_threshold, .. } = settings
-  ceiling = if settings.boards is none { u16(65_535) } else { max_threshold }
+  ceiling = if settings.boards is none { no_ceiling } else { max_threshold }
   Trigger { polarity, lead_in, tail, ceiling }
 }
 
@@ -661,7 +640,7 @@ pub spec fn trigger_of(settings: Settings) -> Trigger {
     polarity: settings.polarity,
     lead_in: settings.lead_in,
     tail: settings.tail,
-    ceiling: if settings.boards is none { 65_535 } else { settings.max_threshold },
+    ceiling: if settings.boards is none { no_ceiling } else { settings.max_threshold },
   }
 }
 
@@ -694,12 +673,6 @@ pub spec fn Section.is_measured(self, settings: Settings, samples: [u16]) -> Boo
     waveform = waveform_of(@first_scanned + row, settings.ticks, samples)
     is_band_of(band, settings, waveform, @is_muted[row])
   }
-}
-
-spec fn is_band_of(band: Band, settings: Settings, waveform: [u16], is_muted: Bool) -> Bool {
-  band.baseline == levels.baseline_of(waveform)
-    and band.threshold
-      == if is_muted { 65_535 } else { threshold_for(settings, levels.noise_of(waveform)) }
 }
 
 // Whether these are the levels of the channels from `first` on.
@@ -793,12 +766,6 @@ pub spec fn Section.lists_adrift(
       == (is_calibrated
         and @first <= channel < @end
         and is_adrift(settings, channel, waveform, @bands[channel - @first_scanned], shifts))
-  }
-}
-
-pub spec fn are_bands(bands: [Band], settings: Settings, all_levels: [Level]) -> Bool {
-  bands.size == all_levels.size and every channel, level in all_levels {
-    bands[channel] == band_of(settings, level, settings.muted.has(channel))
   }
 }
 

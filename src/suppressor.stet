@@ -11,12 +11,13 @@ import ./bits { is_ascending }
 import ./boards { Shifts }
 import ./budget { joined }
 import ./groups { runs_of, sample_count }
-import ./hits { Band }
+import ./hits { Band, no_ceiling }
 import ./levels { Level }
 import ./record { Event, Loss }
 import ./refusals { BadSettings, WrongSize, check_settings, check_size, is_possible }
 import ./runs { holds, positions }
 import ./section { Section, Source, are_for, are_levels }
+import ./thresholds
 
 // `record` is within the budget. `unsuppressed` is a second record, with every sample, which only a
 // check event has. The budget doesn't apply to it.
@@ -255,7 +256,7 @@ pub proof fn shared_noise_changes_nothing(
 ) {
   require identical(one.settings, other.settings), identical(one.levels, other.levels)
   require one.has_shifts_of(samples), other.has_shifts_of(moved)
-  require one.settings.max_threshold == 65_535, one.settings.boards == change.boards
+  require one.settings.max_threshold == no_ceiling, one.settings.boards == change.boards
   require samples.size == moved.size == one.settings.channels * one.settings.ticks
   require change.is_between(one.readout(samples), other.readout(moved))
   require change.has_small_median(one.readout(samples)),
@@ -577,7 +578,7 @@ fn Suppressor.write_whole(self, number: u64, samples: [u16]) -> List<u8> {
 // The bands of the suppressor's levels.
 spec fn Suppressor.bands(self) -> List<Band> {
   range_list(0, @levels.size).map(channel => {
-    section.band_of(
+    thresholds.band_of(
       @settings,
       @levels.get(channel) else levels.unknown,
       @settings.muted.has(channel),
@@ -702,7 +703,10 @@ spec fn keeps_large_pulses(settings: Settings, event: Event, samples: [u16]) -> 
     event.bands.get(at / event.ticks) is some(band)
       and if hits.is_beyond(
         sample - band.baseline,
-        min(band.threshold + max_shift, if has_ceiling { settings.max_threshold } else { 65_535 }),
+        min(
+          band.threshold + max_shift,
+          if has_ceiling { settings.max_threshold } else { no_ceiling },
+        ),
         settings.polarity,
       ) {
         event.positions().has(at)

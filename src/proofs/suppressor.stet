@@ -430,7 +430,7 @@ proof fn hides_no_large_pulse(
 
   prove every channel, band in event.bands {
     if settings.muted.has(channel) {
-      band.threshold == 65_535
+      band.threshold == thresholds.muted_threshold
     } else {
       band.threshold <= settings.max_threshold
     }
@@ -492,7 +492,10 @@ proof fn keeps_no_spark(
   require suppressor.describes(event, number)
   require suppressor.accounts_for(samples, suppressor.wanted(samples), event.positions(), dropped)
 
-  claim every channel in settings.muted { event.bands[channel].threshold == 65_535 }
+  claim every channel in settings.muted {
+    event.bands[channel].threshold == thresholds.muted_threshold
+  }
+
   claim every at in event.positions() { is_near_unmuted(settings, at / event.ticks) }
 }
 
