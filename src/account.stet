@@ -8,7 +8,7 @@ import ./budget { Choice, Share, are_lost_channels, is_flagged, kept_runs, lost_
 import ./groups { Piece, runs_of }
 import ./record { Loss }
 import ./runs { holds, positions }
-import ./section { Source }
+import ./whole_event { Source }
 
 // Whether only wanted samples were kept, and the loss has just the others.
 pub spec fn is_loss_recorded(source: Source, wanted: [Int], kept: [Int], loss: Loss) -> Bool {

@@ -16,8 +16,9 @@ import ./levels { Level }
 import ./record { Event, Loss }
 import ./refusals { BadSettings, WrongSize, check_settings, check_size, is_possible }
 import ./runs { holds, positions }
-import ./section { Section, Source, are_for, are_levels }
+import ./section { Section, are_for, are_levels }
 import ./thresholds
+import ./whole_event { Source, is_wanted, trigger_of }
 
 // `record` is within the budget. `unsuppressed` is a second record, with every sample, which only a
 // check event has. The budget doesn't apply to it.
@@ -587,7 +588,7 @@ spec fn Suppressor.bands(self) -> List<Band> {
 }
 
 spec fn Suppressor.source(self, samples: [u16]) -> Source {
-  trigger = section.trigger_of(@settings)
+  trigger = trigger_of(@settings)
   (ticks, muted) = (@settings.ticks, @settings.muted)
   Source { samples, ticks, bands: @bands(), shifts: @shifts, trigger, muted }
 }
@@ -668,8 +669,7 @@ spec fn Suppressor.adds_other_channels(
 
 // The positions in the event that are in the window of a hit, in order.
 spec fn Suppressor.wanted(self, samples: [u16]) -> List<Int> {
-  range_list(0, samples.size)
-    .filter(at => section.is_wanted(at, @settings, samples, @bands(), @shifts))
+  range_list(0, samples.size).filter(at => is_wanted(at, @settings, samples, @bands(), @shifts))
 }
 
 spec fn Suppressor.describes(self, event: Event, number: u64) -> Bool {

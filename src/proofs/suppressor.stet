@@ -142,7 +142,7 @@ proof fn is_filter(numbers: [Int], from: Int, to: Int, is_chosen: fn(Int) -> Boo
 
 spec fn wanted_in(suppressor: Suppressor, samples: [u16], from: Int, to: Int) -> List<Int> {
   range_list(from, to).filter(
-    at => section.is_wanted(at, suppressor.settings, samples, suppressor.bands(), suppressor.shifts)
+    at => is_wanted(at, suppressor.settings, samples, suppressor.bands(), suppressor.shifts)
   )
 }
 
@@ -156,7 +156,7 @@ proof fn section_stores_wanted(suppressor: Suppressor, samples: [u16], index: In
 
   runs.holds_in_wider_range(body, samples, settings.ticks, from, to, from, to)
   prove every at in from..to {
-    positions(body).has(at) == section.is_wanted(at, settings, samples, bands, suppressor.shifts)
+    positions(body).has(at) == is_wanted(at, settings, samples, bands, suppressor.shifts)
   } by {
     part.sees_enough(settings, samples, suppressor.levels, bands, suppressor.shifts, at)
   }
@@ -165,7 +165,7 @@ proof fn section_stores_wanted(suppressor: Suppressor, samples: [u16], index: In
     positions(body),
     from,
     to,
-    at => section.is_wanted(at, settings, samples, bands, suppressor.shifts),
+    at => is_wanted(at, settings, samples, bands, suppressor.shifts),
   )
 }
 
@@ -364,7 +364,7 @@ proof fn stays_within_ceiling(
       lists_left_out(suppressor, samples, event.positions(), at)
     } else if suppressor.source(samples).is_hit(at) {
       // It's wanted and wasn't kept, so its channel is in the loss.
-      section.hit_is_wanted(at, settings, samples, suppressor.bands(), suppressor.shifts)
+      whole_event.hit_is_wanted(at, settings, samples, suppressor.bands(), suppressor.shifts)
       prove range_list(0, samples.size)[at] == at
       prove wanted.has(at) and not event.positions().has(at)
     }
@@ -410,7 +410,7 @@ proof fn hides_no_large_pulse(
       and if suppressor.source(samples).is_hit(at) { wanted.has(at) }
   } by {
     if suppressor.source(samples).is_hit(at) {
-      section.hit_is_wanted(at, settings, samples, suppressor.bands(), suppressor.shifts)
+      whole_event.hit_is_wanted(at, settings, samples, suppressor.bands(), suppressor.shifts)
       prove range_list(0, samples.size)[at] == at
     }
   }
