@@ -1,8 +1,10 @@
-// Finds the hits, which are the samples that are too far from their baseline to be noise.
+// Finds the hits, which are the samples that are too far from their baseline to be noise, and
+// marks the windows around them.
 //
-// The same pass can tell whether a channel is *adrift*, which means that half or more of its
-// samples are that far in the direction that the polarity ignores.
-part proofs/hits
+// Samples on a board have shifts, and others don't. For speed, each job here has a version for
+// both. The one without shifts tests only the threshold, in 16-bit lanes. That finds every hit,
+// since no threshold is over the ceiling, except on a muted channel, which is never given to it.
+part ignored, proofs/hits
 
 import masks
 import ./bits { ones_below }
@@ -23,158 +25,78 @@ pub data Band { baseline: u16, threshold: u16 }
 // further than `ceiling` from its baseline is a hit whatever its shift.
 pub data Trigger { polarity: Polarity, lead_in: Size, tail: Size, ceiling: u16 = no_ceiling }
 
-// Marks the window around each hit in some adjacent channels, which are one for each band, from
-// `first` on. The mask has a bit for each of `samples`. If it `finds_drift`, it returns the
-// channels that are adrift.
-internal simd fn mark(
-  samples: [u16],
-  ticks: Size,
-  first: Size,
-  bands: [Band],
-  trigger: Trigger,
-  edit marks: Mask,
-  finds_drift: Bool = false,
-) -> List<Size> {
-  proved require ticks > 0, (first + bands.size) * ticks <= samples.size, marks.size == samples.size
-  proved require trigger.ceiling == no_ceiling
-  claim never panics
-  claim every at in 0..marks.size {
-    row = at / ticks
-    marks.has(at)
-      == ((old marks).has(at)
-        or (first <= row < first + bands.size
-          and is_in_window(
-            at % ticks,
-            waveform_of(row, ticks, samples),
-            [],
-            bands[row - first],
-            trigger,
-          )))
-  }
-
-  claim result.size <= bands.size and every row: Size {
-    result.has(row)
-      == (finds_drift
-        and first <= row < first + bands.size
-        and is_adrift(waveform_of(row, ticks, samples), [], bands[row - first], trigger.polarity))
-  }
-
-  var offset: Size = first * ticks, adrift = List<Size>()
-  for index, band in bands {
-    invariant offset == (first + index) * ticks
-    invariant every at in 0..marks.size {
-      row = at / ticks
-      marks.has(at)
-        == ((old marks).has(at)
-          or (first <= row < first + index
-            and is_in_window(
-              at % ticks,
-              waveform_of(row, ticks, samples),
-              [],
-              bands[row - first],
-              trigger,
-            )))
-    }
-
-    waveform = samples[offset..offset + ticks]
-
-    // With a copy of the loop for each case, the usual one does no extra work.
-    if not finds_drift {
-      _ = mark_one(waveform, band, trigger, edit marks, offset, finds_drift: false)
-    } else if mark_one(waveform, band, trigger, edit marks, offset, finds_drift: true) {
-      adrift.push(first + index)
-    }
-
-    offset += ticks
-  }
-
-  adrift
-}
-
-// Returns whether the channel was found to be adrift.
-inline fn mark_one(
-  waveform: [u16],
-  band: Band,
-  trigger: Trigger,
-  edit marks: Mask,
-  offset: Size,
-  finds_drift: Bool,
-) -> Bool {
-  proved require offset + waveform.size <= marks.size, trigger.ceiling == no_ceiling
-  claim never panics
-  claim every at in 0..marks.size {
-    marks.has(at) == ((old marks).has(at) or is_in_window(at - offset, waveform, [], band, trigger))
-  }
-
-  claim result == (finds_drift and is_adrift(waveform, [], band, trigger.polarity))
-
-  (low, span) = band.quiet_range(trigger.polarity)
-  spec is_hit_at = waveform.map(sample => is_hit(sample, 0, band, trigger))
-  spec task = Task { is_hit_at, trigger, offset, before: marks }
-  spec drift = Drift { waveform, shifts: [], band, polarity: trigger.polarity }
-  prove is_hit_at.size == waveform.size
-    and every tick, sample in waveform { is_hit_at[tick] == (sample -% low > span) }
-  var at: Size = 0, done = 0, ignored = 0, found = [u64(0); 4]
-  while at < waveform.size {
-    invariant at % 256 == 0 and task.has_reached(at, marks, done)
-    invariant ignored == if finds_drift { drift.count(at) } else { 0 }
-
-    var with_hits = if finds_drift {
-      find_hits_and_count(waveform, at, band, trigger.polarity, edit found, edit ignored)
-    } else {
-      find_hits(waveform, at, low, span, edit found)
-    }
-
-    spec var next = 0
-    while with_hits != 0 {
-      // The blocks before number `next` have their windows.
-      invariant 0 <= next <= 4 and task.has_reached(at + 64 * next, marks, done)
-      invariant every k in 0..64 {
-        if has_bit(with_hits, k) { next <= k < 4 }
-      }
-
-      invariant every k in next..4 {
-        task.has_hits(at + 64 * k, if has_bit(with_hits, k) { found[k] } else { 0 })
-      }
-
-      index = masks.first_set_bit(with_hits)
-      proof skips_blocks(task, at, next, index, marks, done)
-      mark_block(
-        at + 64 * index,
-        found[index],
-        waveform.size,
-        trigger,
-        edit marks,
-        offset,
-        edit done,
-        proof_only(task),
-      )
-      with_hits = masks.clear_first_set_bit(with_hits)
-      spec next = index + 1
-    }
-
-    proof skips_blocks(task, at, next, 4, marks, done)
-    at += 256
-  }
-
-  prove every tick in -offset..marks.size {
-    task.is_near_hit(tick, at) == is_in_window(tick, waveform, [], band, trigger)
-  }
-
-  proof drift.counts_none(waveform.size, at)
-  finds_drift and 2 * ignored >= waveform.size
-}
-
-// The same, for a channel on a board, which has a shift for each tick.
-internal inline fn mark_shifted(
+// Marks the window around each hit in a waveform, whose bits in the mask start at `offset`. On a
+// board it has a shift for each tick, and otherwise `shifts` is empty.
+internal inline fn mark(
   waveform: [u16],
   shifts: [i8],
   band: Band,
   trigger: Trigger,
   edit marks: Mask,
   offset: Size,
-  finds_drift: Bool = false,
-) -> Bool {
+) {
+  proved require offset + waveform.size <= marks.size, band.threshold <= trigger.ceiling
+  proved require shifts.size == 0 or shifts.size == waveform.size
+  claim never panics
+  claim every at in 0..marks.size {
+    marks.has(at)
+      == ((old marks).has(at) or is_in_window(at - offset, waveform, shifts, band, trigger))
+  }
+
+  if shifts.is_empty() {
+    mark_unshifted(waveform, band, trigger, edit marks, offset)
+  } else {
+    mark_shifted(waveform, shifts, band, trigger, edit marks, offset)
+  }
+}
+
+inline fn mark_unshifted(
+  waveform: [u16],
+  band: Band,
+  trigger: Trigger,
+  edit marks: Mask,
+  offset: Size,
+) {
+  proved require offset + waveform.size <= marks.size, band.threshold <= trigger.ceiling
+  claim never panics
+  claim every at in 0..marks.size {
+    marks.has(at) == ((old marks).has(at) or is_in_window(at - offset, waveform, [], band, trigger))
+  }
+
+  (low, span) = band.quiet_range(trigger.polarity)
+  spec task = task_of(waveform, [], band, trigger, offset, marks)
+  prove every tick, sample in waveform { task.is_hit_at[tick] == (sample -% low > span) }
+  var at: Size = 0, done = 0, found = [u64(0); 4]
+  while at < waveform.size {
+    // Just the hits before `at` have their windows.
+    invariant at % 256 == 0 and task.has_reached(at, marks, done)
+
+    with_hits = find_hits(waveform, at, low, span, edit found)
+    mark_blocks(
+      at,
+      with_hits,
+      found,
+      waveform.size,
+      trigger,
+      edit marks,
+      offset,
+      edit done,
+      proof_only(task),
+    )
+    at += 256
+  }
+
+  proof finds_windows(task, at, waveform, [], band)
+}
+
+inline fn mark_shifted(
+  waveform: [u16],
+  shifts: [i8],
+  band: Band,
+  trigger: Trigger,
+  edit marks: Mask,
+  offset: Size,
+) {
   proved require offset + waveform.size <= marks.size, shifts.size == waveform.size
   claim never panics
   claim every at in 0..marks.size {
@@ -182,45 +104,19 @@ internal inline fn mark_shifted(
       == ((old marks).has(at) or is_in_window(at - offset, waveform, shifts, band, trigger))
   }
 
-  claim result == (finds_drift and is_adrift(waveform, shifts, band, trigger.polarity))
-
-  limits =
-    Limits.new(band, if finds_drift { Trigger { ..trigger, polarity: :both } } else { trigger })
-  spec is_hit_at = range_list(0, waveform.size).map(tick => {
-    is_hit(waveform.get(tick) else 0, shifts.get(tick) else 0, band, trigger)
-  })
-
-  spec drift = Drift {
-    waveform,
-    shifts,
-    band,
-    polarity: if finds_drift { trigger.polarity } else { :both },
-  }
-
-  spec task = Task { is_hit_at, trigger, offset, before: marks }
-  prove is_hit_at.size == waveform.size and every tick, sample in waveform {
-    is_hit_at[tick] == is_hit(sample, shifts[tick], band, trigger)
-  }
-
-  var at: Size = 0, done = 0, ignored = 0
+  limits = Limits.new(band, trigger)
+  spec task = task_of(waveform, shifts, band, trigger, offset, marks)
+  var at: Size = 0, done = 0
   while at < waveform.size {
     // Just the hits before `at` have their windows.
-    invariant at % 64 == 0 and task.has_reached(at, marks, done) and ignored == drift.count(at)
+    invariant at % 64 == 0 and task.has_reached(at, marks, done)
 
-    var found = limits.hits_from(waveform, shifts, at), others = u64(0)
-    if finds_drift and found != 0 {
-      // A hit by the ceiling can have an ignored height too.
-      found = Limits.new(band, trigger).hits_from(waveform, shifts, at)
-      others = Limits.of_ignored(band, trigger.polarity).hits_from(waveform, shifts, at)
-    }
-
-    proof drift.counts_block(at, others)
-    ignored += others.count_ones()
+    found = limits.hits_from(waveform, shifts, at)
     mark_block(at, found, waveform.size, trigger, edit marks, offset, edit done, proof_only(task))
     at += 64
   }
 
-  finds_drift and 2 * ignored >= waveform.size
+  proof finds_windows(task, at, waveform, shifts, band)
 }
 
 // No sample is further than this from its baseline and its shift.
@@ -242,21 +138,6 @@ inline fn Limits.new(band: Band, trigger: Trigger) -> Limits {
   lowest = if trigger.polarity is :positive { i32(-max_height) } else { -i32(band.threshold) }
   highest = if trigger.polarity is :negative { i32(max_height) } else { i32(band.threshold) }
   Limits { baseline: band.baseline, lowest, highest, low, span }
-}
-
-// These flag just the heights that are beyond the threshold in the ignored direction.
-inline fn Limits.of_ignored(band: Band, polarity: Polarity) -> Limits {
-  claim result.baseline == band.baseline and not result.flags(band.baseline, 0)
-  claim every sample: u16 {
-    every shift: i8 {
-      result.flags(sample, shift)
-        == is_ignored(sample - band.baseline - shift, band.threshold, polarity)
-    }
-  }
-
-  lowest = if polarity is :positive { -i32(band.threshold) } else { i32(-max_height) }
-  highest = if polarity is :negative { i32(band.threshold) } else { i32(max_height) }
-  Limits { baseline: band.baseline, lowest, highest, low: 0, span: max_sample }
 }
 
 inline fn Limits.flags(self, sample: u16, shift: i8) -> Bool {
@@ -294,6 +175,46 @@ inline fn Limits.hits_in(self, block: [u16], shifts: [i8]) -> u64 {
 
 pub inline fn height_of(sample: u16, baseline: u16, shift: i8) -> i32 {
   i32(sample) - i32(baseline) - i32(shift)
+}
+
+// Marks the windows around the hits in the 256 ticks from `at`, as `find_hits` gives them.
+inline fn mark_blocks(
+  at: Size,
+  with_hits: u64,
+  found: [u64; 4],
+  ticks: Size,
+  trigger: Trigger,
+  edit marks: Mask,
+  offset: Size,
+  edit done: Int,
+  task: ProofOnly<Task>,
+) {
+  proved require task.is_hit_at.size == ticks, task.trigger == trigger, task.offset == offset
+  proved require task.has_reached(at, marks, done), at < 1 << 32
+  proved require every k in 4..64 { not has_bit(with_hits, k) }
+  proved require every k in 0..4 {
+    task.has_hits(at + 64 * k, if has_bit(with_hits, k) { found[k] } else { 0 })
+  }
+
+  claim never panics
+  claim task.has_reached(at + 256, marks, done)
+
+  var left = with_hits
+  spec var next = 0
+  while left != 0 {
+    // The blocks before number `next` have their windows.
+    invariant 0 <= next <= 4 and task.has_reached(at + 64 * next, marks, done)
+    invariant every k in 0..64 { has_bit(left, k) == (k >= next and has_bit(with_hits, k)) }
+    decreases left
+
+    index = masks.first_set_bit(left)
+    proof skips_blocks(task, at, next, index, marks, done)
+    mark_block(at + 64 * index, found[index], ticks, trigger, edit marks, offset, edit done, task)
+    left = masks.clear_first_set_bit(left)
+    spec next = index + 1
+  }
+
+  proof skips_blocks(task, at, next, 4, marks, done)
 }
 
 // Marks the windows around the hits in the 64 ticks from `at`, for which `found` has a bit each.
@@ -381,69 +302,6 @@ inline fn find_hits(waveform: [u16], at: Size, low: u16, span: u16, edit found: 
   with_hits
 }
 
-// The same, and it adds the samples that are beyond the threshold the other way to `ignored`. A
-// block that has only those is returned too.
-inline fn find_hits_and_count(
-  waveform: [u16],
-  at: Size,
-  band: Band,
-  polarity: Polarity,
-  edit found: [u64; 4],
-  edit ignored: Int,
-) -> u64 {
-  spec drift = Drift { waveform, shifts: [], band, polarity }
-  spec quiet = band.quiet_range(polarity)
-  proved require at < waveform.size, at % 256 == 0, ignored == drift.count(at)
-  claim never panics
-  claim every k in 4..64 { not has_bit(result, k) }
-  claim every k in 0..4 {
-    are_hits(if has_bit(result, k) { found[k] } else { 0 }, waveform, at + 64 * k, quiet.0, quiet.1)
-  }
-
-  claim ignored == drift.count(at + 256)
-
-  // Looking both ways costs nothing in a quiet block, so only the others are looked at twice.
-  (both_low, both_span) = band.quiet_range(:both)
-  with_either = find_hits(waveform, at, both_low, both_span, edit found)
-  if with_either == 0 {
-    // None of the four blocks adds to the count.
-    proof drift.counts_block(at, 0)
-    proof drift.counts_block(at + 64, 0)
-    proof drift.counts_block(at + 128, 0)
-    proof drift.counts_block(at + 192, 0)
-    return 0
-  }
-
-  (low, span) = band.quiet_range(polarity)
-  for index in 0..4 {
-    invariant ignored == drift.count(at + 64 * index)
-    invariant every k in 0..index {
-      are_hits(if has_bit(with_either, k) { found[k] } else { 0 }, waveform, at + 64 * k, low, span)
-    }
-
-    invariant every k in index..4 {
-      are_hits(
-        if has_bit(with_either, k) { found[k] } else { 0 },
-        waveform,
-        at + 64 * k,
-        both_low,
-        both_span,
-      )
-    }
-
-    if with_either & (u64(1) << index) == 0 {
-      proof drift.counts_block(at + 64 * index, 0)
-      continue
-    }
-
-    either = replace(edit found[index], hits_from(waveform, at + 64 * index, low, span))
-    proof drift.counts_block(at + 64 * index, either & ~found[index])
-    ignored += (either & ~found[index]).count_ones()
-  }
-
-  with_either
-}
-
 inline fn has_hit(blocks: [u16], low: u16, span: u16) -> Bool {
   require blocks.size == 256
   claim result or every sample in blocks { sample -% low <= span }
@@ -487,7 +345,7 @@ internal inline fn strength(
   band: Band,
   trigger: Trigger,
 ) -> Size {
-  proved require length <= 64, trigger.ceiling == no_ceiling
+  proved require length <= 64, band.threshold <= trigger.ceiling
   claim result == total_strength(samples[..length], [], band, trigger)
   claim result <= max_sample * length
 
@@ -596,37 +454,6 @@ pub spec fn is_in_window(
     is_hit(sample, shifts.get(hit) else 0, band, trigger)
       and hit - trigger.lead_in <= tick <= hit + trigger.tail
   }
-}
-
-// Whether a height is beyond the threshold in the direction that the polarity ignores.
-pub spec fn is_ignored(height: Int, threshold: Int, polarity: Polarity) -> Bool {
-  match polarity {
-    :positive => height < -threshold
-    :negative => height > threshold
-    :both => false
-  }
-}
-
-// A waveform, with all that decides whether it's adrift.
-pub spec data Drift { waveform: List<u16>, shifts: List<i8>, band: Band, polarity: Polarity }
-
-spec fn Drift.is_ignored(self, tick: Int) -> Bool {
-  @waveform.get(tick) is some(sample)
-    and is_ignored(sample - @band.baseline - (@shifts.get(tick) else 0), @band.threshold, @polarity)
-}
-
-// How many such heights there are before tick `end`.
-pub spec fn Drift.count(self, end: Int) -> Int {
-  decreases end
-  claim 0 <= result <= max(end, 0)
-  claim if @shifts.size == 0 and @band.threshold == max_sample { result == 0 }
-
-  if end <= 0 { 0 } else { @count(end - 1) + Int(@is_ignored(end - 1)) }
-}
-
-// This is the rule for a calibrated channel that isn't muted.
-pub spec fn is_adrift(waveform: [u16], shifts: [i8], band: Band, polarity: Polarity) -> Bool {
-  2 * Drift { waveform, shifts, band, polarity }.count(waveform.size) >= waveform.size
 }
 
 // A channel's samples, or none if the event has no such channel.

@@ -6,7 +6,7 @@ import ./mask { drawn, mask_of }
 fn hits_of(waveform: [u16], band: Band, polarity: Polarity) -> List<u64> {
   var marks = Mask.new(waveform.size), row = List.filled(waveform.size.ceil_div(64), u64(0))
   trigger = Trigger { polarity, lead_in: 0, tail: 0 }
-  _ = mark(waveform, waveform.size, 0, [band], trigger, edit marks)
+  mark(waveform, [], band, trigger, edit marks, 0)
   for word in marks.used_words() { row[word.start / 64] = word.bits }
   row
 }
@@ -52,7 +52,7 @@ test "on a board, hits and strengths match the plain version" (seed: Int) {
   settings = Settings { channels: 1, ticks, budget: 0, polarity, max_threshold: ceiling }
   expected = List.filled_by(ticks, k => plain.is_hit(settings, band, waveform[k], shifts[k]))
   var marks = Mask.new(ticks)
-  _ = mark_shifted(waveform, shifts, band, trigger, edit marks, 0)
+  mark(waveform, shifts, band, trigger, edit marks, 0)
   expect marks == mask_of([expected])
 
   sizes = List.filled_by(min(ticks, 64), k => {
@@ -62,17 +62,16 @@ test "on a board, hits and strengths match the plain version" (seed: Int) {
   expect shifted_strength(waveform[..sizes.size], shifts, band, trigger) == sizes.sum()
 }
 
-test "one sample more or less decides whether a waveform of any length is adrift" (seed: Int) {
+test "marking counts the ignored samples in a waveform of any length" (seed: Int) {
   var rng = random.new(seed)
   ticks = [1, 63, 64, 65, 255, 256, 257, 600, 1024][rng.below(9)]
   (polarity, sign) = if rng.chance(0.5) { (Polarity.positive, 1) } else { (Polarity.negative, -1) }
   (band, trigger) =
     (Band { baseline: 100, threshold: 5 }, Trigger { polarity, lead_in: 0, tail: 0 })
-  is_adrift = rng.chance(0.5)
-  beyond = ticks.ceil_div(2) - Int(not is_adrift)
+  ignored = ticks.ceil_div(2) - rng.below(2)  // One more or less decides whether it's adrift.
 
   // The others are at the threshold, but for a few hits. Unshuffled, whole blocks are quiet.
-  var heights = List.filled_by(ticks, tick => if tick < beyond {
+  var heights = List.filled_by(ticks, tick => if tick < ignored {
     -6
   } else if rng.chance(0.01) {
     6
@@ -85,21 +84,24 @@ test "one sample more or less decides whether a waveform of any length is adrift
 
   var marks = Mask.new(ticks)
   waveform = heights.map(height => u16(100 + sign * height))
-  adrift = mark(waveform, ticks, 0, [band], trigger, edit marks, finds_drift: true)
-  expect adrift == List.filled(Int(is_adrift), Size(0)) and marks == expected
+  expect mark_and_count_ignored(waveform, [], band, trigger, edit marks, 0) == ignored
+  expect marks == expected
 
   marks = Mask.new(ticks)
   shifts = List.filled_by(ticks, _ => i8(rng.between(-20, 20)))
   shifted = List.filled_by(ticks, tick => u16(Int(waveform[tick]) + shifts[tick]))
-  expect mark_shifted(shifted, shifts, band, trigger, edit marks, 0, finds_drift: true) == is_adrift
+  expect mark_and_count_ignored(shifted, shifts, band, trigger, edit marks, 0) == ignored
   expect marks == expected
 }
 
 fn marks_of(hits: plain.Grid, lead_in: Size, tail: Size, reach: Size) -> Mask {
   (ticks, trigger) = (hits[0].size, Trigger { polarity: :both, lead_in, tail })
   var marks = Mask.new(hits.size * ticks)
-  bands = hits.map(_ => Band { baseline: 0, threshold: 0 })
-  _ = mark(hits.flatten().map(flag => u16(Int(flag))), ticks, 0, bands, trigger, edit marks)
+  band = Band { baseline: 0, threshold: 0 }
+  for channel, row in hits {
+    mark(row.map(flag => u16(Int(flag))), [], band, trigger, edit marks, channel * ticks)
+  }
+
   marks.spread(ticks, reach)
   marks
 }

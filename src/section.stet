@@ -12,7 +12,7 @@ import ./levels { Level, is_level_of }
 import ./mask { Mask, Word, marked, spanned }
 import ./record
 import ./runs { holds, positions }
-import ./thresholds { are_bands, band_of, is_band_of, muted_threshold }
+import ./thresholds { are_bands, band_of, is_band_of }
 import ./whole_event { Source, is_wanted, is_wanted_by, trigger_of }
 
 // A section writes the channels `first..end`. Its marks also depend on the hits in their neighbors,
@@ -35,9 +35,6 @@ pub type Section {
   claim @first < @end and @first_scanned + @levels_before.size == @first
   claim @first_scanned + @bands.size == @end + @levels_after.size
   claim @is_muted.size == @bands.size
-  claim every row, band in @bands {
-    if @is_muted[row] { band.threshold == muted_threshold }
-  }
 
 // Smaller sections would spend too much of their time on starting and finishing.
 const min_samples = 128 * 1024
@@ -65,10 +62,7 @@ internal fn Section.new(settings: Settings, is_muted: [Bool], first: Size, end: 
     first,
     end,
     first_scanned,
-    bands: List.filled(end_scanned - first_scanned, Band {
-      baseline: 0,
-      threshold: muted_threshold,
-    }),
+    bands: List.filled(end_scanned - first_scanned, Band { baseline: 0, threshold: 0 }),
     is_muted: is_muted[first_scanned..end_scanned],
     levels_before: List.filled(first - first_scanned, levels.unknown),
     levels_after: List.filled(end_scanned - end, levels.unknown),
@@ -157,6 +151,10 @@ internal fn Section.suppress(
 ) {
   proved require @can_scan(settings.ticks, samples), own_levels.size == @end - @first
   proved require @suits(settings), are_for(shifts, settings)
+  proved require if is_calibrated or settings.boards is not none {
+    @is_capped(0, @bands.size, settings)
+  }
+
   claim never panics
   claim @owns(body, settings.ticks, samples)
   claim @stores_wanted(body, settings, samples, shifts)
@@ -171,11 +169,13 @@ internal fn Section.suppress(
   ticks = settings.ticks
   origin = @first_scanned * ticks
   scanned = samples[origin..origin + @bands.size * ticks]
-  var adrift_rows = List<Size>()
-  var marks = if settings.boards is none {
-    @mark(settings, scanned, proof_only(shifts), is_calibrated, edit own_levels, edit adrift_rows)
+  var marks = Mask.new(scanned.size), adrift_rows = List<Size>()
+  if can_drift(settings, is_calibrated) {
+    adrift_rows = @mark_and_find_adrift(settings, scanned, shifts, edit marks)
+  } else if is_calibrated or settings.boards is not none {
+    @mark(settings, scanned, shifts, 0, @bands.size, edit marks)
   } else {
-    @mark_shifted(settings, scanned, shifts, is_calibrated, edit adrift_rows)
+    @measure_and_mark(settings, scanned, shifts, edit own_levels, edit marks)
   }
 
   @adrift = @own_channels(adrift_rows)
@@ -200,97 +200,98 @@ internal fn Section.suppress(
   body.extend(encoded)
 }
 
-// Marks the window around each hit, and finds the rows that are adrift. This is the only stage that
-// reads every sample.
+// Marks the window around each hit in the rows `from..to`. Marking is the only stage that reads
+// every sample.
 simd fn Section.mark(
-  edit self,
-  settings: Settings,
-  scanned: [u16],
-  shifts: ProofOnly<Shifts>,
-  is_calibrated: Bool,
-  edit own_levels: [Level],
-  edit adrift_rows: List<Size>,
-) -> Mask {
-  proved require scanned.size == @bands.size * settings.ticks <= record.max_samples
-  proved require own_levels.size == @end - @first
-  proved require settings.boards is none,
-    shifts.boards is none,
-    @suits(settings),
-    adrift_rows.is_empty()
-  claim result.size == scanned.size
-    and has_windows(result, @first_scanned, @bands.size, @bands, settings, scanned, shifts)
-  claim @are_adrift_rows(adrift_rows, @bands.size, settings, scanned, shifts, is_calibrated)
-  claim if is_calibrated {
-    @bands == old @bands and identical(own_levels, old own_levels)
-  } else {
-    @has_measured(@bands.size, settings, scanned, own_levels)
-  }
-
-  (ticks, trigger) = (settings.ticks, trigger_for(settings))
-  var marks = Mask.new(scanned.size)
-  if is_calibrated {
-    adrift_rows =
-      hits.mark(scanned, ticks, 0, @bands, trigger, edit marks, can_drift(settings, is_calibrated))
-  } else {
-    // Each batch is marked while its samples are still in the nearest cache.
-    var tallies = [[0; 8]; levels.max_batch], row: Size = 0
-    while row < @bands.size {
-      // The earlier rows have their levels.
-      invariant row <= @bands.size and @has_measured(row, settings, scanned, own_levels)
-
-      // Just their windows are marked.
-      invariant has_windows(marks, @first_scanned, row, @bands, settings, scanned, shifts)
-
-      next = @measure_batch(settings, scanned, row, edit own_levels, edit tallies)
-      _ = hits.mark(scanned, ticks, row, @bands[row..next], trigger, edit marks)
-      row = next
-    }
-  }
-
-  marks
-}
-
-// The same, with boards.
-simd fn Section.mark_shifted(
   self,
   settings: Settings,
   scanned: [u16],
   shifts: Shifts,
-  is_calibrated: Bool,
-  edit adrift_rows: List<Size>,
-) -> Mask {
-  proved require scanned.size == @bands.size * settings.ticks <= record.max_samples
-  proved require @suits(settings), are_for(shifts, settings), settings.boards is not none
-  proved require adrift_rows.is_empty()
+  from: Size,
+  to: Size,
+  edit marks: Mask,
+) {
+  proved require marks.size == scanned.size == @bands.size * settings.ticks
+  proved require @suits(settings), are_for(shifts, settings)
+  proved require from <= to <= @bands.size, @is_capped(from, to, settings)
+  proved require has_windows(marks, @first_scanned, from, @bands, settings, scanned, shifts)
   claim never panics
-  claim @are_adrift_rows(adrift_rows, @bands.size, settings, scanned, shifts, is_calibrated)
-  claim result.size == scanned.size
-    and has_windows(result, @first_scanned, @bands.size, @bands, settings, scanned, shifts)
+  claim has_windows(marks, @first_scanned, to, @bands, settings, scanned, shifts)
 
   (ticks, trigger) = (settings.ticks, trigger_for(settings))
-  finds_drift = can_drift(settings, is_calibrated)
-  var marks = Mask.new(scanned.size)
+  for row in from..to {
+    // The earlier rows have their windows.
+    invariant marks.size == scanned.size
+      and has_windows(marks, @first_scanned, row, @bands, settings, scanned, shifts)
+
+    if @is_muted[row] { continue }
+    (waveform, own_shifts) = (scanned.chunk(row, ticks), shifts.of(@first_scanned + row))
+    hits.mark(waveform, own_shifts, @bands[row], trigger, edit marks, row * ticks)
+  }
+}
+
+// Measures and marks a batch of rows at a time, while its samples are in the nearest cache.
+simd fn Section.measure_and_mark(
+  edit self,
+  settings: Settings,
+  scanned: [u16],
+  shifts: Shifts,
+  edit own_levels: [Level],
+  edit marks: Mask,
+) {
+  proved require marks.size == scanned.size == @bands.size * settings.ticks
+  proved require @suits(settings), are_for(shifts, settings), own_levels.size == @end - @first
+  proved require has_windows(marks, @first_scanned, 0, @bands, settings, scanned, shifts)
+  claim never panics
+  claim has_windows(marks, @first_scanned, @bands.size, @bands, settings, scanned, shifts)
+  claim @has_measured(@bands.size, settings, scanned, own_levels)
+
+  var tallies = [[0; 8]; levels.max_batch], row: Size = 0
+  while row < @bands.size {
+    // The earlier rows have their levels.
+    invariant row <= @bands.size and @has_measured(row, settings, scanned, own_levels)
+
+    // Just their windows are marked.
+    invariant has_windows(marks, @first_scanned, row, @bands, settings, scanned, shifts)
+
+    next = @measure_batch(settings, scanned, row, edit own_levels, edit tallies)
+    @mark(settings, scanned, shifts, row, next, edit marks)
+    row = next
+  }
+}
+
+// Marks every row, and returns those that are adrift from their calibration.
+simd fn Section.mark_and_find_adrift(
+  self,
+  settings: Settings,
+  scanned: [u16],
+  shifts: Shifts,
+  edit marks: Mask,
+) -> List<Size> {
+  proved require marks.size == scanned.size == @bands.size * settings.ticks
+  proved require @suits(settings), are_for(shifts, settings), settings.polarity is not :both
+  proved require @is_capped(0, @bands.size, settings)
+  proved require has_windows(marks, @first_scanned, 0, @bands, settings, scanned, shifts)
+  claim never panics
+  claim has_windows(marks, @first_scanned, @bands.size, @bands, settings, scanned, shifts)
+  claim @are_adrift_rows(result, @bands.size, settings, scanned, shifts, true)
+
+  (ticks, trigger) = (settings.ticks, trigger_for(settings))
+  var adrift = List<Size>()
   for row, band in @bands {
     // The earlier rows have their windows, and are listed if they're adrift.
     invariant marks.size == scanned.size
       and has_windows(marks, @first_scanned, row, @bands, settings, scanned, shifts)
-      and @are_adrift_rows(adrift_rows, row, settings, scanned, shifts, is_calibrated)
+      and @are_adrift_rows(adrift, row, settings, scanned, shifts, true)
 
-    // Its threshold isn't enough here, since the ceiling ignores it, and a height can be over it.
     if @is_muted[row] { continue }
-    waveform = scanned.chunk(row, ticks)
-    own_shifts = shifts.of(@first_scanned + row)
-    offset = row * ticks
-
-    // With a copy of the loop for each case, the usual one does no extra work.
-    if not finds_drift {
-      _ = hits.mark_shifted(waveform, own_shifts, band, trigger, edit marks, offset, false)
-    } else if hits.mark_shifted(waveform, own_shifts, band, trigger, edit marks, offset, true) {
-      adrift_rows.push(row)
-    }
+    (waveform, own_shifts) = (scanned.chunk(row, ticks), shifts.of(@first_scanned + row))
+    ignored =
+      hits.mark_and_count_ignored(waveform, own_shifts, band, trigger, edit marks, row * ticks)
+    if 2 * ignored >= ticks { adrift.push(row) }
   }
 
-  marks
+  adrift
 }
 
 // Returns the channels at these rows, except for those that it only scans.
@@ -359,13 +360,11 @@ fn leaves_out(waveform: [u16], baseline: u16, ceiling: u16, marks: Mask, offset:
   false
 }
 
-// Without boards, the thresholds already see to the ceiling.
 inline fn trigger_for(settings: Settings) -> Trigger {
   claim result == trigger_of(settings)
 
   Settings { polarity, lead_in, tail, max_threshold, .. } = settings
-  ceiling = if settings.boards is none { no_ceiling } else { max_threshold }
-  Trigger { polarity, lead_in, tail, ceiling }
+  Trigger { polarity, lead_in, tail, ceiling: max_threshold }
 }
 
 // Returns the runs of the marked samples, whose positions are counted from the first scanned one. A
@@ -514,6 +513,7 @@ internal simd fn Section.pieces(
   proved require @can_scan(settings.ticks, source.samples),
     @owns(body, settings.ticks, source.samples)
   proved require every row, band in @bands { source.bands.get(@first_scanned + row) == band }
+  proved require @is_capped(0, @bands.size, settings)
   claim never panics
   claim @has_pieces(result, body, source)
 
@@ -620,6 +620,13 @@ pub spec fn Section.suits(self, settings: Settings) -> Bool {
     and are_muted_flags(@is_muted, @first_scanned, settings)
 }
 
+// Whether no threshold in the rows `from..to` is over the ceiling, except on a muted channel.
+pub spec fn Section.is_capped(self, from: Int, to: Int, settings: Settings) -> Bool {
+  every row, band in @bands {
+    if from <= row < to and not @is_muted[row] { band.threshold <= settings.max_threshold }
+  }
+}
+
 pub spec fn Section.can_scan(self, ticks: Int, samples: [u16]) -> Bool {
   ticks > 0 and (@first_scanned + @bands.size) * ticks <= samples.size <= record.max_samples
 }
@@ -706,7 +713,7 @@ pub spec fn is_adrift(
 ) -> Bool {
   settings.polarity is not :both
     and not settings.muted.has(channel)
-    and hits.is_adrift(waveform, shifts.row(channel), band, settings.polarity)
+    and hits.is_half_ignored(waveform, shifts.row(channel), band, settings.polarity)
 }
 
 // Whether `adrift` has just the section's channels that are.

@@ -3,7 +3,8 @@ import ../quiet { Settings }
 import ./hits { Band, max_sample }
 import ./levels { Level }
 
-// What a record gives as a muted channel's threshold.
+// What a record gives as a muted channel's threshold. It's only there for the record's reader,
+// since a section goes by its own flags to tell which channels are muted.
 pub const muted_threshold: u16 = 65_535
 
 pub fn band_of(settings: Settings, level: Level, is_muted: Bool) -> Band {

@@ -7,7 +7,7 @@ part proofs/whole_event
 import ../quiet { Settings }
 import ./boards { Shifts }
 import ./groups { Piece }
-import ./hits { Band, Trigger, is_in_window, no_ceiling, waveform_of }
+import ./hits { Band, Trigger, is_in_window, waveform_of }
 import ./runs { holds, positions }
 
 // Whether a position is in the window of a hit, in its own channel or a neighbor. This is the rule
@@ -50,7 +50,7 @@ pub spec fn trigger_of(settings: Settings) -> Trigger {
     polarity: settings.polarity,
     lead_in: settings.lead_in,
     tail: settings.tail,
-    ceiling: if settings.boards is none { no_ceiling } else { settings.max_threshold },
+    ceiling: settings.max_threshold,
   }
 }
 

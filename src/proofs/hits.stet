@@ -1,8 +1,23 @@
-// Lemmas and invariants for hits.stet. Nothing here is compiled.
+// Lemmas and invariants for hits.stet and ignored.stet. Nothing here is compiled.
 part of hits
 
 // The marking of one waveform, whose bits start at `offset` in a mask that was `before`.
 spec data Task { is_hit_at: List<Bool>, trigger: Trigger, offset: Int, before: Mask }
+
+spec fn task_of(
+  waveform: [u16],
+  shifts: [i8],
+  band: Band,
+  trigger: Trigger,
+  offset: Int,
+  before: Mask,
+) -> Task {
+  is_hit_at = range_list(0, waveform.size).map(tick => {
+    is_hit(waveform.get(tick) else 0, shifts.get(tick) else 0, band, trigger)
+  })
+
+  Task { is_hit_at, trigger, offset, before }
+}
 
 spec fn Task.is_hit(self, tick: Int) -> Bool { @is_hit_at.get(tick) == true }
 
@@ -31,6 +46,18 @@ spec fn Task.has_reached(self, end: Int, marks: Mask, done: Int) -> Bool {
 spec fn are_hits(found: u64, waveform: [u16], at: Int, low: u16, span: u16) -> Bool {
   every k in 0..64 {
     has_bit(found, k) == (waveform.get(at + k) is some(sample) and sample -% low > span)
+  }
+}
+
+// Once `end` has passed the whole waveform, the task's windows are those of the rule.
+proof fn finds_windows(task: Task, end: Int, waveform: [u16], shifts: [i8], band: Band) {
+  require end >= waveform.size == task.is_hit_at.size
+  require every tick, sample in waveform {
+    task.is_hit_at[tick] == is_hit(sample, shifts.get(tick) else 0, band, task.trigger)
+  }
+
+  claim every tick: Int {
+    task.is_near_hit(tick, end) == is_in_window(tick, waveform, shifts, band, task.trigger)
   }
 }
 
@@ -81,17 +108,19 @@ proof fn passes_stretch(
   prove every k in next..end { has_bit(found, k) == (k >= start) }
 }
 
-proof fn Drift.counts_none(self, from: Int, to: Int) {
-  require 0 <= from <= to, every tick in from..to { not @is_ignored(tick) }
-  claim @count(to) == @count(from)
+proof fn Signal.counts_none(self, from: Int, to: Int) {
+  require 0 <= from <= to, every tick in from..to { not @ignores(tick) }
+  claim @count_ignored(to) == @count_ignored(from)
   decreases to - from
 
   if from < to { @counts_none(from, to - 1) }
 }
 
-proof fn Drift.counts_block(self, at: Int, found: u64) {
-  require 0 <= at, every k in 0..64 { has_bit(found, k) == @is_ignored(at + k) }
-  claim @count(at + 64) == @count(at) + found.count_ones()
+proof fn Signal.counts_block(self, at: Int, found: u64) {
+  require 0 <= at, every k in 0..64 { has_bit(found, k) == @ignores(at + k) }
+  claim @count_ignored(at + 64) == @count_ignored(at) + found.count_ones()
 
-  prove every count in 0..65 { @count(at + count) == @count(at) + ones_below(found, count) }
+  prove every count in 0..65 {
+    @count_ignored(at + count) == @count_ignored(at) + ones_below(found, count)
+  }
 }

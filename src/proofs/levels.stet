@@ -125,7 +125,7 @@ proof fn baseline_is_median(waveform: [u16]) {
 
 // If the median were beyond the threshold, half of the samples would be.
 pub proof fn median_is_not_ignored(waveform: [u16], band: hits.Band, polarity: hits.Polarity) {
-  require not hits.is_adrift(waveform, [], band, polarity)
+  require not hits.is_half_ignored(waveform, [], band, polarity)
   claim not hits.is_ignored(baseline_of(waveform) - band.baseline, band.threshold, polarity)
 
   baseline_is_median(waveform)
@@ -141,7 +141,7 @@ proof fn counts_ignored(
 ) {
   require 0 <= end <= waveform.size
   claim if hits.is_ignored(value - band.baseline, band.threshold, polarity) {
-    hits.Drift { waveform, shifts: [], band, polarity }.count(end)
+    hits.Signal { waveform, shifts: [], band, polarity }.count_ignored(end)
       >= if polarity is :positive {
         end - count_above(waveform[..end], value)
       } else {
