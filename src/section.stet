@@ -7,11 +7,12 @@ import ./bits { is_ascending }
 import ./boards { Shifts }
 import ./compact
 import ./groups { Piece, runs_of, sample_count }
-import ./hits { Band, Trigger, is_in_window, no_ceiling, waveform_of }
+import ./hits { Band, Trigger, is_in_window, waveform_of }
 import ./levels { Level, is_level_of }
 import ./mask { Mask, Word, marked, spanned }
 import ./record
 import ./runs { holds, positions }
+import ./suspects { can_drift, can_have_sparks, is_adrift, is_suspect, leaves_out }
 import ./thresholds { are_bands, band_of, is_band_of }
 import ./whole_event { Source, is_wanted, is_wanted_by, trigger_of }
 
@@ -27,10 +28,8 @@ pub type Section {
   is_muted: List<Bool>,
   levels_before: List<Level>,
   levels_after: List<Level>,
-  // The muted channels that it writes, and that won't expand to within the ceiling in this event.
-  pub readonly over_ceiling: List<Size> = [],
-  // The channels that it writes, and that are adrift from their calibration in this event.
-  pub readonly adrift: List<Size> = [],
+  // The channels that it writes and that are suspects in this event, in order.
+  pub readonly suspects: List<Size> = [],
 }
   claim @first < @end and @first_scanned + @levels_before.size == @first
   claim @first_scanned + @bands.size == @end + @levels_after.size
@@ -138,8 +137,8 @@ internal fn Section.set_bands(edit self, settings: Settings, all_levels: [Level]
   }
 }
 
-// Sets `body` to the runs of the section's marked samples. It measures the levels as it goes,
-// unless it `is_calibrated` or there are boards, when it has them already.
+// Sets `body` to the runs of the section's marked samples, and finds its `suspects`. It measures
+// the levels as it goes, unless it `is_calibrated` or there are boards, when it has them already.
 internal fn Section.suppress(
   edit self,
   settings: Settings,
@@ -158,8 +157,7 @@ internal fn Section.suppress(
   claim never panics
   claim @owns(body, settings.ticks, samples)
   claim @stores_wanted(body, settings, samples, shifts)
-  claim @lists_over_ceiling(body, settings, samples)
-  claim @lists_adrift(settings, samples, shifts, is_calibrated)
+  claim @lists_suspects(body, settings, samples, shifts, is_calibrated)
   claim if is_calibrated or settings.boards is not none {
     @bands == old @bands and identical(own_levels, old own_levels)
   } else {
@@ -169,21 +167,22 @@ internal fn Section.suppress(
   ticks = settings.ticks
   origin = @first_scanned * ticks
   scanned = samples[origin..origin + @bands.size * ticks]
-  var marks = Mask.new(scanned.size), adrift_rows = List<Size>()
+  var marks = Mask.new(scanned.size), found = List<Size>()
   if can_drift(settings, is_calibrated) {
-    adrift_rows = @mark_and_find_adrift(settings, scanned, shifts, edit marks)
+    found = @mark_and_find_adrift(settings, scanned, shifts, edit marks)
   } else if is_calibrated or settings.boards is not none {
     @mark(settings, scanned, shifts, 0, @bands.size, edit marks)
   } else {
     @measure_and_mark(settings, scanned, shifts, edit own_levels, edit marks)
   }
 
-  @adrift = @own_channels(adrift_rows)
-  proof lists_rows(self, adrift_rows, settings, samples, shifts, is_calibrated)
   spec windows = marks
   marks.spread(ticks, settings.neighbors)
   marks.keep_only(@first * ticks - origin, @end * ticks - origin)
-  @over_ceiling = @find_over_ceiling(settings, samples, marks)
+
+  // This takes both polarities and drift takes one, so it never replaces any adrift channels.
+  if can_have_sparks(settings) { found = @find_lost_sparks(settings, samples, marks) }
+  @suspects = found
   used = marks.used_words()
   encoded = @encode(ticks, samples, used)
   prove every at in @first * ticks..@end * ticks {
@@ -194,7 +193,7 @@ internal fn Section.suppress(
     near_is_wanted(windows, @first_scanned, @bands, at, settings, samples, shifts)
   }
 
-  proof lists_unmarked(self, encoded, settings, samples, marks)
+  proof finds_suspects(self, encoded, settings, samples, shifts, is_calibrated, marks)
   body.clear()
   body.reserve_exact(encoded.size)
   body.extend(encoded)
@@ -260,7 +259,7 @@ simd fn Section.measure_and_mark(
   }
 }
 
-// Marks every row, and returns those that are adrift from their calibration.
+// Marks every row, and returns the channels that it writes and that are adrift.
 simd fn Section.mark_and_find_adrift(
   self,
   settings: Settings,
@@ -274,90 +273,52 @@ simd fn Section.mark_and_find_adrift(
   proved require has_windows(marks, @first_scanned, 0, @bands, settings, scanned, shifts)
   claim never panics
   claim has_windows(marks, @first_scanned, @bands.size, @bands, settings, scanned, shifts)
-  claim @are_adrift_rows(result, @bands.size, settings, scanned, shifts, true)
+  claim every channel: Size {
+    result.has(channel) == @writes_adrift(channel, settings, scanned, shifts)
+  }
 
   (ticks, trigger) = (settings.ticks, trigger_for(settings))
   var adrift = List<Size>()
   for row, band in @bands {
-    // The earlier rows have their windows, and are listed if they're adrift.
+    // The earlier rows have their windows.
     invariant marks.size == scanned.size
       and has_windows(marks, @first_scanned, row, @bands, settings, scanned, shifts)
-      and @are_adrift_rows(adrift, row, settings, scanned, shifts, true)
+
+    invariant every listed: Size {
+      adrift.has(listed)
+        == (listed < @first_scanned + row and @writes_adrift(listed, settings, scanned, shifts))
+    }
 
     if @is_muted[row] { continue }
-    (waveform, own_shifts) = (scanned.chunk(row, ticks), shifts.of(@first_scanned + row))
+    channel = @first_scanned + row
+    (waveform, own_shifts) = (scanned.chunk(row, ticks), shifts.of(channel))
     ignored =
       hits.mark_and_count_ignored(waveform, own_shifts, band, trigger, edit marks, row * ticks)
-    if 2 * ignored >= ticks { adrift.push(row) }
+    if 2 * ignored >= ticks and @first <= channel < @end { adrift.push(channel) }
   }
 
   adrift
 }
 
-// Returns the channels at these rows, except for those that it only scans.
-fn Section.own_channels(self, rows: [Size]) -> List<Size> {
-  claim never panics
-  claim result.size <= rows.size and every channel: Size {
-    result.has(channel) == (@first <= channel < @end and rows.has(channel - @first_scanned))
-  }
-
-  own = rows.filter(row => @first <= @first_scanned + row < @end)
-  own.map(row => Size(@first_scanned + row))
-}
-
-// With both polarities, a baseline that has drifted makes hits, so it's kept or lost like a pulse.
-inline fn can_drift(settings: Settings, is_calibrated: Bool) -> Bool {
-  is_calibrated and settings.polarity is not :both
-}
-
-// With both polarities, a channel with no recorded loss has to expand to within the ceiling. This
-// returns the muted channels that wouldn't, since they have a sample beyond it that isn't marked.
-fn Section.find_over_ceiling(self, settings: Settings, samples: [u16], marks: Mask) -> List<Size> {
+// Returns the muted channels that it writes, and that have an unmarked sample beyond the ceiling.
+fn Section.find_lost_sparks(self, settings: Settings, samples: [u16], marks: Mask) -> List<Size> {
   proved require @can_scan(settings.ticks, samples), @suits(settings)
   proved require marks.size == @bands.size * settings.ticks
   claim never panics
-  claim result.size <= @end - @first
   claim every channel: Size {
-    result.has(channel) == (channel < @end and @has_unmarked(channel, settings, samples, marks))
+    result.has(channel) == @writes_lost_spark(channel, settings, samples, marks)
   }
 
   (ticks, ceiling) = (settings.ticks, settings.max_threshold)
   var found = List<Size>()
-  if settings.muted.is_empty() or settings.polarity is not :both or ceiling == no_ceiling {
-    return found
-  }
-
   for channel in @first..@end {
     row = channel - @first_scanned
     if not @is_muted[row] { continue }
-    if leaves_out(
-      samples.chunk(channel, ticks),
-      @bands[row].baseline,
-      ceiling,
-      marks,
-      row * ticks,
-    ) {
-      found.push(channel)
-    }
+    (waveform, baseline) = (samples.chunk(channel, ticks), @bands[row].baseline)
+    if leaves_out(waveform, baseline, ceiling, marks, row * ticks) { found.push(channel) }
   }
 
   found
-}
-
-// Whether a sample that's further than `ceiling` from the baseline isn't marked. The waveform's
-// marks start at `offset`.
-fn leaves_out(waveform: [u16], baseline: u16, ceiling: u16, marks: Mask, offset: Size) -> Bool {
-  proved require offset + waveform.size <= marks.size
-  claim never panics
-  claim result == is_unmarked_beyond(waveform, baseline, ceiling, marks, offset)
-
-  for tick, sample in waveform {
-    if (Int(sample) - baseline).abs() > ceiling and not marks.is_marked(offset + tick) {
-      return true
-    }
-  }
-
-  false
 }
 
 inline fn trigger_for(settings: Settings) -> Trigger {
@@ -679,57 +640,27 @@ pub spec fn Section.stores_wanted(
   }
 }
 
-// Whether a sample is on a muted channel, and too far from its baseline to be left out in silence.
-pub spec fn is_over_ceiling(settings: Settings, channel: Int, sample: Int, baseline: Int) -> Bool {
-  settings.polarity is :both
-    and settings.muted.has(channel)
-    and hits.is_beyond(sample - baseline, settings.max_threshold, :both)
-}
-
-// Whether `over_ceiling` has just the section's channels with such a sample that `body` lacks.
-pub spec fn Section.lists_over_ceiling(
+// Whether `suspects` has just those of the section's channels that are, if `body` is what's kept.
+pub spec fn Section.lists_suspects(
   self,
   body: [u8],
-  settings: Settings,
-  samples: [u16],
-) -> Bool {
-  @over_ceiling.size <= @end - @first and every channel: Size {
-    @over_ceiling.has(channel)
-      == (@first <= channel < @end
-        and any tick, sample in waveform_of(channel, settings.ticks, samples) {
-          is_over_ceiling(settings, channel, sample, @bands[channel - @first_scanned].baseline)
-            and not positions(body).has(channel * settings.ticks + tick)
-        })
-  }
-}
-
-// Whether a channel with this waveform is adrift, if its band is from a calibration.
-pub spec fn is_adrift(
-  settings: Settings,
-  channel: Int,
-  waveform: [u16],
-  band: Band,
-  shifts: Shifts,
-) -> Bool {
-  settings.polarity is not :both
-    and not settings.muted.has(channel)
-    and hits.is_half_ignored(waveform, shifts.row(channel), band, settings.polarity)
-}
-
-// Whether `adrift` has just the section's channels that are.
-pub spec fn Section.lists_adrift(
-  self,
   settings: Settings,
   samples: [u16],
   shifts: Shifts,
   is_calibrated: Bool,
 ) -> Bool {
-  @adrift.size <= @bands.size and every channel: Size {
-    waveform = waveform_of(channel, settings.ticks, samples)
-    @adrift.has(channel)
-      == (is_calibrated
-        and @first <= channel < @end
-        and is_adrift(settings, channel, waveform, @bands[channel - @first_scanned], shifts))
+  every channel: Size {
+    @suspects.has(channel)
+      == (@first <= channel < @end
+        and is_suspect(
+          channel,
+          settings,
+          is_calibrated,
+          samples,
+          @bands[channel - @first_scanned],
+          shifts,
+          positions(body),
+        ))
   }
 }
 

@@ -17,6 +17,7 @@ import ./record { Event, Loss }
 import ./refusals { BadSettings, WrongSize, check_settings, check_size, is_possible }
 import ./runs { holds, positions }
 import ./section { Section, are_for, are_levels }
+import ./suspects { is_spark, is_suspect }
 import ./thresholds
 import ./whole_event { Source, is_wanted, trigger_of }
 
@@ -145,7 +146,7 @@ pub fn Suppressor.suppress(edit self, number: u64, samples: [u16]) -> Output fai
     event = read(result.record)
     any dropped: Loss {
       @accounts_for(samples, @wanted(samples), event.positions(), dropped)
-        and @adds_other_channels(samples, event.positions(), dropped, event.loss)
+        and @adds_suspects(samples, event.positions(), dropped, event.loss)
     }
   }
 
@@ -193,11 +194,10 @@ pub fn Suppressor.suppress(edit self, number: u64, samples: [u16]) -> Output fai
   if @settings.boards is not none { @find_shifts(samples) }
   @encode(samples)
   proof stores_wanted(self, samples)
-  proof finds_over_ceiling(self, samples)
-  proof finds_adrift(self, samples)
+  proof finds_suspects(self, samples)
   var loss = @fit_budget(proof_only(samples))
   spec dropped = loss
-  @list_other_channels(edit loss)
+  @add_suspects(edit loss)
   proof runs.holds_in_wider_range(
     joined(@bodies),
     samples,
@@ -210,7 +210,7 @@ pub fn Suppressor.suppress(edit self, number: u64, samples: [u16]) -> Output fai
   bytes = @write(number, @bodies, loss, proof_only(samples))
   proof reads_back(self, number, samples, dropped, loss, bytes)
   proof reads_shifts(self, number, @bodies, samples, loss, read(bytes))
-  proof keeps_no_spark(self, number, samples, dropped, read(bytes))
+  proof keeps_only_near_unmuted(self, number, samples, dropped, read(bytes))
   proof hides_no_large_pulse(self, number, samples, dropped, read(bytes))
   proof if @settings.polarity is :both {
     stays_within_ceiling(self, number, samples, dropped, read(bytes))
@@ -353,7 +353,7 @@ fn Suppressor.find_shifts(edit self, samples: [u16]) {
   }
 }
 
-// Sets each section's body to the runs of its wanted samples.
+// Sets each section's body to the runs of its wanted samples, and has it find its suspects.
 fn Suppressor.encode(edit self, samples: [u16]) {
   proved require samples.size == @settings.channels * @settings.ticks
   proved require if @settings.boards is not none {
@@ -369,8 +369,7 @@ fn Suppressor.encode(edit self, samples: [u16]) {
 
   claim @has_encoded(samples)
   claim every index, part in @sections {
-    part.lists_over_ceiling(@bodies[index], @settings, samples)
-      and part.lists_adrift(@settings, samples, @shifts, @is_calibrated)
+    part.lists_suspects(@bodies[index], @settings, samples, @shifts, @is_calibrated)
   }
 
   (settings, width, is_calibrated) = (@settings, @width, @is_calibrated)
@@ -385,8 +384,7 @@ fn Suppressor.encode(edit self, samples: [u16]) {
     invariant every done in 0..index {
       sections[done].owns(bodies[done], settings.ticks, samples)
         and sections[done].stores_wanted(bodies[done], settings, samples, shifts)
-        and sections[done].lists_over_ceiling(bodies[done], settings, samples)
-        and sections[done].lists_adrift(settings, samples, shifts, is_calibrated)
+        and sections[done].lists_suspects(bodies[done], settings, samples, shifts, is_calibrated)
     }
 
     invariant if has_levels {
@@ -473,21 +471,21 @@ fn Suppressor.fit_budget(edit self, samples: ProofOnly<List<u16>>) -> Loss {
   loss
 }
 
-// Adds the muted channels that won't expand to within the ceiling, and those that are adrift. A
-// record has a flag for each channel, so their order and any repeats don't matter.
-fn Suppressor.list_other_channels(self, edit loss: Loss) {
+// Adds the sections' suspects to the loss's channels, which stay in order.
+fn Suppressor.add_suspects(self, edit loss: Loss) {
   claim never panics
   claim Loss { ..loss, channels: (old loss).channels } == old loss
   claim every channel: Size {
-    loss.channels.has(channel)
-      == ((old loss).channels.has(channel)
-        or @lists_over_ceiling(channel)
-        or @lists_adrift(channel))
+    loss.channels.has(channel) == ((old loss).channels.has(channel) or @has_found(channel))
   }
 
-  for part in @sections {
-    loss.channels.extend(part.over_ceiling)
-    loss.channels.extend(part.adrift)
+  var found = List<Size>()
+  for part in @sections { found.extend(part.suspects) }
+  if found.is_empty() { return }
+  loss.channels = if loss.channels.is_empty() {
+    found
+  } else {
+    suspects.merged(loss.channels, found)
   }
 }
 
@@ -634,25 +632,14 @@ spec fn Suppressor.accounts_for(
   account.accounts_for(@source(samples), @settings.neighbors > 0, room, wanted, kept, loss)
 }
 
-// Whether a channel is muted, and has a sample beyond the ceiling that isn't among those `kept`.
-// That only counts with both polarities.
-spec fn Suppressor.is_over_ceiling(self, channel: Int, samples: [u16], kept: [Int]) -> Bool {
-  @levels.get(channel) is some(level)
-    and any tick, sample in hits.waveform_of(channel, @settings.ticks, samples) {
-      section.is_over_ceiling(@settings, channel, sample, level.baseline)
-        and not kept.has(channel * @settings.ticks + tick)
-    }
+// Whether a channel is a suspect in an event, of which the positions in `kept` are in the record.
+spec fn Suppressor.has_suspect(self, channel: Int, samples: [u16], kept: [Int]) -> Bool {
+  @bands().get(channel) is some(band)
+    and is_suspect(channel, @settings, @is_calibrated, samples, band, @shifts, kept)
 }
 
-spec fn Suppressor.is_adrift(self, channel: Int, samples: [u16]) -> Bool {
-  waveform = hits.waveform_of(channel, @settings.ticks, samples)
-  @is_calibrated
-    and @bands().get(channel) is some(band)
-    and section.is_adrift(@settings, channel, waveform, band, @shifts)
-}
-
-// Whether `loss` is what the budget `dropped`, with just those two kinds of channel added.
-spec fn Suppressor.adds_other_channels(
+// Whether `loss` is what the budget `dropped`, with just the suspects added.
+spec fn Suppressor.adds_suspects(
   self,
   samples: [u16],
   kept: [Int],
@@ -661,9 +648,7 @@ spec fn Suppressor.adds_other_channels(
 ) -> Bool {
   Loss { ..loss, channels: dropped.channels } == dropped and every channel: Size {
     loss.channels.has(channel)
-      == (dropped.channels.has(channel)
-        or @is_over_ceiling(channel, samples, kept)
-        or @is_adrift(channel, samples))
+      == (dropped.channels.has(channel) or @has_suspect(channel, samples, kept))
   }
 }
 

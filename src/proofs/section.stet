@@ -78,19 +78,8 @@ proof fn near_is_wanted(
   }
 }
 
-spec fn is_unmarked_beyond(
-  waveform: [u16],
-  baseline: Int,
-  ceiling: Int,
-  marks: Mask,
-  offset: Int,
-) -> Bool {
-  any tick, sample in waveform {
-    hits.is_beyond(sample - baseline, ceiling, :both) and not marks.has(offset + tick)
-  }
-}
-
-spec fn Section.has_unmarked(
+// Whether it writes a channel that's muted, and that has an unmarked sample beyond the ceiling.
+spec fn Section.writes_lost_spark(
   self,
   channel: Int,
   settings: Settings,
@@ -99,9 +88,8 @@ spec fn Section.has_unmarked(
 ) -> Bool {
   row = channel - @first_scanned
   @first <= channel < @end
-    and settings.polarity is :both
     and settings.muted.has(channel)
-    and is_unmarked_beyond(
+    and suspects.is_unmarked_beyond(
       waveform_of(channel, settings.ticks, samples),
       @bands[row].baseline,
       settings.max_threshold,
@@ -110,71 +98,54 @@ spec fn Section.has_unmarked(
     )
 }
 
-proof fn lists_unmarked(
+// Whether it writes a channel that's adrift.
+spec fn Section.writes_adrift(
+  self,
+  channel: Int,
+  settings: Settings,
+  scanned: [u16],
+  shifts: Shifts,
+) -> Bool {
+  row = channel - @first_scanned
+  @first <= channel < @end
+    and is_adrift(channel, settings, waveform_of(row, settings.ticks, scanned), @bands[row], shifts)
+}
+
+proof fn finds_suspects(
   part: Section,
   body: [u8],
   settings: Settings,
   samples: [u16],
+  shifts: Shifts,
+  is_calibrated: Bool,
   marks: Mask,
 ) {
   spec ticks = settings.ticks
+  spec origin = part.first_scanned * ticks
 
-  require part.can_scan(ticks, samples), part.over_ceiling.size <= part.end - part.first
+  require part.can_scan(ticks, samples)
   require every channel: Size {
-    part.over_ceiling.has(channel) == part.has_unmarked(channel, settings, samples, marks)
+    part.suspects.has(channel)
+      == if settings.polarity is :both {
+        part.writes_lost_spark(channel, settings, samples, marks)
+      } else {
+        is_calibrated
+          and part.writes_adrift(
+            channel,
+            settings,
+            samples[origin..origin + part.bands.size * ticks],
+            shifts,
+          )
+      }
   }
 
   require every at in part.first * ticks..part.end * ticks {
-    positions(body).has(at) == marks.has(at - part.first_scanned * ticks)
+    positions(body).has(at) == marks.has(at - origin)
   }
 
-  claim part.lists_over_ceiling(body, settings, samples)
-}
+  claim part.lists_suspects(body, settings, samples, shifts, is_calibrated)
 
-// Whether `found` has just those of the first `rows` scanned channels that are adrift.
-spec fn Section.are_adrift_rows(
-  self,
-  found: [Size],
-  rows: Int,
-  settings: Settings,
-  scanned: [u16],
-  shifts: Shifts,
-  is_calibrated: Bool,
-) -> Bool {
-  found.size <= rows and every row: Size {
-    waveform = waveform_of(row, settings.ticks, scanned)
-    found.has(row)
-      == (is_calibrated
-        and row < rows
-        and @bands.get(row) is some(band)
-        and is_adrift(settings, @first_scanned + row, waveform, band, shifts))
-  }
-}
-
-proof fn lists_rows(
-  part: Section,
-  found: [Size],
-  settings: Settings,
-  samples: [u16],
-  shifts: Shifts,
-  is_calibrated: Bool,
-) {
-  spec (first, rows, ticks) = (part.first_scanned, part.bands.size, settings.ticks)
-
-  require part.can_scan(ticks, samples), part.adrift.size <= found.size
-  require part.are_adrift_rows(
-    found,
-    rows,
-    settings,
-    samples[first * ticks..(first + rows) * ticks],
-    shifts,
-    is_calibrated,
-  )
-  require every channel: Size {
-    part.adrift.has(channel) == (part.first <= channel < part.end and found.has(channel - first))
-  }
-
-  claim part.lists_adrift(settings, samples, shifts, is_calibrated)
+  scanned_waveform(part.first_scanned, part.bands.size, ticks, samples)
 }
 
 // Whether the first `rows` scanned channels have the bands and levels of their waveforms.

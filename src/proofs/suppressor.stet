@@ -195,65 +195,46 @@ proof fn stores_wanted(suppressor: Suppressor, samples: [u16]) {
   sections_store_wanted(suppressor, samples, suppressor.bodies.size)
 }
 
-spec fn Suppressor.lists_adrift(self, channel: Size) -> Bool {
-  any part in @sections { part.adrift.has(channel) }
+// Whether a section has found the channel to be a suspect.
+spec fn Suppressor.has_found(self, channel: Size) -> Bool {
+  any part in @sections { part.suspects.has(channel) }
 }
 
-proof fn finds_adrift(suppressor: Suppressor, samples: [u16]) {
-  spec (sections, settings) = (suppressor.sections, suppressor.settings)
-
-  require every part in sections {
-    part.has_bands_of(settings, suppressor.levels)
-      and part.lists_adrift(settings, samples, suppressor.shifts, suppressor.is_calibrated)
-  }
-
-  claim every channel: Size {
-    suppressor.lists_adrift(channel) == suppressor.is_adrift(channel, samples)
-  } by {
-    if channel < settings.channels {
-      part = sections[channel / suppressor.width]
-      prove part.first <= channel < part.end
-    }
-  }
-}
-
-spec fn Suppressor.lists_over_ceiling(self, channel: Size) -> Bool {
-  any part in @sections { part.over_ceiling.has(channel) }
-}
-
-proof fn finds_over_ceiling(suppressor: Suppressor, samples: [u16]) {
+proof fn finds_suspects(suppressor: Suppressor, samples: [u16]) {
   spec (sections, settings) = (suppressor.sections, suppressor.settings)
   spec wanted = suppressor.wanted(samples)
 
   require suppressor.has_encoded(samples)
   require every index, part in sections {
-    part.lists_over_ceiling(suppressor.bodies[index], settings, samples)
+    part.lists_suspects(
+      suppressor.bodies[index],
+      settings,
+      samples,
+      suppressor.shifts,
+      suppressor.is_calibrated,
+    )
   }
 
   claim every channel: Size {
-    suppressor.lists_over_ceiling(channel) == suppressor.is_over_ceiling(channel, samples, wanted)
+    suppressor.has_found(channel) == suppressor.has_suspect(channel, samples, wanted)
   } by {
     if 0 <= channel < settings.channels {
       index = channel / suppressor.width
-      section_finds_over_ceiling(suppressor, samples, index, channel)
+      section_finds_suspects(suppressor, samples, index, channel)
     }
   }
 }
 
-proof fn section_finds_over_ceiling(
-  suppressor: Suppressor,
-  samples: [u16],
-  index: Int,
-  channel: Size,
-) {
+proof fn section_finds_suspects(suppressor: Suppressor, samples: [u16], index: Int, channel: Size) {
   require suppressor.has_encoded(samples), 0 <= index < suppressor.sections.size
 
   spec (part, body) = (suppressor.sections[index], suppressor.bodies[index])
   spec (settings, wanted) = (suppressor.settings, suppressor.wanted(samples))
 
-  require part.lists_over_ceiling(body, settings, samples), part.first <= channel < part.end
+  require part.lists_suspects(body, settings, samples, suppressor.shifts, suppressor.is_calibrated)
+  require part.first <= channel < part.end
 
-  claim part.over_ceiling.has(channel) == suppressor.is_over_ceiling(channel, samples, wanted)
+  claim part.suspects.has(channel) == suppressor.has_suspect(channel, samples, wanted)
 
   prove every tick in 0..settings.ticks {
     at = channel * settings.ticks + tick
@@ -272,8 +253,8 @@ proof fn section_finds_over_ceiling(
   }
 }
 
-// A wanted sample that wasn't kept puts its channel in the loss anyway.
-proof fn adds_over_ceiling(
+// A channel that lost nothing to the budget has all of its wanted samples.
+proof fn trimming_changes_no_suspect(
   suppressor: Suppressor,
   samples: [u16],
   kept: [Int],
@@ -285,8 +266,8 @@ proof fn adds_over_ceiling(
   require account.is_loss_recorded(suppressor.source(samples), wanted, kept, dropped)
   require not dropped.channels.has(channel)
 
-  claim suppressor.is_over_ceiling(channel, samples, wanted)
-    == suppressor.is_over_ceiling(channel, samples, kept)
+  claim suppressor.has_suspect(channel, samples, wanted)
+    == suppressor.has_suspect(channel, samples, kept)
 
   prove every tick in 0..suppressor.settings.ticks {
     at = channel * suppressor.settings.ticks + tick
@@ -308,21 +289,19 @@ proof fn reads_back(
   require max(bytes.size, samples.size) <= Size.max_items()
   require contents.is_in(bytes), contents.is_from(samples)
   require suppressor.accounts_for(samples, wanted, positions(contents.body), dropped)
-  require suppressor.adds_other_channels(samples, wanted, dropped, loss)
+  require suppressor.adds_suspects(samples, wanted, dropped, loss)
 
   claim contents.is_read_as(read(bytes)) and read(bytes).is_from(samples)
   claim suppressor.accounts_for(samples, wanted, read(bytes).positions(), dropped)
-  claim suppressor.adds_other_channels(samples, read(bytes).positions(), dropped, read(bytes).loss)
+  claim suppressor.adds_suspects(samples, read(bytes).positions(), dropped, read(bytes).loss)
 
   kept = positions(contents.body)
   prove every channel: Size {
     loss.channels.has(channel)
-      == (dropped.channels.has(channel)
-        or suppressor.is_over_ceiling(channel, samples, kept)
-        or suppressor.is_adrift(channel, samples))
+      == (dropped.channels.has(channel) or suppressor.has_suspect(channel, samples, kept))
   } by {
     if not dropped.channels.has(channel) {
-      adds_over_ceiling(suppressor, samples, kept, dropped, channel)
+      trimming_changes_no_suspect(suppressor, samples, kept, dropped, channel)
     }
   }
 }
@@ -342,7 +321,7 @@ proof fn stays_within_ceiling(
   require settings.polarity is :both, samples.size == settings.channels * settings.ticks
   require suppressor.describes(event, number), event.is_from(samples)
   require suppressor.accounts_for(samples, wanted, event.positions(), dropped)
-  require suppressor.adds_other_channels(samples, event.positions(), dropped, event.loss)
+  require suppressor.adds_suspects(samples, event.positions(), dropped, event.loss)
 
   claim is_within(settings.max_threshold, event, event.expand(), samples)
 
@@ -361,7 +340,7 @@ proof fn stays_within_ceiling(
       // It was kept.
       prove expanded[at] == sample
     } else if settings.muted.has(at / event.ticks) {
-      lists_left_out(suppressor, samples, event.positions(), at)
+      lost_spark_makes_suspect(suppressor, samples, event.positions(), at)
     } else if suppressor.source(samples).is_hit(at) {
       // It's wanted and wasn't kept, so its channel is in the loss.
       whole_event.hit_is_wanted(at, settings, samples, suppressor.bands(), suppressor.shifts)
@@ -401,7 +380,7 @@ proof fn hides_no_large_pulse(
 
   require samples.size == settings.channels * settings.ticks, suppressor.describes(event, number)
   require suppressor.accounts_for(samples, wanted, event.positions(), dropped)
-  require suppressor.adds_other_channels(samples, event.positions(), dropped, event.loss)
+  require suppressor.adds_suspects(samples, event.positions(), dropped, event.loss)
 
   claim keeps_large_pulses(settings, event, samples)
 
@@ -416,16 +395,11 @@ proof fn hides_no_large_pulse(
   }
 
   prove every at, sample in samples {
-    if section.is_over_ceiling(
-      settings,
-      at / event.ticks,
-      sample,
-      event.bands[at / event.ticks].baseline,
-    ) {
+    if is_spark(at / event.ticks, settings, sample, event.bands[at / event.ticks].baseline) {
       event.positions().has(at) or event.loss.channels.has(at / event.ticks)
     }
   } by {
-    lists_left_out(suppressor, samples, event.positions(), at)
+    lost_spark_makes_suspect(suppressor, samples, event.positions(), at)
   }
 
   prove every channel, band in event.bands {
@@ -451,7 +425,7 @@ proof fn drift_hides_no_large_pulse(
   require suppressor.is_calibrated, settings.polarity is not :both, settings.boards is none
   require samples.size == settings.channels * settings.ticks, suppressor.describes(event, number)
   require keeps_large_pulses(settings, event, samples)
-  require suppressor.adds_other_channels(samples, event.positions(), dropped, event.loss)
+  require suppressor.adds_suspects(samples, event.positions(), dropped, event.loss)
 
   claim keeps_pulses_from_median(settings, event, samples)
 
@@ -468,19 +442,19 @@ proof fn drift_hides_no_large_pulse(
   }
 }
 
-proof fn lists_left_out(suppressor: Suppressor, samples: [u16], kept: [Int], at: Int) {
+proof fn lost_spark_makes_suspect(suppressor: Suppressor, samples: [u16], kept: [Int], at: Int) {
   spec settings = suppressor.settings
   spec channel = at / settings.ticks
 
   require 0 <= at < samples.size == settings.channels * settings.ticks
 
   claim suppressor.bands().get(channel) is some(band)
-    and if section.is_over_ceiling(settings, channel, samples[at], band.baseline) {
-      kept.has(at) or suppressor.is_over_ceiling(channel, samples, kept)
+    and if is_spark(channel, settings, samples[at], band.baseline) {
+      kept.has(at) or suppressor.has_suspect(channel, samples, kept)
     }
 }
 
-proof fn keeps_no_spark(
+proof fn keeps_only_near_unmuted(
   suppressor: Suppressor,
   number: u64,
   samples: [u16],
