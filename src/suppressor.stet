@@ -2,7 +2,7 @@
 //
 // A function in this folder that has a `proved require` is `internal`, and never `pub`. Otherwise
 // every program that imports the package would have to prove all of it again.
-part proofs/suppressor
+part suppressor_stages, proofs/suppressor
 
 import parallel
 import ../quiet { Settings, read }
@@ -74,21 +74,6 @@ pub fn Suppressor.new(settings: Settings) -> Suppressor fails BadSettings {
   with_sections_of(section.best_width(settings), settings)
 }
 
-// Returns whether each channel is muted.
-fn muted_flags(settings: Settings) -> List<Bool> {
-  proved require is_possible(settings)
-  claim section.are_muted_flags(result, 0, settings) and result.size == settings.channels
-
-  var is_muted = List.filled(settings.channels, false)
-  for channel in settings.muted { is_muted[channel] = true }
-  is_muted
-}
-
-// Returns how much of the budget an empty record leaves.
-fn room_in(settings: Settings) -> Int {
-  settings.budget - record.empty_size(settings.channels, settings.boards)
-}
-
 // The width only changes how long an event takes.
 pub fn with_sections_of(width: Size, settings: Settings) -> Suppressor fails BadSettings {
   require width > 0
@@ -107,6 +92,16 @@ pub fn with_sections_of(width: Size, settings: Settings) -> Suppressor fails Bad
     bodies: List.filled(count, List<u8>()),
     surveys: List.filled(count, budget.Survey.new()),
   }
+}
+
+// Returns whether each channel is muted.
+fn muted_flags(settings: Settings) -> List<Bool> {
+  proved require is_possible(settings)
+  claim section.are_muted_flags(result, 0, settings) and result.size == settings.channels
+
+  var is_muted = List.filled(settings.channels, false)
+  for channel in settings.muted { is_muted[channel] = true }
+  is_muted
 }
 
 // Returns the record of an event. `number` is only a label, which the record carries.
@@ -141,7 +136,7 @@ pub fn Suppressor.suppress(edit self, number: u64, samples: [u16]) -> Output fai
   }
 
   // It has just the samples that the hits call for, less the oversized groups and the weakest, and
-  // records the loss. Any other channel in the loss is adrift, or is muted and over the ceiling.
+  // records the loss. Any other channel in the loss is a suspect, as suspects.stet defines one.
   claim if succeeds {
     event = read(result.record)
     any dropped: Loss {
@@ -193,35 +188,144 @@ pub fn Suppressor.suppress(edit self, number: u64, samples: [u16]) -> Output fai
   check_size(samples, @settings.channels * @settings.ticks)
   if @settings.boards is not none { @find_shifts(samples) }
   @encode(samples)
-  proof stores_wanted(self, samples)
-  proof finds_suspects(self, samples)
   var loss = @fit_budget(proof_only(samples))
   spec dropped = loss
   @add_suspects(edit loss)
-  proof runs.holds_in_wider_range(
-    joined(@bodies),
-    samples,
-    @settings.ticks,
-    0,
-    samples.size,
-    0,
-    samples.size,
-  )
   bytes = @write(number, @bodies, loss, proof_only(samples))
-  proof reads_back(self, number, samples, dropped, loss, bytes)
-  proof reads_shifts(self, number, @bodies, samples, loss, read(bytes))
-  proof keeps_only_near_unmuted(self, number, samples, dropped, read(bytes))
-  proof hides_no_large_pulse(self, number, samples, dropped, read(bytes))
-  proof if @settings.polarity is :both {
-    stays_within_ceiling(self, number, samples, dropped, read(bytes))
-  } else if @is_calibrated and @settings.boards is none {
-    drift_hides_no_large_pulse(self, number, samples, dropped, read(bytes))
-  }
-
+  proof keeps_main_rules(self, number, samples, dropped, loss, bytes)
   Output {
     record: bytes,
     unsuppressed: if @count_event() { @write_whole(number, samples) } else { none },
   }
+}
+
+// These are the terms of those claims, in the order that they come up.
+
+spec fn Suppressor.describes(self, event: Event, number: u64) -> Bool {
+  event.number == number
+    and event.ticks == @settings.ticks
+    and event.bands == @bands()
+    and event.boards == @settings.boards
+}
+
+// Whether each sample that's further from its baseline than its threshold plus `max_shift`, or than
+// the ceiling, in an allowed direction, is kept unless its channel lost any. With one
+// polarity, the ceiling doesn't apply to a muted channel.
+spec fn keeps_large_pulses(settings: Settings, event: Event, samples: [u16]) -> Bool {
+  max_shift = if settings.boards is some(board) { Int(board.max_shift) } else { 0 }
+  every at, sample in samples {
+    has_ceiling = settings.polarity is :both or not settings.muted.has(at / event.ticks)
+    event.bands.get(at / event.ticks) is some(band)
+      and if hits.is_beyond(
+        sample - band.baseline,
+        min(
+          band.threshold + max_shift,
+          if has_ceiling { settings.max_threshold } else { no_ceiling },
+        ),
+        settings.polarity,
+      ) {
+        event.positions().has(at)
+          or any channel in event.loss.channels { at / event.ticks == channel }
+      }
+  }
+}
+
+// Whether each sample that's further than twice its threshold from its own waveform's median, in an
+// allowed direction, is kept unless its channel is muted or in the loss. This doesn't go by the
+// baselines in the record, which can be wrong.
+spec fn keeps_pulses_from_median(settings: Settings, event: Event, samples: [u16]) -> Bool {
+  every at, sample in samples {
+    channel = at / event.ticks
+    median = levels.baseline_of(hits.waveform_of(channel, event.ticks, samples))
+    event.bands.get(channel) is some(band)
+      and if hits.is_beyond(sample - median, 2 * band.threshold, settings.polarity) {
+        event.positions().has(at)
+          or settings.muted.has(channel)
+          or any listed in event.loss.channels { listed == channel }
+      }
+  }
+}
+
+// The positions in the event that are in the window of a hit, in order.
+spec fn Suppressor.wanted(self, samples: [u16]) -> List<Int> {
+  range_list(0, samples.size).filter(at => is_wanted(at, @settings, samples, @bands(), @shifts))
+}
+
+spec fn Suppressor.accounts_for(
+  self,
+  samples: [u16],
+  wanted: [Int],
+  kept: [Int],
+  loss: Loss,
+) -> Bool {
+  room = room_in(@settings)
+  account.accounts_for(@source(samples), @settings.neighbors > 0, room, wanted, kept, loss)
+}
+
+// Whether `loss` is what the budget `dropped`, with just the suspects added.
+spec fn Suppressor.adds_suspects(
+  self,
+  samples: [u16],
+  kept: [Int],
+  dropped: Loss,
+  loss: Loss,
+) -> Bool {
+  Loss { ..loss, channels: dropped.channels } == dropped and every channel: Size {
+    loss.channels.has(channel)
+      == (dropped.channels.has(channel) or @has_suspect(channel, samples, kept))
+  }
+}
+
+// Whether a channel is a suspect in an event, of which the positions in `kept` are in the record.
+spec fn Suppressor.has_suspect(self, channel: Int, samples: [u16], kept: [Int]) -> Bool {
+  @bands().get(channel) is some(band)
+    and is_suspect(channel, @settings, @is_calibrated, samples, band, @shifts, kept)
+}
+
+spec fn is_near_unmuted(settings: Settings, channel: Int) -> Bool {
+  any other in 0..settings.channels {
+    -settings.neighbors <= other - channel <= settings.neighbors and not settings.muted.has(other)
+  }
+}
+
+// Whether each expanded sample is within `limit` of its true value, unless its channel lost any.
+spec fn is_within(limit: Int, event: Event, expanded: [u16], samples: [u16]) -> Bool {
+  expanded.size == samples.size and every at, sample in samples {
+    (any channel in event.loss.channels { at / event.ticks == channel })
+      or -limit <= expanded[at] - sample <= limit
+  }
+}
+
+// Whether its shifts are those of these samples, going by its baselines.
+spec fn Suppressor.has_shifts_of(self, samples: [u16]) -> Bool { @shifts.are_of(@readout(samples)) }
+
+spec fn Suppressor.has_levels_of(self, samples: [u16]) -> Bool {
+  if @settings.boards is none {
+    are_levels(@levels, 0, @settings.ticks, samples)
+  } else {
+    levels.are_shifted_levels(@levels, @shifts, samples)
+  }
+}
+
+// The bands of the suppressor's levels.
+spec fn Suppressor.bands(self) -> List<Band> {
+  range_list(0, @levels.size).map(channel => {
+    thresholds.band_of(
+      @settings,
+      @levels.get(channel) else levels.unknown,
+      @settings.muted.has(channel),
+    )
+  })
+}
+
+spec fn Suppressor.source(self, samples: [u16]) -> Source {
+  trigger = trigger_of(@settings)
+  (ticks, muted) = (@settings.ticks, @settings.muted)
+  Source { samples, ticks, bands: @bands(), shifts: @shifts, trigger, muted }
+}
+
+spec fn Suppressor.readout(self, samples: [u16]) -> boards.Readout {
+  levels.readout_of(@levels, @settings.ticks, samples)
 }
 
 // Measures the levels in an event that has few pulses or none, and uses them until the next call.
@@ -309,409 +413,5 @@ pub proof fn muting_changes_no_other_channel(one: Suppressor, other: Suppressor,
       }
   } by {
     have_same_shifts(one, other, samples, at / ticks)
-  }
-}
-
-// Sets the levels, and each section's bands.
-fn Suppressor.measure(edit self, samples: [u16]) {
-  proved require samples.size == @settings.channels * @settings.ticks
-  claim never panics
-  claim are_levels(@levels, 0, @settings.ticks, samples)
-  claim every part in @sections { part.has_bands_of(@settings, @levels) }
-
-  (settings, width) = (@settings, @width)
-  edit sections = @sections[..]
-  edit all_levels = @levels[..]
-  parallel.each_index(sections.size, index => {
-    sections[index].calibrate(settings, samples, edit all_levels.chunk_up_to(index, width))
-  })
-}
-
-// A section can't measure its own levels if there are boards, since a board can span sections.
-fn Suppressor.measure_with_boards(edit self, samples: [u16]) {
-  proved require @settings.boards is not none, samples.size == @settings.channels * @settings.ticks
-  claim never panics
-  claim @has_levels_of(samples) and @has_shifts_of(samples)
-  claim every part in @sections { part.has_bands_of(@settings, @levels) }
-
-  levels.update_with_boards(samples, edit @levels, edit @shifts)
-  for edit part in @sections { part.set_bands(@settings, @levels) }
-}
-
-// Finds an event's shifts, and unless it's calibrated, the levels that they depend on.
-fn Suppressor.find_shifts(edit self, samples: [u16]) {
-  proved require @settings.boards is not none, samples.size == @settings.channels * @settings.ticks
-  claim never panics
-  claim @has_shifts_of(samples)
-  claim if @is_calibrated { identical(@levels, old @levels) } else { @has_levels_of(samples) }
-  claim every part in @sections { part.has_bands_of(@settings, @levels) }
-
-  if @is_calibrated {
-    @shifts.update(@levels.map(level => level.baseline), samples)
-  } else {
-    @measure_with_boards(samples)
-  }
-}
-
-// Sets each section's body to the runs of its wanted samples, and has it find its suspects.
-fn Suppressor.encode(edit self, samples: [u16]) {
-  proved require samples.size == @settings.channels * @settings.ticks
-  proved require if @settings.boards is not none {
-    every part in @sections { part.has_bands_of(@settings, @levels) }
-  }
-
-  claim never panics
-  claim if @is_calibrated or @settings.boards is not none {
-    identical(@levels, old @levels)
-  } else {
-    are_levels(@levels, 0, @settings.ticks, samples)
-  }
-
-  claim @has_encoded(samples)
-  claim every index, part in @sections {
-    part.lists_suspects(@bodies[index], @settings, samples, @shifts, @is_calibrated)
-  }
-
-  (settings, width, is_calibrated) = (@settings, @width, @is_calibrated)
-  spec has_levels = is_calibrated or settings.boards is not none
-  shifts = @shifts
-  edit bodies = @bodies[..]
-  edit sections = @sections[..]
-  edit all_levels = @levels[..]
-  parallel.each_index(sections.size, index => {
-    // No pass changes which channels a section has.
-    invariant are_tiles(sections, width, settings)
-    invariant every done in 0..index {
-      sections[done].owns(bodies[done], settings.ticks, samples)
-        and sections[done].stores_wanted(bodies[done], settings, samples, shifts)
-        and sections[done].lists_suspects(bodies[done], settings, samples, shifts, is_calibrated)
-    }
-
-    invariant if has_levels {
-      identical(all_levels, old @levels)
-        and every part in sections { part.has_bands_of(settings, old @levels) }
-    } else {
-      are_levels(all_levels[..min(index * width, all_levels.size)], 0, settings.ticks, samples)
-        and every part in sections[..index] { part.is_measured(settings, samples) }
-    }
-
-    edit own_levels = all_levels.chunk_up_to(index, width)
-    sections[index].suppress(
-      settings,
-      samples,
-      shifts,
-      is_calibrated,
-      edit own_levels,
-      edit bodies[index],
-    )
-  })
-
-  // A section's neighbors were measured by other sections too, which got the same bands.
-  prove every part in sections { part.has_bands_of(settings, all_levels) } by {
-    // Calibrated bands haven't changed, and measured ones depend only on their waveforms.
-    if not has_levels { part.agrees_with_levels(settings, samples, all_levels) }
-  }
-}
-
-fn Suppressor.fit_budget(edit self, samples: ProofOnly<List<u16>>) -> Loss {
-  proved require @has_encoded(samples)
-  claim never panics
-  claim @source(samples).size_of(joined(@bodies)) <= room_in(@settings)
-  claim holds(joined(@bodies), samples, @settings.ticks, 0, samples.size)
-  claim @accounts_for(samples, positions(joined(old @bodies)), positions(joined(@bodies)), result)
-  claim every channel in result.channels { channel < @settings.channels }
-  claim account.is_loss_needed(
-    @source(samples),
-    @settings.neighbors > 0,
-    room_in(@settings),
-    joined(old @bodies),
-    joined(@bodies),
-  )
-
-  proof joins_bodies(self, @bodies, samples, @sections.size)
-  proof budget.size_of_joined(@bodies)
-  proof counts_positions(self, samples)
-  room = room_in(@settings)
-  if @bodies.sum(body => body.size) + @count_shifts(@bodies) <= room { return Loss {} }
-
-  // With no neighbors, channels have nothing to do with each other.
-  crosses_channels = @settings.neighbors > 0
-  source: ProofOnly<Source> = proof_only(@source(samples))
-  @surveys.parallel_each((index, edit survey) => {
-    invariant every done in 0..index {
-      @sections[done].has_pieces(@surveys[done].pieces, @bodies[done], source)
-        and @surveys[done].crosses_channels == crosses_channels
-    }
-
-    survey.update(
-      @sections[index].pieces(@settings, @shifts, @bodies[index], source),
-      crosses_channels,
-    )
-  })
-
-  proof surveys_are_apart(self, source, crosses_channels)
-  proof joins_pieces(self, source, @sections.size)
-  spec pieces = @surveys.flat_map(survey => survey.pieces)
-  loss = budget.trim(edit @bodies, @surveys, room, crosses_channels)
-  prove every choice: budget.Choice {
-    if choice.is_right(pieces, room, crosses_channels) and choice.is_recorded_by(loss) {
-      body = budget.kept_runs(choice.shares, choice.is_lost)
-      holds(body, samples, @settings.ticks, 0, samples.size)
-        and source.size_of(body) <= room
-        and @accounts_for(samples, positions(runs_of(pieces)), positions(body), loss)
-    }
-  } by {
-    if choice.is_right(pieces, room, crosses_channels) and choice.is_recorded_by(loss) {
-      account.trimming_accounts(
-        source, @settings.channels, pieces, choice, crosses_channels, room, loss,
-      )
-    }
-  }
-
-  loss
-}
-
-// Adds the sections' suspects to the loss's channels, which stay in order.
-fn Suppressor.add_suspects(self, edit loss: Loss) {
-  claim never panics
-  claim Loss { ..loss, channels: (old loss).channels } == old loss
-  claim every channel: Size {
-    loss.channels.has(channel) == ((old loss).channels.has(channel) or @has_found(channel))
-  }
-
-  var found = List<Size>()
-  for part in @sections { found.extend(part.suspects) }
-  if found.is_empty() { return }
-  loss.channels = if loss.channels.is_empty() {
-    found
-  } else {
-    suspects.merged(loss.channels, found)
-  }
-}
-
-// Returns how many shifts a record with these runs has. Each takes a byte.
-fn Suppressor.count_shifts(self, bodies: [List<u8>]) -> Size {
-  spec count = bodies.sum(body => positions(body).size)
-  proved require count <= record.max_samples
-  claim never panics
-  claim result == if @settings.boards is none { 0 } else { count }
-
-  if @settings.boards is none { return 0 }
-  var total: Size = 0
-  for index, body in bodies {
-    invariant total == bodies[..index].sum(done => positions(done).size)
-
-    total += runs.count_samples(body)
-  }
-
-  total
-}
-
-fn Suppressor.write(
-  self,
-  number: u64,
-  bodies: [List<u8>],
-  loss: Loss,
-  samples: ProofOnly<List<u16>>,
-) -> List<u8> {
-  proved require bodies.size == @sections.size, joined(bodies).size < 1 << 40
-  proved require every part in @sections { part.has_bands_of(@settings, @levels) }
-  proved require every channel in loss.channels { channel < @settings.channels }
-  proved require holds(
-    joined(bodies),
-    samples,
-    @settings.ticks,
-    0,
-    @settings.channels * @settings.ticks,
-  )
-  claim never panics
-  claim result.size
-    == record.empty_size(@settings.channels, @settings.boards)
-      + @source(samples).size_of(joined(bodies))
-  claim @contents(number, bodies, loss).is_in(result)
-  claim @contents(number, bodies, loss).is_from(samples)
-
-  spec size = @settings.channels * @settings.ticks
-  proof runs.holds_in_wider_range(joined(bodies), samples, @settings.ticks, 0, size, 0, size)
-  parts = List.filled_by(bodies.size, index => {
-    record.Part { bands: @sections[index].own_bands(), body: bodies[index] }
-  })
-
-  shifts = if @settings.boards is none { [] } else { @shifts.gather(bodies.flatten(), samples) }
-  proof joins_parts(self, bodies, parts)
-  record.write(number, @settings.ticks, parts, loss, @settings.boards, shifts)
-}
-
-// Returns whether this event is a check event. It goes by a count and not by the event's number,
-// since a trigger might never pass on the numbers that would be chosen.
-fn Suppressor.count_event(edit self) -> Bool {
-  period = @settings.check_every else return false
-  is_due = @events_until_check == 0
-  @events_until_check = (if is_due { period } else { @events_until_check }) - 1
-  is_due
-}
-
-fn Suppressor.write_whole(self, number: u64, samples: [u16]) -> List<u8> {
-  proved require samples.size == @settings.channels * @settings.ticks
-  proved require every part in @sections { part.has_bands_of(@settings, @levels) }
-  proved require @has_shifts_of(samples)
-  claim never panics
-  claim @describes(read(result), number) and read(result).positions() == range_list(0, samples.size)
-  claim read(result).expand() == samples and read(result).has_shifts_of(samples)
-
-  // With `parallel.map`, an importer's claims about `suppress` can't be proved.
-  prove every part in @sections { part.can_scan(@settings.ticks, samples) }
-  bodies = parallel.filled_by(@sections.size, index => {
-    @sections[index].encode_whole(@settings.ticks, samples)
-  })
-
-  proof joins_bodies(self, bodies, samples, bodies.size)
-  proof covers_event(self, bodies)
-  bytes = @write(number, bodies, Loss {}, proof_only(samples))
-  prove @contents(number, bodies, Loss {}).is_from(samples)
-  proof reads_shifts(self, number, bodies, samples, Loss {}, read(bytes))
-  proof record.expands_to(read(bytes), samples)
-  bytes
-}
-
-// The bands of the suppressor's levels.
-spec fn Suppressor.bands(self) -> List<Band> {
-  range_list(0, @levels.size).map(channel => {
-    thresholds.band_of(
-      @settings,
-      @levels.get(channel) else levels.unknown,
-      @settings.muted.has(channel),
-    )
-  })
-}
-
-spec fn Suppressor.source(self, samples: [u16]) -> Source {
-  trigger = trigger_of(@settings)
-  (ticks, muted) = (@settings.ticks, @settings.muted)
-  Source { samples, ticks, bands: @bands(), shifts: @shifts, trigger, muted }
-}
-
-spec fn Suppressor.has_levels_of(self, samples: [u16]) -> Bool {
-  if @settings.boards is none {
-    are_levels(@levels, 0, @settings.ticks, samples)
-  } else {
-    levels.are_shifted_levels(@levels, @shifts, samples)
-  }
-}
-
-// Whether its shifts are those of these samples, going by its baselines.
-spec fn Suppressor.has_shifts_of(self, samples: [u16]) -> Bool { @shifts.are_of(@readout(samples)) }
-
-spec fn Suppressor.readout(self, samples: [u16]) -> boards.Readout {
-  levels.readout_of(@levels, @settings.ticks, samples)
-}
-
-// Whether each section's body has the runs of just its wanted samples.
-spec fn Suppressor.has_encoded(self, samples: [u16]) -> Bool {
-  samples.size == @settings.channels * @settings.ticks and every index, part in @sections {
-    part.has_bands_of(@settings, @levels)
-      and part.owns(@bodies[index], @settings.ticks, samples)
-      and part.stores_wanted(@bodies[index], @settings, samples, @shifts)
-  }
-}
-
-spec fn Suppressor.contents(self, number: u64, bodies: [List<u8>], loss: Loss) -> record.Contents {
-  (body, ticks) = (joined(bodies), @settings.ticks)
-  shifts = if @settings.boards is none { [] } else { @shifts.at_each(positions(body)) }
-  record.Contents { number, ticks, bands: @bands(), loss, body, boards: @settings.boards, shifts }
-}
-
-spec fn Suppressor.accounts_for(
-  self,
-  samples: [u16],
-  wanted: [Int],
-  kept: [Int],
-  loss: Loss,
-) -> Bool {
-  room = room_in(@settings)
-  account.accounts_for(@source(samples), @settings.neighbors > 0, room, wanted, kept, loss)
-}
-
-// Whether a channel is a suspect in an event, of which the positions in `kept` are in the record.
-spec fn Suppressor.has_suspect(self, channel: Int, samples: [u16], kept: [Int]) -> Bool {
-  @bands().get(channel) is some(band)
-    and is_suspect(channel, @settings, @is_calibrated, samples, band, @shifts, kept)
-}
-
-// Whether `loss` is what the budget `dropped`, with just the suspects added.
-spec fn Suppressor.adds_suspects(
-  self,
-  samples: [u16],
-  kept: [Int],
-  dropped: Loss,
-  loss: Loss,
-) -> Bool {
-  Loss { ..loss, channels: dropped.channels } == dropped and every channel: Size {
-    loss.channels.has(channel)
-      == (dropped.channels.has(channel) or @has_suspect(channel, samples, kept))
-  }
-}
-
-// The positions in the event that are in the window of a hit, in order.
-spec fn Suppressor.wanted(self, samples: [u16]) -> List<Int> {
-  range_list(0, samples.size).filter(at => is_wanted(at, @settings, samples, @bands(), @shifts))
-}
-
-spec fn Suppressor.describes(self, event: Event, number: u64) -> Bool {
-  event.number == number
-    and event.ticks == @settings.ticks
-    and event.bands == @bands()
-    and event.boards == @settings.boards
-}
-
-spec fn is_near_unmuted(settings: Settings, channel: Int) -> Bool {
-  any other in 0..settings.channels {
-    -settings.neighbors <= other - channel <= settings.neighbors and not settings.muted.has(other)
-  }
-}
-
-// Whether each expanded sample is within `limit` of its true value, unless its channel lost any.
-spec fn is_within(limit: Int, event: Event, expanded: [u16], samples: [u16]) -> Bool {
-  expanded.size == samples.size and every at, sample in samples {
-    (any channel in event.loss.channels { at / event.ticks == channel })
-      or -limit <= expanded[at] - sample <= limit
-  }
-}
-
-// Whether each sample that's further from its baseline than its threshold plus `max_shift`, or than
-// the ceiling, in an allowed direction, is kept unless its channel lost any. With one
-// polarity, the ceiling doesn't apply to a muted channel.
-spec fn keeps_large_pulses(settings: Settings, event: Event, samples: [u16]) -> Bool {
-  max_shift = if settings.boards is some(board) { Int(board.max_shift) } else { 0 }
-  every at, sample in samples {
-    has_ceiling = settings.polarity is :both or not settings.muted.has(at / event.ticks)
-    event.bands.get(at / event.ticks) is some(band)
-      and if hits.is_beyond(
-        sample - band.baseline,
-        min(
-          band.threshold + max_shift,
-          if has_ceiling { settings.max_threshold } else { no_ceiling },
-        ),
-        settings.polarity,
-      ) {
-        event.positions().has(at)
-          or any channel in event.loss.channels { at / event.ticks == channel }
-      }
-  }
-}
-
-// Whether each sample that's further than twice its threshold from its own waveform's median, in an
-// allowed direction, is kept unless its channel is muted or in the loss. This doesn't go by the
-// baselines in the record, which can be wrong.
-spec fn keeps_pulses_from_median(settings: Settings, event: Event, samples: [u16]) -> Bool {
-  every at, sample in samples {
-    channel = at / event.ticks
-    median = levels.baseline_of(hits.waveform_of(channel, event.ticks, samples))
-    event.bands.get(channel) is some(band)
-      and if hits.is_beyond(sample - median, 2 * band.threshold, settings.polarity) {
-        event.positions().has(at)
-          or settings.muted.has(channel)
-          or any listed in event.loss.channels { listed == channel }
-      }
   }
 }

@@ -1,4 +1,4 @@
-// Lemmas and invariants for suppressor.stet. Nothing here is compiled.
+// Lemmas and invariants for suppressor.stet and its stages. Nothing here is compiled.
 part of suppressor
 
 proof fn surveys_are_apart(suppressor: Suppressor, source: Source, crosses_channels: Bool) {
@@ -272,6 +272,62 @@ proof fn trimming_changes_no_suspect(
   prove every tick in 0..suppressor.settings.ticks {
     at = channel * suppressor.settings.ticks + tick
     wanted.has(at) == kept.has(at)
+  }
+}
+
+// What `suppress` claims of its record follows from what its stages do.
+proof fn keeps_main_rules(
+  suppressor: Suppressor,
+  number: u64,
+  samples: [u16],
+  dropped: Loss,
+  loss: Loss,
+  bytes: [u8],
+) {
+  spec (settings, wanted) = (suppressor.settings, suppressor.wanted(samples))
+  spec contents = suppressor.contents(number, suppressor.bodies, loss)
+
+  require bytes.size <= Size.max_items(), samples.size == settings.channels * settings.ticks
+  require contents.is_in(bytes), contents.is_from(samples), suppressor.has_shifts_of(samples)
+  require suppressor.accounts_for(samples, wanted, positions(contents.body), dropped)
+  require suppressor.adds_suspects(samples, wanted, dropped, loss)
+
+  claim suppressor.describes(read(bytes), number) and read(bytes).is_from(samples)
+  claim is_ascending(read(bytes).positions()) and read(bytes).has_shifts_of(samples)
+  claim keeps_large_pulses(settings, read(bytes), samples)
+  claim if suppressor.is_calibrated and settings.polarity is not :both and settings.boards is none {
+    keeps_pulses_from_median(settings, read(bytes), samples)
+  }
+
+  claim suppressor.accounts_for(samples, wanted, read(bytes).positions(), dropped)
+  claim suppressor.adds_suspects(samples, read(bytes).positions(), dropped, read(bytes).loss)
+  claim every channel in settings.muted {
+    read(bytes).bands[channel].threshold == thresholds.muted_threshold
+  }
+
+  claim every at in read(bytes).positions() { is_near_unmuted(settings, at / settings.ticks) }
+  claim if settings.polarity is :both {
+    is_within(settings.max_threshold, read(bytes), read(bytes).expand(), samples)
+  }
+
+  runs.holds_in_wider_range(
+    contents.body,
+    samples,
+    settings.ticks,
+    0,
+    samples.size,
+    0,
+    samples.size,
+  )
+  reads_back(suppressor, number, samples, dropped, loss, bytes)
+  event = read(bytes)
+  reads_shifts(suppressor, number, suppressor.bodies, samples, loss, event)
+  keeps_only_near_unmuted(suppressor, number, samples, dropped, event)
+  hides_no_large_pulse(suppressor, number, samples, dropped, event)
+  if settings.polarity is :both {
+    stays_within_ceiling(suppressor, number, samples, dropped, event)
+  } else if suppressor.is_calibrated and settings.boards is none {
+    drift_hides_no_large_pulse(suppressor, number, samples, dropped, event)
   }
 }
 
