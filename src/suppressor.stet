@@ -188,6 +188,7 @@ pub fn Suppressor.suppress(edit self, number: u64, samples: [u16]) -> Output fai
   check_size(samples, @settings.channels * @settings.ticks)
   if @settings.boards is not none { @find_shifts(samples) }
   @encode(samples)
+  proof joins_sections(self, samples)
   var loss = @fit_budget(proof_only(samples))
   spec dropped = loss
   @add_suspects(edit loss)

@@ -57,9 +57,8 @@ fn Suppressor.encode(edit self, samples: [u16]) {
   }
 
   claim @has_encoded(samples)
-  claim positions(joined(@bodies)) == @wanted(samples)
-  claim every channel: Size {
-    @has_found(channel) == @has_suspect(channel, samples, @wanted(samples))
+  claim every index, part in @sections {
+    part.lists_suspects(@bodies[index], @settings, samples, @shifts, @is_calibrated)
   }
 
   (settings, width, is_calibrated) = (@settings, @width, @is_calibrated)
@@ -85,6 +84,8 @@ fn Suppressor.encode(edit self, samples: [u16]) {
         and every part in sections[..index] { part.is_measured(settings, samples) }
     }
 
+    // Without this step, the proof takes minutes longer, here and in an importer.
+    proof sections[index].fits_in_event(settings, samples)
     edit own_levels = all_levels.chunk_up_to(index, width)
     sections[index].suppress(
       settings,
@@ -101,9 +102,6 @@ fn Suppressor.encode(edit self, samples: [u16]) {
     // Calibrated bands haven't changed, and measured ones depend only on their waveforms.
     if not has_levels { part.agrees_with_levels(settings, samples, all_levels) }
   }
-
-  proof stores_wanted(self, samples)
-  proof finds_suspects(self, samples)
 }
 
 // Whether each section's body has the runs of just its wanted samples.

@@ -187,20 +187,13 @@ proof fn sections_store_wanted(suppressor: Suppressor, samples: [u16], count: In
   }
 }
 
-proof fn stores_wanted(suppressor: Suppressor, samples: [u16]) {
-  require suppressor.has_encoded(samples)
-  claim positions(joined(suppressor.bodies)) == suppressor.wanted(samples)
-
-  joins_bodies(suppressor, suppressor.bodies, samples, suppressor.bodies.size)
-  sections_store_wanted(suppressor, samples, suppressor.bodies.size)
-}
-
 // Whether a section has found the channel to be a suspect.
 spec fn Suppressor.has_found(self, channel: Size) -> Bool {
   any part in @sections { part.suspects.has(channel) }
 }
 
-proof fn finds_suspects(suppressor: Suppressor, samples: [u16]) {
+// Between them, the sections have just the wanted samples, and have found just the suspects.
+proof fn joins_sections(suppressor: Suppressor, samples: [u16]) {
   spec (sections, settings) = (suppressor.sections, suppressor.settings)
   spec wanted = suppressor.wanted(samples)
 
@@ -213,6 +206,11 @@ proof fn finds_suspects(suppressor: Suppressor, samples: [u16]) {
       suppressor.shifts,
       suppressor.is_calibrated,
     )
+  }
+
+  claim positions(joined(suppressor.bodies)) == wanted by {
+    joins_bodies(suppressor, suppressor.bodies, samples, sections.size)
+    sections_store_wanted(suppressor, samples, sections.size)
   }
 
   claim every channel: Size {
