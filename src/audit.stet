@@ -15,6 +15,9 @@ pub data Audit {
   largest_left_out: Size = 0,
 }
 
+// A core is given about this many samples to compare at a time.
+const audited_at_once = 64 * 1024
+
 pub fn compare(event: Event, samples: [u16]) -> Audit {
   require samples.size == event.channels() * event.ticks
   claim never panics
@@ -25,7 +28,7 @@ pub fn compare(event: Event, samples: [u16]) -> Audit {
     shifts.update(event.bands.map(band => band.baseline), samples)
   }
 
-  width = record.part_samples.ceil_div(event.ticks)
+  width = audited_at_once.ceil_div(event.ticks)
   parts = parallel.filled_by(event.channels().ceil_div(width), index => {
     compare_channels(
       event,

@@ -76,7 +76,7 @@ internal fn Shifts.gather(self, body: [u8], samples: ProofOnly<List<u16>>) -> Li
 const lanes = 64
 
 // A core is given the shifts of about this many samples at a time.
-pub const part_samples = 128 * 1024
+const shifted_at_once = 128 * 1024
 
 // Finds the shifts of an event. There's a baseline for each channel.
 internal fn Shifts.update(edit self, baselines: [u16], samples: [u16]) {
@@ -88,7 +88,7 @@ internal fn Shifts.update(edit self, baselines: [u16], samples: [u16]) {
   boards = @boards else return
   ticks = @ticks
   @values.parallel_chunks(
-    lanes * (part_samples / lanes).ceil_div(boards.size),
+    lanes * (shifted_at_once / lanes).ceil_div(boards.size),
     (start, edit part) => {
       find_part(boards, ticks, baselines, samples, start, edit part)
     },

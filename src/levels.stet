@@ -245,6 +245,9 @@ inline fn Level.likely_deviation(self) -> u16 {
   u16((@noise / sigmas_per_median + 0.5).to_int_clamped(0, max_sample))
 }
 
+// With boards, a core is given about this many samples to measure at a time.
+const measured_at_once = 128 * 1024
+
 // Sets the levels and the shifts of an event that has boards. The shifts need every baseline, and
 // the noise needs the shifts, so this takes three passes.
 internal fn update_with_boards(samples: [u16], edit levels: [Level], edit shifts: Shifts) {
@@ -255,7 +258,7 @@ internal fn update_with_boards(samples: [u16], edit levels: [Level], edit shifts
   claim are_shifted_levels(levels, shifts, samples)
 
   ticks = shifts.ticks
-  width = boards.part_samples.ceil_div(ticks)
+  width = measured_at_once.ceil_div(ticks)
   var baselines = levels.map(level => level.baseline)
   baselines.parallel_chunks(width, (first, edit part) => {
     invariant every channel, baseline in baselines {

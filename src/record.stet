@@ -474,19 +474,19 @@ pub fn Event.expand(self) -> List<u16> {
   claim every at, sample in result { @is_kept_or_baseline(at, sample) }
 
   if @bands.size * @ticks < min_parallel_samples { return @expand_in_order() }
-  @expand_in_parts(width: part_samples.ceil_div(@ticks))
+  @expand_in_parts(width: expanded_at_once.ceil_div(@ticks))
 }
 
 // The cores need a list that's already filled. A large one comes zeroed from the system, but
 // clearing a smaller one takes about as long as expanding into it.
 const min_parallel_samples = 12 << 20
 
-// This is about how many samples a core is given at a time.
-pub const part_samples = 64 * 1024
+// A core is given about this many samples to expand at a time.
+const expanded_at_once = 64 * 1024
 
 // Expands `width` channels at a time, on all cores.
 fn Event.expand_in_parts(self, width: Size) -> List<u16> {
-  require 1 <= width <= part_samples
+  require 1 <= width <= expanded_at_once
   claim never panics
   claim result.size == @bands.size * @ticks
   claim every stretch in @stretches { is_placed(stretch, @ticks, result) }
