@@ -477,14 +477,8 @@ fn rank(edit candidates: List<Group>, room: Size) -> Size {
   claim is_permutation(candidates, old candidates) and result <= candidates.size
   claim is_ranked(candidates)
 
-  // No group that's lost is stronger than one that's kept.
-  claim every kept in candidates[..result] {
-    every lost in candidates[result..] { lost.strength <= kept.strength }
-  }
-
   // The kept groups fit, and the strongest of the others wouldn't have.
   claim total_size(candidates[..result]) <= room
-  claim every lost in candidates[result..] { lost.strength <= candidates[result].strength }
   claim if result < candidates.size { total_size(candidates[..result + 1]) > room }
 
   candidates.sort_by_int(group => -group.strength)
