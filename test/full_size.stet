@@ -6,16 +6,13 @@ import ../demo/detector
 import ./plain
 
 fn main() {
-  compare_with_plain(channels: 4096, ticks: 3100, pulses: 1000)
-  compare_with_plain(channels: 100_000, ticks: 20, pulses: 1000)
-  compare_with_plain(channels: 3, ticks: 1_000_003, pulses: 1000)
-  compare_with_plain(channels: 4096, ticks: 1100, pulses: 1000, Boards { size: 32, max_shift: 25 })
-  compare_with_plain(channels: 70_000, ticks: 20, pulses: 1000, Boards {
-    size: 70_000,
-    max_shift: 127,
-  })
+  try_shape(channels: 4096, ticks: 3100)
+  try_shape(channels: 100_000, ticks: 20)
+  try_shape(channels: 3, ticks: 1_000_003)
+  try_shape(channels: 4096, ticks: 1100, Boards { size: 32, max_shift: 25 })
+  try_shape(channels: 70_000, ticks: 20, Boards { size: 70_000, max_shift: 127 })
 
-  compare_with_plain(channels: 9, ticks: 200_003, pulses: 1000, Boards { size: 9, max_shift: 7 })
+  try_shape(channels: 9, ticks: 200_003, Boards { size: 9, max_shift: 7 })
   see_through_shared_noise()
   drop_millions_of_groups()
   drop_a_long_track()
@@ -33,13 +30,9 @@ fn confirm(holds: Bool, rule: Str) {
   if not holds { panic("broken: {rule}") }
 }
 
-fn compare_with_plain(
-  channels: quiet.Extent,
-  ticks: quiet.Extent,
-  pulses: Size,
-  boards: Boards? = none,
-) {
-  var samples = detector.event(seed: 1, channels, ticks, pulses, tracks: 3)
+// Makes each of the usual checks on one event, which has 1,000 pulses and three tracks.
+fn try_shape(channels: quiet.Extent, ticks: quiet.Extent, boards: Boards? = none) {
+  var samples = detector.event(seed: 1, channels, ticks, pulses: 1000, tracks: 3)
   if boards is some(board) {
     samples = detector.with_shared_noise(samples, seed: 3, ticks, board.size, sigma: 5.0)
   }
@@ -47,41 +40,56 @@ fn compare_with_plain(
   roomy = Settings { channels, ticks, budget: 1 << 30, boards }
   var suppressor = Suppressor.new(roomy)
   output = suppressor.suppress(1, samples)
-  confirm(output.record == plain.suppress(roomy, 1, samples), "it matches the plain version")
-
   again = suppressor.suppress(1, samples).record
-  confirm(again == output.record, "it matches when the last event's levels are a good guess")
+  confirm(again == output.record, "it's the same when the last event's levels are a good guess")
 
-  whole = output.unsuppressed else panic("the first event is a check event")
-  confirm(quiet.read(whole).expand() == samples, "an unsuppressed event comes back whole")
-  confirm(quiet.audit(quiet.read(whole), samples).wrong == 0, "so do its shifts")
-  found = quiet.audit(quiet.read(output.record), samples)
+  compare_with_plain(roomy, samples, output.record)
+  compare_when_calibrated(roomy, samples, output.record)
+  read_check_event(output.unsuppressed else panic("the first event is a check event"), samples)
+  audit_record(output.record, samples)
+  Console.print("{channels} x {ticks}: {2 * samples.size} bytes became {output.record.size}")
+}
+
+// Here and below, `record` is what the `roomy` settings make of the samples, without calibration.
+fn compare_with_plain(roomy: Settings, samples: [u16], record: [u8]) {
+  confirm(record == plain.suppress(roomy, 1, samples), "it matches the plain version")
+
+  tight = Settings { ..roomy, budget: record.size - 500 }
+  var suppressor = Suppressor.new(tight)
+  trimmed = suppressor.suppress(1, samples).record
+  confirm(trimmed == plain.suppress(tight, 1, samples), "it drops what the plain version does")
+}
+
+fn compare_when_calibrated(roomy: Settings, samples: [u16], record: [u8]) {
+  // These levels are a count too high in every other channel, so that they aren't the event's own.
+  var pedestals = detector.event(seed: 2, roomy.channels, roomy.ticks, pulses: 0)
+  for channel in 0..roomy.channels by 2 {
+    for edit sample in pedestals.chunk(channel, roomy.ticks) { sample += 1 }
+  }
+
+  var suppressor = Suppressor.new(roomy)
+  suppressor.calibrate(pedestals)
+  expected = plain.suppress_calibrated(roomy, 1, samples, pedestals)
+  confirm(expected != record, "the calibration makes a difference")
+  confirm(suppressor.suppress(1, samples).record == expected, "it matches when it's calibrated")
+}
+
+fn read_check_event(unsuppressed: [u8], samples: [u16]) {
+  whole = quiet.read(unsuppressed)
+  confirm(whole.expand() == samples, "an unsuppressed event comes back whole")
+  confirm(quiet.audit(whole, samples).wrong == 0, "an unsuppressed event has its true shifts")
+}
+
+fn audit_record(record: [u8], samples: [u16]) {
+  event = quiet.read(record)
+  found = quiet.audit(event, samples)
   confirm(found.wrong == 0 and found.missed == 0, "every hit comes back exactly")
 
   inverted = samples.map(sample => ~sample)
-  event = quiet.read(output.record)
   confirm(
     quiet.audit(event, inverted) == plain.audit(event, inverted),
     "an audit sees every sample",
   )
-
-  tight = Settings { ..roomy, budget: output.record.size - 500 }
-  suppressor = Suppressor.new(tight)
-  trimmed = suppressor.suppress(1, samples).record
-  confirm(trimmed == plain.suppress(tight, 1, samples), "it drops what the plain version does")
-
-  // These levels are a count too high in every other channel, so that they aren't the event's own.
-  var pedestals = detector.event(seed: 2, channels, ticks, pulses: 0)
-  for channel in 0..channels by 2 {
-    for edit sample in pedestals.chunk(channel, ticks) { sample += 1 }
-  }
-
-  suppressor = Suppressor.new(roomy)
-  suppressor.calibrate(pedestals)
-  expected = plain.suppress_calibrated(roomy, 1, samples, pedestals)
-  confirm(expected != output.record, "the calibration makes a difference")
-  confirm(suppressor.suppress(1, samples).record == expected, "it matches when it's calibrated")
-  Console.print("{channels} x {ticks}: {2 * samples.size} bytes became {output.record.size}")
 }
 
 // Each channel has 2.5 counts of its own noise, and each 32 share 5 more. The pulses are 20 high.
@@ -209,7 +217,7 @@ fn mute_many_channels(boards: Boards?) {
   tight = Settings { ..roomy, budget: record.size - 500 }
   suppressor = Suppressor.new(tight)
   trimmed = suppressor.suppress(1, samples).record
-  confirm(trimmed == plain.suppress(tight, 1, samples), "and when it's over its budget")
+  confirm(trimmed == plain.suppress(tight, 1, samples), "it matches muted and over budget")
 }
 
 // Every fifth channel has drifted by 30 counts since calibration. Half of those did so for just
