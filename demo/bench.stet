@@ -28,7 +28,7 @@ fn time_shape(channels: Extent, ticks: Extent) {
     is_calibrated: true,
   )
   time_suppress("noisy", usual, noisy)
-  time_suppress("over budget", Settings { ..usual, budget: 48 + 5 * channels + size / 256 }, events)
+  time_suppress("over budget", with_tight_budget(usual), events)
   time_suppress("all marked", Settings { ..usual, sigmas: 0.0 }, events)
   time_suppress("300 neighbors", Settings { ..usual, neighbors: 300 }, events)
 
@@ -52,7 +52,6 @@ fn time_boards(usual: Settings, quieter: [List<u16>]) {
   })
 
   settings = Settings { ..usual, boards: Boards { size: 32, max_shift: 25 } }
-  tight = 53 + 5 * usual.channels + events[0].size / 256
   time_suppress("with boards", settings, events)
   time_suppress("  calibrated", settings, events, is_calibrated: true)
   time_suppress(
@@ -61,7 +60,7 @@ fn time_boards(usual: Settings, quieter: [List<u16>]) {
     events,
     is_calibrated: true,
   )
-  time_suppress("  over budget", Settings { ..settings, budget: tight }, events)
+  time_suppress("  over budget", with_tight_budget(settings), events)
   time_suppress("  all marked", Settings { ..settings, sigmas: 0.0 }, events)
 
   var suppressor = Suppressor.new(settings)
@@ -69,6 +68,18 @@ fn time_boards(usual: Settings, quieter: [List<u16>]) {
   report("  read, expand", events[0].size, round => {
     2 * quiet.read(records[round % records.size]).expand().size
   })
+}
+
+// An empty record takes this many bytes, and a little over 4 for each channel, as README.md says.
+const header_and_checksum = 48
+const added_by_boards = 5
+const most_per_channel = 5
+
+// Leaves about a byte for each 256 samples, which is a quarter of what a large event's pulses take.
+fn with_tight_budget(settings: Settings) -> Settings {
+  Settings { channels, ticks, boards, .. } = settings
+  fixed = header_and_checksum + if boards is none { 0 } else { added_by_boards }
+  Settings { ..settings, budget: fixed + most_per_channel * channels + channels * ticks / 256 }
 }
 
 fn time_suppress(name: Str, settings: Settings, events: [List<u16>], is_calibrated: Bool = false) {
