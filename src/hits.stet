@@ -25,32 +25,8 @@ pub data Band { baseline: u16, threshold: u16 }
 // further than `ceiling` from its baseline is a hit whatever its shift.
 pub data Trigger { polarity: Polarity, lead_in: Size, tail: Size, ceiling: u16 = no_ceiling }
 
-// Marks the window around each hit in a waveform, whose bits in the mask start at `offset`. On a
-// board it has a shift for each tick, and otherwise `shifts` is empty.
+// Marks the window around each hit in a waveform, whose bits in the mask start at `offset`.
 internal inline fn mark(
-  waveform: [u16],
-  shifts: [i8],
-  band: Band,
-  trigger: Trigger,
-  edit marks: Mask,
-  offset: Size,
-) {
-  proved require offset + waveform.size <= marks.size, band.threshold <= trigger.ceiling
-  proved require shifts.size == 0 or shifts.size == waveform.size
-  claim never panics
-  claim every at in 0..marks.size {
-    marks.has(at)
-      == ((old marks).has(at) or is_in_window(at - offset, waveform, shifts, band, trigger))
-  }
-
-  if shifts.is_empty() {
-    mark_unshifted(waveform, band, trigger, edit marks, offset)
-  } else {
-    mark_shifted(waveform, shifts, band, trigger, edit marks, offset)
-  }
-}
-
-inline fn mark_unshifted(
   waveform: [u16],
   band: Band,
   trigger: Trigger,
@@ -89,7 +65,8 @@ inline fn mark_unshifted(
   proof finds_windows(task, at, waveform, [], band)
 }
 
-inline fn mark_shifted(
+// The same, for a channel on a board, which has a shift for each tick.
+internal inline fn mark_shifted(
   waveform: [u16],
   shifts: [i8],
   band: Band,
@@ -333,9 +310,29 @@ inline fn hits_from(waveform: [u16], at: Size, low: u16, span: u16) -> u64 {
     return hits_in(waveform[start..start + 64], low, span) >> (at - start)
   }
 
+  if waveform.size >= 16 { return hits_by_sixteens(waveform, low, span) }
+
   var padded = [low; 64]
   padded[..waveform.size].copy_from(waveform)
   hits_in(padded, low, span)
+}
+
+// This is quicker than padding the waveform. The last 16 samples may overlap those before them.
+inline fn hits_by_sixteens(waveform: [u16], low: u16, span: u16) -> u64 {
+  proved require 16 <= waveform.size < 64
+  claim never panics
+  claim are_hits(result, waveform, 0, low, span)
+
+  var found = u64(0)
+  for index in 0..(waveform.size + 15) / 16 {
+    invariant are_hits(found, waveform[..min(16 * index, waveform.size)], 0, low, span)
+
+    start = min(16 * index, waveform.size - 16)
+    block = waveform[start..start + 16]
+    found |= u64(masks.bitmask_x16(k => block[k] -% low > span)) << start
+  }
+
+  found
 }
 
 // Returns the sum of the hits' distances from the baseline, in the first `length` samples.

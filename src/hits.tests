@@ -6,7 +6,7 @@ import ./mask { drawn, mask_of }
 fn hits_of(waveform: [u16], band: Band, polarity: Polarity) -> List<u64> {
   var marks = Mask.new(waveform.size), row = List.filled(waveform.size.ceil_div(64), u64(0))
   trigger = Trigger { polarity, lead_in: 0, tail: 0 }
-  mark(waveform, [], band, trigger, edit marks, 0)
+  mark(waveform, band, trigger, edit marks, 0)
   for word in marks.used_words() { row[word.start / 64] = word.bits }
   row
 }
@@ -52,7 +52,7 @@ test "on a board, hits and strengths match the plain version" (seed: Int) {
   settings = Settings { channels: 1, ticks, budget: 0, polarity, max_threshold: ceiling }
   expected = List.filled_by(ticks, k => plain.is_hit(settings, band, waveform[k], shifts[k]))
   var marks = Mask.new(ticks)
-  mark(waveform, shifts, band, trigger, edit marks, 0)
+  mark_shifted(waveform, shifts, band, trigger, edit marks, 0)
   expect marks == mask_of([expected])
 
   sizes = List.filled_by(min(ticks, 64), k => {
@@ -84,13 +84,13 @@ test "marking counts the ignored samples in a waveform of any length" (seed: Int
 
   var marks = Mask.new(ticks)
   waveform = heights.map(height => u16(100 + sign * height))
-  expect mark_and_count_ignored(waveform, [], band, trigger, edit marks, 0) == ignored
+  expect mark_and_count_ignored(waveform, band, trigger, edit marks, 0) == ignored
   expect marks == expected
 
   marks = Mask.new(ticks)
   shifts = List.filled_by(ticks, _ => i8(rng.between(-20, 20)))
   shifted = List.filled_by(ticks, tick => u16(Int(waveform[tick]) + shifts[tick]))
-  expect mark_and_count_ignored(shifted, shifts, band, trigger, edit marks, 0) == ignored
+  expect mark_shifted_and_count_ignored(shifted, shifts, band, trigger, edit marks, 0) == ignored
   expect marks == expected
 }
 
@@ -99,7 +99,7 @@ fn marks_of(hits: plain.Grid, lead_in: Size, tail: Size, reach: Size) -> Mask {
   var marks = Mask.new(hits.size * ticks)
   band = Band { baseline: 0, threshold: 0 }
   for channel, row in hits {
-    mark(row.map(flag => u16(Int(flag))), [], band, trigger, edit marks, channel * ticks)
+    mark(row.map(flag => u16(Int(flag))), band, trigger, edit marks, channel * ticks)
   }
 
   marks.spread(ticks, reach)

@@ -8,32 +8,6 @@ part of hits
 // Does what `mark` does, and returns how many of the samples are ignored.
 internal inline fn mark_and_count_ignored(
   waveform: [u16],
-  shifts: [i8],
-  band: Band,
-  trigger: Trigger,
-  edit marks: Mask,
-  offset: Size,
-) -> Int {
-  proved require offset + waveform.size <= marks.size, band.threshold <= trigger.ceiling
-  proved require shifts.size == 0 or shifts.size == waveform.size
-  claim never panics
-  claim every at in 0..marks.size {
-    marks.has(at)
-      == ((old marks).has(at) or is_in_window(at - offset, waveform, shifts, band, trigger))
-  }
-
-  claim result
-    == Signal { waveform, shifts, band, polarity: trigger.polarity }.count_ignored(waveform.size)
-
-  if shifts.is_empty() {
-    mark_unshifted_and_count_ignored(waveform, band, trigger, edit marks, offset)
-  } else {
-    mark_shifted_and_count_ignored(waveform, shifts, band, trigger, edit marks, offset)
-  }
-}
-
-inline fn mark_unshifted_and_count_ignored(
-  waveform: [u16],
   band: Band,
   trigger: Trigger,
   edit marks: Mask,
@@ -139,7 +113,8 @@ inline fn find_hits_and_count_ignored(
   with_either
 }
 
-inline fn mark_shifted_and_count_ignored(
+// Does what `mark_shifted` does, and returns how many of the samples are ignored.
+internal inline fn mark_shifted_and_count_ignored(
   waveform: [u16],
   shifts: [i8],
   band: Band,

@@ -139,7 +139,7 @@ internal fn Section.set_bands(edit self, settings: Settings, all_levels: [Level]
 
 // Sets `body` to the runs of the section's marked samples, and finds its `suspects`. It measures
 // the levels as it goes, unless it `is_calibrated` or there are boards, when it has them already.
-internal fn Section.suppress(
+internal simd fn Section.suppress(
   edit self,
   settings: Settings,
   samples: [u16],
@@ -168,10 +168,17 @@ internal fn Section.suppress(
   origin = @first_scanned * ticks
   scanned = samples[origin..origin + @bands.size * ticks]
   var marks = Mask.new(scanned.size), found = List<Size>()
-  if can_drift(settings, is_calibrated) {
-    found = @mark_and_find_adrift(settings, scanned, shifts, edit marks)
-  } else if is_calibrated or settings.boards is not none {
-    @mark(settings, scanned, shifts, 0, @bands.size, edit marks)
+
+  // With `has_boards` as a constant, each case gets its own copy of the loop over the rows. One
+  // copy for both is up to 7% slower on short waveforms.
+  if can_drift(settings, is_calibrated) and settings.boards is not none {
+    found = @mark_and_find_adrift(settings, scanned, shifts, edit marks, has_boards: true)
+  } else if can_drift(settings, is_calibrated) {
+    found = @mark_and_find_adrift(settings, scanned, shifts, edit marks, has_boards: false)
+  } else if settings.boards is not none {
+    @mark(settings, scanned, shifts, 0, @bands.size, edit marks, has_boards: true)
+  } else if is_calibrated {
+    @mark(settings, scanned, shifts, 0, @bands.size, edit marks, has_boards: false)
   } else {
     @measure_and_mark(settings, scanned, shifts, edit own_levels, edit marks)
   }
@@ -201,7 +208,7 @@ internal fn Section.suppress(
 
 // Marks the window around each hit in the rows `from..to`. Marking is the only stage that reads
 // every sample.
-simd fn Section.mark(
+inline fn Section.mark(
   self,
   settings: Settings,
   scanned: [u16],
@@ -209,23 +216,32 @@ simd fn Section.mark(
   from: Size,
   to: Size,
   edit marks: Mask,
+  has_boards: Bool,
 ) {
-  proved require marks.size == scanned.size == @bands.size * settings.ticks
+  // Testing this once saves several guards for each row, which a `proved require` wouldn't.
+  require marks.size == scanned.size == @bands.size * settings.ticks
   proved require @suits(settings), are_for(shifts, settings)
   proved require from <= to <= @bands.size, @is_capped(from, to, settings)
   proved require has_windows(marks, @first_scanned, from, @bands, settings, scanned, shifts)
+  proved require has_boards == (settings.boards is not none)
   claim never panics
   claim has_windows(marks, @first_scanned, to, @bands, settings, scanned, shifts)
 
   (ticks, trigger) = (settings.ticks, trigger_for(settings))
+  (bands, is_muted) = (@bands[..to], @is_muted[..to])
   for row in from..to {
     // The earlier rows have their windows.
     invariant marks.size == scanned.size
       and has_windows(marks, @first_scanned, row, @bands, settings, scanned, shifts)
 
-    if @is_muted[row] { continue }
-    (waveform, own_shifts) = (scanned.chunk(row, ticks), shifts.of(@first_scanned + row))
-    hits.mark(waveform, own_shifts, @bands[row], trigger, edit marks, row * ticks)
+    if is_muted[row] { continue }
+    (waveform, offset) = (scanned.chunk(row, ticks), row * ticks)
+    if has_boards {
+      own_shifts = shifts.of(@first_scanned + row)
+      hits.mark_shifted(waveform, own_shifts, bands[row], trigger, edit marks, offset)
+    } else {
+      hits.mark(waveform, bands[row], trigger, edit marks, offset)
+    }
   }
 }
 
@@ -239,7 +255,8 @@ simd fn Section.measure_and_mark(
   edit marks: Mask,
 ) {
   proved require marks.size == scanned.size == @bands.size * settings.ticks
-  proved require @suits(settings), are_for(shifts, settings), own_levels.size == @end - @first
+  proved require @suits(settings), are_for(shifts, settings), settings.boards is none
+  proved require own_levels.size == @end - @first
   proved require has_windows(marks, @first_scanned, 0, @bands, settings, scanned, shifts)
   claim never panics
   claim has_windows(marks, @first_scanned, @bands.size, @bands, settings, scanned, shifts)
@@ -254,22 +271,24 @@ simd fn Section.measure_and_mark(
     invariant has_windows(marks, @first_scanned, row, @bands, settings, scanned, shifts)
 
     next = @measure_batch(settings, scanned, row, edit own_levels, edit tallies)
-    @mark(settings, scanned, shifts, row, next, edit marks)
+    @mark(settings, scanned, shifts, row, next, edit marks, has_boards: false)
     row = next
   }
 }
 
 // Marks every row, and returns the channels that it writes and that are adrift.
-simd fn Section.mark_and_find_adrift(
+inline fn Section.mark_and_find_adrift(
   self,
   settings: Settings,
   scanned: [u16],
   shifts: Shifts,
   edit marks: Mask,
+  has_boards: Bool,
 ) -> List<Size> {
-  proved require marks.size == scanned.size == @bands.size * settings.ticks
+  // Testing this once saves several guards for each row, which a `proved require` wouldn't.
+  require marks.size == scanned.size == @bands.size * settings.ticks
   proved require @suits(settings), are_for(shifts, settings), settings.polarity is not :both
-  proved require @is_capped(0, @bands.size, settings)
+  proved require @is_capped(0, @bands.size, settings), has_boards == (settings.boards is not none)
   proved require has_windows(marks, @first_scanned, 0, @bands, settings, scanned, shifts)
   claim never panics
   claim has_windows(marks, @first_scanned, @bands.size, @bands, settings, scanned, shifts)
@@ -278,6 +297,7 @@ simd fn Section.mark_and_find_adrift(
   }
 
   (ticks, trigger) = (settings.ticks, trigger_for(settings))
+  is_muted = @is_muted[..@bands.size]
   var adrift = List<Size>()
   for row, band in @bands {
     // The earlier rows have their windows.
@@ -289,11 +309,15 @@ simd fn Section.mark_and_find_adrift(
         == (listed < @first_scanned + row and @writes_adrift(listed, settings, scanned, shifts))
     }
 
-    if @is_muted[row] { continue }
-    channel = @first_scanned + row
-    (waveform, own_shifts) = (scanned.chunk(row, ticks), shifts.of(channel))
-    ignored =
-      hits.mark_and_count_ignored(waveform, own_shifts, band, trigger, edit marks, row * ticks)
+    if is_muted[row] { continue }
+    (channel, waveform, offset) = (@first_scanned + row, scanned.chunk(row, ticks), row * ticks)
+    ignored = if has_boards {
+      own_shifts = shifts.of(channel)
+      hits.mark_shifted_and_count_ignored(waveform, own_shifts, band, trigger, edit marks, offset)
+    } else {
+      hits.mark_and_count_ignored(waveform, band, trigger, edit marks, offset)
+    }
+
     if 2 * ignored >= ticks and @first <= channel < @end { adrift.push(channel) }
   }
 
