@@ -1,9 +1,10 @@
 // Finds the hits, which are the samples that are too far from their baseline to be noise, and
 // marks the windows around them.
 //
-// Samples on a board have shifts, and others don't. For speed, each job here has a version for
-// both. The one without shifts tests only the threshold, in 16-bit lanes. That finds every hit,
-// since no threshold is over the ceiling, except on a muted channel, which is never given to it.
+// Samples on a board have shifts, and others don't, so for speed each job here has two versions.
+// The one with shifts tests a height against the threshold, and a distance from the baseline
+// against the ceiling. Without shifts those are the same number, so the other tests only the
+// threshold, which is never over the ceiling. A muted channel's can be, but callers skip those.
 part ignored, proofs/hits
 
 import masks

@@ -170,7 +170,7 @@ internal simd fn Section.suppress(
   var marks = Mask.new(scanned.size), found = List<Size>()
 
   // With `has_boards` as a constant, each case gets its own copy of the loop over the rows. One
-  // copy for both is up to 7% slower on short waveforms.
+  // copy for both is a few percent slower on short waveforms.
   if can_drift(settings, is_calibrated) and settings.boards is not none {
     found = @mark_and_find_adrift(settings, scanned, shifts, edit marks, has_boards: true)
   } else if can_drift(settings, is_calibrated) {
