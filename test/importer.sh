@@ -14,8 +14,7 @@ stet add "$package" lab/quiet
 sed -n '/^```stet$/,/^```$/p' "$package/README.md" | grep -v '^```' > src/main.stet
 
 stet run src/main.stet > "$work/printed"
-printf 'channel %s, ticks 192..217\n' 2 3 4 > "$work/expected"
-echo true >> "$work/expected"
+sed -n '/^```text$/,/^```$/p' "$package/README.md" | grep -v '^```' > "$work/expected"
 diff "$work/expected" "$work/printed"
 
 stet prove -v > "$work/proved" 2>&1 || { cat "$work/proved"; exit 1; }
