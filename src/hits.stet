@@ -62,8 +62,6 @@ internal inline fn mark(
     )
     at += 256
   }
-
-  proof finds_windows(task, at, waveform, [], band)
 }
 
 // The same, for a channel on a board, which has a shift for each tick.
@@ -93,8 +91,6 @@ internal inline fn mark_shifted(
     mark_block(at, found, waveform.size, trigger, edit marks, offset, edit done, proof_only(task))
     at += 64
   }
-
-  proof finds_windows(task, at, waveform, shifts, band)
 }
 
 // No sample is further than this from its baseline and its shift.

@@ -27,6 +27,7 @@ internal inline fn mark_and_count_ignored(
   prove every tick, sample in waveform { task.is_hit_at[tick] == (sample -% low > span) }
   var at: Size = 0, done = 0, ignored = 0, found = [u64(0); 4]
   while at < waveform.size {
+    // Just the samples before `at` have been marked and counted.
     invariant at % 256 == 0 and task.has_reached(at, marks, done)
     invariant ignored == signal.count_ignored(at)
 
@@ -47,7 +48,6 @@ internal inline fn mark_and_count_ignored(
   }
 
   proof finds_windows(task, at, waveform, [], band)
-  proof signal.counts_none(waveform.size, at)
   ignored
 }
 
@@ -152,8 +152,6 @@ internal inline fn mark_shifted_and_count_ignored(
     at += 64
   }
 
-  proof finds_windows(task, at, waveform, shifts, band)
-  proof signal.counts_none(waveform.size, at)
   ignored
 }
 

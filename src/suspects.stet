@@ -102,8 +102,8 @@ pub fn merged(one: [Size], other: [Size]) -> List<Size> {
   var all = List<Size>(), i: Size = 0, j: Size = 0
   all.reserve_exact(max(one.size, other.size))
   while i < one.size and j < other.size {
-    invariant i <= one.size and j <= other.size
-    invariant every channel: Size {
+    // It has just the channels that it has passed in either list.
+    invariant i <= one.size and j <= other.size and every channel: Size {
       all.has(channel) == (one[..i].has(channel) or other[..j].has(channel))
     }
 

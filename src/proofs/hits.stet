@@ -108,14 +108,6 @@ proof fn passes_stretch(
   prove every k in next..end { has_bit(found, k) == (k >= start) }
 }
 
-proof fn Signal.counts_none(self, from: Int, to: Int) {
-  require 0 <= from <= to, every tick in from..to { not @ignores(tick) }
-  claim @count_ignored(to) == @count_ignored(from)
-  decreases to - from
-
-  if from < to { @counts_none(from, to - 1) }
-}
-
 proof fn Signal.counts_block(self, at: Int, found: u64) {
   require 0 <= at, every k in 0..64 { has_bit(found, k) == @ignores(at + k) }
   claim @count_ignored(at + 64) == @count_ignored(at) + found.count_ones()

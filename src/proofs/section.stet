@@ -144,8 +144,6 @@ proof fn finds_suspects(
   }
 
   claim part.lists_suspects(body, settings, samples, shifts, is_calibrated)
-
-  scanned_waveform(part.first_scanned, part.bands.size, ticks, samples)
 }
 
 // Whether the first `rows` scanned channels have the bands and levels of their waveforms.

@@ -388,8 +388,6 @@ proof fn stays_within_ceiling(
     (any channel in event.loss.channels { at / event.ticks == channel })
       or -settings.max_threshold <= expanded[at] - sample <= settings.max_threshold
   } by {
-    band = event.bands[at / event.ticks]
-    prove settings.muted.has(at / event.ticks) or band.threshold <= settings.max_threshold
     if event.stretches.any(stretch => record.covers(stretch, event.ticks, at)) {
       // It was kept.
       prove expanded[at] == sample
