@@ -148,8 +148,9 @@ internal simd fn Section.suppress(
   edit own_levels: [Level],
   edit body: List<u8>,
 ) {
-  proved require @can_scan(settings.ticks, samples), own_levels.size == @end - @first
-  proved require @suits(settings), are_for(shifts, settings)
+  // These imply `can_scan`, which would take minutes to prove in the caller's parallel loop.
+  proved require samples.size == settings.channels * settings.ticks <= record.max_samples
+  proved require @suits(settings), are_for(shifts, settings), own_levels.size == @end - @first
   proved require if is_calibrated or settings.boards is not none {
     @is_capped(0, @bands.size, settings)
   }

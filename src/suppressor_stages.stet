@@ -84,8 +84,6 @@ fn Suppressor.encode(edit self, samples: [u16]) {
         and every part in sections[..index] { part.is_measured(settings, samples) }
     }
 
-    // Without this step, the proof takes minutes longer, here and in an importer.
-    proof sections[index].fits_in_event(settings, samples)
     edit own_levels = all_levels.chunk_up_to(index, width)
     sections[index].suppress(
       settings,

@@ -164,11 +164,6 @@ spec fn Section.has_measured(
     }
 }
 
-pub proof fn Section.fits_in_event(self, settings: Settings, samples: [u16]) {
-  require @suits(settings), samples.size == settings.channels * settings.ticks <= record.max_samples
-  claim @can_scan(settings.ticks, samples)
-}
-
 // A band depends only on its channel's waveform, whichever section measured it.
 pub proof fn Section.agrees_with_levels(
   self,
