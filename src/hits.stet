@@ -309,9 +309,10 @@ inline fn hits_from(waveform: [u16], at: Size, low: u16, span: u16) -> u64 {
 
   if waveform.size >= 16 { return hits_by_sixteens(waveform, low, span) }
 
-  var padded = [low; 64]
+  // Padding to 64 lanes is slower here, and padding to 16 slows the longer waveforms.
+  var padded = [low; 32]
   padded[..waveform.size].copy_from(waveform)
-  hits_in(padded, low, span)
+  masks.bitmask_x32(k => padded[k] -% low > span)
 }
 
 // This is quicker than padding the waveform. The last 16 samples may overlap those before them.
